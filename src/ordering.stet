@@ -1,0 +1,128 @@
+// Finds an order of creation that gives every recorded alias in one folder back to its owner.
+import ./directory { Directory }
+import ./rule { Rule, fold }
+
+// A name in the folder, with the folded alias that the table records for it, if that's another
+// name.
+pub data Member { name: Text, alias: Text? }
+
+pub data Folder {
+  members: List<Member>,
+  retired: List<Text> = [],  // The recorded aliases of files that are gone. Nothing may get these.
+}
+
+// A placeholder is an empty file that's named for the alias to be skipped. All of them stay until
+// the last step is done.
+pub type Step = create(name: Text, alias: Text?) | placeholder(Text)
+
+pub type Obstacle =
+  | not_by_rule(name: Text, alias: Text)    // The rule never gives this name this alias.
+  | alias_is_name(name: Text, alias: Text)  // Another file's alias is this file's own name.
+  | same_name(first: Text, second: Text)    // These differ only in case.
+
+pub type Proposal = order(List<Step>) | impossible(List<Obstacle>)
+
+// No alias may be recorded twice in the folder.
+pub fn propose(rule: Rule, folder: Folder) -> Proposal {
+  claim if result is :order(steps) { restores(rule, folder, steps) }
+
+  obstacles = find_obstacles(rule, folder)
+  if not obstacles.is_empty() { return :impossible(obstacles) }
+
+  steps = arrange(rule, folder)
+  if not restores(rule, folder, steps) { panic("an order failed its replay") }
+  :order(steps)
+}
+
+fn Folder.recorded_aliases(self) -> Set<Text> {
+  Set.of(@members.filter_map(member => member.alias) + @retired)
+}
+
+fn find_obstacles(rule: Rule, folder: Folder) -> List<Obstacle> {
+  recorded = folder.recorded_aliases()
+  var obstacles = List<Obstacle>(), spellings = Map<Text, Text>()
+  for member in folder.members {
+    folded = fold(member.name)
+    if spellings.get(folded) is some(first) { obstacles.push(:same_name(first, member.name)) }
+    spellings[folded] = member.name
+
+    if recorded.has(folded) { obstacles.push(:alias_is_name(member.name, folded)) }
+    if member.alias is some(alias) and not is_by_rule(rule, member.name, alias) {
+      obstacles.push(:not_by_rule(member.name, alias))
+    }
+  }
+
+  obstacles
+}
+
+fn is_by_rule(rule: Rule, name: Str, alias: Str) -> Bool {
+  rule.read_alias(alias) is some(parts) and rule.can_give(name, parts)
+}
+
+// Short names go first, before an alias can take their place. Then come the owners by rising
+// number, so that a number is only skipped once its owner, if it has one, has had its turn. Names
+// that the table doesn't know get what's left.
+fn turn(rule: Rule, member: Member) -> Int {
+  if rule.fits(member.name) { return -1 }
+  alias = member.alias else return Int.max_value()
+  parts = rule.read_alias(alias) else panic("an alias that can't be read is an obstacle")
+  parts.number
+}
+
+fn arrange(rule: Rule, folder: Folder) -> List<Step> {
+  recorded = folder.recorded_aliases()
+  var turns = folder.members.map(member => (turn(rule, member), member))
+  turns.sort_by_int(pair => pair.0)
+
+  var directory = Directory.new(), steps = List<Step>()
+  for (_, member) in turns {
+    while directory.preview(rule, member.name) is :aliased(offered) {
+      is_acceptable = if member.alias is some(own) {
+        offered == own
+      } else {
+        not recorded.has(offered)
+      }
+
+      if is_acceptable { break }
+      _ = directory.create(rule, offered)
+      steps.push(:placeholder(offered))
+    }
+
+    creation = directory.create(rule, member.name)
+    steps.push(:create(member.name, if creation is :aliased(alias) { alias } else { none }))
+  }
+
+  steps
+}
+
+// Replays the steps in an empty folder. Returns true if they create each member once, with the
+// alias that the step states, and every recorded alias goes to its owner and to nobody else.
+pub fn restores(rule: Rule, folder: Folder, steps: [Step]) -> Bool {
+  recorded = folder.recorded_aliases()
+  var waiting = Map.of(folder.members, member => (member.name, member.alias))
+  var directory = Directory.new()
+  for step in steps {
+    match step {
+      :placeholder(name) => if directory.create(rule, name) is not :short { return false }
+      :create(name, stated) => {
+        wanted = waiting.swap_remove(name) else return false
+        given: Text? = match directory.create(rule, name) {
+          :aliased(alias) => alias
+          :short | :out_of_numbers => none
+          :clashed => return false
+        }
+
+        short_name = given else fold(name)
+        is_right = if wanted is some(own) {
+          short_name == own
+        } else {
+          not recorded.has(short_name)
+        }
+
+        if given != stated or not is_right { return false }
+      }
+    }
+  }
+
+  waiting.is_empty()
+}
