@@ -1,6 +1,7 @@
 // The alias rule: which names need an alias, and which aliases a name tries, in what order.
 import json { Json }
 import unicode
+import ./encoding
 
 type Length = Int where 0 <= it <= 255                          // No file name is longer.
 pub type Number = Int where 0 <= it <= 999_999_999_999_999_999  // These digits fit in an Int.
@@ -36,12 +37,17 @@ pub data Series { letters: Text, marker: Text, extension: Text, first: Number, l
 
 pub data Alias { series: Series, number: Number }
 
-// Returns the form in which names are compared, since the copy's disk ignores case.
+// Returns the form in which names are compared, since the copy's disk ignores case. Bytes that
+// aren't UTF-8 are read as Latin-1, as they are in the table and the settings files.
 pub fn fold(name: Str) -> Text {
   if name.is_ascii() { return name.upper_ascii() }
 
   var folded = ""
-  for c in name.chars { folded.push_char(unicode.upper_char(c)) }
+  for c in name.chars {
+    meant = if encoding.raw_byte(c) is some(byte) { Char(byte) } else { c }
+    folded.push_char(unicode.upper_char(meant))
+  }
+
   folded
 }
 

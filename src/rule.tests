@@ -1,3 +1,5 @@
+import system
+
 fn first_alias(rule: Rule, name: Str) -> Text? {
   series = try rule.first_series(name)
   series.alias(series.first)
@@ -68,4 +70,8 @@ test "a rule that contradicts itself has a flaw" {
   expect Rule { replacement: each("__", "+", "x") }.flaw() == :bad_replacement
   expect Rule { first_number: 5, last_number: 4 }.flaw() == :no_numbers
   expect Rule { stem_length: 6 }.flaw() == :number_too_long
+}
+
+test "a Latin-1 name folds as its UTF-8 spelling does" {
+  expect fold(system.decode_file_name(['m', 0xfc, 'l'])) == fold("MüL")
 }

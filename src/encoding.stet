@@ -1,0 +1,52 @@
+// Reads the text of old programs' files, and makes other people's names safe to print.
+
+// A byte of a file name that isn't UTF-8 is listed as this code point plus the byte.
+const escape_base = 0x10_fe00
+
+// Returns the byte that a character of a file name stands for, if it stands for an invalid one.
+pub fn raw_byte(c: Char) -> u8? { u8.of(Int(c) - escape_base) }
+
+// Reads UTF-16 or UTF-8, or else Latin-1, which accepts any bytes.
+pub fn decode(bytes: [u8]) -> Text {
+  match bytes {
+    [0xff, 0xfe, ..] => from_utf16(bytes[2..], :little)
+    [0xfe, 0xff, ..] => from_utf16(bytes[2..], :big)
+    [0xef, 0xbb, 0xbf, ..] => from_bytes(bytes[3..])
+    // UTF-16 with no mark gives itself away by the zero halves of its first characters.
+    [1..=255, 0, 1..=255, 0, ..] => from_utf16(bytes, :little)
+    [0, 1..=255, 0, 1..=255, ..] => from_utf16(bytes, :big)
+    else => from_bytes(bytes)
+  }
+}
+
+fn from_bytes(bytes: [u8]) -> Text {
+  if bytes.utf8() is some(text) { text } else { Text.from_latin1(bytes) }
+}
+
+type ByteOrder = little | big
+
+fn from_utf16(bytes: [u8], order: ByteOrder) -> Text {
+  var units = List<u16>()
+  while (if order is :little { bytes.le16(2 * units.size) } else { bytes.be16(2 * units.size) })
+      is some(unit) {
+    units.push(unit)
+  }
+
+  Text.from_utf16(units)
+}
+
+// Spells out invalid bytes and control characters, so that a name can't forge a line of the report.
+pub fn printable(text: Str) -> Text {
+  var shown = ""
+  for c in text.chars {
+    if raw_byte(c) is some(byte) {
+      shown.add("<{byte.hex(2)}>")
+    } else if c.is_unsafe_to_print() or Int(c) < 32 {
+      shown.add("<U+{Int(c).hex(4)}>")
+    } else {
+      shown.push_char(c)
+    }
+  }
+
+  shown
+}
