@@ -1,0 +1,98 @@
+// The surveyed tree, together with what the old alias table says about it.
+import ./rule { fold }
+
+// A node's position in its tree.
+pub type Id = Size
+
+pub const top: Id = 0
+
+pub table Kind | is_copied: Bool | is_opaque: Bool {
+  file       | true  | false
+  folder     | true  | false
+  special    | true  | false  // A pipe, a socket or a device.
+  link       | true  | true
+  unreadable | true  | true   // A folder that couldn't be listed.
+  gone       | false | false  // The table has it, and the tree doesn't.
+  unseen     | false | true   // The table has it, below a link or an unreadable folder.
+}
+
+pub data Node {
+  name: Text,
+  kind: Kind,
+  parent: Id,  // The top is its own parent.
+  alias: Text? = none,  // The recorded alias, folded.
+  children: List<Id> = [],
+}
+
+pub type Tree {
+  pub readonly nodes: List<Node>,
+  // These are keyed by a folder and a folded name. Linux allows names that differ only in case.
+  by_name: Map<(Id, Text), List<Id>> = Map(),
+  by_alias: Map<(Id, Text), Id> = Map(),
+}
+
+pub type Conflict = has_other_alias(Text) | has_other_owner(Text)
+
+pub fn Tree.new() -> Tree { Tree { nodes: [Node { name: "", kind: :folder, parent: top }] } }
+
+pub fn Tree.add(edit self, parent: Id, name: Str, kind: Kind) -> Id {
+  id = @nodes.size
+  @nodes.push(Node { name, kind, parent })
+  @nodes[parent].children.push(id)
+  @by_name.get_or_insert((parent, fold(name)), []).push(id)
+  id
+}
+
+pub fn Tree.mark_unreadable(edit self, folder: Id) { @nodes[folder].kind = :unreadable }
+
+// Records the old alias of the file at this path, and adds any part of the path that's missing. An
+// alias that's empty or repeats the file's name says that it had none.
+pub fn Tree.record(edit self, path: [Str], alias: Str) {
+  var id = top
+  for name in path {
+    id = @find(id, name) else @add(id, name, if @nodes[id].kind.is_opaque { :unseen } else { :gone })
+  }
+
+  folded = fold(alias)
+  if folded.is_empty() or folded == fold(@nodes[id].name) or @nodes[id].alias == folded { return }
+  if @nodes[id].alias is some(other) { fail Conflict.has_other_alias(other) }
+
+  key = (@nodes[id].parent, folded)
+  if @by_alias.get(key) is some(other) { fail Conflict.has_other_owner(@nodes[other].name) }
+  @by_alias[key] = id
+  @nodes[id].alias = folded
+}
+
+// Returns the nodes in the folder whose own name is this folded one.
+pub fn Tree.named(self, folder: Id, folded: Str) -> [Id] {
+  if @by_name.get((folder, folded)) is some(ids) { ids } else { [] }
+}
+
+// Finds a name in any case, but prefers the same spelling.
+fn Tree.find(self, folder: Id, name: Str) -> Id? {
+  ids = @named(folder, fold(name))
+  ids.first_where(id => @nodes[id].name == name) else ids.first()
+}
+
+// Returns what a name or an alias in this folder opened on the old disk.
+pub fn Tree.meant_by(self, folder: Id, spelling: Str) -> Id? {
+  @by_alias.get((folder, fold(spelling))) else @find(folder, spelling)
+}
+
+// Returns the folder's entries that are there to be copied.
+pub fn Tree.copied_children(self, folder: Id) -> List<Id> {
+  @nodes[folder].children.filter(id => @nodes[id].kind.is_copied)
+}
+
+// Returns the path from the top, with slashes. The top's own path is a dot.
+pub fn Tree.path(self, id: Id) -> Text {
+  if id == top { return "." }
+
+  var names = List<Str>(), at = id
+  while at != top {
+    names.push(@nodes[at].name)
+    at = @nodes[at].parent
+  }
+
+  names.reversed().join("/")
+}
