@@ -1,0 +1,80 @@
+// What each name and alias in the tree may open once it has been copied.
+import ./contest { Contest }
+import ./directory { Creation, Directory }
+import ./rule { Rule, fold }
+import ./tree { Id, Tree }
+
+// The forecast for one folder.
+pub data Outlook {
+  members: List<Id>,  // The contest and the creations go by position in this list.
+  contest: Contest,
+  // What the expected copy does, which takes the members in this order, and who gets each alias.
+  creations: List<Creation>,
+  expected_holders: Map<Text, Id>,
+}
+
+pub type Forecast {
+  pub readonly rule: Rule,
+  pub readonly tree: Tree,
+  pub readonly outlooks: Map<Id, Outlook>,  // There's one for each folder that could be listed.
+}
+
+// Each folder's children have to be in the order that the copy is expected to take them.
+pub fn Forecast.new(take rule: Rule, take tree: Tree) -> Forecast {
+  var outlooks = Map<Id, Outlook>()
+  for id, node in tree.nodes {
+    if node.kind is :folder { outlooks[id] = outlook_of(rule, tree, id) }
+  }
+
+  Forecast { rule, tree, outlooks }
+}
+
+fn outlook_of(rule: Rule, tree: Tree, folder: Id) -> Outlook {
+  members = tree.copied_children(folder)
+  names = members.map(id => tree.nodes[id].name)
+  var directory = Directory.new(), creations = List<Creation>(), expected_holders = Map<Text, Id>()
+  for at, name in names {
+    creation = directory.create(rule, name)
+    if creation is :aliased(alias) { expected_holders[alias] = members[at] }
+    creations.push(creation)
+  }
+
+  Outlook { members, contest: Contest.new(rule, names), creations, expected_holders }
+}
+
+fn Forecast.copied_namesakes(self, folder: Id, folded: Str) -> List<Id> {
+  @tree.named(folder, folded).filter(id => @tree.nodes[id].kind.is_copied)
+}
+
+// Returns what this folded name opens after the expected copy.
+pub fn Forecast.expected_holder(self, folder: Id, folded: Str) -> Id? {
+  outlook = try @outlooks.get(folder)
+  outlook.expected_holders.get(folded) else @copied_namesakes(folder, folded).first()
+}
+
+// Calls `look` with each entry that this folded name opens after some copy, until it finds
+// something.
+pub fn Forecast.search_holders(self, folder: Id, folded: Str, look: fn(Id) -> Id?) -> Id? {
+  outlook = try @outlooks.get(folder)
+  for id in @copied_namesakes(folder, folded) {
+    if look(id) is some(found) { return found }
+  }
+
+  for at in outlook.contest.rivals(try @rule.read_alias(folded)) {
+    if look(outlook.members[at]) is some(found) { return found }
+  }
+
+  none
+}
+
+// Returns true if this folded name opens the owner after every copy.
+pub fn Forecast.always_opens(self, folded: Str, owner: Id) -> Bool {
+  folder = @tree.nodes[owner].parent
+  outlook = @outlooks.get(folder) else return false
+  if @search_holders(folder, folded, id => if id != owner { id } else { none }) is not none {
+    return false
+  }
+
+  @copied_namesakes(folder, folded).has(owner)
+    or @rule.read_alias(folded) is some(alias) and outlook.contest.always_uses(alias)
+}

@@ -1,0 +1,28 @@
+// Builds trees in memory for the other tests.
+import ./alias_table
+import ./forecast { Forecast }
+import ./rule { Rule, fold }
+import ./tree { Id, Kind, Tree, top }
+
+// Makes the files at these paths, in this order. A name that ends in @ is a link.
+pub fn forecast(paths: [Str], rows: Str, rule: Rule = Rule {}) -> Forecast {
+  var tree = Tree.new()
+  for path in paths {
+    names = path.split('/').list()
+    var id = top
+    for at, name in names {
+      kind: Kind = if at < names.size - 1 { :folder } else if name.ends_with("@") { :link } else { :file }
+      id = tree.named(id, fold(name)).first_where(other => tree.nodes[other].name == name)
+        else tree.add(id, name.trim_suffix("@"), kind)
+    }
+  }
+
+  alias_table.record_all("path,alias\n{rows}", edit tree) catch e { panic("{e.message}") }
+  Forecast.new(rule, tree)
+}
+
+pub fn id_of(forecast: Forecast, path: Str) -> Id {
+  var id = top
+  for name in path.split('/') { id = forecast.tree.meant_by(id, name) else panic("no such path") }
+  id
+}
