@@ -11,7 +11,14 @@ pub fn forecast(paths: [Str], rows: Str, rule: Rule = Rule {}) -> Forecast {
     names = path.split('/').list()
     var id = top
     for at, name in names {
-      kind: Kind = if at < names.size - 1 { :folder } else if name.ends_with("@") { :link } else { :file }
+      kind: Kind = if at < names.size - 1 {
+        :folder
+      } else if name.ends_with("@") {
+        :link
+      } else {
+        :file
+      }
+
       id = tree.named(id, fold(name)).first_where(other => tree.nodes[other].name == name)
         else tree.add(id, name.trim_suffix("@"), kind)
     }
@@ -23,6 +30,9 @@ pub fn forecast(paths: [Str], rows: Str, rule: Rule = Rule {}) -> Forecast {
 
 pub fn id_of(forecast: Forecast, path: Str) -> Id {
   var id = top
-  for name in path.split('/') { id = forecast.tree.meant_by(id, name) else panic("no such path") }
+  for name in path.split('/') {
+    id = forecast.tree.meant_by(id, name) else panic("no such path")
+  }
+
   id
 }

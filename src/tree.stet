@@ -7,19 +7,19 @@ pub type Id = Size
 pub const top: Id = 0
 
 pub table Kind | is_copied: Bool | is_opaque: Bool {
-  file       | true  | false
-  folder     | true  | false
-  special    | true  | false  // A pipe, a socket or a device.
-  link       | true  | true
-  unreadable | true  | true   // A folder that couldn't be listed.
-  gone       | false | false  // The table has it, and the tree doesn't.
-  unseen     | false | true   // The table has it, below a link or an unreadable folder.
+  file         | true            | false
+  folder       | true            | false
+  special      | true            | false  // A pipe, a socket or a device.
+  link         | true            | true
+  unreadable   | true            | true   // A folder that couldn't be listed.
+  gone         | false           | false  // The table has it, and the tree doesn't.
+  unseen       | false           | true   // The table has it, below a link or an unreadable folder.
 }
 
 pub data Node {
   name: Text,
   kind: Kind,
-  parent: Id,  // The top is its own parent.
+  parent: Id,           // The top is its own parent.
   alias: Text? = none,  // The recorded alias, folded.
   children: List<Id> = [],
 }
@@ -33,7 +33,9 @@ pub type Tree {
 
 pub type Conflict = has_other_alias(Text) | has_other_owner(Text)
 
-pub fn Tree.new() -> Tree { Tree { nodes: [Node { name: "", kind: :folder, parent: top }] } }
+pub fn Tree.new() -> Tree {
+  Tree { nodes: [Node { name: "", kind: :folder, parent: top }] }
+}
 
 pub fn Tree.add(edit self, parent: Id, name: Str, kind: Kind) -> Id {
   id = @nodes.size
@@ -50,7 +52,8 @@ pub fn Tree.mark_unreadable(edit self, folder: Id) { @nodes[folder].kind = :unre
 pub fn Tree.record(edit self, path: [Str], alias: Str) {
   var id = top
   for name in path {
-    id = @find(id, name) else @add(id, name, if @nodes[id].kind.is_opaque { :unseen } else { :gone })
+    id = @find(id, name)
+      else @add(id, name, if @nodes[id].kind.is_opaque { :unseen } else { :gone })
   }
 
   folded = fold(alias)
