@@ -15,6 +15,10 @@ pub data Competitor {
 
 pub data FolderAtRisk { path: Text, groups: List<List<Competitor>>, proposal: Proposal }
 
+pub fn FolderAtRisk.may_lose_a_file(self) -> Bool {
+  @groups.any(group => group.any(competitor => competitor.may_clash))
+}
+
 // Returns the folders where the order of creation matters, or where an alias can't be kept.
 pub fn folders_at_risk(forecast: Forecast) -> List<FolderAtRisk> {
   var folders = List<FolderAtRisk>()
