@@ -1,0 +1,81 @@
+// Follows one path through the old disk, and judges where it may lead after the copy.
+import ./forecast { Forecast }
+import ./rule { fold }
+import ./tree { Id }
+
+// One name of the path, and what it opened on the old disk. That's none for an alias that the
+// table doesn't record.
+data Hop { folded: Text, meant: Id? }
+
+pub type Route {
+  start: Id,
+  hops: List<Hop>,
+  pub readonly has_recorded_alias: Bool,
+  // The route ends early at a link, or at a name that isn't known, such as a log that's yet to be
+  // written. This is true if the rest of the path had another alias.
+  pub readonly leaves_out_alias: Bool,
+} where hops.size > 0
+
+pub type Arrival = right_file | wrong_file(Id) | nothing
+
+// Returns none if the route would end before the path's first alias.
+pub fn follow(forecast: Forecast, start: Id, names: [Text]) -> Route? {
+  var hops = List<Hop>(), at = start, has_alias = false, has_recorded_alias = false
+  for name in names {
+    if forecast.tree.nodes[at].kind.is_opaque { break }
+    meant = forecast.tree.meant_by(at, name)
+    if forecast.rule.is_numbered(name) {
+      has_alias = true
+      has_recorded_alias = has_recorded_alias or meant is not none
+    } else if meant is none {
+      break
+    }
+
+    hops.push(Hop { folded: fold(name), meant })
+    at = meant else break
+  }
+
+  if not has_alias { return none }
+  leaves_out_alias = names[hops.size..].any(name => forecast.rule.is_numbered(name))
+  Route { start, hops, has_recorded_alias, leaves_out_alias }
+}
+
+// Returns what the route opened on the old disk, if the table says.
+pub fn Route.target(self) -> Id? { @hops[@hops.size - 1].meant }
+
+// Returns the entries that the route opened by a numbered short name.
+pub fn Route.aliased_entries(self, forecast: Forecast) -> List<Id> {
+  @hops.filter(hop => forecast.rule.is_numbered(hop.folded)).filter_map(hop => hop.meant)
+}
+
+// Returns where the route leads after the expected copy.
+pub fn Route.expected(self, forecast: Forecast) -> Arrival {
+  var at = @start
+  for hop in @hops {
+    if forecast.tree.nodes[at].kind.is_opaque { break }
+    at = forecast.expected_holder(at, hop.folded) else return :nothing
+  }
+
+  if @target() == at { :right_file } else { :wrong_file(at) }
+}
+
+// Returns the worst place that the route leads after any copy.
+pub fn Route.worst(self, forecast: Forecast) -> Arrival {
+  if @find_wrong_file(forecast, @start, 0) is some(id) { return :wrong_file(id) }
+  is_certain = @hops.all(hop => hop.meant is some(id) and forecast.always_opens(hop.folded, id))
+  if is_certain { :right_file } else { :nothing }
+}
+
+// Each folder's order is independent of the others', so any holder of one name can be combined with
+// any holder of the next. A rival folder that can't be seen into may have the rest of the path.
+fn Route.find_wrong_file(self, forecast: Forecast, at: Id, done: Size) -> Id? {
+  if done == @hops.size or forecast.tree.nodes[at].kind.is_opaque {
+    return if @target() == at { none } else { at }
+  }
+
+  forecast.search_holders(
+    at,
+    @hops[done].folded,
+    next => @find_wrong_file(forecast, next, done + 1),
+  )
+}
