@@ -87,6 +87,17 @@ pub fn Tree.copied_children(self, folder: Id) -> List<Id> {
   @nodes[folder].children.filter(id => @nodes[id].kind.is_copied)
 }
 
+// Returns the folder that's so many levels above a node, or none if that would be above the top.
+pub fn Tree.ancestor(self, id: Id, levels: Size) -> Id? {
+  var at = id
+  for _ in 0..levels {
+    if at == top { return none }
+    at = @nodes[at].parent
+  }
+
+  at
+}
+
 // Returns the path from the top, with slashes. The top's own path is a dot.
 pub fn Tree.path(self, id: Id) -> Text {
   if id == top { return "." }

@@ -1,0 +1,112 @@
+// Decides which part of the tree a path in a settings file is talking about.
+import ./forecast { Forecast }
+import ./mentions { Mention, Vocabulary }
+import ./route { Route, follow }
+import ./rule { fold }
+import ./tree { Id, top }
+
+pub type Placement =
+  | placed(Route)
+  | adrift(names: List<Text>)  // The path's start is unknown, so it has to be guessed.
+  | outside_roots
+  | nowhere
+
+pub type Atlas {
+  roots: List<List<Text>>,      // The folded names of each old path to the tree's top.
+  called: Map<Text, List<Id>>,  // The nodes that have each folded name or alias.
+  pub readonly vocabulary: Vocabulary,
+}
+
+const separators = ascii_set("/\\")
+
+pub fn Atlas.new(forecast: Forecast, roots: [Text]) -> Atlas {
+  var atlas = Atlas { roots: [], called: Map(), vocabulary: Vocabulary.new() }
+  for root in roots {
+    names = root.split_in(separators).filter(name => name != "")
+    for name in names { atlas.vocabulary.add(name) }
+    atlas.roots.push(names.map(name => fold(name)))
+  }
+
+  for id, node in forecast.tree.nodes {
+    if id == top { continue }
+    atlas.add(fold(node.name), id)
+    if node.alias is some(alias) { atlas.add(alias, id) }
+  }
+
+  atlas
+}
+
+fn Atlas.add(edit self, folded: Str, id: Id) {
+  @called.get_or_insert(folded, []).push(id)
+  @vocabulary.add(folded)
+}
+
+// `home` is the settings file's folder, if it's in the tree.
+pub fn Atlas.place(self, forecast: Forecast, mention: Mention, home: Id?) -> Placement {
+  (climbs, names) = without_dots(mention.names)
+  if mention.anchor is :relative {
+    if home is some(folder)
+        and forecast.tree.ancestor(folder, climbs) is some(start)
+        and follow(forecast, start, names) is some(route)
+        and route.has_recorded_alias {
+      return :placed(route)
+    }
+  } else if @root_length(names) is some(length) {
+    if not names[length..].any(name => forecast.rule.is_numbered(name)) { return :outside_roots }
+    return :placed(follow(forecast, top, names[length..]) else return :nowhere)
+  } else if mention.anchor is :full and not @roots.is_empty() {
+    return :outside_roots
+  }
+
+  has_drive = names.first() is some(first) and first.ends_with(":")
+  :adrift(if has_drive { names[1..] } else { names })
+}
+
+// Resolves . and .. by their spelling, as Windows does. Also returns how many levels the path
+// climbs.
+fn without_dots(names: [Text]) -> (Size, List<Text>) {
+  var climbs = 0, kept = List<Text>()
+  for name in names {
+    if name == ".." {
+      if kept.pop() is none { climbs += 1 }
+    } else if name != "." {
+      kept.push(name)
+    }
+  }
+
+  (climbs, kept)
+}
+
+fn Atlas.root_length(self, names: [Text]) -> Size? {
+  folded = names.map(name => fold(name))
+  @roots.filter(root => folded.first_items(root.size) == root).map(root => root.size).max()
+}
+
+// Returns each place that the path fits. Either it starts somewhere in the tree, or the tree's top
+// is somewhere along it. The reading that explains more of the path wins.
+pub fn Atlas.guess(self, forecast: Forecast, names: [Text]) -> List<Route> {
+  routes = @possible_starts(forecast, names)
+    .filter_map(start => follow(forecast, start, names))
+    .filter(route => route.has_recorded_alias)
+  if not routes.is_empty() { return routes }
+
+  for skipped in 1..names.size {
+    if follow(forecast, top, names[skipped..]) is some(route) and route.has_recorded_alias {
+      return [route]
+    }
+  }
+
+  []
+}
+
+// The names up to the first alias all have to exist, so the rarest of them narrows the search most.
+fn Atlas.possible_starts(self, forecast: Forecast, names: [Text]) -> List<Id> {
+  first_alias = names.find_where(name => forecast.rule.is_numbered(name)) else return []
+  depth = names[..first_alias + 1].find_min_by(name => @nodes_called(name).size)
+    else panic("there's a name")
+  Set.of(@nodes_called(names[depth]).filter_map(id => forecast.tree.ancestor(id, depth + 1))).keys()
+}
+
+fn Atlas.nodes_called(self, name: Str) -> [Id] {
+  if @called.get(fold(name)) is some(ids) { ids } else { [] }
+}
