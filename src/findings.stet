@@ -1,0 +1,134 @@
+// Turns the settings files' references into verdicts, and ranks them.
+import ./forecast { Forecast }
+import ./mentions { Mention }
+import ./placing { Atlas }
+import ./route { Route }
+import ./tree { Id }
+
+// The worst that can happen to a reference in any order of creation. The gravest comes first.
+pub type Verdict = wrong_file | failure | not_judged | safe
+
+// What happens to it in the expected order. The gravest comes first.
+pub type Expected = wrong_file | failure | unknown | right_file
+
+pub table Doubt | message: Str {
+  outside_roots | "its alias isn't below any --root"
+  nowhere       | "it matches nothing in the table and the tree"
+  cut_short     | "part of it is below a link, an unreadable folder or an unknown name"
+}
+
+pub data Judgement {
+  verdict: Verdict,
+  expected: Expected = :unknown,
+  meant: Text? = none,       // The path that it opened on the old disk, if the table says.
+  could_open: Text? = none,  // A wrong file. It's the expected one, if that's wrong.
+  doubt: Doubt? = none,
+  guessed_among: Size? = none,  // How many places it fits, if its place is a guess.
+}
+
+pub data Finding { file: Text, line: Size, text: Text, judgement: Judgement }
+
+// A judgement, with the entries that the reference names by their aliases.
+data Ruling { judgement: Judgement, aliased: List<Id> = [] }
+
+pub type Findings {
+  atlas: Atlas,
+  // A common name can fit thousands of folders, so each path is only guessed once.
+  guesses: Map<List<Text>, Ruling> = Map(),
+  pub readonly found: List<Finding> = [],
+  pub readonly mentioned_in: Map<Id, Set<Text>> = Map(),
+  pub readonly files_read: Size = 0,
+}
+
+pub fn Findings.new(forecast: Forecast, roots: [Text]) -> Findings {
+  Findings { atlas: Atlas.new(forecast, roots) }
+}
+
+// `home` is the settings file's folder, if it's in the tree.
+pub fn Findings.add_file(edit self, forecast: Forecast, file: Str, home: Id?, text: Str) {
+  @files_read += 1
+  for mention in mentions.find_all(forecast.rule, @atlas.vocabulary, text) {
+    ruling = @rule_on(forecast, mention, home)
+    for id in ruling.aliased { @mentioned_in.get_or_insert(id, Set()).add(file) }
+    @found.push(Finding {
+      file,
+      line: mention.line,
+      text: mention.text,
+      judgement: ruling.judgement,
+    })
+  }
+}
+
+fn Findings.rule_on(edit self, forecast: Forecast, mention: Mention, home: Id?) -> Ruling {
+  match @atlas.place(forecast, mention, home) {
+    :placed(route) => judge(forecast, route)
+    :adrift(names) => {
+      if not @guesses.has(names) {
+        @guesses[names] = judge_guesses(forecast, @atlas.guess(forecast, names))
+      }
+
+      @guesses[names]
+    }
+    :outside_roots => not_judged(:outside_roots)
+    :nowhere => not_judged(:nowhere)
+  }
+}
+
+fn not_judged(doubt: Doubt) -> Ruling {
+  Ruling { judgement: Judgement { verdict: :not_judged, doubt } }
+}
+
+fn judge_guesses(forecast: Forecast, routes: [Route]) -> Ruling {
+  rulings = routes.map(route => judge(forecast, route))
+  worst = rulings.min_by(ruling => ruling.judgement.rank()) else return not_judged(:nowhere)
+  Ruling { ..worst, judgement: Judgement { ..worst.judgement, guessed_among: routes.size } }
+}
+
+fn judge(forecast: Forecast, route: Route) -> Ruling {
+  var judgement = Judgement {
+    verdict: :safe,
+    meant: route.target().map(id => forecast.tree.path(id)),
+  }
+
+  match route.worst(forecast) {
+    :wrong_file(id) => {
+      judgement.verdict = :wrong_file
+      judgement.could_open = forecast.tree.path(id)
+    }
+    :nothing => judgement.verdict = :failure
+    :right_file => if route.leaves_out_alias { judgement.verdict = :not_judged }
+  }
+
+  if route.leaves_out_alias { judgement.doubt = :cut_short }
+  match route.expected(forecast) {
+    :wrong_file(id) => {
+      judgement.expected = :wrong_file
+      judgement.could_open = forecast.tree.path(id)
+    }
+    :nothing => judgement.expected = :failure
+    :right_file => if not route.leaves_out_alias { judgement.expected = :right_file }
+  }
+
+  Ruling { judgement, aliased: route.aliased_entries(forecast) }
+}
+
+fn Judgement.rank(self) -> Int { Int(@verdict) * Expected.all.size + Int(@expected) }
+
+// Sorts the gravest first, and otherwise keeps the order.
+pub fn ranked(findings: [Finding]) -> List<Finding> {
+  claim is_permutation(result, findings)
+  claim wrong_files_lead(result)
+
+  findings.sorted_by(finding => finding.judgement.rank())
+}
+
+// Nothing is listed above a reference that could reach the wrong file, except another that could.
+pub spec fn wrong_files_lead(findings: [Finding]) -> Bool {
+  every later in 0..findings.size {
+    every earlier in 0..later {
+      if findings[later].judgement.verdict is :wrong_file {
+        findings[earlier].judgement.verdict is :wrong_file
+      }
+    }
+  }
+}
