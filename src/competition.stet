@@ -11,6 +11,7 @@ pub data Competitor {
   expected: Creation,
   // Its own name may be in use by the time it's copied, so one file could overwrite another.
   may_clash: Bool,
+  mentioned_in: List<Text>,  // The settings files that use its alias.
 }
 
 pub data FolderAtRisk { path: Text, groups: List<List<Competitor>>, proposal: Proposal }
@@ -20,14 +21,17 @@ pub fn FolderAtRisk.may_lose_a_file(self) -> Bool {
 }
 
 // Returns the folders where the order of creation matters, or where an alias can't be kept.
-pub fn folders_at_risk(forecast: Forecast) -> List<FolderAtRisk> {
+pub fn folders_at_risk(
+  forecast: Forecast,
+  mentioned_in: Map<Id, Set<Text>> = Map(),
+) -> List<FolderAtRisk> {
   var folders = List<FolderAtRisk>()
   for id, outlook in forecast.outlooks {
     groups = competing_groups(forecast, id, outlook)
     if groups.is_empty() and not has_alias_at_risk(forecast, id) { continue }
     folders.push(FolderAtRisk {
       path: forecast.tree.path(id),
-      groups: groups.map(group => group.map(at => competitor(forecast, outlook, at))),
+      groups: groups.map(group => group.map(at => competitor(forecast, outlook, at, mentioned_in))),
       proposal: ordering.propose(forecast.rule, recorded_folder(forecast, id)),
     })
   }
@@ -59,7 +63,12 @@ fn competing_groups(forecast: Forecast, folder: Id, outlook: Outlook) -> List<Li
   (groups + namesakes.values()).filter(group => group.size > 1)
 }
 
-fn competitor(forecast: Forecast, outlook: Outlook, at: Size) -> Competitor {
+fn competitor(
+  forecast: Forecast,
+  outlook: Outlook,
+  at: Size,
+  mentioned_in: Map<Id, Set<Text>>,
+) -> Competitor {
   id = outlook.members[at]
   node = forecast.tree.nodes[id]
   Competitor {
@@ -67,6 +76,7 @@ fn competitor(forecast: Forecast, outlook: Outlook, at: Size) -> Competitor {
     recorded_alias: node.alias,
     expected: outlook.creations[at],
     may_clash: not forecast.always_opens(fold(node.name), id),
+    mentioned_in: mentioned_in.get(id)?.keys() else [],
   }
 }
 

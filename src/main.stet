@@ -6,9 +6,11 @@ import system
 import ./alias_table
 import ./disk { CopyOrder, Gap }
 import ./encoding
+import ./findings { Findings }
 import ./forecast { Forecast }
 import ./report
 import ./rule { Rule }
+import ./settings_files
 import ./survey { Survey }
 
 // Finds references to numbered short names, such as REPORT~1.TXT, that could point at a different
@@ -17,11 +19,20 @@ data Options {
   rule: cli.File,            // the alias rule, as JSON
   aliases: cli.File,         // the old alias table, as CSV with the columns path and alias
   order: CopyOrder = :name,  // the order that the copy is expected to use
+  roots: List<Text>,         // a path by which the old programs reach the tree, such as D:\TRADE
+  patterns: List<Text>,      // also read the files with names like this, such as '*.prg'
   tree: cli.File,
+  others: List<cli.File>,  // settings files that aren't in the tree
 }
 
 Options is cli.Cli {
-  rule as "--rule", aliases as "--table", order as "--order", tree as "TREE"
+  rule as "--rule"
+  aliases as "--table"
+  order as "--order"
+  roots as "--root PATH"
+  patterns as "--settings PATTERN"
+  tree as "TREE"
+  others as "FILE"
 }
 
 // An input that the survey can't start without is unreadable or wrong.
@@ -45,7 +56,14 @@ fn run_survey(options: Options) -> Survey {
     fail BadInput { message: "{options.aliases.text()}:{e.line}: {e.message}" }
   }
 
-  Survey.new(Forecast.new(rule, tree), gaps)
+  forecast = Forecast.new(rule, tree)
+  var findings = Findings.new(forecast, options.roots)
+  settings_files.scan_tree(root, forecast, options.patterns, edit findings, edit gaps)
+  for file in options.others {
+    findings.add_file(forecast, file.text(), none, encoding.decode(io.read(file.path())))
+  }
+
+  Survey.new(forecast, findings, gaps)
 }
 
 fn complain(message: Str) -> u8 { io.report(2, "shortnames: {system.unquoted_line(message)}") }

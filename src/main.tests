@@ -46,13 +46,14 @@ const folders_text = """
       1. Coffee 2020.dbf -> COFFEE~1.DBF
       2. placeholder: COFFEE~2.DBF
       3. Coffee 2019.dbf -> COFFEE~3.DBF
-      Then delete the 1 placeholder.
+      Then delete the placeholders.
   """
 
 test "the report has each folder's competing names and its order" with scenarios {
   with_tree(() => {
-    expect run_command("{inputs} tree")
-      == CommandResult { stdout: "Folders at risk: 2\n\n{folders_text}\n" }
+    expect run_command("{inputs} tree") == CommandResult {
+      stdout: "Settings files read: 0\nReferences: 0\nFolders at risk: 2\n\n{folders_text}\n",
+    }
   })
 }
 
@@ -77,6 +78,86 @@ test "a folder that can't be read makes the survey incomplete" with scenarios {
     expect run.exit_code == 3
     expect run.stdout.contains("NOT SURVEYED\n  Price Lists: access is denied\n")
     expect not run.stdout.contains("FOLDER Price Lists")
+  })
+}
+
+const settings = """
+  ledger=D:\\TRADE\\TRADEL~1.DBF
+  windows=C:\\PROGRA~1
+  tea=PRICEL~1\\tea.dbf
+  old=D:\\TRADE\\PRICEL~2\\COFFEE~3.DBF
+  lists=%TRADE%\\PRICEL~2
+  new=D:\\TRADE\\PRICEL~2\\COFFEE~1.DBF
+  """
+
+const references_text = """
+  Settings files read: 1
+  References: 6
+    could reach the wrong file: 2
+    could fail: 2
+    not judged: 1
+    safe: 1
+  Folders at risk: 2
+
+  COULD REACH THE WRONG FILE
+    app.ini:6: D:\\TRADE\\PRICEL~2\\COFFEE~1.DBF
+      meant Price Lists/Coffee 2020.dbf
+      expected to open Price Lists/Coffee 2019.dbf
+    app.ini:5: \\PRICEL~2
+      meant Price Lists
+      expected to hold, but in another order could open Price Levels
+      its folder is a guess
+
+  COULD FAIL
+    app.ini:4: D:\\TRADE\\PRICEL~2\\COFFEE~3.DBF
+      meant Price Lists/Coffee 2019.dbf
+      expected to open nothing
+    app.ini:3: PRICEL~1\\tea.dbf
+      meant Price Levels/tea.dbf
+      expected to hold, but in another order could open nothing
+
+  NOT JUDGED
+    app.ini:2: C:\\PROGRA~1
+      its alias isn't below any --root
+
+  SAFE
+    app.ini:1: D:\\TRADE\\TRADEL~1.DBF
+      meant Trade ledger.dbf
+
+  FOLDER .
+    Competing names:
+      Price Levels: was PRICEL~1, expected PRICEL~1
+        mentioned in app.ini
+  """
+
+test "references are ranked, whatever order they were written in" with scenarios {
+  with_tree(() => {
+    write_file("tree/app.ini", settings)
+    run = run_command("{inputs} --root D:/TRADE tree")
+    expect run.exit_code == 1
+    expect run.stdout.first_bytes(references_text.size) == references_text
+  })
+}
+
+test "other files are read on request" with scenarios {
+  with_tree(() => {
+    write_file("tree/menu.prg", "USE COFFEE~1.DBF")
+    write_file("win.ini", "load=TRADEL~1.DBF")
+    expect run_command("{inputs} tree").exit_code == 0
+    expect run_command("{inputs} --settings '*.PRG' tree").exit_code == 1
+    expect run_command("{inputs} tree win.ini").stdout.contains("SAFE\n  win.ini:1: TRADEL~1.DBF\n")
+    expect run_command("{inputs} tree lost.ini") == refusal("lost.ini: no such file or folder")
+  })
+}
+
+test "a settings file that can't be read or judged is never all clear" with scenarios {
+  with_tree(() => {
+    write_file("tree/app.ini", "x=UNKNOW~1")
+    expect run_command("{inputs} tree").exit_code == 3
+
+    main_host().edit_disk(disk => disk.denied = ["tree/app.ini"])
+    run = run_command("{inputs} tree")
+    expect run.exit_code == 3 and run.stdout.contains("NOT SURVEYED\n  app.ini: access is denied\n")
   })
 }
 

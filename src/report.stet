@@ -1,6 +1,7 @@
 // Writes the survey for a person to read.
 import ./competition { Competitor, FolderAtRisk }
 import ./encoding
+import ./findings { Finding, Judgement, Verdict }
 import ./ordering { Obstacle, Step }
 import ./survey { Survey }
 
@@ -18,11 +19,79 @@ fn Page.heading(edit self, title: Str) {
 
 pub fn render(survey: Survey) -> Text {
   var page = Page {}
-  page.line(0, "Folders at risk: {survey.folders.size}")
+  page.add_summary(survey)
+  for at, finding in survey.references {
+    verdict = finding.judgement.verdict
+    if survey.references.get(at - 1)?.judgement.verdict != verdict {
+      page.heading(title(verdict).upper_ascii())
+    }
+
+    page.add_finding(finding)
+  }
+
   if not survey.not_surveyed.is_empty() { page.heading("NOT SURVEYED") }
   for gap in survey.not_surveyed { page.line(1, "{gap.path}: {gap.reason}") }
   for folder in survey.folders { page.add_folder(folder) }
   page.text
+}
+
+table title(verdict: Verdict) -> Str {
+  :wrong_file => "could reach the wrong file"
+  :failure    => "could fail"
+  :not_judged => "not judged"
+  :safe       => "safe"
+}
+
+fn Page.add_summary(edit self, survey: Survey) {
+  @line(0, "Settings files read: {survey.settings_files_read}")
+  @line(0, "References: {survey.references.size}")
+  for verdict in Verdict.all {
+    count = survey.references.count(finding => finding.judgement.verdict == verdict)
+    if count > 0 { @line(1, "{title(verdict)}: {count}") }
+  }
+
+  if not survey.not_surveyed.is_empty() { @line(0, "Not surveyed: {survey.not_surveyed.size}") }
+  @line(0, "Folders at risk: {survey.folders.size}")
+}
+
+fn Page.add_finding(edit self, finding: Finding) {
+  judgement = finding.judgement
+  @line(1, "{finding.file}:{finding.line}: {finding.text}")
+  if judgement.meant is some(path) {
+    @line(2, "meant {path}")
+  } else if judgement.verdict is not :not_judged {
+    @line(2, "the table doesn't say what it meant")
+  }
+
+  if describe_danger(judgement) is some(danger) { @line(2, danger) }
+  if judgement.doubt is some(doubt) { @line(2, doubt.message) }
+  if judgement.guessed_among is some(places) {
+    @line(
+      2,
+      if places == 1 {
+        "its folder is a guess"
+      } else {
+        "its folder is a guess: the worst of {places} that fit"
+      },
+    )
+  }
+}
+
+fn describe_danger(judgement: Judgement) -> Text? {
+  if judgement.verdict is :safe | :not_judged { return none }
+  other_orders = if judgement.could_open is some(path) {
+    "could open {path}"
+  } else {
+    "could open nothing"
+  }
+
+  match judgement.expected {
+    :wrong_file => "expected to open {try judgement.could_open}"
+    :failure if judgement.verdict is :failure => "expected to open nothing"
+    :failure => "expected to open nothing, but in another order {other_orders}"
+    :right_file => "expected to hold, but in another order {other_orders}"
+    :unknown => other_orders
+  }
 }
 
 fn Page.add_folder(edit self, folder: FolderAtRisk) {
@@ -51,6 +120,10 @@ fn Page.add_competitor(edit self, competitor: Competitor) {
   }
 
   @line(2, "{competitor.name}: {was}, {expected}")
+  if not competitor.mentioned_in.is_empty() {
+    @line(3, "mentioned in {competitor.mentioned_in.join(", ")}")
+  }
+
   if competitor.may_clash {
     @line(3, "its name may be in use when it's copied, so one file could overwrite another")
   }
@@ -68,10 +141,7 @@ fn Page.add_order(edit self, steps: [Step]) {
     @line(2, "{at + 1}. {action}")
   }
 
-  placeholders = steps.count(step => step is :placeholder(_))
-  if placeholders > 0 {
-    @line(2, "Then delete the {placeholders.with_noun("placeholder", "placeholders")}.")
-  }
+  if steps.any(step => step is :placeholder(_)) { @line(2, "Then delete the placeholders.") }
 }
 
 fn describe_obstacle(obstacle: Obstacle) -> Text {

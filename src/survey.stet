@@ -1,11 +1,20 @@
 // Gathers everything that the survey has found.
 import ./competition { FolderAtRisk }
 import ./disk { Gap }
+import ./findings { Finding, Findings, ranked, wrong_files_lead }
 import ./forecast { Forecast }
 
-pub data Survey { folders: List<FolderAtRisk>, not_surveyed: List<Gap> }
+pub data Survey {
+  settings_files_read: Size,
+  references: List<Finding>,
+  not_surveyed: List<Gap>,
+  folders: List<FolderAtRisk>,
+}
 
-pub fn Survey.new(forecast: Forecast, take gaps: List<Gap>) -> Survey {
+pub fn Survey.new(forecast: Forecast, findings: Findings, take gaps: List<Gap>) -> Survey {
+  claim is_permutation(result.references, findings.found)
+  claim wrong_files_lead(result.references)
+
   for id, node in forecast.tree.nodes {
     if node.kind is :link and not node.children.is_empty() {
       reason = "the table has files below it, but links aren't followed"
@@ -14,7 +23,12 @@ pub fn Survey.new(forecast: Forecast, take gaps: List<Gap>) -> Survey {
   }
 
   gaps.sort_by(gap => gap.path[..])
-  Survey { folders: competition.folders_at_risk(forecast), not_surveyed: gaps }
+  Survey {
+    settings_files_read: findings.files_read,
+    references: ranked(findings.found),
+    not_surveyed: gaps,
+    folders: competition.folders_at_risk(forecast, findings.mentioned_in),
+  }
 }
 
 pub table Conclusion | exit_code: u8 {
@@ -24,6 +38,17 @@ pub table Conclusion | exit_code: u8 {
 }
 
 pub fn Survey.conclusion(self) -> Conclusion {
-  if not @not_surveyed.is_empty() { return :incomplete }
-  if @folders.any(folder => folder.may_lose_a_file()) { :endangered } else { :all_clear }
+  // It's all clear just when nothing was missed, every reference is safe and no file may be lost.
+  claim (result.exit_code == 0)
+    == (@not_surveyed.is_empty()
+      and every finding in @references { finding.judgement.verdict is :safe }
+      and every folder in @folders { not folder.may_lose_a_file() })
+
+  if @references.any(finding => finding.judgement.verdict is :wrong_file | :failure)
+      or @folders.any(folder => folder.may_lose_a_file()) {
+    return :endangered
+  }
+
+  has_doubts = @references.any(finding => finding.judgement.verdict is :not_judged)
+  if has_doubts or not @not_surveyed.is_empty() { :incomplete } else { :all_clear }
 }

@@ -43,3 +43,17 @@ expect_text '1. Report <fc><U+000a>.txt -> REPORT~1.TXT'
 printf 'Report loop.txt/Some file,SOMEFI~1\n' >> aliases.csv
 survey 3 tree
 expect_text "Report loop.txt: the table has files below it, but links aren't followed"
+
+# A pipe or a link with a settings file's name is reported, and not read.
+mkfifo tree/pipe.ini
+echo 'x=REPORT~1.TXT' > outside.ini
+ln -s ../outside.ini tree/link.ini
+survey 3 tree
+expect_text '  pipe.ini: '
+expect_text '  link.ini: '
+
+# The registry editor writes UTF-16.
+{ printf '\377\376'; printf '"File"="D:\\\\TRADE\\\\REPORT~1.TXT"\r\n' | iconv -f ascii -t utf-16le; } > tree/old.reg
+survey 1 --root 'D:\TRADE' tree
+expect_text 'old.reg:1: D:\\TRADE\\REPORT~1.TXT'
+expect_text 'expected to open Report a.txt'

@@ -1,0 +1,51 @@
+// Chooses the tree's settings files, and reads them.
+import glob
+import io
+import ./disk { Gap }
+import ./encoding
+import ./findings { Findings }
+import ./forecast { Forecast }
+import ./rule { fold }
+
+const extensions: Set<Text> = Set.of(
+  "BAT CFG CMD CNF CONF CONFIG DSN ENV INF INI JSON PROPERTIES PS1 REG TOML UDL VBS XML YAML YML".split(
+    ' '
+  ).map(word => Text(word))
+)
+
+fn is_settings_file(name: Str, patterns: [Text]) -> Bool {
+  folded = fold(name)
+  folded.cut_last('.').1 is some(extension) and extensions.has(extension)
+    or patterns.any(pattern => glob.matches_wildcard(fold(pattern), folded))
+}
+
+// Reads the files that have a usual extension or match a pattern, in the order of their paths. One
+// that can't be read, or is a link or a pipe, becomes a gap.
+pub fn scan_tree(
+  root: io.Folder,
+  forecast: Forecast,
+  patterns: [Text],
+  edit findings: Findings,
+  edit gaps: List<Gap>,
+) {
+  var chosen = List<(Text, Size)>()
+  for id, node in forecast.tree.nodes {
+    if node.kind is :file | :link | :special and is_settings_file(node.name, patterns) {
+      chosen.push((forecast.tree.path(id), node.parent))
+    }
+  }
+
+  chosen.sort()
+  for (path, home) in chosen {
+    bytes = root.open(path).read_all() catch e {
+      gaps.push(disk.gap_at(path, e))
+      continue
+    }
+
+    findings.add_file(forecast, path, home, encoding.decode(bytes))
+  }
+}
+
+expect is_settings_file(each("app.ini", "RUN.Bat", "web.exe.config", ".env"), [])
+expect not is_settings_file(each("ini", "app.ini.bak", "notes.txt"), ["*.prg"])
+expect is_settings_file("Menu.PRG", ["*.txt", "*.prg"])
