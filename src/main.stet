@@ -21,6 +21,7 @@ data Options {
   order: CopyOrder = :name,  // the order that the copy is expected to use
   roots: List<Text>,         // a path by which the old programs reach the tree, such as D:\TRADE
   patterns: List<Text>,      // also read the files with names like this, such as '*.prg'
+  json: Bool,                // print JSON
   tree: cli.File,
   others: List<cli.File>,  // settings files that aren't in the tree
 }
@@ -77,7 +78,8 @@ fn main() -> u8 {
     }
   }
 
-  io.with_stdout(add => add(report.render(survey))) catch e {
+  output = if options.json { json.encode(survey) + "\n" } else { report.render(survey) }
+  io.with_stdout(add => add(output)) catch e {
     return complain("the report is incomplete: {e.unquoted()}")
   }
 

@@ -1,4 +1,5 @@
 // These tests run the real main on a simulated machine.
+import json
 import server/scenarios { CommandResult, main_host, run_command, write_file }
 
 const aliases = """
@@ -158,6 +159,21 @@ test "a settings file that can't be read or judged is never all clear" with scen
     main_host().edit_disk(disk => disk.denied = ["tree/app.ini"])
     run = run_command("{inputs} tree")
     expect run.exit_code == 3 and run.stdout.contains("NOT SURVEYED\n  app.ini: access is denied\n")
+  })
+}
+
+test "JSON has the verdicts and the orders" with scenarios {
+  with_tree(() => {
+    write_file("tree/app.ini", "old=PRICEL~2/COFFEE~3.DBF")
+    run = run_command("{inputs} --json tree")
+    expect run.exit_code == 1
+
+    printed = json.parse(run.stdout)
+    expect printed.at("references").item(0).at("judgement").json()
+      == `{"verdict":"failure","expected":"failure","meant":"Price Lists/Coffee 2019.dbf"}`
+    expect printed.at("folders").item(1).at("proposal").json()
+      == `{"order":[{"create":["Coffee 2020.dbf","COFFEE~1.DBF"]},{"placeholder":"COFFEE~2.DBF"},`
+        + `{"create":["Coffee 2019.dbf","COFFEE~3.DBF"]}]}`
   })
 }
 

@@ -1,4 +1,5 @@
 // Gathers everything that the survey has found.
+import json { Json }
 import ./competition { FolderAtRisk }
 import ./disk { Gap }
 import ./findings { Finding, Findings, ranked, wrong_files_lead }
@@ -10,6 +11,8 @@ pub data Survey {
   not_surveyed: List<Gap>,
   folders: List<FolderAtRisk>,
 }
+
+pub Survey is Json
 
 pub fn Survey.new(forecast: Forecast, findings: Findings, take gaps: List<Gap>) -> Survey {
   claim is_permutation(result.references, findings.found)
