@@ -177,6 +177,15 @@ test "JSON has the verdicts and the orders" with scenarios {
   })
 }
 
+test "a table for another tree doesn't pass unnoticed" with scenarios {
+  with_tree(() => {
+    write_file("other/readme.txt", "")
+    expect run_command("{inputs} other").stdout.ends_with(
+      "IN THE TABLE BUT NOT IN THE TREE\n  Price Levels\n  Price Lists\n  Trade ledger.dbf\n"
+    )
+  })
+}
+
 fn refusal(message: Str) -> CommandResult {
   CommandResult { exit_code: 2, stderr: "shortnames: {message}\n" }
 }

@@ -31,6 +31,8 @@ pub fn render(survey: Survey) -> Text {
 
   if not survey.not_surveyed.is_empty() { page.heading("NOT SURVEYED") }
   for gap in survey.not_surveyed { page.line(1, "{gap.path}: {gap.reason}") }
+  if not survey.gone.is_empty() { page.heading("IN THE TABLE BUT NOT IN THE TREE") }
+  for path in survey.gone { page.line(1, path) }
   for folder in survey.folders { page.add_folder(folder) }
   page.text
 }
@@ -51,6 +53,10 @@ fn Page.add_summary(edit self, survey: Survey) {
   }
 
   if not survey.not_surveyed.is_empty() { @line(0, "Not surveyed: {survey.not_surveyed.size}") }
+  if not survey.gone.is_empty() {
+    @line(0, "In the table but not in the tree: {survey.gone.size}")
+  }
+
   @line(0, "Folders at risk: {survey.folders.size}")
 }
 

@@ -4,11 +4,14 @@ import ./competition { FolderAtRisk }
 import ./disk { Gap }
 import ./findings { Finding, Findings, ranked, wrong_files_lead }
 import ./forecast { Forecast }
+import ./tree { Tree }
 
 pub data Survey {
   settings_files_read: Size,
   references: List<Finding>,
   not_surveyed: List<Gap>,
+  // What the table has and the tree doesn't. A folder stands for all that it held.
+  gone: List<Text>,
   folders: List<FolderAtRisk>,
 }
 
@@ -30,8 +33,20 @@ pub fn Survey.new(forecast: Forecast, findings: Findings, take gaps: List<Gap>) 
     settings_files_read: findings.files_read,
     references: ranked(findings.found),
     not_surveyed: gaps,
+    gone: gone_paths(forecast.tree),
     folders: competition.folders_at_risk(forecast, findings.mentioned_in),
   }
+}
+
+fn gone_paths(tree: Tree) -> List<Text> {
+  var paths = List<Text>()
+  for id, node in tree.nodes {
+    if node.kind is :gone and tree.nodes[node.parent].kind is not :gone {
+      paths.push(tree.path(id))
+    }
+  }
+
+  paths.sorted()
 }
 
 pub table Conclusion | exit_code: u8 {
