@@ -26,7 +26,16 @@ pub fn find_all(rule: Rule, vocabulary: Vocabulary, text: Str) -> List<Mention> 
   var found = List<Mention>()
   for index, line in text.replace("\r\n", "\n").split_in(line_ends).list() {
     if not line.contains(rule.marker) { continue }
-    scanner = Scanner { rule, vocabulary, chars: line.char_list(), folded: fold(line).char_list() }
+
+    // Firms' names often have an ampersand, which XML and batch files have to escape.
+    plain = line.replace("&amp;", "&").replace("^&", "&")
+    scanner = Scanner {
+      rule,
+      vocabulary,
+      chars: plain.char_list(),
+      folded: fold(plain).char_list(),
+    }
+
     scanner.find_paths(index + 1, edit found)
   }
 

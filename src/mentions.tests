@@ -3,6 +3,7 @@ fn vocabulary() -> Vocabulary {
   for name in [
     "Smith, Jones & Co",
     "Smith",
+    "SMITH&~1",
     "REPORT~1.TXT",
     "REPORT~1",
     "(OLD)P~1",
@@ -41,6 +42,10 @@ test "known names may have spaces and punctuation" {
   expect paths(`x=smith, jones & co\(old)p~1\a, b`) == "relative smith, jones & co|(old)p~1|a"
   expect paths(`A~1\Smith, Jones & Co,1`) == "relative A~1|Smith, Jones & Co"
   expect paths(`A~1\Smith-Old`) == "relative A~1|Smith-Old"
+}
+
+test "an escaped ampersand is part of its name" {
+  expect paths(each(`<dir>C:\SMITH&amp;~1</dir>`, `cd C:\SMITH^&~1`)) == "full C:|SMITH&~1"
 }
 
 test "a known alias is found when an option is glued to it" {
