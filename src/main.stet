@@ -13,6 +13,9 @@ import ./rule { Rule }
 import ./settings_files
 import ./survey { Survey }
 
+// The survey changes nothing on the disk.
+claim never uses files except [files.read]
+
 // Finds references to numbered short names, such as REPORT~1.TXT, that could point at a different
 // file once the tree is copied. It changes nothing.
 data Options {
