@@ -8,6 +8,8 @@ SPEC.md is a short brief, so these were decided without the owner.
   creation order.
 - **What if only some of a folder's aliases can be given back?** That folder gets no order, only the
   reasons, since a partial order could be mistaken for a whole one.
+- **Are aliases that come from a hash, as NTFS's do after ~4, in scope?** They aren't predicted. One
+  in the table leaves its folder with no order, and a reference to it is reported as able to fail.
 
 ## Rules that must always hold
 1. If I follow a proposed order, every file gets exactly the alias that the table records, and no
@@ -17,3 +19,32 @@ SPEC.md is a short brief, so these were decided without the owner.
 4. A reference that could silently reach the wrong file is listed above one that would simply fail.
 5. I'm told of whatever the survey couldn't read or couldn't judge. It's never counted as safe.
 6. The survey changes nothing on my disk.
+
+## Other rules
+- Case is ignored in names, aliases and patterns. A table row prefers the name with its spelling.
+- The table, the rule and settings files may be UTF-8 or UTF-16. Anything else is read as Latin-1,
+  and so is a byte of a file name that isn't UTF-8.
+- The report shows such a byte as `<fc>`, and a control character as `<U+000a>`. In JSON the byte
+  is the code point U+10FE00 plus its value.
+- A table that gives a file two aliases, or an alias two owners, is refused. An alias that's empty
+  or repeats the file's name means that it had none.
+- Links, pipes and devices take aliases, but are never followed or read. One with a settings file's
+  name, or a link with table rows below it, is listed as not surveyed.
+- A folder is at risk if names compete in it, or a recorded alias could move. Only those get orders.
+- In an order, files that the table doesn't know come last, and are kept off the aliases of files
+  that are gone.
+- A name that's already in use when it's copied is reported as a clash. Verdicts suppose that it
+  then creates nothing, though a real copy may overwrite or merge.
+- A relative path starts in its settings file's folder, if the table records its alias there.
+  Otherwise, or after a variable, its place is guessed, and the worst place that fits is reported.
+- Once any `--root` is given, a path with a drive or a server that's below none of them isn't judged.
+- An alias that the table doesn't record is only judged if a root or a recorded alias says which
+  folder it's in. Whatever it could open then counts as the wrong file.
+- A path through a rival folder reaches the wrong file only if the rest of it could exist there, or
+  if that folder can't be seen into. Otherwise it fails.
+- A path that goes on to a name that doesn't exist is judged as far as its last known name.
+- Among equal verdicts, what goes wrong in the expected order comes first.
+- `&amp;` and `^&` are read as `&`. A path that's encoded in any other way, such as a registry value
+  in hex, or is split over lines, isn't found.
+- A marker and a number with no letter just before them, like `%~1`, are only a reference if the
+  table or the tree has that name.

@@ -1,0 +1,1 @@
+{ "letters": 6, "marker": "~", "first_number": 1, "last_number": 999999 }

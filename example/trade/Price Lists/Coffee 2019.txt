@@ -1,0 +1,1 @@
+Santos 2.10

@@ -1,0 +1,1 @@
+Balance 0.00
