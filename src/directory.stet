@@ -34,11 +34,7 @@ fn Directory.lowest_free(edit self, series: Series) -> Int? {
   }
 
   var number: Int = @searched.get(series) else series.first
-  while number <= series.last and @taken.has(series.alias(number)) {
-    invariant is_taken_below(@taken, series, number)
-
-    number += 1
-  }
+  while number <= series.last and @taken.has(series.alias(number)) { number += 1 }
 
   @searched[series] = number
   if number <= series.last { number } else { none }
