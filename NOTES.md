@@ -38,6 +38,8 @@ SPEC.md is a short brief, so these were decided without the owner.
 - A relative path starts in its settings file's folder, if the table records its alias there.
   Otherwise, or after a variable, its place is guessed, and the worst place that fits is reported.
 - Once any `--root` is given, a path with a drive or a server that's below none of them isn't judged.
+- An alias in a `--root` itself is taken on trust. Any other that's above the tree, or out of sight
+  below it, keeps its reference from being called safe.
 - An alias that the table doesn't record is only judged if a root or a recorded alias says which
   folder it's in. Whatever it could open then counts as the wrong file.
 - A path through a rival folder reaches the wrong file only if the rest of it could exist there, or

@@ -14,7 +14,7 @@ pub type Expected = wrong_file | failure | unknown | right_file
 pub table Doubt | message: Str {
   outside_roots | "its alias isn't below any --root"
   nowhere       | "it matches nothing in the table and the tree"
-  cut_short     | "part of it is below a link, an unreadable folder or an unknown name"
+  cut_short     | "one of its aliases is above the tree, or below a link, an unreadable folder or an unknown name"
 }
 
 pub data Judgement {

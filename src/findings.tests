@@ -56,7 +56,8 @@ test "a guess is judged by the worst place that it fits" {
 }
 
 test "a reference isn't safe if one of its aliases is out of sight" {
-  expect judged("OLDSER~1").verdict == :safe
+  expect judged(each("OLDSER~1", `D:\TRADE\LEDGER~1.DBF`)).verdict == :safe
+  expect judged(`D:\TRADEF~1\LEDGER~1.DBF`).verdict == :not_judged
   expect judged(`OLDSER~1\REPORT~1.TXT`)
     == Judgement { verdict: :not_judged, meant: "Old server", doubt: :cut_short }
 }

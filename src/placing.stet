@@ -91,7 +91,7 @@ pub fn Atlas.guess(self, forecast: Forecast, names: [Text]) -> List<Route> {
   if not routes.is_empty() { return routes }
 
   for skipped in 1..names.size {
-    if follow(forecast, top, names[skipped..]) is some(route) and route.has_recorded_alias {
+    if follow(forecast, top, names, skipped) is some(route) and route.has_recorded_alias {
       return [route]
     }
   }

@@ -12,16 +12,16 @@ pub type Route {
   hops: List<Hop>,
   pub readonly has_recorded_alias: Bool,
   // The route ends early at a link, or at a name that isn't known, such as a log that's yet to be
-  // written. This is true if the rest of the path had another alias.
+  // written. This is true if the path had another alias, before the route's start or after its end.
   pub readonly leaves_out_alias: Bool,
 } where hops.size > 0
 
 pub type Arrival = right_file | wrong_file(Id) | nothing
 
-// Returns none if the route would end before the path's first alias.
-pub fn follow(forecast: Forecast, start: Id, names: [Text]) -> Route? {
+// Follows the names, apart from the first `skipped`. Returns none if it would meet no alias.
+pub fn follow(forecast: Forecast, start: Id, names: [Text], skipped: Size = 0) -> Route? {
   var hops = List<Hop>(), at = start, has_alias = false, has_recorded_alias = false
-  for name in names {
+  for name in names[skipped..] {
     if forecast.tree.nodes[at].kind.is_opaque { break }
     meant = forecast.tree.meant_by(at, name)
     if forecast.rule.is_numbered(name) {
@@ -36,7 +36,10 @@ pub fn follow(forecast: Forecast, start: Id, names: [Text]) -> Route? {
   }
 
   if not has_alias { return none }
-  leaves_out_alias = names[hops.size..].any(name => forecast.rule.is_numbered(name))
+  leaves_out_alias = [names[..skipped], names[skipped + hops.size..]].any(part => {
+    part.any(name => forecast.rule.is_numbered(name))
+  })
+
   Route { start, hops, has_recorded_alias, leaves_out_alias }
 }
 
