@@ -6,16 +6,15 @@ import ./encoding
 import ./findings { Findings }
 import ./forecast { Forecast }
 import ./rule { fold }
+import ./tree { Id }
 
-const extensions: Set<Text> = Set.of(
-  "BAT CFG CMD CNF CONF CONFIG DSN ENV INF INI JSON PROPERTIES PS1 REG TOML UDL VBS XML YAML YML".split(
-    ' '
-  ).map(word => Text(word))
-)
+const extensions = """
+  BAT CFG CMD CNF CONF CONFIG DSN ENV INF INI JSON PROPERTIES PS1 REG TOML UDL VBS XML YAML YML
+  """
 
 fn is_settings_file(name: Str, patterns: [Text]) -> Bool {
   folded = fold(name)
-  folded.cut_last('.').1 is some(extension) and extensions.has(extension)
+  folded.cut_last('.').1 is some(extension) and extensions.words().has(extension)
     or patterns.any(pattern => glob.matches_wildcard(fold(pattern), folded))
 }
 
@@ -28,7 +27,7 @@ pub fn scan_tree(
   edit findings: Findings,
   edit gaps: List<Gap>,
 ) {
-  var chosen = List<(Text, Size)>()
+  var chosen = List<(Text, Id)>()
   for id, node in forecast.tree.nodes {
     if node.kind is :file | :link | :special and is_settings_file(node.name, patterns) {
       chosen.push((forecast.tree.path(id), node.parent))
