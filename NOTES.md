@@ -1,15 +1,7 @@
 # Notes
 
 ## Open questions
-SPEC.md is a short brief, so these were decided without the owner.
-- **What do the rule and the table look like?** The brief gives no formats. The rule is a JSON file
-  and the table is CSV.
-- **Which order will the copy use?** Nobody can be sure, so a reference is judged over every
-  creation order.
-- **What if only some of a folder's aliases can be given back?** That folder gets no order, only the
-  reasons, since a partial order could be mistaken for a whole one.
-- **Are aliases that come from a hash, as NTFS's do after ~4, in scope?** They aren't predicted. One
-  in the table leaves its folder with no order, and a reference to it is reported as able to fail.
+None.
 
 ## Rules that must always hold
 1. If I follow a proposed order, every file gets exactly the alias that the table records, and no
@@ -19,8 +11,16 @@ SPEC.md is a short brief, so these were decided without the owner.
 4. A reference that could silently reach the wrong file is listed above one that would simply fail.
 5. I'm told of whatever the survey couldn't read or couldn't judge. It's never counted as safe.
 6. The survey changes nothing on my disk.
+7. If a settings file that was read names a recorded alias that the copy could take from its owner,
+   the survey lists that reference and doesn't end with exit code 0.
 
 ## Other rules
+- The rule is a JSON file, and the table is CSV.
+- Nobody can be sure which order the copy will use, so a reference is judged over every order.
+- If only some of a folder's aliases can be given back, it gets no order, only the reasons, since a
+  partial order could be mistaken for a whole one.
+- Aliases that come from a hash, as NTFS's do after ~4, aren't predicted. One in the table leaves
+  its folder with no order, and a reference to it is reported as able to fail.
 - Case is ignored in names, aliases and patterns. A table row prefers the name with its spelling.
 - The table, the rule and settings files may be UTF-8 or UTF-16. Anything else is read as Latin-1,
   and so is a byte of a file name that isn't UTF-8.
