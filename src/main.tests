@@ -206,3 +206,118 @@ test "bad input is refused" with scenarios {
     expect run_command("{inputs} tree").stderr.starts_with("shortnames: rule.json: ")
   })
 }
+
+const root = `--root 'D:\TRADE'`
+
+// Starts with the default rule, a table of these rows, and these files.
+fn with_trade(rows: Str, files: [(Str, Str)], scene: fn()) {
+  scenarios.run(main, autostart: false, () => {
+    write_file("rule.json", "\{}")
+    write_file("aliases.csv", "path,alias\n{rows}\n")
+    for (path, text) in files { write_file(path, text) }
+    scene()
+  })
+}
+
+fn outcome(exit_code: u8, printed: Str) -> CommandResult {
+  CommandResult { exit_code, stdout: "{printed}\n" }
+}
+
+test "a recorded alias with an accent that the rule replaces could fail" with scenarios {
+  printed = """
+    Settings files read: 1
+    References: 1
+      could fail: 1
+    Folders at risk: 1
+
+    COULD FAIL
+      app.ini:1: D:\\TRADE\\MÜLLER~1.TXT
+        meant Müller GmbH.txt
+        expected to open nothing
+
+    FOLDER .
+      Competing names:
+        Müller AG.txt: was MÜLLER~2.TXT, expected M_LLER~1.TXT
+        Müller GmbH.txt: was MÜLLER~1.TXT, expected M_LLER~2.TXT
+          mentioned in app.ini
+      No order gives every alias back:
+        the rule never gives MÜLLER~2.TXT to Müller AG.txt
+        the rule never gives MÜLLER~1.TXT to Müller GmbH.txt
+    """
+
+  with_trade(
+    "Müller AG.txt,MÜLLER~2.TXT\nMüller GmbH.txt,MÜLLER~1.TXT",
+    [
+      ("trade/Müller AG.txt", ""),
+      ("trade/Müller GmbH.txt", ""),
+      ("trade/app.ini", `file=D:\TRADE\MÜLLER~1.TXT`),
+    ],
+    () => {
+      expect run_command("{inputs} {root} trade") == outcome(1, printed)
+    },
+  )
+}
+
+test "a recorded alias with an accent that the rule keeps can be given back" with scenarios {
+  printed = """
+    Settings files read: 1
+    References: 1
+      could reach the wrong file: 1
+    Folders at risk: 1
+
+    COULD REACH THE WRONG FILE
+      app.ini:1: D:\\TRADE\\MÜLLER~1.TXT
+        meant Müller GmbH.txt
+        expected to open Müller AG.txt
+
+    FOLDER .
+      Competing names:
+        Müller AG.txt: was MÜLLER~2.TXT, expected MÜLLER~1.TXT
+        Müller GmbH.txt: was MÜLLER~1.TXT, expected MÜLLER~2.TXT
+          mentioned in app.ini
+      Create in this order:
+        1. app.ini
+        2. Müller GmbH.txt -> MÜLLER~1.TXT
+        3. Müller AG.txt -> MÜLLER~2.TXT
+    """
+
+  with_trade(
+    "Müller AG.txt,MÜLLER~2.TXT\nMüller GmbH.txt,MÜLLER~1.TXT",
+    [
+      ("trade/Müller AG.txt", ""),
+      ("trade/Müller GmbH.txt", ""),
+      ("trade/app.ini", `file=D:\TRADE\MÜLLER~1.TXT`),
+    ],
+    () => {
+      write_file("rule.json", `{"kept":"~_Ü"}`)
+      expect run_command("{inputs} {root} trade") == outcome(1, printed)
+    },
+  )
+}
+
+test "a recorded alias with another marker could fail" with scenarios {
+  printed = """
+    Settings files read: 1
+    References: 1
+      could fail: 1
+    Folders at risk: 1
+
+    COULD FAIL
+      app.ini:2: report~1.txt
+        meant Report A.txt
+        expected to open nothing
+
+    FOLDER .
+      No order gives every alias back:
+        the rule never gives REPORT~1.TXT to Report A.txt
+    """
+
+  with_trade(
+    "Report A.txt,REPORT~1.TXT",
+    [("trade/Report A.txt", ""), ("trade/app.ini", "[files]\nfile=report~1.txt")],
+    () => {
+      write_file("rule.json", `{"marker":"#"}`)
+      expect run_command("{inputs} {root} trade") == outcome(1, printed)
+    },
+  )
+}
