@@ -1,3 +1,5 @@
+import unicode
+import ./rule { Rule }
 import ./samples
 import ./tree { top }
 
@@ -65,4 +67,76 @@ test "a reference isn't safe if one of its aliases is out of sight" {
 test "a file is noted once for each entry that it mentions" {
   expect findings_for("REPORT~1.TXT report~1.txt").mentioned_in
     == Map.of_pairs([(3, Set.of([Text("a.ini")]))])
+}
+
+// A table may come from a disk with any rule, so its aliases may have any shape.
+table Piece | text: Str {
+  letter    | "B"
+  letters   | "REP"
+  digit     | "7"
+  accent    | "Ü"
+  cyrillic  | "Ж"
+  symbol    | "€"
+  ampersand | "&"
+  bracket   | "("
+  plus      | "+"
+  dash      | "-"
+  space     | "X Y"
+}
+
+table Ending | text: Str {
+  tilde      | "~1"
+  hash       | "#12"
+  underscore | "_1"
+  lettered   | "~A"
+  unnumbered | ""
+}
+
+table Extension | text: Str {
+  missing       | ""
+  short         | ".TXT"
+  accented      | ".ÖL"
+  long          | ".HTML"
+}
+
+table Marker | text: Str {
+  tilde      | "~"
+  hash       | "#"
+}
+
+type Pieces = List<Piece> where it.size <= 4
+data OldAlias { pieces: Pieces, ending: Ending, extension: Extension }
+
+fn OldAlias.text(self) -> Text {
+  "Q{@pieces.map(piece => piece.text).join("")}{@ending.text}{@extension.text}"
+}
+
+// Surveys a line beside data/Lost name, whose recorded alias is one that the copy won't give it.
+fn findings_with_alias(alias: Str, marker: Marker, line: Str) -> Findings {
+  forecast = samples.forecast(["data/Lost name/file.txt"], "data/Lost name,{alias}", Rule {
+    marker: marker.text,
+  })
+
+  var findings = Findings.new(forecast, [`D:\TRADE`])
+  findings.add_file(forecast, "a.ini", top, line)
+  findings
+}
+
+test "any recorded alias that the copy loses is reported, however the path reaches it" (
+  drawn: OldAlias,
+  marker: Marker,
+  is_lower_case: Bool,
+) {
+  alias = drawn.text()
+  spelling = if is_lower_case { unicode.lower(alias) } else { alias }
+  for way_in in ["", `data\`, `D:\TRADE\data\`, `\data\`, "trade/data/"] {
+    for way_on in ["", "/file.txt"] {
+      path = "{way_in}{spelling}{way_on}"
+      findings = findings_with_alias(alias, marker, "file=\"{path}\"")
+      expect findings.found.map(found => (found.text, found.judgement.verdict))
+        == [(path, Verdict.failure)]
+      expect findings.found[0].judgement.meant == "data/Lost name{way_on}"
+      expect findings.mentioned_in.keys() == [2]
+    }
+  }
 }
