@@ -80,6 +80,12 @@ The rule is a JSON object. `{}` is the 8.3 rule of FAT disks.
 | `drop_non_ascii` | false | Also leave out anything beyond ASCII that isn't kept. |
 | `replacement` | `_` | What stands for any other character. |
 
+`{}` replaces accented letters, so it gives `Müller AG.txt` the alias `M_LLER~1.TXT`. For a disk
+that keeps them, `kept` must list them, as capitals, along with the other characters that it keeps.
+
+Every alias that the table records counts as one in a settings file, in any case, even if the rule
+could never give it out. If nothing can have that name after the copy, the reference could fail.
+
 ## How far to trust it
 
 Proved:

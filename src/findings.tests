@@ -140,3 +140,16 @@ test "any recorded alias that the copy loses is reported, however the path reach
     }
   }
 }
+
+test "an ordinary name that's an alias elsewhere doesn't draw a path away from where it fits" {
+  forecast = samples.forecast(
+    ["data/notes.txt", "south/Data files/x", "north/data/old/Report B.txt"],
+    "south/Data files,DATA\nnorth/data/old/Report A.txt,REPORT~1.TXT",
+  )
+
+  var findings = Findings.new(forecast, [])
+  findings.add_file(forecast, "a.ini", top, `data\old\REPORT~1.TXT data\notes.txt database`)
+  expect findings.found.map(
+    found => "{found.judgement.verdict.name} {found.judgement.meant else ""}"
+  ) == ["wrong_file north/data/old/Report A.txt", "safe data/notes.txt"]
+}

@@ -1,4 +1,4 @@
-// Finds the paths in a settings file that have a numbered short name in them.
+// Finds the paths in a settings file that have an alias in them.
 //
 // Settings files have no common syntax, and names may hold spaces, commas and brackets. So a name
 // is the longest one that the tree or the table knows, and otherwise a plain word.
@@ -13,19 +13,37 @@ pub type Anchor =
 pub data Mention { line: Size, text: Text, anchor: Anchor, names: List<Text> }
 
 // The names and aliases that exist, folded.
-pub type Vocabulary { names: Set<Text> = Set(), longest: Size = 0 }
+pub type Vocabulary {
+  names: Lexicon = Lexicon {},
+  aliases: Lexicon = Lexicon {},     // The recorded aliases, and the names that could pass for one.
+  has_unmarked_alias: Bool = false,  // If so, even a line without the rule's marker has to be read.
+}
+
+type Lexicon { entries: Set<Text> = Set(), longest: Size = 0 }
+
+fn Lexicon.add(edit self, name: Str) {
+  @entries.add(fold(name))
+  @longest = max(@longest, name.size)
+}
+
+fn Lexicon.has(self, name: Str) -> Bool { @entries.has(fold(name)) }
 
 pub fn Vocabulary.new() -> Vocabulary { Vocabulary {} }
 
-pub fn Vocabulary.add(edit self, name: Str) {
-  @names.add(fold(name))
-  @longest = max(@longest, name.size)
+pub fn Vocabulary.add_name(edit self, rule: Rule, name: Str) {
+  if rule.is_numbered(name) { @add_alias(rule, name) } else { @names.add(name) }
+}
+
+pub fn Vocabulary.add_alias(edit self, rule: Rule, alias: Str) {
+  @names.add(alias)
+  @aliases.add(alias)
+  if not alias.contains(rule.marker) { @has_unmarked_alias = true }
 }
 
 pub fn find_all(rule: Rule, vocabulary: Vocabulary, text: Str) -> List<Mention> {
   var found = List<Mention>()
   for index, line in text.replace("\r\n", "\n").split_in(line_ends).list() {
-    if not line.contains(rule.marker) { continue }
+    if not (line.contains(rule.marker) or vocabulary.has_unmarked_alias) { continue }
 
     // Firms' names often have an ampersand, which XML and batch files have to escape.
     plain = line.replace("&amp;", "&").replace("^&", "&")
@@ -66,8 +84,8 @@ fn Scanner.find_paths(self, line: Size, edit found: List<Mention>) {
 
 // A bare marker and number, like a batch file's %~1, only counts if something has that name.
 fn Scanner.is_alias(self, name: Str) -> Bool {
-  @rule.is_numbered(name)
-    and (name.find_last(@rule.marker_byte()) != 0 or @vocabulary.names.has(fold(name)))
+  @vocabulary.aliases.has(name)
+    or @rule.is_numbered(name) and name.find_last(@rule.marker_byte()) != 0
 }
 
 // Returns how a path that starts here is anchored, and where its names begin. A drive is a name.
@@ -110,11 +128,11 @@ fn Scanner.name_end(self, start: Int) -> Int {
 // Returns the end of the longest known name that starts here and doesn't stop in mid-word.
 fn Scanner.known_end(self, start: Int) -> Int? {
   var name = "", longest: Int? = none
-  for at in start..min(@folded.size, start + @vocabulary.longest) {
+  for at in start..min(@folded.size, start + @vocabulary.names.longest) {
     if @folded[at] is '/' | '\\' { break }
     name.push_char(@folded[at])
     goes_on = @is_letter_or_digit(at + 1) or @has_at(at + 1, ".") and @is_letter_or_digit(at + 2)
-    if not goes_on and @vocabulary.names.has(name) { longest = at + 1 }
+    if not goes_on and @vocabulary.names.entries.has(name) { longest = at + 1 }
   }
 
   longest

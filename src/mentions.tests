@@ -9,7 +9,7 @@ fn vocabulary() -> Vocabulary {
     "(OLD)P~1",
     "Copy of REPORT~1.TXT",
   ] {
-    known.add(name)
+    known.add_name(Rule {}, name)
   }
 
   known

@@ -23,22 +23,20 @@ pub fn Atlas.new(forecast: Forecast, roots: [Text]) -> Atlas {
   var atlas = Atlas { roots: [], called: Map(), vocabulary: Vocabulary.new() }
   for root in roots {
     names = root.split_in(separators).filter(name => name != "")
-    for name in names { atlas.vocabulary.add(name) }
+    for name in names { atlas.vocabulary.add_name(forecast.rule, name) }
     atlas.roots.push(names.map(name => fold(name)))
   }
 
   for id, node in forecast.tree.nodes {
     if id == top { continue }
-    atlas.add(fold(node.name), id)
-    if node.alias is some(alias) { atlas.add(alias, id) }
+    atlas.called.get_or_insert(fold(node.name), []).push(id)
+    atlas.vocabulary.add_name(forecast.rule, node.name)
+    alias = node.alias else continue
+    atlas.called.get_or_insert(alias, []).push(id)
+    atlas.vocabulary.add_alias(forecast.rule, alias)
   }
 
   atlas
-}
-
-fn Atlas.add(edit self, folded: Str, id: Id) {
-  @called.get_or_insert(folded, []).push(id)
-  @vocabulary.add(folded)
 }
 
 // `home` is the settings file's folder, if it's in the tree.
@@ -48,11 +46,11 @@ pub fn Atlas.place(self, forecast: Forecast, mention: Mention, home: Id?) -> Pla
     if home is some(folder)
         and forecast.tree.ancestor(folder, climbs) is some(start)
         and follow(forecast, start, names) is some(route)
-        and route.has_recorded_alias {
+        and route.is_confirmed {
       return :placed(route)
     }
   } else if @root_length(names) is some(length) {
-    if not names[length..].any(name => forecast.rule.is_numbered(name)) { return :outside_roots }
+    if not names[length..].any(name => forecast.is_alias(name)) { return :outside_roots }
     return :placed(follow(forecast, top, names[length..]) else return :nowhere)
   } else if mention.anchor is :full and not @roots.is_empty() {
     return :outside_roots
@@ -87,11 +85,11 @@ fn Atlas.root_length(self, names: [Text]) -> Size? {
 pub fn Atlas.guess(self, forecast: Forecast, names: [Text]) -> List<Route> {
   routes = @possible_starts(forecast, names)
     .filter_map(start => follow(forecast, start, names))
-    .filter(route => route.has_recorded_alias)
+    .filter(route => route.is_confirmed)
   if not routes.is_empty() { return routes }
 
   for skipped in 1..names.size {
-    if follow(forecast, top, names, skipped) is some(route) and route.has_recorded_alias {
+    if follow(forecast, top, names, skipped) is some(route) and route.is_confirmed {
       return [route]
     }
   }
@@ -101,7 +99,7 @@ pub fn Atlas.guess(self, forecast: Forecast, names: [Text]) -> List<Route> {
 
 // The names up to the first alias all have to exist, so the rarest of them narrows the search most.
 fn Atlas.possible_starts(self, forecast: Forecast, names: [Text]) -> List<Id> {
-  first_alias = names.find_where(name => forecast.rule.is_numbered(name)) else return []
+  first_alias = names.find_where(name => forecast.is_alias(name)) else return []
   depth = names[..first_alias + 1].find_min_by(name => @nodes_called(name).size)
     else panic("there's a name")
   Set.of(@nodes_called(names[depth]).filter_map(id => forecast.tree.ancestor(id, depth + 1))).keys()

@@ -10,7 +10,7 @@ data Hop { folded: Text, meant: Id? }
 pub type Route {
   start: Id,
   hops: List<Hop>,
-  pub readonly has_recorded_alias: Bool,
+  pub readonly is_confirmed: Bool,  // Its aliases show that the path may really lead this way.
   // The route ends early at a link, or at a name that isn't known, such as a log that's yet to be
   // written. This is true if the path had another alias, before the route's start or after its end.
   pub readonly leaves_out_alias: Bool,
@@ -20,13 +20,13 @@ pub type Arrival = right_file | wrong_file(Id) | nothing
 
 // Follows the names, apart from the first `skipped`. Returns none if it would meet no alias.
 pub fn follow(forecast: Forecast, start: Id, names: [Text], skipped: Size = 0) -> Route? {
-  var hops = List<Hop>(), at = start, has_alias = false, has_recorded_alias = false
+  var hops = List<Hop>(), at = start, has_alias = false, is_confirmed = false
   for name in names[skipped..] {
     if forecast.tree.nodes[at].kind.is_opaque { break }
     meant = forecast.tree.meant_by(at, name)
-    if forecast.rule.is_numbered(name) {
+    if forecast.is_alias(name) {
       has_alias = true
-      has_recorded_alias = has_recorded_alias or meant is not none
+      is_confirmed = is_confirmed or meant is some(id) and is_landmark(forecast, name, id)
     } else if meant is none {
       break
     }
@@ -37,18 +37,25 @@ pub fn follow(forecast: Forecast, start: Id, names: [Text], skipped: Size = 0) -
 
   if not has_alias { return none }
   leaves_out_alias = [names[..skipped], names[skipped + hops.size..]].any(part => {
-    part.any(name => forecast.rule.is_numbered(name))
+    part.any(name => forecast.is_alias(name))
   })
 
-  Route { start, hops, has_recorded_alias, leaves_out_alias }
+  has_found_all = hops[hops.size - 1].meant is not none and not leaves_out_alias
+  Route { start, hops, is_confirmed: is_confirmed or has_found_all, leaves_out_alias }
+}
+
+// Returns true if finding this entry is enough to place a path. A folder that's simply called DATA
+// isn't, even if that's an alias elsewhere, or it would hide the place where the whole path fits.
+fn is_landmark(forecast: Forecast, name: Str, id: Id) -> Bool {
+  forecast.rule.is_numbered(name) or forecast.tree.nodes[id].alias == fold(name)
 }
 
 // Returns what the route opened on the old disk, if the table says.
 pub fn Route.target(self) -> Id? { @hops[@hops.size - 1].meant }
 
-// Returns the entries that the route opened by a numbered short name.
+// Returns the entries that the route opened by an alias.
 pub fn Route.aliased_entries(self, forecast: Forecast) -> List<Id> {
-  @hops.filter(hop => forecast.rule.is_numbered(hop.folded)).filter_map(hop => hop.meant)
+  @hops.filter(hop => forecast.is_alias(hop.folded)).filter_map(hop => hop.meant)
 }
 
 // Returns where the route leads after the expected copy.

@@ -29,6 +29,7 @@ pub type Tree {
   // These are keyed by a folder and a folded name. Linux allows names that differ only in case.
   by_name: Map<(Id, Text), List<Id>> = Map(),
   by_alias: Map<(Id, Text), Id> = Map(),
+  pub readonly aliases: Set<Text> = Set(),  // Those of every folder, folded.
 }
 
 pub type Conflict = has_other_alias(Text) | has_other_owner(Text)
@@ -63,6 +64,7 @@ pub fn Tree.record(edit self, path: [Str], alias: Str) {
   key = (@nodes[id].parent, folded)
   if @by_alias.get(key) is some(other) { fail Conflict.has_other_owner(@nodes[other].name) }
   @by_alias[key] = id
+  @aliases.add(folded)
   @nodes[id].alias = folded
 }
 
