@@ -153,3 +153,10 @@ test "an ordinary name that's an alias elsewhere doesn't draw a path away from w
     found => "{found.judgement.verdict.name} {found.judgement.meant else ""}"
   ) == ["wrong_file north/data/old/Report A.txt", "safe data/notes.txt"]
 }
+
+test "an alias isn't lost in the name or the option that runs into it" {
+  expect findings_with_alias("SMITH&~1", :tilde, "tool -fSMITH&~1").found.map(found => found.text)
+    == ["SMITH&~1"]
+  expect findings_with_alias("NAME~1", :tilde, "rem lost NAME~1").found.map(found => found.text)
+    == ["NAME~1"]
+}
