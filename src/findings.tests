@@ -113,9 +113,11 @@ fn OldAlias.text(self) -> Text {
 
 // Surveys a line beside data/Lost name, whose recorded alias is one that the copy won't give it.
 fn findings_with_alias(alias: Str, marker: Marker, line: Str) -> Findings {
-  forecast = samples.forecast(["data/Lost name/file.txt"], "data/Lost name,{alias}", Rule {
-    marker: marker.text,
-  })
+  forecast = samples.forecast(
+    ["data/Lost name/file.txt", "Plan Q"],
+    "data/Lost name,{alias}",
+    Rule { marker: marker.text },
+  )
 
   var findings = Findings.new(forecast, [`D:\TRADE`])
   findings.add_file(forecast, "a.ini", top, line)
@@ -159,4 +161,23 @@ test "an alias isn't lost in the name or the option that runs into it" {
     == ["SMITH&~1"]
   expect findings_with_alias("NAME~1", :tilde, "rem lost NAME~1").found.map(found => found.text)
     == ["NAME~1"]
+}
+
+test "any recorded alias that the copy loses is reported, whatever comes before it" (
+  drawn: OldAlias,
+  marker: Marker,
+  before: Text,
+) {
+  alias = drawn.text()
+  var lead_ins = [" ", "=", " -f", " /F", " $\{DIR:-"].map(text => Text(text))
+  if alias != "Q" { lead_ins.push(" plan ") }  // Plan Q itself is a file, and no alias.
+  if alias.contains(marker.text) { lead_ins.extend([" --directory", " see.also."]) }
+  for lead_in in lead_ins {
+    findings = findings_with_alias(alias, marker, "{before}{lead_in}{alias}\\file.txt")
+    expect findings.found.any(found => {
+      found.text == "{alias}\\file.txt"
+        and found.judgement.verdict is :failure
+        and found.judgement.meant == "data/Lost name/file.txt"
+    })
+  }
 }
