@@ -48,6 +48,11 @@ None.
   if that folder can't be seen into. Otherwise it fails.
 - A path that goes on to a name that doesn't exist is judged as far as its last known name.
 - Among equal verdicts, what goes wrong in the expected order comes first.
+- A known alias is found at the end of a longer word, as in `-IINCLUD~1`, unless the whole is a
+  known name or a short one. One with no marker or other punctuation has to be a word of its own,
+  or follow an option of one letter.
+- Where the text can be read as either of two names, the one that begins later is listed only if
+  it's endangered.
 - `&amp;` and `^&` are read as `&`. A path that's encoded in any other way, such as a registry value
   in hex, or is split over lines, isn't found.
 - A marker and a number with no letter just before them, like `%~1`, are only a reference if the

@@ -49,6 +49,7 @@ pub fn Findings.add_file(edit self, forecast: Forecast, file: Str, home: Id?, te
   @files_read += 1
   for mention in mentions.find_all(forecast.rule, @atlas.vocabulary, text) {
     ruling = @rule_on(forecast, mention, home)
+    if mention.is_second_reading and ruling.judgement.verdict is :safe | :not_judged { continue }
     for id in ruling.aliased { @mentioned_in.get_or_insert(id, Set()).add(file) }
     @found.push(Finding {
       file,

@@ -181,3 +181,8 @@ test "any recorded alias that the copy loses is reported, whatever comes before 
     })
   }
 }
+
+test "an alias isn't made out of the end of an ordinary word or another short name" {
+  expect findings_with_alias("DATA", :tilde, "metadata old-data x.data a/xdata").found == []
+  expect findings_with_alias("PORT~1", :hash, "REPORT~1").found == []
+}

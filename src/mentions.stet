@@ -10,7 +10,14 @@ pub type Anchor =
   | full     // It begins with a drive or a server.
   | unknown  // It follows a variable, or begins with one separator.
 
-pub data Mention { line: Size, text: Text, anchor: Anchor, names: List<Text> }
+pub data Mention {
+  line: Size,
+  text: Text,
+  anchor: Anchor,
+  names: List<Text>,
+  // It begins inside a name that makes sense as it stands, so it may not be a reference at all.
+  is_second_reading: Bool,
+}
 
 // The names and aliases that exist, folded.
 pub type Vocabulary {
@@ -68,17 +75,25 @@ const own_folder = "%~DP0"
 // One line. Folding keeps the number of characters, so the two lists share their positions.
 type Scanner { rule: read Rule, vocabulary: read Vocabulary, chars: List<Char>, folded: List<Char> }
 
+// A path from `start` to `end`. A second reading of the line can begin at each of its `overlaps`.
+data Reading { start: Int, end: Int, anchor: Anchor, names: List<Text>, overlaps: List<Int> }
+
 fn Scanner.find_paths(self, line: Size, edit found: List<Mention>) {
   var start = 0
   while start < @chars.size {
-    var names = List<Text>()
-    (anchor, first_name) = @read_anchor(start, edit names)
-    end = @read_names(first_name, edit names)
-    if names.any(name => @is_alias(name)) {
-      found.push(Mention { line, text: @text(start, end), anchor, names })
+    first = @read_path(start)
+    for reading in [first] + first.overlaps.map(at => @read_path(at)) {
+      if not reading.names.any(name => @is_alias(name)) { continue }
+      found.push(Mention {
+        line,
+        text: @text(reading.start, reading.end),
+        anchor: reading.anchor,
+        names: reading.names,
+        is_second_reading: reading.start != start,
+      })
     }
 
-    start = max(end, start + 1)
+    start = max(first.end, start + 1)
   }
 }
 
@@ -105,34 +120,47 @@ fn Scanner.read_anchor(self, start: Int, edit names: List<Text>) -> (Anchor, Int
   (if first_name == start { :relative } else { :full }, first_name)
 }
 
-// Reads names for as long as separators join them, and returns where the last one ends.
-fn Scanner.read_names(self, start: Int, edit names: List<Text>) -> Int {
-  var at = start, end = start
+// Reads names for as long as separators join them.
+fn Scanner.read_path(self, start: Int) -> Reading {
+  var names = List<Text>(), overlaps = List<Int>()
+  (anchor, first_name) = @read_anchor(start, edit names)
+  var at = first_name, end = first_name
   while not @is_drive(at) {
-    name_end = @name_end(at)
+    var name_end = @name_end(at)
     if name_end == at { break }
+
+    // A word ends where an alias in it begins. But if the word is an alias too, or the alias runs
+    // on past it, either could be meant.
+    if @inner_alias(at, name_end) is some((alias_start, alias_end)) {
+      if alias_end > name_end or @is_alias(@text(at, name_end)) {
+        overlaps.push(alias_start)
+      } else {
+        name_end = alias_start
+      }
+    }
+
     names.push(@text(at, name_end))
     end = name_end
     at = @skip_separators(end)
     if at == end { break }
   }
 
-  end
+  Reading { start, end, anchor, names, overlaps }
 }
 
 fn Scanner.name_end(self, start: Int) -> Int {
-  known = @known_end(start) else return @word_end(start)
+  known = @known_end(@vocabulary.names, start) else return @word_end(start)
   if @rule.is_numbered(@text(start, known)) { known } else { max(known, @word_end(start)) }
 }
 
-// Returns the end of the longest known name that starts here and doesn't stop in mid-word.
-fn Scanner.known_end(self, start: Int) -> Int? {
+// Returns the end of the longest entry that starts here and doesn't stop in mid-word.
+fn Scanner.known_end(self, lexicon: Lexicon, start: Int) -> Int? {
   var name = "", longest: Int? = none
-  for at in start..min(@folded.size, start + @vocabulary.names.longest) {
+  for at in start..min(@folded.size, start + lexicon.longest) {
     if @folded[at] is '/' | '\\' { break }
     name.push_char(@folded[at])
     goes_on = @is_letter_or_digit(at + 1) or @has_at(at + 1, ".") and @is_letter_or_digit(at + 2)
-    if not goes_on and @vocabulary.names.entries.has(name) { longest = at + 1 }
+    if not goes_on and lexicon.entries.has(name) { longest = at + 1 }
   }
 
   longest
@@ -143,7 +171,6 @@ fn Scanner.word_end(self, start: Int) -> Int {
   while @is_letter_or_digit(end)
       or @has_at(end, @rule.marker)
       or @folded.get(end) is some('-' | '.' | '$') {
-    if @glued_alias(start, end) is some(alias_start) { return alias_start }
     end += 1
   }
 
@@ -153,19 +180,30 @@ fn Scanner.word_end(self, start: Int) -> Int {
   if trimmed > start { trimmed } else { end }
 }
 
-// Returns where a known alias starts inside a word, as in -IINCLUD~1, if its marker is here.
-fn Scanner.glued_alias(self, word_start: Int, marker: Int) -> Int? {
-  if not @has_at(marker, @rule.marker) { return none }
-  var stem_end = marker + 1
-  while @folded.get(stem_end) is some('0'..='9') { stem_end += 1 }
+// Returns the start and the end of a known alias that begins inside a name, as in -IINCLUD~1.
+fn Scanner.inner_alias(self, start: Int, end: Int) -> (Int, Int)? {
+  for at in start + 1..end {
+    alias_end = @known_end(@vocabulary.aliases, at) else continue
+    is_in_known_name = @known_end(@vocabulary.names, start) is some(known) and alias_end <= known
+    if is_in_known_name or @name_end(at) != alias_end { continue }
 
-  earliest = stem_end - @rule.stem_length
-  if earliest <= word_start and @rule.is_numbered(@text(word_start, stem_end)) { return none }
-  for start in max(earliest, word_start + 1)..marker {
-    if @known_end(start) is some(end) and @rule.is_numbered(@text(start, end)) { return start }
+    // An alias like DATA ends many ordinary words, and PORT~1 ends the short name REPORT~1.
+    stands_out = alias_end > end or @text(at + 1, alias_end).contains(@rule.marker)
+    if @follows_option(at) or stands_out and not @rule.fits(@text(start, alias_end)) {
+      return (at, alias_end)
+    }
   }
 
   none
+}
+
+// Returns true just after an option of one letter, such as -f or /f, or the :- of a shell's
+// default.
+fn Scanner.follows_option(self, at: Int) -> Bool {
+  @has_at(at - 2, ":-")
+    or @folded.get(at - 1) is some('A'..='Z')
+      and @folded.get(at - 2) is some('-' | '/')
+      and @folded.get(at - 3) is none | some(' ' | '\t' | '"' | '\'' | '=' | '>')
 }
 
 fn Scanner.is_drive(self, at: Int) -> Bool {
