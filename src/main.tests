@@ -321,3 +321,31 @@ test "a recorded alias with another marker could fail" with scenarios {
     },
   )
 }
+
+test "an accented alias that the table doesn't record could fail" with scenarios {
+  printed = """
+    Settings files read: 1
+    References: 2
+      could fail: 2
+    Folders at risk: 0
+
+    COULD FAIL
+      app.ini:1: D:\\TRADE\\PRICEL~1\\MÜLLER~3.TXT
+        the table doesn't say what it meant
+        expected to open nothing
+      app.ini:2: D:\\TRADE\\CAFÉPR~1.TXT
+        the table doesn't say what it meant
+        expected to open nothing
+    """
+
+  with_trade(
+    "Price Lists,PRICEL~1",
+    [
+      ("trade/Price Lists/tea.txt", ""),
+      ("trade/app.ini", "a=D:\\TRADE\\PRICEL~1\\MÜLLER~3.TXT\nb=D:\\TRADE\\CAFÉPR~1.TXT"),
+    ],
+    () => {
+      expect run_command("{inputs} {root} trade") == outcome(1, printed)
+    },
+  )
+}
