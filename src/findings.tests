@@ -111,7 +111,7 @@ fn OldAlias.text(self) -> Text {
   "Q{@pieces.map(piece => piece.text).join("")}{@ending.text}{@extension.text}"
 }
 
-// Surveys a line beside data/Lost name, whose recorded alias is one that the copy won't give it.
+// Surveys a line in a tree where the folder data/Lost name had this alias.
 fn findings_with_alias(alias: Str, marker: Marker, line: Str) -> Findings {
   forecast = samples.forecast(
     ["data/Lost name/file.txt", "Plan Q"],
@@ -185,4 +185,35 @@ test "any recorded alias that the copy loses is reported, whatever comes before 
 test "an alias isn't made out of the end of an ordinary word or another short name" {
   expect findings_with_alias("DATA", :tilde, "metadata old-data x.data a/xdata").found == []
   expect findings_with_alias("PORT~1", :hash, "REPORT~1").found == []
+}
+
+table Letter | text: Str {
+  plain      | "B"
+  capital    | "Ü"
+  small      | "é"
+  sharp_s    | "ß"
+  han        | "茶"
+}
+
+type Letters = List<Letter> where it.size <= 7
+
+test "an unrecorded name is judged the same, whichever letters it has" (
+  stem: Letters,
+  extension: Letters,
+  is_numbered: Bool,
+) {
+  number = if is_numbered { "~3" } else { "3" }
+  dot = if extension.is_empty() { "" } else { "." }
+  name = "{stem.map(letter => letter.text).join("")}{number}{dot}"
+    + extension.map(letter => letter.text).join("")
+  in_ascii = "{"B".repeat(stem.size)}{number}{dot}{"B".repeat(extension.size)}"
+  for way_in in ["", `D:\TRADE\`, `D:\TRADE\data\LOSTNA~1\`, `data\LOSTNA~1\`, `C:\`] {
+    for way_on in ["", `\x`, `\LOSTNA~1`] {
+      expect judgements_of("{way_in}{name}{way_on}") == judgements_of("{way_in}{in_ascii}{way_on}")
+    }
+  }
+}
+
+fn judgements_of(line: Str) -> List<Judgement> {
+  findings_with_alias("LOSTNA~1", :tilde, line).found.map(found => found.judgement)
 }
