@@ -217,3 +217,20 @@ test "an unrecorded name is judged the same, whichever letters it has" (
 fn judgements_of(line: Str) -> List<Judgement> {
   findings_with_alias("LOSTNA~1", :tilde, line).found.map(found => found.judgement)
 }
+
+test "an endangered alias is still found after letters that make it look like another" {
+  findings = findings_for("打开ANNUAL~2.TXT")
+  expect findings.found.map(found => (found.text, found.judgement.verdict))
+    == [("ANNUAL~2.TXT", Verdict.failure)]
+  expect judgements_of("打开LOSTNA~1").map(judgement => judgement.verdict) == [:safe]
+  expect findings_with_alias("AB~1", :tilde, "打开AB~1").found
+      .map(found => (found.text, found.judgement.verdict))
+    == [("打开AB~1", Verdict.not_judged), ("AB~1", Verdict.failure)]
+}
+
+test "an accented alias isn't called safe for ending in a safe one" {
+  forecast = samples.forecast(["R zte.txt"], "R zte.txt,RZTE~1.TXT")
+  var findings = Findings.new(forecast, [`D:\TRADE`])
+  findings.add_file(forecast, "a.ini", top, `D:\TRADE\ÄRZTE~1.TXT`)
+  expect findings.found.map(found => found.judgement.verdict) == [:failure]
+}

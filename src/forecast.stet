@@ -45,7 +45,7 @@ fn outlook_of(rule: Rule, tree: Tree, folder: Id) -> Outlook {
 // Returns true if a name in a path counts as an alias. The old disk may have had another rule, so
 // whatever the table records does.
 pub fn Forecast.is_alias(self, name: Str) -> Bool {
-  @rule.is_numbered(name) or @tree.aliases.has(fold(name))
+  @rule.looks_numbered(name) or @tree.aliases.has(fold(name))
 }
 
 fn Forecast.copied_namesakes(self, folder: Id, folded: Str) -> List<Id> {

@@ -100,7 +100,7 @@ fn Scanner.find_paths(self, line: Size, edit found: List<Mention>) {
 // A bare marker and number, like a batch file's %~1, only counts if something has that name.
 fn Scanner.is_alias(self, name: Str) -> Bool {
   @vocabulary.aliases.has(name)
-    or @rule.is_numbered(name) and name.find_last(@rule.marker_byte()) != 0
+    or @rule.looks_numbered(name) and name.find_last(@rule.marker_byte()) != 0
 }
 
 // Returns how a path that starts here is anchored, and where its names begin. A drive is a name.

@@ -149,6 +149,19 @@ pub fn Rule.is_numbered(self, name: Str) -> Bool {
   not digits.is_empty() and digits.bytes.all(b => b.is_digit()) and @fits(name)
 }
 
+// Returns true for a name that's numbered, or would be if this rule kept every letter beyond ASCII,
+// as the old disk may have.
+pub fn Rule.looks_numbered(self, name: Str) -> Bool {
+  if name.is_ascii() { return @is_numbered(name) }
+
+  var plain = ""
+  for c in fold(name).chars {
+    plain.push_char(if unicode.is_letter(c) { 'A' } else { c })
+  }
+
+  @is_numbered(plain)
+}
+
 // Takes apart a folded name. Returns none unless it's an alias that this rule can give out.
 pub fn Rule.read_alias(self, folded: Str) -> Alias? {
   if not @is_numbered(folded) { return none }
