@@ -234,3 +234,15 @@ test "an accented alias isn't called safe for ending in a safe one" {
   findings.add_file(forecast, "a.ini", top, `D:\TRADE\ÄRZTE~1.TXT`)
   expect findings.found.map(found => found.judgement.verdict) == [:failure]
 }
+
+test "a recorded alias with the marker is reported even if a word goes on after it" (
+  drawn: OldAlias,
+) {
+  alias = OldAlias { ..drawn, ending: :tilde }.text()
+  for line in ["{alias}-old", "{alias}$", "{alias}-{alias}"] {
+    findings = findings_with_alias(alias, :tilde, line)
+    expect findings.found.count(
+      found => found.text == alias and found.judgement.verdict is :failure
+    ) == line.count(alias)
+  }
+}
