@@ -50,7 +50,7 @@ None.
 - Among equal verdicts, what goes wrong in the expected order comes first.
 - A known alias is found at the end of a longer word, as in `-IINCLUD~1`, unless the whole is a
   known name or a short one. One with no marker or other punctuation has to be a word of its own,
-  or follow an option of one letter.
+  or follow a lone dash or an option of one letter.
 - Where the text can be read as either of two names, the one that begins later is listed only if
   it's endangered.
 - `&amp;` and `^&` are read as `&`. A path that's encoded in any other way, such as a registry value

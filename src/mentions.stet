@@ -150,7 +150,9 @@ fn Scanner.read_path(self, start: Int) -> Reading {
 
 fn Scanner.name_end(self, start: Int) -> Int {
   known = @known_end(@vocabulary.names, start) else return @word_end(start)
-  if @rule.is_numbered(@text(start, known)) { known } else { max(known, @word_end(start)) }
+  name = @text(start, known)
+  is_marked_alias = name.contains(@rule.marker) and @vocabulary.aliases.has(name)
+  if is_marked_alias { known } else { max(known, @word_end(start)) }
 }
 
 // Returns the end of the longest entry that starts here and doesn't stop in mid-word.
@@ -189,7 +191,10 @@ fn Scanner.inner_alias(self, start: Int, end: Int) -> (Int, Int)? {
 
     // An alias like DATA ends many ordinary words, and PORT~1 ends the short name REPORT~1.
     stands_out = alias_end > end or @text(at + 1, alias_end).contains(@rule.marker)
-    if @follows_option(at) or stands_out and not @rule.fits(@text(start, alias_end)) {
+    follows_dash = at == start + 1 and @has_at(start, "-")
+    if follows_dash
+        or @follows_option(at)
+        or stands_out and not @rule.fits(@text(start, alias_end)) {
       return (at, alias_end)
     }
   }
@@ -197,13 +202,11 @@ fn Scanner.inner_alias(self, start: Int, end: Int) -> (Int, Int)? {
   none
 }
 
-// Returns true just after an option of one letter, such as -f or /f, or the :- of a shell's
-// default.
+// Returns true just after an option of one letter, such as -f or /f.
 fn Scanner.follows_option(self, at: Int) -> Bool {
-  @has_at(at - 2, ":-")
-    or @folded.get(at - 1) is some('A'..='Z')
-      and @folded.get(at - 2) is some('-' | '/')
-      and @folded.get(at - 3) is none | some(' ' | '\t' | '"' | '\'' | '=' | '>')
+  @folded.get(at - 1) is some('A'..='Z')
+    and @folded.get(at - 2) is some('-' | '/')
+    and @folded.get(at - 3) is none | some(' ' | '\t' | '"' | '\'' | '=' | '>')
 }
 
 fn Scanner.is_drive(self, at: Int) -> Bool {
