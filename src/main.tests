@@ -349,3 +349,113 @@ test "an accented alias that the table doesn't record could fail" with scenarios
     },
   )
 }
+
+test "the end of a path on another drive or server isn't judged" with scenarios {
+  printed = """
+    Settings files read: 1
+    References: 2
+      not judged: 2
+    Folders at risk: 0
+
+    NOT JUDGED
+      app.ini:1: Files\\TRADEL~1.TXT
+        it may be the end of a longer path
+      app.ini:2: Backups\\TRADEL~1.TXT
+        it may be the end of a longer path
+    """
+
+  with_trade(
+    "Trade ledger.txt,TRADEL~1.TXT",
+    [
+      ("trade/Trade ledger.txt", ""),
+      (
+        "trade/app.ini",
+        "file=\"C:\\Program Files\\TRADEL~1.TXT\"\nold=\\\\nas\\Old Backups\\TRADEL~1.TXT",
+      ),
+    ],
+    () => {
+      expect run_command("{inputs} {root} trade") == outcome(3, printed)
+    },
+  )
+}
+
+test "JSON says that a reference may be the end of a longer path" with scenarios {
+  printed =
+    `{"settings_files_read":1,"references":[{"file":"app.ini","line":1,"text":"\\TRADEL~1.TXT",`
+      + `"judgement":{"verdict":"not_judged","expected":"unknown","doubt":"longer_path"}}],`
+      + `"not_surveyed":[],"gone":[],"folders":[]}`
+
+  with_trade(
+    "Trade ledger.txt,TRADEL~1.TXT",
+    [("trade/Trade ledger.txt", ""), ("trade/app.ini", `file=C:\Program Files (x86)\TRADEL~1.TXT`)],
+    () => {
+      expect run_command("{inputs} {root} --json trade") == outcome(3, printed)
+    },
+  )
+}
+
+test "an earlier path only casts doubt on a safe guess on its own line" with scenarios {
+  printed = """
+    Settings files read: 1
+    References: 3
+      could fail: 1
+      safe: 2
+    Folders at risk: 1
+
+    COULD FAIL
+      bin/run.bat:3: \\ANNUAL~2.TXT
+        meant Annual report.txt
+        expected to open nothing
+        its folder is a guess
+
+    SAFE
+      bin/run.bat:1: ..\\TRADEL~1.TXT
+        meant Trade ledger.txt
+      bin/run.bat:2: \\TRADEL~1.TXT
+        meant Trade ledger.txt
+        its folder is a guess
+
+    FOLDER .
+      Create in this order:
+        1. bin
+        2. Trade ledger.txt -> TRADEL~1.TXT
+        3. placeholder: ANNUAL~1.TXT
+        4. Annual report.txt -> ANNUAL~2.TXT
+        Then delete the placeholders.
+    """
+
+  with_trade(
+    "Trade ledger.txt,TRADEL~1.TXT\nAnnual report.txt,ANNUAL~2.TXT",
+    [
+      ("trade/Trade ledger.txt", ""),
+      ("trade/Annual report.txt", ""),
+      (
+        "trade/bin/run.bat",
+        "C:\\tool.exe ..\\TRADEL~1.TXT\ntype %BASE%\\TRADEL~1.TXT\nC:\\tool.exe %BASE%\\ANNUAL~2.TXT",
+      ),
+    ],
+    () => {
+      expect run_command("{inputs} {root} trade") == outcome(1, printed)
+    },
+  )
+}
+
+test "without a root, the end of a longer path is guessed like any other" with scenarios {
+  printed = """
+    Settings files read: 1
+    References: 1
+      safe: 1
+    Folders at risk: 0
+
+    SAFE
+      app.ini:1: Files\\TRADEL~1.TXT
+        meant Trade ledger.txt
+        its folder is a guess
+    """
+
+  with_trade(
+    "Trade ledger.txt,TRADEL~1.TXT",
+    [("trade/Trade ledger.txt", ""), ("trade/app.ini", `file="C:\Program Files\TRADEL~1.TXT"`)],
+    () => { expect run_command("{inputs} trade") == outcome(0, printed) },
+  )
+}
