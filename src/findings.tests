@@ -246,3 +246,35 @@ test "a recorded alias with the marker is reported even if a word goes on after 
     ) == line.count(alias)
   }
 }
+
+table FullStart | text: Str {
+  drive         | `C:\`
+  forward       | "c:/"
+  server        | `\\nas\`
+  url           | "file://nas/"
+  named_server  | `\\%SERVER%\`
+  glued_drive   | `-IC:\`
+  glued_server  | `-I\\nas\`
+}
+
+test "no path on another drive or server is called safe, whatever its folders are called" (
+  start: FullStart,
+  folders: List<Pieces>,
+  are_separators_doubled: Bool,
+) {
+  names = folders.map(pieces => "Old {pieces.map(piece => piece.text).join("")}\\")
+  path = "{start.text}Program Files\\{names.join("")}data\\LOSTNA~1"
+  written = if are_separators_doubled { path.replace(`\`, `\\`) } else { path }
+  expect judgements_of("file=\"{written}\"").map(judgement => judgement.verdict) == [:not_judged]
+}
+
+test "an earlier path on the line changes nothing for an endangered reference" (
+  start: FullStart,
+  marker: Marker,
+) {
+  for path in ["LOSTNA~2", `%BASE%\LOSTNA~2`, `D:\TRADE\data\LOSTNA~2`] {
+    alone = findings_with_alias("LOSTNA~2", marker, path).found
+    expect alone.map(found => found.judgement.verdict) == [:failure]
+    expect findings_with_alias("LOSTNA~2", marker, "{start.text}tool {path}").found == alone
+  }
+}
