@@ -40,6 +40,8 @@ None.
 - A recorded alias counts as one in every folder, even if it's an ordinary word like `DATA`. Where
   that's an entry's own name, a path through it is listed, and is judged as leading to that entry.
 - Once any `--root` is given, a path with a drive or a server that's below none of them isn't judged.
+- In looking for a longer path earlier on the line, any letter before `:\` or `:/` counts as a
+  drive, so a URL does too. A drive or a server counts even if it's glued to an option like `-I`.
 - An alias in a `--root` itself is taken on trust. Any other that's above the tree, or out of sight
   below it, keeps its reference from being called safe.
 - An alias that the table doesn't record is only judged if a root or a recorded alias says which

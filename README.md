@@ -52,6 +52,13 @@ under its final name. A placeholder is an empty file with the name that's shown.
 | `--json` | Print the same survey as JSON. |
 | `FILE...`, after the tree | Settings files from elsewhere, such as an exported registry. |
 
+A line can't always tell whether a space ends a path. So once any `--root` is given, a reference
+whose folder is only a guess isn't called safe if a path with a drive or a server begins before it
+on the same line. It's listed under NOT JUDGED, as in `"C:\Program Files\TRADEL~1.TXT"`, even if the
+two paths are really separate. The rule has a limit. The end of a longer path can still be called
+safe if no `--root` is given, if that path begins with a variable or on an earlier line, or if its
+end also fits as a path from the settings file's own folder, which isn't a guess.
+
 These extensions are always read: bat, cfg, cmd, cnf, conf, config, dsn, env, inf, ini, json,
 properties, ps1, reg, toml, udl, vbs, xml, yaml and yml.
 

@@ -15,6 +15,7 @@ pub table Doubt | message: Str {
   outside_roots | "its alias isn't below any --root"
   nowhere       | "it matches nothing in the table and the tree"
   cut_short     | "one of its aliases is above the tree, or below a link, an unreadable folder or an unknown name"
+  longer_path   | "it may be the end of a longer path"
 }
 
 pub data Judgement {
@@ -68,7 +69,14 @@ fn Findings.rule_on(edit self, forecast: Forecast, mention: Mention, home: Id?) 
         @guesses[names] = judge_guesses(forecast, @atlas.guess(forecast, names))
       }
 
-      @guesses[names]
+      // A line can't always tell whether a space ends a path, so this may be the rest of one that's
+      // below no root. That depends on the line, so it isn't kept with the guess.
+      guess = @guesses[names]
+      if guess.judgement.verdict is :safe and mention.follows_full_path and @atlas.has_roots() {
+        return Ruling { ..not_judged(:longer_path), aliased: guess.aliased }
+      }
+
+      guess
     }
     :outside_roots => not_judged(:outside_roots)
     :nowhere => not_judged(:nowhere)

@@ -278,3 +278,11 @@ test "an earlier path on the line changes nothing for an endangered reference" (
     expect findings_with_alias("LOSTNA~2", marker, "{start.text}tool {path}").found == alone
   }
 }
+
+test "a guess stays safe unless a drive or a server comes before it on its line" {
+  guess = `%BASE%\LOSTNA~1`
+  lead_in = each("", "// see ", `sep="\\" `, `bin\\tool `, `%BIN%\\tool `, "C:\\tool\n")
+  expect judgements_of("{lead_in}{guess} C:\\log").map(judgement => judgement.verdict) == [:safe]
+  expect judgements_of("{guess} D:\\TRADE {guess}\n{guess}").map(judgement => judgement.doubt)
+    == [none, Doubt.longer_path, none]
+}

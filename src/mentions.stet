@@ -15,6 +15,7 @@ pub data Mention {
   text: Text,
   anchor: Anchor,
   names: List<Text>,
+  follows_full_path: Bool,  // A path with a drive or a server begins before it on its line.
   // It begins inside a name that makes sense as it stands, so it may not be a reference at all.
   is_second_reading: Bool,
 }
@@ -79,7 +80,7 @@ type Scanner { rule: read Rule, vocabulary: read Vocabulary, chars: List<Char>, 
 data Reading { start: Int, end: Int, anchor: Anchor, names: List<Text>, overlaps: List<Int> }
 
 fn Scanner.find_paths(self, line: Size, edit found: List<Mention>) {
-  var start = 0
+  var start = 0, follows_full_path = false
   while start < @chars.size {
     first = @read_path(start)
     for reading in [first] + first.overlaps.map(at => @read_path(at)) {
@@ -89,12 +90,28 @@ fn Scanner.find_paths(self, line: Size, edit found: List<Mention>) {
         text: @text(reading.start, reading.end),
         anchor: reading.anchor,
         names: reading.names,
+        follows_full_path,
         is_second_reading: reading.start != start,
       })
     }
 
+    follows_full_path = follows_full_path or @has_drive_or_server(first)
     start = max(first.end, start + 1)
   }
+}
+
+// A server may be a variable, and so have no name, but the // of a comment has a space after it.
+// Either kind of path may be glued to an option, as in -IC:\INCLUDE.
+fn Scanner.has_drive_or_server(self, reading: Reading) -> Bool {
+  if reading.anchor is :full {
+    return not (reading.names.is_empty() and @is_gap(reading.end))
+  }
+
+  for at in reading.start..reading.end {
+    if @is_drive(at) or @follows_option(at) and @skip_separators(at) >= at + 2 { return true }
+  }
+
+  false
 }
 
 // A bare marker and number, like a batch file's %~1, only counts if something has that name.
@@ -206,7 +223,12 @@ fn Scanner.inner_alias(self, start: Int, end: Int) -> (Int, Int)? {
 fn Scanner.follows_option(self, at: Int) -> Bool {
   @folded.get(at - 1) is some('A'..='Z')
     and @folded.get(at - 2) is some('-' | '/')
-    and @folded.get(at - 3) is none | some(' ' | '\t' | '"' | '\'' | '=' | '>')
+    and @is_gap(at - 3)
+}
+
+// Returns true beyond the line's ends, and for what sets a value or an argument apart.
+fn Scanner.is_gap(self, at: Int) -> Bool {
+  @folded.get(at) is none | some(' ' | '\t' | '"' | '\'' | '=' | '<' | '>')
 }
 
 fn Scanner.is_drive(self, at: Int) -> Bool {

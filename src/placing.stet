@@ -39,6 +39,8 @@ pub fn Atlas.new(forecast: Forecast, roots: [Text]) -> Atlas {
   atlas
 }
 
+pub fn Atlas.has_roots(self) -> Bool { not @roots.is_empty() }
+
 // `home` is the settings file's folder, if it's in the tree.
 pub fn Atlas.place(self, forecast: Forecast, mention: Mention, home: Id?) -> Placement {
   (climbs, names) = without_dots(mention.names)
@@ -52,7 +54,7 @@ pub fn Atlas.place(self, forecast: Forecast, mention: Mention, home: Id?) -> Pla
   } else if @root_length(names) is some(length) {
     if not names[length..].any(name => forecast.is_alias(name)) { return :outside_roots }
     return :placed(follow(forecast, top, names[length..]) else return :nowhere)
-  } else if mention.anchor is :full and not @roots.is_empty() {
+  } else if mention.anchor is :full and @has_roots() {
     return :outside_roots
   }
 
