@@ -286,3 +286,15 @@ test "a guess stays safe unless a drive or a server comes before it on its line"
   expect judgements_of("{guess} D:\\TRADE {guess}\n{guess}").map(judgement => judgement.doubt)
     == [none, Doubt.longer_path, none]
 }
+
+test "a glued alias that's also an entry's own name doesn't hide an endangered reading" {
+  forecast = samples.forecast(
+    ["data/Report A.txt", "Report B.txt", "south/Data files"],
+    "data/Report A.txt,REPORT~1.TXT\nLost report.txt,REPORT~1.TXT\nsouth/Data files,DATA",
+  )
+
+  var findings = Findings.new(forecast, [])
+  findings.add_file(forecast, "a.ini", top, `-fdata\REPORT~1.TXT`)
+  expect findings.found.map(found => (found.text, found.judgement.verdict))
+    == [(`-fdata\REPORT~1.TXT`, Verdict.wrong_file)]
+}

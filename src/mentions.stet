@@ -23,7 +23,8 @@ pub data Mention {
 // The names and aliases that exist, folded.
 pub type Vocabulary {
   names: Lexicon = Lexicon {},
-  aliases: Lexicon = Lexicon {},     // The recorded aliases, and the names that could pass for one.
+  aliases: Lexicon = Lexicon {},  // The recorded aliases, and the names that could pass for one.
+  ordinary_names: Set<Text> = Set(),  // The entries' own names that aren't numbered.
   has_unmarked_alias: Bool = false,  // If so, even a line without the rule's marker has to be read.
 }
 
@@ -39,7 +40,12 @@ fn Lexicon.has(self, name: Str) -> Bool { @entries.has(fold(name)) }
 pub fn Vocabulary.new() -> Vocabulary { Vocabulary {} }
 
 pub fn Vocabulary.add_name(edit self, rule: Rule, name: Str) {
-  if rule.is_numbered(name) { @add_alias(rule, name) } else { @names.add(name) }
+  if rule.is_numbered(name) {
+    @add_alias(rule, name)
+  } else {
+    @names.add(name)
+    @ordinary_names.add(fold(name))
+  }
 }
 
 pub fn Vocabulary.add_alias(edit self, rule: Rule, alias: Str) {
@@ -143,19 +149,8 @@ fn Scanner.read_path(self, start: Int) -> Reading {
   (anchor, first_name) = @read_anchor(start, edit names)
   var at = first_name, end = first_name
   while not @is_drive(at) {
-    var name_end = @name_end(at)
+    name_end = @cut_at_alias(at, @name_end(at), edit overlaps)
     if name_end == at { break }
-
-    // A word ends where an alias in it begins. But if the word is an alias too, or the alias runs
-    // on past it, either could be meant.
-    if @inner_alias(at, name_end) is some((alias_start, alias_end)) {
-      if alias_end > name_end or @is_alias(@text(at, name_end)) {
-        overlaps.push(alias_start)
-      } else {
-        name_end = alias_start
-      }
-    }
-
     names.push(@text(at, name_end))
     end = name_end
     at = @skip_separators(end)
@@ -199,24 +194,34 @@ fn Scanner.word_end(self, start: Int) -> Int {
   if trimmed > start { trimmed } else { end }
 }
 
-// Returns the start and the end of a known alias that begins inside a name, as in -IINCLUD~1.
-fn Scanner.inner_alias(self, start: Int, end: Int) -> (Int, Int)? {
+// Returns where a name ends, which is early if a known alias begins inside it, as in -IINCLUD~1.
+// But either could be meant if the name is an alias too, or the alias runs on past it or is also an
+// ordinary name. Then the name stays whole, and the alias's start is added to `overlaps`.
+fn Scanner.cut_at_alias(self, start: Int, end: Int, edit overlaps: List<Int>) -> Int {
   for at in start + 1..end {
-    alias_end = @known_end(@vocabulary.aliases, at) else continue
-    is_in_known_name = @known_end(@vocabulary.names, start) is some(known) and alias_end <= known
-    if is_in_known_name or @name_end(at) != alias_end { continue }
-
-    // An alias like DATA ends many ordinary words, and PORT~1 ends the short name REPORT~1.
-    stands_out = alias_end > end or @text(at + 1, alias_end).contains(@rule.marker)
-    follows_dash = at == start + 1 and @has_at(start, "-")
-    if follows_dash
-        or @follows_option(at)
-        or stands_out and not @rule.fits(@text(start, alias_end)) {
-      return (at, alias_end)
-    }
+    alias_end = @inner_alias_end(start, end, at) else continue
+    is_ambiguous = @is_alias(@text(start, end))
+      or alias_end > end
+      or @vocabulary.ordinary_names.has(fold(@text(at, alias_end)))
+    if not is_ambiguous { return at }
+    overlaps.push(at)
   }
 
-  none
+  end
+}
+
+// Returns the end of a known alias that begins at `at`, inside the name from `start` to `end`.
+fn Scanner.inner_alias_end(self, start: Int, end: Int, at: Int) -> Int? {
+  alias_end = try @known_end(@vocabulary.aliases, at)
+  is_in_known_name = @known_end(@vocabulary.names, start) is some(known) and alias_end <= known
+  if is_in_known_name or @name_end(at) != alias_end { return none }
+
+  follows_dash = at == start + 1 and @has_at(start, "-")
+  if follows_dash or @follows_option(at) { return alias_end }
+
+  // An alias like DATA ends many ordinary words, and PORT~1 ends the short name REPORT~1.
+  stands_out = alias_end > end or @text(at + 1, alias_end).contains(@rule.marker)
+  if stands_out and not @rule.fits(@text(start, alias_end)) { alias_end } else { none }
 }
 
 // Returns true just after an option of one letter, such as -f or /f.
