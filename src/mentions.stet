@@ -17,7 +17,7 @@ pub data Mention {
   names: List<Text>,
   follows_full_path: Bool,  // A path with a drive or a server begins before it on its line.
   // It begins inside a name that makes sense as it stands, so it may not be a reference at all.
-  is_second_reading: Bool,
+  is_second_reading: Bool = false,
 }
 
 // The names and aliases that exist, folded.
@@ -25,6 +25,7 @@ pub type Vocabulary {
   names: Lexicon = Lexicon {},
   aliases: Lexicon = Lexicon {},  // The recorded aliases, and the names that could pass for one.
   ordinary_names: Set<Text> = Set(),  // The entries' own names that aren't numbered.
+  alias_chars: Set<Char> = Set(),
   has_unmarked_alias: Bool = false,  // If so, even a line without the rule's marker has to be read.
 }
 
@@ -51,6 +52,7 @@ pub fn Vocabulary.add_name(edit self, rule: Rule, name: Str) {
 pub fn Vocabulary.add_alias(edit self, rule: Rule, alias: Str) {
   @names.add(alias)
   @aliases.add(alias)
+  for c in fold(alias).chars { @alias_chars.add(c) }
   if not alias.contains(rule.marker) { @has_unmarked_alias = true }
 }
 
@@ -89,21 +91,21 @@ fn Scanner.find_paths(self, line: Size, edit found: List<Mention>) {
   var start = 0, follows_full_path = false
   while start < @chars.size {
     first = @read_path(start)
-    for reading in [first] + first.overlaps.map(at => @read_path(at)) {
-      if not reading.names.any(name => @is_alias(name)) { continue }
-      found.push(Mention {
-        line,
-        text: @text(reading.start, reading.end),
-        anchor: reading.anchor,
-        names: reading.names,
-        follows_full_path,
-        is_second_reading: reading.start != start,
-      })
+    if @mention_of(first, line, follows_full_path) is some(mention) { found.push(mention) }
+    for at in first.overlaps {
+      mention = @mention_of(@read_path(at), line, follows_full_path) else continue
+      found.push(Mention { ..mention, is_second_reading: true })
     }
 
     follows_full_path = follows_full_path or @has_drive_or_server(first)
     start = max(first.end, start + 1)
   }
+}
+
+fn Scanner.mention_of(self, reading: Reading, line: Size, follows_full_path: Bool) -> Mention? {
+  if not reading.names.any(name => @is_alias(name)) { return none }
+  text = @text(reading.start, reading.end)
+  Mention { line, text, anchor: reading.anchor, names: reading.names, follows_full_path }
 }
 
 // A server may be a variable, and so have no name, but the // of a comment has a space after it.
@@ -198,6 +200,7 @@ fn Scanner.word_end(self, start: Int) -> Int {
 // But either could be meant if the name is an alias too, or the alias runs on past it or is also an
 // ordinary name. Then the name stays whole, and the alias's start is added to `overlaps`.
 fn Scanner.cut_at_alias(self, start: Int, end: Int, edit overlaps: List<Int>) -> Int {
+  if not @may_hide_alias(start, end) { return end }
   for at in start + 1..end {
     alias_end = @inner_alias_end(start, end, at) else continue
     is_ambiguous = @is_alias(@text(start, end))
@@ -208,6 +211,15 @@ fn Scanner.cut_at_alias(self, start: Int, end: Int, edit overlaps: List<Int>) ->
   }
 
   end
+}
+
+// Rules out most names at a glance, since looking for an alias at every character is slow.
+fn Scanner.may_hide_alias(self, start: Int, end: Int) -> Bool {
+  if start == end { return false }
+  if @folded.get(end) is some(next) and @vocabulary.alias_chars.has(next) { return true }
+  has_option = @has_at(start, "-") or @follows_option(start + 1)
+  (has_option or @folded[start..end].has(Char(@rule.marker_byte())))
+    and not @vocabulary.names.has(@text(start, end))
 }
 
 // Returns the end of a known alias that begins at `at`, inside the name from `start` to `end`.
