@@ -48,7 +48,9 @@ None.
   folder it's in. Whatever it could open then counts as the wrong file.
 - A path through a rival folder reaches the wrong file only if the rest of it could exist there, or
   if that folder can't be seen into. Otherwise it fails.
-- A path that goes on to a name that doesn't exist is judged as far as its last known name.
+- A path that goes on to a name that doesn't exist, and isn't an alias, is judged as far as its last
+  known name.
+- `..` cancels the name before it, as on Windows, so a path doesn't depend on an alias there.
 - Among equal verdicts, what goes wrong in the expected order comes first.
 - A known alias is found at the end of a longer word, as in `-IINCLUD~1`, unless the whole is a
   known name or a short one. One with no marker or other punctuation has to be a word of its own,

@@ -112,6 +112,8 @@ Checked on every run:
 Only tested:
 - The verdicts, against trying every order of small folders on an independent model.
 - That an order is found whenever a disk could have produced the table, with no spare placeholder.
+- That a recorded alias which the copy loses is reported, on drawn aliases of any shape, and that
+  the end of a path on another drive or server isn't called safe.
 - Finding references and placing them in the tree, reading the disk and the table, and printing.
 
 It hasn't been compared with a real FAT or NTFS disk. Each settings file is read whole. A tree of
