@@ -53,8 +53,8 @@ None.
 - `..` cancels the name before it, as on Windows, so a path doesn't depend on an alias there.
 - Among equal verdicts, what goes wrong in the expected order comes first.
 - A known alias is found at the end of a longer word, as in `-IINCLUD~1`, unless the whole is a
-  known name or a short one. One with no marker or other punctuation has to be a word of its own,
-  or follow a lone dash or an option of one letter.
+  known name or a short one. One that's a plain word with no marker, like `REPORT.TXT`, has to stand
+  alone, or follow a lone dash or an option of one letter.
 - Where the text can be read as either of two names, the one that begins later is listed only if
   it's endangered.
 - `&amp;` and `^&` are read as `&`. A path that's encoded in any other way, such as a registry value
