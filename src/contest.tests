@@ -1,5 +1,6 @@
 import ./model
 import ./rule { fold }
+import ./samples
 
 fn alias_of(rule: Rule, text: Str) -> Alias { rule.read_alias(text) else panic("that's an alias") }
 
@@ -32,11 +33,13 @@ test "names only compete for longer numbers if their own series overflow" {
 }
 
 test "two trial copies say what trying every order says" (drawn: List<model.Name>) {
-  rule = Rule { first_number: model.first_number, last_number: model.last_number }
+  rule = samples.rule_of(model.few_numbers)
   names = model.distinct(drawn, 5)
   contest = Contest.new(rule, names)
-  copies = model.orders(names).map(order => model.create_all(order))
-  for text in Set.of(model.Name.all.flat_map(name => model.candidates(name.text))) {
+  copies = model.orders(names).map(order => model.create_all(model.few_numbers, order))
+  for text in Set.of(
+    model.Name.all.flat_map(name => model.candidates(model.few_numbers, name.text))
+  ) {
     holders = copies.map(files => model.open(files, text))
     long_holders = holders.filter_map(name => name).filter(name => fold(name) != text)
     alias = alias_of(rule, text)

@@ -1,4 +1,6 @@
+import ./draw
 import ./model
+import ./samples
 
 test "a name takes the lowest free number" {
   rule = Rule {}
@@ -24,16 +26,54 @@ test "names that differ in their sixth letter meet at the number ten" {
   expect directory.create(rule, "Progress 10") == :aliased("PROGR~11")
 }
 
-test "aliases match the model's" (names: List<model.Name>) {
-  rule = Rule { first_number: model.first_number, last_number: model.last_number }
+fn expect_same_as_model(model_rule: model.Rule, names: [Text]) {
+  rule = samples.rule_of(model_rule)
   var directory = Directory.new(), files = List<model.File>()
   for name in names {
-    match directory.create(rule, name.text) {
-      :aliased(alias) => files.push(model.File { name: name.text, alias })
-      :short | :out_of_numbers => files.push(model.File { name: name.text, alias: none })
-      :clashed => {}
+    creation = directory.create(rule, name)
+    match creation {
+      :aliased(alias) => files.push(model.File { name, alias })
+      :short | :out_of_numbers => files.push(model.File { name, alias: none })
+      :clashed => continue
     }
+
+    expect (creation is :short) == model.is_short(model_rule, name)
   }
 
-  expect files == model.create_all(names.map(name => name.text))
+  expect files == model.create_all(model_rule, names)
+}
+
+test "aliases match the model's" (names: List<model.Name>) {
+  expect_same_as_model(model.few_numbers, names.map(name => name.text))
+}
+
+test "aliases match the model's under any rule" (_seed: u8) {
+  rule = draw.rule()
+  expect_same_as_model(
+    rule,
+    draw.similar_names(rule, 12) + List.filled_by(12, _ => draw.odd_name()),
+  )
+}
+
+test "names that run through three lengths of number match the model's" {
+  rule = each(
+    model.Rule { first_number: 9, last_number: 102 },
+    model.Rule {
+      stem_length: 4,
+      letters: 9,
+      marker: "#",
+      first_number: 8,
+      last_number: 102,
+      kept: "#_Ü",
+    },
+  )
+
+  expect_same_as_model(
+    rule,
+    List.filled_by(97, n => "{["Müller", "Müllex", "Mülx"][n % 3]} no {n}"),
+  )
+}
+
+test "a rule file that says nothing is the rule that README.md gives" {
+  expect samples.rule_of(model.Rule {}) == Rule {}
 }

@@ -1,12 +1,26 @@
-// A slow, plain model of a disk that gives out 8.3 aliases, for the other tests to compare with. It
-// calls none of the program's code, and only knows names made of ASCII letters, digits, spaces,
-// tildes and at most one dot.
+// A slow, plain model of a disk that gives out aliases, for the other tests to compare with. It's
+// written from README.md's table of the rule's fields, and calls none of the program's code.
+import json { Json }
+
+pub data Rule {
+  stem_length: Int = 8,
+  extension_length: Int = 3,
+  letters: Int = 6,
+  marker: Text = "~",
+  first_number: Int = 1,
+  last_number: Int = 999_999,
+  kept: Text = "!#$%&'()-@^_`\{}~",
+  dropped: Text = " ",
+  drop_non_ascii: Bool = false,
+  replacement: Text = "_",
+}
+
+pub Rule is Json
 
 // With the numbers 8 to 11, three similar names fill a series, and five use up the numbers.
-pub const first_number = 8
-pub const last_number = 11
+pub const few_numbers = Rule { first_number: 8, last_number: 11 }
 
-// These names compete in every way that the model knows.
+// These names compete in every way under that rule.
 pub table Name | text: Str {
   report_a     | "Report A.txt"
   report_b     | "Report B.txt"
@@ -34,37 +48,94 @@ pub fn distinct(names: [Name], most: Size) -> List<Text> {
 
 pub data File { name: Text, alias: Text? }
 
-// Returns every alias that the name may get, in the order that it tries them.
-pub fn candidates(name: Str) -> List<Text> {
-  upper = name.upper_ascii()
-  (stem, after_dot) = upper.cut('.')
-  extension = after_dot else ""
-  if stem.size <= 8 and extension.size <= 3 and not name.contains(" ") { return [] }
+// These are the only letters beyond ASCII that the model knows to have two cases.
+const cases = [("ü", "Ü"), ("é", "É"), ("ж", "Ж")]
 
-  ending = if extension == "" { "" } else { ".{extension.first_bytes(3)}" }
-  var aliases = List<Text>()
-  for number in first_number..=last_number {
-    tail = "~{number}"
-    aliases.push("{stem.replace(" ", "").first_bytes(8 - tail.size)}{tail}{ending}")
+pub fn upper(text: Str) -> Text {
+  var changed = text.upper_ascii()
+  if text.is_ascii() { return changed }
+  for (small, capital) in cases { changed = changed.replace(small, capital) }
+  changed
+}
+
+pub fn lower(text: Str) -> Text {
+  var changed = text.lower_ascii()
+  for (small, capital) in cases { changed = changed.replace(capital, small) }
+  changed
+}
+
+fn characters(text: Str) -> List<Text> { text.char_list().map(c => "{c}") }
+
+fn is_allowed(rule: Rule, character: Str) -> Bool {
+  "ABCDEFGHIJKLMNOPQRSTUVWXYZ0123456789".contains(character) or rule.kept.contains(character)
+}
+
+pub fn is_short(rule: Rule, name: Str) -> Bool {
+  parts = upper(name).split('.').map(part => characters(part))
+  parts.size <= 2
+    and parts.all(part => not part.is_empty() and part.all(c => is_allowed(rule, c)))
+    and parts[0].size <= rule.stem_length
+    and (parts.size == 1 or parts[1].size <= rule.extension_length)
+}
+
+fn shortened(rule: Rule, part: Str, most: Int) -> Text {
+  var left = List<Text>()
+  for c in characters(part) {
+    if c == "." or upper(rule.dropped).contains(c) { continue }
+    if is_allowed(rule, c) {
+      left.push(c)
+    } else if rule.replacement != "" and (c.is_ascii() or not rule.drop_non_ascii) {
+      left.push(rule.replacement)
+    }
   }
 
-  aliases
+  left.first_items(most).join("")
+}
+
+// Returns the alias that a long name tries with this number.
+pub fn numbered(rule: Rule, name: Str, number: Int) -> Text {
+  var parts = upper(name).split('.').map(part => Text(part))
+  while parts.first() == "" { parts.remove(0) }
+  after_dot = if parts.size > 1 { parts.remove(parts.size - 1) } else { "" }
+
+  tail = "{rule.marker}{number}"
+  stem = shortened(rule, parts.join(""), min(rule.letters, rule.stem_length - tail.size))
+  extension = shortened(rule, after_dot, rule.extension_length)
+  if extension == "" { stem + tail } else { "{stem}{tail}.{extension}" }
+}
+
+// Returns every alias that the name may get, in the order that it tries them.
+pub fn candidates(rule: Rule, name: Str) -> List<Text> {
+  if is_short(rule, name) { return [] }
+  List.filled_by(
+    rule.last_number - rule.first_number + 1,
+    step => numbered(rule, name, rule.first_number + step),
+  )
 }
 
 // Returns the name of the file that's opened by this name or alias.
 pub fn open(files: [File], spelling: Str) -> Text? {
-  upper = spelling.upper_ascii()
-  file = try files.first_where(file => file.name.upper_ascii() == upper or file.alias == upper)
+  wanted = upper(spelling)
+  file = try files.first_where(file => file.alias == wanted or upper(file.name) == wanted)
   file.name
 }
 
+// Returns the alias that the name would get if it were created now.
+pub fn offer(rule: Rule, files: [File], name: Str) -> Text? {
+  if is_short(rule, name) { return none }
+  for number in rule.first_number..=rule.last_number {
+    alias = numbered(rule, name, number)
+    if open(files, alias) is none { return alias }
+  }
+
+  none
+}
+
 // Creates the names in an empty folder. A name that's in use already creates nothing.
-pub fn create_all(names: [Text]) -> List<File> {
+pub fn create_all(rule: Rule, names: [Text]) -> List<File> {
   var files = List<File>()
   for name in names {
-    if open(files, name) is not none { continue }
-    free = candidates(name).filter(alias => open(files, alias) is none)
-    files.push(File { name, alias: free.first() })
+    if open(files, name) is none { files.push(File { name, alias: offer(rule, files, name) }) }
   }
 
   files

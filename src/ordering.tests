@@ -1,4 +1,5 @@
 import ./model
+import ./samples
 
 fn owner(name: Str, alias: Str) -> Member { Member { name, alias } }
 fn newcomer(name: Str) -> Member { Member { name, alias: none } }
@@ -75,7 +76,7 @@ test "the replay rejects wrong orders" {
 // Follows the steps on the model's disk. Returns true if every alias of the old disk then opens the
 // file that it did before, or nothing if that file is gone.
 fn works_in_model(steps: [Step], old_files: [model.File], names: [Text]) -> Bool {
-  created = model.create_all(steps.map(step => match step {
+  created = model.create_all(model.few_numbers, steps.map(step => match step {
     :create(name, _) | :placeholder(name) => name
   }))
 
@@ -92,7 +93,7 @@ test "whatever the old disk's history, the order works and has no spare placehol
   deleted: List<model.Name>,
   added: List<model.Name>,
 ) {
-  old_files = model.create_all(history.map(name => name.text))
+  old_files = model.create_all(model.few_numbers, history.map(name => name.text))
   var folder = Folder { members: [] }
   for file in old_files {
     if not model.distinct(deleted, 4).has(file.name) {
@@ -111,7 +112,7 @@ test "whatever the old disk's history, the order works and has no spare placehol
 
   folder.members.sort_by(member => member.name[..])
   names = folder.members.map(member => member.name)
-  rule = Rule { first_number: model.first_number, last_number: model.last_number }
+  rule = samples.rule_of(model.few_numbers)
   :order(steps) = propose(rule, folder) else panic("a table from a real disk can be restored")
   expect works_in_model(steps, old_files, names)
   for at, step in steps {

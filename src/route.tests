@@ -1,5 +1,4 @@
 import ./model
-import ./rule { Rule }
 import ./samples
 import ./tree { top }
 
@@ -75,7 +74,7 @@ fn short_name(file: model.File) -> Text { file.alias else file.name }
 
 // Creates the names, and then deletes one, which may leave a gap in the numbers.
 fn aged_folder(names: [model.Name], deleted: u8) -> List<model.File> {
-  var files = model.create_all(model.distinct(names, 4))
+  var files = model.create_all(model.few_numbers, model.distinct(names, 4))
   if deleted % 4 < files.size { files.remove(deleted % 4) }
   files
 }
@@ -98,7 +97,7 @@ test "a verdict is the worst that any order gives on the model's disk" (
     }
   }
 
-  rule = Rule { first_number: model.first_number, last_number: model.last_number }
+  rule = samples.rule_of(model.few_numbers)
   forecast = samples.forecast(paths.map(path => path[..]), rows, rule)
   for folder in old_disk.folders {
     for file in old_disk.files[folder.name] {
@@ -124,7 +123,8 @@ test "a verdict is the worst that any order gives on the model's disk" (
 }
 
 fn every_copy(files: [model.File]) -> List<List<model.File>> {
-  model.orders(files.map(file => file.name)).map(order => model.create_all(order))
+  model.orders(files.map(file => file.name))
+    .map(order => model.create_all(model.few_numbers, order))
 }
 
 // Returns what the path opens after each possible copy. The first keeps the order of the old disk.

@@ -1,8 +1,17 @@
 // Builds trees in memory for the other tests.
+import json
 import ./alias_table
 import ./forecast { Forecast }
+import ./model
 import ./rule { Rule, fold }
 import ./tree { Id, Kind, Tree, top }
+
+// Reads the model's rule as the program would from a file.
+pub fn rule_of(model_rule: model.Rule) -> Rule {
+  read_back = json.decode_strict<Rule>(json.encode(model_rule)) catch e { panic("{e}") }
+  if read_back.flaw() is some(flaw) { panic("{flaw.message}") }
+  read_back
+}
 
 // Makes the files at these paths, in this order. A name that ends in @ is a link.
 pub fn forecast(paths: [Str], rows: Str, rule: Rule = Rule {}) -> Forecast {
