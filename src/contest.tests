@@ -1,5 +1,5 @@
+import ./draw
 import ./model
-import ./rule { fold }
 import ./samples
 
 fn alias_of(rule: Rule, text: Str) -> Alias { rule.read_alias(text) else panic("that's an alias") }
@@ -32,19 +32,28 @@ test "names only compete for longer numbers if their own series overflow" {
   expect contest.families.values().map(family => family.size) == [200, 9]
 }
 
-test "two trial copies say what trying every order says" (drawn: List<model.Name>) {
-  rule = samples.rule_of(model.few_numbers)
-  names = model.distinct(drawn, 5)
+// Checks who can get each alias that one of the `askers` would try.
+fn expect_same_as_every_order(model_rule: model.Rule, names: [Text], askers: [Text]) {
+  rule = samples.rule_of(model_rule)
   contest = Contest.new(rule, names)
-  copies = model.orders(names).map(order => model.create_all(model.few_numbers, order))
-  for text in Set.of(
-    model.Name.all.flat_map(name => model.candidates(model.few_numbers, name.text))
-  ) {
+  copies = model.orders(names).map(order => model.create_all(model_rule, order))
+  for text in Set.of(askers.flat_map(name => model.candidates(model_rule, name))) {
     holders = copies.map(files => model.open(files, text))
-    long_holders = holders.filter_map(name => name).filter(name => fold(name) != text)
+    long_holders = holders.filter_map(name => name).filter(name => model.upper(name) != text)
     alias = alias_of(rule, text)
     expect Set.of(contest.rivals(alias).map(at => names[at])) == Set.of(long_holders)
-    expect (contest.always_uses(alias) or names.any(name => fold(name) == text))
+    expect (contest.always_uses(alias) or names.any(name => model.upper(name) == text))
       == holders.all(holder => holder is not none)
   }
+}
+
+test "two trial copies say what trying every order says" (drawn: List<model.Name>) {
+  askers = model.Name.all.map(name => Text(name.text))
+  expect_same_as_every_order(model.few_numbers, model.distinct(drawn, 5), askers)
+}
+
+test "two trial copies say what trying every order says, under any rule" (_seed: u8) {
+  rule = draw.rule()
+  names = draw.similar_names(rule, 5)
+  expect_same_as_every_order(rule, names, names)
 }

@@ -151,3 +151,54 @@ pub fn orders(names: [Text]) -> List<List<Text>> {
 
   all
 }
+
+// What the table says of a folder. Only aliases are recorded, so `gone` has no names.
+pub data Table { files: List<File>, gone: List<Text> }
+
+// Returns true if the copy has just the table's files, and each recorded alias opens its owner, or
+// nothing if its owner is gone.
+pub fn is_restored(recorded: Table, copied: [File]) -> Bool {
+  copied.map(file => file.name).sorted() == recorded.files.map(file => file.name).sorted()
+    and recorded.files.all(file => open(copied, file.alias else return true) == file.name)
+    and recorded.gone.all(alias => open(copied, alias) is none)
+}
+
+// One step of an order. A placeholder is deleted at the end.
+pub data Step { name: Text, is_placeholder: Bool = false }
+
+pub fn follow(rule: Rule, steps: [Step]) -> List<File> {
+  create_all(rule, steps.map(step => step.name))
+    .filter(file => not steps.has(Step { name: file.name, is_placeholder: true }))
+}
+
+// Files keep their aliases, so no later step can mend a recorded one that has gone astray.
+fn is_hopeless(recorded: Table, files: [File]) -> Bool {
+  recorded.files.any(file => {
+    alias = file.alias else return false
+    open(files, file.name) != open(files, alias)
+  })
+}
+
+// Tries every order, with every choice of placeholders. One has no effect until a name would have
+// got that alias, so it's only tried then.
+pub fn has_order(rule: Rule, recorded: Table) -> Bool {
+  var waiting: List<List<Step>> = [[]], seen = Set<List<Text>>()
+  while waiting.pop() is some(steps) {
+    files = follow(rule, steps)
+    if is_restored(recorded, files) { return true }
+
+    with_placeholders = create_all(rule, steps.map(step => step.name))
+    state = with_placeholders.map(file => "{file.name}/{file.alias else ""}/{files.has(file)}")
+    if is_hopeless(recorded, with_placeholders) or not seen.add(state.sorted()) { continue }
+
+    for file in recorded.files {
+      if open(with_placeholders, file.name) is not none { continue }
+      waiting.push(steps + [Step { name: file.name }])
+      if offer(rule, with_placeholders, file.name) is some(alias) {
+        waiting.push(steps + [Step { name: alias, is_placeholder: true }])
+      }
+    }
+  }
+
+  false
+}

@@ -1,3 +1,5 @@
+import sim
+import ./draw
 import ./model
 import ./samples
 
@@ -118,6 +120,48 @@ test "whatever the old disk's history, the order works and has no spare placehol
   for at, step in steps {
     if step is :placeholder(_) {
       expect not works_in_model(steps[..at] + steps[at + 1..], old_files, names)
+    }
+  }
+}
+
+// Draws a table that no disk need have made. Like a real one, it gives no alias two owners.
+fn any_table(rule: model.Rule) -> model.Table {
+  names = draw.similar_names(rule, 4)
+  var recorded = model.Table { files: [], gone: [] }, used = Set<Text>()
+  for name in names {
+    alias = match Sim.below(16) {
+      13 => draw.alias_for(rule, sim.one_of(names))
+      14 => model.numbered(rule, name, sim.one_of([rule.first_number - 1, rule.last_number + 1]))
+      15 => model.upper(draw.text([draw.odd_name(), sim.one_of(names)]))
+      else => draw.alias_for(rule, name)
+    }
+
+    if draw.one_in(3) or alias == model.upper(name) or not used.add(alias) {
+      recorded.files.push(model.File { name, alias: none })
+    } else if draw.one_in(5) {
+      recorded.gone.push(alias)
+    } else {
+      recorded.files.push(model.File { name, alias })
+    }
+  }
+
+  recorded
+}
+
+test "under any rule and any table, an order works, and a refusal means that none does" (
+  _seed: u8,
+) {
+  rule = draw.rule()
+  recorded = any_table(rule)
+  members = recorded.files.map(file => Member { name: file.name, alias: file.alias })
+  match propose(samples.rule_of(rule), Folder { members, retired: recorded.gone }) {
+    :order(steps) => {
+      samples.expect_order_works(rule, recorded, steps)
+      expect model.has_order(rule, recorded)  // A search that found nothing would pass any refusal.
+    }
+    :impossible(obstacles) => {
+      expect not obstacles.is_empty()
+      expect not model.has_order(rule, recorded)
     }
   }
 }
