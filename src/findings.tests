@@ -298,3 +298,13 @@ test "a glued alias that's also an entry's own name doesn't hide an endangered r
   expect findings.found.map(found => (found.text, found.judgement.verdict))
     == [(`-fdata\REPORT~1.TXT`, Verdict.wrong_file)]
 }
+
+test "a longer name from elsewhere in the tree doesn't swallow the drive of the next path" {
+  forecast =
+    samples.forecast(["Ledger one/other", "Plan C"], "Ledger one,LEDGER~1\nLedger one/plan,")
+
+  var findings = Findings.new(forecast, [])
+  findings.add_file(forecast, "a.bat", top, `copy LEDGER~1\plan C:\old`)
+  expect findings.found.map(found => (found.text, found.judgement.verdict))
+    == [(`LEDGER~1\plan`, Verdict.failure)]
+}

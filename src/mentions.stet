@@ -174,6 +174,7 @@ fn Scanner.known_end(self, lexicon: Lexicon, start: Int) -> Int? {
   var name = "", longest: Int? = none
   for at in start..min(@folded.size, start + lexicon.longest) {
     if @folded[at] is '/' | '\\' { break }
+    if longest is not none and @is_gap(at - 1) and @is_drive(at) { break }  // Another path begins.
     name.push_char(@folded[at])
     goes_on = @is_letter_or_digit(at + 1) or @has_at(at + 1, ".") and @is_letter_or_digit(at + 2)
     if not goes_on and lexicon.entries.has(name) { longest = at + 1 }
