@@ -1,6 +1,9 @@
 // These tests run the real main on a simulated machine.
 import json
 import server/scenarios { CommandResult, main_host, run_command, write_file }
+import ./draw
+import ./findings { Expected, Finding, Verdict }
+import ./worlds { OldPath, Reference, World }
 
 const aliases = """
   path,alias
@@ -458,4 +461,76 @@ test "without a root, the end of a longer path is guessed like any other" with s
     [("trade/Trade ledger.txt", ""), ("trade/app.ini", `file="C:\Program Files\TRADEL~1.TXT"`)],
     () => { expect run_command("{inputs} trade") == outcome(0, printed) },
   )
+}
+
+// Puts the world on the simulated machine, with a settings file that has these references.
+fn with_world(world: World, references: [Reference], scene: fn()) {
+  table_text = world.table_text()
+  line_end = draw.text(["\n", "\r\n"])
+  trace((world.rule, table_text, references.map(reference => reference.line)))
+  scenarios.run(main, autostart: false, () => {
+    write_file("rule.json", json.encode(world.rule))
+    write_file("aliases.csv", table_text)
+    for id in world.ids_where(entry => entry.history is not :gone)[1..] {
+      path = "tree/{world.path(id)}"
+      if world.entries[id].is_folder {
+        main_host().edit_disk(disk => disk.folders[path] = true)
+      } else if world.entries[id].name == worlds.settings_name {
+        write_file(path, references.map(reference => reference.line).join(line_end))
+      } else {
+        write_file(path, "")
+      }
+    }
+
+    scene()
+  })
+}
+
+fn true_verdict(world: World, path: OldPath) -> Verdict {
+  reached = world.arrivals(path.from, path.names)
+  if reached.any(id => id is not none and id != path.target) { return :wrong_file }
+  if reached.has(none) { :failure } else { :safe }
+}
+
+fn expect_exactly_right(world: World, path: OldPath, finding: Finding) {
+  judgement = finding.judgement
+  expect judgement.verdict == true_verdict(world, path)
+  expect judgement.meant == world.path(path.target)
+
+  reached = world.arrivals(path.from, path.names)
+  wrong_files =
+    reached.filter_map(id => id).filter(id => id != path.target).map(id => world.path(id))
+  expect if judgement.could_open is some(other) {
+    wrong_files.has(other)
+  } else {
+    wrong_files == []
+  }
+
+  match reached[0] {
+    none => expect judgement.expected == :failure
+    some(id) if id == path.target => expect judgement.expected == :right_file
+    some(id) => expect judgement.expected == :wrong_file and judgement.could_open == world.path(id)
+  }
+}
+
+test "from a settings file's text, each verdict is the worst that any order gives" (_seed: u8)
+    with scenarios {
+  world = worlds.any_world()
+  references = List
+    .filled_by(8, _ => world.any_reference())
+    .filter_map(reference => reference)
+    .filter(reference => reference.start.is_exact)
+  with_world(world, references, () => {
+    run = run_command("{inputs} {worlds.roots} --json tree")
+    survey = json.decode<Survey>(run.stdout)
+    expect survey.references.map(finding => finding.line).sorted()
+      == List.filled_by(references.size, at => Size(at + 1))
+    for finding in survey.references {
+      expect_exactly_right(world, references[finding.line - 1].path, finding)
+    }
+
+    if references.any(reference => true_verdict(world, reference.path) is not :safe) {
+      expect run.exit_code == 1
+    }
+  })
 }

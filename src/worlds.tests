@@ -1,0 +1,209 @@
+// Draws a whole survey's input: a rule, a tree with a history, its table, and paths into it. What
+// a path can open is found by trying every order on the model, with none of the program's code.
+import sim
+import ./draw
+import ./model
+
+pub type History =
+  | recorded    // It was on the old disk, and the table has it.
+  | gone        // The same, but it has been deleted since.
+  | unrecorded  // It came after the table was made.
+
+pub data Entry { name: Text, parent: Size, is_folder: Bool, history: History, alias: Text? = none }
+
+// Entries are known by their positions, and the top is the first.
+pub data World {
+  rule: model.Rule,
+  entries: List<Entry>,
+  home: Size = 0,  // The folder of the settings file.
+  // Each folder after each order of copying. The first order is by name.
+  copies: Map<Size, List<List<model.File>>> = Map(),
+}
+
+pub const settings_name = "app.ini"
+
+pub fn any_world() -> World {
+  rule = draw.rule()
+  old_rule = if draw.one_in(6) { draw.rule() } else { rule }
+  top = Entry { name: "", parent: 0, is_folder: true, history: :recorded }
+  var world = World { rule, entries: [top] }
+  world.fill(old_rule, 0, 3)
+
+  world.home = sim.one_of(world.folders())
+  world.entries.push(Entry {
+    name: settings_name,
+    parent: world.home,
+    is_folder: false,
+    history: :unrecorded,
+  })
+
+  for folder in world.folders() {
+    names = world.children(folder).map(id => world.entries[id].name)
+    by_name = names.sorted_by(name => (model.upper(name), Text(name)))
+    world.copies[folder] = model.orders(by_name).map(order => model.create_all(rule, order))
+  }
+
+  world
+}
+
+// Folders often repeat their parent's names, so that a path can fit in the wrong place.
+fn World.fill(edit self, old_rule: model.Rule, folder: Size, depth: Int, inherited: [Text] = []) {
+  var names = draw.shuffled(inherited)
+  names.truncate(Sim.below(3))
+  for name in draw.similar_names(old_rule, 3 - names.size) { names.push_unique(name) }
+  if draw.one_in(2) {
+    names.push_unique(draw.text(["Ledger one", "data", "Trade"]))
+  }
+
+  old_files = model.create_all(old_rule, names)
+  for name in names {
+    old_file = old_files.first_where(file => file.name == name)
+    has_twin = names.count(other => model.upper(other) == model.upper(name)) > 1
+    history: History = if @entries[folder].history is :gone {
+      if old_file is none { continue }
+      :gone
+    } else if old_file is none or @entries[folder].history is :unrecorded or draw.one_in(10) {
+      :unrecorded
+    } else if not has_twin and draw.one_in(10) {
+      :gone
+    } else {
+      :recorded
+    }
+
+    if draw.one_in(12) { continue }  // It was deleted before the table was made, leaving a gap.
+    is_folder = depth > 1 and draw.one_in(2)
+    alias = if history is :unrecorded { none } else { old_file?.alias }
+    @entries.push(Entry { name, parent: folder, is_folder, history, alias })
+    if is_folder { @fill(old_rule, @entries.size - 1, depth - 1, names) }
+  }
+}
+
+pub fn World.ids_where(self, is_wanted: fn(Entry) -> Bool) -> List<Size> {
+  List.filled_by(@entries.size, id => Size(id)).filter(id => is_wanted(@entries[id]))
+}
+
+// Returns the folders that are there to be copied.
+pub fn World.folders(self) -> List<Size> {
+  @ids_where(entry => entry.is_folder and entry.history is not :gone)
+}
+
+pub fn World.children(self, folder: Size) -> List<Size> {
+  @ids_where(entry => entry.parent == folder and entry.history is not :gone).filter(id => id != 0)
+}
+
+// Returns the entries on the way down to this one, without the top.
+pub fn World.way_to(self, id: Size) -> List<Size> {
+  if id == 0 { [] } else { @way_to(@entries[id].parent) + [id] }
+}
+
+pub fn World.path(self, id: Size) -> Text {
+  if id == 0 { "." } else { @way_to(id).map(step => @entries[step].name).join("/") }
+}
+
+pub fn World.table_text(self) -> Text {
+  rows = @ids_where(entry => entry.history is not :unrecorded)[1..]
+    .map(id => "\"{@path(id)}\",\"{@entries[id].alias else ""}\"\n")
+  "path,alias\n{draw.shuffled(rows).join("")}"
+}
+
+// Returns what the names open from this folder after each copy, with none where they open nothing.
+// The first is for the copy that goes by name.
+pub fn World.arrivals(self, from: Size, names: [Text]) -> List<Size?> {
+  name = names.first() else return [from]
+  copies = @copies.get(from) else return [none]
+  var opened = List<Text?>(), reached = List<Size?>()
+  for files in copies { opened.push_unique(model.open(files, name)) }
+  for found in opened {
+    next = @children(from).first_where(id => found == @entries[id].name)
+    reached.append(if next is some(id) { @arrivals(id, names[1..]) } else { [none] })
+  }
+
+  reached
+}
+
+// Names that led from one entry down to another on the old disk, at least one of them an alias.
+pub data OldPath { from: Size, names: List<Text>, target: Size }
+
+// Returns none if the table has no alias on a way down from the folders that `may_start` allows.
+pub fn World.any_path(self, may_start: fn(Size) -> Bool) -> OldPath? {
+  var choices = List<List<Size>>()
+  for target in @ids_where(entry => entry.history is not :unrecorded) {
+    way = @way_to(target)
+    for at, id in way {
+      if may_start(@entries[id].parent)
+          and way[at..].any(step => @entries[step].alias is not none) {
+        choices.push(way[at..])
+      }
+    }
+  }
+
+  if choices.is_empty() { return none }
+  way = sim.one_of(choices)
+  surely_aliased = sim.one_of(way.filter(id => @entries[id].alias is not none))
+  OldPath {
+    from: @entries[way[0]].parent,
+    names: way.map(id => @spelling(id, id == surely_aliased or draw.one_in(2))),
+    target: way[way.size - 1],
+  }
+}
+
+// Only its own spelling tells a name from one that differs in case.
+fn World.spelling(self, id: Size, is_by_alias: Bool) -> Text {
+  entry = @entries[id]
+  if is_by_alias and entry.alias is some(alias) { return draw.in_any_case(alias) }
+
+  twins = @ids_where(
+    other => other.parent == entry.parent and model.upper(other.name) == model.upper(entry.name)
+  )
+
+  if twins.size > 1 { entry.name } else { draw.in_any_case(entry.name) }
+}
+
+// How a settings file says where a path starts. Only the first four say it exactly.
+pub table Start | is_exact: Bool {
+  drive         | true
+  server        | true
+  relative      | true
+  own_folder    | true
+  variable      | false  // It stands for a folder in the tree.
+  above_top     | false  // It stands for the folder that the tree is in.
+}
+
+pub const roots = `--root 'D:\TRADE' --root '\\nas\trade'`
+
+// What a settings file has around a path, and what it makes of a backslash and an ampersand.
+table Syntax | before: Str   | after: Str    | separator: Str | ampersand: Str {
+  ini        | "file="       | ""            | `\`            | "&"
+  registry   | `"File"="`    | `"`           | `\\`           | "&"
+  xml        | "<file>"      | "</file>"     | `\`            | "&amp;"
+  yaml       | "  - file: '" | "' # old"     | "/"            | "&"
+  batch      | "copy /y "    | ` C:\old.bak` | `\`            | "^&"
+  list       | "files=x.db;" | ";y.db"       | `\`            | "&"
+}
+
+pub data Reference { line: Text, start: Start, path: OldPath }
+
+pub fn World.any_reference(self) -> Reference? {
+  start = sim.one_of(Start.all)
+  way_home = [Size(0)] + @way_to(@home)
+  path = try @any_path(folder => match start {
+    :drive | :server | :above_top => folder == 0
+    :relative | :own_folder => way_home.has(folder)
+    :variable => true
+  })
+
+  climbs = `..\`.repeat(way_home.size - 1 - (way_home.find(path.from) else 0))
+  lead_in: Text = match start {
+    :drive => draw.in_any_case(`D:\Trade\`)
+    :server => `\\nas\trade\`
+    :relative => draw.text(["", `.\`, `tmp\..\`]) + climbs
+    :own_folder => "%~dp0{climbs}"
+    :variable => draw.text([`%BASE%\`, `${base}\`, `$(Base)\`])
+    :above_top => `%DRIVE%\TRADE\`
+  }
+
+  syntax = sim.one_of(Syntax.all)
+  written = (lead_in + path.names.join(`\`)).replace(`\`, syntax.separator)
+  line = "{syntax.before}{written.replace("&", syntax.ampersand)}{syntax.after}"
+  Reference { line, start, path }
+}
