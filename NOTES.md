@@ -37,6 +37,9 @@ None.
   then creates nothing, though a real copy may overwrite or merge.
 - A relative path starts in its settings file's folder, if the table records its alias there.
   Otherwise, or after a variable, its place is guessed, and the worst place that fits is reported.
+- A guess prefers the places that explain most of the path. If it's safe there, but endangered with
+  the tree's top further along it, it isn't judged. Once any `--root` is given, the top can only
+  follow a root's last name, or an alias for that.
 - A recorded alias counts as one in every folder, even if it's an ordinary word like `DATA`. Where
   that's an entry's own name, a path through it is listed, and is judged as leading to that entry.
 - Once any `--root` is given, a path with a drive or a server that's below none of them isn't judged.

@@ -16,6 +16,7 @@ pub table Doubt | message: Str {
   nowhere       | "it matches nothing in the table and the tree"
   cut_short     | "one of its aliases is above the tree, or below a link, an unreadable folder or an unknown name"
   longer_path   | "it may be the end of a longer path"
+  other_top     | "it's endangered if the tree's top is further along it"
 }
 
 pub data Judgement {
@@ -65,9 +66,7 @@ fn Findings.rule_on(edit self, forecast: Forecast, mention: Mention, home: Id?) 
   match @atlas.place(forecast, mention, home) {
     :placed(route) => judge(forecast, route)
     :adrift(names) => {
-      if not @guesses.has(names) {
-        @guesses[names] = judge_guesses(forecast, @atlas.guess(forecast, names))
-      }
+      if not @guesses.has(names) { @guesses[names] = judge_guesses(forecast, @atlas, names) }
 
       // A line can't always tell whether a space ends a path, so this may be the rest of one that's
       // below no root. That depends on the line, so it isn't kept with the guess.
@@ -87,9 +86,18 @@ fn not_judged(doubt: Doubt) -> Ruling {
   Ruling { judgement: Judgement { verdict: :not_judged, doubt } }
 }
 
-fn judge_guesses(forecast: Forecast, routes: [Route]) -> Ruling {
+fn judge_guesses(forecast: Forecast, atlas: Atlas, names: [Text]) -> Ruling {
+  routes = atlas.guess(forecast, names)
   rulings = routes.map(route => judge(forecast, route))
   worst = rulings.min_by(ruling => ruling.judgement.rank()) else return not_judged(:nowhere)
+
+  // A tree may hold a copy of itself, and backup/TRADE explains more of D:\TRADE\A~1 than the top.
+  if worst.judgement.verdict is :safe
+      and atlas.readings_from_top(forecast, names)
+        .any(route => route.worst(forecast) is not :right_file) {
+    return Ruling { ..not_judged(:other_top), aliased: worst.aliased }
+  }
+
   Ruling { ..worst, judgement: Judgement { ..worst.judgement, guessed_among: routes.size } }
 }
 

@@ -308,3 +308,24 @@ test "a longer name from elsewhere in the tree doesn't swallow the drive of the 
   expect findings.found.map(found => (found.text, found.judgement.verdict))
     == [(`LEDGER~1\plan`, Verdict.failure)]
 }
+
+// REPORT~1.TXT is safe in the backup. At the top, it belonged to `owner`.
+fn doubt_beside_backup(owner: Str, roots: [Text], path: Str) -> Doubt? {
+  forecast = samples.forecast(["Report A.txt", "backup/Trade files/Report A.txt"], """
+    {owner},REPORT~1.TXT
+    backup/Trade files,TRADEF~1
+    backup/Trade files/Report A.txt,REPORT~1.TXT
+    """)
+
+  var findings = Findings.new(forecast, roots)
+  findings.add_file(forecast, "a.ini", top, path)
+  findings.found[0].judgement.doubt
+}
+
+test "a safe guess is only doubted if the top could be along it, and it's endangered there" {
+  path = each(`%X%\Trade files\REPORT~1.TXT`, `%X%\TRADEF~1\REPORT~1.TXT`)
+  expect doubt_beside_backup("Report lost.txt", [], path) == :other_top
+  expect doubt_beside_backup("Report lost.txt", [`E:\`, `D:\Trade files`], path) == :other_top
+  expect doubt_beside_backup("Report lost.txt", [`D:\Firm`], path) is none
+  expect doubt_beside_backup("Report A.txt", [], path) is none
+}

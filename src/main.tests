@@ -463,6 +463,28 @@ test "without a root, the end of a longer path is guessed like any other" with s
   )
 }
 
+test "a copy of the tree inside it doesn't make an endangered path look safe" with scenarios {
+  with_trade(
+    "Report A.txt,REPORT~1.TXT\nbackup/Trade/Report A.txt,REPORT~1.TXT",
+    [
+      ("trade/Report A.txt", ""),
+      ("trade/Report B.txt", ""),
+      ("trade/backup/Trade/Report A.txt", ""),
+      ("trade/app.ini", `file=D:\TRADE\REPORT~1.TXT`),
+    ],
+    () => {
+      run = run_command("{inputs} trade")
+      expect run.exit_code == 3
+      expect run.stdout.contains(
+        "NOT JUDGED\n  app.ini:1: D:\\TRADE\\REPORT~1.TXT\n"
+          + "    it's endangered if the tree's top is further along it\n"
+      )
+
+      expect run_command("{inputs} {root} trade").exit_code == 1
+    },
+  )
+}
+
 // Puts the world on the simulated machine, with a settings file that has these references.
 fn with_world(world: World, references: [Reference], scene: fn()) {
   table_text = world.table_text()
@@ -531,6 +553,32 @@ test "from a settings file's text, each verdict is the worst that any order give
 
     if references.any(reference => true_verdict(world, reference.path) is not :safe) {
       expect run.exit_code == 1
+    }
+  })
+}
+
+test "a guess at a path's folder never makes it look safer than it is" (has_roots: Bool)
+    with scenarios {
+  world = worlds.any_world()
+  references = List.filled_by(8, _ => world.any_reference()).filter_map(reference => reference)
+  with_world(world, references, () => {
+    run = run_command("{inputs} {if has_roots { worlds.roots } else { "" }} --json tree")
+    survey = json.decode<Survey>(run.stdout)
+    for at, reference in references {
+      [finding] = survey.references.filter(finding => finding.line == at + 1)
+        else panic("line {at + 1} has one reference")
+      truth = true_verdict(world, reference.path)
+      if truth is not :safe {
+        expect finding.judgement.verdict != :safe and run.exit_code != 0
+      }
+
+      // All the places that fit a whole path are compared, and these include the true one.
+      if reference.start is :variable {
+        expect Int(finding.judgement.verdict) <= Int(truth)
+        if finding.judgement.guessed_among == 1 {
+          expect_exactly_right(world, reference.path, finding)
+        }
+      }
     }
   })
 }

@@ -99,6 +99,28 @@ pub fn Atlas.guess(self, forecast: Forecast, names: [Text]) -> List<Route> {
   []
 }
 
+// Returns each reading that has the tree's top along the path, even if another explains more of it.
+// Roots say what the top was called, so with those it has to follow that name or an alias for it.
+pub fn Atlas.readings_from_top(self, forecast: Forecast, names: [Text]) -> List<Route> {
+  var routes = List<Route>()
+  for skipped in 1..names.size {
+    if @has_roots() and not @may_name_top(forecast, fold(names[skipped - 1])) { continue }
+    if follow(forecast, top, names, skipped) is some(route) and route.is_confirmed {
+      routes.push(route)
+    }
+  }
+
+  routes
+}
+
+fn Atlas.may_name_top(self, forecast: Forecast, folded: Str) -> Bool {
+  @roots.any(root => {
+    name = root.last() else return false
+    name == folded
+      or forecast.rule.read_alias(folded) is some(alias) and forecast.rule.can_give(name, alias)
+  })
+}
+
 // The names up to the first alias all have to exist, so the rarest of them narrows the search most.
 fn Atlas.possible_starts(self, forecast: Forecast, names: [Text]) -> List<Id> {
   first_alias = names.find_where(name => forecast.is_alias(name)) else return []
