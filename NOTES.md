@@ -59,7 +59,7 @@ None.
   known name or a short one. One that's a plain word with no marker, like `REPORT.TXT`, has to stand
   alone, or follow a lone dash or an option of one letter.
 - Where the text can be read as either of two names, the one that begins later is listed only if
-  it's endangered.
+  it's endangered. So is a path whose first folder is glued to an option, as in `-Idata\REPORT~1`.
 - `&amp;` and `^&` are read as `&`. A path that's encoded in any other way, such as a registry value
   in hex, or is split over lines, isn't found.
 - A marker and a number with no letter just before them, like `%~1`, are only a reference if the

@@ -329,3 +329,23 @@ test "a safe guess is only doubted if the top could be along it, and it's endang
   expect doubt_beside_backup("Report lost.txt", [`D:\Firm`], path) is none
   expect doubt_beside_backup("Report A.txt", [], path) is none
 }
+
+test "a folder that's glued to an option isn't left out of its path" {
+  forecast = samples.forecast(
+    ["Report A.txt", "old data/Report A.txt", "old data/Report B.txt", "fold data/x"],
+    "Report A.txt,REPORT~1.TXT\nold data/Report A.txt,REPORT~1.TXT",
+  )
+
+  var findings = Findings.new(forecast, [])
+  option = each("-I", "/I")
+  findings.add_file(
+    forecast,
+    "a.bat",
+    top,
+    "cc {option}old data\\REPORT~1.TXT /fold data/REPORT~1.TXT",
+  )
+  expect findings.found
+      .filter(found => found.judgement.verdict is not :safe)
+      .map(found => found.text)
+    == [`old data\REPORT~1.TXT`]
+}

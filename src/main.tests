@@ -582,3 +582,20 @@ test "a guess at a path's folder never makes it look safer than it is" (has_root
     }
   })
 }
+
+test "an option that's glued to an endangered path doesn't hide it" (has_roots: Bool)
+    with scenarios {
+  world = worlds.any_world()
+  references = List
+    .filled_by(8, _ => world.any_reference(draw.text(["-I", "/f"])))
+    .filter_map(reference => reference)
+    .filter(reference => true_verdict(world, reference.path) is not :safe)
+  with_world(world, references, () => {
+    run = run_command("{inputs} {if has_roots { worlds.roots } else { "" }} --json tree")
+    unsafe = json.decode<Survey>(run.stdout).references
+      .filter(found => found.judgement.verdict is not :safe)
+    for at, _ in references {
+      expect unsafe.any(finding => finding.line == at + 1) and run.exit_code != 0
+    }
+  })
+}

@@ -153,6 +153,10 @@ fn Scanner.read_path(self, start: Int) -> Reading {
   while not @is_drive(at) {
     name_end = @cut_at_alias(at, @name_end(at), edit overlaps)
     if name_end == at { break }
+    if at < start + 2 < name_end and @hides_folder(at, start + 2) {
+      overlaps.push_unique(start + 2)
+    }
+
     names.push(@text(at, name_end))
     end = name_end
     at = @skip_separators(end)
@@ -235,6 +239,15 @@ fn Scanner.inner_alias_end(self, start: Int, end: Int, at: Int) -> Int? {
   // An alias like DATA ends many ordinary words, and PORT~1 ends the short name REPORT~1.
   stands_out = alias_end > end or @text(at + 1, alias_end).contains(@rule.marker)
   if stands_out and not @rule.fits(@text(start, alias_end)) { alias_end } else { none }
+}
+
+// Returns true if the name from `start` is an option with a known folder glued to it at `at`, as in
+// -Idata\A~1. Without that folder, the rest of the path could fit somewhere safer.
+fn Scanner.hides_folder(self, start: Int, at: Int) -> Bool {
+  @follows_option(at)
+    and @known_end(@vocabulary.names, start) is none
+    and @known_end(@vocabulary.names, at) is some(end)
+    and @skip_separators(end) > end
 }
 
 // Returns true just after an option of one letter, such as -f or /f.

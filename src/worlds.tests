@@ -183,7 +183,8 @@ table Syntax | before: Str   | after: Str    | separator: Str | ampersand: Str {
 
 pub data Reference { line: Text, start: Start, path: OldPath }
 
-pub fn World.any_reference(self) -> Reference? {
+// `option` is glued to the front of the path.
+pub fn World.any_reference(self, option: Str = "") -> Reference? {
   start = sim.one_of(Start.all)
   way_home = [Size(0)] + @way_to(@home)
   path = try @any_path(folder => match start {
@@ -202,8 +203,8 @@ pub fn World.any_reference(self) -> Reference? {
     :above_top => `%DRIVE%\TRADE\`
   }
 
-  syntax = sim.one_of(Syntax.all)
+  syntax = if option == "" { sim.one_of(Syntax.all) } else { Syntax.batch }
   written = (lead_in + path.names.join(`\`)).replace(`\`, syntax.separator)
-  line = "{syntax.before}{written.replace("&", syntax.ampersand)}{syntax.after}"
+  line = "{syntax.before}{option}{written.replace("&", syntax.ampersand)}{syntax.after}"
   Reference { line, start, path }
 }
