@@ -57,9 +57,9 @@ whose folder is only a guess isn't called safe if a path with a drive or a serve
 on the same line. It's listed under NOT JUDGED, as in `"C:\Program Files\TRADEL~1.TXT"`, even if the
 two paths are really separate. The rule has a limit. The end of a longer path can still be called
 safe if no `--root` is given, if that path begins with a variable or on an earlier line, or if its
-end also fits as a path from the settings file's own folder, which isn't a guess. A server
-that's glued to an option, as in `-I\\nas\backup\TRADEL~1.TXT`, is noticed only for what comes
-after its own path, which is still placed by a guess.
+end also fits as a path from the settings file's own folder, which isn't a guess. A path
+whose drive or server is glued to an option, as in `-I\\nas\backup\TRADEL~1.TXT`, is placed by a
+guess, so the same rule keeps it from being called safe.
 
 These extensions are always read: bat, cfg, cmd, cnf, conf, config, dsn, env, inf, ini, json,
 properties, ps1, reg, toml, udl, vbs, xml, yaml and yml.

@@ -268,6 +268,12 @@ test "no path on another drive or server is called safe, whatever its folders ar
   expect judgements_of("file=\"{written}\"").map(judgement => judgement.verdict) == [:not_judged]
 }
 
+test "no path on another drive or server is called safe, even if it has no space in it" {
+  start = each(FullStart.all).text
+  expect judgements_of("tool {start}backup\\data\\LOSTNA~1").map(judgement => judgement.verdict)
+    == [:not_judged]
+}
+
 test "an earlier path on the line changes nothing for an endangered reference" (
   start: FullStart,
   marker: Marker,

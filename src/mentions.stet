@@ -15,7 +15,7 @@ pub data Mention {
   text: Text,
   anchor: Anchor,
   names: List<Text>,
-  follows_full_path: Bool,  // A path with a drive or a server begins before it on its line.
+  follows_full_path: Bool,  // A path with a drive or a server begins in it or earlier on its line.
   // It begins inside a name that makes sense as it stands, so it may not be a reference at all.
   is_second_reading: Bool = false,
 }
@@ -91,13 +91,13 @@ fn Scanner.find_paths(self, line: Size, edit found: List<Mention>) {
   var start = 0, follows_full_path = false
   while start < @chars.size {
     first = @read_path(start)
+    follows_full_path = follows_full_path or @has_drive_or_server(first)
     if @mention_of(first, line, follows_full_path) is some(mention) { found.push(mention) }
     for at in first.overlaps {
       mention = @mention_of(@read_path(at), line, follows_full_path) else continue
       found.push(Mention { ..mention, is_second_reading: true })
     }
 
-    follows_full_path = follows_full_path or @has_drive_or_server(first)
     start = max(first.end, start + 1)
   }
 }
