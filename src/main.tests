@@ -3,6 +3,8 @@ import json
 import server/scenarios { CommandResult, main_host, run_command, write_file }
 import ./draw
 import ./findings { Expected, Finding, Verdict }
+import ./model
+import ./samples
 import ./worlds { OldPath, Reference, World }
 
 const aliases = """
@@ -597,5 +599,35 @@ test "an option that's glued to an endangered path doesn't hide it" (has_roots: 
     for at, _ in references {
       expect unsafe.any(finding => finding.line == at + 1) and run.exit_code != 0
     }
+  })
+}
+
+test "every folder gets an order that works, or has none, or needs none" (_seed: u8)
+    with scenarios {
+  world = worlds.any_world()
+  with_world(world, [], () => {
+    run = run_command("{inputs} --json tree")
+    survey = json.decode<Survey>(run.stdout)
+    for id in world.folders() {
+      recorded = world.recorded(id)
+      listed = survey.folders.first_where(folder => folder.path == world.path(id))
+      match listed?.proposal {
+        some(:order(steps)) => samples.expect_order_works(world.rule, recorded, steps)
+        some(:impossible(_)) => expect not model.has_order(world.rule, recorded)
+        none => expect world.copies[id].all(copied => model.is_restored(recorded, copied))
+      }
+
+      competitors = listed?.groups.flat_map(group => group) else []
+      expect Set.of(competitors.filter(named => named.may_clash).map(named => named.name))
+        == Set.of(
+          world.children(id)
+            .filter(child => world.may_clash(child))
+            .map(child => world.entries[child].name)
+        )
+    }
+
+    may_lose_a_file =
+      world.folders().any(id => world.children(id).any(child => world.may_clash(child)))
+    expect run.exit_code == if may_lose_a_file { 1 } else { 0 }
   })
 }

@@ -182,6 +182,19 @@ fn is_hopeless(recorded: Table, files: [File]) -> Bool {
 // Tries every order, with every choice of placeholders. One has no effect until a name would have
 // got that alias, so it's only tried then.
 pub fn has_order(rule: Rule, recorded: Table) -> Bool {
+  // An order for all the files gives one for any two, with placeholders in the others' stead. Two
+  // are much quicker to rule out.
+  if recorded.files.size > 2 {
+    for at, second in recorded.files {
+      if recorded.files[..at].any(first => not has_order(rule, Table {
+        ..recorded,
+        files: [first, second],
+      })) {
+        return false
+      }
+    }
+  }
+
   var waiting: List<List<Step>> = [[]], seen = Set<List<Text>>()
   while waiting.pop() is some(steps) {
     files = follow(rule, steps)

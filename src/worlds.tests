@@ -106,6 +106,20 @@ pub fn World.table_text(self) -> Text {
   "path,alias\n{draw.shuffled(rows).join("")}"
 }
 
+// Returns what the table says of a folder. A short name that's gone counts as its own alias.
+pub fn World.recorded(self, folder: Size) -> model.Table {
+  files =
+    @children(folder).map(id => model.File { name: @entries[id].name, alias: @entries[id].alias })
+  gone = @entries.filter(entry => entry.parent == folder and entry.history is :gone)
+  model.Table { files, gone: gone.map(entry => entry.alias else model.upper(entry.name)) }
+}
+
+// Returns true if some order of copying finds this entry's name in use.
+pub fn World.may_clash(self, id: Size) -> Bool {
+  entry = @entries[id]
+  @copies[entry.parent].any(files => not files.any(file => file.name == entry.name))
+}
+
 // Returns what the names open from this folder after each copy, with none where they open nothing.
 // The first is for the copy that goes by name.
 pub fn World.arrivals(self, from: Size, names: [Text]) -> List<Size?> {
