@@ -68,5 +68,7 @@ test "a mention has its line and its own spelling" {
 }
 
 test "whatever surrounds a known alias, it's found if it stands apart" (before: Text, after: Text) {
-  expect paths("{before} report~1.txt {after}").contains("report~1.txt")
+  // After these words, it may be the end of the known name Copy of REPORT~1.TXT.
+  apart = if fold(before).ends_with("COPY OF") { "  " } else { " " }
+  expect paths("{before}{apart}report~1.txt {after}").contains("report~1.txt")
 }
