@@ -1,3 +1,9 @@
+import sim
+import ./draw
+import ./model
+import ./plain_scan { Found, Known }
+import ./samples
+
 fn vocabulary() -> Vocabulary {
   var known = Vocabulary.new()
   for name in [
@@ -71,4 +77,87 @@ test "whatever surrounds a known alias, it's found if it stands apart" (before: 
   // After these words, it may be the end of the known name Copy of REPORT~1.TXT.
   apart = if fold(before).ends_with("COPY OF") { "  " } else { " " }
   expect paths("{before}{apart}report~1.txt {after}").contains("report~1.txt")
+}
+
+// Draws names, and aliases from this rule, from another, or of any shape. Many overlap.
+fn any_known() -> Known {
+  rule = draw.rule()
+  var names = draw.similar_names(rule, 3), aliases = List<Text>()
+  for _ in 0..=Sim.below(3) {
+    long = sim.one_of(names + ["Report A.txt"])
+    alias = match Sim.below(6) {
+      3 => draw.alias_for(draw.rule(), long)
+      4 => draw.odd_name().trim() + draw.text(["1", "~1", "Q"])
+      5 => draw.text(["DATA", "C", "REPORT.TXT"])
+      else => draw.alias_for(rule, long)
+    }
+
+    aliases.push(alias)
+    if draw.one_in(2) {
+      names.push(
+        draw.text(["", "Copy of ", "x", "-f"]) + alias + draw.text(["", " C", "-old", " (2)"])
+      )
+    }
+  }
+
+  if draw.one_in(2) { names.push(draw.odd_name()) }
+  Known {
+    rule,
+    names: names.map(name => model.upper(name)),
+    aliases: aliases.map(alias => model.upper(alias)),
+  }
+}
+
+const punctuation: [Str] = [" ", "=", "\"", "'", ">", "\t", ";", ".", "-", "$", "&amp;", "^&"]
+const path_parts: [Str] = [`\`, `\\`, "/", "..", `C:\`, " c:/", "%", "%X%", "}", ")", "!", "%~dp0"]
+const fillers: [Str] = ["-f", " -f", " /f", "x", "old", "7", "\n", "\r\n", "\r"]
+
+fn any_text(known: Known) -> Text {
+  parts = List.filled_by(Sim.below(10), _ => match Sim.below(11) {
+    0 | 1 | 2 => draw.in_any_case(sim.one_of(known.aliases))
+    3 => draw.in_any_case(sim.one_of(known.names + known.aliases))
+    4 => draw.text([draw.odd_name(), draw.alias_for(known.rule, draw.odd_name())])
+    5 | 6 => draw.text(punctuation)
+    7 | 8 => draw.text(path_parts)
+    else => draw.text(fillers)
+  })
+
+  parts.join("")
+}
+
+fn mentions_in(known: Known, text: Str) -> List<Mention> {
+  trace((known, text))
+  rule = samples.rule_of(known.rule)
+  var vocabulary = Vocabulary.new()
+  for name in known.names { vocabulary.add_name(rule, name) }
+  for alias in known.aliases { vocabulary.add_alias(rule, alias) }
+  find_all(rule, vocabulary, text)
+}
+
+test "the shortcuts change nothing: a plain scan finds the same references" (_seed: u8) {
+  known = any_known()
+  for _ in 0..8 {
+    text = any_text(known)
+    expect mentions_in(known, text).map(mention => Found {
+      line: mention.line,
+      text: mention.text,
+      anchor: mention.anchor.name,
+      names: mention.names,
+      follows_full_path: mention.follows_full_path,
+      is_second_reading: mention.is_second_reading,
+    }) == plain_scan.find_all(known, text)
+  }
+}
+
+// This asks nothing of the special cases, so it would catch a mistake that both scans shared.
+test "a recorded alias that's set apart is found, whatever else is known or written" (_seed: u8) {
+  known = any_known()
+  for alias in known.aliases {
+    before = any_text(known) + draw.text(["=", "\"", "\t", `\`, "/", ";"])
+    after = draw.text(["\"", "\t", `\`, "/", ";", "\n"]) + any_text(known)
+    line = before.replace("\r\n", "\n").replace("\r", "\n").count("\n") + 1
+    expect mentions_in(known, "{before}{alias}{after}").any(
+      mention => mention.line == line and mention.names.has(alias) and not mention.is_second_reading
+    )
+  }
 }

@@ -1,0 +1,201 @@
+// A slow, plain way to find references, for mentions.tests to compare with. It reads every line,
+// looks for an alias at every character, and tries every known name there. It calls none of the
+// program's code, and only knows the letters that draw.tests uses.
+import ./model
+
+// The entries' own names and the recorded aliases, in capitals.
+pub data Known { rule: model.Rule, names: List<Text>, aliases: List<Text> }
+
+pub data Found {
+  line: Int,
+  text: Text,
+  anchor: Text,
+  names: List<Text>,
+  follows_full_path: Bool,
+  is_second_reading: Bool,
+}
+
+pub fn find_all(known: Known, text: Str) -> List<Found> {
+  var found = List<Found>()
+  for index, written in text.replace("\r\n", "\n").replace("\r", "\n").split('\n').list() {
+    chars = written.replace("&amp;", "&").replace("^&", "&").char_list().map(c => "{c}")
+    line = Line { known, chars, capitals: chars.map(c => model.upper(c)) }
+    var at = 0, follows_full_path = false
+    while at < chars.size {
+      first = line.path_at(at)
+      if line.is_full(first) { follows_full_path = true }
+      for path in [first] + first.other_starts.map(start => line.path_at(start)) {
+        if not path.names.any(name => known.is_alias(model.upper(name))) { continue }
+        found.push(Found {
+          line: index + 1,
+          text: chars[path.start..path.end].join(""),
+          anchor: path.anchor,
+          names: path.names,
+          follows_full_path,
+          is_second_reading: path.start != first.start,
+        })
+      }
+
+      at = max(first.end, at + 1)
+    }
+  }
+
+  found
+}
+
+const foreign_letters = "ÜÉЖß茶"
+
+fn Known.is_numbered(self, name: Str) -> Bool {
+  parts = name.cut('.').0.split_text(@rule.marker).list()
+  digits = parts[parts.size - 1]
+  parts.size > 1
+    and digits != ""
+    and digits.trim_chars(ascii_set("0123456789")) == ""
+    and model.is_short(@rule, name)
+}
+
+fn Known.all_names(self) -> List<Text> { @names + @aliases }
+
+fn Known.all_aliases(self) -> List<Text> { @aliases + @names.filter(name => @is_numbered(name)) }
+
+fn Known.is_alias(self, name: Str) -> Bool {
+  var in_ascii = Text(name)
+  for letter in foreign_letters.chars { in_ascii = in_ascii.replace("{letter}", "A") }
+  is_bare = name.starts_with(@rule.marker) and name.count(@rule.marker) == 1
+  @all_aliases().has(name) or @is_numbered(in_ascii) and not is_bare
+}
+
+data Line { known: Known, chars: List<Text>, capitals: List<Text> }
+data Path { start: Int, end: Int, anchor: Text, names: List<Text>, other_starts: List<Int> }
+
+fn Line.part(self, start: Int, end: Int) -> Text { @capitals[start..end].join("") }
+
+fn Line.is_one_of(self, at: Int, choices: Str) -> Bool {
+  @capitals.get(at) is some(c) and choices.contains(c)
+}
+
+fn Line.is_a_to_z(self, at: Int) -> Bool { @is_one_of(at, "ABCDEFGHIJKLMNOPQRSTUVWXYZ") }
+
+fn Line.is_in_word(self, at: Int) -> Bool {
+  @is_a_to_z(at) or @is_one_of(at, "0123456789_{foreign_letters}")
+}
+
+fn Line.is_gap(self, at: Int) -> Bool { @capitals.get(at) is none or @is_one_of(at, " \t\"'=<>") }
+
+fn Line.is_drive(self, at: Int) -> Bool {
+  @is_a_to_z(at) and @is_one_of(at + 1, ":") and @slashes(at + 2) > 0
+}
+
+fn Line.is_option(self, at: Int) -> Bool {
+  @is_gap(at - 1) and @is_one_of(at, "-/") and @is_a_to_z(at + 1)
+}
+
+fn Line.slashes(self, at: Int) -> Int {
+  if @is_one_of(at, `/\`) { 1 + @slashes(at + 1) } else { 0 }
+}
+
+// Returns where the longest of the names ends, of those that are here and don't stop in mid-word.
+// It only takes in the next path's drive if there's none that stops short of that.
+fn Line.longest(self, names: [Text], at: Int) -> Int? {
+  rest = @part(at, @capitals.size)
+  ends = names
+    .filter(name => rest.starts_with(name))
+    .map(name => at + name.char_count())
+    .filter(end => not @is_in_word(end) and not (@is_one_of(end, ".") and @is_in_word(end + 1)))
+  ends.filter(end => not (@is_gap(end - 2) and @is_drive(end - 1))).max() else ends.max()
+}
+
+// A name is a known one or a word, whichever is longer, but an alias with the marker ends a word.
+fn Line.name_end(self, at: Int) -> Int {
+  marker = @known.rule.marker
+  var end = at
+  while @is_in_word(end) or @is_one_of(end, "-.${marker}") { end += 1 }
+  without_stops = @part(at, end).trim_end_chars(".")
+  if without_stops != "" { end = at + without_stops.char_count() }
+
+  known_end = @longest(@known.all_names(), at) else return end
+  name = @part(at, known_end)
+  if name.contains(marker) and @known.all_aliases().has(name) {
+    known_end
+  } else {
+    max(end, known_end)
+  }
+}
+
+// Returns the end of a known alias that begins at `at`, inside the name from `start` to `end`.
+fn Line.glued_alias(self, start: Int, end: Int, at: Int) -> Int? {
+  alias_end = try @longest(@known.all_aliases(), at)
+  if alias_end != @name_end(at) or alias_end <= (@longest(@known.all_names(), start) else 0) {
+    return none
+  }
+
+  if @is_option(at - 2) or @part(start, at) == "-" { return alias_end }
+  if model.is_short(@known.rule, @part(start, alias_end)) { return none }
+  if alias_end > end or @part(at + 1, alias_end).contains(@known.rule.marker) {
+    alias_end
+  } else {
+    none
+  }
+}
+
+// Returns where the name at `start` ends, and where else inside it a reference could begin.
+fn Line.name_at(self, start: Int) -> (Int, List<Int>) {
+  end = @name_end(start)
+  var other_starts = List<Int>()
+  for at in start + 1..end {
+    alias_end = @glued_alias(start, end, at) else continue
+    alias = @part(at, alias_end)
+    is_ordinary = @known.names.has(alias) and not @known.is_numbered(alias)
+    if alias_end <= end and not is_ordinary and not @known.is_alias(@part(start, end)) {
+      return (at, other_starts)
+    }
+
+    other_starts.push(at)
+  }
+
+  (end, other_starts)
+}
+
+fn Line.path_at(self, start: Int) -> Path {
+  var path = Path { start, end: start, anchor: "relative", names: [], other_starts: [] }
+  if @part(start, @chars.size).starts_with("%~DP0") {
+    path.end += 5
+  } else if @is_drive(start) {
+    path.anchor = "full"
+    path.names.push(@chars[start..start + 2].join(""))
+    path.end += 2
+  } else if @is_one_of(start - 1, "%})!") or @slashes(start) == 1 {
+    path.anchor = "unknown"
+  } else if @slashes(start) > 1 {
+    path.anchor = "full"
+  }
+
+  path.end += @slashes(path.end)
+  var at = path.end
+  loop {
+    (end, other_starts) = @name_at(at)
+    if end == at or @is_drive(at) { return path }
+    path.names.push(@chars[at..end].join(""))
+    path.other_starts.extend(other_starts)
+    path.end = end
+
+    has_glued_folder = @is_option(start)
+      and at < start + 2 < end
+      and @longest(@known.all_names(), at) is none
+      and @longest(@known.all_names(), start + 2) is some(folder_end)
+      and @slashes(folder_end) > 0
+    if has_glued_folder { path.other_starts.push_unique(start + 2) }
+    if @slashes(end) == 0 { return path }
+    at = end + @slashes(end)
+  }
+}
+
+// Returns true if the path has a drive or a server, even one that's glued to an option.
+fn Line.is_full(self, path: Path) -> Bool {
+  if path.anchor == "full" { return path.names != [] or not @is_gap(path.end) }
+  for at in path.start..path.end {
+    if @is_drive(at) or @is_option(at - 2) and @slashes(at) > 1 { return true }
+  }
+
+  false
+}
