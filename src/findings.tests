@@ -182,6 +182,31 @@ test "any recorded alias that the copy loses is reported, whatever comes before 
   }
 }
 
+test "any recorded alias that a rival could take is reported as able to reach the wrong file" (
+  drawn: OldAlias,
+  marker: Marker,
+  before: Text,
+) {
+  alias = drawn.text()
+  rival = "data/{alias}/file.txt"
+  forecast = samples.forecast(
+    ["data/Lost name/file.txt", rival, "safe/Other name/file.txt"],
+    "data/Lost name,{alias}\nsafe/Other name,OTHERN{marker.text}1",
+    Rule { marker: marker.text },
+  )
+
+  for way_in in ["", "-f", `data\`, `-fdata\`, `D:\TRADE\data\`, `%BASE%\`, "trade/data/"] {
+    var findings = Findings.new(forecast, [`D:\TRADE`])
+    line = "{before} safe\\OTHERN{marker.text}1 {way_in}{alias}\\file.txt"
+    findings.add_file(forecast, "a.ini", top, line)
+    expect findings.found.any(found => {
+      found.judgement.verdict is :wrong_file
+        and found.judgement.meant == "data/Lost name/file.txt"
+        and found.judgement.could_open == rival
+    })
+  }
+}
+
 test "an alias isn't made out of the end of an ordinary word or another short name" {
   expect findings_with_alias("DATA", :tilde, "metadata old-data x.data a/xdata").found == []
   expect findings_with_alias("PORT~1", :hash, "REPORT~1").found == []
