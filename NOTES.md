@@ -26,6 +26,9 @@ None.
   and so is a byte of a file name that isn't UTF-8.
 - The report shows such a byte as `<fc>`, and a control character as `<U+000a>`. In JSON the byte
   is the code point U+10FE00 plus its value.
+- UTF-16 is known by its byte-order mark, or by two Latin-1 characters at the start. A settings file
+  is listed as not surveyed if it still has the marker and a digit with zeros between them, as other
+  wide text would. Any zero counts if a recorded alias lacks the marker.
 - A table that gives a file two aliases, or an alias two owners, is refused. An alias that's empty
   or repeats the file's name means that it had none.
 - Links, pipes and devices take aliases, but are never followed or read. One with a settings file's

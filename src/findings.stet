@@ -34,7 +34,7 @@ pub data Finding { file: Text, line: Size, text: Text, judgement: Judgement }
 data Ruling { judgement: Judgement, aliased: List<Id> = [] }
 
 pub type Findings {
-  atlas: Atlas,
+  pub readonly atlas: Atlas,
   // A common name can fit thousands of folders, so each path is only guessed once.
   guesses: Map<List<Text>, Ruling> = Map(),
   pub readonly found: List<Finding> = [],

@@ -64,7 +64,8 @@ fn run_survey(options: Options) -> Survey {
   var findings = Findings.new(forecast, options.roots)
   settings_files.scan_tree(root, forecast, options.patterns, edit findings, edit gaps)
   for file in options.others {
-    findings.add_file(forecast, file.text(), none, encoding.decode(io.read(file.path())))
+    bytes = io.read(file.path())
+    settings_files.scan_file(forecast, file.text(), none, bytes, edit findings, edit gaps)
   }
 
   Survey.new(forecast, findings, gaps)

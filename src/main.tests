@@ -1,5 +1,6 @@
 // These tests run the real main on a simulated machine.
 import json
+import sim
 import server/scenarios { CommandResult, main_host, run_command, write_file }
 import ./draw
 import ./findings { Expected, Finding, Verdict }
@@ -629,5 +630,59 @@ test "every folder gets an order that works, or has none, or needs none" (_seed:
     may_lose_a_file =
       world.folders().any(id => world.children(id).any(child => world.may_clash(child)))
     expect run.exit_code == if may_lose_a_file { 1 } else { 0 }
+  })
+}
+
+// The bytes that each character takes, for text that needs no surrogates.
+table Width | bytes: Size | is_big_endian: Bool {
+  utf16_le  | 2           | false
+  utf16_be  | 2           | true
+  utf32_le  | 4           | false
+  utf32_be  | 4           | true
+}
+
+fn widened(text: Str, width: Width) -> List<u8> {
+  text.char_list().flat_map(c => {
+    low_first = copy u32(Int(c)).le_bytes()[..width.bytes]
+    if width.is_big_endian { low_first.reversed() } else { low_first }
+  })
+}
+
+test "an alias in wide characters is either found, or its file is listed as not surveyed"
+    with scenarios {
+  alias = each("REPORT~2.TXT", "REPORT#2.TXT")
+  width = each(Width.all)
+  line = "file={alias}\r\n"
+  with_trade("Report A.txt,{alias}", [("trade/Report A.txt", "")], () => {
+    for contents in [
+      widened("\u{feff}[Настройки]\r\n{line}", width),
+      widened("[Настройки]\r\n{line}", width),
+      widened("[files]\r\n{line}", width),
+      concat(["[files]\r\n", widened(line, width)]),  // PowerShell's >> adds to a file like this.
+    ] {
+      write_file("trade/app.ini", contents)
+      write_file("other.ini", contents)
+      run = run_command("{inputs} --json trade other.ini")
+      survey = json.decode<Survey>(run.stdout)
+      expect survey.references.map(found => found.file) + survey.not_surveyed.map(gap => gap.path)
+        == ["app.ini", "other.ini"]
+      expect run.exit_code == if survey.references.is_empty() { 3 } else { 1 }
+    }
+  })
+}
+
+test "zero bytes that hide no alias don't make the survey incomplete" with scenarios {
+  with_tree(() => {
+    write_file("tree/app.ini", concat([
+      "a=TRADEL~1.DBF",
+      [0],
+      "b=~",
+      [0, 0],
+      "x",
+      [0],
+      "1",
+      [0, 0],
+    ]))
+    expect run_command("{inputs} tree").exit_code == 0
   })
 }

@@ -76,6 +76,15 @@ pub fn find_all(rule: Rule, vocabulary: Vocabulary, text: Str) -> List<Mention> 
   found
 }
 
+// Returns true if the text may have an alias that `find_all` can't see. Wide characters that were
+// read as narrow ones have zeros between them.
+pub fn may_have_wide_alias(rule: Rule, vocabulary: Vocabulary, text: Str) -> Bool {
+  if not text.has('\0') { return false }
+  vocabulary.has_unmarked_alias or ["\0", "\0\0\0"].any(zeros => {
+    "0123456789".chars.any(digit => text.contains("{rule.marker}{zeros}{digit}"))
+  })
+}
+
 const line_ends = ascii_set("\r\n")
 
 // In a batch file, this stands for the file's own folder.

@@ -5,6 +5,7 @@ import ./disk { Gap }
 import ./encoding
 import ./findings { Findings }
 import ./forecast { Forecast }
+import ./mentions
 import ./rule { fold }
 import ./tree { Id }
 
@@ -41,7 +42,23 @@ pub fn scan_tree(
       continue
     }
 
-    findings.add_file(forecast, path, home, encoding.decode(bytes))
+    scan_file(forecast, path, home, bytes, edit findings, edit gaps)
+  }
+}
+
+// `home` is the settings file's folder, if it's in the tree.
+pub fn scan_file(
+  forecast: Forecast,
+  path: Str,
+  home: Id?,
+  bytes: [u8],
+  edit findings: Findings,
+  edit gaps: List<Gap>,
+) {
+  text = encoding.decode(bytes)
+  findings.add_file(forecast, path, home, text)
+  if mentions.may_have_wide_alias(forecast.rule, findings.atlas.vocabulary, text) {
+    gaps.push(Gap { path, reason: "it may have an alias in an encoding that wasn't recognized" })
   }
 }
 
