@@ -686,3 +686,57 @@ test "zero bytes that hide no alias don't make the survey incomplete" with scena
     expect run_command("{inputs} tree").exit_code == 0
   })
 }
+
+test "whichever parts can't be read, just those are listed, and the rest is surveyed" (_seed: u8)
+    with scenarios {
+  world = worlds.any_world()
+  others = world.folders()
+    .flat_map(id => [inside(world, id, "RUN.bat"), inside(world, id, "menu.prg")])
+    .filter(_ => draw.one_in(2))
+  files = others + [inside(world, world.home, worlds.settings_name)]
+  denied =
+    (world.folders()[1..].map(id => "tree/{world.path(id)}") + files).filter(_ => draw.one_in(4))
+  with_world(world, [], () => {
+    for path in files { write_file(path, "x=Q{world.rule.marker}1") }
+    main_host().edit_disk(disk => disk.denied = denied)
+    run = run_command("{inputs} --settings '*.prg' --json tree")
+    survey = json.decode<Survey>(run.stdout)
+
+    expect survey.not_surveyed.map(gap => "tree/{gap.path}")
+      == denied.filter(path => not is_below_any(path, denied)).sorted()
+    readable = files.filter(path => not denied.has(path) and not is_below_any(path, denied))
+    expect survey.references.map(finding => "tree/{finding.file}").sorted() == readable.sorted()
+    expect survey.settings_files_read == readable.size
+    may_lose_a_file = survey.folders.any(folder => folder.may_lose_a_file())
+    expect run.exit_code == if may_lose_a_file { 1 } else { 3 }
+  })
+}
+
+fn inside(world: World, folder: Size, name: Str) -> Text {
+  if folder == 0 { "tree/{name}" } else { "tree/{world.path(folder)}/{name}" }
+}
+
+fn is_below_any(path: Str, folders: [Text]) -> Bool {
+  folders.any(folder => path.starts_with("{folder}/"))
+}
+
+test "a disk that fails as it's read never hides a danger" with scenarios {
+  with_tree(() => {
+    write_file("tree/Price Lists/app.ini", "old=COFFEE~3.DBF")
+    simulate(only: [:error], () => {
+      run = run_command("{inputs} --json tree")
+      if run.exit_code == 2 {
+        complaint = if run.stdout == "" { "" } else { "the report is incomplete: " }
+        expect run.stderr.starts_with("shortnames: {complaint}")
+        return
+      }
+
+      survey = json.decode<Survey>(run.stdout)
+      if survey.not_surveyed.any(gap => gap.path is "Price Lists" | "Price Lists/app.ini") {
+        expect run.exit_code == 3
+      } else {
+        expect run.exit_code == 1 and survey.references.map(found => found.text) == ["COFFEE~3.DBF"]
+      }
+    })
+  })
+}
