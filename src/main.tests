@@ -740,3 +740,63 @@ test "a disk that fails as it's read never hides a danger" with scenarios {
     })
   })
 }
+
+table heading(verdict: Verdict) -> Str {
+  :wrong_file => "COULD REACH THE WRONG FILE"
+  :failure    => "COULD FAIL"
+  :not_judged => "NOT JUDGED"
+  :safe       => "SAFE"
+}
+
+// Returns each of the report's lines that's indented so far, after the heading that it's under.
+fn lines_at(depth: Size, printed: Str) -> List<Text> {
+  var lines = List<Text>(), title = ""
+  for line in printed.lines() {
+    indent = line.skip(0, " ")
+    if indent == 0 { title = Text(line) }
+    if indent == 2 * depth { lines.push("{title}: {line[indent..]}") }
+  }
+
+  lines
+}
+
+test "the printed report has the same verdicts, gaps and orders as the JSON" (_seed: u8)
+    with scenarios {
+  world = worlds.any_world()
+  references = List.filled_by(8, _ => world.any_reference()).filter_map(reference => reference)
+  denied = world.folders()[1..].map(id => "tree/{world.path(id)}").filter(_ => draw.one_in(6))
+  with_world(world, references, () => {
+    main_host().edit_disk(disk => disk.denied = denied)
+    printed = run_command("{inputs} tree")
+    as_json = run_command("{inputs} --json tree")
+    survey = json.decode<Survey>(as_json.stdout)
+    expect printed.exit_code == as_json.exit_code
+    expect survey.references.map(found => Int(found.judgement.verdict)).is_sorted()
+
+    listed = survey.references.map(
+      found => "{heading(found.judgement.verdict)}: {found.file}:{found.line}: {found.text}"
+    ) + survey.not_surveyed.map(gap => "NOT SURVEYED: {gap.path}: {gap.reason}")
+    expect lines_at(1, printed.stdout.cut_text("\n\n").1 else "")
+        .filter(line => not line.starts_with("FOLDER ") and not line.starts_with("IN THE TABLE "))
+      == listed
+
+    var steps = List<Text>()
+    for folder in survey.folders {
+      :order(order) = folder.proposal else continue
+      for at, step in order {
+        steps.push(
+          "FOLDER {folder.path}: {at + 1}. " + match step {
+            :create(name, alias) => if alias is some(given) { "{name} -> {given}" } else { name }
+            :placeholder(name) => "placeholder: {name}"
+          }
+        )
+      }
+    }
+
+    expect lines_at(2, printed.stdout).filter(is_step) == steps
+  })
+}
+
+fn is_step(line: Str) -> Bool {
+  line.cut_text(": ").1 is some(rest) and rest.cut_text(". ").0.to_u64() is not none
+}
