@@ -26,6 +26,14 @@ pub type Proposal = order(List<Step>) | impossible(List<Obstacle>)
 pub fn propose(rule: Rule, folder: Folder) -> Proposal {
   claim if result is :order(steps) { restores(rule, folder, steps) }
 
+  // A folder is refused just when something stands in the way, and each reason that's given is
+  // true.
+  claim (result is :impossible(_))
+    == any at in 0..folder.members.size { is_blocked(rule, folder, at) }
+  claim if result is :impossible(obstacles) {
+    not obstacles.is_empty() and every obstacle in obstacles { is_real(rule, folder, obstacle) }
+  }
+
   obstacles = find_obstacles(rule, folder)
   if not obstacles.is_empty() { return :impossible(obstacles) }
 
@@ -34,14 +42,53 @@ pub fn propose(rule: Rule, folder: Folder) -> Proposal {
   :order(steps)
 }
 
+spec fn is_recorded(folder: Folder, alias: Str) -> Bool {
+  folder.retired.has(alias) or any member in folder.members { member.alias == alias }
+}
+
+// The member's name is an earlier one's or a recorded alias, or the rule can't give it its own.
+spec fn is_blocked(rule: Rule, folder: Folder, at: Int) -> Bool {
+  member = folder.members.get(at) else return false
+  (any earlier in 0..at { fold(folder.members[earlier].name) == fold(member.name) })
+    or is_recorded(folder, fold(member.name))
+    or member.alias is some(alias) and not is_by_rule(rule, member.name, alias)
+}
+
+spec fn is_real(rule: Rule, folder: Folder, obstacle: Obstacle) -> Bool {
+  match obstacle {
+    :not_by_rule(name, alias) => (any member in folder.members {
+      member.name == name and member.alias == alias
+    }) and not is_by_rule(rule, name, alias)
+    :alias_is_name(name, alias) => (any member in folder.members { member.name == name })
+      and fold(name) == alias
+      and is_recorded(folder, alias)
+    :same_name(first, second) => fold(first) == fold(second) and any at, member in folder.members {
+      member.name == second and any earlier in 0..at { folder.members[earlier].name == first }
+    }
+  }
+}
+
 fn Folder.recorded_aliases(self) -> Set<Text> {
+  claim every alias: Text { result.has(alias) == is_recorded(self, alias) }
+
   Set.of(@members.filter_map(member => member.alias) + @retired)
 }
 
 fn find_obstacles(rule: Rule, folder: Folder) -> List<Obstacle> {
+  claim result.is_empty() == every at in 0..folder.members.size { not is_blocked(rule, folder, at) }
+  claim every obstacle in result { is_real(rule, folder, obstacle) }
+
   recorded = folder.recorded_aliases()
   var obstacles = List<Obstacle>(), spellings = Map<Text, Text>()
-  for member in folder.members {
+  for at, member in folder.members {
+    invariant every done in 0..at { spellings.has(fold(folder.members[done].name)) }
+    invariant every key, name in spellings {
+      key == fold(name) and any done in 0..at { folder.members[done].name == name }
+    }
+
+    invariant obstacles.is_empty() == every done in 0..at { not is_blocked(rule, folder, done) }
+    invariant every obstacle in obstacles { is_real(rule, folder, obstacle) }
+
     folded = fold(member.name)
     if spellings.get(folded) is some(first) { obstacles.push(:same_name(first, member.name)) }
     spellings[folded] = member.name
