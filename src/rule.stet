@@ -79,8 +79,42 @@ fn Rule.fits_part(self, part: Str, length: Int) -> Bool {
   1 <= part.char_count() <= length and @keeps_all(part)
 }
 
+spec fn digit_count(number: Int) -> Int { signed_decimal(number).size }
+
+// The most letters that an alias has room for, beside the marker and so many digits.
+spec fn Rule.room(self, digits: Int) -> Int { max(0, min(@letters, @stem_length - 1 - digits)) }
+
+// The alias with this number, for a name whose first series is `start`.
+pub spec fn Rule.alias_at(self, start: Series, number: Int) -> [u8] {
+  letters = unicode.utf8_of_chars(utf8_chars(start.letters).first_items(@room(digit_count(number))))
+  spelled(letters, @marker, number, start.extension)
+}
+
+pub spec fn spelled(letters: [u8], marker: [u8], number: Int, extension: [u8]) -> [u8] {
+  letters
+    + marker
+    + signed_decimal(number)
+    + if extension.is_empty() { [] } else { ['.'] + extension }
+}
+
+// The series goes on to the rule's last number of its length, with the letters that fit beside it.
+pub spec fn Rule.is_series_of(self, series: Series, stem: Str, extension: Str) -> Bool {
+  digits = digit_count(series.first)
+  series.marker == @marker
+    and series.extension == extension
+    and utf8_chars(series.letters) == utf8_chars(stem).first_items(@room(digits))
+    and @first_number <= series.first <= series.last <= @last_number
+    and (every number in series.first..=series.last { digit_count(number) == digits })
+    and (series.last == @last_number or digit_count(series.last + 1) == digits + 1)
+}
+
 // Returns the series that a name tries first, or none if it needs no alias.
 pub fn Rule.first_series(self, name: Str) -> Series? {
+  claim (result is none) == @fits(name)
+  claim if result is some(start) and @first_number <= @last_number {
+    start.first == @first_number and @is_series_of(start, start.letters, start.extension)
+  }
+
   if @fits(name) { return none }
 
   // The dot of a name such as .profile doesn't begin an extension.
@@ -95,14 +129,33 @@ pub fn Rule.first_series(self, name: Str) -> Series? {
 
 // Returns the series that a name tries when this one is full, or none if the numbers have run out.
 pub fn Rule.next_series(self, full: Series) -> Series? {
+  claim (result is none) == (full.last >= @last_number)
+  claim every stem: Text {
+    if result is some(next) and @is_series_of(full, stem, full.extension) {
+      next.first == full.last + 1 and @is_series_of(next, stem, full.extension)
+    }
+  }
+
   if full.last >= @last_number { return none }
   @series_at(full.letters, full.extension, full.last + 1)
 }
 
 // Returns the series for all the numbers that have as many digits as this one.
 fn Rule.series_at(self, stem: Str, extension: Str, number: Number) -> Series {
+  spec is_first = number == @first_number or digit_count(number - 1) < digit_count(number)
+  claim if @first_number <= number <= @last_number and is_first {
+    result.first == number and @is_series_of(result, stem, extension)
+  }
+
   digits = "{number}".size
   lowest = if digits == 1 { 0 } else { 10.pow(digits - 1) }
+  proof digits_bound(number)
+  proof digits_between(number - 1, digits)
+  proof digits_between(10.power(digits), digits + 1)
+  prove every other in number..10.power(digits) { digit_count(other) == digits } by {
+    digits_between(other, digits)
+  }
+
   Series {
     letters: first_chars(stem, min(@letters, @stem_length - 1 - digits)),
     marker: @marker,
@@ -127,8 +180,14 @@ fn Rule.cleaned(self, part: Str) -> Text {
 }
 
 fn first_chars(text: Str, count: Int) -> Text {
+  claim utf8_chars(result) == utf8_chars(text).first_items(max(count, 0))
+
   var first = "", left = count
   for c in text.chars {
+    invariant utf8_chars(first) + utf8_chars(_rest) == utf8_chars(text)
+    invariant left == count - utf8_chars(first).size and (left >= 0 or first == "")
+    invariant first.size + _rest.size == text.size
+
     if left <= 0 { break }
     first.push_char(c)
     left -= 1
@@ -138,6 +197,8 @@ fn first_chars(text: Str, count: Int) -> Text {
 }
 
 pub fn Series.alias(self, number: Int) -> Text {
+  claim result.bytes == spelled(@letters, @marker, number, @extension)
+
   dot = if @extension.is_empty() { "" } else { "." }
   "{@letters}{@marker}{number}{dot}{@extension}"
 }
@@ -181,3 +242,32 @@ pub fn Rule.can_give(self, name: Str, alias: Alias) -> Bool {
 }
 
 pub fn Rule.marker_byte(self) -> Ascii { Ascii(@marker[0]) }
+
+proof fn digits_bound(number: Int) {
+  require number >= 0
+  claim digit_count(number) >= 1 and number < 10.power(digit_count(number))
+  claim digit_count(number) == 1 or 10.power(digit_count(number) - 1) <= number
+
+  if number >= 10 { digits_bound(number / 10) }
+}
+
+proof fn digits_between(number: Int, digits: Int) {
+  claim if digits >= 1
+      and 0 <= number < 10.power(digits)
+      and (digits == 1 or 10.power(digits - 1) <= number) {
+    digit_count(number) == digits
+  }
+
+  if number >= 10 { digits_between(number / 10, digits - 1) }
+}
+
+pub proof fn spells_its_aliases(rule: Rule, start: Series, series: Series) {
+  claim if rule.is_series_of(series, start.letters, start.extension) {
+    every number in series.first..=series.last {
+      spelled(series.letters, series.marker, number, series.extension)
+        == rule.alias_at(start, number)
+    }
+  }
+
+  unicode.utf8_round_trips_text(series.letters)
+}
