@@ -42,14 +42,41 @@ pub type Findings {
   pub readonly files_read: Size = 0,
 }
 
+spec fn is_sure(forecast: Forecast, route: Route) -> Bool {
+  route.is_certain(forecast) and not route.leaves_out_alias
+}
+
 pub fn Findings.new(forecast: Forecast, roots: [Text]) -> Findings {
   Findings { atlas: Atlas.new(forecast, roots) }
 }
 
+spec fn was_listed(found: [Finding], file: Str, home: Id?, mention: Mention) -> Bool {
+  any Findings.rule_on(_, _, judged, folder) returned ruling {
+    is_harmless = mention.is_second_reading and ruling.judgement.verdict is :safe | :not_judged
+    is_listed = any finding in found {
+      finding.file == file
+        and finding.line == mention.line
+        and finding.text == mention.text
+        and finding.judgement == ruling.judgement
+    }
+
+    judged == mention and folder == home and (is_listed or is_harmless)
+  }
+}
+
 // `home` is the settings file's folder, if it's in the tree.
 pub fn Findings.add_file(edit self, forecast: Forecast, file: Str, home: Id?, text: Str) {
+  claim (old @found).is_prefix_of(@found)
+
+  // Each reference is judged, and listed with that judgement unless it's a harmless second reading.
+  spec seen = mentions.find_all(forecast.rule, (old @atlas).vocabulary, text)
+  claim every mention in seen { was_listed(@found, file, home, mention) }
+
   @files_read += 1
-  for mention in mentions.find_all(forecast.rule, @atlas.vocabulary, text) {
+  for done, mention in mentions.find_all(forecast.rule, @atlas.vocabulary, text) {
+    invariant (old @found).is_prefix_of(@found)
+    invariant every earlier in seen[..done] { was_listed(@found, file, home, earlier) }
+
     ruling = @rule_on(forecast, mention, home)
     if mention.is_second_reading and ruling.judgement.verdict is :safe | :not_judged { continue }
     for id in ruling.aliased { @mentioned_in.get_or_insert(id, Set()).add(file) }
@@ -63,6 +90,21 @@ pub fn Findings.add_file(edit self, forecast: Forecast, file: Str, home: Id?, te
 }
 
 fn Findings.rule_on(edit self, forecast: Forecast, mention: Mention, home: Id?) -> Ruling {
+  claim identical(self, Findings { ..old self, guesses: @guesses })
+  claim if result.judgement.verdict is :safe {
+    match @atlas.place(forecast, mention, home) {
+      :placed(route) => is_sure(forecast, route)
+      :adrift(names) => @guesses.get(names)?.judgement.verdict == :safe
+        and not (mention.follows_full_path and @atlas.has_roots())
+      :outside_roots | :nowhere => false
+    }
+  }
+
+  // Each guess that's remembered is the one that was worked out for its path.
+  claim every names, guess in @guesses {
+    (old @guesses).get(names) == guess or guess == judge_guesses(forecast, @atlas, names)
+  }
+
   match @atlas.place(forecast, mention, home) {
     :placed(route) => judge(forecast, route)
     :adrift(names) => {
@@ -87,6 +129,17 @@ fn not_judged(doubt: Doubt) -> Ruling {
 }
 
 fn judge_guesses(forecast: Forecast, atlas: Atlas, names: [Text]) -> Ruling {
+  // A guess is never milder than one of the places that it fits.
+  claim every route in atlas.guess(forecast, names) {
+    Int(result.judgement.verdict) <= Int(judge(forecast, route).judgement.verdict)
+  }
+
+  claim if result.judgement.verdict is :safe {
+    not atlas.guess(forecast, names).is_empty()
+      and (every route in atlas.guess(forecast, names) { is_sure(forecast, route) })
+      and every route in atlas.readings_from_top(forecast, names) { route.is_certain(forecast) }
+  }
+
   routes = atlas.guess(forecast, names)
   rulings = routes.map(route => judge(forecast, route))
   worst = rulings.min_by(ruling => ruling.judgement.rank()) else return not_judged(:nowhere)
@@ -102,6 +155,8 @@ fn judge_guesses(forecast: Forecast, atlas: Atlas, names: [Text]) -> Ruling {
 }
 
 fn judge(forecast: Forecast, route: Route) -> Ruling {
+  claim if result.judgement.verdict is :safe { is_sure(forecast, route) }
+
   var judgement = Judgement {
     verdict: :safe,
     meant: route.target().map(id => forecast.tree.path(id)),

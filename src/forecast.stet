@@ -62,19 +62,40 @@ pub fn Forecast.expected_holder(self, folder: Id, folded: Str) -> Id? {
 // something.
 pub fn Forecast.search_holders(self, folder: Id, folded: Str, look: fn(Id) -> Id?) -> Id? {
   outlook = try @outlooks.get(folder)
-  for id in @copied_namesakes(folder, folded) {
+  namesakes = @copied_namesakes(folder, folded)
+  for done, id in namesakes {
+    invariant every earlier in namesakes[..done] { look(earlier) is none }
+
     if look(id) is some(found) { return found }
   }
 
-  for at in outlook.contest.rivals(try @rule.read_alias(folded)) {
+  rivals = outlook.contest.rivals(try @rule.read_alias(folded))
+  for done, at in rivals {
+    invariant every earlier in rivals[..done] {
+      outlook.members.get(earlier) is some(id) and look(id) is none
+    }
+
     if look(outlook.members[at]) is some(found) { return found }
   }
 
   none
 }
 
+// No other entry has this name or can get it as an alias, and the owner has it or always gets it.
+pub spec fn Forecast.is_sole_holder(self, folded: Str, owner: Id) -> Bool {
+  folder = @tree.nodes[owner].parent
+  outlook = @outlooks.get(folder) else return false
+  namesakes = @copied_namesakes(folder, folded)
+  if any id in namesakes { id != owner } { return false }
+  alias = @rule.read_alias(folded) else return namesakes.has(owner)
+  (every at in outlook.contest.rivals(alias) { outlook.members.get(at) == owner })
+    and (namesakes.has(owner) or outlook.contest.always_uses(alias))
+}
+
 // Returns true if this folded name opens the owner after every copy.
 pub fn Forecast.always_opens(self, folded: Str, owner: Id) -> Bool {
+  claim if result { @is_sole_holder(folded, owner) }
+
   folder = @tree.nodes[owner].parent
   outlook = @outlooks.get(folder) else return false
   if @search_holders(folder, folded, id => if id != owner { id } else { none }) is not none {

@@ -18,10 +18,34 @@ pub type Route {
 
 pub type Arrival = right_file | wrong_file(Id) | nothing
 
+// The hops are the first of the names, each looked up on the old disk where the one before led.
+spec fn retraces(forecast: Forecast, start: Id, names: [Text], hops: [Hop]) -> Bool {
+  hops.size <= names.size and every step, hop in hops {
+    reached: Id? = if step == 0 { start } else { hops[step - 1].meant }
+    hop.folded == fold(names[step])
+      and reached is some(folder)
+      and hop.meant == forecast.tree.meant_by(folder, names[step])
+  }
+}
+
 // Follows the names, apart from the first `skipped`. Returns none if it would meet no alias.
 pub fn follow(forecast: Forecast, start: Id, names: [Text], skipped: Size = 0) -> Route? {
+  claim if result is some(route) {
+    route.start == start and retraces(forecast, start, names[skipped..], route.hops)
+  }
+
+  // No alias is quietly left out.
+  claim if result is some(route) and not route.leaves_out_alias {
+    every index, name in names {
+      skipped <= index < skipped + route.hops.size or not forecast.is_alias(name)
+    }
+  }
+
   var hops = List<Hop>(), at = start, has_alias = false, is_confirmed = false
-  for name in names[skipped..] {
+  for done, name in names[skipped..] {
+    invariant hops.size == done and if done == 0 { at == start } else { hops[done - 1].meant == at }
+    invariant retraces(forecast, start, names[skipped..], hops)
+
     if forecast.tree.nodes[at].kind.is_opaque { break }
     meant = forecast.tree.meant_by(at, name)
     if forecast.is_alias(name) {
@@ -69,8 +93,17 @@ pub fn Route.expected(self, forecast: Forecast) -> Arrival {
   if @target() == at { :right_file } else { :wrong_file(at) }
 }
 
+// The table says what each of the route's names opened, and no copy can take the name from that.
+pub spec fn Route.is_certain(self, forecast: Forecast) -> Bool {
+  every hop in @hops {
+    hop.meant is some(id) and forecast.always_opens(hop.folded, id)
+  }
+}
+
 // Returns the worst place that the route leads after any copy.
 pub fn Route.worst(self, forecast: Forecast) -> Arrival {
+  claim if result is :right_file { @is_certain(forecast) }
+
   if @find_wrong_file(forecast, @start, 0) is some(id) { return :wrong_file(id) }
   is_certain = @hops.all(hop => hop.meant is some(id) and forecast.always_opens(hop.folded, id))
   if is_certain { :right_file } else { :nothing }
