@@ -49,7 +49,13 @@ fn read_rule(file: cli.File) -> Rule {
   rule
 }
 
+spec fn has_missed_nothing() -> Bool {
+  disk.has_listed_all_it_tried() and settings_files.has_read_all_it_tried() and io.read never failed
+}
+
 fn run_survey(options: Options) -> Survey {
+  claim if succeeds and result.not_surveyed.is_empty() { has_missed_nothing() }
+
   rule = read_rule(options.rule)
   table_text = encoding.decode(io.read(options.aliases.path()))
   root = io.Folder.open_to_read(options.tree.path())
@@ -74,6 +80,11 @@ fn run_survey(options: Options) -> Survey {
 fn complain(message: Str) -> u8 { io.report(2, "shortnames: {system.unquoted_line(message)}") }
 
 fn main() -> u8 {
+  // A survey only ends with 0 if it's all clear, and no listing or read failed on the way.
+  claim if result == 0 and run_survey called {
+    (last run_survey returned survey and survey.conclusion() is :all_clear) and has_missed_nothing()
+  }
+
   options = cli.read<Options>("shortnames") catch e { return cli.report(e) }
   survey = run_survey(options) catch failure {
     return match failure {

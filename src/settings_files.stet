@@ -19,6 +19,15 @@ fn is_settings_file(name: Str, patterns: [Text]) -> Bool {
     or patterns.any(pattern => glob.matches_wildcard(fold(pattern), folded))
 }
 
+spec fn is_accounted_for(path: Str, gaps: [Gap]) -> Bool {
+  (any Findings.add_file(_, _, file, _, _) returned _ { file == path })
+    or any gap in gaps { gap.path == path }
+}
+
+pub spec fn has_read_all_it_tried() -> Bool {
+  io.Folder.open never failed and io.File.read_all never failed
+}
+
 // Reads the files that have a usual extension or match a pattern, in the order of their paths. One
 // that can't be read, or is a link or a pipe, becomes a gap.
 pub fn scan_tree(
@@ -28,15 +37,35 @@ pub fn scan_tree(
   edit findings: Findings,
   edit gaps: List<Gap>,
 ) {
+  claim (old gaps).is_prefix_of(gaps) and (old findings.found).is_prefix_of(findings.found)
+  claim if gaps.size == (old gaps).size { has_read_all_it_tried() }
+
+  // Each settings file is either scanned or a gap.
+  claim every id, node in forecast.tree.nodes {
+    if node.kind is :file | :link | :special and is_settings_file(node.name, patterns) {
+      is_accounted_for(forecast.tree.path(id), gaps)
+    }
+  }
+
   var chosen = List<(Text, Id)>()
   for id, node in forecast.tree.nodes {
+    invariant every earlier, other in forecast.tree.nodes[..id] {
+      if other.kind is :file | :link | :special and is_settings_file(other.name, patterns) {
+        any pair in chosen { pair.0 == forecast.tree.path(earlier) }
+      }
+    }
+
     if node.kind is :file | :link | :special and is_settings_file(node.name, patterns) {
       chosen.push((forecast.tree.path(id), node.parent))
     }
   }
 
   chosen.sort()
-  for (path, home) in chosen {
+  for done, (path, home) in chosen {
+    invariant (old gaps).is_prefix_of(gaps) and (old findings.found).is_prefix_of(findings.found)
+    invariant if gaps.size == (old gaps).size { has_read_all_it_tried() }
+    invariant every pair in chosen[..done] { is_accounted_for(pair.0, gaps) }
+
     bytes = root.open(path).read_all() catch e {
       gaps.push(disk.gap_at(path, e))
       continue

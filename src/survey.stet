@@ -20,6 +20,12 @@ pub Survey is Json
 pub fn Survey.new(forecast: Forecast, findings: Findings, take gaps: List<Gap>) -> Survey {
   claim is_permutation(result.references, findings.found)
   claim wrong_files_lead(result.references)
+  claim every gap in old gaps { result.not_surveyed.has(gap) }
+  claim every id, node in forecast.tree.nodes {
+    if node.kind is :link and not node.children.is_empty() {
+      any gap in result.not_surveyed { gap.path == forecast.tree.path(id) }
+    }
+  }
 
   for id, node in forecast.tree.nodes {
     if node.kind is :link and not node.children.is_empty() {
