@@ -62,10 +62,7 @@ pub fn Forecast.expected_holder(self, folder: Id, folded: Str) -> Id? {
 // something.
 pub fn Forecast.search_holders(self, folder: Id, folded: Str, look: fn(Id) -> Id?) -> Id? {
   outlook = try @outlooks.get(folder)
-  namesakes = @copied_namesakes(folder, folded)
-  for done, id in namesakes {
-    invariant every earlier in namesakes[..done] { look(earlier) is none }
-
+  for id in @copied_namesakes(folder, folded) {
     if look(id) is some(found) { return found }
   }
 

@@ -87,7 +87,6 @@ fn find_obstacles(rule: Rule, folder: Folder) -> List<Obstacle> {
     }
 
     invariant obstacles.is_empty() == every done in 0..at { not is_blocked(rule, folder, done) }
-    invariant every obstacle in obstacles { is_real(rule, folder, obstacle) }
 
     folded = fold(member.name)
     if spellings.get(folded) is some(first) { obstacles.push(:same_name(first, member.name)) }

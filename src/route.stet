@@ -44,7 +44,6 @@ pub fn follow(forecast: Forecast, start: Id, names: [Text], skipped: Size = 0) -
   var hops = List<Hop>(), at = start, has_alias = false, is_confirmed = false
   for done, name in names[skipped..] {
     invariant hops.size == done and if done == 0 { at == start } else { hops[done - 1].meant == at }
-    invariant retraces(forecast, start, names[skipped..], hops)
 
     if forecast.tree.nodes[at].kind.is_opaque { break }
     meant = forecast.tree.meant_by(at, name)

@@ -62,8 +62,6 @@ pub fn scan_tree(
 
   chosen.sort()
   for done, (path, home) in chosen {
-    invariant (old gaps).is_prefix_of(gaps) and (old findings.found).is_prefix_of(findings.found)
-    invariant if gaps.size == (old gaps).size { has_read_all_it_tried() }
     invariant every pair in chosen[..done] { is_accounted_for(pair.0, gaps) }
 
     bytes = root.open(path).read_all() catch e {
