@@ -157,6 +157,19 @@ test "other files are read on request" with scenarios {
   })
 }
 
+test "each kind of file that README.md lists is read" with scenarios {
+  extensions = """
+    bat cfg cmd cnf conf config dsn env inf ini json properties ps1 reg toml udl vbs xml yaml yml
+    """.words()
+    .list()
+
+  with_tree(() => {
+    for extension in extensions { write_file("tree/a.{extension}", "COFFEE~1.DBF") }
+    survey = json.decode<Survey>(run_command("{inputs} --json tree").stdout)
+    expect survey.references.map(found => found.file) == extensions.map(text => "a.{text}")
+  })
+}
+
 test "a settings file that can't be read or judged is never all clear" with scenarios {
   with_tree(() => {
     write_file("tree/app.ini", "x=UNKNOW~1")

@@ -47,6 +47,12 @@ test "a root says exactly where the top was" {
   expect where_is(each(`D:\Other\REPORT~1.TXT`, `C:\PROGRA~1\Trade\south`), roots) == "outside"
 }
 
+test "of two roots that both begin a path, the longer one counts" {
+  roots: List<Text> = each([`D:\`, `D:\south`], [`D:\south`, `D:\`])
+  expect where_is(`D:\south\REPORT~1.TXT`, roots) == "Report top.txt"
+  expect where_is(`D:\north\REPORT~1.TXT`, roots) == "Report north.txt"
+}
+
 test "any other path is guessed from its names" {
   expect where_is(`LEDGER~1.DBF`) == "guessed Ledger one.dbf"
   expect where_is(each(`%DIR%\REPORT~1.TXT`, `T:\REPORT~1.TXT`))
