@@ -40,9 +40,8 @@ None.
   then creates nothing, though a real copy may overwrite or merge.
 - A relative path starts in its settings file's folder, if the table records its alias there.
   Otherwise, or after a variable, its place is guessed, and the worst place that fits is reported.
-- A guess prefers the places that explain most of the path. If it's safe there, but endangered with
-  the tree's top further along it, it isn't judged. Once any `--root` is given, the top can only
-  follow a root's last name, or an alias for that.
+- A guess prefers the places that explain most of the path. The top being further along it can only
+  cast doubt on a safe one. With a `--root`, the top has to follow a root's last name or its alias.
 - A recorded alias counts as one in every folder, even if it's an ordinary word like `DATA`. Where
   that's an entry's own name, a path through it is listed, and is judged as leading to that entry.
 - Once any `--root` is given, a path with a drive or a server that's below none of them isn't judged.
@@ -63,6 +62,7 @@ None.
   alone, or follow a lone dash or an option of one letter.
 - Where the text can be read as either of two names, the one that begins later is listed only if
   it's endangered. So is a path whose first folder is glued to an option, as in `-Idata\REPORT~1`.
+- In `plan C:\old`, the name is `plan` if that's known, even if something is called `Plan C`.
 - `&amp;` and `^&` are read as `&`. A path that's encoded in any other way, such as a registry value
   in hex, or is split over lines, isn't found.
 - A marker and a number with no letter just before them, like `%~1`, are only a reference if the

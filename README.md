@@ -61,6 +61,9 @@ end also fits as a path from the settings file's own folder, which isn't a guess
 whose drive or server is glued to an option, as in `-I\\nas\backup\TRADEL~1.TXT`, is placed by a
 guess, so the same rule keeps it from being called safe.
 
+A guess is also listed under NOT JUDGED if the path would be endangered with the tree's top further
+along it, as when `D:\TRADE\REPORT~1.TXT` fits both the top and a folder `backup/TRADE`.
+
 These extensions are always read: bat, cfg, cmd, cnf, conf, config, dsn, env, inf, ini, json,
 properties, ps1, reg, toml, udl, vbs, xml, yaml and yml.
 
@@ -99,24 +102,48 @@ letters beyond ASCII, counts as an alias too.
 
 ## How far to trust it
 
-Proved:
+Proved, with where each proof stops:
 - The survey only reads files.
+- The simulated folder never gives out an alias that's in use. A long name gets the lowest free
+  number of any length, with the letters that fit beside it, and runs out only if none is free.
+  Which names are long, which letters and extension they start from, and how case is ignored are
+  only tested.
+- A folder at risk is refused an order just when two names differ only in case, a name is a recorded
+  alias, or the rule can't give a name its recorded alias. Each reason that's given is one of those.
+  Telling what the rule can give, and that a refused folder really has no order, are only tested.
+- A reference is only called safe if the forecast leaves each name on its route to its old owner
+  alone, and the route leaves out none of its aliases. For a guess, that holds at every place that
+  was found for it, and the verdict is never milder than at one of those that fit best. Finding the
+  places, and that the forecast covers every order of copying, are only tested.
+- Each reference that's found is listed with its judgement, unless it's a second reading of the same
+  text that isn't endangered. Finding them is only tested.
 - Ranking loses no reference, and puts those judged able to reach the wrong file above all others.
+  Telling those from the ones that would only fail is only tested.
+- Each settings file in the tree is scanned, or else noted as not surveyed, and so is a link with
+  table rows below it. A survey never ends with exit code 0 if a folder couldn't be listed or a file
+  couldn't be read. Which names make a settings file, and decoding it, are only tested.
 - The survey concludes that all is clear exactly when it holds no unread part, no reference that
-  isn't judged safe, and no name that may clash.
-- The simulated folder never gives out an alias that's in use, and takes the lowest free number of
-  each length. Choosing the letters, and moving on to longer numbers, are only tested.
+  isn't judged safe, and no name that may clash. It only ends with exit code 0 then.
 
 Checked on every run:
 - Each order is replayed on the simulated folder before it's printed. It has to create every entry
   once, give each recorded alias to its owner, and give none to another file.
 
-Only tested:
-- The verdicts, against trying every order of small folders on an independent model.
-- That an order is found whenever a disk could have produced the table, with no spare placeholder.
-- That a recorded alias which the copy loses is reported, on drawn aliases of any shape, and that
-  the end of a path on another drive or server isn't called safe.
-- Finding references and placing them in the tree, reading the disk and the table, and printing.
+Only tested, against plain models that call none of the program's code, on drawn rules and names:
+- The aliases that names get, with letters beyond ASCII and each field of the rule varied.
+- The verdicts, from a settings file's text to the report, against every order of copying. The
+  trees have up to three levels, and five entries in a folder. A path that's endangered is never
+  called safe there, even if its start is a variable or an option is glued to it.
+- That each order works with no spare placeholder, that a search of all orders finds none for a
+  refused folder, and that a folder with no entry in the report keeps its aliases in every order.
+- Finding references, against a scan with no shortcuts. That scan follows the same special cases,
+  so other tests ask only that a recorded alias which is set apart is found.
+
+Only tested in other ways:
+- That a recorded alias of any shape is reported if the copy loses it or a rival could take it, and
+  that the end of a path on another drive or server isn't called safe.
+- That just the unreadable parts are listed, and that a failing disk hides no danger.
+- Reading the table, handing each stage's results to the next, and printing.
 
 It hasn't been compared with a real FAT or NTFS disk. Each settings file is read whole. A tree of
 190,000 files with as many references took 14 s, most of it for 9,000 competing sibling folders,
