@@ -112,9 +112,9 @@ Proved, with where each proof stops:
   alias, or the rule can't give a name its recorded alias. Each reason that's given is one of those.
   Telling what the rule can give, and that a refused folder really has no order, are only tested.
 - A reference is only called safe if the forecast leaves each name on its route to its old owner
-  alone, and the route leaves out none of its aliases. For a guess, that holds at every place that
-  was found for it, and the verdict is never milder than at one of those that fit best. Finding the
-  places, and that the forecast covers every order of copying, are only tested.
+  alone, and the route leaves out none of its aliases. For a guess, that holds at each of the places
+  that fit best, and the verdict is never milder than at any of them. Finding the places, and that
+  the forecast covers every order of copying, are only tested.
 - Each reference that's found is listed with its judgement, unless it's a second reading of the same
   text that isn't endangered. Finding them is only tested.
 - Ranking loses no reference, and puts those judged able to reach the wrong file above all others.
