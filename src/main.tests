@@ -813,3 +813,35 @@ test "the printed report has the same verdicts, gaps and orders as the JSON" (_s
 fn is_step(line: Str) -> Bool {
   line.cut_text(": ").1 is some(rest) and rest.cut_text(". ").0.to_u64() is not none
 }
+
+// REPORT~1.TXT is safe at the top, and could reach the wrong file in Price Lists.
+fn with_two_reports(scene: fn()) {
+  with_trade(
+    "Report top.txt,REPORT~1.TXT\nPrice Lists/Report B.txt,REPORT~1.TXT",
+    [
+      ("trade/Report top.txt", ""),
+      ("trade/Price Lists/Report A.txt", ""),
+      ("trade/Price Lists/Report B.txt", ""),
+    ],
+    scene,
+  )
+}
+
+test "a path after a shell's variable or a batch file's argument may be in any folder"
+    with scenarios {
+  with_two_reports(() => {
+    write_file(
+      "trade/run.bat",
+      each(`$BASE/`, `$env:BASE\`, `%1\`, `%%d\`, "%~dp1") + "REPORT~1.TXT",
+    )
+    run = run_command("{inputs} {root} trade")
+    expect run.exit_code == 1 and run.stdout.contains("expected to open Price Lists/Report A.txt")
+  })
+}
+
+test "a root with no names in it doesn't put a path at the top" with scenarios {
+  with_two_reports(() => {
+    write_file("trade/run.vbs", each(`%BASE%\REPORT~1.TXT`, `base & "\REPORT~1.TXT"`))
+    expect run_command("{inputs} --root '{each("", `\`)}' trade").exit_code == 1
+  })
+}
