@@ -573,12 +573,11 @@ test "from a settings file's text, each verdict is the worst that any order give
   })
 }
 
-test "a guess at a path's folder never makes it look safer than it is" (has_roots: Bool)
-    with scenarios {
+test "a guess at a path's folder never makes it look safer than it is" (_seed: u8) with scenarios {
   world = worlds.any_world()
   references = List.filled_by(8, _ => world.any_reference()).filter_map(reference => reference)
   with_world(world, references, () => {
-    run = run_command("{inputs} {if has_roots { worlds.roots } else { "" }} --json tree")
+    run = run_command("{inputs} {worlds.any_roots()} --json tree")
     survey = json.decode<Survey>(run.stdout)
     for at, reference in references {
       [finding] = survey.references.filter(finding => finding.line == at + 1)
@@ -599,15 +598,14 @@ test "a guess at a path's folder never makes it look safer than it is" (has_root
   })
 }
 
-test "an option that's glued to an endangered path doesn't hide it" (has_roots: Bool)
-    with scenarios {
+test "an option that's glued to an endangered path doesn't hide it" (_seed: u8) with scenarios {
   world = worlds.any_world()
   references = List
     .filled_by(8, _ => world.any_reference(draw.text(["-I", "/f"])))
     .filter_map(reference => reference)
     .filter(reference => true_verdict(world, reference.path) is not :safe)
   with_world(world, references, () => {
-    run = run_command("{inputs} {if has_roots { worlds.roots } else { "" }} --json tree")
+    run = run_command("{inputs} {worlds.any_roots()} --json tree")
     unsafe = json.decode<Survey>(run.stdout).references
       .filter(found => found.judgement.verdict is not :safe)
     for at, _ in references {

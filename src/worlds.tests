@@ -183,7 +183,31 @@ pub table Start | is_exact: Bool {
   above_top     | false  // It stands for the folder that the tree is in.
 }
 
+// Some are called the same as a folder that the tree may have.
+const variables: [Str] = [
+  `%BASE%\`,
+  `${base}\`,
+  `$(Base)\`,
+  `!BASE!\`,
+  "[BASE]",
+  `$BASE\`,
+  `$data\`,
+  `$env:data\`,
+  `old_$year\`,
+  `%1\`,
+  `%~2\`,
+  `%~dp1\`,
+  `%%d\`,
+  `%%~dpf\`,
+]
+
 pub const roots = `--root 'D:\TRADE' --root '\\nas\trade'`
+
+// Returns no roots, or those, perhaps with one more that has no drive or server.
+pub fn any_roots() -> Text {
+  if draw.one_in(2) { return "" }
+  roots + draw.text(["", ` --root '\TRADE'`, ` --root '\'`, " --root ''"])
+}
 
 // What a settings file has around a path, and what it makes of a backslash and an ampersand.
 table Syntax | before: Str   | after: Str    | separator: Str | ampersand: Str {
@@ -213,7 +237,7 @@ pub fn World.any_reference(self, option: Str = "") -> Reference? {
     :server => `\\nas\trade\`
     :relative => draw.text(["", `.\`, `tmp\..\`]) + climbs
     :own_folder => "%~dp0{climbs}"
-    :variable => draw.text([`%BASE%\`, `${base}\`, `$(Base)\`])
+    :variable => draw.text(variables)
     :above_top => `%DRIVE%\TRADE\`
   }
 
