@@ -40,6 +40,8 @@ None.
   then creates nothing, though a real copy may overwrite or merge.
 - A relative path starts in its settings file's folder, if the table records its alias there.
   Otherwise, or after a variable, its place is guessed, and the worst place that fits is reported.
+- `%base%`, `!base!`, `${base}`, `$(base)`, `[base]`, `$base`, `$env:base`, `%1`, `%%f` and `%~dp1`
+  are variables. No `--root` places a path that follows one, and an empty one places no path.
 - A guess prefers the places that explain most of the path. The top being further along it can only
   cast doubt on a safe one. With a `--root`, the top has to follow a root's last name or its alias.
 - A recorded alias counts as one in every folder, even if it's an ordinary word like `DATA`. Where

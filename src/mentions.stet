@@ -7,8 +7,9 @@ import ./rule { Rule, fold }
 
 pub type Anchor =
   | relative
-  | full     // It begins with a drive or a server.
-  | unknown  // It follows a variable, or begins with one separator.
+  | full      // It begins with a drive or a server.
+  | variable  // It follows a variable, which may stand for any folder.
+  | unknown   // It begins with one separator.
 
 pub data Mention {
   line: Size,
@@ -149,12 +150,34 @@ fn Scanner.read_anchor(self, start: Int, edit names: List<Text>) -> (Anchor, Int
   }
 
   first_name = @skip_separators(start)
-  follows_variable = @folded.get(start - 1) is some('%' | '}' | ')' | '!')
-  if follows_variable or first_name == start + 1 { return (:unknown, first_name) }
+  if @folded.get(start - 1) is some('%' | '}' | ')' | ']' | '!') or @follows_open_variable(start) {
+    return (:variable, first_name)
+  }
+
+  if first_name == start + 1 { return (:unknown, first_name) }
   (if first_name == start { :relative } else { :full }, first_name)
 }
 
-// Reads names for as long as separators join them.
+// Returns true just after a variable that has no closing mark: $base, $env:base, %1, %%f or %~dp1.
+fn Scanner.follows_open_variable(self, at: Int) -> Bool {
+  word = @skip_back_over_word(at)
+  word < at and match @folded.get(word - 1) {
+    some('$') => true
+    some(':') => @has_at(@skip_back_over_word(word - 1) - 1, "$")
+    some('%') => at == word + 1
+    some('~') => @has_at(word - 2, "%")
+    else => false
+  }
+}
+
+// A known name may have a variable's mark in it, as $RECYCLE does.
+fn Scanner.ends_in_variable(self, start: Int, end: Int) -> Bool {
+  if not @follows_open_variable(end) { return false }
+  name = @text(start, end)
+  not (@is_alias(name) or @vocabulary.names.has(name) and @skip_back_over_word(end) > start)
+}
+
+// Reads names for as long as separators join them. What follows a variable is a path of its own.
 fn Scanner.read_path(self, start: Int) -> Reading {
   var names = List<Text>(), overlaps = List<Int>()
   (anchor, first_name) = @read_anchor(start, edit names)
@@ -168,6 +191,7 @@ fn Scanner.read_path(self, start: Int) -> Reading {
 
     names.push(@text(at, name_end))
     end = name_end
+    if @ends_in_variable(at, end) { break }
     at = @skip_separators(end)
     if at == end { break }
   }
@@ -279,6 +303,12 @@ fn Scanner.is_drive(self, at: Int) -> Bool {
 fn Scanner.skip_separators(self, start: Int) -> Int {
   var at = start
   while @folded.get(at) is some('/' | '\\') { at += 1 }
+  at
+}
+
+fn Scanner.skip_back_over_word(self, end: Int) -> Int {
+  var at = end
+  while @is_letter_or_digit(at - 1) { at -= 1 }
   at
 }
 

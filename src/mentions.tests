@@ -13,6 +13,7 @@ fn vocabulary() -> Vocabulary {
     "REPORT~1.TXT",
     "REPORT~1",
     "(OLD)P~1",
+    "$Recycle",
     "Copy of REPORT~1.TXT",
   ] {
     known.add_name(Rule {}, name)
@@ -39,8 +40,10 @@ test "paths are found in the usual kinds of settings file" {
 }
 
 test "a variable leaves the start unknown, unless it's the batch file's own folder" {
-  expect paths(each(`%ROOT%\A~1`, `%ROOT%A~1`, `${root}\\A~1`, `App.Path & "\A~1"`))
-    == "unknown A~1"
+  expect paths(each(`%ROOT%\A~1`, `%ROOT%A~1`, `${root}\\A~1`, `x/$root/A~1`, `%1\A~1`))
+    == "variable A~1"
+  expect paths(`App.Path & "\A~1"`) == "unknown A~1"
+  expect paths(`$Recycle\A~1 $RECYC~1\a`) == "relative $Recycle|A~1; relative $RECYC~1|a"
   expect paths(each(`call %~dp0A~1.BAT`, `call "%~dp0\A~1.BAT"`)) == "relative A~1.BAT"
 }
 
@@ -110,6 +113,7 @@ fn any_known() -> Known {
 
 const punctuation: [Str] = [" ", "=", "\"", "'", ">", "\t", ";", ".", "-", "$", "&amp;", "^&"]
 const path_parts: [Str] = [`\`, `\\`, "/", "..", `C:\`, " c:/", "%", "%X%", "}", ")", "!", "%~dp0"]
+const variables: [Str] = ["[x]", "$x", "$env:", "%1", "%%f", "%~dp1"]
 const fillers: [Str] = ["-f", " -f", " /f", "x", "old", "7", "\n", "\r\n", "\r"]
 
 fn any_text(known: Known) -> Text {
@@ -118,7 +122,7 @@ fn any_text(known: Known) -> Text {
     3 => draw.in_any_case(sim.one_of(known.names + known.aliases))
     4 => draw.text([draw.odd_name(), draw.alias_for(known.rule, draw.odd_name())])
     5 | 6 => draw.text(punctuation)
-    7 | 8 => draw.text(path_parts)
+    7 | 8 => draw.text(if draw.one_in(4) { variables } else { path_parts })
     else => draw.text(fillers)
   })
 

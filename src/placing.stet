@@ -51,7 +51,7 @@ pub fn Atlas.place(self, forecast: Forecast, mention: Mention, home: Id?) -> Pla
         and route.is_confirmed {
       return :placed(route)
     }
-  } else if @root_length(names) is some(length) {
+  } else if mention.anchor is not :variable and @root_length(names) is some(length) {
     if not names[length..].any(name => forecast.is_alias(name)) { return :outside_roots }
     return :placed(follow(forecast, top, names[length..]) else return :nowhere)
   } else if mention.anchor is :full and @has_roots() {
@@ -77,9 +77,13 @@ fn without_dots(names: [Text]) -> (Size, List<Text>) {
   (climbs, kept)
 }
 
+// A root with no names would begin every path, so it says nothing about any of them.
 fn Atlas.root_length(self, names: [Text]) -> Size? {
   folded = names.map(name => fold(name))
-  @roots.filter(root => folded.first_items(root.size) == root).map(root => root.size).max()
+  @roots
+    .filter(root => not root.is_empty() and folded.first_items(root.size) == root)
+    .map(root => root.size)
+    .max()
 }
 
 // Returns each place that the path fits. Either it starts somewhere in the tree, or the tree's top

@@ -156,6 +156,21 @@ fn Line.name_at(self, start: Int) -> (Int, List<Int>) {
   (end, other_starts)
 }
 
+// Returns the starts of the words that end here.
+fn Line.word_starts(self, end: Int) -> List<Int> {
+  if @is_in_word(end - 1) { @word_starts(end - 1) + [end - 1] } else { [] }
+}
+
+// If a variable with no closing mark ends here, returns where its name begins.
+fn Line.variable_name(self, end: Int) -> Int? {
+  word = try @word_starts(end).first()
+  before = @part(0, word)
+  has_scope =
+    before.ends_with(":") and @is_one_of((@word_starts(word - 1).first() else word - 1) - 1, "$")
+  is_argument = before.ends_with("%~") or before.ends_with("%") and end == word + 1
+  if before.ends_with("$") or has_scope or is_argument { word } else { none }
+}
+
 fn Line.path_at(self, start: Int) -> Path {
   var path = Path { start, end: start, anchor: "relative", names: [], other_starts: [] }
   if @part(start, @chars.size).starts_with("%~DP0") {
@@ -164,7 +179,9 @@ fn Line.path_at(self, start: Int) -> Path {
     path.anchor = "full"
     path.names.push(@chars[start..start + 2].join(""))
     path.end += 2
-  } else if @is_one_of(start - 1, "%})!") or @slashes(start) == 1 {
+  } else if @is_one_of(start - 1, "%})]!") or @variable_name(start) is not none {
+    path.anchor = "variable"
+  } else if @slashes(start) == 1 {
     path.anchor = "unknown"
   } else if @slashes(start) > 1 {
     path.anchor = "full"
@@ -185,7 +202,11 @@ fn Line.path_at(self, start: Int) -> Path {
       and @longest(@known.all_names(), start + 2) is some(folder_end)
       and @slashes(folder_end) > 0
     if has_glued_folder { path.other_starts.push_unique(start + 2) }
-    if @slashes(end) == 0 { return path }
+    name = @part(at, end)
+    is_variable = @variable_name(end) is some(word)
+      and not @known.is_alias(name)
+      and (word <= at or not @known.all_names().has(name))
+    if @slashes(end) == 0 or is_variable { return path }
     at = end + @slashes(end)
   }
 }
