@@ -843,3 +843,25 @@ test "a root with no names in it doesn't put a path at the top" with scenarios {
     expect run_command("{inputs} --root '{each("", `\`)}' trade").exit_code == 1
   })
 }
+
+test "an unrecorded alias isn't missed for having punctuation in it" with scenarios {
+  with_trade("Price Lists,PRICEL~1", [("trade/Price Lists/Smith & Co.txt", "")], () => {
+    write_file("trade/app.ini", `a=D:\TRADE\PRICEL~1\SMITH&~1.TXT`)
+    run = run_command("{inputs} {root} trade")
+    expect run.exit_code == 1 and run.stdout.contains("expected to open Price Lists/Smith & Co.txt")
+
+    write_file("trade/app.ini", "a=SMITH&~1.TXT")
+    expect run_command("{inputs} {root} trade").exit_code == 3
+  })
+}
+
+test "an alias isn't missed for being written in a DOS code page" with scenarios {
+  with_trade(
+    "Price Lists,PRICEL~1\nPrice Lists/Café .txt,CAFÉ~1.TXT",
+    [("trade/Price Lists/Café .txt", "")],
+    () => {
+      write_file("trade/run.bat", concat([`type D:\TRADE\PRICEL~1\CAF`, [0x90], "~1.TXT"]))
+      expect run_command("{inputs} {root} trade").exit_code == 1
+    },
+  )
+}
