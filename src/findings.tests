@@ -239,6 +239,35 @@ test "an unrecorded name is judged the same, whichever letters it has" (
   }
 }
 
+// A disk may have put any of these in an alias, and code page 850 has its É at 0x90.
+table Sign   | text: Str {
+  letter     | "B"
+  accent     | "Ü"
+  ampersand  | "&"
+  bracket    | ")"
+  quote      | "'"
+  at         | "@"
+  symbol     | "€"
+  dos_letter | "\u{90}"
+}
+
+type Signs = List<Sign> where it.size <= 5
+
+test "an unrecorded alias is never passed over, whichever characters it has" (
+  first: Sign,
+  rest: Signs,
+  extension: Extension,
+) {
+  name = "{first.text}{rest.map(sign => sign.text).join("")}~3{extension.text.first_bytes(4)}"
+  for way_in in [`D:\TRADE\`, `D:\TRADE\data\LOSTNA~1\`, `data\LOSTNA~1\`] {
+    expect judgements_of("{way_in}{name}").map(judgement => judgement.verdict) == [:failure]
+  }
+
+  if name.contains("B") or name.contains("Ü") {
+    expect judgements_of("file={name}").map(judgement => judgement.verdict) == [:not_judged]
+  }
+}
+
 fn judgements_of(line: Str) -> List<Judgement> {
   findings_with_alias("LOSTNA~1", :tilde, line).found.map(found => found.judgement)
 }

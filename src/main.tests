@@ -614,6 +614,24 @@ test "an option that's glued to an endangered path doesn't hide it" (_seed: u8) 
   })
 }
 
+test "a table that leaves aliases out doesn't hide a path to the wrong file" (_seed: u8)
+    with scenarios {
+  world = worlds.any_world()
+  references = List
+    .filled_by(8, _ => world.any_reference())
+    .filter_map(reference => reference)
+    .filter(reference => reference.start is :drive | :server)
+    .filter(reference => true_verdict(world, reference.path) is :wrong_file)
+  with_world(world.partly_recorded(), references, () => {
+    survey = json.decode<Survey>(run_command("{inputs} {worlds.roots} --json tree").stdout)
+    for at, _ in references {
+      expect survey.references.any(
+        finding => finding.line == at + 1 and finding.judgement.verdict is not :safe
+      )
+    }
+  })
+}
+
 test "every folder gets an order that works, or has none, or needs none" (_seed: u8)
     with scenarios {
   world = worlds.any_world()

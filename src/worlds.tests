@@ -106,6 +106,20 @@ pub fn World.table_text(self) -> Text {
   "path,alias\n{draw.shuffled(rows).join("")}"
 }
 
+// Returns the same world, with a table that leaves out some of the aliases that the rule gave.
+pub fn World.partly_recorded(self) -> World {
+  var world = copy self
+  for edit entry in world.entries {
+    if entry.alias is some(alias)
+        and model.candidates(@rule, entry.name).has(alias)
+        and draw.one_in(3) {
+      entry.alias = none
+    }
+  }
+
+  world
+}
+
 // Returns what the table says of a folder. A short name that's gone counts as its own alias.
 pub fn World.recorded(self, folder: Size) -> model.Table {
   files =
