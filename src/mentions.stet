@@ -165,7 +165,7 @@ fn Scanner.follows_open_variable(self, at: Int) -> Bool {
     some('$') => true
     some(':') => @has_at(@skip_back_over_word(word - 1) - 1, "$")
     some('%') => at == word + 1
-    some('~') => @has_at(word - 2, "%")
+    some('~') => @has_at(word - 2, "%") and not @has_at(word - 2, own_folder)
     else => false
   }
 }

@@ -167,7 +167,9 @@ fn Line.variable_name(self, end: Int) -> Int? {
   before = @part(0, word)
   has_scope =
     before.ends_with(":") and @is_one_of((@word_starts(word - 1).first() else word - 1) - 1, "$")
-  is_argument = before.ends_with("%~") or before.ends_with("%") and end == word + 1
+  is_own_folder = @part(word, end).starts_with("DP0")
+  is_argument =
+    before.ends_with("%~") and not is_own_folder or before.ends_with("%") and end == word + 1
   if before.ends_with("$") or has_scope or is_argument { word } else { none }
 }
 
