@@ -67,5 +67,7 @@ None.
 - In `plan C:\old`, the name is `plan` if that's known, even if something is called `Plan C`.
 - `&amp;` and `^&` are read as `&`. A path that's encoded in any other way, such as a registry value
   in hex, or is split over lines, isn't found.
-- A marker and a number with no letter just before them, like `%~1`, are only a reference if the
-  table or the tree has that name.
+- A marker and a number on their own, like `%~1`, are only a reference if the table or the tree has
+  that name, or it follows another name in a path.
+- A numbered name that isn't known may have any kept punctuation but `%`, if it follows a separator.
+  Elsewhere it has to begin with a letter and have punctuation just before the marker: `SMITH&~2`.

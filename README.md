@@ -98,7 +98,7 @@ that keeps them, `kept` must list them, as capitals, along with the other charac
 Every alias that the table records counts as one in a settings file, in any case, even if the rule
 could never give it out. If nothing can have that name after the copy, the reference could fail.
 A name like `CAFÉPR~1.TXT`, which would be a numbered short name but for its accents or other
-letters beyond ASCII, counts as an alias too.
+characters beyond ASCII, counts as an alias too.
 
 ## How far to trust it
 

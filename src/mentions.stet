@@ -1,7 +1,7 @@
 // Finds the paths in a settings file that have an alias in them.
 //
 // Settings files have no common syntax, and names may hold spaces, commas and brackets. So a name
-// is the longest one that the tree or the table knows, and otherwise a plain word.
+// is the longest one that the tree or the table knows, and otherwise a plain word or a short name.
 import unicode
 import ./rule { Rule, fold }
 
@@ -113,7 +113,9 @@ fn Scanner.find_paths(self, line: Size, edit found: List<Mention>) {
 }
 
 fn Scanner.mention_of(self, reading: Reading, line: Size, follows_full_path: Bool) -> Mention? {
-  if not reading.names.any(name => @is_alias(name)) { return none }
+  has_alias = reading.names.any(name => @is_alias(name))
+    or reading.names.size > 1 and reading.names[1..].any(name => @rule.looks_numbered(name))
+  if not has_alias { return none }
   text = @text(reading.start, reading.end)
   Mention { line, text, anchor: reading.anchor, names: reading.names, follows_full_path }
 }
@@ -132,7 +134,7 @@ fn Scanner.has_drive_or_server(self, reading: Reading) -> Bool {
   false
 }
 
-// A bare marker and number, like a batch file's %~1, only counts if something has that name.
+// A bare marker and number, like a batch file's %~1, only counts here if something has that name.
 fn Scanner.is_alias(self, name: Str) -> Bool {
   @vocabulary.aliases.has(name)
     or @rule.looks_numbered(name) and name.find_last(@rule.marker_byte()) != 0
@@ -200,10 +202,30 @@ fn Scanner.read_path(self, start: Int) -> Reading {
 }
 
 fn Scanner.name_end(self, start: Int) -> Int {
-  known = @known_end(@vocabulary.names, start) else return @word_end(start)
+  known = @known_end(@vocabulary.names, start) else return @unknown_name_end(start)
   name = @text(start, known)
   is_marked_alias = name.contains(@rule.marker) and @vocabulary.aliases.has(name)
-  if is_marked_alias { known } else { max(known, @word_end(start)) }
+  if is_marked_alias { known } else { max(known, @unknown_name_end(start)) }
+}
+
+// A name that isn't known is a plain word, or a numbered short name such as SMITH&~2. Outside a
+// path, punctuation is more often syntax, so it only counts if the number would be left on its own.
+// A percent sign never does, since batch files are full of names like out%~1.
+fn Scanner.unknown_name_end(self, start: Int) -> Int {
+  word = @word_end(start)
+  is_in_path = @folded.get(start - 1) is some('/' | '\\')
+  if not (is_in_path or @is_letter_or_digit(start)) { return word }
+
+  for at in word..min(@folded.size, start + @rule.stem_length) {
+    c = @folded[at]
+    if c == '%' or not (Int(c) > 127 or @rule.keeps(c)) { break }
+    if @has_at(at, @rule.marker) and (is_in_path or not @is_letter_or_digit(at - 1)) {
+      end = @word_end(at)
+      if @rule.looks_numbered(@text(start, end)) { return end }
+    }
+  }
+
+  word
 }
 
 // Returns the end of the longest entry that starts here and doesn't stop in mid-word.
@@ -271,7 +293,8 @@ fn Scanner.inner_alias_end(self, start: Int, end: Int, at: Int) -> Int? {
 
   // An alias like DATA ends many ordinary words, and PORT~1 ends the short name REPORT~1.
   stands_out = alias_end > end or @text(at + 1, alias_end).contains(@rule.marker)
-  if stands_out and not @rule.fits(@text(start, alias_end)) { alias_end } else { none }
+  ends_short_name = @is_letter_or_digit(at - 1) and @rule.fits(@text(start, alias_end))
+  if stands_out and not ends_short_name { alias_end } else { none }
 }
 
 // Returns true if the name from `start` is an option with a known folder glued to it at `at`, as in

@@ -14,6 +14,7 @@ fn vocabulary() -> Vocabulary {
     "REPORT~1",
     "(OLD)P~1",
     "$Recycle",
+    "AB~1",
     "Copy of REPORT~1.TXT",
   ] {
     known.add_name(Rule {}, name)
@@ -66,6 +67,17 @@ test "a known alias is found when an option is glued to it" {
 test "a known alias isn't mistaken for part of another name" {
   expect paths(`REPORT~1.DOC`) == "relative REPORT~1.DOC"
   expect paths(each(`Copy of REPORT~1.TXT`, `REPORT~1.TXT.bak`, `REPORT~12`)) == ""
+}
+
+test "an unknown short name may have punctuation, but doesn't hide a known alias that ends it" {
+  expect paths(`x\A&B~1.TXT x\(A)~2 y=A&~3`)
+    == "relative x|A&B~1.TXT; relative x|(A)~2; relative A&~3"
+  expect paths(`f(A~1) 'B~2' a&C~3 x\out%~1`) == "relative A~1; relative B~2; relative C~3"
+  expect paths(`x\a&AB~1 a&AB~1`) == "relative x|a&AB~1; relative AB~1; relative AB~1"
+}
+
+test "a number with no letters is an alias if it's further along a path" {
+  expect paths(`D:\TRADE\~1.TXT`) == "full D:|TRADE|~1.TXT"
 }
 
 test "other uses of the marker are left alone" {

@@ -25,7 +25,7 @@ pub fn find_all(known: Known, text: Str) -> List<Found> {
       first = line.path_at(at)
       if line.is_full(first) { follows_full_path = true }
       for path in [first] + first.other_starts.map(start => line.path_at(start)) {
-        if not path.names.any(name => known.is_alias(model.upper(name))) { continue }
+        if not known.has_alias(path.names.map(name => model.upper(name))) { continue }
         found.push(Found {
           line: index + 1,
           text: chars[path.start..path.end].join(""),
@@ -59,10 +59,22 @@ fn Known.all_names(self) -> List<Text> { @names + @aliases }
 fn Known.all_aliases(self) -> List<Text> { @aliases + @names.filter(name => @is_numbered(name)) }
 
 fn Known.is_alias(self, name: Str) -> Bool {
+  is_bare = name.starts_with(@rule.marker) and name.count(@rule.marker) == 1
+  @all_aliases().has(name) or @looks_numbered(name) and not is_bare
+}
+
+fn Known.has_alias(self, names: [Text]) -> Bool {
+  for at, name in names {
+    if @is_alias(name) or at > 0 and @looks_numbered(name) { return true }
+  }
+
+  false
+}
+
+fn Known.looks_numbered(self, name: Str) -> Bool {
   var in_ascii = Text(name)
   for letter in foreign_letters.chars { in_ascii = in_ascii.replace("{letter}", "A") }
-  is_bare = name.starts_with(@rule.marker) and name.count(@rule.marker) == 1
-  @all_aliases().has(name) or @is_numbered(in_ascii) and not is_bare
+  @is_numbered(in_ascii)
 }
 
 data Line { known: Known, chars: List<Text>, capitals: List<Text> }
@@ -105,14 +117,34 @@ fn Line.longest(self, names: [Text], at: Int) -> Int? {
   ends.filter(end => not (@is_gap(end - 2) and @is_drive(end - 1))).max() else ends.max()
 }
 
+fn Line.word_end(self, at: Int) -> Int {
+  var end = at
+  while @is_in_word(end) or @is_one_of(end, "-.${@known.rule.marker}") { end += 1 }
+  without_stops = @part(at, end).trim_end_chars(".")
+  if without_stops == "" { end } else { at + without_stops.char_count() }
+}
+
+// Returns the end of a numbered name that has a marker beyond its first word.
+fn Line.numbered_end(self, start: Int) -> Int? {
+  for at in @word_end(start)..@chars.size {
+    name = @part(start, @word_end(at))
+    is_wanted = @slashes(start - 1) > 0 or @is_in_word(start) and not @is_in_word(at - 1)
+    if @chars[at] == @known.rule.marker
+        and is_wanted
+        and not @part(start, at).contains(".")
+        and not name.contains("%")
+        and @known.looks_numbered(name) {
+      return @word_end(at)
+    }
+  }
+
+  none
+}
+
 // A name is a known one or a word, whichever is longer, but an alias with the marker ends a word.
 fn Line.name_end(self, at: Int) -> Int {
   marker = @known.rule.marker
-  var end = at
-  while @is_in_word(end) or @is_one_of(end, "-.${marker}") { end += 1 }
-  without_stops = @part(at, end).trim_end_chars(".")
-  if without_stops != "" { end = at + without_stops.char_count() }
-
+  end = @numbered_end(at) else @word_end(at)
   known_end = @longest(@known.all_names(), at) else return end
   name = @part(at, known_end)
   if name.contains(marker) and @known.all_aliases().has(name) {
@@ -130,7 +162,7 @@ fn Line.glued_alias(self, start: Int, end: Int, at: Int) -> Int? {
   }
 
   if @is_option(at - 2) or @part(start, at) == "-" { return alias_end }
-  if model.is_short(@known.rule, @part(start, alias_end)) { return none }
+  if @is_in_word(at - 1) and model.is_short(@known.rule, @part(start, alias_end)) { return none }
   if alias_end > end or @part(at + 1, alias_end).contains(@known.rule.marker) {
     alias_end
   } else {

@@ -63,7 +63,7 @@ pub fn Rule.flaw(self) -> Flaw? {
   none
 }
 
-fn Rule.keeps(self, c: Char) -> Bool { c is 'A'..='Z' | '0'..='9' or @kept.chars.has(c) }
+pub fn Rule.keeps(self, c: Char) -> Bool { c is 'A'..='Z' | '0'..='9' or @kept.chars.has(c) }
 
 fn Rule.keeps_all(self, text: Str) -> Bool { text.chars.all(c => @keeps(c)) }
 
@@ -210,14 +210,14 @@ pub fn Rule.is_numbered(self, name: Str) -> Bool {
   not digits.is_empty() and digits.bytes.all(b => b.is_digit()) and @fits(name)
 }
 
-// Returns true for a name that's numbered, or would be if this rule kept every letter beyond ASCII,
-// as the old disk may have.
+// Returns true for a name that's numbered, or would be if this rule kept everything beyond ASCII,
+// as the old disk may have. A letter from another code page can be read as any such character.
 pub fn Rule.looks_numbered(self, name: Str) -> Bool {
   if name.is_ascii() { return @is_numbered(name) }
 
   var plain = ""
   for c in fold(name).chars {
-    plain.push_char(if unicode.is_letter(c) { 'A' } else { c })
+    plain.push_char(if Int(c) > 127 { 'A' } else { c })
   }
 
   @is_numbered(plain)

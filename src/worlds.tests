@@ -106,13 +106,15 @@ pub fn World.table_text(self) -> Text {
   "path,alias\n{draw.shuffled(rows).join("")}"
 }
 
-// Returns the same world, with a table that leaves out some of the aliases that the rule gave.
+// Returns the same world, with a table that leaves out some of the aliases that the rule gave. One
+// that's now an entry's own name stays, or nothing could tell that it once meant another.
 pub fn World.partly_recorded(self) -> World {
   var world = copy self
   for edit entry in world.entries {
-    if entry.alias is some(alias)
-        and model.candidates(@rule, entry.name).has(alias)
-        and draw.one_in(3) {
+    alias = entry.alias else continue
+    is_a_name =
+      @entries.any(other => other.parent == entry.parent and model.upper(other.name) == alias)
+    if model.candidates(@rule, entry.name).has(alias) and not is_a_name and draw.one_in(3) {
       entry.alias = none
     }
   }
