@@ -409,3 +409,15 @@ test "a folder that's glued to an option isn't left out of its path" {
       .map(found => found.text)
     == [`old data\REPORT~1.TXT`]
 }
+
+test "a path that leads to a link or an unrecorded alias isn't taken for a safe one elsewhere" {
+  forecast = samples.forecast(
+    ["Report top.txt", "data/Report A.txt", "current@"],
+    "Report top.txt,REPORT~1.TXT",
+  )
+
+  var findings = Findings.new(forecast, [])
+  start = each(`..\data\`, `..\current\`, `D:\TRADE\data\`, `%BASE%\current\2019\`, "%~dp0")
+  findings.add_file(forecast, "a.bat", samples.id_of(forecast, "data"), "{start}REPORT~1.TXT")
+  expect findings.found.map(found => found.judgement.verdict) == [:not_judged]
+}

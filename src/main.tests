@@ -883,3 +883,18 @@ test "an alias isn't missed for being written in a DOS code page" with scenarios
     },
   )
 }
+
+test "a path whose start is unknown isn't safe just because its end is safe at the top"
+    with scenarios {
+  with_two_reports(() => {
+    (start, roots) = each((`\\nas\prices\`, ""), (`%BASE%ists\`, root), (`Price*s\`, root))
+    write_file("trade/run.bat", "{start}REPORT~1.TXT")
+    run = run_command("{inputs} {roots} trade")
+    expect run.exit_code == 3
+    expect run.stdout.contains("    it may lead through another folder, where it isn't safe\n")
+
+    // A drive's path spells out its folders, so those that the tree lacks are above the top.
+    write_file("trade/run.bat", `D:\TRADE\REPORT~1.TXT`)
+    expect run_command("{inputs} trade").exit_code == 0
+  })
+}
