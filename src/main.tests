@@ -620,7 +620,12 @@ test "a table that leaves aliases out doesn't hide a path to the wrong file" (_s
   references = List
     .filled_by(8, _ => world.any_reference())
     .filter_map(reference => reference)
-    .filter(reference => reference.start is :drive | :server)
+    .filter(reference => reference.start.is_exact)
+    // A path that begins with an unknown marker and number can't be told from a batch file's %~1.
+    .filter(
+      reference => reference.start is :drive | :server
+        or not reference.path.names[0].starts_with(world.rule.marker)
+    )
     .filter(reference => true_verdict(world, reference.path) is :wrong_file)
   with_world(world.partly_recorded(), references, () => {
     survey = json.decode<Survey>(run_command("{inputs} {worlds.roots} --json tree").stdout)

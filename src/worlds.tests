@@ -196,6 +196,8 @@ pub table Start | is_exact: Bool {
   relative      | true
   own_folder    | true
   variable      | false  // It stands for a folder in the tree.
+  share         | false  // So does this, and no root names it.
+  fragment      | false  // The same, with the end of the folder's name after the variable.
   above_top     | false  // It stands for the folder that the tree is in.
 }
 
@@ -244,7 +246,7 @@ pub fn World.any_reference(self, option: Str = "") -> Reference? {
   path = try @any_path(folder => match start {
     :drive | :server | :above_top => folder == 0
     :relative | :own_folder => way_home.has(folder)
-    :variable => true
+    :variable | :share | :fragment => true
   })
 
   climbs = `..\`.repeat(way_home.size - 1 - (way_home.find(path.from) else 0))
@@ -254,6 +256,8 @@ pub fn World.any_reference(self, option: Str = "") -> Reference? {
     :relative => draw.text(["", `.\`, `tmp\..\`]) + climbs
     :own_folder => "%~dp0{climbs}"
     :variable => draw.text(variables)
+    :share => `\\old\prices\`
+    :fragment => `%BASE%old\`
     :above_top => `%DRIVE%\TRADE\`
   }
 
