@@ -44,6 +44,8 @@ None.
   are variables. No `--root` places a path that follows one, and an empty one places no path.
 - A guess prefers the places that explain most of the path. The top being further along it can only
   cast doubt on a safe one. With a `--root`, the top has to follow a root's last name or its alias.
+- Names that a guess can't explain may stand for any folder, and so cast doubt too, unless they
+  follow a drive or end in a root's last name.
 - A recorded alias counts as one in every folder, even if it's an ordinary word like `DATA`. Where
   that's an entry's own name, a path through it is listed, and is judged as leading to that entry.
 - Once any `--root` is given, a path with a drive or a server that's below none of them isn't judged.
@@ -63,7 +65,7 @@ None.
   known name or a short one. One that's a plain word with no marker, like `REPORT.TXT`, has to stand
   alone, or follow a lone dash or an option of one letter.
 - Where the text can be read as either of two names, the one that begins later is listed only if
-  it's endangered. So is a path whose first folder is glued to an option, as in `-Idata\REPORT~1`.
+  it may be endangered. So is a path whose first folder is glued to an option: `-Idata\REPORT~1`.
 - In `plan C:\old`, the name is `plan` if that's known, even if something is called `Plan C`.
 - `&amp;` and `^&` are read as `&`. A path that's encoded in any other way, such as a registry value
   in hex, or is split over lines, isn't found.

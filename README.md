@@ -62,7 +62,9 @@ whose drive or server is glued to an option, as in `-I\\nas\backup\TRADEL~1.TXT`
 guess, so the same rule keeps it from being called safe.
 
 A guess is also listed under NOT JUDGED if the path would be endangered with the tree's top further
-along it, as when `D:\TRADE\REPORT~1.TXT` fits both the top and a folder `backup/TRADE`.
+along it, as when `D:\TRADE\REPORT~1.TXT` fits both the top and a folder `backup/TRADE`. So is one that
+may lead through another folder where it isn't safe: its start is a link, or a folder whose alias
+for it isn't in the table, or is unknown, as a share is without `--root`.
 
 These extensions are always read: bat, cfg, cmd, cnf, conf, config, dsn, env, inf, ini, json,
 properties, ps1, reg, toml, udl, vbs, xml, yaml and yml.
@@ -116,7 +118,7 @@ Proved, with where each proof stops:
   that fit best, and the verdict is never milder than at any of them. Finding the places, and that
   the forecast covers every order of copying, are only tested.
 - Each reference that's found is listed with its judgement, unless it's a second reading of the same
-  text that isn't endangered. Finding them is only tested.
+  text that shows no danger. Finding them is only tested.
 - Ranking loses no reference, and puts those judged able to reach the wrong file above all others.
   Telling those from the ones that would only fail is only tested.
 - Each settings file in the tree is scanned, or else noted as not surveyed, and so is a link with

@@ -1,8 +1,8 @@
 // Turns the settings files' references into verdicts, and ranks them.
 import ./forecast { Forecast }
 import ./mentions { Mention }
-import ./placing { Atlas }
-import ./route { Route }
+import ./placing { Atlas, start_near_home }
+import ./route { Route, may_go_astray }
 import ./tree { Id }
 
 // The worst that can happen to a reference in any order of creation. The gravest comes first.
@@ -17,6 +17,7 @@ pub table Doubt | message: Str {
   cut_short     | "one of its aliases is above the tree, or below a link, an unreadable folder or an unknown name"
   longer_path   | "it may be the end of a longer path"
   other_top     | "it's endangered if the tree's top is further along it"
+  other_folder  | "it may lead through another folder, where it isn't safe"
 }
 
 pub data Judgement {
@@ -52,7 +53,9 @@ pub fn Findings.new(forecast: Forecast, roots: [Text]) -> Findings {
 
 spec fn was_listed(found: [Finding], file: Str, home: Id?, mention: Mention) -> Bool {
   any Findings.rule_on(_, _, judged, folder) returned ruling {
-    is_harmless = mention.is_second_reading and ruling.judgement.verdict is :safe | :not_judged
+    is_harmless = mention.is_second_reading
+      and ruling.judgement.verdict is :safe | :not_judged
+      and ruling.judgement.doubt is not some(:other_top | :other_folder)
     is_listed = any finding in found {
       finding.file == file
         and finding.line == mention.line
@@ -78,7 +81,7 @@ pub fn Findings.add_file(edit self, forecast: Forecast, file: Str, home: Id?, te
     invariant every earlier in seen[..done] { was_listed(@found, file, home, earlier) }
 
     ruling = @rule_on(forecast, mention, home)
-    if mention.is_second_reading and ruling.judgement.verdict is :safe | :not_judged { continue }
+    if mention.is_second_reading and not ruling.judgement.shows_danger() { continue }
     for id in ruling.aliased { @mentioned_in.get_or_insert(id, Set()).add(file) }
     @found.push(Finding {
       file,
@@ -113,8 +116,15 @@ fn Findings.rule_on(edit self, forecast: Forecast, mention: Mention, home: Id?) 
       // A line can't always tell whether a space ends a path, so this may be the rest of one that's
       // below no root. That depends on the line, so it isn't kept with the guess.
       guess = @guesses[names]
-      if guess.judgement.verdict is :safe and mention.follows_full_path and @atlas.has_roots() {
-        return Ruling { ..not_judged(:longer_path), aliased: guess.aliased }
+      is_safe_there = guess.judgement.verdict is :safe or guess.judgement.doubt == :other_folder
+      if is_safe_there and mention.follows_full_path and @atlas.has_roots() {
+        return guess.doubted(:longer_path)
+      }
+
+      if is_safe_there
+          and start_near_home(forecast, mention, home) is some(start)
+          and may_go_astray(forecast, start, names) {
+        return guess.doubted(:other_folder)
       }
 
       guess
@@ -126,6 +136,10 @@ fn Findings.rule_on(edit self, forecast: Forecast, mention: Mention, home: Id?) 
 
 fn not_judged(doubt: Doubt) -> Ruling {
   Ruling { judgement: Judgement { verdict: :not_judged, doubt } }
+}
+
+fn Ruling.doubted(self, doubt: Doubt) -> Ruling {
+  Ruling { ..not_judged(doubt), aliased: @aliased }
 }
 
 fn judge_guesses(forecast: Forecast, atlas: Atlas, names: [Text]) -> Ruling {
@@ -148,7 +162,12 @@ fn judge_guesses(forecast: Forecast, atlas: Atlas, names: [Text]) -> Ruling {
   if worst.judgement.verdict is :safe
       and atlas.readings_from_top(forecast, names)
         .any(route => route.worst(forecast) is not :right_file) {
-    return Ruling { ..not_judged(:other_top), aliased: worst.aliased }
+    return worst.doubted(:other_top)
+  }
+
+  if worst.judgement.verdict is :safe
+      and atlas.may_lead_elsewhere(forecast, names, routes[0].skipped) {
+    return worst.doubted(:other_folder)
   }
 
   Ruling { ..worst, judgement: Judgement { ..worst.judgement, guessed_among: routes.size } }
@@ -182,6 +201,11 @@ fn judge(forecast: Forecast, route: Route) -> Ruling {
   }
 
   Ruling { judgement, aliased: route.aliased_entries(forecast) }
+}
+
+// Returns true if the reference is endangered, or would be at another place that it may lead to.
+fn Judgement.shows_danger(self) -> Bool {
+  @verdict is :wrong_file | :failure or @doubt is some(:other_top | :other_folder)
 }
 
 fn Judgement.rank(self) -> Int { Int(@verdict) * Expected.all.size + Int(@expected) }

@@ -405,9 +405,9 @@ test "a folder that's glued to an option isn't left out of its path" {
     "cc {option}old data\\REPORT~1.TXT /fold data/REPORT~1.TXT",
   )
   expect findings.found
-      .filter(found => found.judgement.verdict is not :safe)
-      .map(found => found.text)
-    == [`old data\REPORT~1.TXT`]
+      .filter(found => found.judgement.doubt is not some(:other_folder))
+      .map(found => (found.text, found.judgement.verdict))
+    == [(`old data\REPORT~1.TXT`, Verdict.wrong_file)]
 }
 
 test "a path that leads to a link or an unrecorded alias isn't taken for a safe one elsewhere" {
@@ -420,4 +420,12 @@ test "a path that leads to a link or an unrecorded alias isn't taken for a safe 
   start = each(`..\data\`, `..\current\`, `D:\TRADE\data\`, `%BASE%\current\2019\`, "%~dp0")
   findings.add_file(forecast, "a.bat", samples.id_of(forecast, "data"), "{start}REPORT~1.TXT")
   expect findings.found.map(found => found.judgement.verdict) == [:not_judged]
+}
+
+test "a second reading is listed if it may be endangered" {
+  forecast =
+    samples.forecast(["Report top.txt", "data/Report A.txt"], "Report top.txt,REPORT~1.TXT")
+  var findings = Findings.new(forecast, [])
+  findings.add_file(forecast, "a.bat", top, `cc -Idata\REPORT~1.TXT`)
+  expect findings.found.map(found => found.judgement.doubt) == [none, Doubt.other_folder]
 }

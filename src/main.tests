@@ -901,5 +901,10 @@ test "a path whose start is unknown isn't safe just because its end is safe at t
     // A drive's path spells out its folders, so those that the tree lacks are above the top.
     write_file("trade/run.bat", `D:\TRADE\REPORT~1.TXT`)
     expect run_command("{inputs} trade").exit_code == 0
+    write_file("trade/run.bat", `%DRIVE%\TRADE\REPORT~1.TXT`)
+    expect run_command("{inputs} {root} trade").exit_code == 0
+
+    write_file("trade/run.bat", `C:\Program Files\REPORT~1.TXT`)
+    expect run_command("{inputs} {root} trade").stdout.contains("the end of a longer path")
   })
 }

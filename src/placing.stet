@@ -1,7 +1,7 @@
 // Decides which part of the tree a path in a settings file is talking about.
 import ./forecast { Forecast }
 import ./mentions { Mention, Vocabulary }
-import ./route { Route, follow }
+import ./route { Route, follow, may_go_astray }
 import ./rule { fold }
 import ./tree { Id, top }
 
@@ -43,10 +43,9 @@ pub fn Atlas.has_roots(self) -> Bool { not @roots.is_empty() }
 
 // `home` is the settings file's folder, if it's in the tree.
 pub fn Atlas.place(self, forecast: Forecast, mention: Mention, home: Id?) -> Placement {
-  (climbs, names) = without_dots(mention.names)
+  (_, names) = without_dots(mention.names)
   if mention.anchor is :relative {
-    if home is some(folder)
-        and forecast.tree.ancestor(folder, climbs) is some(start)
+    if start_near_home(forecast, mention, home) is some(start)
         and follow(forecast, start, names) is some(route)
         and route.is_confirmed {
       return :placed(route)
@@ -58,9 +57,16 @@ pub fn Atlas.place(self, forecast: Forecast, mention: Mention, home: Id?) -> Pla
     return :outside_roots
   }
 
-  has_drive = names.first() is some(first) and first.ends_with(":")
-  :adrift(if has_drive { names[1..] } else { names })
+  :adrift(names)
 }
+
+// Returns where a relative path starts, if it's taken from its settings file's folder.
+pub fn start_near_home(forecast: Forecast, mention: Mention, home: Id?) -> Id? {
+  if mention.anchor is not :relative { return none }
+  forecast.tree.ancestor(try home, without_dots(mention.names).0)
+}
+
+fn has_drive(names: [Text]) -> Bool { names.first() is some(first) and first.ends_with(":") }
 
 // Resolves . and .. by their spelling, as Windows does. Also returns how many levels the path
 // climbs.
@@ -89,9 +95,7 @@ fn Atlas.root_length(self, names: [Text]) -> Size? {
 // Returns each place that the path fits. Either it starts somewhere in the tree, or the tree's top
 // is somewhere along it. The reading that explains more of the path wins.
 pub fn Atlas.guess(self, forecast: Forecast, names: [Text]) -> List<Route> {
-  routes = @possible_starts(forecast, names)
-    .filter_map(start => follow(forecast, start, names))
-    .filter(route => route.is_confirmed)
+  routes = @readings_from_anywhere(forecast, names, if has_drive(names) { 1 } else { 0 })
   if not routes.is_empty() { return routes }
 
   for skipped in 1..names.size {
@@ -101,6 +105,33 @@ pub fn Atlas.guess(self, forecast: Forecast, names: [Text]) -> List<Route> {
   }
 
   []
+}
+
+fn Atlas.readings_from_anywhere(
+  self,
+  forecast: Forecast,
+  names: [Text],
+  skipped: Size,
+) -> List<Route> {
+  @possible_starts(forecast, names[skipped..])
+    .filter_map(start => follow(forecast, start, names, skipped))
+    .filter(route => route.is_confirmed)
+}
+
+// Returns true if the names that a guess skipped may lead to a folder where the path isn't safe.
+// One may be an entry's, or they may stand for any folder, as a share can. But a drive's path
+// spells out its folders, and a root says what the top was called.
+pub fn Atlas.may_lead_elsewhere(self, forecast: Forecast, names: [Text], skipped: Size) -> Bool {
+  for at, name in names[..skipped] {
+    if @nodes_called(name).any(id => may_go_astray(forecast, id, names[at + 1..])) { return true }
+  }
+
+  if skipped == 0 or has_drive(names) or @may_name_top(forecast, fold(names[skipped - 1])) {
+    return false
+  }
+
+  @readings_from_anywhere(forecast, names, skipped)
+    .any(route => route.worst(forecast) is not :right_file)
 }
 
 // Returns each reading that has the tree's top along the path, even if another explains more of it.

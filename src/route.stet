@@ -9,6 +9,7 @@ data Hop { folded: Text, meant: Id? }
 
 pub type Route {
   start: Id,
+  pub readonly skipped: Size,  // How many of the path's names come before its start.
   hops: List<Hop>,
   pub readonly is_confirmed: Bool,  // Its aliases show that the path may really lead this way.
   // The route ends early at a link, or at a name that isn't known, such as a log that's yet to be
@@ -64,7 +65,20 @@ pub fn follow(forecast: Forecast, start: Id, names: [Text], skipped: Size = 0) -
   })
 
   has_found_all = hops[hops.size - 1].meant is not none and not leaves_out_alias
-  Route { start, hops, is_confirmed: is_confirmed or has_found_all, leaves_out_alias }
+  Route { start, skipped, hops, is_confirmed: is_confirmed or has_found_all, leaves_out_alias }
+}
+
+// Returns true if the names could open a wrong file from this folder, or go out of sight before
+// their first alias. That can be so even where the table doesn't confirm that they lead this way.
+pub fn may_go_astray(forecast: Forecast, start: Id, names: [Text]) -> Bool {
+  var at = start
+  for name in names {
+    if forecast.tree.nodes[at].kind.is_opaque { return true }
+    if forecast.is_alias(name) { break }
+    at = forecast.tree.meant_by(at, name) else return false
+  }
+
+  follow(forecast, start, names) is some(route) and route.worst(forecast) is :wrong_file(_)
 }
 
 // Returns true if finding this entry is enough to place a path. A folder that's simply called DATA

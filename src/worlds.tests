@@ -239,6 +239,11 @@ table Syntax | before: Str   | after: Str    | separator: Str | ampersand: Str {
 
 pub data Reference { line: Text, start: Start, path: OldPath }
 
+// By NOTES.md's rule, %~2 is a reference and no variable if something is called ~2.
+fn World.has_name(self, name: Str) -> Bool {
+  @entries.any(entry => entry.name == name or entry.alias == name)
+}
+
 // `option` is glued to the front of the path.
 pub fn World.any_reference(self, option: Str = "") -> Reference? {
   start = sim.one_of(Start.all)
@@ -255,7 +260,8 @@ pub fn World.any_reference(self, option: Str = "") -> Reference? {
     :server => `\\nas\trade\`
     :relative => draw.text(["", `.\`, `tmp\..\`]) + climbs
     :own_folder => "%~dp0{climbs}"
-    :variable => draw.text(variables)
+    :variable =>
+      draw.text(variables.filter(text => not @has_name(text.trim_chars(ascii_set(`%\`)))))
     :share => `\\old\prices\`
     :fragment => `%BASE%old\`
     :above_top => `%DRIVE%\TRADE\`
