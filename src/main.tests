@@ -908,3 +908,18 @@ test "a path whose start is unknown isn't safe just because its end is safe at t
     expect run_command("{inputs} {root} trade").stdout.contains("the end of a longer path")
   })
 }
+
+test "an alias isn't missed in a file that mixes encodings" with scenarios {
+  with_trade("Liberté.txt,LIBERÉ~2.TXT", [("trade/Liberté.txt", "")], () => {
+    write_file("trade/app.ini", concat(["; ", [0xa9], " 1999\r\nfile=LIBERÉ~2.TXT\r\n"]))
+    expect run_command("{inputs} trade").exit_code == 1
+
+    // The command prompt's >> adds to a file like this.
+    write_file("trade/app.ini", concat([
+      widened("\u{feff}[files]\r\n", :utf16_le),
+      "file=LIBERÉ~2.TXT\r\n",
+    ]))
+    run = run_command("{inputs} trade")
+    expect run.exit_code == 3 and run.stdout.contains("NOT SURVEYED\n  app.ini: ")
+  })
+}
