@@ -705,6 +705,40 @@ test "an alias in wide characters is either found, or its file is listed as not 
   })
 }
 
+// Draws an encoding for one part of a file, whose text is all within Latin-1.
+fn in_any_encoding(text: Str) -> List<u8> {
+  match Sim.below(4) {
+    0 => copy text.bytes
+    1 => text.char_list().map(c => u8(Int(c)))
+    else => widened(text, sim.one_of(Width.all))
+  }
+}
+
+test "however a file mixes encodings, its alias is found or it's listed as not surveyed" (_seed: u8)
+    with scenarios {
+  alias = draw.text(["REPORT~2.TXT", "LIBERÉ~2.TXT", "MÜLLER~2", "REPORT#2.TXT"])
+  var parts =
+    List.filled_by(Sim.below(4), _ => draw.text(["[files]\r\n", "; © 1999\r\n", "x=é\r\n"]))
+  parts.insert(Sim.below(parts.size + 1), "\r\nfile={alias}\r\n")
+  mark =
+    sim.one_of([concat([""]), concat(["\u{feff}"]), widened("\u{feff}", sim.one_of(Width.all))])
+  contents = mark + parts.flat_map(part => in_any_encoding(part))
+  with_trade("Report A.txt,{alias}", [("trade/Report A.txt", "")], () => {
+    write_file("trade/app.ini", contents)
+    survey = json.decode<Survey>(run_command("{inputs} --json trade").stdout)
+    expect survey.references.any(found => found.judgement.meant == "Report A.txt")
+      or survey.not_surveyed.map(gap => gap.path) == ["app.ini"]
+  })
+}
+
+test "UTF-16 text isn't doubted for bytes that happen to look like a number" with scenarios {
+  with_tree(() => {
+    text = "\u{feff}; しました 縱一 Настройки\r\na=TRADEL~1.DBF"
+    write_file("tree/app.ini", widened(text, each(Width.utf16_le, :utf16_be)))
+    expect run_command("{inputs} tree").exit_code == 0
+  })
+}
+
 test "zero bytes that hide no alias don't make the survey incomplete" with scenarios {
   with_tree(() => {
     write_file("tree/app.ini", concat([
