@@ -22,13 +22,14 @@ None.
 - Aliases that come from a hash, as NTFS's do after ~4, aren't predicted. One in the table leaves
   its folder with no order, and a reference to it is reported as able to fail.
 - Case is ignored in names, aliases and patterns. A table row prefers the name with its spelling.
-- The table, the rule and settings files may be UTF-8 or UTF-16. Anything else is read as Latin-1,
-  and so is a byte of a file name that isn't UTF-8.
+- The table, the rule and settings files may be UTF-8 or UTF-16. Any other byte is read as Latin-1,
+  in those files and in a file name.
 - The report shows such a byte as `<fc>`, and a control character as `<U+000a>`. In JSON the byte
   is the code point U+10FE00 plus its value.
 - UTF-16 is known by its byte-order mark, or by two Latin-1 characters at the start. A settings file
   is listed as not surveyed if it still has the marker and a digit with zeros between them, as other
   wide text would. Any zero counts if a recorded alias lacks the marker.
+- So is a UTF-16 file that shows an alias when it's read as narrow text, or from its second byte.
 - A table that gives a file two aliases, or an alias two owners, is refused. An alias that's empty
   or repeats the file's name means that it had none.
 - Links, pipes and devices take aliases, but are never followed or read. One with a settings file's

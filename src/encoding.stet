@@ -8,22 +8,43 @@ pub fn raw_byte(c: Char) -> u8? { u8.of(Int(c) - escape_base) }
 
 // Reads UTF-16 or UTF-8, or else Latin-1, which accepts any bytes.
 pub fn decode(bytes: [u8]) -> Text {
-  match bytes {
-    [0xff, 0xfe, ..] => from_utf16(bytes[2..], :little)
-    [0xfe, 0xff, ..] => from_utf16(bytes[2..], :big)
-    [0xef, 0xbb, 0xbf, ..] => from_bytes(bytes[3..])
-    // UTF-16 with no mark gives itself away by the zero halves of its first characters.
-    [1..=255, 0, 1..=255, 0, ..] => from_utf16(bytes, :little)
-    [0, 1..=255, 0, 1..=255, ..] => from_utf16(bytes, :big)
-    else => from_bytes(bytes)
-  }
-}
-
-fn from_bytes(bytes: [u8]) -> Text {
-  if bytes.utf8() is some(text) { text } else { Text.from_latin1(bytes) }
+  text = if wide_order(bytes) is some(order) { from_utf16(bytes, order) } else { from_bytes(bytes) }
+  text.trim_prefix("\u{feff}")
 }
 
 type ByteOrder = little | big
+
+// UTF-16 with no mark gives itself away by the zero halves of its first characters.
+fn wide_order(bytes: [u8]) -> ByteOrder? {
+  match bytes {
+    [0xff, 0xfe, ..] | [1..=255, 0, 1..=255, 0, ..] => :little
+    [0xfe, 0xff, ..] | [0, 1..=255, 0, 1..=255, ..] => :big
+    else => none
+  }
+}
+
+// What's added to a UTF-16 file may be narrow, and can then put the rest of it out of step.
+pub data OtherReadings { narrow: Text, shifted: Text }
+
+// Returns none unless the bytes are taken for UTF-16.
+pub fn other_readings(bytes: [u8]) -> OtherReadings? {
+  order = try wide_order(bytes)
+  OtherReadings { narrow: from_bytes(bytes), shifted: from_utf16(bytes[1..], order) }
+}
+
+// Only the bytes that aren't UTF-8 are read as Latin-1, since one file can have both.
+fn from_bytes(bytes: [u8]) -> Text {
+  if bytes.utf8() is some(text) { return text }
+
+  var text = "", at = 0
+  while at < bytes.size {
+    (c, size) = bytes.decode_char(at) else (Char(bytes[at]), 1)
+    text.push_char(c)
+    at += size
+  }
+
+  text
+}
 
 fn from_utf16(bytes: [u8], order: ByteOrder) -> Text {
   var units = List<u16>()

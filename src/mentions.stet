@@ -86,6 +86,14 @@ pub fn may_have_wide_alias(rule: Rule, vocabulary: Vocabulary, text: Str) -> Boo
   })
 }
 
+// Returns true if the text has an alias that's known, or that the rule can give out. That's too
+// much for chance, even in text that may be nonsense.
+pub fn has_likely_alias(rule: Rule, vocabulary: Vocabulary, text: Str) -> Bool {
+  find_all(rule, vocabulary, text).any(mention => mention.names.any(name => {
+    vocabulary.aliases.has(name) or rule.read_alias(fold(name)) is not none
+  }))
+}
+
 const line_ends = ascii_set("\r\n")
 
 // In a batch file, this stands for the file's own folder.

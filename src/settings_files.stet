@@ -5,8 +5,8 @@ import ./disk { Gap }
 import ./encoding
 import ./findings { Findings }
 import ./forecast { Forecast }
-import ./mentions
-import ./rule { fold }
+import ./mentions { Vocabulary }
+import ./rule { Rule, fold }
 import ./tree { Id }
 
 const extensions = """
@@ -84,9 +84,20 @@ pub fn scan_file(
 ) {
   text = encoding.decode(bytes)
   findings.add_file(forecast, path, home, text)
-  if mentions.may_have_wide_alias(forecast.rule, findings.atlas.vocabulary, text) {
+  if may_have_misread_alias(forecast.rule, findings.atlas.vocabulary, bytes, text) {
     gaps.push(Gap { path, reason: "it may have an alias in an encoding that wasn't recognized" })
   }
+}
+
+// `text` is what the bytes were read as. Misread UTF-16 shows as characters beyond Latin-1.
+fn may_have_misread_alias(rule: Rule, vocabulary: Vocabulary, bytes: [u8], text: Str) -> Bool {
+  if mentions.may_have_wide_alias(rule, vocabulary, text) { return true }
+  if text.chars.all(c => Int(c) <= 0xff) { return false }
+
+  other = encoding.other_readings(bytes) else return false
+  mentions.has_likely_alias(rule, vocabulary, other.narrow)
+    or mentions.has_likely_alias(rule, vocabulary, other.shifted)
+    or mentions.may_have_wide_alias(rule, vocabulary, other.shifted)
 }
 
 expect is_settings_file(each("app.ini", "RUN.Bat", "web.exe.config", ".env"), [])
