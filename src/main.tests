@@ -957,3 +957,25 @@ test "an alias isn't missed in a file that mixes encodings" with scenarios {
     expect run.exit_code == 3 and run.stdout.contains("NOT SURVEYED\n  app.ini: ")
   })
 }
+
+test "an alias isn't missed for the way that its file escapes it" with scenarios {
+  (alias, written) = each(
+    ("MÜLLER~2.TXT", `"M\u00dcLLER~2.TXT"`),
+    ("SMITH&~2.TXT", "<file>SMITH&#38;~2.TXT</file>"),
+    ("JONES'~2.TXT", "<file>JONES&apos;~2.TXT</file>"),
+    ("JONES'~2.TXT", "$file = 'JONES''~2.TXT'"),
+    ("SALE5%~2.TXT", "type SALE5%%~2.TXT"),
+    ("REPORT~2.TXT", "file:///D:/TRADE/REPORT%7E2.TXT"),
+    ("REPORT~2.TXT", `file=D\:\\TRADE\\REPORT~2.TXT`),
+    ("ABCD^&~2.TXT", "file=ABCD^&~2.TXT"),
+  )
+
+  with_trade(
+    "Report A.txt,{alias}",
+    [("trade/Report A.txt", ""), ("trade/app.ini", written)],
+    () => {
+      run = run_command("{inputs} {root} trade")
+      expect run.exit_code == 1 and run.stdout.contains("    meant Report A.txt\n")
+    },
+  )
+}
