@@ -68,8 +68,11 @@ None.
 - Where the text can be read as either of two names, the one that begins later is listed only if
   it may be endangered. So is a path whose first folder is glued to an option: `-Idata\REPORT~1`.
 - In `plan C:\old`, the name is `plan` if that's known, even if something is called `Plan C`.
-- `&amp;` and `^&` are read as `&`. A path that's encoded in any other way, such as a registry value
-  in hex, or is split over lines, isn't found.
+- These escapes are undone in any file, unless a known name is spelled that way: `&amp;`, `&apos;`,
+  `^` before `&()!^`, `%%`, `''`, a backtick before `$` or itself, and `\:`. So are `&#220;` and
+  `\u00dc`, for punctuation or a known name's accented letter, and `%7E` on a line with `file:/`.
+- A path that's encoded in any other way, such as a registry value in hex, or is split over lines,
+  isn't found.
 - A marker and a number on their own, like `%~1`, are only a reference if the table or the tree has
   that name, or it follows another name in a path.
 - A numbered name that isn't known may have any kept punctuation but `%`, if it follows a separator.

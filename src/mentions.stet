@@ -3,6 +3,7 @@
 // Settings files have no common syntax, and names may hold spaces, commas and brackets. So a name
 // is the longest one that the tree or the table knows, and otherwise a plain word or a short name.
 import unicode
+import ./escapes { Unescaper }
 import ./rule { Rule, fold }
 
 pub type Anchor =
@@ -28,6 +29,7 @@ pub type Vocabulary {
   ordinary_names: Set<Text> = Set(),  // The entries' own names that aren't numbered.
   alias_chars: Set<Char> = Set(),
   has_unmarked_alias: Bool = false,  // If so, even a line without the rule's marker has to be read.
+  unescaper: Unescaper = Unescaper.new(),
 }
 
 type Lexicon { entries: Set<Text> = Set(), longest: Size = 0 }
@@ -47,12 +49,14 @@ pub fn Vocabulary.add_name(edit self, rule: Rule, name: Str) {
   } else {
     @names.add(name)
     @ordinary_names.add(fold(name))
+    @unescaper.add_name(name)
   }
 }
 
 pub fn Vocabulary.add_alias(edit self, rule: Rule, alias: Str) {
   @names.add(alias)
   @aliases.add(alias)
+  @unescaper.add_name(alias)
   for c in fold(alias).chars { @alias_chars.add(c) }
   if not alias.contains(rule.marker) { @has_unmarked_alias = true }
 }
@@ -60,10 +64,9 @@ pub fn Vocabulary.add_alias(edit self, rule: Rule, alias: Str) {
 pub fn find_all(rule: Rule, vocabulary: Vocabulary, text: Str) -> List<Mention> {
   var found = List<Mention>()
   for index, line in text.replace("\r\n", "\n").split_in(line_ends).list() {
-    if not (line.contains(rule.marker) or vocabulary.has_unmarked_alias) { continue }
+    plain = vocabulary.unescaper.unescape(line)
+    if not (plain.contains(rule.marker) or vocabulary.has_unmarked_alias) { continue }
 
-    // Firms' names often have an ampersand, which XML and batch files have to escape.
-    plain = line.replace("&amp;", "&").replace("^&", "&")
     scanner = Scanner {
       rule,
       vocabulary,

@@ -1,6 +1,6 @@
 // A slow, plain way to find references, for mentions.tests to compare with. It reads every line,
 // looks for an alias at every character, and tries every known name there. It calls none of the
-// program's code, and only knows the letters that draw.tests uses.
+// program's code, and only knows the letters and the escapes that those tests draw.
 import ./model
 
 // The entries' own names and the recorded aliases, in capitals.
@@ -18,7 +18,7 @@ pub data Found {
 pub fn find_all(known: Known, text: Str) -> List<Found> {
   var found = List<Found>()
   for index, written in text.replace("\r\n", "\n").replace("\r", "\n").split('\n').list() {
-    chars = written.replace("&amp;", "&").replace("^&", "&").char_list().map(c => "{c}")
+    chars = unescaped(written).char_list().map(c => "{c}")
     line = Line { known, chars, capitals: chars.map(c => model.upper(c)) }
     var at = 0, follows_full_path = false
     while at < chars.size {
@@ -41,6 +41,23 @@ pub fn find_all(known: Known, text: Str) -> List<Found> {
   }
 
   found
+}
+
+// With the marker #, an alias and the text after it can spell the two escapes that have numbers.
+fn unescaped(line: Str) -> Text {
+  var plain = Text(line)
+  for (escape, meant) in [
+    ("%%", "%"),
+    ("''", "'"),
+    ("&#37;", "%"),
+    ("&#47;", "/"),
+    ("&amp;", "&"),
+    ("^&", "&"),
+  ] {
+    plain = plain.replace(escape, meant)
+  }
+
+  plain
 }
 
 const foreign_letters = "ÜÉЖß茶"
