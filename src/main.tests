@@ -979,3 +979,22 @@ test "an alias isn't missed for the way that its file escapes it" with scenarios
     },
   )
 }
+
+test "a path that the registry exports in hex is found" with scenarios {
+  exported = """
+    Windows Registry Editor Version 5.00
+
+    [HKEY_CURRENT_USER\\Software\\Trade]
+    "Report"=hex(2):25,00,42,00,25,00,5c,00,52,00,45,00,50,00,4f,00,52,00,54,00,7e,\\
+      00,31,00,2e,00,54,00,58,00,54,00,00,00
+    "Other"="REPORT~1.TXT"
+    """
+
+  with_two_reports(() => {
+    write_file("old.reg", widened("\u{feff}{exported.replace("\n", "\r\n")}", :utf16_le))
+    survey = json.decode<Survey>(run_command("{inputs} --json trade old.reg").stdout)
+    expect survey.references.map(
+      found => "{found.line} {found.text} {found.judgement.verdict.name}"
+    ) == [`4 \REPORT~1.TXT wrong_file`, "6 REPORT~1.TXT wrong_file"]
+  })
+}
