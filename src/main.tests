@@ -614,6 +614,32 @@ test "an option that's glued to an endangered path doesn't hide it" (_seed: u8) 
   })
 }
 
+// Writes a value as the registry editor does, over several lines if it's long.
+fn hex_value(strings: [Text], is_wide: Bool) -> Text {
+  is_list = strings.size > 1 or draw.one_in(2)
+  text = strings.map(string => "{string}\0").join("") + if is_list { "\0" } else { "" }
+  bytes = if is_wide { widened(text, :utf16_le) } else { copy text.bytes }
+  rows = bytes.map(byte => byte.hex(2)).chunks(1 + Sim.below(30)).map(row => row.join(","))
+  "\"File\"=hex({if is_list { 7 } else { 2 }}):{rows.join(",\\\r\n  ")}\r\n"
+}
+
+test "registry values in hex are judged as they would be in plain text" (is_wide: Bool)
+    with scenarios {
+  world = worlds.any_world()
+  lines = List.filled_by(4, _ => world.any_reference()).filter_map(reference => reference?.line)
+  header = if is_wide { "Windows Registry Editor Version 5.00" } else { "REGEDIT4" }
+  count = 1 + Sim.below(2)
+  values = lines.chunks(count).map(strings => hex_value(strings, is_wide))
+  with_world(world, [], () => {
+    write_file("plain.txt", lines.chunks(count).map(strings => strings.join("\t")).join("\n"))
+    write_file("hex.reg", "{header}\r\n{values.join("")}")
+    run = run_command("{inputs} {worlds.roots} --json tree plain.txt hex.reg")
+    found = json.decode<Survey>(run.stdout).references
+    expect found.filter(one => one.file == "hex.reg").map(one => (one.text, one.judgement))
+      == found.filter(one => one.file == "plain.txt").map(one => (one.text, one.judgement))
+  })
+}
+
 test "a table that leaves aliases out doesn't hide a path to the wrong file" (_seed: u8)
     with scenarios {
   world = worlds.any_world()
