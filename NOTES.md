@@ -71,8 +71,8 @@ None.
 - These escapes are undone in any file, unless a known name is spelled that way: `&amp;`, `&apos;`,
   `^` before `&()!^`, `%%`, `''`, a backtick before `$` or itself, and `\:`. So are `&#220;` and
   `\u00dc`, for punctuation or a known name's accented letter, and `%7E` on a line with `file:/`.
-- A path that's encoded in any other way, such as a registry value in hex, or is split over lines,
-  isn't found.
+- An exported registry's strings in hex are read, and reported at their first line. A path that's
+  encoded in any other way, or is split over lines, isn't found.
 - A marker and a number on their own, like `%~1`, are only a reference if the table or the tree has
   that name, or it follows another name in a path.
 - A numbered name that isn't known may have any kept punctuation but `%`, if it follows a separator.

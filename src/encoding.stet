@@ -12,7 +12,7 @@ pub fn decode(bytes: [u8]) -> Text {
   text.trim_prefix("\u{feff}")
 }
 
-type ByteOrder = little | big
+pub type ByteOrder = little | big
 
 // UTF-16 with no mark gives itself away by the zero halves of its first characters.
 fn wide_order(bytes: [u8]) -> ByteOrder? {
@@ -33,7 +33,7 @@ pub fn other_readings(bytes: [u8]) -> OtherReadings? {
 }
 
 // Only the bytes that aren't UTF-8 are read as Latin-1, since one file can have both.
-fn from_bytes(bytes: [u8]) -> Text {
+pub fn from_bytes(bytes: [u8]) -> Text {
   if bytes.utf8() is some(text) { return text }
 
   var text = "", at = 0
@@ -46,7 +46,7 @@ fn from_bytes(bytes: [u8]) -> Text {
   text
 }
 
-fn from_utf16(bytes: [u8], order: ByteOrder) -> Text {
+pub fn from_utf16(bytes: [u8], order: ByteOrder) -> Text {
   var units = List<u16>()
   while (if order is :little { bytes.le16(2 * units.size) } else { bytes.be16(2 * units.size) })
       is some(unit) {

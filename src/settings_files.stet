@@ -6,6 +6,7 @@ import ./encoding
 import ./findings { Findings }
 import ./forecast { Forecast }
 import ./mentions { Vocabulary }
+import ./registry
 import ./rule { Rule, fold }
 import ./tree { Id }
 
@@ -83,7 +84,7 @@ pub fn scan_file(
   edit gaps: List<Gap>,
 ) {
   text = encoding.decode(bytes)
-  findings.add_file(forecast, path, home, text)
+  findings.add_file(forecast, path, home, registry.with_plain_strings(text))
   if may_have_misread_alias(forecast.rule, findings.atlas.vocabulary, bytes, text) {
     gaps.push(Gap { path, reason: "it may have an alias in an encoding that wasn't recognized" })
   }
