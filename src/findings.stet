@@ -103,6 +103,14 @@ fn Findings.rule_on(edit self, forecast: Forecast, mention: Mention, home: Id?) 
     }
   }
 
+  // A path that's placed gets its route's judgement, and no doubt softens an endangered guess.
+  claim match @atlas.place(forecast, mention, home) {
+    :placed(route) => result == judge(forecast, route)
+    :adrift(names) => @guesses.get(names) is some(guess)
+      and (guess.judgement.verdict is :safe | :not_judged or result == guess)
+    :outside_roots | :nowhere => result.judgement.verdict is :not_judged
+  }
+
   // Each guess that's remembered is the one that was worked out for its path.
   claim every names, guess in @guesses {
     (old @guesses).get(names) == guess or guess == judge_guesses(forecast, @atlas, names)
@@ -116,7 +124,8 @@ fn Findings.rule_on(edit self, forecast: Forecast, mention: Mention, home: Id?) 
       // A line can't always tell whether a space ends a path, so this may be the rest of one that's
       // below no root. That depends on the line, so it isn't kept with the guess.
       guess = @guesses[names]
-      is_safe_there = guess.judgement.verdict is :safe or guess.judgement.doubt == :other_folder
+      is_safe_there = guess.judgement.verdict is :safe
+        or guess.judgement.verdict is :not_judged and guess.judgement.doubt == :other_folder
       if is_safe_there and mention.follows_full_path and @atlas.has_roots() {
         return guess.doubted(:longer_path)
       }
