@@ -29,10 +29,8 @@ data Value { name: Text, bytes: List<u8>, line_count: Int }
 
 // Reads a string in hex that begins on the first line. A backslash continues it on the next.
 fn read_value(lines: [Str]) -> Value? {
-  (name, some(start)) = lines[0].cut_text(
-    try string_kinds.first_where(kind => lines[0].contains(kind))
-  ) else panic("the line has this kind")
-
+  kind = try string_kinds.first_where(one => lines[0].contains(one))
+  (name, some(start)) = lines[0].cut_text(kind) else panic("the line has this kind")
   var bytes = List<u8>()
   for index, line in lines {
     row = (if index == 0 { start } else { line }).trim()
