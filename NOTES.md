@@ -1,7 +1,23 @@
 # Notes
 
 ## Open questions
-None.
+Each was tried. The first five can end with exit code 0 while a reference is endangered.
+- **Where does a relative path start?** It starts in its settings file's folder, if the table has
+  its alias there. So `REPORT~1.TXT` can be called safe after `cd PRICEL~1`, or as `D:REPORT~1.TXT`.
+  It could be doubted whenever it's endangered in any folder, which would leave many more unjudged.
+- **Is an alias that's only partly written a reference?** `COFFEE~?.TXT`, `COFFEE~%N%.TXT`, one
+  that's split over lines and an unrecorded `SALE5%~1.TXT` aren't, and the folder before one is
+  judged alone. They could be NOT JUDGED, along with harmless text like `out%~1`.
+- **Does a longer name hide an alias?** If any file is called `COFFEE~1.TXT old`, then
+  `copy COFFEE~1.TXT old` is taken to name that file. It could be read both ways, but then every
+  real mention of such a file would be an alarm.
+- **Does a name lose a dot at its end, as on Windows?** `PRICEL~1.\REPORT~1.TXT` is read as two
+  paths, the second of them relative. Read as one, it would misread a sentence's full stop.
+- **Should a `--settings` pattern that matches no file be an error?** It's passed over, even if it
+  has a slash, like `bin/*.prg`, and so can never match a name.
+- **Should a less likely place raise a guess's rank?** If the place that fits best could only fail,
+  it's listed so, even if another reading could reach the wrong file. It could take the worse rank,
+  and then name a file that's less likely to be meant.
 
 ## Rules that must always hold
 1. If I follow a proposed order, every file gets exactly the alias that the table records, and no

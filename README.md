@@ -62,9 +62,9 @@ whose drive or server is glued to an option, as in `-I\\nas\backup\TRADEL~1.TXT`
 guess, so the same rule keeps it from being called safe.
 
 A guess is also listed under NOT JUDGED if the path would be endangered with the tree's top further
-along it, as when `D:\TRADE\REPORT~1.TXT` fits both the top and a folder `backup/TRADE`. So is one that
-may lead through another folder where it isn't safe: its start is a link, or a folder whose alias
-for it isn't in the table, or is unknown, as a share is without `--root`.
+along it, as when `D:\TRADE\REPORT~1.TXT` fits both the top and a folder `backup/TRADE`. So is one
+that may lead through another folder where it isn't safe. That can happen if it goes through a link,
+if the table lacks the alias's row there, or if its start is unknown, as a share is with no root.
 
 These extensions are always read: bat, cfg, cmd, cnf, conf, config, dsn, env, inf, ini, json,
 properties, ps1, reg, toml, udl, vbs, xml, yaml and yml.
@@ -135,7 +135,8 @@ Only tested, against plain models that call none of the program's code, on drawn
 - The aliases that names get, with letters beyond ASCII and each field of the rule varied.
 - The verdicts, from a settings file's text to the report, against every order of copying. The
   trees have up to three levels, and five entries in a folder. A path that's endangered is never
-  called safe there, even if its start is a variable or an option is glued to it.
+  called safe there, even if its start is a variable or a share, or an option is glued to it. Nor is
+  a rooted or relative path to the wrong file when the table lacks some rows.
 - That each order works with no spare placeholder, that a search of all orders finds none for a
   refused folder, and that a folder with no entry in the report keeps its aliases in every order.
 - Finding references, against a scan with no shortcuts. That scan follows the same special cases,
@@ -144,9 +145,14 @@ Only tested, against plain models that call none of the program's code, on drawn
 Only tested in other ways:
 - That a recorded alias of any shape is reported if the copy loses it or a rival could take it, and
   that the end of a path on another drive or server isn't called safe.
+- That an alias is found through each kind of escape and in a registry's hex, and that a file of
+  mixed encodings is either read or listed as not surveyed.
 - That just the unreadable parts are listed, and that a failing disk hides no danger.
 - Reading the table, handing each stage's results to the next, and printing.
 
+Exit code 0 only speaks for the references that were found. NOTES.md's open questions list the known
+ways to miss one.
+
 It hasn't been compared with a real FAT or NTFS disk. Each settings file is read whole. A tree of
 190,000 files with as many references took 14 s, most of it for 9,000 competing sibling folders,
-whose cost grows with the square of their number.
+whose cost grows with the square of their number. So does a tree's with its depth.
