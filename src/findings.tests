@@ -422,6 +422,17 @@ test "a path that leads to a link or an unrecorded alias isn't taken for a safe 
   expect findings.found.map(found => found.judgement.verdict) == [:not_judged]
 }
 
+test "a folder with the top's name doesn't make a path that could fail there look safe" {
+  forecast = samples.forecast(
+    ["Report A.txt", "backup/Trade/x"],
+    "Report A.txt,REPORT~1.TXT\nbackup/Trade/Report A.txt,REPORT~1.TXT",
+  )
+
+  var findings = Findings.new(forecast, [`D:\TRADE`])
+  findings.add_file(forecast, "a.bat", top, `%BASE%ckup\Trade\REPORT~1.TXT`)
+  expect findings.found.map(found => found.judgement.doubt) == [Doubt.other_folder]
+}
+
 test "a second reading is listed if it may be endangered" {
   forecast =
     samples.forecast(["Report top.txt", "data/Report A.txt"], "Report top.txt,REPORT~1.TXT")

@@ -68,8 +68,8 @@ pub fn follow(forecast: Forecast, start: Id, names: [Text], skipped: Size = 0) -
   Route { start, skipped, hops, is_confirmed: is_confirmed or has_found_all, leaves_out_alias }
 }
 
-// Returns true if the names could open a wrong file from this folder, or go out of sight before
-// their first alias. That can be so even where the table doesn't confirm that they lead this way.
+// Returns true if the names are endangered from this folder, or go out of sight before their first
+// alias. Opening nothing only counts if the table confirms that they may lead this way.
 pub fn may_go_astray(forecast: Forecast, start: Id, names: [Text]) -> Bool {
   var at = start
   for name in names {
@@ -78,7 +78,12 @@ pub fn may_go_astray(forecast: Forecast, start: Id, names: [Text]) -> Bool {
     at = forecast.tree.meant_by(at, name) else return false
   }
 
-  follow(forecast, start, names) is some(route) and route.worst(forecast) is :wrong_file(_)
+  route = follow(forecast, start, names) else return false
+  match route.worst(forecast) {
+    :wrong_file(_) => true
+    :nothing => route.is_confirmed
+    :right_file => false
+  }
 }
 
 // Returns true if finding this entry is enough to place a path. A folder that's simply called DATA
