@@ -50,7 +50,7 @@ pub fn Atlas.place(self, forecast: Forecast, mention: Mention, home: Id?) -> Pla
         and route.is_confirmed {
       return :placed(route)
     }
-  } else if mention.anchor is not :variable and @root_length(names) is some(length) {
+  } else if @may_begin_with_root(mention) and @root_length(names) is some(length) {
     if not names[length..].any(name => forecast.is_alias(name)) { return :outside_roots }
     return :placed(follow(forecast, top, names[length..]) else return :nowhere)
   } else if mention.anchor is :full and @has_roots() {
@@ -81,6 +81,11 @@ fn without_dots(names: [Text]) -> (Size, List<Text>) {
   }
 
   (climbs, kept)
+}
+
+// One separator may be an option's, as in /ftmp\..\TRADE, so the root has to follow it as written.
+fn Atlas.may_begin_with_root(self, mention: Mention) -> Bool {
+  mention.anchor is :full or mention.anchor is :unknown and @root_length(mention.names) is not none
 }
 
 // A root with no names would begin every path, so it says nothing about any of them.

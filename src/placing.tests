@@ -53,6 +53,13 @@ test "of two roots that both begin a path, the longer one counts" {
   expect where_is(`D:\north\REPORT~1.TXT`, roots) == "Report north.txt"
 }
 
+test "a root with no drive only places a path that's written with it" {
+  roots: List<Text> = [`\south`]
+  expect where_is(`\south\x\..\REPORT~1.TXT`, roots) == "Report top.txt"
+  expect where_is(each(`%X%\south\REPORT~1.TXT`, `/ftmp\..\south\REPORT~1.TXT`), roots)
+    == "guessed Report south.txt"
+}
+
 test "any other path is guessed from its names" {
   expect where_is(`LEDGER~1.DBF`) == "guessed Ledger one.dbf"
   expect where_is(each(`%DIR%\REPORT~1.TXT`, `T:\REPORT~1.TXT`))
