@@ -169,8 +169,11 @@ test "any recorded alias that the copy loses is reported, whatever comes before 
   before: Text,
 ) {
   alias = drawn.text()
-  var lead_ins = [" ", "=", " -f", " /F", " $\{DIR:-"].map(text => Text(text))
-  if alias != "Q" { lead_ins.push(" plan ") }  // Plan Q itself is a file, and no alias.
+
+  // Plan Q itself is a file, and no alias.
+  space = if alias == "Q" and before.upper_ascii().ends_with("PLAN") { "  " } else { " " }
+  var lead_ins = [space, "=", " -f", " /F", " $\{DIR:-"].map(text => Text(text))
+  if alias != "Q" { lead_ins.push(" plan ") }
   if alias.contains(marker.text) { lead_ins.extend([" --directory", " see.also."]) }
   for lead_in in lead_ins {
     findings = findings_with_alias(alias, marker, "{before}{lead_in}{alias}\\file.txt")
