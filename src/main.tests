@@ -1024,3 +1024,99 @@ test "a path that the registry exports in hex is found" with scenarios {
     ) == [`4 \REPORT~1.TXT wrong_file`, "6 REPORT~1.TXT wrong_file"]
   })
 }
+
+// The copy swaps the two reports in Price Lists, and leaves the aliases at the top as they are.
+fn with_swapped_prices(scene: fn()) {
+  with_trade(
+    """
+      Price Lists,PRICEL~1
+      Report main.txt,REPORT~1.TXT
+      Trade ledger.txt,TRADEL~1.TXT
+      Price Lists/Report 2019.txt,REPORT~2.TXT
+      Price Lists/Report 2020.txt,REPORT~1.TXT
+      """,
+    [
+      ("trade/Report main.txt", ""),
+      ("trade/Trade ledger.txt", ""),
+      ("trade/Price Lists/Report 2019.txt", ""),
+      ("trade/Price Lists/Report 2020.txt", ""),
+    ],
+    scene,
+  )
+}
+
+const swapped_prices_text = """
+  FOLDER Price Lists
+    Competing names:
+      Report 2019.txt: was REPORT~2.TXT, expected REPORT~1.TXT
+      Report 2020.txt: was REPORT~1.TXT, expected REPORT~2.TXT
+    Create in this order:
+      1. Report 2020.txt -> REPORT~1.TXT
+      2. Report 2019.txt -> REPORT~2.TXT
+  """
+
+test "a relative path isn't safe if a cd could take it to the wrong file" with scenarios {
+  printed = """
+    Settings files read: 1
+    References: 2
+      not judged: 1
+      safe: 1
+    Folders at risk: 1
+
+    NOT JUDGED
+      run.bat:2: REPORT~1.TXT
+        it may lead through another folder, where it isn't safe
+
+    SAFE
+      run.bat:1: PRICEL~1
+        meant Price Lists
+
+    {swapped_prices_text}
+    """
+
+  with_swapped_prices(() => {
+    write_file("trade/run.bat", "cd PRICEL~1\r\ntype REPORT~1.TXT\r\n")
+    expect run_command("{inputs} {root} trade") == outcome(3, printed)
+  })
+}
+
+test "a path is relative after two dots, a bare drive or an alias's dot" with scenarios {
+  batch = """
+    type D:REPORT~1.TXT
+    type D:\\TRADE\\PRICEL~1.\\REPORT~1.TXT
+    type D:\\TRADE\\REPORT~1.TXT
+    type TRADEL~1.TXT
+    """
+
+  printed = """
+    Settings files read: 2
+    References: 6
+      not judged: 3
+      safe: 3
+    Folders at risk: 1
+
+    NOT JUDGED
+      bin/up.bat:1: ..\\REPORT~1.TXT
+        it may lead through another folder, where it isn't safe
+      run.bat:1: REPORT~1.TXT
+        it may lead through another folder, where it isn't safe
+      run.bat:2: .\\REPORT~1.TXT
+        it may lead through another folder, where it isn't safe
+
+    SAFE
+      run.bat:2: D:\\TRADE\\PRICEL~1
+        meant Price Lists
+      run.bat:3: D:\\TRADE\\REPORT~1.TXT
+        meant Report main.txt
+      run.bat:4: TRADEL~1.TXT
+        meant Trade ledger.txt
+
+    {swapped_prices_text}
+    """
+
+  with_swapped_prices(() => {
+    write_file("trade/bin/up.bat", `type ..\REPORT~1.TXT`)
+    write_file("trade/run.bat", batch)
+    expect run_command("{inputs} {root} trade") == outcome(3, printed)
+  })
+}
