@@ -573,6 +573,32 @@ test "from a settings file's text, each verdict is the worst that any order give
   })
 }
 
+fn is_safe_from_anywhere(world: World, names: [Text]) -> Bool {
+  world.paths_from_anywhere(names).all(path => true_verdict(world, path) is :safe)
+}
+
+test "a relative path is only called safe if it's safe wherever it may start" (_seed: u8)
+    with scenarios {
+  world = worlds.any_world()
+  references = List
+    .filled_by(16, _ => world.any_path(_ => true))
+    .filter_map(path => path)
+    .map(path => {
+      lead_in = draw.text(["", "D:", `.\`, `..\`, `..\..\`, `tmp\..\`])
+      Reference { line: "file={lead_in}{path.names.join(`\`)}", start: :relative, path }
+    })
+
+  with_world(world, references, () => {
+    run = run_command("{inputs} {worlds.any_roots()} --json tree")
+    found = json.decode<Survey>(run.stdout).references
+    for at, reference in references {
+      if is_safe_from_anywhere(world, reference.path.names) { continue }
+      expect found.any(finding => finding.line == at + 1 and finding.judgement.verdict is not :safe)
+      expect run.exit_code != 0
+    }
+  })
+}
+
 test "a guess at a path's folder never makes it look safer than it is" (_seed: u8) with scenarios {
   world = worlds.any_world()
   references = List.filled_by(8, _ => world.any_reference()).filter_map(reference => reference)

@@ -88,7 +88,7 @@ fn Known.has_alias(self, names: [Text]) -> Bool {
   false
 }
 
-fn Known.looks_numbered(self, name: Str) -> Bool {
+pub fn Known.looks_numbered(self, name: Str) -> Bool {
   var in_ascii = Text(name)
   for letter in foreign_letters.chars { in_ascii = in_ascii.replace("{letter}", "A") }
   @is_numbered(in_ascii)

@@ -3,6 +3,7 @@
 import sim
 import ./draw
 import ./model
+import ./plain_scan { Known }
 
 pub type History =
   | recorded    // It was on the old disk, and the table has it.
@@ -175,6 +176,33 @@ pub fn World.any_path(self, may_start: fn(Size) -> Bool) -> OldPath? {
     names: way.map(id => @spelling(id, id == surely_aliased or draw.one_in(2))),
     target: way[way.size - 1],
   }
+}
+
+// Returns where the names led from each folder that has all of their aliases. A path that goes on
+// to a name that doesn't exist is cut there.
+pub fn World.paths_from_anywhere(self, names: [Text]) -> List<OldPath> {
+  @ids_where(entry => entry.is_folder).filter_map(from => {
+    var path = OldPath { from, names: [], target: from }
+    for name in names {
+      path.target = @opened_by(path.target, name) else break
+      path.names.push(name)
+    }
+
+    if names[path.names.size..].any(name => @is_alias(name)) { none } else { path }
+  })
+}
+
+fn World.is_alias(self, name: Str) -> Bool {
+  @entries.any(entry => entry.alias == model.upper(name))
+    or Known { rule: @rule, names: [], aliases: [] }.looks_numbered(model.upper(name))
+}
+
+// Returns what a name opened on the old disk, by the table. An alias comes before an entry's name.
+fn World.opened_by(self, folder: Size, name: Str) -> Size? {
+  inside = @ids_where(entry => entry.parent == folder).sorted_by(id => @entries[id].name[..])
+  inside.first_where(id => @entries[id].alias == model.upper(name))
+    else inside.first_where(id => @entries[id].name == name)
+    else inside.first_where(id => model.upper(@entries[id].name) == model.upper(name))
 }
 
 // Only its own spelling tells a name from one that differs in case.
