@@ -1,10 +1,10 @@
 # Notes
 
 ## Open questions
-Each was tried. The first five can end with exit code 0 while a reference is endangered.
-- **Where does a relative path start?** It starts in its settings file's folder, if the table has
-  its alias there. So `REPORT~1.TXT` can be called safe after `cd PRICEL~1`, or as `D:REPORT~1.TXT`.
-  It could be doubted whenever it's endangered in any folder, which would leave many more unjudged.
+Each was tried. All but the first and the last can end with exit code 0 while a reference is
+endangered.
+- **Is `%~dp0REPORT~1.TXT` a relative path?** It's taken not to be, since no `cd` changes the batch
+  file's own folder. So it's called safe if it's safe there, whatever other folders hold.
 - **Is an alias that's only partly written a reference?** `COFFEE~?.TXT`, `COFFEE~%N%.TXT`, one
   that's split over lines and an unrecorded `SALE5%~1.TXT` aren't, and the folder before one is
   judged alone. They could be NOT JUDGED, along with harmless text like `out%~1`.
@@ -29,6 +29,8 @@ Each was tried. The first five can end with exit code 0 while a reference is end
 6. The survey changes nothing on my disk.
 7. If a settings file that was read names a recorded alias that the copy could take from its owner,
    the survey lists that reference and doesn't end with exit code 0.
+8. A relative path that's called safe reaches the same file after any copy, from every folder where
+   the table records its aliases.
 
 ## Other rules
 - The rule is a JSON file, and the table is CSV.
@@ -57,6 +59,8 @@ Each was tried. The first five can end with exit code 0 while a reference is end
   then creates nothing, though a real copy may overwrite or merge.
 - A relative path starts in its settings file's folder, if the table records its alias there.
   Otherwise, or after a variable, its place is guessed, and the worst place that fits is reported.
+- The other folders that can cast doubt on a safe relative path include one that's gone, a link, one
+  that can't be read, and one where an entry has the alias as its own name.
 - `%base%`, `!base!`, `${base}`, `$(base)`, `[base]`, `$base`, `$env:base`, `%1`, `%%f` and `%~dp1`
   are variables. No `--root` places a path that follows one, and an empty one places no path.
 - A guess prefers the places that explain most of the path. The top being further along it can only

@@ -52,6 +52,11 @@ under its final name. A placeholder is an empty file with the name that's shown.
 | `--json` | Print the same survey as JSON. |
 | `FILE...`, after the tree | Settings files from elsewhere, such as an exported registry. |
 
+The text can't settle where a relative path starts, since a `cd` may come first. So one that's safe
+from its settings file's folder is listed under NOT JUDGED if, with any leading `..` left off, it's
+endangered from another folder where the table records all of its aliases. `D:REPORT~1.TXT` is
+relative too, and a path that begins with `%~dp0` isn't.
+
 A line can't always tell whether a space ends a path. So once any `--root` is given, a reference
 whose folder is only a guess isn't called safe if a path with a drive or a server begins before it
 on the same line. It's listed under NOT JUDGED, as in `"C:\Program Files\TRADEL~1.TXT"`, even if the
@@ -117,6 +122,8 @@ Proved, with where each proof stops:
   alone, and the route leaves out none of its aliases. For a guess, that holds at each of the places
   that fit best, and the verdict is never milder than at any of them. Finding the places, and that
   the forecast covers every order of copying, are only tested.
+- A relative path is only called safe if the same holds from each folder where its names were found.
+  Finding those folders is only tested.
 - Each reference that's found is listed with its judgement, unless it's a second reading of the same
   text that shows no danger. Finding them is only tested.
 - Ranking loses no reference, and puts those judged able to reach the wrong file above all others.
@@ -137,6 +144,7 @@ Only tested, against plain models that call none of the program's code, on drawn
   trees have up to three levels, and five entries in a folder. A path that's endangered is never
   called safe there, even if its start is a variable or a share, or an option is glued to it. Nor is
   a rooted or relative path to the wrong file when the table lacks some rows.
+- That a relative path is doubted just when it's endangered from a folder that has its aliases.
 - That each order works with no spare placeholder, that a search of all orders finds none for a
   refused folder, and that a folder with no entry in the report keeps its aliases in every order.
 - Finding references, against a scan with no shortcuts. That scan follows the same special cases,

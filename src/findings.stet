@@ -1,8 +1,8 @@
 // Turns the settings files' references into verdicts, and ranks them.
 import ./forecast { Forecast }
 import ./mentions { Mention }
-import ./placing { Atlas, start_near_home }
-import ./route { Route, may_go_astray }
+import ./placing { Atlas, start_near_home, without_dots }
+import ./route { Route, follow, may_go_astray }
 import ./tree { Id }
 
 // The worst that can happen to a reference in any order of creation. The gravest comes first.
@@ -38,6 +38,7 @@ pub type Findings {
   pub readonly atlas: Atlas,
   // A common name can fit thousands of folders, so each path is only guessed once.
   guesses: Map<List<Text>, Ruling> = Map(),
+  safe_anywhere: Map<List<Text>, Bool> = Map(),  // The same goes for a relative path's starts.
   pub readonly found: List<Finding> = [],
   pub readonly mentioned_in: Map<Id, Set<Text>> = Map(),
   pub readonly files_read: Size = 0,
@@ -93,6 +94,76 @@ pub fn Findings.add_file(edit self, forecast: Forecast, file: Str, home: Id?, te
 }
 
 fn Findings.rule_on(edit self, forecast: Forecast, mention: Mention, home: Id?) -> Ruling {
+  claim identical(self, Findings { ..old self, guesses: @guesses, safe_anywhere: @safe_anywhere })
+
+  // The judgement is the one for the path's place, unless that's safe and the start is in doubt.
+  claim last Findings.rule_on_place(_, _, placed, folder) returned ruling
+    and placed == mention
+    and folder == home
+    and if ruling.judgement.verdict is :safe and mention.anchor is :relative {
+      last Findings.is_safe_from_any_start(_, _, names) returned is_safe
+        and names == without_dots(mention.names).1
+        and result == if is_safe { ruling } else { ruling.doubted(:other_folder) }
+    } else {
+      result == ruling
+    }
+
+  ruling = @rule_on_place(forecast, mention, home)
+  if ruling.judgement.verdict is :safe
+      and mention.anchor is :relative
+      and not @is_safe_from_any_start(forecast, without_dots(mention.names).1) {
+    return ruling.doubted(:other_folder)
+  }
+
+  ruling
+}
+
+// Returns true if the path is safe from each folder that has all of its aliases. From there it's
+// judged as far as its names exist, so it's tried at each length that takes in the last alias.
+fn Findings.is_safe_from_any_start(edit self, forecast: Forecast, names: [Text]) -> Bool {
+  claim identical(self, Findings { ..old self, safe_anywhere: @safe_anywhere })
+  claim if result {
+    every length in 1..=names.size {
+      if not names[length..].any(name => forecast.is_alias(name)) {
+        @safe_anywhere.get(names[..length]) == true
+      }
+    }
+  }
+
+  // Each answer that's remembered is the one that was worked out for its path.
+  claim every path, is_safe in @safe_anywhere {
+    (old @safe_anywhere).get(path) == is_safe
+      or is_safe == is_safe_wherever_found(forecast, @atlas, path)
+  }
+
+  last_alias = names.find_last_where(name => forecast.is_alias(name)) else panic("it's a reference")
+  for length in last_alias + 1..=names.size {
+    part = names[..length]
+    if not @safe_anywhere.has(part) {
+      @safe_anywhere[part] = is_safe_wherever_found(forecast, @atlas, part)
+    }
+
+    if not @safe_anywhere[part] { return false }
+  }
+
+  true
+}
+
+fn is_safe_wherever_found(forecast: Forecast, atlas: Atlas, names: [Text]) -> Bool {
+  claim if result {
+    every start in atlas.recorded_starts(forecast, names) {
+      follow(forecast, start, names) is some(route) and is_sure(forecast, route)
+    }
+  }
+
+  atlas.recorded_starts(forecast, names).all(start => {
+    follow(forecast, start, names) is some(route)
+      and not route.leaves_out_alias
+      and route.always_arrives(forecast)
+  })
+}
+
+fn Findings.rule_on_place(edit self, forecast: Forecast, mention: Mention, home: Id?) -> Ruling {
   claim identical(self, Findings { ..old self, guesses: @guesses })
   claim if result.judgement.verdict is :safe {
     match @atlas.place(forecast, mention, home) {

@@ -150,10 +150,14 @@ test "an ordinary name that's an alias elsewhere doesn't draw a path away from w
   )
 
   var findings = Findings.new(forecast, [])
-  findings.add_file(forecast, "a.ini", top, `data\old\REPORT~1.TXT data\notes.txt database`)
+  findings.add_file(forecast, "a.ini", top, `data\old\REPORT~1.TXT %~dp0data\notes.txt database`)
   expect findings.found.map(
     found => "{found.judgement.verdict.name} {found.judgement.meant else ""}"
   ) == ["wrong_file north/data/old/Report A.txt", "safe data/notes.txt"]
+
+  // But after a cd to south, the name is an alias that the copy loses.
+  findings.add_file(forecast, "b.ini", top, `data\notes.txt`)
+  expect findings.found[2].judgement == Judgement { verdict: :not_judged, doubt: :other_folder }
 }
 
 test "an alias isn't lost in the name or the option that runs into it" {
@@ -442,6 +446,56 @@ test "a second reading is listed if it may be endangered" {
   var findings = Findings.new(forecast, [])
   findings.add_file(forecast, "a.bat", top, `cc -Idata\REPORT~1.TXT`)
   expect findings.found.map(found => found.judgement.doubt) == [none, Doubt.other_folder]
+}
+
+// Returns the doubt about a path that's safe from the top, where the tree also has these.
+fn doubt_beside(paths: [Str], rows: Str, path: Str) -> Doubt? {
+  at_top: List<Str> = ["Report top.txt", "Ledger one/Annual A.txt", "Ledger one/notes.txt"]
+  forecast = samples.forecast(at_top + paths, """
+    Report top.txt,REPORT~1.TXT
+    Ledger one,LEDGER~1
+    Ledger one/Annual A.txt,ANNUAL~1.TXT
+    {rows}
+    """)
+
+  var findings = Findings.new(forecast, [])
+  findings.add_file(forecast, "a.bat", top, path)
+  [found] = findings.found else panic("there's one path")
+  expect found.judgement.verdict == if found.judgement.doubt is none { :safe } else { :not_judged }
+  found.judgement.doubt
+}
+
+test "a relative path is only doubted for a folder that records all of its aliases" {
+  rivals: List<Str> = ["x/Ledger A/Annual A.txt", "x/Ledger B/Annual A.txt"]
+  path = `LEDGER~1\ANNUAL~1.TXT`
+  expect doubt_beside(rivals, "x/Ledger A,LEDGER~1", path) is none
+  expect doubt_beside(rivals, "x/Ledger A/Annual A.txt,ANNUAL~1.TXT", path) is none
+  expect doubt_beside(rivals, "x/Ledger A,LEDGER~1\nx/Ledger A/Annual A.txt,ANNUAL~1.TXT", path)
+    == :other_folder
+}
+
+test "a relative path is doubted for the names after its last alias too" {
+  path = `LEDGER~1\notes.txt`
+  expect doubt_beside(["x/Ledger A/y"], "x/Ledger A,LEDGER~1", path) is none
+  expect doubt_beside(["x/Ledger A/y"], "x/Ledger A,LEDGER~2", path) is none
+  expect doubt_beside(["x/Ledger A/y", "x/Ledger B/y"], "x/Ledger A,LEDGER~1", path)
+    == :other_folder
+  expect doubt_beside(["x/Ledger A/y"], "x/Ledger A,LEDGER~1\nx/Ledger A/notes.txt,", path)
+    == :other_folder
+}
+
+test "a relative path is doubted for a folder that's gone, or that can't be seen into" {
+  expect doubt_beside([each("y", "x@")], "x/Report A.txt,REPORT~1.TXT", "REPORT~1.TXT")
+    == :other_folder
+
+  // A link that keeps its alias is no danger, unless the path has another alias below it.
+  rows = "x/Ledger A,LEDGER~1\nx/Ledger A/notes.txt,\nx/Ledger A/Annual A.txt,ANNUAL~1.TXT"
+  expect doubt_beside(["x/Ledger A@"], rows, `LEDGER~1\notes.txt`) is none
+  expect doubt_beside(["x/Ledger A@"], rows, `LEDGER~1\ANNUAL~1.TXT`) == :other_folder
+}
+
+test "a path from the batch file's own folder isn't doubted for any other" {
+  expect doubt_beside([], "x/Report A.txt,REPORT~1.TXT", "%~dp0REPORT~1.TXT") is none
 }
 
 // The characters that some kind of file escapes, and text that only looks like an escape.

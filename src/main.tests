@@ -3,7 +3,7 @@ import json
 import sim
 import server/scenarios { CommandResult, main_host, run_command, write_file }
 import ./draw
-import ./findings { Expected, Finding, Verdict }
+import ./findings { Expected, Finding, Judgement, Verdict }
 import ./model
 import ./samples
 import ./worlds { OldPath, Reference, World }
@@ -564,7 +564,14 @@ test "from a settings file's text, each verdict is the worst that any order give
     expect survey.references.map(finding => finding.line).sorted()
       == List.filled_by(references.size, at => Size(at + 1))
     for finding in survey.references {
-      expect_exactly_right(world, references[finding.line - 1].path, finding)
+      reference = references[finding.line - 1]
+      if reference.start is :relative
+          and true_verdict(world, reference.path) is :safe
+          and not is_safe_from_anywhere(world, reference.path.names) {
+        expect finding.judgement == Judgement { verdict: :not_judged, doubt: :other_folder }
+      } else {
+        expect_exactly_right(world, reference.path, finding)
+      }
     }
 
     if references.any(reference => true_verdict(world, reference.path) is not :safe) {

@@ -8,9 +8,10 @@ import ./rule { Rule, fold }
 
 pub type Anchor =
   | relative
-  | full      // It begins with a drive or a server.
-  | variable  // It follows a variable, which may stand for any folder.
-  | unknown   // It begins with one separator.
+  | own_folder  // It begins with %~dp0, so it starts in its batch file's folder, even after a cd.
+  | full        // It begins with a drive or a server.
+  | variable    // It follows a variable, which may stand for any folder.
+  | unknown     // It begins with one separator.
 
 pub data Mention {
   line: Size,
@@ -154,7 +155,7 @@ fn Scanner.is_alias(self, name: Str) -> Bool {
 // Returns how a path that starts here is anchored, and where its names begin. A drive is a name.
 fn Scanner.read_anchor(self, start: Int, edit names: List<Text>) -> (Anchor, Int) {
   if @has_at(start, own_folder) {
-    return (:relative, @skip_separators(start + own_folder.size))
+    return (:own_folder, @skip_separators(start + own_folder.size))
   }
 
   if @is_drive(start) {

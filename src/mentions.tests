@@ -45,8 +45,8 @@ test "a variable leaves the start unknown, unless it's the batch file's own fold
     == "variable A~1"
   expect paths(`App.Path & "\A~1"`) == "unknown A~1"
   expect paths(`$Recycle\A~1 $RECYC~1\a`) == "relative $Recycle|A~1; relative $RECYC~1|a"
-  expect paths(each(`call %~dp0A~1.BAT`, `call "%~dp0\A~1.BAT"`)) == "relative A~1.BAT"
-  expect paths(`call %~dp0bin\A~1.BAT`) == "relative bin|A~1.BAT"
+  expect paths(each(`call %~dp0A~1.BAT`, `call "%~dp0\A~1.BAT"`)) == "own_folder A~1.BAT"
+  expect paths(`call %~dp0bin\A~1.BAT`) == "own_folder bin|A~1.BAT"
 }
 
 test "known names may have spaces and punctuation" {

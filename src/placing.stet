@@ -44,7 +44,7 @@ pub fn Atlas.has_roots(self) -> Bool { not @roots.is_empty() }
 // `home` is the settings file's folder, if it's in the tree.
 pub fn Atlas.place(self, forecast: Forecast, mention: Mention, home: Id?) -> Placement {
   (_, names) = without_dots(mention.names)
-  if mention.anchor is :relative {
+  if mention.anchor is :relative | :own_folder {
     if start_near_home(forecast, mention, home) is some(start)
         and follow(forecast, start, names) is some(route)
         and route.is_confirmed {
@@ -62,7 +62,7 @@ pub fn Atlas.place(self, forecast: Forecast, mention: Mention, home: Id?) -> Pla
 
 // Returns where a relative path starts, if it's taken from its settings file's folder.
 pub fn start_near_home(forecast: Forecast, mention: Mention, home: Id?) -> Id? {
-  if mention.anchor is not :relative { return none }
+  if mention.anchor is not :relative | :own_folder { return none }
   forecast.tree.ancestor(try home, without_dots(mention.names).0)
 }
 
@@ -70,7 +70,7 @@ fn has_drive(names: [Text]) -> Bool { names.first() is some(first) and first.end
 
 // Resolves . and .. by their spelling, as Windows does. Also returns how many levels the path
 // climbs.
-fn without_dots(names: [Text]) -> (Size, List<Text>) {
+pub fn without_dots(names: [Text]) -> (Size, List<Text>) {
   var climbs = 0, kept = List<Text>()
   for name in names {
     if name == ".." {
@@ -164,8 +164,16 @@ fn Atlas.may_name_top(self, forecast: Forecast, folded: Str) -> Bool {
 // The names up to the first alias all have to exist, so the rarest of them narrows the search most.
 fn Atlas.possible_starts(self, forecast: Forecast, names: [Text]) -> List<Id> {
   first_alias = names.find_where(name => forecast.is_alias(name)) else return []
-  depth = names[..first_alias + 1].find_min_by(name => @nodes_called(name).size)
-    else panic("there's a name")
+  @starts_for_rarest(forecast, names[..first_alias + 1])
+}
+
+// Returns each folder from which every one of the names opened something on the old disk.
+pub fn Atlas.recorded_starts(self, forecast: Forecast, names: [Text]) -> List<Id> {
+  @starts_for_rarest(forecast, names).filter(start => forecast.tree.has_path(start, names))
+}
+
+fn Atlas.starts_for_rarest(self, forecast: Forecast, names: [Text]) -> List<Id> {
+  depth = names.find_min_by(name => @nodes_called(name).size) else panic("there's a name")
   Set.of(@nodes_called(names[depth]).filter_map(id => forecast.tree.ancestor(id, depth + 1))).keys()
 }
 

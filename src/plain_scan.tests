@@ -225,6 +225,7 @@ fn Line.variable_name(self, end: Int) -> Int? {
 fn Line.path_at(self, start: Int) -> Path {
   var path = Path { start, end: start, anchor: "relative", names: [], other_starts: [] }
   if @part(start, @chars.size).starts_with("%~DP0") {
+    path.anchor = "own_folder"
     path.end += 5
   } else if @is_drive(start) {
     path.anchor = "full"

@@ -118,13 +118,19 @@ pub spec fn Route.is_certain(self, forecast: Forecast) -> Bool {
   }
 }
 
+// Returns true if the route opens what it did before, after every copy.
+pub fn Route.always_arrives(self, forecast: Forecast) -> Bool {
+  claim if result { @is_certain(forecast) }
+
+  @hops.all(hop => hop.meant is some(id) and forecast.always_opens(hop.folded, id))
+}
+
 // Returns the worst place that the route leads after any copy.
 pub fn Route.worst(self, forecast: Forecast) -> Arrival {
   claim if result is :right_file { @is_certain(forecast) }
 
   if @find_wrong_file(forecast, @start, 0) is some(id) { return :wrong_file(id) }
-  is_certain = @hops.all(hop => hop.meant is some(id) and forecast.always_opens(hop.folded, id))
-  if is_certain { :right_file } else { :nothing }
+  if @always_arrives(forecast) { :right_file } else { :nothing }
 }
 
 // Each folder's order is independent of the others', so any holder of one name can be combined with

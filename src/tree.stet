@@ -84,6 +84,13 @@ pub fn Tree.meant_by(self, folder: Id, spelling: Str) -> Id? {
   @by_alias.get((folder, fold(spelling))) else @find(folder, spelling)
 }
 
+// Returns true if the names led from this folder to something on the old disk.
+pub fn Tree.has_path(self, folder: Id, names: [Text]) -> Bool {
+  var at = folder
+  for name in names { at = @meant_by(at, name) else return false }
+  true
+}
+
 // Returns the folder's entries that are there to be copied.
 pub fn Tree.copied_children(self, folder: Id) -> List<Id> {
   @nodes[folder].children.filter(id => @nodes[id].kind.is_copied)
