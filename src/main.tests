@@ -647,6 +647,38 @@ test "an option that's glued to an endangered path doesn't hide it" (_seed: u8) 
   })
 }
 
+test "a partly written alias is listed to its end, and is never all clear" (_seed: u8)
+    with scenarios {
+  world = worlds.any_world()
+  name = world.any_partial_name()
+  references = List
+    .filled_by(8, _ => world.any_reference(ending: "\\{name}"))
+    .filter_map(reference => reference)
+  with_world(world, references, () => {
+    write_file("bare.txt", "del {draw.text(["", `"`, "'", "("])}{name}{draw.text(["", ")", "."])}")
+    run = run_command("{inputs} {worlds.roots} --json tree bare.txt")
+    expect run.exit_code != 0
+
+    found = json.decode<Survey>(run.stdout).references
+    expect found.any(finding => finding.file == "bare.txt" and finding.text == name)
+    for at, reference in references {
+      if not reference.start.is_exact { continue }
+      on_line = found.filter(finding => finding.file != "bare.txt" and finding.line == at + 1)
+      expect on_line.all(finding => finding.judgement.verdict is not :safe)
+
+      [finding] = on_line.filter(finding => finding.text.size > name.size)
+        else panic("line {at + 1} has one whole path")
+      expect reference.line.contains(finding.text)
+      expect finding.text.replace("&amp;", "&").replace("^&", "&").ends_with(name)
+      if true_verdict(world, reference.path) is :safe {
+        expect finding.judgement.doubt?.name == "partly_written"
+      } else {
+        expect_exactly_right(world, reference.path, finding)
+      }
+    }
+  })
+}
+
 // Writes a value as the registry editor does, over several lines if it's long.
 fn hex_value(strings: [Text], is_wide: Bool) -> Text {
   is_list = strings.size > 1 or draw.one_in(2)

@@ -272,8 +272,8 @@ fn World.has_name(self, name: Str) -> Bool {
   @entries.any(entry => entry.name == name or entry.alias == name)
 }
 
-// `option` is glued to the front of the path.
-pub fn World.any_reference(self, option: Str = "") -> Reference? {
+// `option` is glued to the front of the path, and `ending` to its end.
+pub fn World.any_reference(self, option: Str = "", ending: Str = "") -> Reference? {
   start = sim.one_of(Start.all)
   way_home = [Size(0)] + @way_to(@home)
   path = try @any_path(folder => match start {
@@ -296,7 +296,41 @@ pub fn World.any_reference(self, option: Str = "") -> Reference? {
   }
 
   syntax = if option == "" { sim.one_of(Syntax.all) } else { Syntax.batch }
-  written = (lead_in + path.names.join(`\`)).replace(`\`, syntax.separator)
+  written = (lead_in + path.names.join(`\`) + ending).replace(`\`, syntax.separator)
   line = "{syntax.before}{option}{written.replace("&", syntax.ampersand)}{syntax.after}"
   Reference { line, start, path }
+}
+
+// The wildcards, and each kind of variable that NOTES.md lists.
+const stand_ins: [Str] = [
+  "?",
+  "*",
+  "%N%",
+  "!N!",
+  `${n}`,
+  "$(N)",
+  "[n]",
+  "%1",
+  "%%f",
+  "%~dp1",
+  "%%~nf",
+  "%A%%B%",
+  "%NAME:~0,6%",
+  "$clientnumber",
+  "$env:clientnumber",
+]
+
+// Returns a name with one of those right beside its marker. No entry has a name like it.
+pub fn World.any_partial_name(self) -> Text {
+  marker = @rule.marker
+  stand_in = draw.text(stand_ins)
+  extension = draw.text(["", ".TXT", ".*", ".%EXT%"])
+
+  // An underscore would go on with the name of a variable that has no closing mark.
+  if draw.one_in(2) and not (marker == "_" and stand_in.ends_with("number")) {
+    return "{draw.text(["", "QZ"])}{stand_in}{marker}{1 + Sim.below(12)}{extension}"
+  }
+
+  sign = if @rule.kept.contains("&") { draw.text(["", "&"]) } else { "" }
+  "{draw.text(["QZ", "7", "qü", "Q*"])}{sign}{marker}{stand_in}{extension}"
 }
