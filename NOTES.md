@@ -5,9 +5,8 @@ Each was tried. All but the first and the last can end with exit code 0 while a 
 endangered.
 - **Is `%~dp0REPORT~1.TXT` a relative path?** It's taken not to be, since no `cd` changes the batch
   file's own folder. So it's called safe if it's safe there, whatever other folders hold.
-- **Is an alias that's only partly written a reference?** `COFFEE~?.TXT`, `COFFEE~%N%.TXT`, one
-  that's split over lines and an unrecorded `SALE5%~1.TXT` aren't, and the folder before one is
-  judged alone. They could be NOT JUDGED, along with harmless text like `out%~1`.
+- **Is an alias that's split over lines a reference?** It isn't, nor is an unrecorded
+  `SALE5%~1.TXT`.
 - **Does a longer name hide an alias?** If any file is called `COFFEE~1.TXT old`, then
   `copy COFFEE~1.TXT old` is taken to name that file. It could be read both ways, but then every
   real mention of such a file would be an alarm.
@@ -31,6 +30,7 @@ endangered.
    the survey lists that reference and doesn't end with exit code 0.
 8. A relative path that's called safe reaches the same file after any copy, from every folder where
    the table records its aliases.
+9. A survey with a partly written alias never ends with exit code 0.
 
 ## Other rules
 - The rule is a JSON file, and the table is CSV.
@@ -97,3 +97,10 @@ endangered.
   that name, or it follows another name in a path.
 - A numbered name that isn't known may have any kept punctuation but `%`, if it follows a separator.
   Elsewhere it has to begin with a letter and have punctuation just before the marker: `SMITH&~2`.
+- The marker of a partly written name is the rule's. A name or an alias that the table records
+  counts as a real name, and a variable's own letters count as earlier ones, as in `%CLIENT%~?`.
+- Beside a marker, `%NAME:~0,6%` and `%NAME: =%` are variables too, and `%~dp0` isn't.
+- A partly written name's path keeps its escapes in the report. Like any other, it begins after the
+  last folder that's a variable or a wildcard. What follows the name is listed if it has an alias.
+- An alias that can be read inside a partly written name, as in `$dirREPORT~1.TXT`, is also listed
+  if it may be endangered.

@@ -57,6 +57,12 @@ from its settings file's folder is listed under NOT JUDGED if, with any leading 
 endangered from another folder where the table records all of its aliases. `D:REPORT~1.TXT` is
 relative too, and a path that begins with `%~dp0` isn't.
 
+A name is partly written if `?`, `*` or a variable stands right beside its marker: after it, with a
+letter or a digit earlier in the name, or before it, with a digit following. `REPORT~?.TXT` and
+`%CLIENT%~1.TXT` are, but not a real name in the tree, `~*.tmp`, `%DATE:~%N%%` or `out%~1`. Its
+path is listed as written, to the end of that name. It's NOT JUDGED, unless the folders before that
+name are endangered, and then it has their verdict.
+
 A line can't always tell whether a space ends a path. So once any `--root` is given, a reference
 whose folder is only a guess isn't called safe if a path with a drive or a server begins before it
 on the same line. It's listed under NOT JUDGED, as in `"C:\Program Files\TRADEL~1.TXT"`, even if the
@@ -124,6 +130,8 @@ Proved, with where each proof stops:
   the forecast covers every order of copying, are only tested.
 - A relative path is only called safe if the same holds from each folder where its names were found.
   Finding those folders is only tested.
+- A path that's found to be partly written is never called safe, and no doubt takes the place of an
+  endangered verdict. Telling which names are partly written is only tested.
 - Each reference that's found is listed with its judgement, unless it's a second reading of the same
   text that shows no danger. Finding them is only tested.
 - Ranking loses no reference, and puts those judged able to reach the wrong file above all others.
@@ -145,10 +153,13 @@ Only tested, against plain models that call none of the program's code, on drawn
   called safe there, even if its start is a variable or a share, or an option is glued to it. Nor is
   a rooted or relative path to the wrong file when the table lacks some rows.
 - That a relative path is doubted just when it's endangered from a folder that has its aliases.
+- That a partly written alias is listed to its end, with each wildcard and kind of variable, and
+  gets the verdict of an endangered folder before it.
 - That each order works with no spare placeholder, that a search of all orders finds none for a
   refused folder, and that a folder with no entry in the report keeps its aliases in every order.
 - Finding references, against a scan with no shortcuts. That scan follows the same special cases,
-  so other tests ask only that a recorded alias which is set apart is found.
+  so other tests ask only that a recorded alias which is set apart is found. It doesn't know partly
+  written names, so beside one it only checks that each path is still judged by the same names.
 
 Only tested in other ways:
 - That a recorded alias of any shape is reported if the copy loses it or a rival could take it, and

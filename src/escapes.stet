@@ -32,7 +32,7 @@ pub fn Unescaper.add_name(edit self, name: Str) {
 }
 
 pub fn Unescaper.unescape(self, line: Str) -> Text {
-  has_url = line.contains("%") and line.lower_ascii().contains("file:/")
+  has_url = has_escaped_url(line)
   var plain = "", done = 0
   while line[done..].find_in(escape_starts) is some(offset) {
     plain.add(line[done..done + offset])
@@ -41,6 +41,37 @@ pub fn Unescaper.unescape(self, line: Str) -> Text {
   }
 
   plain + line[done..]
+}
+
+// Returns how each character of the unescaped line is written.
+pub fn Unescaper.spellings(self, line: Str) -> List<Str> {
+  has_url = has_escaped_url(line)
+  var spellings = List<Str>(), plain = "", done = 0
+  while line.bytes.decode_char(done) is some((c, size)) {
+    var end = done + size
+    if escape_starts.has(line[done]) {
+      added_from = plain.size
+      end = done + @add_next(edit plain, line[done..], has_url)
+
+      // That can add several characters at once, and the last takes what's left of their text.
+      for _ in 1..plain[added_from..].char_count() {
+        (_, width) = line.bytes.decode_char(done) else panic("unescaping adds no characters")
+        spellings.push(line[done..done + width])
+        done += width
+      }
+    } else {
+      plain.push_char(c)
+    }
+
+    spellings.push(line[done..end])
+    done = end
+  }
+
+  spellings
+}
+
+fn has_escaped_url(line: Str) -> Bool {
+  line.contains("%") and line.lower_ascii().contains("file:/")
 }
 
 // Adds what the start of the text stands for, and returns how many of its bytes that took.

@@ -1,8 +1,10 @@
-fn unescaped(line: Str) -> Text {
-  var unescaper = Unescaper.new()
-  for name in ["Müller", "R&amp;D", "u0026x", "A&#40", "Ü%%Ü"] { unescaper.add_name(name) }
-  unescaper.unescape(line)
+fn unescaper() -> Unescaper {
+  var known = Unescaper.new()
+  for name in ["Müller", "R&amp;D", "u0026x", "A&#40", "Ü%%Ü"] { known.add_name(name) }
+  known
 }
+
+fn unescaped(line: Str) -> Text { unescaper().unescape(line) }
 
 test "each kind of escape is undone once" {
   expect unescaped("a&amp;amp;b&#252;&#xFC;&apos;") == "a&amp;büü'"
@@ -28,4 +30,26 @@ test "a known name keeps its spelling, and the rest of the line doesn't" {
 
 test "unescaping never makes a line longer" (line: Text) {
   expect unescaped(line).size <= line.size
+}
+
+const parts: [Str] = [
+  "r",
+  "&amp;",
+  "D",
+  "%",
+  "ü",
+  "Ü",
+  `\`,
+  `\u00dc`,
+  `\u0026`,
+  "x",
+  "^",
+  "file:/",
+  "%7E",
+]
+
+test "each unescaped character has a spelling, and those make up the line" (choices: List<u8>) {
+  line = choices.map(choice => parts[Int(choice) % parts.size]).join("")
+  spellings = unescaper().spellings(line)
+  expect spellings.size == unescaped(line).char_count() and spellings.join("") == line
 }

@@ -11,13 +11,14 @@ pub type Verdict = wrong_file | failure | not_judged | safe
 // What happens to it in the expected order. The gravest comes first.
 pub type Expected = wrong_file | failure | unknown | right_file
 
-pub table Doubt | message: Str {
-  outside_roots | "its alias isn't below any --root"
-  nowhere       | "it matches nothing in the table and the tree"
-  cut_short     | "one of its aliases is above the tree, or below a link, an unreadable folder or an unknown name"
-  longer_path   | "it may be the end of a longer path"
-  other_top     | "it's endangered if the tree's top is further along it"
-  other_folder  | "it may lead through another folder, where it isn't safe"
+pub table Doubt  | message: Str {
+  outside_roots  | "its alias isn't below any --root"
+  nowhere        | "it matches nothing in the table and the tree"
+  cut_short      | "one of its aliases is above the tree, or below a link, an unreadable folder or an unknown name"
+  longer_path    | "it may be the end of a longer path"
+  other_top      | "it's endangered if the tree's top is further along it"
+  other_folder   | "it may lead through another folder, where it isn't safe"
+  partly_written | "its alias is only partly written"
 }
 
 pub data Judgement {
@@ -96,11 +97,15 @@ pub fn Findings.add_file(edit self, forecast: Forecast, file: Str, home: Id?, te
 fn Findings.rule_on(edit self, forecast: Forecast, mention: Mention, home: Id?) -> Ruling {
   claim identical(self, Findings { ..old self, guesses: @guesses, safe_anywhere: @safe_anywhere })
 
-  // The judgement is the one for the path's place, unless that's safe and the start is in doubt.
+  claim if mention.is_partly_written { result.judgement.verdict is not :safe }
+
+  // The judgement is the one for the path's place. A doubt never takes the place of a danger.
   claim last Findings.rule_on_place(_, _, placed, folder) returned ruling
     and placed == mention
     and folder == home
-    and if ruling.judgement.verdict is :safe and mention.anchor is :relative {
+    and if ruling.judgement.verdict is :safe | :not_judged and mention.is_partly_written {
+      result == ruling.doubted(:partly_written)
+    } else if ruling.judgement.verdict is :safe and mention.anchor is :relative {
       last Findings.is_safe_from_any_start(_, _, names) returned is_safe
         and names == without_dots(mention.names).1
         and result == if is_safe { ruling } else { ruling.doubted(:other_folder) }
@@ -109,6 +114,10 @@ fn Findings.rule_on(edit self, forecast: Forecast, mention: Mention, home: Id?) 
     }
 
   ruling = @rule_on_place(forecast, mention, home)
+  if ruling.judgement.verdict is :safe | :not_judged and mention.is_partly_written {
+    return ruling.doubted(:partly_written)
+  }
+
   if ruling.judgement.verdict is :safe
       and mention.anchor is :relative
       and not @is_safe_from_any_start(forecast, without_dots(mention.names).1) {

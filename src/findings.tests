@@ -498,6 +498,17 @@ test "a path from the batch file's own folder isn't doubted for any other" {
   expect doubt_beside([], "x/Report A.txt,REPORT~1.TXT", "%~dp0REPORT~1.TXT") is none
 }
 
+test "an alias inside a partly written name is still listed if it's endangered" {
+  expect findings_for("$dirANNUAL~2.TXT $dirLEDGER~1.DBF").found
+      .map(found => "{found.text} {found.judgement.verdict.name}")
+    == ["$dirANNUAL~2.TXT not_judged", "ANNUAL~2.TXT failure", "$dirLEDGER~1.DBF not_judged"]
+}
+
+test "being partly written comes before any other doubt" {
+  expect judgements_of(each(`C:\PROGRA~1\A~?`, `D:\TRADE\A~?`, `HEAD~1\*~1`))
+    == [Judgement { verdict: :not_judged, doubt: :partly_written }]
+}
+
 // The characters that some kind of file escapes, and text that only looks like an escape.
 table Escapable | text: Str {
   letter        | "B"

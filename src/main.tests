@@ -613,9 +613,13 @@ test "a guess at a path's folder never makes it look safer than it is" (_seed: u
     run = run_command("{inputs} {worlds.any_roots()} --json tree")
     survey = json.decode<Survey>(run.stdout)
     for at, reference in references {
-      [finding] = survey.references.filter(finding => finding.line == at + 1)
-        else panic("line {at + 1} has one reference")
+      on_line = survey.references.filter(finding => finding.line == at + 1)
+      whole = on_line.filter(finding => finding.judgement.doubt != :partly_written)
+      expect on_line.size - whole.size == if world.starts_partly_written(reference) { 1 } else { 0 }
+
       truth = true_verdict(world, reference.path)
+      if truth is :safe and whole.is_empty() and not on_line.is_empty() { continue }
+      [finding] = whole else panic("line {at + 1} has one reference")
       if truth is not :safe {
         expect finding.judgement.verdict != :safe and run.exit_code != 0
       }
@@ -671,7 +675,7 @@ test "a partly written alias is listed to its end, and is never all clear" (_see
       expect reference.line.contains(finding.text)
       expect finding.text.replace("&amp;", "&").replace("^&", "&").ends_with(name)
       if true_verdict(world, reference.path) is :safe {
-        expect finding.judgement.doubt?.name == "partly_written"
+        expect finding.judgement.doubt == :partly_written
       } else {
         expect_exactly_right(world, reference.path, finding)
       }

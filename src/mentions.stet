@@ -2,6 +2,8 @@
 //
 // Settings files have no common syntax, and names may hold spaces, commas and brackets. So a name
 // is the longest one that the tree or the table knows, and otherwise a plain word or a short name.
+part partial_names
+
 import unicode
 import ./escapes { Unescaper }
 import ./rule { Rule, fold }
@@ -21,6 +23,8 @@ pub data Mention {
   follows_full_path: Bool,  // A path with a drive or a server begins in it or earlier on its line.
   // It begins inside a name that makes sense as it stands, so it may not be a reference at all.
   is_second_reading: Bool = false,
+  // Its text ends in a name such as REPORT~?.TXT. Its names only have what's spelled out of that.
+  is_partly_written: Bool = false,
 }
 
 // The names and aliases that exist, folded.
@@ -68,13 +72,14 @@ pub fn find_all(rule: Rule, vocabulary: Vocabulary, text: Str) -> List<Mention> 
     plain = vocabulary.unescaper.unescape(line)
     if not (plain.contains(rule.marker) or vocabulary.has_unmarked_alias) { continue }
 
-    scanner = Scanner {
+    var scanner = Scanner {
       rule,
       vocabulary,
       chars: plain.char_list(),
       folded: fold(plain).char_list(),
     }
 
+    if scanner.may_have_partial_name() { scanner.spellings = vocabulary.unescaper.spellings(line) }
     scanner.find_paths(index + 1, edit found)
   }
 
@@ -103,33 +108,94 @@ const line_ends = ascii_set("\r\n")
 // In a batch file, this stands for the file's own folder.
 const own_folder = "%~DP0"
 
-// One line. Folding keeps the number of characters, so the two lists share their positions.
-type Scanner { rule: read Rule, vocabulary: read Vocabulary, chars: List<Char>, folded: List<Char> }
+// One line. Folding keeps the number of characters, so the lists share their positions.
+type Scanner {
+  rule: read Rule,
+  vocabulary: read Vocabulary,
+  chars: List<Char>,
+  folded: List<Char>,
+  // How each character was written. It's empty unless the line may have a partly written name.
+  spellings: List<Str> = [],
+}
 
 // A path from `start` to `end`. A second reading of the line can begin at each of its `overlaps`.
-data Reading { start: Int, end: Int, anchor: Anchor, names: List<Text>, overlaps: List<Int> }
+data Reading {
+  start: Int,
+  end: Int,
+  reach: Int,  // A name that begins after this isn't in the path. Separators at its end reach on.
+  anchor: Anchor,
+  names: List<Text>,
+  overlaps: List<Int>,
+}
 
 fn Scanner.find_paths(self, line: Size, edit found: List<Mention>) {
-  var start = 0, follows_full_path = false
+  partials = if @spellings.is_empty() { [] } else { @partial_names() }
+  var start = 0, follows_full_path = false, passed = 0
   while start < @chars.size {
     first = @read_path(start)
     follows_full_path = follows_full_path or @has_drive_or_server(first)
-    if @mention_of(first, line, follows_full_path) is some(mention) { found.push(mention) }
+
+    // A partly written name belongs to the first path that reaches it. The rest of it is still
+    // read, since the ~1 of %CLIENT%~1 may be an alias on its own.
+    is_inside_name = partials.get(passed - 1) is some(name) and first.end <= name.end
+    reached =
+      partials[passed..][..partials[passed..].partition_point(name => name.start <= first.reach)]
+    passed += reached.size
+    for mention in @mentions_of(first, reached, line, follows_full_path) {
+      is_second_reading = is_inside_name and not mention.is_partly_written
+      found.push(Mention { ..mention, is_second_reading })
+    }
+
     for at in first.overlaps {
-      mention = @mention_of(@read_path(at), line, follows_full_path) else continue
-      found.push(Mention { ..mention, is_second_reading: true })
+      second = @read_path(at)
+      shared = reached.filter(name => at <= name.start <= second.reach)
+      for mention in @mentions_of(second, shared, line, follows_full_path) {
+        found.push(Mention { ..mention, is_second_reading: true })
+      }
     }
 
     start = max(first.end, start + 1)
   }
 }
 
-fn Scanner.mention_of(self, reading: Reading, line: Size, follows_full_path: Bool) -> Mention? {
-  has_alias = reading.names.any(name => @is_alias(name))
+// A path is listed to the end of a partly written name. If it goes on to another alias, as in
+// $CLIENT~1\A~1, it's also listed whole, and its names go with that.
+fn Scanner.mentions_of(
+  self,
+  reading: Reading,
+  partials: [Span],
+  line: Size,
+  follows_full_path: Bool,
+) -> List<Mention> {
+  var found = partials.map(name => Mention {
+    line,
+    text: @spellings[reading.start..name.end].join(""),
+    anchor: reading.anchor,
+    names: [],
+    follows_full_path,
+    is_partly_written: true,
+  })
+
+  if partials.last() is some(name)
+      and not (name.end < reading.end and @has_alias(@read_path(name.end))) {
+    found[found.size - 1].names = reading.names
+  } else if @has_alias(reading) {
+    text = @text(reading.start, reading.end)
+    found.push(Mention {
+      line,
+      text,
+      anchor: reading.anchor,
+      names: reading.names,
+      follows_full_path,
+    })
+  }
+
+  found
+}
+
+fn Scanner.has_alias(self, reading: Reading) -> Bool {
+  reading.names.any(name => @is_alias(name))
     or reading.names.size > 1 and reading.names[1..].any(name => @rule.looks_numbered(name))
-  if not has_alias { return none }
-  text = @text(reading.start, reading.end)
-  Mention { line, text, anchor: reading.anchor, names: reading.names, follows_full_path }
 }
 
 // A server may be a variable, and so have no name, but the // of a comment has a space after it.
@@ -164,12 +230,13 @@ fn Scanner.read_anchor(self, start: Int, edit names: List<Text>) -> (Anchor, Int
   }
 
   first_name = @skip_separators(start)
-  if @folded.get(start - 1) is some('%' | '}' | ')' | ']' | '!') or @follows_open_variable(start) {
-    return (:variable, first_name)
-  }
-
+  if @follows_variable(start) { return (:variable, first_name) }
   if first_name == start + 1 { return (:unknown, first_name) }
   (if first_name == start { :relative } else { :full }, first_name)
+}
+
+fn Scanner.follows_variable(self, at: Int) -> Bool {
+  @folded.get(at - 1) is some('%' | '}' | ')' | ']' | '!') or @follows_open_variable(at)
 }
 
 // Returns true just after a variable that has no closing mark: $base, $env:base, %1, %%f or %~dp1.
@@ -205,12 +272,11 @@ fn Scanner.read_path(self, start: Int) -> Reading {
 
     names.push(@text(at, name_end))
     end = name_end
-    if @ends_in_variable(at, end) { break }
+    if @ends_in_variable(at, end) or @skip_separators(end) == end { break }
     at = @skip_separators(end)
-    if at == end { break }
   }
 
-  Reading { start, end, anchor, names, overlaps }
+  Reading { start, end, reach: max(at, end - 1), anchor, names, overlaps }
 }
 
 fn Scanner.name_end(self, start: Int) -> Int {

@@ -84,6 +84,62 @@ test "other uses of the marker are left alone" {
   expect paths(each(`set x=%~1 %d:~0,4%`, `"lib": "~1.2"`, `~/notes backup~`, "")) == ""
 }
 
+// Returns the text of each path that ends in a partly written name.
+fn partly_written(text: Str) -> List<Text> {
+  var known = vocabulary()
+  for name in ["Notes~[old].txt", "My a~$b c"] { known.add_name(Rule {}, name) }
+  known.add_alias(Rule {}, "$RECYC~1")
+  find_all(Rule {}, known, text).filter(m => m.is_partly_written).map(m => m.text)
+}
+
+test "a partly written name is listed with its path, as it's written" {
+  path = each(
+    `D:\%A%%B%~1.TXT`,
+    `\\nas\\a\\(OLD)P~?`,
+    `..\SMITH&amp;~*.*`,
+    `%~dp0A~%%f.TXT`,
+    `a/$client~1`,
+    `%CLIENT%~%N%`,
+    `%NAME: =%~1`,
+    `!NAMES[%i%]!~1`,
+    `A~$((i+1)).TXT`,
+    `$($c.Name)~1`,
+    `A~?*B~1`,
+    `x\A~?&B~?`,
+    `Notes~[old].txt.bak`,
+  )
+
+  expect partly_written("copy \"{path}\" out") == [path]
+}
+
+test "a partly written name leaves out the syntax around it" {
+  line = each("in (A~*.*) do", "f('A~*.*')", "x&A~*.*&y", "$(ls A~*.*)", "[A~*.*]", "See A~*.*.")
+  expect partly_written(line) == ["A~*.*"]
+  expect partly_written(`5%done: %A%~1 %BASE%\B~?\C~?\d`) == ["%A%~1", `\B~?`, `\C~?`]
+}
+
+test "a marker that only stands near a variable or a wildcard isn't partly written" {
+  expect partly_written(
+    each(
+      `del ~*.tmp C:\TEMP\~$*.doc %~dp0~*.tmp *~ *~old a,~*`,
+      "%DATE:~%N%% %DATE:~0,4% !DATE:~%A%,%B%! %X:~%A%,%B%%",
+      "out%~1 %DIR%%~1 %DIR%out%~1 %1%~2 %~dp0%~1 %%f%~1 SALE5%~1.TXT SALE5%%~1.TXT",
+      "%DIR%A~1 %1A~1 %~dp1A~1 %%fA~1 A~1* A~1%N% (OLD)~1 Hi!~1 A~!",
+    )
+  ) == []
+}
+
+test "a name that's known isn't partly written" {
+  name = each("notes~[OLD].txt", "My a~$b c", "$RECYC~1")
+  expect partly_written(each("", `x\`, "-f", "%X%", "%1", "%~dp0") + name) == []
+}
+
+test "a path that goes on past a partly written name keeps its other aliases" {
+  expect paths(`A~1\$client~1\x.txt`) == "relative A~1|$client~1|x.txt"
+  expect paths(`A~1\$client~1\B~1`) == "relative ; relative A~1|$client~1|B~1"
+  expect paths(`A~1\%C%~1\B~1`) == "relative A~1; variable B~1"
+}
+
 test "a mention has its line and its own spelling" {
   found = find_all(Rule {}, vocabulary(), "a\r\nb\rc\nü=\"d:\\\\ü\\\\a~1\"")
   expect found.map(mention => (mention.line, mention.text)) == [(4, "d:\\\\ü\\\\a~1")]
@@ -126,7 +182,7 @@ fn any_known() -> Known {
 
 const punctuation: [Str] = [" ", "=", "\"", "'", ">", "\t", ";", ".", "-", "$", "&amp;", "^&"]
 const path_parts: [Str] = [`\`, `\\`, "/", "..", `C:\`, " c:/", "%", "%X%", "}", ")", "!", "%~dp0"]
-const variables: [Str] = ["[x]", "$x", "$env:", "%1", "%%f", "%~dp1"]
+const variables: [Str] = ["[x]", "$x", "$env:", "%1", "%%f", "%~dp1", "*", "?"]
 const fillers: [Str] = ["-f", " -f", " /f", "x", "old", "7", "\n", "\r\n", "\r"]
 
 fn any_text(known: Known) -> Text {
@@ -155,15 +211,36 @@ test "the shortcuts change nothing: a plain scan finds the same references" (_se
   known = any_known()
   for _ in 0..8 {
     text = any_text(known)
-    expect mentions_in(known, text).map(mention => Found {
-      line: mention.line,
-      text: mention.text,
-      anchor: mention.anchor.name,
-      names: mention.names,
-      follows_full_path: mention.follows_full_path,
-      is_second_reading: mention.is_second_reading,
-    }) == plain_scan.find_all(known, text)
+    found = mentions_in(known, text)
+    plain = plain_scan.find_all(known, text)
+    if not found.any(mention => mention.is_partly_written) {
+      expect found.map(mention => mention.as_found()) == plain
+      continue
+    }
+
+    // A partly written name can change a path's text, but each is still judged by the same names.
+    expect plain_scan.has_marker_beside_stand_in(known, text)
+    for path in plain { expect found.any(mention => mention.stands_for(path)) }
+    for mention in found {
+      expect mention.is_partly_written or plain.any(path => mention.stands_for(path))
+    }
   }
+}
+
+fn Mention.as_found(self) -> Found {
+  Found {
+    line: @line,
+    text: @text,
+    anchor: @anchor.name,
+    names: @names,
+    follows_full_path: @follows_full_path,
+    is_second_reading: @is_second_reading,
+  }
+}
+
+fn Mention.stands_for(self, path: Found) -> Bool {
+  text = if @is_partly_written { path.text } else { @text }
+  Found { ..@as_found(), text, is_second_reading: path.is_second_reading } == path
 }
 
 // This asks nothing of the special cases, so it would catch a mistake that both scans shared.

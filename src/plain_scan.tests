@@ -43,6 +43,23 @@ pub fn find_all(known: Known, text: Str) -> List<Found> {
   found
 }
 
+// Returns true if a marker has a wildcard beside it, or what could be the edge of a variable. This
+// scan doesn't read such a name as partly written.
+pub fn has_marker_beside_stand_in(known: Known, text: Str) -> Bool {
+  chars = unescaped(text).char_list().map(c => "{c}")
+  line = Line { known, chars, capitals: chars.map(c => model.upper(c)) }
+  for at, c in chars {
+    is_after = line.is_one_of(at - 1, "?*%})]!") or line.variable_name(at) is not none
+    if c == known.rule.marker
+        and (line.is_one_of(at + 1, "?*%![$")
+          or is_after and line.is_one_of(at + 1, "0123456789")) {
+      return true
+    }
+  }
+
+  false
+}
+
 // With the marker #, an alias and the text after it can spell the two escapes that have numbers.
 fn unescaped(line: Str) -> Text {
   var plain = Text(line)

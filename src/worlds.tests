@@ -267,6 +267,12 @@ table Syntax | before: Str   | after: Str    | separator: Str | ampersand: Str {
 
 pub data Reference { line: Text, start: Start, path: OldPath }
 
+// With some markers, a variable that begins the path makes a partly written name by chance.
+pub fn World.starts_partly_written(self, reference: Reference) -> Bool {
+  reference.line.contains("old{@rule.marker}$year")
+    or "0123456789".chars.any(digit => reference.line.contains("[BASE]{@rule.marker}{digit}"))
+}
+
 // By NOTES.md's rule, %~2 is a reference and no variable if something is called ~2.
 fn World.has_name(self, name: Str) -> Bool {
   @entries.any(entry => entry.name == name or entry.alias == name)

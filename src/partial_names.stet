@@ -1,0 +1,214 @@
+// Finds the names whose alias is only partly written, such as REPORT~?.TXT and %CLIENT%~1.TXT.
+//
+// The line is read from the left, since only that tells the percent signs of %A%~1 and %A%out%~1
+// apart.
+part of mentions
+
+data Span { start: Int, end: Int }
+
+table Piece   | is_in_word: Bool | is_stand_in: Bool {
+  letter      | true             | false  // Or a digit.
+  variable    | true             | true
+  wildcard    | true             | true
+  joiner      | true             | false  // Such as a dot or the marker.
+  punctuation | false            | false  // A short name may have it, but it's more often syntax.
+  boundary    | false            | false
+}
+
+// Rules out most lines at a glance.
+fn Scanner.may_have_partial_name(self) -> Bool {
+  marker = Char(@rule.marker_byte())
+  for at, c in @folded {
+    if c != marker { continue }
+    if @folded.get(at + 1) is some(next) and stand_in_starts.chars.has(next) { return true }
+    if @folded.get(at - 1) is some('?' | '*') or @follows_variable(at) { return true }
+  }
+
+  false
+}
+
+const stand_in_starts = "?*%!$["
+
+// One line, with where each of its brackets closes.
+type WrittenLine { scanner: read Scanner, closers: Map<Int, Int> }
+
+// As with any unknown name, one that's outside a path is a word, and the punctuation that comes
+// between its letters and its marker.
+fn Scanner.partial_names(self) -> List<Span> {
+  line = WrittenLine { scanner: self, closers: @closing_brackets() }
+  var found = List<Span>(), at = 0, checked_to = 0
+  var previous = Piece.boundary, previous_start = 0
+  var is_in_path = false, word_start = 0, lettered_start: Int? = none
+  while at < @folded.size {
+    is_marker = at >= checked_to and @has_at(at, @rule.marker)
+    if is_marker
+        and (previous.is_stand_in and @folded.get(at + 1) is some('0'..='9')
+          or lettered_start is not none and line.piece_at(at + 1).0.is_stand_in) {
+      checked_to = line.word_end(at + 1)
+      if not @is_in_known_name(previous_start, checked_to) {
+        name = Span { start: lettered_start else word_start, end: checked_to }
+        if found.last()?.start == name.start { _ = found.pop() }
+        found.push(name)
+      }
+    }
+
+    (piece, end) = line.piece_at(at)
+    match piece {
+      :letter | :variable => lettered_start = word_start
+      :wildcard | :joiner => {}
+      :punctuation => if not is_in_path { word_start = end }
+      :boundary => {
+        is_in_path = @folded[at] is '/' | '\\'
+        word_start = end
+        lettered_start = none
+      }
+    }
+
+    previous = piece
+    previous_start = at
+    at = end
+  }
+
+  found
+}
+
+// Returns true if a name that the tree or the table has is written over all of this.
+fn Scanner.is_in_known_name(self, start: Int, end: Int) -> Bool {
+  for at in max(0, end - @vocabulary.names.longest)..=start {
+    is_mid_word = @is_letter_or_digit(at - 1)
+      and not (@follows_option(at)
+        or @follows_open_variable(at)
+        or @has_at(at - own_folder.size, own_folder))
+    if not is_mid_word and @known_end(@vocabulary.names, at) is some(known) and known >= end {
+      return true
+    }
+  }
+
+  false
+}
+
+// Leaves out the brackets around a marker, which may hold a command with a path in it.
+fn Scanner.closing_brackets(self) -> Map<Int, Int> {
+  var closers = Map<Int, Int>(), open = List<Int>()
+  for at, c in @folded {
+    if c is '(' | '{' {
+      open.push(at)
+    } else if c is ')' | '}' {
+      if open.pop() is some(opener) { closers[opener] = at }
+    } else if @has_at(at, @rule.marker) and not @is_letter_or_digit(at) {
+      open.clear()
+    }
+  }
+
+  closers
+}
+
+// A full stop after a name isn't part of it.
+fn WrittenLine.word_end(self, start: Int) -> Int {
+  var at = start, end = start
+  loop {
+    (piece, next) = @piece_at(at)
+    if not piece.is_in_word { return end }
+    if not @scanner.has_at(at, ".") { end = next }
+    at = next
+  }
+}
+
+// Also returns where the piece ends.
+fn WrittenLine.piece_at(self, at: Int) -> (Piece, Int) {
+  if @scanner.has_at(at, own_folder) { return (:boundary, at + own_folder.size) }
+  if @variable_end(at) is some(end) { return (:variable, end) }
+
+  c = @scanner.folded.get(at) else return (:boundary, at)
+  piece: Piece = if c is '?' | '*' {
+    :wildcard
+  } else if c is '-' | '.' | '$' | '_' or @scanner.has_at(at, @scanner.rule.marker) {
+    :joiner
+  } else if @scanner.is_letter_or_digit(at) {
+    :letter
+  } else if Int(c) > 127 or @scanner.rule.keeps(c) {
+    :punctuation
+  } else {
+    :boundary
+  }
+
+  (piece, at + 1)
+}
+
+// Returns the end of a variable that begins here.
+fn WrittenLine.variable_end(self, at: Int) -> Int? {
+  match try @scanner.folded.get(at) {
+    '%' => @scanner.percent_variables_end(at)
+    '!' => try @scanner.closing_mark(at, '!') + 1
+    '[' => try @scanner.closing_mark(at, ']') + 1
+    '$' if @closers.get(at + 1) is some(closer) => closer + 1
+    '$' if @scanner.is_letter_or_digit(at + 1) => {
+      end = @scanner.skip_word(at + 1)
+      has_scope = @scanner.has_at(end, ":") and @scanner.is_letter_or_digit(end + 1)
+      if has_scope { @scanner.skip_word(end + 1) } else { end }
+    }
+    else => none
+  }
+}
+
+// Two percent signs have been unescaped to one, but in %A%%B% they close one variable and open the
+// next. Those are read together. In %%a%%b each pair opens one, and in %%a%% the second closes it.
+fn Scanner.percent_variables_end(self, start: Int) -> Int? {
+  var at = start
+  while @closing_mark(at, '%') is some(closer) {
+    is_doubled = @spellings[closer] == "%%"
+    if at == start and @spellings[start] == "%%" {
+      if is_doubled and not @is_letter_or_digit(closer + 1) { return closer + 1 }
+      break
+    }
+
+    if not is_doubled { return closer + 1 }
+    at = closer
+  }
+
+  @argument_end(at) else if at > start { at + 1 } else { none }
+}
+
+// Returns where the variable that opens here is closed.
+fn Scanner.closing_mark(self, opener: Int, mark: Char) -> Int? {
+  if mark == '%' and @folded.get(opener + 1) is some('0'..='9') { return none }
+
+  signs = if mark == ']' { "-." } else { "-.()[]%" }  // As in !NAMES[%i%]!
+  var at = opener + 1
+  while @folded.get(at) is some(c)
+      and c != mark
+      and (@is_letter_or_digit(at) or signs.chars.has(c)) {
+    at += 1
+  }
+
+  if at == opener + 1 { return none }
+  if mark != ']' and @has_at(at, ":") { at = try @value_edit_end(at, mark) }
+  if @folded.get(at) == mark { at } else { none }
+}
+
+// A batch file can take part of a value, as in %NAME:~0,6%, or change it, as in %NAME: =%. Any
+// other marker there is likelier to be an alias's.
+fn Scanner.value_edit_end(self, colon: Int, mark: Char) -> Int? {
+  is_slice = @has_at(colon, ":~")
+  var at = if is_slice { colon + 2 } else { colon + 1 }
+  while @folded.get(at) is some(c) and c != mark and not @has_at(at, @rule.marker) { at += 1 }
+  if is_slice or @folded[colon..at].has('=') { at } else { none }
+}
+
+// Returns the end of a batch file's argument or loop variable: %1, %f, or either after %~dp.
+fn Scanner.argument_end(self, percent: Int) -> Int? {
+  var at = percent + 1
+  if @has_at(at, "~") {
+    at += 1
+    while @folded.get(at) is some(c) and "FDPNXSATZ".chars.has(c) { at += 1 }
+  }
+
+  if @folded.get(at) is some('0'..='9' | 'A'..='Z') { return at + 1 }
+  if at > percent + 2 { at } else { none }  // The last of the letters was the variable's own.
+}
+
+fn Scanner.skip_word(self, start: Int) -> Int {
+  var at = start
+  while @is_letter_or_digit(at) { at += 1 }
+  at
+}
