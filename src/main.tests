@@ -809,20 +809,49 @@ fn in_any_encoding(text: Str) -> List<u8> {
   }
 }
 
+fn mixed_file_with(name: Str) -> List<u8> {
+  var parts =
+    List.filled_by(Sim.below(4), _ => draw.text(["[files]\r\n", "; © 1999\r\n", "x=é\r\n"]))
+  parts.insert(Sim.below(parts.size + 1), "\r\nfile={name}\r\n")
+  mark =
+    sim.one_of([concat([""]), concat(["\u{feff}"]), widened("\u{feff}", sim.one_of(Width.all))])
+  mark + parts.flat_map(part => in_any_encoding(part))
+}
+
 test "however a file mixes encodings, its alias is found or it's listed as not surveyed" (_seed: u8)
     with scenarios {
   alias = draw.text(["REPORT~2.TXT", "LIBERÉ~2.TXT", "MÜLLER~2", "REPORT#2.TXT"])
-  var parts =
-    List.filled_by(Sim.below(4), _ => draw.text(["[files]\r\n", "; © 1999\r\n", "x=é\r\n"]))
-  parts.insert(Sim.below(parts.size + 1), "\r\nfile={alias}\r\n")
-  mark =
-    sim.one_of([concat([""]), concat(["\u{feff}"]), widened("\u{feff}", sim.one_of(Width.all))])
-  contents = mark + parts.flat_map(part => in_any_encoding(part))
+  contents = mixed_file_with(alias)
   with_trade("Report A.txt,{alias}", [("trade/Report A.txt", "")], () => {
     write_file("trade/app.ini", contents)
     survey = json.decode<Survey>(run_command("{inputs} --json trade").stdout)
     expect survey.references.any(found => found.judgement.meant == "Report A.txt")
       or survey.not_surveyed.map(gap => gap.path) == ["app.ini"]
+  })
+}
+
+test "however a file mixes encodings, a partly written alias is never all clear" (_seed: u8)
+    with scenarios {
+  contents = mixed_file_with(draw.text([
+    "REPORT~?.TXT", "REP~*", "MÜLLER~%N%.TXT", "A~[n]", "%CLIENT%~1", "$client~12.TXT",
+  ]))
+
+  with_trade("", [], () => {
+    write_file("trade/app.ini", contents)
+    expect run_command("{inputs} trade").exit_code == 3
+  })
+}
+
+test "text isn't doubted for bytes that happen to look like a partly written alias" with scenarios {
+  with_tree(() => {
+    write_file(
+      "tree/app.ini",
+      each(
+        widened("\u{feff}; 给个 値にします", :utf16_le),
+        concat(["[files]\r\n", widened("del ~*.tmp", :utf16_le)]),
+      ),
+    )
+    expect run_command("{inputs} tree").exit_code == 0
   })
 }
 
