@@ -47,7 +47,9 @@ endangered.
 - UTF-16 is known by its byte-order mark, or by two Latin-1 characters at the start. A settings file
   is listed as not surveyed if it still has the marker and a digit with zeros between them, as other
   wide text would. Any zero counts if a recorded alias lacks the marker.
-- So is a UTF-16 file that shows an alias when it's read as narrow text, or from its second byte.
+- So is one with a partly written alias in such text, and a UTF-16 file that shows an alias when
+  it's read as narrow text, or from its second byte. A partly written one that has no extension
+  only counts there if it's ASCII up to its marker, and no word runs on from its number.
 - A table that gives a file two aliases, or an alias two owners, is refused. An alias that's empty
   or repeats the file's name means that it had none.
 - Links, pipes and devices take aliases, but are never followed or read. One with a settings file's

@@ -90,17 +90,32 @@ pub fn find_all(rule: Rule, vocabulary: Vocabulary, text: Str) -> List<Mention> 
 // read as narrow ones have zeros between them.
 pub fn may_have_wide_alias(rule: Rule, vocabulary: Vocabulary, text: Str) -> Bool {
   if not text.has('\0') { return false }
-  vocabulary.has_unmarked_alias or ["\0", "\0\0\0"].any(zeros => {
-    "0123456789".chars.any(digit => text.contains("{rule.marker}{zeros}{digit}"))
+  if vocabulary.has_unmarked_alias or has_wide_marker(rule, text, "0123456789") { return true }
+  has_wide_marker(rule, text, stand_in_starts)
+    and find_all(rule, vocabulary, text.replace("\0", "")).any(mention => mention.is_partly_written)
+}
+
+// Returns true if zeros part a marker from one of these characters.
+fn has_wide_marker(rule: Rule, text: Str, followers: Str) -> Bool {
+  ["\0", "\0\0\0"].any(zeros => followers.chars.any(c => text.contains("{rule.marker}{zeros}{c}")))
+}
+
+// Returns true if the text has an alias that's known, that the rule can give out, or that's plainly
+// partly written. That's too much for chance, even in text that may be nonsense.
+pub fn has_likely_alias(rule: Rule, vocabulary: Vocabulary, text: Str) -> Bool {
+  find_all(rule, vocabulary, text).any(mention => {
+    mention.is_partly_written and ends_like_alias(rule, mention.text) or mention.names.any(name => {
+      vocabulary.aliases.has(name) or rule.read_alias(fold(name)) is not none
+    })
   })
 }
 
-// Returns true if the text has an alias that's known, or that the rule can give out. That's too
-// much for chance, even in text that may be nonsense.
-pub fn has_likely_alias(rule: Rule, vocabulary: Vocabulary, text: Str) -> Bool {
-  find_all(rule, vocabulary, text).any(mention => mention.names.any(name => {
-    vocabulary.aliases.has(name) or rule.read_alias(fold(name)) is not none
-  }))
+// Chinese and Japanese in UTF-16 can spell Ù~*N or $Pk0W0~0Y0 when they're read as narrow text.
+fn ends_like_alias(rule: Rule, path: Str) -> Bool {
+  (before, after) = path.cut_last(rule.marker_byte())
+  (number, extension) = (after else "").cut('.')
+  has_word_for_number = number.get(0)?.is_digit() == true and number.to_u64() is none
+  extension is not none or before.is_ascii() and not has_word_for_number
 }
 
 const line_ends = ascii_set("\r\n")
