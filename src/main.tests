@@ -1328,3 +1328,42 @@ test "harmless uses of the marker, and a path that's safe from anywhere, are all
     },
   )
 }
+
+test "a pattern that matches no file's name is listed once as not surveyed" with scenarios {
+  printed = """
+    Settings files read: 0
+    References: 0
+    Not surveyed: 3
+    Folders at risk: 1
+
+    NOT SURVEYED
+      --settings .prg: no file's name matches it
+      --settings bin: no file's name matches it
+      --settings bin/*.prg: no file's name matches it
+
+    {swapped_prices_text}
+    """
+
+  with_swapped_prices(() => {
+    write_file("trade/bin/menu.prg", `use D:\TRADE\PRICEL~1\REPORT~1.TXT`)
+    patterns = "--settings 'bin/*.prg' --settings .prg --settings bin --settings .prg"
+    expect run_command("{inputs} {root} {patterns} trade") == outcome(3, printed)
+  })
+}
+
+test "JSON has a pattern that matches nothing, and a partly written alias" with scenarios {
+  printed =
+    `{"settings_files_read":1,"references":[{"file":"menu.PRG","line":1,"text":"TRADEL~?.TXT",`
+      + `"judgement":{"verdict":"not_judged","expected":"unknown","doubt":"partly_written"}}],`
+      + `"not_surveyed":[{"path":"--settings *.bas","reason":"no file's name matches it"}],`
+      + `"gone":[],"folders":[]}`
+
+  with_trade(
+    "Trade ledger.txt,TRADEL~1.TXT",
+    [("trade/Trade ledger.txt", ""), ("trade/menu.PRG", "use TRADEL~?.TXT")],
+    () => {
+      patterns = "--settings '*.prg' --settings 'menu.*' --settings '*.bas'"
+      expect run_command("{inputs} {root} --json {patterns} trade") == outcome(3, printed)
+    },
+  )
+}
