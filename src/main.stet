@@ -55,6 +55,11 @@ spec fn has_missed_nothing() -> Bool {
 
 fn run_survey(options: Options) -> Survey {
   claim if succeeds and result.not_surveyed.is_empty() { has_missed_nothing() }
+  claim if succeeds and result.not_surveyed.is_empty() {
+    last Forecast.new returned surveyed and every pattern in options.patterns {
+      settings_files.matches_a_file(surveyed.tree, pattern)
+    }
+  }
 
   rule = read_rule(options.rule)
   table_text = encoding.decode(io.read(options.aliases.path()))

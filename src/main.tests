@@ -904,6 +904,30 @@ test "whichever parts can't be read, just those are listed, and the rest is surv
   })
 }
 
+test "just the patterns that no file in the tree matches are listed" (_seed: u8) with scenarios {
+  world = worlds.any_world()
+  names = world.entries[1..].map(entry => entry.name) + ["other.prg"]
+  patterns = List.filled_by(
+    1 + Sim.below(4),
+    _ => draw.text(["", "", "*", "tree/"]) + draw.in_any_case(sim.one_of(names)),
+  )
+
+  files = world.entries.filter(entry => not entry.is_folder and entry.history is not :gone)
+  unmatched = patterns.filter(pattern => not files.any(file => {
+    (name, wanted) = (model.upper(file.name), model.upper(pattern))
+    if wanted.strip_prefix("*") is some(ending) { name.ends_with(ending) } else { name == wanted }
+  }))
+
+  with_world(world, [], () => {
+    write_file("other.prg", "")
+    options = patterns.map(pattern => "--settings='{pattern}'").join(" ")
+    run = run_command("{inputs} {options} --json tree other.prg")
+    expect json.decode<Survey>(run.stdout).not_surveyed.map(gap => gap.path)
+      == Set.of(unmatched.map(pattern => "--settings {pattern}")).keys().sorted()
+    expect unmatched.is_empty() or run.exit_code != 0
+  })
+}
+
 fn inside(world: World, folder: Size, name: Str) -> Text {
   if folder == 0 { "tree/{name}" } else { "tree/{world.path(folder)}/{name}" }
 }

@@ -8,7 +8,7 @@ import ./forecast { Forecast }
 import ./mentions { Vocabulary }
 import ./registry
 import ./rule { Rule, fold }
-import ./tree { Id }
+import ./tree { Id, Tree }
 
 const extensions = """
   BAT CFG CMD CNF CONF CONFIG DSN ENV INF INI JSON PROPERTIES PS1 REG TOML UDL VBS XML YAML YML
@@ -29,6 +29,12 @@ pub spec fn has_read_all_it_tried() -> Bool {
   io.Folder.open never failed and io.File.read_all never failed
 }
 
+pub spec fn matches_a_file(tree: Tree, pattern: Str) -> Bool {
+  any node in tree.nodes {
+    node.kind is :file | :link | :special and glob.matches_wildcard(fold(pattern), fold(node.name))
+  }
+}
+
 // Reads the files that have a usual extension or match a pattern, in the order of their paths. One
 // that can't be read, or is a link or a pipe, becomes a gap.
 pub fn scan_tree(
@@ -40,6 +46,9 @@ pub fn scan_tree(
 ) {
   claim (old gaps).is_prefix_of(gaps) and (old findings.found).is_prefix_of(findings.found)
   claim if gaps.size == (old gaps).size { has_read_all_it_tried() }
+  claim if gaps.size == (old gaps).size {
+    every pattern in patterns { matches_a_file(forecast.tree, pattern) }
+  }
 
   // Each settings file is either scanned or a gap.
   claim every id, node in forecast.tree.nodes {
