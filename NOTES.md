@@ -12,8 +12,6 @@ endangered.
   real mention of such a file would be an alarm.
 - **Does a name lose a dot at its end, as on Windows?** `PRICEL~1.\REPORT~1.TXT` is read as two
   paths, the second of them relative. Read as one, it would misread a sentence's full stop.
-- **Should a `--settings` pattern that matches no file be an error?** It's passed over, even if it
-  has a slash, like `bin/*.prg`, and so can never match a name.
 - **Should a less likely place raise a guess's rank?** If the place that fits best could only fail,
   it's listed so, even if another reading could reach the wrong file. It could take the worse rank,
   and then name a file that's less likely to be meant.
@@ -30,7 +28,8 @@ endangered.
    the survey lists that reference and doesn't end with exit code 0.
 8. A relative path that's called safe reaches the same file after any copy, from every folder where
    the table records its aliases.
-9. A survey with a partly written alias never ends with exit code 0.
+9. A survey with a partly written alias, or a pattern that matched nothing, never ends with exit
+   code 0.
 
 ## Other rules
 - The rule is a JSON file, and the table is CSV.
@@ -54,6 +53,8 @@ endangered.
   or repeats the file's name means that it had none.
 - Links, pipes and devices take aliases, but are never followed or read. One with a settings file's
   name, or a link with table rows below it, is listed as not surveyed.
+- A link or a pipe can match a `--settings` pattern. A file that's gone, out of sight or outside the
+  tree can't. Two patterns that match nothing are both listed, even if they differ only in case.
 - A folder is at risk if names compete in it, or a recorded alias could move. Only those get orders.
 - In an order, files that the table doesn't know come last, and are kept off the aliases of files
   that are gone.

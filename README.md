@@ -48,7 +48,7 @@ under its final name. A placeholder is an empty file with the name that's shown.
 |-|-|
 | `--root PATH` | A path by which the old programs reach the tree's top. Repeat it for each drive or share. Without it, full paths are placed by a guess, and marked so. |
 | `--order NAME` | `name` (the default), `listing` (as the system lists the folder) or `inode`. |
-| `--settings PATTERN` | Also read the files whose names match, as in `'*.prg'`. It can be repeated. |
+| `--settings PATTERN` | Also read the files whose names match, as in `'*.prg'`. It can be repeated. One that matches the name of no file in the tree, like `.prg` or `'bin/*.prg'`, is listed under NOT SURVEYED. |
 | `--json` | Print the same survey as JSON. |
 | `FILE...`, after the tree | Settings files from elsewhere, such as an exported registry. |
 
@@ -85,7 +85,7 @@ properties, ps1, reg, toml, udl, vbs, xml, yaml and yml.
 | 0 | Every reference that was found is safe. |
 | 1 | A reference is endangered, or one file could overwrite another in the copy. |
 | 2 | An argument, the rule or the table is wrong, or the report couldn't be written. |
-| 3 | No danger was found, but something couldn't be read or judged. |
+| 3 | No danger was found, but something couldn't be read or judged, or a pattern matched no file. |
 
 ## The table and the rule
 
@@ -137,8 +137,9 @@ Proved, with where each proof stops:
 - Ranking loses no reference, and puts those judged able to reach the wrong file above all others.
   Telling those from the ones that would only fail is only tested.
 - Each settings file in the tree is scanned, or else noted as not surveyed, and so is a link with
-  table rows below it. A survey never ends with exit code 0 if a folder couldn't be listed or a file
-  couldn't be read. Which names make a settings file, and decoding it, are only tested.
+  table rows below it. A survey never ends with exit code 0 if a folder couldn't be listed, a file
+  couldn't be read, or a `--settings` pattern matched no file. Which names make a settings file, and
+  decoding it, are only tested.
 - The survey concludes that all is clear exactly when it holds no unread part, no reference that
   isn't judged safe, and no name that may clash. It only ends with exit code 0 then.
 
@@ -166,7 +167,8 @@ Only tested in other ways:
   that the end of a path on another drive or server isn't called safe.
 - That an alias is found through each kind of escape and in a registry's hex, and that a file of
   mixed encodings is either read or listed as not surveyed.
-- That just the unreadable parts are listed, and that a failing disk hides no danger.
+- That just the unreadable parts and the unmatched patterns are listed, and that a failing disk
+  hides no danger.
 - Reading the table, handing each stage's results to the next, and printing.
 
 Exit code 0 only speaks for the references that were found. NOTES.md's open questions list the known

@@ -8,7 +8,7 @@ import ./tree { Id, Kind, Tree, top }
 // The order in which the copy is expected to create a folder's entries.
 pub type CopyOrder = name | listing | inode
 
-// A part of the tree that the survey couldn't see.
+// A part of the tree that the survey couldn't see, or a pattern that it found no file for.
 pub data Gap { path: Text, reason: Text }
 
 data Listed { name: Text, kind: FileKind, inode: Int? }

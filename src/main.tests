@@ -894,8 +894,11 @@ test "whichever parts can't be read, just those are listed, and the rest is surv
     run = run_command("{inputs} --settings '*.prg' --json tree")
     survey = json.decode<Survey>(run.stdout)
 
-    expect survey.not_surveyed.map(gap => "tree/{gap.path}")
-      == denied.filter(path => not is_below_any(path, denied)).sorted()
+    has_program = files.any(path => path.ends_with(".prg") and not is_below_any(path, denied))
+    unmatched: List<Text> = if has_program { [] } else { ["--settings *.prg"] }
+    unread = denied.filter(path => not is_below_any(path, denied))
+    expect survey.not_surveyed.map(gap => gap.path)
+      == (unread.map(path => Text(path.trim_prefix("tree/"))) + unmatched).sorted()
     readable = files.filter(path => not denied.has(path) and not is_below_any(path, denied))
     expect survey.references.map(finding => "tree/{finding.file}").sorted() == readable.sorted()
     expect survey.settings_files_read == readable.size

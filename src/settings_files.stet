@@ -15,10 +15,11 @@ const extensions = """
   """
 
 fn is_settings_file(name: Str, patterns: [Text]) -> Bool {
-  folded = fold(name)
-  folded.cut_last('.').1 is some(extension) and extensions.words().has(extension)
-    or patterns.any(pattern => glob.matches_wildcard(fold(pattern), folded))
+  fold(name).cut_last('.').1 is some(extension) and extensions.words().has(extension)
+    or patterns.any(pattern => matches(pattern, name))
 }
+
+fn matches(pattern: Str, name: Str) -> Bool { glob.matches_wildcard(fold(pattern), fold(name)) }
 
 spec fn is_accounted_for(path: Str, gaps: [Gap]) -> Bool {
   (any Findings.add_file(_, _, file, _, _) returned _ { file == path })
@@ -36,7 +37,8 @@ pub spec fn matches_a_file(tree: Tree, pattern: Str) -> Bool {
 }
 
 // Reads the files that have a usual extension or match a pattern, in the order of their paths. One
-// that can't be read, or is a link or a pipe, becomes a gap.
+// that can't be read, or is a link or a pipe, becomes a gap, and so does a pattern that
+// matches none.
 pub fn scan_tree(
   root: io.Folder,
   forecast: Forecast,
@@ -56,6 +58,8 @@ pub fn scan_tree(
       is_accounted_for(forecast.tree.path(id), gaps)
     }
   }
+
+  note_unmatched(forecast.tree, patterns, edit gaps)
 
   var chosen = List<(Text, Id)>()
   for id, node in forecast.tree.nodes {
@@ -80,6 +84,21 @@ pub fn scan_tree(
     }
 
     scan_file(forecast, path, home, bytes, edit findings, edit gaps)
+  }
+}
+
+fn note_unmatched(tree: Tree, patterns: [Text], edit gaps: List<Gap>) {
+  claim (old gaps).is_prefix_of(gaps)
+  claim if gaps.size == (old gaps).size {
+    every pattern in patterns { matches_a_file(tree, pattern) }
+  }
+
+  for pattern in Set.of(patterns) {
+    if not tree.nodes.any(
+      node => node.kind is :file | :link | :special and matches(pattern, node.name)
+    ) {
+      gaps.push(Gap { path: "--settings {pattern}", reason: "no file's name matches it" })
+    }
   }
 }
 
