@@ -1,20 +1,8 @@
 # Notes
 
 ## Open questions
-Each was tried. All but the first and the last can end with exit code 0 while a reference is
-endangered.
 - **Is `%~dp0REPORT~1.TXT` a relative path?** It's taken not to be, since no `cd` changes the batch
   file's own folder. So it's called safe if it's safe there, whatever other folders hold.
-- **Is an alias that's split over lines a reference?** It isn't, nor is an unrecorded
-  `SALE5%~1.TXT`.
-- **Does a longer name hide an alias?** If any file is called `COFFEE~1.TXT old`, then
-  `copy COFFEE~1.TXT old` is taken to name that file. It could be read both ways, but then every
-  real mention of such a file would be an alarm.
-- **Does a name lose a dot at its end, as on Windows?** `PRICEL~1.\REPORT~1.TXT` is read as two
-  paths, the second of them relative. Read as one, it would misread a sentence's full stop.
-- **Should a less likely place raise a guess's rank?** If the place that fits best could only fail,
-  it's listed so, even if another reading could reach the wrong file. It could take the worse rank,
-  and then name a file that's less likely to be meant.
 
 ## Rules that must always hold
 1. If I follow a proposed order, every file gets exactly the alias that the table records, and no
@@ -66,8 +54,9 @@ endangered.
   that can't be read, and one where an entry has the alias as its own name.
 - `%base%`, `!base!`, `${base}`, `$(base)`, `[base]`, `$base`, `$env:base`, `%1`, `%%f` and `%~dp1`
   are variables. No `--root` places a path that follows one, and an empty one places no path.
-- A guess prefers the places that explain most of the path. The top being further along it can only
-  cast doubt on a safe one. With a `--root`, the top has to follow a root's last name or its alias.
+- A guess prefers the places that explain most of the path. It's ranked by those alone, even if
+  another reading could reach the wrong file. The top being further along it can only cast doubt on
+  a safe one. With a `--root`, the top has to follow a root's last name or its alias.
 - Names that a guess can't explain may stand for any folder, and so cast doubt too, unless they
   follow a drive or end in a root's last name.
 - A recorded alias counts as one in every folder, even if it's an ordinary word like `DATA`. Where
@@ -90,12 +79,15 @@ endangered.
   alone, or follow a lone dash or an option of one letter.
 - Where the text can be read as either of two names, the one that begins later is listed only if
   it may be endangered. So is a path whose first folder is glued to an option: `-Idata\REPORT~1`.
+- A longer real name, like `COFFEE~1.TXT old`, wins over the alias that begins it.
+- A dot after an alias ends the path, and what follows is a relative path.
+- An alias that's split over lines, or an unrecorded `SALE5%~1.TXT`, isn't found.
 - In `plan C:\old`, the name is `plan` if that's known, even if something is called `Plan C`.
 - These escapes are undone in any file, unless a known name is spelled that way: `&amp;`, `&apos;`,
   `^` before `&()!^`, `%%`, `''`, a backtick before `$` or itself, and `\:`. So are `&#220;` and
   `\u00dc`, for punctuation or a known name's accented letter, and `%7E` on a line with `file:/`.
 - An exported registry's strings in hex are read, and reported at their first line. A path that's
-  encoded in any other way, or is split over lines, isn't found.
+  encoded in any other way isn't found.
 - A marker and a number on their own, like `%~1`, are only a reference if the table or the tree has
   that name, or it follows another name in a path.
 - A numbered name that isn't known may have any kept punctuation but `%`, if it follows a separator.

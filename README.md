@@ -171,8 +171,23 @@ Only tested in other ways:
   hides no danger.
 - Reading the table, handing each stage's results to the next, and printing.
 
-Exit code 0 only speaks for the references that were found. NOTES.md's open questions list the known
-ways to miss one.
+## Limits
+
+Exit code 0 only speaks for the references that were found, as they were read.
+- A relative path is only tried from the folders where the table records all of its aliases. It can
+  be called safe though it starts in some other folder, or outside the tree. And it's left unjudged
+  for a danger in any of those folders, even one where it never starts.
+- A partly written alias is never worked out, so the survey can't say which files it opens. It's only
+  noticed if the wildcard or the variable is right beside the rule's marker. `REPORT~1*` is read as
+  `REPORT~1`, and `REPORT*.TXT`, `*~*` and `%ALIAS%` aren't listed. Harmless text of the same shape,
+  like `backup~*`, is NOT JUDGED.
+- A longer real name wins over the alias that begins it. If any file is called `COFFEE~1.TXT old`,
+  then `copy COFFEE~1.TXT old` is taken to name that file.
+- A dot after an alias ends the path, and what follows is a relative path. So
+  `PRICEL~1.\REPORT~1.TXT` is read as two.
+- A guess is ranked by the places that fit best. If those could only fail, it's listed so, even if
+  another reading could reach the wrong file.
+- An alias that's split over lines isn't found, and nor is an unrecorded `SALE5%~1.TXT`.
 
 It hasn't been compared with a real FAT or NTFS disk. Each settings file is read whole. A tree of
 190,000 files with as many references took 14 s, most of it for 9,000 competing sibling folders,

@@ -509,6 +509,28 @@ test "being partly written comes before any other doubt" {
     == [Judgement { verdict: :not_judged, doubt: :partly_written }]
 }
 
+test "a longer real name wins over the alias that begins it" {
+  forecast = samples.forecast(["Coffee A.txt", "x/COFFEE~1.TXT old"], "Coffee B.txt,COFFEE~1.TXT")
+  var findings = Findings.new(forecast, [])
+  findings.add_file(forecast, "a.bat", top, "copy COFFEE~1.TXT old\ncopy COFFEE~1.TXT new")
+  expect findings.found.map(found => found.line) == [2]
+}
+
+test "a guess is ranked by the place that fits best" {
+  forecast = samples.forecast(
+    ["Report A.txt", "Report B.txt", "backup/Trade/x"],
+    "Report A.txt,REPORT~1.TXT\nbackup/Trade/Report A.txt,REPORT~1.TXT",
+  )
+
+  var findings = Findings.new(forecast, [])
+  findings.add_file(forecast, "a.bat", top, `%X%\Trade\REPORT~1.TXT %X%\Firm\REPORT~1.TXT`)
+  expect findings.found.map(found => found.judgement.verdict) == [:failure, :wrong_file]
+}
+
+test "an alias that's split over lines, or unrecorded with a percent sign, isn't found" {
+  expect findings_for(each("type ANNUAL^\n~2.TXT", "type SALE5%~1.TXT")).found == []
+}
+
 // The characters that some kind of file escapes, and text that only looks like an escape.
 table Escapable | text: Str {
   letter        | "B"
