@@ -97,5 +97,6 @@
 - Beside a marker, `%NAME:~0,6%` and `%NAME: =%` are variables too, and `%~dp0` isn't.
 - A partly written name's path keeps its escapes in the report. Like any other, it begins after the
   last folder that's a variable or a wildcard. What follows the name is listed if it has an alias.
+  A path with several such names in a row, like `$a~1\$b~1`, is listed once, to the last of them.
 - An alias that can be read inside a partly written name, as in `$dirREPORT~1.TXT`, is also listed
   if it may be endangered.

@@ -177,10 +177,10 @@ Exit code 0 only speaks for the references that were found, as they were read.
 - A relative path is only tried from the folders where the table records all of its aliases. It can
   be called safe though it starts in some other folder, or outside the tree. And it's left unjudged
   for a danger in any of those folders, even one where it never starts.
-- A partly written alias is never worked out, so the survey can't say which files it opens. It's only
-  noticed if the wildcard or the variable is right beside the rule's marker. `REPORT~1*` is read as
-  `REPORT~1`, and `REPORT*.TXT`, `*~*` and `%ALIAS%` aren't listed. Harmless text of the same shape,
-  like `backup~*`, is NOT JUDGED.
+- A partly written alias is never worked out, so the survey can't say which files it opens. It's
+  only noticed if the wildcard or the variable is right beside the rule's marker. `REPORT~1*` is
+  read as `REPORT~1`, and `REPORT*.TXT`, `*~*` and `%ALIAS%` aren't listed. Harmless text of the
+  same shape, like `backup~*`, is NOT JUDGED.
 - A longer real name wins over the alias that begins it. If any file is called `COFFEE~1.TXT old`,
   then `copy COFFEE~1.TXT old` is taken to name that file.
 - A dot after an alias ends the path, and what follows is a relative path. So

@@ -137,7 +137,7 @@ type Scanner {
 data Reading {
   start: Int,
   end: Int,
-  reach: Int,  // A name that begins after this isn't in the path. Separators at its end reach on.
+  reach: Int,  // Its last character, or the start of what follows a separator at its end.
   anchor: Anchor,
   names: List<Text>,
   overlaps: List<Int>,
@@ -150,21 +150,30 @@ fn Scanner.find_paths(self, line: Size, edit found: List<Mention>) {
     first = @read_path(start)
     follows_full_path = follows_full_path or @has_drive_or_server(first)
 
-    // A partly written name belongs to the first path that reaches it. The rest of it is still
-    // read, since the ~1 of %CLIENT%~1 may be an alias on its own.
+    // The rest of a partly written name is still read, since the ~1 of %CLIENT%~1 may be an alias.
     is_inside_name = partials.get(passed - 1) is some(name) and first.end <= name.end
-    reached =
-      partials[passed..][..partials[passed..].partition_point(name => name.start <= first.reach)]
-    passed += reached.size
-    for mention in @mentions_of(first, reached, line, follows_full_path) {
+
+    // Such a name belongs to the first path that reaches it, which is listed to the last of them.
+    var partial: Span? = none
+    while partials.get(passed) is some(next) and next.start <= first.reach {
+      partial = next
+      passed += 1
+    }
+
+    for mention in @mentions_of(first, partial, line, follows_full_path) {
       is_second_reading = is_inside_name and not mention.is_partly_written
       found.push(Mention { ..mention, is_second_reading })
     }
 
     for at in first.overlaps {
       second = @read_path(at)
-      shared = reached.filter(name => at <= name.start <= second.reach)
-      for mention in @mentions_of(second, shared, line, follows_full_path) {
+      is_shared = partial is some(last) and at <= last.start <= second.reach
+      for mention in @mentions_of(
+        second,
+        if is_shared { partial } else { none },
+        line,
+        follows_full_path,
+      ) {
         found.push(Mention { ..mention, is_second_reading: true })
       }
     }
@@ -173,39 +182,24 @@ fn Scanner.find_paths(self, line: Size, edit found: List<Mention>) {
   }
 }
 
-// A path is listed to the end of a partly written name. If it goes on to another alias, as in
-// $CLIENT~1\A~1, it's also listed whole, and its names go with that.
 fn Scanner.mentions_of(
   self,
   reading: Reading,
-  partials: [Span],
+  partial: Span?,
   line: Size,
   follows_full_path: Bool,
 ) -> List<Mention> {
-  var found = partials.map(name => Mention {
-    line,
-    text: @spellings[reading.start..name.end].join(""),
-    anchor: reading.anchor,
-    names: [],
-    follows_full_path,
-    is_partly_written: true,
-  })
+  if partial is none and not @has_alias(reading) { return [] }
 
-  if partials.last() is some(name)
-      and not (name.end < reading.end and @has_alias(@read_path(name.end))) {
-    found[found.size - 1].names = reading.names
-  } else if @has_alias(reading) {
-    text = @text(reading.start, reading.end)
-    found.push(Mention {
-      line,
-      text,
-      anchor: reading.anchor,
-      names: reading.names,
-      follows_full_path,
-    })
-  }
+  text = @text(reading.start, reading.end)
+  whole = Mention { line, text, anchor: reading.anchor, names: reading.names, follows_full_path }
+  name = partial else return [whole]
+  written = @spellings[reading.start..name.end].join("")
+  partly = Mention { ..whole, text: written, is_partly_written: true }
 
-  found
+  // A path that goes on to another alias, as in $CLIENT~1\A~1, is listed and judged whole as well.
+  goes_on = name.end < reading.end and @has_alias(@read_path(name.end))
+  if goes_on { [Mention { ..partly, names: [] }, whole] } else { [partly] }
 }
 
 fn Scanner.has_alias(self, reading: Reading) -> Bool {

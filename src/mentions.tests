@@ -105,6 +105,7 @@ test "a partly written name is listed with its path, as it's written" {
     `A~$((i+1)).TXT`,
     `$($c.Name)~1`,
     `A~?*B~1`,
+    `$a~1\$b~1`,
     `x\A~?&B~?`,
     `Notes~[old].txt.bak`,
   )

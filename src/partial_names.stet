@@ -32,8 +32,8 @@ const stand_in_starts = "?*%!$["
 // One line, with where each of its brackets closes.
 type WrittenLine { scanner: read Scanner, closers: Map<Int, Int> }
 
-// As with any unknown name, one that's outside a path is a word, and the punctuation that comes
-// between its letters and its marker.
+// Returns the names from left to right. After a separator, a name may have any kept punctuation.
+// Elsewhere it begins with the last word that has a letter, as SMITH&~? does.
 fn Scanner.partial_names(self) -> List<Span> {
   line = WrittenLine { scanner: self, closers: @closing_brackets() }
   var found = List<Span>(), at = 0, checked_to = 0
