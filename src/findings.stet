@@ -96,6 +96,14 @@ pub fn Findings.add_file(edit self, forecast: Forecast, file: Str, home: Id?, te
 
 fn Findings.rule_on(edit self, forecast: Forecast, mention: Mention, home: Id?) -> Ruling {
   claim identical(self, Findings { ..old self, guesses: @guesses, safe_anywhere: @safe_anywhere })
+  claim every names, guess in @guesses {
+    (old @guesses).get(names) == guess or guess == judge_guesses(forecast, @atlas, names)
+  }
+
+  claim every path, is_safe in @safe_anywhere {
+    (old @safe_anywhere).get(path) == is_safe
+      or is_safe == is_safe_wherever_found(forecast, @atlas, path)
+  }
 
   claim if mention.is_partly_written { result.judgement.verdict is not :safe }
 
