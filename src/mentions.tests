@@ -125,7 +125,7 @@ test "a marker that only stands near a variable or a wildcard isn't partly writt
       `del ~*.tmp C:\TEMP\~$*.doc %~dp0~*.tmp *~ *~old a,~*`,
       "%DATE:~%N%% %DATE:~0,4% !DATE:~%A%,%B%! %X:~%A%,%B%%",
       "out%~1 %DIR%%~1 %DIR%out%~1 %1%~2 %~dp0%~1 %%f%~1 SALE5%~1.TXT SALE5%%~1.TXT",
-      "%DIR%A~1 %1A~1 %~dp1A~1 %%fA~1 A~1* A~1%N% (OLD)~1 Hi!~1 A~!",
+      "%X%%~dp0~1 %DIR%A~1 %1A~1 %~dp1A~1 %%fA~1 A~1* A~1%N% (OLD)~1 Hi!~1 A~!",
     )
   ) == []
 }

@@ -163,6 +163,7 @@ fn Scanner.percent_variables_end(self, start: Int) -> Int? {
     }
 
     if not is_doubled { return closer + 1 }
+    if @has_at(closer, own_folder) { return closer }
     at = closer
   }
 
