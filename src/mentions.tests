@@ -72,6 +72,7 @@ test "a known alias isn't mistaken for part of another name" {
 test "an unknown short name may have punctuation, but doesn't hide a known alias that ends it" {
   expect paths(`x\A&B~1.TXT x\(A)~2 y=A&~3`)
     == "relative x|A&B~1.TXT; relative x|(A)~2; relative A&~3"
+  expect paths(`x\A~1.A&~`) == "relative x|A~1.A&~"
   expect paths(`f(A~1) 'B~2' a&C~3 x\out%~1`) == "relative A~1; relative B~2; relative C~3"
   expect paths(`x\a&AB~1 a&AB~1`) == "relative x|a&AB~1; relative AB~1; relative AB~1"
 }

@@ -165,7 +165,8 @@ fn Line.numbered_end(self, start: Int) -> Int? {
     is_wanted = @slashes(start - 1) > 0 or @is_in_word(start) and not @is_in_word(at - 1)
     if @chars[at] == @known.rule.marker
         and is_wanted
-        and not @part(start, at).contains(".")
+        and at - start < @known.rule.stem_length
+        and not @part(@word_end(start), at).contains(".")
         and not name.contains("%")
         and @known.looks_numbered(name) {
       return @word_end(at)
