@@ -1,31 +1,38 @@
 # Notes
 
 ## Open questions
-- **Is `%~dp0REPORT~1.TXT` a relative path?** It's taken not to be, since no `cd` changes the batch
-  file's own folder. So it's called safe if it's safe there, whatever other folders hold.
+- **Should a link or a pipe whose name differs from another only in case stop a copy?** It does,
+  since that's two such names in a folder, though it would be left out.
 
 ## Rules that must always hold
 1. If I follow a proposed order, every file gets exactly the alias that the table records, and no
    recorded alias goes to another file.
 2. If such an order exists for a folder, I get one, and each placeholder in it is needed.
-3. A reference that's called safe reaches the same file in whatever order the tree is copied.
+3. A reference that's called safe reaches the same file in whatever order the tree is copied. With
+   `--copy-to`, it reaches the same file in that copy, under the rule.
 4. A reference that could silently reach the wrong file is listed above one that would simply fail.
 5. I'm told of whatever the survey couldn't read or couldn't judge. It's never counted as safe.
-6. The survey changes nothing on my disk.
+6. Nothing outside DEST is ever changed, and without `--copy-to` nothing is.
 7. If a settings file that was read names a recorded alias that the copy could take from its owner,
    the survey lists that reference and doesn't end with exit code 0.
 8. A relative path that's called safe reaches the same file after any copy, from every folder where
-   the table records its aliases.
+   the table records its aliases. With `--copy-to`, that's after the one copy.
 9. A survey with a partly written alias, or a pattern that matched nothing, never ends with exit
    code 0.
+10. Under the rule, a finished copy gives every alias that isn't lost back to its owner, and no
+    recorded alias to another entry, unless that's its own name. No placeholder is left.
+11. A copy creates only its entries, under their final names, and its placeholders. It replaces
+    nothing, and one that's refused writes nothing.
+12. A copy that a failed read or write has stopped says that it's incomplete, and ends with 2.
 
 ## Other rules
 - The rule is a JSON file, and the table is CSV.
-- Nobody can be sure which order the copy will use, so a reference is judged over every order.
-- If only some of a folder's aliases can be given back, it gets no order, only the reasons, since a
-  partial order could be mistaken for a whole one.
+- Nobody can be sure which order another program's copy will use, so without `--copy-to` a reference
+  is judged over every order.
+- If only some of a folder's aliases can be given back, the survey gives it no order, only the
+  reasons, since a partial order could be mistaken for a whole one. `--copy-to` gives those back.
 - Aliases that come from a hash, as NTFS's do after ~4, aren't predicted. One in the table leaves
-  its folder with no order, and a reference to it is reported as able to fail.
+  its folder with no order in the survey, and is lost in a copy. A reference to it could fail.
 - Case is ignored in names, aliases and patterns. A table row prefers the name with its spelling.
 - The table, the rule and settings files may be UTF-8 or UTF-16. Any other byte is read as Latin-1,
   in those files and in a file name.
@@ -39,8 +46,8 @@
   only counts there if it's ASCII up to its marker, and no word runs on from its number.
 - A table that gives a file two aliases, or an alias two owners, is refused. An alias that's empty
   or repeats the file's name means that it had none.
-- Links, pipes and devices take aliases, but are never followed or read. One with a settings file's
-  name, or a link with table rows below it, is listed as not surveyed.
+- Links, pipes and devices take aliases, except with `--copy-to`, but are never followed or read.
+  One with a settings file's name, or a link with table rows below it, is listed as not surveyed.
 - A link or a pipe can match a `--settings` pattern. A file that's gone, out of sight or outside the
   tree can't. Two patterns that match nothing are both listed, even if they differ only in case.
 - A folder is at risk if names compete in it, or a recorded alias could move. Only those get orders.
@@ -50,6 +57,8 @@
   then creates nothing, though a real copy may overwrite or merge.
 - A relative path starts in its settings file's folder, if the table records its alias there.
   Otherwise, or after a variable, its place is guessed, and the worst place that fits is reported.
+- A path that begins with `%~dp0` isn't relative, since no `cd` changes the batch file's own folder.
+  It's called safe if it's safe there, whatever other folders hold.
 - The other folders that can cast doubt on a safe relative path include one that's gone, a link, one
   that can't be read, and one where an entry has the alias as its own name.
 - `%base%`, `!base!`, `${base}`, `$(base)`, `[base]`, `$base`, `$env:base`, `%1`, `%%f` and `%~dp1`
@@ -100,3 +109,15 @@
   A path with several such names in a row, like `$a~1\$b~1`, is listed once, to the last of them.
 - An alias that can be read inside a partly written name, as in `$dirREPORT~1.TXT`, is also listed
   if it may be endangered.
+- In a copy, `--order` is the order of the entries that the table doesn't know, or whose aliases are
+  lost. They're kept off the lost aliases, and those of entries that are gone or left out.
+- An entry that's left out has no name in the copy, so it makes no alias lost. It's listed under NOT
+  COPIED, and not under ALIASES LOST or IN THE TABLE BUT NOT IN THE TREE.
+- DEST may be a link to an empty folder. A link that leads nowhere isn't a folder.
+- A new DEST gets the time and permissions of the tree's top. One that was there keeps its own
+  permissions.
+- A copy belongs to whoever makes it. So a file only keeps a set-user-ID or set-group-ID bit if its
+  copy has the same user or group.
+- A file that changes while it's copied counts as a failed read. A name that the disk says is in use
+  already, as it may if the rule is wrong, counts as a failed write, and so does a failed sync.
+- An incomplete copy prints no report, and leaves what it had written in DEST.
