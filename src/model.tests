@@ -163,6 +163,28 @@ pub fn is_restored(recorded: Table, copied: [File]) -> Bool {
     and recorded.gone.all(alias => open(copied, alias) is none)
 }
 
+// Returns true if the rule never gives the file its recorded alias, or that's another entry's name.
+pub fn is_lost(rule: Rule, recorded: Table, file: File) -> Bool {
+  alias = file.alias else return false
+  not candidates(rule, file.name).has(alias)
+    or recorded.files.any(other => upper(other.name) == alias)
+}
+
+// Returns true if the copy has just the table's files, each alias that isn't lost opens its owner,
+// and no recorded alias opens another file, unless it's that file's own name.
+pub fn is_good_copy(rule: Rule, recorded: Table, copied: [File]) -> Bool {
+  given_up = recorded.files.filter(file => is_lost(rule, recorded, file))
+  copied.map(file => file.name).sorted() == recorded.files.map(file => file.name).sorted()
+    and recorded.files.all(file => {
+      given_up.has(file) or open(copied, file.alias else return true) == file.name
+    })
+    and (recorded.gone + given_up.filter_map(file => file.alias)).all(alias => {
+      upper(open(copied, alias) else return true) == alias
+    })
+}
+
+pub fn has_twins(names: [Text]) -> Bool { Set.of(names.map(name => upper(name))).size < names.size }
+
 // One step of an order. A placeholder is deleted at the end.
 pub data Step { name: Text, is_placeholder: Bool = false }
 

@@ -105,6 +105,50 @@ fn is_by_rule(rule: Rule, name: Str, alias: Str) -> Bool {
   rule.read_alias(alias) is some(parts) and rule.can_give(name, parts)
 }
 
+spec fn is_a_name(folder: Folder, alias: Str) -> Bool {
+  any member in folder.members { fold(member.name) == alias }
+}
+
+spec fn is_lost(rule: Rule, folder: Folder, member: Member) -> Bool {
+  member.alias is some(alias)
+    and (is_a_name(folder, alias) or not is_by_rule(rule, member.name, alias))
+}
+
+// Gives up the aliases that no order can give back, so that the others can have one. Their owners
+// become files that the table doesn't know.
+pub fn Folder.without_lost_aliases(self, rule: Rule) -> Folder {
+  claim result.members.size == @members.size
+  claim every at, member in @members {
+    result.members[at].name == member.name
+      and result.members[at].alias == if is_lost(rule, self, member) { none } else { member.alias }
+  }
+
+  // An alias that's given up is still kept from everyone else, unless it's their own name.
+  claim every alias: Text {
+    is_recorded(result, alias) == (is_recorded(self, alias) and not is_a_name(self, alias))
+  }
+
+  // So only names that differ in case can still leave the folder with no order.
+  claim every at, member in @members {
+    is_blocked(rule, result, at)
+      == any earlier in 0..at { fold(@members[earlier].name) == fold(member.name) }
+  }
+
+  names = Set.of(@members.map(member => fold(member.name)))
+  prove every alias: Text { names.has(alias) == is_a_name(self, alias) }
+
+  members = @members.map(member => {
+    can_return =
+      member.alias is some(own) and not names.has(own) and is_by_rule(rule, member.name, own)
+    Member { name: member.name, alias: if can_return { member.alias } else { none } }
+  })
+
+  given_back = Folder { members }.recorded_aliases()
+  retired =
+    @recorded_aliases().keys().filter(alias => not names.has(alias) and not given_back.has(alias))
+  Folder { members, retired }
+}
+
 // Short names go first, before an alias can take their place. Then come the owners by rising
 // number, so that a number is only skipped once its owner, if it has one, has had its turn. Names
 // that the table doesn't know get what's left.

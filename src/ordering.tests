@@ -165,3 +165,37 @@ test "under any rule and any table, an order works, and a refusal means that non
     }
   }
 }
+
+test "a lost alias is kept from the others, unless it's a name" {
+  members = [
+    owner("Summary.text", "REPORT~1.TXT"),
+    owner("Report A.txt", "REPORT~2.TXT"),
+    owner("Report B.txt", "REPORT~4.TXT"),
+    newcomer("report~2.txt"),
+    newcomer("report~3.txt"),
+  ]
+
+  kept = Folder { members, retired: ["REPORT~3.TXT"] }.without_lost_aliases(Rule {})
+  expect propose(Rule {}, kept) == :order([
+    :create("report~2.txt", none),
+    :create("report~3.txt", none),
+    :placeholder("REPORT~1.TXT"),
+    :create("Report B.txt", "REPORT~4.TXT"),
+    :create("Summary.text", "SUMMAR~1.TEX"),
+    :create("Report A.txt", "REPORT~5.TXT"),
+  ])
+}
+
+test "without its lost aliases, any folder has an order, unless names differ only in case" (
+  _seed: u8,
+) {
+  rule = draw.rule()
+  recorded = any_table(rule)
+  members = recorded.files.map(file => Member { name: file.name, alias: file.alias })
+  kept = Folder { members, retired: recorded.gone }.without_lost_aliases(samples.rule_of(rule))
+  match propose(samples.rule_of(rule), kept) {
+    :order(steps) =>
+      expect model.is_good_copy(rule, recorded, model.follow(rule, samples.model_steps(steps)))
+    :impossible(_) => expect model.has_twins(members.map(member => member.name))
+  }
+}

@@ -47,21 +47,23 @@ pub fn id_of(forecast: Forecast, path: Str) -> Id {
   id
 }
 
-// Follows a proposed order on the model's disk. It has to restore the table, give each file the
-// alias that its step states, and need each of its placeholders.
-pub fn expect_order_works(rule: model.Rule, recorded: model.Table, steps: [ordering.Step]) {
-  model_steps = steps.map(step => match step {
+pub fn model_steps(steps: [ordering.Step]) -> List<model.Step> {
+  steps.map(step => match step {
     :create(name, _) => model.Step { name }
     :placeholder(name) => model.Step { name, is_placeholder: true }
   })
+}
 
-  copied = model.follow(rule, model_steps)
+// Follows a proposed order on the model's disk. It has to restore the table, give each file the
+// alias that its step states, and need each of its placeholders.
+pub fn expect_order_works(rule: model.Rule, recorded: model.Table, steps: [ordering.Step]) {
+  copied = model.follow(rule, model_steps(steps))
   expect model.is_restored(recorded, copied)
   for at, step in steps {
     match step {
       :create(name, alias) => expect copied.has(model.File { name, alias })
       :placeholder(_) => {
-        without_it = model.follow(rule, model_steps[..at] + model_steps[at + 1..])
+        without_it = model.follow(rule, model_steps(steps[..at] + steps[at + 1..]))
         expect not model.is_restored(recorded, without_it)
       }
     }
