@@ -29,10 +29,11 @@ pub fn folders_at_risk(
   for id, outlook in forecast.outlooks {
     groups = competing_groups(forecast, id, outlook)
     if groups.is_empty() and not has_alias_at_risk(forecast, id) { continue }
+    recorded = ordering.recorded_folder(forecast.rule, forecast.tree, id, kind => kind.is_copied)
     folders.push(FolderAtRisk {
       path: forecast.tree.path(id),
       groups: groups.map(group => group.map(at => competitor(forecast, outlook, at, mentioned_in))),
-      proposal: ordering.propose(forecast.rule, recorded_folder(forecast, id)),
+      proposal: ordering.propose(forecast.rule, recorded),
     })
   }
 
@@ -82,29 +83,8 @@ fn competitor(
 
 fn has_alias_at_risk(forecast: Forecast, folder: Id) -> Bool {
   forecast.tree.nodes[folder].children.any(id => {
-    alias = old_short_name(forecast, id) else return false
+    alias = forecast.tree.nodes[id].old_short_name(forecast.rule) else return false
     if forecast.tree.nodes[id].kind.is_copied { return not forecast.always_opens(alias, id) }
     forecast.search_holders(folder, alias, holder => holder) is not none
   })
-}
-
-// Returns a node's recorded alias, or else its own name if that could pass for one.
-fn old_short_name(forecast: Forecast, id: Id) -> Text? {
-  node = forecast.tree.nodes[id]
-  if node.alias is none and forecast.rule.is_numbered(node.name) { return fold(node.name) }
-  node.alias
-}
-
-fn recorded_folder(forecast: Forecast, folder: Id) -> ordering.Folder {
-  var recorded = ordering.Folder { members: [] }
-  for id in forecast.tree.nodes[folder].children {
-    node = forecast.tree.nodes[id]
-    if node.kind.is_copied {
-      recorded.members.push(ordering.Member { name: node.name, alias: node.alias })
-    } else if old_short_name(forecast, id) is some(alias) {
-      recorded.retired.push(alias)
-    }
-  }
-
-  recorded
 }

@@ -1,6 +1,7 @@
 // Finds an order of creation that gives every recorded alias in one folder back to its owner.
 import ./directory { Directory }
 import ./rule { Rule, fold }
+import ./tree { Id, Kind, Tree }
 
 // A name in the folder, with the folded alias that the table records for it, if that's another
 // name.
@@ -9,6 +10,21 @@ pub data Member { name: Text, alias: Text? }
 pub data Folder {
   members: List<Member>,
   retired: List<Text> = [],  // The recorded aliases of files that are gone. Nothing may get these.
+}
+
+// Entries of the kinds that aren't copied count as gone.
+pub fn recorded_folder(rule: Rule, tree: Tree, folder: Id, is_copied: fn(Kind) -> Bool) -> Folder {
+  var recorded = Folder { members: [] }
+  for id in tree.nodes[folder].children {
+    node = tree.nodes[id]
+    if is_copied(node.kind) {
+      recorded.members.push(Member { name: node.name, alias: node.alias })
+    } else if node.old_short_name(rule) is some(alias) {
+      recorded.retired.push(alias)
+    }
+  }
+
+  recorded
 }
 
 // A placeholder is an empty file that's named for the alias to be skipped. All of them stay until

@@ -15,7 +15,7 @@ pub fn rule_of(model_rule: model.Rule) -> Rule {
 }
 
 // Makes the files at these paths, in this order. A name that ends in @ is a link.
-pub fn forecast(paths: [Str], rows: Str, rule: Rule = Rule {}) -> Forecast {
+pub fn tree_of(paths: [Str], rows: Str) -> Tree {
   var tree = Tree.new()
   for path in paths {
     names = path.split('/').list()
@@ -35,7 +35,11 @@ pub fn forecast(paths: [Str], rows: Str, rule: Rule = Rule {}) -> Forecast {
   }
 
   alias_table.record_all("path,alias\n{rows}", edit tree) catch e { panic("{e.message}") }
-  Forecast.new(rule, tree)
+  tree
+}
+
+pub fn forecast(paths: [Str], rows: Str, rule: Rule = Rule {}) -> Forecast {
+  Forecast.new(rule, tree_of(paths, rows))
 }
 
 pub fn id_of(forecast: Forecast, path: Str) -> Id {

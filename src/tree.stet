@@ -1,11 +1,12 @@
 // The surveyed tree, together with what the old alias table says about it.
-import ./rule { fold }
+import ./rule { Rule, fold }
 
 // A node's position in its tree.
 pub type Id = Size
 
 pub const top: Id = 0
 
+// `is_copied` is about another program's copy. This one's leaves out links and special files.
 pub table Kind | is_copied: Bool | is_opaque: Bool {
   file         | true            | false
   folder       | true            | false
@@ -22,6 +23,12 @@ pub data Node {
   parent: Id,           // The top is its own parent.
   alias: Text? = none,  // The recorded alias, folded.
   children: List<Id> = [],
+}
+
+// Returns the recorded alias, or else the node's own name if that could pass for one.
+pub fn Node.old_short_name(self, rule: Rule) -> Text? {
+  if @alias is none and rule.is_numbered(@name) { return fold(@name) }
+  @alias
 }
 
 pub type Tree {

@@ -1,0 +1,74 @@
+// Works out the one copy that --copy-to makes, before any of it is written.
+import ./ordering
+import ./rule { Rule, fold }
+import ./tree { Id, Tree }
+
+pub type Step = create(Id) | placeholder(Text)
+
+pub type Plan {
+  // How to fill each folder. A folder comes before those that are in it.
+  pub readonly orders: Map<Id, List<Step>> = Map(),
+  // What each folded name and alias opens in each folder of the finished copy, under the rule.
+  holders: Map<(Id, Text), Id> = Map(),
+  // The entries that have a recorded alias, by what becomes of it.
+  pub readonly given_back: List<Id> = [],
+  pub readonly lost: List<Id> = [],
+  pub readonly left_out: List<Id> = [],  // The links, pipes and devices.
+}
+
+// The paths of two entries whose names differ only in case.
+pub data Twins { first: Text, second: Text }
+
+// Every folder has to have been listed.
+pub fn Plan.new(rule: Rule, tree: Tree) -> Plan {
+  for node in tree.nodes {
+    if tree.named(node.parent, fold(node.name)) is [first, second, ..] {
+      fail Twins { first: tree.path(first), second: tree.path(second) }
+    }
+  }
+
+  var plan = Plan {}
+  for id, node in tree.nodes {
+    match node.kind {
+      :folder => plan.add_folder(rule, tree, id)
+      :link | :special => plan.left_out.push(id)
+      :file | :gone | :unseen => {}
+      :unreadable => panic("every folder was listed")
+    }
+  }
+
+  plan
+}
+
+fn Plan.add_folder(edit self, rule: Rule, tree: Tree, folder: Id) {
+  recorded = ordering.recorded_folder(rule, tree, folder, kind => kind is :file | :folder)
+  :order(proposed) = ordering.propose(rule, recorded.without_lost_aliases(rule))
+    else panic("no names differ only in case")
+
+  var steps = List<Step>()
+  for step in proposed {
+    match step {
+      :placeholder(name) => steps.push(:placeholder(name))
+      :create(name, alias) => {
+        id = tree.named(folder, fold(name))[0]
+        steps.push(:create(id))
+        @holders[(folder, fold(name))] = id
+        if alias is some(given) { @holders[(folder, given)] = id }
+        if tree.nodes[id].alias is none { continue }
+        if tree.nodes[id].alias == alias { @given_back.push(id) } else { @lost.push(id) }
+      }
+    }
+  }
+
+  @orders[folder] = steps
+}
+
+// Returns what this folded name opens in the finished copy, under the rule.
+pub fn Plan.holder(self, folder: Id, folded: Str) -> Id? { @holders.get((folder, folded)) }
+
+// Counts the files and folders below the top.
+pub fn Plan.entry_count(self) -> Int {
+  var count = 0
+  for _, steps in @orders { count += steps.count(step => step is :create(_)) }
+  count
+}
