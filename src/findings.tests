@@ -1,4 +1,5 @@
 import unicode
+import ./plan { Plan }
 import ./rule { Rule }
 import ./samples
 import ./tree { top }
@@ -593,4 +594,45 @@ test "a name that only looks like an escape is read as it's written" {
 
 test "an unknown name that looks like an escape doesn't hide the alias before it" {
   expect judgements_of(each(`data\LOSTNA~1\u0041.log`, `data\LOSTNA~1\u4e01.log`)).size == 1
+}
+
+fn judged_in_copy(text: Str) -> Judgement {
+  tree = samples.tree_of(
+    ["Report A.txt", "Report B.txt", "Report C.txt", "Old server@", "Old service", "share@"],
+    """
+      Report A.txt,REPORT~2.TXT
+      Report B.txt,REPORT~1.TXT
+      Old server,OLDSER~1
+      Old server/Price list.txt,PRICEL~1.TXT
+      """,
+  )
+
+  forecast = Forecast.of_plan(Rule {}, tree, Plan.new(Rule {}, tree))
+  var findings = Findings.new(forecast, [`D:\TRADE`])
+  findings.add_file(forecast, "a.ini", top, text)
+  findings.found[0].judgement
+}
+
+test "with a plan, a reference is judged for that one copy" {
+  expect judged_in_copy("REPORT~2.TXT")
+    == Judgement { verdict: :safe, expected: :right_file, meant: "Report A.txt" }
+  expect judged_in_copy(`D:\TRADE\REPORT~3.TXT`)
+    == Judgement { verdict: :wrong_file, expected: :wrong_file, could_open: "Report C.txt" }
+  expect judged_in_copy(`D:\TRADE\REPORT~4.TXT`)
+    == Judgement { verdict: :failure, expected: :failure }
+}
+
+test "with a plan, a path to a link or through one fails" {
+  failing = Judgement { verdict: :failure, expected: :failure }
+  expect judged_in_copy("OLDSER~1") == Judgement { ..failing, meant: "Old server" }
+  expect judged_in_copy(each(`OLDSER~1\PRICEL~1.TXT`, `Old server\PRICEL~1.TXT`))
+    == Judgement { ..failing, meant: "Old server/Price list.txt" }
+  expect judged_in_copy("PRICEL~1.TXT")
+    == Judgement { ..failing, meant: "Old server/Price list.txt", guessed_among: 1 }
+  expect judged_in_copy(`D:\TRADE\share\REPORT~1.TXT`) == failing
+}
+
+test "with a plan, a path that may go through a link isn't taken for a safe one at the top" {
+  expect judged_in_copy(each(`share\REPORT~1.TXT`, `%BASE%\share\REPORT~1.TXT`))
+    == Judgement { verdict: :not_judged, doubt: :other_folder }
 }

@@ -1,6 +1,7 @@
 // What each name and alias in the tree may open once it has been copied.
 import ./contest { Contest }
 import ./directory { Creation, Directory }
+import ./plan { Plan }
 import ./rule { Rule, fold }
 import ./tree { Id, Tree }
 
@@ -16,7 +17,10 @@ pub data Outlook {
 pub type Forecast {
   pub readonly rule: Rule,
   pub readonly tree: Tree,
-  pub readonly outlooks: Map<Id, Outlook>,  // There's one for each folder that could be listed.
+  // A forecast is for every order of copying, with an outlook for each folder that could be listed,
+  // or else just for the copy that a plan makes.
+  pub readonly outlooks: Map<Id, Outlook> = Map(),
+  pub readonly plan: Plan? = none,
 }
 
 // Each folder's children have to be in the order that the copy is expected to take them.
@@ -27,6 +31,10 @@ pub fn Forecast.new(take rule: Rule, take tree: Tree) -> Forecast {
   }
 
   Forecast { rule, tree, outlooks }
+}
+
+pub fn Forecast.of_plan(take rule: Rule, take tree: Tree, take plan: Plan) -> Forecast {
+  Forecast { rule, tree, plan }
 }
 
 fn outlook_of(rule: Rule, tree: Tree, folder: Id) -> Outlook {
@@ -48,12 +56,17 @@ pub fn Forecast.is_alias(self, name: Str) -> Bool {
   @rule.looks_numbered(name) or @tree.aliases.has(fold(name))
 }
 
+// Returns true if there's no telling what a path reaches below this entry. A plan leaves links out,
+// so there it reaches nothing, as below a folder that's gone.
+pub fn Forecast.is_opaque(self, id: Id) -> Bool { @plan is none and @tree.nodes[id].kind.is_opaque }
+
 fn Forecast.copied_namesakes(self, folder: Id, folded: Str) -> List<Id> {
   @tree.named(folder, folded).filter(id => @tree.nodes[id].kind.is_copied)
 }
 
 // Returns what this folded name opens after the expected copy.
 pub fn Forecast.expected_holder(self, folder: Id, folded: Str) -> Id? {
+  if @plan is some(plan) { return plan.holder(folder, folded) }
   outlook = try @outlooks.get(folder)
   outlook.expected_holders.get(folded) else @copied_namesakes(folder, folded).first()
 }
@@ -61,6 +74,7 @@ pub fn Forecast.expected_holder(self, folder: Id, folded: Str) -> Id? {
 // Calls `look` with each entry that this folded name opens after some copy, until it finds
 // something.
 pub fn Forecast.search_holders(self, folder: Id, folded: Str, look: fn(Id) -> Id?) -> Id? {
+  if @plan is some(plan) { return look(try plan.holder(folder, folded)) }
   outlook = try @outlooks.get(folder)
   for id in @copied_namesakes(folder, folded) {
     if look(id) is some(found) { return found }
@@ -79,8 +93,10 @@ pub fn Forecast.search_holders(self, folder: Id, folded: Str, look: fn(Id) -> Id
 }
 
 // No other entry has this name or can get it as an alias, and the owner has it or always gets it.
+// With a plan, it's what the name opens in that copy.
 pub spec fn Forecast.is_sole_holder(self, folded: Str, owner: Id) -> Bool {
   folder = @tree.nodes[owner].parent
+  if @plan is some(plan) { return plan.holder(folder, folded) == owner }
   outlook = @outlooks.get(folder) else return false
   namesakes = @copied_namesakes(folder, folded)
   if any id in namesakes { id != owner } { return false }
@@ -94,6 +110,7 @@ pub fn Forecast.always_opens(self, folded: Str, owner: Id) -> Bool {
   claim if result { @is_sole_holder(folded, owner) }
 
   folder = @tree.nodes[owner].parent
+  if @plan is some(plan) { return plan.holder(folder, folded) == owner }
   outlook = @outlooks.get(folder) else return false
   if @search_holders(folder, folded, id => if id != owner { id } else { none }) is not none {
     return false

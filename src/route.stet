@@ -46,7 +46,7 @@ pub fn follow(forecast: Forecast, start: Id, names: [Text], skipped: Size = 0) -
   for done, name in names[skipped..] {
     invariant hops.size == done and if done == 0 { at == start } else { hops[done - 1].meant == at }
 
-    if forecast.tree.nodes[at].kind.is_opaque { break }
+    if forecast.is_opaque(at) { break }
     meant = forecast.tree.meant_by(at, name)
     if forecast.is_alias(name) {
       has_alias = true
@@ -73,6 +73,7 @@ pub fn follow(forecast: Forecast, start: Id, names: [Text], skipped: Size = 0) -
 pub fn may_go_astray(forecast: Forecast, start: Id, names: [Text]) -> Bool {
   var at = start
   for name in names {
+    // Even a link that a plan leaves out may have led to an alias that the table doesn't have.
     if forecast.tree.nodes[at].kind.is_opaque { return true }
     if forecast.is_alias(name) { break }
     at = forecast.tree.meant_by(at, name) else return false
@@ -104,7 +105,7 @@ pub fn Route.aliased_entries(self, forecast: Forecast) -> List<Id> {
 pub fn Route.expected(self, forecast: Forecast) -> Arrival {
   var at = @start
   for hop in @hops {
-    if forecast.tree.nodes[at].kind.is_opaque { break }
+    if forecast.is_opaque(at) { break }
     at = forecast.expected_holder(at, hop.folded) else return :nothing
   }
 
@@ -136,7 +137,7 @@ pub fn Route.worst(self, forecast: Forecast) -> Arrival {
 // Each folder's order is independent of the others', so any holder of one name can be combined with
 // any holder of the next. A rival folder that can't be seen into may have the rest of the path.
 fn Route.find_wrong_file(self, forecast: Forecast, at: Id, done: Size) -> Id? {
-  if done == @hops.size or forecast.tree.nodes[at].kind.is_opaque {
+  if done == @hops.size or forecast.is_opaque(at) {
     return if @target() == at { none } else { at }
   }
 
