@@ -1,0 +1,106 @@
+// Makes the copy that a plan describes. No other module changes the disk.
+import file_details
+import io
+import unix { Metadata }
+import ./plan { Plan, Step }
+import ./tree { Id, Tree, top }
+
+// An entry is private until it's complete, and has its own permissions.
+const private_file = 0o600
+const private_folder = 0o700
+
+// The destination has to be an empty folder, or missing.
+pub fn make(source: io.Folder, destination: Path, tree: Tree, plan: Plan) {
+  is_new = not io.exists(destination)
+  if is_new { file_details.make_folder(destination, private_folder) }
+  target = io.Folder.open_to_edit(destination)
+  fill(source, target, tree, plan.orders[top])
+  folders = plan.orders.keys().filter(id => id != top)
+  for folder in folders {
+    path = tree.path(folder)
+    fill(source.subfolder(path), target.subfolder(path), tree, plan.orders[folder])
+  }
+
+  // Filling a folder changes its time, and its permissions may shut out what's below it.
+  for _, folder in reverse folders {
+    path = tree.path(folder)
+    keep_details(details_of(source, path), target, path)
+  }
+
+  if is_new { keep_details(details_of(source, ""), target, "") }
+
+  // Many disks only report a failed write now.
+  target.sync_tree()
+}
+
+// Creates one folder's entries. Those that are folders are left empty.
+fn fill(from: io.Folder, into: io.Folder, tree: Tree, steps: [Step]) {
+  var placeholders = List<Text>(), failure: io.Error? = none
+  for step in steps {
+    match step {
+      :create(id) => copy_entry(from, into, tree, id)
+      :placeholder(name) => {
+        make_placeholder(into, name)
+        placeholders.push(name)
+      }
+    } catch e {
+      failure = e
+      break
+    }
+  }
+
+  for name in placeholders {
+    into.remove(name, durable: false) catch e { failure = failure else e }
+  }
+
+  if failure is some(first) { fail first }
+}
+
+fn make_placeholder(into: io.Folder, name: Str) {
+  _ = into.create_new(name, replacing: none, mode: private_file)
+}
+
+fn copy_entry(from: io.Folder, into: io.Folder, tree: Tree, id: Id) {
+  name = tree.nodes[id].name
+  if tree.nodes[id].kind is not :folder { return copy_file(from, into, name) }
+
+  // If the rule is wrong, the name may be another folder's alias, and the two mustn't be merged.
+  if into.exists(name) { fail into.error(name, :exists) }
+  into.make_folders(name, mode: private_folder, durable: false)
+}
+
+// io's own copies write under a temporary name, which could take a number.
+fn copy_file(from: io.Folder, into: io.Folder, name: Str) {
+  original = from.open(name)
+  duplicate = into.create_new(name, replacing: none, mode: private_file)
+  details = original.fail_if_changed(() => {
+    original.read_with(chunk => duplicate.add(chunk))
+    file_details.metadata_of(original)
+  })
+
+  duplicate.close()
+  keep_details(details, into, name)
+}
+
+fn details_of(folder: io.Folder, path: Str) -> Metadata {
+  file_details.metadata_in(folder, path) else fail folder.error(path, :missing)
+}
+
+fn keep_details(original: Metadata, folder: io.Folder, path: Str) {
+  file_details.set_metadata(folder, path, modified: original.modified)
+  mode = mode_for(original, details_of(folder, path))
+  file_details.set_metadata(folder, path, mode: mode) catch e {
+    // A disk that has no permissions, such as FAT, refuses in one of these ways.
+    if e.reason is not :denied | :unsupported | :invalid { fail e }
+  }
+}
+
+// A copy belongs to whoever made it, and mustn't let others run a program as that user or group.
+fn mode_for(original: Metadata, duplicate: Metadata) -> Int {
+  if original.kind is :folder { return original.mode }
+
+  var mode = original.mode
+  if duplicate.user != original.user { mode &= ~0o4000 }
+  if duplicate.group != original.group { mode &= ~0o2000 }
+  mode
+}

@@ -1,0 +1,108 @@
+import system { FakeDisk, FileTime }
+import ./alias_table
+import ./disk { Gap }
+import ./rule { Rule }
+
+with Fs, Disk, FileInfo, FileControl = FakeDisk.new()
+
+const rows = """
+  path,alias
+  Price Lists,PRICEL~2
+  Price Lists/Coffee A.txt,COFFEE~4.TXT
+  Price Lists/Coffee B.txt,COFFEE~2.TXT
+  """
+
+const entries: List<Text> = ["Price Lists", "Price Lists/Coffee A.txt", "Price Lists/Coffee B.txt"]
+
+fn make_tree() {
+  Fs.files["tree/Price Lists/Coffee A.txt"] = copy "arabica".bytes
+  Fs.files["tree/Price Lists/Coffee B.txt"] = copy "blend".bytes
+}
+
+fn copy_tree() {
+  source = io.Folder.open_to_read("tree")
+  var gaps = List<Gap>()
+  var tree = disk.read_tree(source, :name, edit gaps)
+  alias_table.record_all(rows, edit tree)
+  make(source, "new", tree, Plan.new(Rule {}, tree))
+}
+
+fn paths_in(folder: Path) -> List<Text> { io.walk(folder, _ => true).map(entry => entry.name) }
+
+fn details(path: Str) -> Metadata { details_of(io.Folder.open_to_read("."), path) }
+
+test "each entry is created once, in its turn, and the placeholders are deleted" {
+  make_tree()
+  file_details.make_symlink("Coffee A.txt", "tree/Price Lists/link")
+  copy_tree()
+  expect paths_in("new") == entries
+  expect entries.sorted_by(path => details("new/{path}").inode)
+    == [entries[0], entries[2], entries[1]]
+  expect io.read_text("new/Price Lists/Coffee A.txt") == "arabica"
+  expect Fs.rename never called
+}
+
+test "files and folders keep their times and permissions, even those that shut out a writer" {
+  make_tree()
+  modes = [0o1555, 0o444, 0o4751]
+  here = io.Folder.open_to_edit(".")
+  for at, path in reverse entries {
+    modified = FileTime.of(Moment.from_ms(1_000 * at + 7))
+    file_details.set_metadata(here, "tree/{path}", mode: modes[at], modified: modified)
+  }
+
+  copy_tree()
+  for at, path in entries {
+    expect details("new/{path}").mode == modes[at]
+    expect details("new/{path}").modified == details("tree/{path}").modified
+  }
+}
+
+test "a new destination is like the tree's top, and one that was there keeps its permissions" {
+  make_tree()
+  file_details.chmod("tree", 0o750)
+  is_new = each(true, false)
+  if not is_new { file_details.make_folder("new", 0o711) }
+  copy_tree()
+  expect details("new").mode == if is_new { 0o750 } else { 0o711 }
+  expect (details("new").modified == details("tree").modified) or not is_new
+}
+
+test "another user's program doesn't come to run as whoever copied it" {
+  make_tree()
+  (user, group, mode) = each((7, 0, 0o2755), (0, 7, 0o4755), (7, 7, 0o755))
+  file_details.chown("tree/Price Lists/Coffee A.txt", user, group)
+  file_details.chmod("tree/Price Lists/Coffee A.txt", 0o6755)
+  copy_tree()
+  expect details("new/Price Lists/Coffee A.txt").mode == mode
+}
+
+test "a disk with no permissions doesn't stop the copy, and a failing one does" {
+  make_tree()
+  FileControl.chmod_in.answer_next(:failed(each(:denied, :unsupported, :invalid)))
+  copy_tree()
+  expect paths_in("new") == entries
+
+  io.remove_tree("new")
+  FileControl.chmod_in.answer_next(:failed(:other))
+  expect copy_tree() fails io.Error { reason: :other, .. }
+}
+
+test "a file that can't be read stops the copy, and no placeholder is left" {
+  make_tree()
+  Fs.denied = ["tree/Price Lists/Coffee A.txt"]
+  expect copy_tree() fails io.Error { path: "tree/Price Lists/Coffee A.txt", .. }
+  expect paths_in("new") == [entries[0], entries[2]]
+}
+
+test "what has a name already is never replaced, merged or deleted" {
+  make_tree()
+  Fs.files["tree/a.txt"] = []
+  path = each("new/a.txt", "new/PRICEL~1", "new/Price Lists/Coffee A.txt")
+  Fs.files[path] = copy "mine".bytes
+  expect copy_tree() fails io.Error { reason: :exists, .. }
+  expect Fs.files.keys()
+    .filter(name => name.starts_with("new/") and name != path)
+    .all(name => name == "new/a.txt")
+  expect Fs.files[path] == "mine".bytes
+}
