@@ -2,6 +2,7 @@
 import file_details
 import io
 import unix { Metadata }
+import ./confirming { Unconfirmed }
 import ./plan { Plan, Step }
 import ./tree { Id, Tree, top }
 
@@ -9,8 +10,9 @@ import ./tree { Id, Tree, top }
 const private_file = 0o600
 const private_folder = 0o700
 
-// The destination has to be an empty folder, or missing.
-pub fn make(source: io.Folder, destination: Path, tree: Tree, plan: Plan) {
+// The destination has to be an empty folder, or missing. Returns the aliases that were given back
+// under the rule, but don't open their owners on the disk.
+pub fn make(source: io.Folder, destination: Path, tree: Tree, plan: Plan) -> List<Unconfirmed> {
   is_new = not io.exists(destination)
   if is_new { file_details.make_folder(destination, private_folder) }
   target = io.Folder.open_to_edit(destination)
@@ -20,6 +22,8 @@ pub fn make(source: io.Folder, destination: Path, tree: Tree, plan: Plan) {
     path = tree.path(folder)
     fill(source.subfolder(path), target.subfolder(path), tree, plan.orders[folder])
   }
+
+  unconfirmed = confirming.look_up(target, tree, plan.given_back)
 
   // Filling a folder changes its time, and its permissions may shut out what's below it.
   for _, folder in reverse folders {
@@ -31,6 +35,7 @@ pub fn make(source: io.Folder, destination: Path, tree: Tree, plan: Plan) {
 
   // Many disks only report a failed write now.
   target.sync_tree()
+  unconfirmed
 }
 
 // Creates one folder's entries. Those that are folders are left empty.

@@ -24,7 +24,7 @@ fn copy_tree() {
   var gaps = List<Gap>()
   var tree = disk.read_tree(source, :name, edit gaps)
   alias_table.record_all(rows, edit tree)
-  make(source, "new", tree, Plan.new(Rule {}, tree))
+  _ = make(source, "new", tree, Plan.new(Rule {}, tree))
 }
 
 fn paths_in(folder: Path) -> List<Text> { io.walk(folder, _ => true).map(entry => entry.name) }
