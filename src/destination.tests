@@ -1,0 +1,32 @@
+import file_details
+import system { FakeDisk }
+
+with Fs, Disk, FileInfo, FileControl = FakeDisk.new()
+
+fn refusal_of(path: Str) -> Refusal? {
+  for name in ["tree/file", "full/.hidden", "file"] { Fs.files[name] = [] }
+  for name in ["tree/bin", "tree2", "empty"] { Fs.folders[name] = true }
+  file_details.make_symlink("tree/bin", "inward")
+  file_details.make_symlink("../empty", "tree/outward")
+  file_details.make_symlink("nowhere", "dangling")
+  file_details.make_symlink("tree", "same")
+  refusal(system.any_path(path), each("tree", "same"))
+}
+
+test "an empty folder or a new one will do, even through a link" {
+  expect refusal_of(each("empty", "new", "empty/new", "tree2", "tree/../new", "tree/outward"))
+    is none
+}
+
+test "the tree and what's inside it are refused, even through a link" {
+  path = each("tree", "same", "tree/bin", "tree/new", "inward", "inward/new", "empty/../tree/new")
+  expect refusal_of(path) == :in_tree
+}
+
+test "a file, or a link that leads nowhere, isn't a folder" {
+  expect refusal_of(each("file", "dangling")) == :not_folder
+}
+
+test "a folder with anything in it isn't empty" {
+  expect refusal_of(each("full", ".")) == :not_empty
+}
