@@ -2,6 +2,7 @@
 import json
 import sim
 import server/scenarios { CommandResult, main_host, run_command, write_file }
+import ./competition { FolderAtRisk }
 import ./draw
 import ./findings { Expected, Finding, Judgement, Verdict }
 import ./model
@@ -524,6 +525,10 @@ fn with_world(world: World, references: [Reference], scene: fn()) {
   })
 }
 
+fn at_risk(survey: Survey) -> List<FolderAtRisk> {
+  survey.folders else panic("only a copy's survey has no folders")
+}
+
 fn true_verdict(world: World, path: OldPath) -> Verdict {
   reached = world.arrivals(path.from, path.names)
   if reached.any(id => id is not none and id != path.target) { return :wrong_file }
@@ -740,7 +745,7 @@ test "every folder gets an order that works, or has none, or needs none" (_seed:
     survey = json.decode<Survey>(run.stdout)
     for id in world.folders() {
       recorded = world.recorded(id)
-      listed = survey.folders.first_where(folder => folder.path == world.path(id))
+      listed = at_risk(survey).first_where(folder => folder.path == world.path(id))
       match listed?.proposal {
         some(:order(steps)) => samples.expect_order_works(world.rule, recorded, steps)
         some(:impossible(_)) => expect not model.has_order(world.rule, recorded)
@@ -902,7 +907,7 @@ test "whichever parts can't be read, just those are listed, and the rest is surv
     readable = files.filter(path => not denied.has(path) and not is_below_any(path, denied))
     expect survey.references.map(finding => "tree/{finding.file}").sorted() == readable.sorted()
     expect survey.settings_files_read == readable.size
-    may_lose_a_file = survey.folders.any(folder => folder.may_lose_a_file())
+    may_lose_a_file = at_risk(survey).any(folder => folder.may_lose_a_file())
     expect run.exit_code == if may_lose_a_file { 1 } else { 3 }
   })
 }
@@ -1000,7 +1005,7 @@ test "the printed report has the same verdicts, gaps and orders as the JSON" (_s
       == listed
 
     var steps = List<Text>()
-    for folder in survey.folders {
+    for folder in at_risk(survey) {
       :order(order) = folder.proposal else continue
       for at, step in order {
         steps.push(

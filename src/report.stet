@@ -1,5 +1,7 @@
 // Writes the survey for a person to read.
 import ./competition { Competitor, FolderAtRisk }
+import ./confirming { Opened }
+import ./copy_survey { CopySurvey }
 import ./encoding
 import ./findings { Finding, Judgement, Verdict }
 import ./ordering { Obstacle, Step }
@@ -17,24 +19,55 @@ fn Page.heading(edit self, title: Str) {
   @line(0, title)
 }
 
+// A section with no lines is left out.
+fn Page.section(edit self, title: Str, lines: [Text]) {
+  if not lines.is_empty() { @heading(title) }
+  for line in lines { @line(1, line) }
+}
+
 pub fn render(survey: Survey) -> Text {
   var page = Page {}
-  page.add_summary(survey)
+  page.add_survey(survey)
+  page.text
+}
+
+pub fn render_copy(copied: CopySurvey) -> Text {
+  var page = Page {}
+  page.line(0, "Entries copied: {copied.entries_copied}")
+  page.line(0, "Aliases given back: {copied.aliases_given_back}")
+  page.line(0, "Confirmed on the disk: {copied.confirmed_on_the_disk}")
+  page.add_survey(copied.survey.value)
+  page.section("NOT COPIED", copied.not_copied)
+  page.section("ALIASES LOST", copied.aliases_lost.map(lost => "{lost.path}: was {lost.alias}"))
+  not_confirmed: List<Text> = if copied.disk_shows_no_aliases {
+    ["the disk shows no aliases"]
+  } else {
+    copied.not_confirmed.map(entry => "{entry.path}: {entry.alias} {describe_lookup(entry.opens)}")
+  }
+
+  page.section("NOT CONFIRMED", not_confirmed)
+  page.text
+}
+
+table describe_lookup(opens: Opened) -> Str {
+  :nothing      => "opens nothing"
+  :another_file => "opens another file"
+}
+
+fn Page.add_survey(edit self, survey: Survey) {
+  @add_summary(survey)
   for at, finding in survey.references {
     verdict = finding.judgement.verdict
     if survey.references.get(at - 1)?.judgement.verdict != verdict {
-      page.heading(title(verdict).upper_ascii())
+      @heading(title(verdict).upper_ascii())
     }
 
-    page.add_finding(finding)
+    @add_finding(finding)
   }
 
-  if not survey.not_surveyed.is_empty() { page.heading("NOT SURVEYED") }
-  for gap in survey.not_surveyed { page.line(1, "{gap.path}: {gap.reason}") }
-  if not survey.gone.is_empty() { page.heading("IN THE TABLE BUT NOT IN THE TREE") }
-  for path in survey.gone { page.line(1, path) }
-  for folder in survey.folders { page.add_folder(folder) }
-  page.text
+  @section("NOT SURVEYED", survey.not_surveyed.map(gap => "{gap.path}: {gap.reason}"))
+  @section("IN THE TABLE BUT NOT IN THE TREE", survey.gone)
+  for folder in (survey.folders else []) { @add_folder(folder) }
 }
 
 table title(verdict: Verdict) -> Str {
@@ -57,7 +90,7 @@ fn Page.add_summary(edit self, survey: Survey) {
     @line(0, "In the table but not in the tree: {survey.gone.size}")
   }
 
-  @line(0, "Folders at risk: {survey.folders.size}")
+  if survey.folders is some(folders) { @line(0, "Folders at risk: {folders.size}") }
 }
 
 fn Page.add_finding(edit self, finding: Finding) {

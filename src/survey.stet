@@ -12,7 +12,7 @@ pub data Survey {
   not_surveyed: List<Gap>,
   // What the table has and the tree doesn't. A folder stands for all that it held.
   gone: List<Text>,
-  folders: List<FolderAtRisk>,
+  folders: List<FolderAtRisk>?,  // A copy that follows a plan has no other orders to warn of.
 }
 
 pub Survey is Json
@@ -40,7 +40,11 @@ pub fn Survey.new(forecast: Forecast, findings: Findings, take gaps: List<Gap>) 
     references: ranked(findings.found),
     not_surveyed: gaps,
     gone: gone_paths(forecast.tree),
-    folders: competition.folders_at_risk(forecast, findings.mentioned_in),
+    folders: if forecast.plan is none {
+      competition.folders_at_risk(forecast, findings.mentioned_in)
+    } else {
+      none
+    },
   }
 }
 
@@ -66,10 +70,10 @@ pub fn Survey.conclusion(self) -> Conclusion {
   claim (result.exit_code == 0)
     == (@not_surveyed.is_empty()
       and every finding in @references { finding.judgement.verdict is :safe }
-      and every folder in @folders { not folder.may_lose_a_file() })
+      and every folder in (@folders else []) { not folder.may_lose_a_file() })
 
   if @references.any(finding => finding.judgement.verdict is :wrong_file | :failure)
-      or @folders.any(folder => folder.may_lose_a_file()) {
+      or (@folders else []).any(folder => folder.may_lose_a_file()) {
     return :endangered
   }
 
