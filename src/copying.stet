@@ -12,10 +12,10 @@ const private_folder = 0o700
 
 // The destination has to be an empty folder, or missing. Returns the aliases that were given back
 // under the rule, but don't open their owners on the disk.
-pub fn make(source: io.Folder, destination: Path, tree: Tree, plan: Plan) -> List<Unconfirmed> {
-  is_new = not io.exists(destination)
-  if is_new { file_details.make_folder(destination, private_folder) }
-  target = io.Folder.open_to_edit(destination)
+pub fn make(source: io.Folder, to: Path, tree: Tree, plan: Plan) -> List<Unconfirmed> {
+  is_new = not io.exists(to)
+  if is_new { file_details.make_folder(to, private_folder) }
+  target = io.Folder.open_to_edit(to)
   fill(source, target, tree, plan.orders[top])
   folders = plan.orders.keys().filter(id => id != top)
   for folder in folders {

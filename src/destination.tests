@@ -14,12 +14,22 @@ fn refusal_of(path: Str) -> Refusal? {
 }
 
 test "an empty folder or a new one will do, even through a link" {
-  expect refusal_of(each("empty", "new", "empty/new", "tree2", "tree/../new", "tree/outward"))
-    is none
+  expect refusal_of(
+    each("empty", "new", "new/", "empty/new", "tree2", "tree/../new", "tree/outward")
+  ) is none
 }
 
 test "the tree and what's inside it are refused, even through a link" {
-  path = each("tree", "same", "tree/bin", "tree/new", "inward", "inward/new", "empty/../tree/new")
+  path = each(
+    "tree",
+    "same",
+    "tree/bin",
+    "tree/new",
+    "tree/new/",
+    "inward",
+    "inward/new",
+    "empty/../tree/new",
+  )
   expect refusal_of(path) == :in_tree
 }
 
@@ -29,4 +39,9 @@ test "a file, or a link that leads nowhere, isn't a folder" {
 
 test "a folder with anything in it isn't empty" {
   expect refusal_of(each("full", ".")) == :not_empty
+}
+
+test "a new folder needs a parent" {
+  expect refusal_of(each("nowhere/new", "file/new", "dangling/new", "nowhere/../tree/new"))
+    == :no_parent
 }

@@ -1,29 +1,39 @@
-// The command: reads the rule, the table and the tree, and prints the survey.
+// The command: reads the rule, the table and the tree, makes any copy, and prints the survey.
 import cli
 import io
 import json
 import system
 import ./alias_table
+import ./copy_survey { CopySurvey }
+import ./copying
+import ./destination
 import ./disk { CopyOrder, Gap }
 import ./encoding
 import ./findings { Findings }
 import ./forecast { Forecast }
+import ./plan { Plan }
 import ./report
 import ./rule { Rule }
 import ./settings_files
 import ./survey { Survey }
+import ./tree { Tree }
 
-// The survey changes nothing on the disk.
-claim never uses files except [files.read]
+// Only a copy changes the disk, and only --copy-to makes one.
+claim never uses files except [files.read, copying.make]
+
+claim before copying.make(_, _, _, _) {
+  any cli.read<Options>(_, _, _, _, _) returned options { options.copy_to is not none }
+}
 
 // Finds references to numbered short names, such as REPORT~1.TXT, that could point at a different
-// file once the tree is copied. It changes nothing.
+// file once the tree is copied. It changes nothing, unless it's asked to make the copy.
 data Options {
   rule: cli.File,            // the alias rule, as JSON
   aliases: cli.File,         // the old alias table, as CSV with the columns path and alias
   order: CopyOrder = :name,  // the order that the copy is expected to use
   roots: List<Text>,         // a path by which the old programs reach the tree, such as D:\TRADE
   patterns: List<Text>,      // also read the files with names like this, such as '*.prg'
+  copy_to: cli.File?,        // copy the tree into this empty or new folder, giving the aliases back
   json: Bool,                // print JSON
   tree: cli.File,
   others: List<cli.File>,  // settings files that aren't in the tree
@@ -35,12 +45,20 @@ Options is cli.Cli {
   order as "--order"
   roots as "--root PATH"
   patterns as "--settings PATTERN"
+  copy_to as "--copy-to DEST"
   tree as "TREE"
   others as "FILE"
 }
 
 // An input that the survey can't start without is unreadable or wrong.
 data BadInput { message: Text }
+
+// A read or a write failed once the copy had begun.
+data Incomplete { cause: io.Error }
+
+data Inputs { rule: Rule, root: io.Folder, tree: Tree, gaps: List<Gap> }
+
+data Outcome { output: Text, exit_code: u8 }
 
 fn read_rule(file: cli.File) -> Rule {
   text = encoding.decode(io.read(file.path()))
@@ -53,13 +71,8 @@ spec fn has_missed_nothing() -> Bool {
   disk.has_listed_all_it_tried() and settings_files.has_read_all_it_tried() and io.read never failed
 }
 
-fn run_survey(options: Options) -> Survey {
-  claim if succeeds and result.not_surveyed.is_empty() { has_missed_nothing() }
-  claim if succeeds and result.not_surveyed.is_empty() {
-    last Forecast.new returned surveyed and every pattern in options.patterns {
-      settings_files.matches_a_file(surveyed.tree, pattern)
-    }
-  }
+fn read_inputs(options: Options) -> Inputs {
+  claim if succeeds and result.gaps.is_empty() { disk.has_listed_all_it_tried() }
 
   rule = read_rule(options.rule)
   table_text = encoding.decode(io.read(options.aliases.path()))
@@ -71,7 +84,23 @@ fn run_survey(options: Options) -> Survey {
     fail BadInput { message: "{options.aliases.text()}:{e.line}: {e.message}" }
   }
 
-  forecast = Forecast.new(rule, tree)
+  Inputs { rule, root, tree, gaps }
+}
+
+fn judge_references(
+  options: Options,
+  root: io.Folder,
+  forecast: Forecast,
+  take gaps: List<Gap>,
+) -> Survey {
+  claim if succeeds and result.not_surveyed.is_empty() {
+    (old gaps).is_empty()
+      and settings_files.has_read_all_it_tried()
+      and every pattern in options.patterns {
+        settings_files.matches_a_file(forecast.tree, pattern)
+      }
+  }
+
   var findings = Findings.new(forecast, options.roots)
   settings_files.scan_tree(root, forecast, options.patterns, edit findings, edit gaps)
   for file in options.others {
@@ -80,6 +109,54 @@ fn run_survey(options: Options) -> Survey {
   }
 
   Survey.new(forecast, findings, gaps)
+}
+
+fn run_survey(options: Options) -> Survey {
+  claim if succeeds and result.not_surveyed.is_empty() { has_missed_nothing() }
+  claim if succeeds and result.not_surveyed.is_empty() {
+    last Forecast.new returned surveyed and every pattern in options.patterns {
+      settings_files.matches_a_file(surveyed.tree, pattern)
+    }
+  }
+
+  Inputs { rule, root, tree, gaps } = read_inputs(options)
+  judge_references(options, root, Forecast.new(rule, tree), gaps)
+}
+
+// All that can refuse the copy comes before its first write.
+fn run_copy(options: Options, to: cli.File) -> CopySurvey {
+  Inputs { rule, root, tree, gaps } = read_inputs(options)
+  if destination.refusal(to.path(), options.tree.path()) is some(refusal) {
+    fail BadInput { message: "{to.text()} {refusal.message}" }
+  }
+
+  if gaps.first() is some(gap) {
+    fail BadInput { message: "{root.name_of(gap.path)} can't be listed: {gap.reason}" }
+  }
+
+  plan = Plan.new(rule, tree) catch twins {
+    fail BadInput { message: "{twins.first} and {twins.second} differ only in case" }
+  }
+
+  forecast = Forecast.of_plan(rule, tree, plan)
+  survey = judge_references(options, root, forecast, gaps)
+  unconfirmed = copying.make(root, to.path(), forecast.tree, plan) catch cause {
+    fail Incomplete { cause }
+  }
+
+  CopySurvey.new(forecast.tree, plan, survey, unconfirmed)
+}
+
+fn run(options: Options) -> Outcome {
+  if options.copy_to is some(to) {
+    copied = run_copy(options, to)
+    output = if options.json { json.encode(copied) + "\n" } else { report.render_copy(copied) }
+    return Outcome { output, exit_code: copied.conclusion().exit_code }
+  }
+
+  survey = run_survey(options)
+  output = if options.json { json.encode(survey) + "\n" } else { report.render(survey) }
+  Outcome { output, exit_code: survey.conclusion().exit_code }
 }
 
 fn complain(message: Str) -> u8 { io.report(2, "shortnames: {system.unquoted_line(message)}") }
@@ -91,17 +168,17 @@ fn main() -> u8 {
   }
 
   options = cli.read<Options>("shortnames") catch e { return cli.report(e) }
-  survey = run_survey(options) catch failure {
+  outcome = run(options) catch failure {
     return match failure {
       BadInput(e) => complain(e.message)
+      Incomplete(e) => complain("the copy is incomplete: {e.cause.unquoted()}")
       io.Error(e) => complain(e.unquoted())
     }
   }
 
-  output = if options.json { json.encode(survey) + "\n" } else { report.render(survey) }
-  io.with_stdout(add => add(output)) catch e {
+  io.with_stdout(add => add(outcome.output)) catch e {
     return complain("the report is incomplete: {e.unquoted()}")
   }
 
-  survey.conclusion().exit_code
+  outcome.exit_code
 }

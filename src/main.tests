@@ -1,7 +1,7 @@
 // These tests run the real main on a simulated machine.
 import json
 import sim
-import server/scenarios { CommandResult, main_host, run_command, write_file }
+import server/scenarios { CommandResult, main_host, read_file, run_command, write_file }
 import ./competition { FolderAtRisk }
 import ./draw
 import ./findings { Expected, Finding, Judgement, Verdict }
@@ -1398,4 +1398,101 @@ test "JSON has a pattern that matches nothing, and a partly written alias" with 
       expect run_command("{inputs} {root} --json {patterns} trade") == outcome(3, printed)
     },
   )
+}
+
+const copy_trade = "{inputs} {root} --copy-to new trade"
+
+fn with_price_lists(scene: fn()) {
+  rows = """
+    Price Lists,PRICEL~1
+    Trade ledger.txt,TRADEL~1.TXT
+    Price Lists/Coffee 2019.txt,COFFEE~3.TXT
+    Price Lists/Coffee 2020.txt,COFFEE~1.TXT
+    """
+
+  quotes = """
+    [files]
+    ledger=..\\TRADEL~1.TXT
+    last=D:\\TRADE\\PRICEL~1\\COFFEE~3.TXT
+    this=D:\\TRADE\\PRICEL~1\\COFFEE~1.TXT
+    """
+
+  with_trade(
+    rows,
+    [
+      ("trade/Trade ledger.txt", "ledger\n"),
+      ("trade/Price Lists/Coffee 2019.txt", "2019\n"),
+      ("trade/Price Lists/Coffee 2020.txt", "2020\n"),
+    ],
+    () => {
+      write_file("trade/bin/quotes.ini", "{quotes}\n".replace("\n", "\r\n"))
+      scene()
+    },
+  )
+}
+
+test "a copy gives the aliases back, and its references are judged for that order" with scenarios {
+  printed = """
+    Entries copied: 6
+    Aliases given back: 4
+    Confirmed on the disk: 0
+    Settings files read: 1
+    References: 3
+      safe: 3
+
+    SAFE
+      bin/quotes.ini:2: ..\\TRADEL~1.TXT
+        meant Trade ledger.txt
+      bin/quotes.ini:3: D:\\TRADE\\PRICEL~1\\COFFEE~3.TXT
+        meant Price Lists/Coffee 2019.txt
+      bin/quotes.ini:4: D:\\TRADE\\PRICEL~1\\COFFEE~1.TXT
+        meant Price Lists/Coffee 2020.txt
+
+    NOT CONFIRMED
+      the disk shows no aliases
+    """
+
+  surveyed = """
+    Settings files read: 1
+    References: 3
+      could reach the wrong file: 1
+      could fail: 1
+      safe: 1
+    Folders at risk: 1
+
+    COULD REACH THE WRONG FILE
+      bin/quotes.ini:4: D:\\TRADE\\PRICEL~1\\COFFEE~1.TXT
+        meant Price Lists/Coffee 2020.txt
+        expected to open Price Lists/Coffee 2019.txt
+
+    COULD FAIL
+      bin/quotes.ini:3: D:\\TRADE\\PRICEL~1\\COFFEE~3.TXT
+        meant Price Lists/Coffee 2019.txt
+        expected to open nothing
+
+    SAFE
+      bin/quotes.ini:2: ..\\TRADEL~1.TXT
+        meant Trade ledger.txt
+
+    FOLDER Price Lists
+      Competing names:
+        Coffee 2019.txt: was COFFEE~3.TXT, expected COFFEE~1.TXT
+          mentioned in bin/quotes.ini
+        Coffee 2020.txt: was COFFEE~1.TXT, expected COFFEE~2.TXT
+          mentioned in bin/quotes.ini
+      Create in this order:
+        1. Coffee 2020.txt -> COFFEE~1.TXT
+        2. placeholder: COFFEE~2.TXT
+        3. Coffee 2019.txt -> COFFEE~3.TXT
+        Then delete the placeholders.
+    """
+
+  with_price_lists(() => {
+    expect run_command(copy_trade) == outcome(3, printed)
+    expect read_file("new/Price Lists/Coffee 2019.txt") == "2019\n"
+    expect run_command(copy_trade) == refusal("new isn't empty")
+
+    // Without --copy-to, the copy is judged for every order like any other tree.
+    expect run_command("{inputs} {root} new") == outcome(1, surveyed)
+  })
 }
