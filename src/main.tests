@@ -1496,3 +1496,275 @@ test "a copy gives the aliases back, and its references are judged for that orde
     expect run_command("{inputs} {root} new") == outcome(1, surveyed)
   })
 }
+
+test "a hashed alias is lost, and the rest of its folder's are given back" with scenarios {
+  rows = """
+    Price Lists,PRICEL~1
+    Coffee main.txt,COFFEE~1.TXT
+    Price Lists/Coffee 2020.txt,COFFEE~1.TXT
+    Price Lists/Coffee 2019.txt,COFFEE~2.TXT
+    Price Lists/Coffee 2018.txt,COFFEE~3.TXT
+    Price Lists/Coffee 2017.txt,COFFEE~4.TXT
+    Price Lists/Coffee 2016.txt,CO3F2A~1.TXT
+    Price Lists/Coffee 2015.txt,CO91B0~1.TXT
+    """
+
+  lines = """
+    type D:\\TRADE\\PRICEL~1\\COFFEE~4.TXT
+    type D:\\TRADE\\PRICEL~1\\CO3F2A~1.TXT
+    type D:\\TRADE\\PRICEL~1\\COFFEE~?.TXT
+    type COFFEE~1.TXT
+    """
+
+  printed = """
+    Entries copied: 9
+    Aliases given back: 6
+    Confirmed on the disk: 0
+    Settings files read: 1
+    References: 4
+      could fail: 1
+      not judged: 1
+      safe: 2
+
+    COULD FAIL
+      run.bat:2: D:\\TRADE\\PRICEL~1\\CO3F2A~1.TXT
+        meant Price Lists/Coffee 2016.txt
+        expected to open nothing
+
+    NOT JUDGED
+      run.bat:3: D:\\TRADE\\PRICEL~1\\COFFEE~?.TXT
+        its alias is only partly written
+
+    SAFE
+      run.bat:1: D:\\TRADE\\PRICEL~1\\COFFEE~4.TXT
+        meant Price Lists/Coffee 2017.txt
+      run.bat:4: COFFEE~1.TXT
+        meant Coffee main.txt
+
+    ALIASES LOST
+      Price Lists/Coffee 2015.txt: was CO91B0~1.TXT
+      Price Lists/Coffee 2016.txt: was CO3F2A~1.TXT
+
+    NOT CONFIRMED
+      the disk shows no aliases
+    """
+
+  with_trade(
+    rows,
+    [
+      ("trade/Coffee main.txt", "x\n"),
+      ("trade/Price Lists/Coffee 2020.txt", "x\n"),
+      ("trade/Price Lists/Coffee 2019.txt", "x\n"),
+      ("trade/Price Lists/Coffee 2018.txt", "x\n"),
+      ("trade/Price Lists/Coffee 2017.txt", "x\n"),
+      ("trade/Price Lists/Coffee 2016.txt", "x\n"),
+      ("trade/Price Lists/Coffee 2015.txt", "x\n"),
+    ],
+    () => {
+      write_file("rule.json", `{"last_number":4}`)
+      write_file("trade/run.bat", "{lines}\n".replace("\n", "\r\n"))
+      expect run_command(copy_trade) == outcome(1, printed)
+    },
+  )
+}
+
+test "a copy keeps other files off the aliases that are lost or gone" with scenarios {
+  rows = """
+    Summary 2018.txt,REPORT~1.TXT
+    Report 2019.txt,REPORT~2.TXT
+    Report 2020.txt,REPORT~3.TXT
+    Tea list.txt,TEALIS~1.TXT
+    """
+
+  lines = """
+    a=D:\\TRADE\\REPORT~1.TXT
+    b=D:\\TRADE\\REPORT~2.TXT
+    c=D:\\TRADE\\REPORT~3.TXT
+    d=D:\\TRADE\\REPORT~4.TXT
+    e=D:\\TRADE\\TEALIS~1.TXT
+    """
+
+  printed = """
+    Entries copied: 6
+    Aliases given back: 1
+    Confirmed on the disk: 0
+    Settings files read: 1
+    References: 5
+      could reach the wrong file: 2
+      could fail: 2
+      safe: 1
+    In the table but not in the tree: 1
+
+    COULD REACH THE WRONG FILE
+      app.ini:4: D:\\TRADE\\REPORT~4.TXT
+        the table doesn't say what it meant
+        expected to open Report 1999.txt
+      app.ini:5: D:\\TRADE\\TEALIS~1.TXT
+        meant Tea list.txt
+        expected to open TEALIS~1.TXT
+
+    COULD FAIL
+      app.ini:1: D:\\TRADE\\REPORT~1.TXT
+        meant Summary 2018.txt
+        expected to open nothing
+      app.ini:2: D:\\TRADE\\REPORT~2.TXT
+        meant Report 2019.txt
+        expected to open nothing
+
+    SAFE
+      app.ini:3: D:\\TRADE\\REPORT~3.TXT
+        meant Report 2020.txt
+
+    IN THE TABLE BUT NOT IN THE TREE
+      Report 2019.txt
+
+    ALIASES LOST
+      Summary 2018.txt: was REPORT~1.TXT
+      Tea list.txt: was TEALIS~1.TXT
+
+    NOT CONFIRMED
+      the disk shows no aliases
+    """
+
+  with_trade(
+    rows,
+    [
+      ("trade/Summary 2018.txt", "x\n"),
+      ("trade/Report 2020.txt", "x\n"),
+      ("trade/Report 1999.txt", "x\n"),
+      ("trade/Tea list.txt", "x\n"),
+      ("trade/TEALIS~1.TXT", "x\n"),
+    ],
+    () => {
+      write_file("trade/app.ini", "{lines}\n")
+      expect run_command(copy_trade) == outcome(1, printed)
+    },
+  )
+}
+
+test "a lost alias that nothing mentions leaves a copy all clear" with scenarios {
+  rows = """
+    Summary 2018.txt,REPORT~1.TXT
+    """
+
+  printed = """
+    Entries copied: 3
+    Aliases given back: 0
+    Confirmed on the disk: 0
+    Settings files read: 1
+    References: 0
+
+    ALIASES LOST
+      Summary 2018.txt: was REPORT~1.TXT
+    """
+
+  with_trade(rows, [("trade/Summary 2018.txt", "x\n"), ("trade/bin/app.ini", "[files]\n")], () => {
+    expect run_command(copy_trade) == outcome(0, printed)
+  })
+}
+
+// Returns each path on the machine's disk, with the contents of those that are files.
+fn whole_disk() -> List<(Text, List<u8>?)> {
+  main_host().run_function(() => {
+    paths = io.walk(".", _ => true) catch e { panic("{e}") }
+    paths.map(entry => (entry.name, main_host().edit_disk(disk => copy disk.files.get(entry.name))))
+  })
+}
+
+fn expect_refused(arguments: Str, message: Str) {
+  before = whole_disk()
+  expect run_command(arguments) == refusal(message)
+  expect whole_disk() == before
+}
+
+test "a copy to the wrong place is refused, and writes nothing" with scenarios {
+  (path, reason) = each(
+    ("trade/bin/new", "is the tree, or is inside the tree"),
+    ("trade", "is the tree, or is inside the tree"),
+    ("rule.json", "isn't a folder"),
+    ("full", "isn't empty"),
+    ("nowhere/new", "can't be made, since its parent folder doesn't exist"),
+  )
+
+  with_price_lists(() => {
+    write_file("full/file", "")
+    expect_refused("{inputs} {root} --copy-to {path} trade", "{path} {reason}")
+  })
+}
+
+test "a tree with names that differ only in case isn't copied" with scenarios {
+  files = [
+    ("trade/Report main.txt", "x\n"),
+    ("trade/old/Notes.txt", "a\n"),
+    ("trade/old/NOTES.TXT", "b\n"),
+  ]
+  with_trade("Report main.txt,REPORT~1.TXT", files, () => {
+    expect_refused(copy_trade, "old/NOTES.TXT and old/Notes.txt differ only in case")
+  })
+}
+
+test "a tree with a folder that can't be listed isn't copied" with scenarios {
+  with_price_lists(() => {
+    main_host().edit_disk(disk => disk.denied = ["trade/bin"])
+    expect run_command(copy_trade) == refusal("trade/bin can't be listed: access is denied")
+    expect not main_host().edit_disk(disk => disk.is_folder("new"))
+  })
+}
+
+test "a wrong argument, table or rule stops a copy before it writes" with scenarios {
+  with_price_lists(() => {
+    expect_refused("{copy_trade} lost.ini", "lost.ini: no such file or folder")
+    write_file("aliases.csv", "path,alias\na b,AB~1\na b,AB~2\n")
+    expect_refused(copy_trade, "aliases.csv:3: a b already has the alias AB~1")
+    write_file("rule.json", `{"first_number": 5, "last_number": 4}`)
+    expect_refused(copy_trade, "rule.json: first_number is above last_number")
+  })
+}
+
+test "a file that can't be read leaves the copy incomplete" with scenarios {
+  with_price_lists(() => {
+    main_host().edit_disk(disk => disk.denied = ["trade/Price Lists/Coffee 2019.txt"])
+    expect run_command(copy_trade)
+      == refusal("the copy is incomplete: trade/Price Lists/Coffee 2019.txt: access is denied")
+    expect read_file("new/Price Lists/COFFEE~2.TXT") is none
+  })
+}
+
+test "whichever change fails, the copy says so, and touches nothing else" with scenarios {
+  with_price_lists(() => {
+    before = whole_disk()
+    changes_that_pass = each(0..40)
+    main_host().edit_disk(disk => disk.failing_changes = [changes_that_pass])
+    run = run_command(copy_trade)
+    has_failed = main_host().edit_disk(disk => disk.failing_changes.is_empty())
+
+    // The range has to take in every change that a copy makes.
+    if changes_that_pass is 0 | 39 { expect has_failed == (changes_that_pass == 0) }
+
+    after = whole_disk()
+    expect after.filter(entry => not entry.0.starts_with("new")) == before
+    if has_failed {
+      expect run.exit_code == 2 and run.stdout == ""
+      expect run.stderr.contains("shortnames: the copy is incomplete: new")
+    } else {
+      expect run.exit_code == 3
+    }
+
+    // A placeholder is only left if deleting it is what failed.
+    placeholder = "new/Price Lists/COFFEE~2.TXT"
+    expect read_file(placeholder) is none or run.stderr.contains("incomplete: {placeholder}: ")
+  })
+}
+
+test "whatever goes wrong, a copy that's reported is whole, even after a power cut" with scenarios {
+  with_price_lists(() => {
+    originals = whole_disk().filter(entry => entry.0.starts_with("trade"))
+    var exit_code = 0
+    simulate(() => exit_code = run_command(copy_trade).exit_code)
+    if exit_code is not 0 | 1 | 3 { return }
+
+    scenarios.power_loss()
+    expect whole_disk().filter(entry => entry.0.starts_with("new"))
+      == originals.map(((path, contents)) => ("new{path.trim_prefix("trade")}", contents))
+  })
+}
