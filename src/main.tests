@@ -1,8 +1,10 @@
 // These tests run the real main on a simulated machine.
+import file_details
 import json
 import sim
 import server/scenarios { CommandResult, main_host, read_file, run_command, write_file }
 import ./competition { FolderAtRisk }
+import ./copy_survey { LostAlias }
 import ./draw
 import ./findings { Expected, Finding, Judgement, Verdict }
 import ./model
@@ -1767,4 +1769,93 @@ test "whatever goes wrong, a copy that's reported is whole, even after a power c
     expect whole_disk().filter(entry => entry.0.starts_with("new"))
       == originals.map(((path, contents)) => ("new{path.trim_prefix("trade")}", contents))
   })
+}
+
+fn has_twins(world: World) -> Bool {
+  world.folders().any(id => model.has_twins(world.children(id).map(at => world.entries[at].name)))
+}
+
+// Puts a link in the place of some of the entries that are gone, and returns their paths.
+fn plant_links(world: World) -> List<Text> {
+  paths = world
+    .ids_where(entry => entry.history is :gone and world.entries[entry.parent].history is not :gone)
+    .filter(_ => draw.one_in(2))
+    .map(id => world.path(id))
+  main_host().run_function(
+    () => for path in paths {
+      file_details.make_symlink("elsewhere", system.any_path("tree/{path}")) catch e {
+        panic("{e}")
+      }
+    }
+  )
+
+  paths
+}
+
+test "in a copy, each verdict is what the path opens there, and links count as gone" (_seed: u8)
+    with scenarios {
+  world = worlds.any_world().planned()
+  references = List.filled_by(8, _ => world.any_reference()).filter_map(reference => reference)
+  with_world(world, references, () => {
+    links = plant_links(world)
+    arguments = "{inputs} {worlds.roots} --json --copy-to new tree"
+    if has_twins(world) {
+      before = whole_disk()
+      run = run_command(arguments)
+      expect run.exit_code == 2 and run.stderr.ends_with(" differ only in case\n")
+      expect whole_disk() == before
+      return
+    }
+
+    run = run_command(arguments)
+    copied = json.decode<CopySurvey>(run.stdout)
+    expect_copy_of(world, copied)
+    expect copied.not_copied == links.sorted()
+    for at, reference in references {
+      on_line = copied.survey.value.references.filter(finding => finding.line == at + 1)
+      truth = true_verdict(world, reference.path)
+      if truth is not :safe {
+        expect not on_line.is_empty() and run.exit_code != 0
+        expect on_line.all(finding => finding.judgement.verdict != :safe)
+      }
+
+      if not reference.start.is_exact { continue }
+      [finding] = on_line else panic("line {at + 1} has one reference")
+      if reference.start is :relative
+          and truth is :safe
+          and not is_safe_from_anywhere(world, reference.path.names) {
+        expect finding.judgement == Judgement { verdict: :not_judged, doubt: :other_folder }
+      } else {
+        expect_exactly_right(world, reference.path, finding)
+      }
+
+      expect truth is :safe or run.exit_code == 1
+    }
+  })
+}
+
+fn expect_copy_of(world: World, copied: CopySurvey) {
+  ids = world.ids_where(entry => entry.history is not :gone)[1..]
+  expect whole_disk()
+      .filter_map(entry => entry.0.strip_prefix("new/").map(path => Text(path)))
+      .sorted()
+    == ids.map(id => world.path(id)).sorted()
+
+  var lost = List<LostAlias>(), given_back = List<Text>()
+  for id in ids {
+    entry = world.entries[id]
+    alias = entry.alias else continue
+    if model.is_lost(world.rule, world.recorded(entry.parent), model.File {
+      name: entry.name,
+      alias,
+    }) {
+      lost.push(LostAlias { path: world.path(id), alias })
+    } else {
+      given_back.push(world.path(id))
+    }
+  }
+
+  expect copied.entries_copied == ids.size and copied.aliases_given_back == given_back.size
+  expect copied.aliases_lost == lost.sorted_by(entry => entry.path[..])
+  expect copied.not_confirmed.map(entry => entry.path) == given_back.sorted()
 }

@@ -183,6 +183,28 @@ pub fn is_good_copy(rule: Rule, recorded: Table, copied: [File]) -> Bool {
     })
 }
 
+// Returns the finished copy that --copy-to makes, worked out with no order of steps. An owner keeps
+// each alias that it tries before its own in use. The other files then take what's left, in turn.
+pub fn planned_copy(rule: Rule, recorded: Table) -> List<File> {
+  var used = recorded.gone + recorded.files.flat_map(file => [upper(file.name), file.alias else ""])
+  owners =
+    recorded.files.filter(file => file.alias is not none and not is_lost(rule, recorded, file))
+  for owner in owners {
+    tried = candidates(rule, owner.name)
+    used.append(tried.first_items(tried.find(owner.alias else "") else panic("it isn't lost")))
+  }
+
+  var files = copy owners
+  for file in recorded.files {
+    if owners.has(file) { continue }
+    alias: Text? = candidates(rule, file.name).first_where(alias => not used.has(alias))
+    if alias is some(given) { used.push(given) }
+    files.push(File { name: file.name, alias })
+  }
+
+  files
+}
+
 pub fn has_twins(names: [Text]) -> Bool { Set.of(names.map(name => upper(name))).size < names.size }
 
 // One step of an order. A placeholder is deleted at the end.

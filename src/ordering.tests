@@ -194,8 +194,11 @@ test "without its lost aliases, any folder has an order, unless names differ onl
   members = recorded.files.map(file => Member { name: file.name, alias: file.alias })
   kept = Folder { members, retired: recorded.gone }.without_lost_aliases(samples.rule_of(rule))
   match propose(samples.rule_of(rule), kept) {
-    :order(steps) =>
-      expect model.is_good_copy(rule, recorded, model.follow(rule, samples.model_steps(steps)))
+    :order(steps) => {
+      copied = model.follow(rule, samples.model_steps(steps))
+      expect model.is_good_copy(rule, recorded, copied)
+      expect model.planned_copy(rule, recorded).all(file => copied.has(file))
+    }
     :impossible(_) => expect model.has_twins(members.map(member => member.name))
   }
 }

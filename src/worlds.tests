@@ -131,6 +131,18 @@ pub fn World.recorded(self, folder: Size) -> model.Table {
   model.Table { files, gone: gone.map(entry => entry.alias else model.upper(entry.name)) }
 }
 
+// Returns the same world, with just the one copy that --copy-to makes.
+pub fn World.planned(self) -> World {
+  var world = copy self
+  for folder in @folders() {
+    var recorded = @recorded(folder)
+    recorded.files.sort_by(file => model.upper(file.name))
+    world.copies[folder] = [model.planned_copy(@rule, recorded)]
+  }
+
+  world
+}
+
 // Returns true if some order of copying finds this entry's name in use.
 pub fn World.may_clash(self, id: Size) -> Bool {
   entry = @entries[id]
