@@ -13,6 +13,20 @@ const private_folder = 0o700
 // The destination has to be an empty folder, or missing. Returns the aliases that were given back
 // under the rule, but don't open their owners on the disk.
 pub fn make(source: io.Folder, to: Path, tree: Tree, plan: Plan) -> List<Unconfirmed> {
+  // Nothing is renamed, saved under a temporary name or opened to be written over.
+  claim never uses files except [
+    files.read,
+    file_details.make_folder,
+    file_details.set_metadata,
+    io.Folder.open_to_edit,
+    io.Folder.create_new,
+    io.Folder.make_folders,
+    io.Folder.remove,
+    io.Folder.sync_tree,
+    io.File.add,
+    io.File.close,
+  ]
+
   is_new = not io.exists(to)
   if is_new { file_details.make_folder(to, private_folder) }
   target = io.Folder.open_to_edit(to)
@@ -40,8 +54,20 @@ pub fn make(source: io.Folder, to: Path, tree: Tree, plan: Plan) -> List<Unconfi
 
 // Creates one folder's entries. Those that are folders are left empty.
 fn fill(from: io.Folder, into: io.Folder, tree: Tree, steps: [Step]) {
+  // Only placeholders that were made here are deleted, and none is passed over, whatever fails.
+  claim before io.Folder.remove(_, name, _) {
+    any make_placeholder(_, made) returned _ { made == name }
+  }
+
+  claim after make_placeholder(_, made) returned _ { io.Folder.remove(path: made) called }
+  claim if succeeds {
+    copy_entry never failed and make_placeholder never failed and io.Folder.remove never failed
+  }
+
   var placeholders = List<Text>(), failure: io.Error? = none
   for step in steps {
+    invariant every make_placeholder(_, made) returned _ { placeholders.has(made) }
+
     match step {
       :create(id) => copy_entry(from, into, tree, id)
       :placeholder(name) => {
@@ -54,7 +80,11 @@ fn fill(from: io.Folder, into: io.Folder, tree: Tree, steps: [Step]) {
     }
   }
 
-  for name in placeholders {
+  for done, name in placeholders {
+    invariant after make_placeholder(_, made) returned _ {
+      placeholders[done..].has(made) or io.Folder.remove(path: made) called
+    }
+
     into.remove(name, durable: false) catch e { failure = failure else e }
   }
 

@@ -125,6 +125,21 @@ fn run_survey(options: Options) -> Survey {
 
 // All that can refuse the copy comes before its first write.
 fn run_copy(options: Options, to: cli.File) -> CopySurvey {
+  claim before copying.make(_, _, _, _) {
+    last destination.refusal returned none
+      and disk.has_listed_all_it_tried()
+      and Plan.new returned _
+      and judge_references returned _
+  }
+
+  // Nothing that was found is dropped on the way to the report.
+  claim if succeeds {
+    (last judge_references returned judged and result.survey.value == judged)
+      and (last copying.make returned looked_up and result.not_confirmed == looked_up)
+      and last Plan.new returned planned
+      and result.not_copied.size == planned.left_out.size
+  }
+
   Inputs { rule, root, tree, gaps } = read_inputs(options)
   if destination.refusal(to.path(), options.tree.path()) is some(refusal) {
     fail BadInput { message: "{to.text()} {refusal.message}" }
@@ -166,6 +181,13 @@ fn main() -> u8 {
   claim if result == 0 and run_survey called {
     (last run_survey returned survey and survey.conclusion() is :all_clear) and has_missed_nothing()
   }
+
+  // A copy only ends with 0 if it's all clear, and ends with 2 if it fails.
+  claim if result == 0 and run_copy called {
+    last run_copy returned copied and copied.conclusion() is :all_clear
+  }
+
+  claim result == 2 or copying.make never failed
 
   options = cli.read<Options>("shortnames") catch e { return cli.report(e) }
   outcome = run(options) catch failure {
