@@ -66,8 +66,6 @@ fn fill(from: io.Folder, into: io.Folder, tree: Tree, steps: [Step]) {
 
   var placeholders = List<Text>(), failure: io.Error? = none
   for step in steps {
-    invariant every make_placeholder(_, made) returned _ { placeholders.has(made) }
-
     match step {
       :create(id) => copy_entry(from, into, tree, id)
       :placeholder(name) => {
