@@ -45,10 +45,9 @@ pub fn make(source: io.Folder, to: Path, tree: Tree, plan: Plan) -> List<Unconfi
     keep_details(details_of(source, path), target, path)
   }
 
-  if is_new { keep_details(details_of(source, ""), target, "") }
-
-  // Many disks only report a failed write now.
+  // Many disks only report a failed write now. The top's permissions could shut this out too.
   target.sync_tree()
+  if is_new { keep_details(details_of(source, ""), target, "") }
   unconfirmed
 }
 

@@ -106,3 +106,22 @@ test "what has a name already is never replaced, merged or deleted" {
     .all(name => name == "new/a.txt")
   expect Fs.files[path] == "mine".bytes
 }
+
+test "a copy can be made on a disk that's like FAT" {
+  make_tree()
+  Fs.file_system = 0x4d44
+  Fs.ignores_case = true
+  Fs.fixed_mode = 0o755
+  Fs.can_sync_folders = each(true, false)
+  copy_tree()
+  expect paths_in("new") == entries
+}
+
+test "another user's folder is copied, though its permissions shut out the copy's owner" {
+  make_tree()
+  path = each("", "/Price Lists")
+  file_details.chown(system.any_path("tree{path}"), 7, 7)
+  file_details.chmod(system.any_path("tree{path}"), each(0o055, 0o455))
+  copy_tree()
+  expect Fs.files["new/Price Lists/Coffee A.txt"] == "arabica".bytes
+}
