@@ -5,7 +5,8 @@ numbers are given out in creation order, so a copy of the tree may give them out
 
 Given the alias rule, the tree and the old alias table, `shortnames` finds the names that compete
 and the settings files that mention them. It ranks the endangered references, and proposes an order
-of creation that gives each alias back to its owner. It changes nothing.
+of creation that gives each alias back to its owner. With `--copy-to` it makes the copy in that
+order, and otherwise it changes nothing.
 
 ## Running it
 
@@ -49,6 +50,7 @@ under its final name. A placeholder is an empty file with the name that's shown.
 | `--root PATH` | A path by which the old programs reach the tree's top. Repeat it for each drive or share. Without it, full paths are placed by a guess, and marked so. |
 | `--order NAME` | `name` (the default), `listing` (as the system lists the folder) or `inode`. |
 | `--settings PATTERN` | Also read the files whose names match, as in `'*.prg'`. It can be repeated. One that matches the name of no file in the tree, like `.prg` or `'bin/*.prg'`, is listed under NOT SURVEYED. |
+| `--copy-to DEST` | Copy the tree's contents into DEST, and judge the references for that copy. See below. |
 | `--json` | Print the same survey as JSON. |
 | `FILE...`, after the tree | Settings files from elsewhere, such as an exported registry. |
 
@@ -87,6 +89,60 @@ properties, ps1, reg, toml, udl, vbs, xml, yaml and yml.
 | 2 | An argument, the rule or the table is wrong, or the report couldn't be written. |
 | 3 | No danger was found, but something couldn't be read or judged, or a pattern matched no file. |
 
+## Making the copy
+
+    tmp/main --rule example/rule.json --table example/aliases.csv --root 'D:\TRADE' \
+      --copy-to tmp/new example/trade
+
+On a disk that has no aliases, such as ext4, that prints:
+
+    Entries copied: 6
+    Aliases given back: 4
+    Confirmed on the disk: 0
+    Settings files read: 1
+    References: 3
+      safe: 3
+
+    SAFE
+      bin/quotes.ini:2: ..\TRADEL~1.TXT
+        meant Trade ledger.txt
+      bin/quotes.ini:3: D:\TRADE\PRICEL~1\COFFEE~3.TXT
+        meant Price Lists/Coffee 2019.txt
+      bin/quotes.ini:4: D:\TRADE\PRICEL~1\COFFEE~1.TXT
+        meant Price Lists/Coffee 2020.txt
+
+    NOT CONFIRMED
+      the disk shows no aliases
+
+DEST is an empty folder, or a new one whose parent exists, outside the tree. Nothing is written if
+it isn't, if two names in a folder differ only in case, if a folder can't be listed, or if an
+argument, the rule or the table is wrong.
+
+Each folder is filled as a proposed order would have it, and its placeholders are then deleted.
+Files and folders keep their contents, modification times and, where the disk allows, permissions.
+References are judged for this one copy, under the rule. What's left to mend follows them:
+
+| Section | What it lists |
+|-|-|
+| NOT COPIED | Links, pipes and devices. They count as gone for aliases and references. |
+| ALIASES LOST | Each recorded alias that the rule never gives to its owner, or that's now another entry's name. The folder's other aliases are still given back. |
+| NOT CONFIRMED | Each alias that was given back, but opens nothing or another file when it's looked up in DEST. The rule may be wrong for that disk. |
+
+With `--json`, the survey has no `folders`. Beside it are `entries_copied`, `aliases_given_back`,
+`confirmed_on_the_disk`, `not_copied`, `aliases_lost`, `not_confirmed` and `disk_shows_no_aliases`.
+
+| Exit code | Meaning for a copy |
+|-|-|
+| 0 | None of the below. Aliases that no reference uses may have been lost. |
+| 1 | A reference is endangered, or an alias that was looked up opens another file. |
+| 2 | The copy was refused, a read or a write failed and it's incomplete, or the report couldn't be written. |
+| 3 | No danger was found, but something wasn't judged, surveyed, copied or confirmed. |
+
+**Nothing has been tried on a disk with real aliases,** FAT or NTFS, since none could be mounted
+where this was written. Real copies were made on ext4, where the kernel showed the names being
+created and deleted in the planned order. The lookups were tested with hard links in place of
+aliases. So try a small tree on the real disk first, and see that all its aliases are confirmed.
+
 ## The table and the rule
 
 The table is CSV with the columns `path` and `alias`, as in example/aliases.csv. A path is made of
@@ -116,7 +172,16 @@ characters beyond ASCII, counts as an alias too.
 ## How far to trust it
 
 Proved, with where each proof stops:
-- The survey only reads files.
+- Without `--copy-to`, the program only reads files.
+- A copy only begins once DEST has passed its check, every folder has been listed, and the plan and
+  the survey are made. It never renames anything. The check of DEST itself is only tested.
+- An alias is given up just when the rule can't give it to its owner, or it's an entry's name. The
+  folder then has an order, unless two names differ only in case. Telling what the rule can give,
+  and listing the lost aliases, are only tested.
+- Filling a folder deletes only placeholders that it made, tries to delete each one whatever has
+  failed, and fails if any step did. A copy that fails ends with exit code 2.
+- A copy only ends with exit code 0 if its survey is all clear, and nothing is listed as not copied
+  or not confirmed. Making those two lists is only tested.
 - The simulated folder never gives out an alias that's in use. A long name gets the lowest free
   number of any length, with the letters that fit beside it, and runs out only if none is free.
   Which names are long, which letters and extension they start from, and how case is ignored are
@@ -127,7 +192,7 @@ Proved, with where each proof stops:
 - A reference is only called safe if the forecast leaves each name on its route to its old owner
   alone, and the route leaves out none of its aliases. For a guess, that holds at each of the places
   that fit best, and the verdict is never milder than at any of them. Finding the places, and that
-  the forecast covers every order of copying, are only tested.
+  the forecast covers every order of copying, or matches the copy that's made, are only tested.
 - A relative path is only called safe if the same holds from each folder where its names were found.
   Finding those folders is only tested.
 - A path that's found to be partly written is never called safe, and no doubt takes the place of an
@@ -144,8 +209,10 @@ Proved, with where each proof stops:
   isn't judged safe, and no name that may clash. It only ends with exit code 0 then.
 
 Checked on every run:
-- Each order is replayed on the simulated folder before it's printed. It has to create every entry
-  once, give each recorded alias to its owner, and give none to another file.
+- Each order is replayed on the simulated folder before it's printed or followed. It has to create
+  every entry once, give each recorded alias to its owner, and give none to another file. In a copy,
+  a lost alias goes to no file, unless it's that file's own name.
+- The runtime lets the program change nothing but DEST, by the limits in package.stet.
 
 Only tested, against plain models that call none of the program's code, on drawn rules and names:
 - The aliases that names get, with letters beyond ASCII and each field of the rule varied.
@@ -158,6 +225,8 @@ Only tested, against plain models that call none of the program's code, on drawn
   gets the verdict of an endangered folder before it.
 - That each order works with no spare placeholder, that a search of all orders finds none for a
   refused folder, and that a folder with no entry in the report keeps its aliases in every order.
+- A copy's entries, its lost aliases and its verdicts, against the one finished copy, with links in
+  place of some entries.
 - Finding references, against a scan with no shortcuts. That scan follows the same special cases,
   so other tests ask only that a recorded alias which is set apart is found. It doesn't know partly
   written names, so beside one it only checks that each path is still judged by the same names.
@@ -169,6 +238,8 @@ Only tested in other ways:
   mixed encodings is either read or listed as not surveyed.
 - That just the unreadable parts and the unmatched patterns are listed, and that a failing disk
   hides no danger.
+- That a copy keeps contents, times and permissions, replaces nothing, writes nothing when it's
+  refused, says that it's incomplete whichever write fails, and is whole once it's reported.
 - Reading the table, handing each stage's results to the next, and printing.
 
 ## Limits
@@ -189,6 +260,15 @@ Exit code 0 only speaks for the references that were found, as they were read.
   another reading could reach the wrong file.
 - An alias that's split over lines isn't found, and nor is an unrecorded `SALE5%~1.TXT`.
 
-It hasn't been compared with a real FAT or NTFS disk. Each settings file is read whole. A tree of
-190,000 files with as many references took 14 s, most of it for 9,000 competing sibling folders,
-whose cost grows with the square of their number. So does a tree's with its depth.
+A copy keeps no owners, access lists or extended attributes. Hard links become separate files, and a
+sparse file takes its full size. One that's killed, as by Ctrl-C, may leave placeholders. After that
+or a failure, empty DEST and start again. A lookup compares inode numbers, so a share that makes
+those up for each name would say that every alias opens another file.
+
+The rule hasn't been compared with a real FAT or NTFS disk. Each settings file is read whole, so it
+has to fit in memory even for a copy. Any other file is copied in pieces: one of 26 GB took 1 MB.
+
+A survey of 190,000 files with as many references took 14 s, most of it for 9,000 competing sibling
+folders, whose cost grows with the square of their number. So does a tree's with its depth. Copying
+5,000 clients in 130,000 steps took 5 s on ext4. FAT and network disks are synced a file at a time,
+which hasn't been timed. Paths beyond 4,095 bytes are slow: 700 levels took 19 s to copy.
