@@ -174,7 +174,7 @@ characters beyond ASCII, counts as an alias too.
 Proved, with where each proof stops:
 - Without `--copy-to`, the program only reads files.
 - A copy only begins once DEST has passed its check, every folder has been listed, and the plan and
-  the survey are made. It never renames anything. The check of DEST itself is only tested.
+  the survey are made. The check of DEST itself is only tested.
 - An alias is given up just when the rule can't give it to its owner, or it's an entry's name. The
   folder then has an order, unless two names differ only in case. Telling what the rule can give,
   and listing the lost aliases, are only tested.
@@ -238,8 +238,9 @@ Only tested in other ways:
   mixed encodings is either read or listed as not surveyed.
 - That just the unreadable parts and the unmatched patterns are listed, and that a failing disk
   hides no danger.
-- That a copy keeps contents, times and permissions, replaces nothing, writes nothing when it's
-  refused, says that it's incomplete whichever write fails, and is whole once it's reported.
+- That a copy keeps contents, times and permissions, renames and replaces nothing, writes nothing
+  when it's refused, says that it's incomplete whichever write fails, and is whole once it's
+  reported.
 - Reading the table, handing each stage's results to the next, and printing.
 
 ## Limits
