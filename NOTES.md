@@ -1,8 +1,10 @@
 # Notes
 
 ## Open questions
-- **Should a link or a pipe whose name differs from another only in case stop a copy?** It does,
-  since that's two such names in a folder, though it would be left out.
+- **Should an entry called `SYSTEM~1` at the tree's top stop a copy beside `System Volume
+  Information`?** It does, as `already there`, since under the rule that name opens the folder.
+- **May the tree, or a `FILE`, be inside a folder that's already in DEST?** It may, as when files are
+  rescued from `lost+found`. What the command line names is read, and nothing else in there is.
 
 ## Rules that must always hold
 1. If I follow a proposed order, every file gets exactly the alias that the table records, and no
@@ -20,10 +22,12 @@
 9. A survey with a partly written alias, or a pattern that matched nothing, never ends with exit
    code 0.
 10. Under the rule, a finished copy gives every alias that isn't lost back to its owner, and no
-    recorded alias to another entry, unless that's its own name. No placeholder is left.
+    recorded alias to another of its entries, unless that's its own name. No placeholder is left.
 11. A copy creates only its entries, under their final names, and its placeholders. It replaces
     nothing, and one that's refused writes nothing.
 12. A copy that a failed read or write has stopped says that it's incomplete, and ends with 2.
+13. The folders that were already in DEST, and all that's in them, are never changed.
+14. A copy into an empty or a new DEST is made and judged with no regard to such folders.
 
 ## Other rules
 - The rule is a JSON file, and the table is CSV.
@@ -113,7 +117,15 @@
   lost. They're kept off the lost aliases, and those of entries that are gone or left out.
 - An entry that's left out has no name in the copy, so it makes no alias lost. It's listed under NOT
   COPIED, and not under ALIASES LOST or IN THE TABLE BUT NOT IN THE TREE.
-- DEST may be a link to an empty folder. A link that leads nowhere isn't a folder.
+- A link or a pipe whose name differs from another only in case stops a copy, though it would be
+  left out. So does one at the tree's top with the name of a folder that's already in DEST.
+- DEST may be a link to a folder. A link that leads nowhere isn't a folder.
+- DEST may already hold folders called `System Volume Information`, `$RECYCLE.BIN` or `lost+found`,
+  in any case. They aren't opened or counted, and are listed under ALREADY THERE.
+- Those folders are taken to have the aliases that the rule gives them in an empty folder, in order
+  of name. A recorded alias that one of them has is lost, and its number needs no placeholder.
+- A reference that leads into one of them could reach the wrong file, since it can't be seen into.
+  That's so even if it meant a folder of the same name that's gone from the tree.
 - A new DEST gets the time and permissions of the tree's top. One that was there keeps its own
   permissions.
 - A copy belongs to whoever makes it. So a file only keeps a set-user-ID or set-group-ID bit if its
