@@ -1,7 +1,8 @@
 // Works out the one copy that --copy-to makes, before any of it is written.
-import ./ordering
+import ./directory { Directory }
+import ./ordering { Member }
 import ./rule { Rule, fold }
-import ./tree { Id, Tree }
+import ./tree { Id, Tree, top }
 
 pub type Step = create(Id) | placeholder(Text)
 
@@ -19,7 +20,38 @@ pub type Plan {
 // The paths of two entries whose names differ only in case.
 pub data Twins { first: Text, second: Text }
 
-// Every folder has to have been listed.
+// An entry of the tree's top, and the folder in the destination that has its name already.
+pub data Clash { entry: Text, folder: Text }
+
+// Returns the folded names and aliases of the folders that are already there, under the rule.
+fn names_in_use(rule: Rule, tree: Tree) -> Map<Text, Id> {
+  var directory = Directory.new(), in_use = Map<Text, Id>()
+  for id in tree.already_there {
+    name = tree.nodes[id].name
+    in_use[fold(name)] = id
+    if directory.create(rule, name) is :aliased(alias) { in_use[alias] = id }
+  }
+
+  in_use
+}
+
+// A folder's own name clashes with any entry's, and its alias only with one that would be created.
+pub fn find_clash(rule: Rule, tree: Tree) -> Clash? {
+  for folded, holder in names_in_use(rule, tree) {
+    folder = tree.nodes[holder].name
+    for id in tree.named(top, folded) {
+      entry = tree.nodes[id]
+      if entry.kind is :gone { continue }
+      if folded == fold(folder) or entry.kind is not :link | :special {
+        return Clash { entry: entry.name, folder }
+      }
+    }
+  }
+
+  none
+}
+
+// Every folder has to have been listed, and there mustn't be a clash.
 pub fn Plan.new(rule: Rule, tree: Tree) -> Plan {
   for node in tree.nodes {
     if tree.named(node.parent, fold(node.name)) is [first, second, ..] {
@@ -32,7 +64,7 @@ pub fn Plan.new(rule: Rule, tree: Tree) -> Plan {
     match node.kind {
       :folder => plan.add_folder(rule, tree, id)
       :link | :special => plan.left_out.push(id)
-      :file | :gone | :unseen => {}
+      :file | :gone | :unseen | :foreign => {}
       :unreadable => panic("every folder was listed")
     }
   }
@@ -41,7 +73,15 @@ pub fn Plan.new(rule: Rule, tree: Tree) -> Plan {
 }
 
 fn Plan.add_folder(edit self, rule: Rule, tree: Tree, folder: Id) {
-  recorded = ordering.recorded_folder(rule, tree, folder, kind => kind is :file | :folder)
+  var recorded = ordering.recorded_folder(rule, tree, folder, kind => kind is :file | :folder)
+  in_use = if folder == top { names_in_use(rule, tree) } else { Map<Text, Id>() }
+  for name, id in in_use {
+    @holders[(folder, name)] = id
+
+    // To the order, an alias that's in use is like a short name, which comes before any is given.
+    if rule.fits(name) { recorded.members.push(Member { name, alias: none }) }
+  }
+
   :order(proposed) = ordering.propose(rule, recorded.without_lost_aliases(rule))
     else panic("no names differ only in case")
 
@@ -49,6 +89,7 @@ fn Plan.add_folder(edit self, rule: Rule, tree: Tree, folder: Id) {
   for step in proposed {
     match step {
       :placeholder(name) => steps.push(:placeholder(name))
+      :create(name, _) if in_use.has(name) => {}
       :create(name, alias) => {
         id = tree.named(folder, fold(name))[0]
         steps.push(:create(id))

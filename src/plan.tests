@@ -33,3 +33,46 @@ test "names that differ only in case leave no plan" {
   tree = samples.tree_of(["old/Notes.txt", each("old/NOTES.TXT", "old/NOTES.TXT@")], "")
   expect Plan.new(Rule {}, tree) fails Twins { first: "old/Notes.txt", second: "old/NOTES.TXT" }
 }
+
+const system_folders: [Str] = ["$RECYCLE.BIN", "lost+found", "System Volume Information"]
+
+test "an alias that a folder in the destination has is lost, but only at the top" {
+  tree = samples.tree_of(
+    ["System files/System files", "System logs"],
+    "System files,SYSTEM~1\nSystem logs,SYSTEM~2\nSystem files/System files,SYSTEM~1",
+    system_folders,
+  )
+
+  plan = Plan.new(Rule {}, tree)
+  expect plan.orders[top] == [Step.create(3), :create(1)]
+  expect plan.given_back == [3, 2] and plan.lost == [1] and plan.entry_count() == 3
+  expect plan.holder(top, "SYSTEM~3") == 1
+  expect plan.holder(top, each("SYSTEM~1", "SYSTEM VOLUME INFORMATION")) == tree.already_there[2]
+}
+
+test "a number that a folder in the destination has needs no placeholder" {
+  tree = samples.tree_of(["Lost+found 2019"], "Lost+found 2019,LOST_F~3", system_folders)
+  expect Plan.new(Rule {}, tree).orders[top] == [Step.placeholder("LOST_F~2"), :create(1)]
+}
+
+test "an entry at the top clashes with a folder's name or its alias, in any case" {
+  (path, entry, folder) = each(
+    ("$Recycle.Bin/note.txt", "$Recycle.Bin", "$RECYCLE.BIN"),
+    ("LOST+FOUND", "LOST+FOUND", "lost+found"),
+    ("lost+found@", "lost+found", "lost+found"),
+    ("system~1/note.txt", "system~1", "System Volume Information"),
+  )
+
+  expect find_clash(Rule {}, samples.tree_of([path], "", system_folders)) == Clash { entry, folder }
+}
+
+test "what isn't created at the top doesn't clash" {
+  tree = samples.tree_of(
+    ["old/lost+found", "SYSTEM~1@", "SYSTEM~2"],
+    "System Volume Information,\nLOST_F~1,",
+    system_folders,
+  )
+
+  expect find_clash(Rule {}, tree) is none
+  expect Plan.new(Rule {}, tree).entry_count() == 3
+}

@@ -15,7 +15,7 @@ pub fn rule_of(model_rule: model.Rule) -> Rule {
 }
 
 // Makes the files at these paths, in this order. A name that ends in @ is a link.
-pub fn tree_of(paths: [Str], rows: Str) -> Tree {
+pub fn tree_of(paths: [Str], rows: Str, already_there: [Str] = []) -> Tree {
   var tree = Tree.new()
   for path in paths {
     names = path.split('/').list()
@@ -35,6 +35,7 @@ pub fn tree_of(paths: [Str], rows: Str) -> Tree {
   }
 
   alias_table.record_all("path,alias\n{rows}", edit tree) catch e { panic("{e.message}") }
+  for name in already_there { tree.add_already_there(name) }
   tree
 }
 

@@ -15,6 +15,7 @@ pub table Kind | is_copied: Bool | is_opaque: Bool {
   unreadable   | true            | true   // A folder that couldn't be listed.
   gone         | false           | false  // The table has it, and the tree doesn't.
   unseen       | false           | true   // The table has it, below a link or an unreadable folder.
+  foreign      | false           | true   // A folder that's already in the copy's destination.
 }
 
 pub data Node {
@@ -36,7 +37,8 @@ pub type Tree {
   // These are keyed by a folder and a folded name. Linux allows names that differ only in case.
   by_name: Map<(Id, Text), List<Id>> = Map(),
   by_alias: Map<(Id, Text), Id> = Map(),
-  pub readonly aliases: Set<Text> = Set(),  // Those of every folder, folded.
+  pub readonly aliases: Set<Text> = Set(),    // Those of every folder, folded.
+  pub readonly already_there: List<Id> = [],  // The foreign folders.
 }
 
 pub type Conflict = has_other_alias(Text) | has_other_owner(Text)
@@ -51,6 +53,13 @@ pub fn Tree.add(edit self, parent: Id, name: Str, kind: Kind) -> Id {
   @nodes[parent].children.push(id)
   @by_name.get_or_insert((parent, fold(name)), []).push(id)
   id
+}
+
+// A path can end up in such a folder after the copy. But it wasn't on the old disk, so it isn't one
+// of the top's children, and no name in the tree leads to it.
+pub fn Tree.add_already_there(edit self, name: Str) {
+  @already_there.push(@nodes.size)
+  @nodes.push(Node { name, kind: :foreign, parent: top })
 }
 
 pub fn Tree.mark_unreadable(edit self, folder: Id) { @nodes[folder].kind = :unreadable }
