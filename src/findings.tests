@@ -2,7 +2,7 @@ import unicode
 import ./plan { Plan }
 import ./rule { Rule }
 import ./samples
-import ./tree { top }
+import ./tree { Tree, top }
 
 fn findings_for(text: Str) -> Findings {
   forecast = samples.forecast(
@@ -607,6 +607,10 @@ fn judged_in_copy(text: Str) -> Judgement {
       """,
   )
 
+  judged_by_plan(tree, text)
+}
+
+fn judged_by_plan(tree: Tree, text: Str) -> Judgement {
   forecast = Forecast.of_plan(Rule {}, tree, Plan.new(Rule {}, tree))
   var findings = Findings.new(forecast, [`D:\TRADE`])
   findings.add_file(forecast, "a.ini", top, text)
@@ -635,4 +639,42 @@ test "with a plan, a path to a link or through one fails" {
 test "with a plan, a path that may go through a link isn't taken for a safe one at the top" {
   expect judged_in_copy(each(`share\REPORT~1.TXT`, `%BASE%\share\REPORT~1.TXT`))
     == Judgement { verdict: :not_judged, doubt: :other_folder }
+}
+
+fn judged_beside_system_folders(text: Str) -> Judgement {
+  tree = samples.tree_of(
+    ["System files/Price list.txt", "System logs"],
+    """
+      System files,SYSTEM~1
+      System files/Price list.txt,PRICEL~1.TXT
+      System logs,SYSTEM~2
+      $RECYCLE.BIN/Old list.txt,OLDLIS~1.TXT
+      """,
+    ["$RECYCLE.BIN", "lost+found", "System Volume Information"],
+  )
+
+  judged_by_plan(tree, text)
+}
+
+test "a path that ends up in a folder that was already there could reach the wrong file" {
+  (text, meant, could_open) = each(
+    ("SYSTEM~1", "System files", "System Volume Information"),
+    (`D:\TRADE\SYSTEM~1\PRICEL~1.TXT`, "System files/Price list.txt", "System Volume Information"),
+    (`D:\TRADE\$RECYCLE.BIN\OLDLIS~1.TXT`, "$RECYCLE.BIN/Old list.txt", "$RECYCLE.BIN"),
+  )
+
+  expect judged_beside_system_folders(text)
+    == Judgement { verdict: :wrong_file, expected: :wrong_file, meant, could_open }
+}
+
+test "a folder that was already there isn't what an old path meant" {
+  expect judged_beside_system_folders(`D:\TRADE\LOST_F~1`)
+    == Judgement { verdict: :wrong_file, expected: :wrong_file, could_open: "lost+found" }
+  expect judged_beside_system_folders(`D:\TRADE\lost+found\REPORT~1.TXT`)
+    == Judgement { verdict: :not_judged, doubt: :nowhere }
+}
+
+test "a path that keeps out of the folders that were already there is safe" {
+  text = each("SYSTEM~2", `System files\PRICEL~1.TXT`)
+  expect judged_beside_system_folders(text).verdict == :safe
 }

@@ -58,7 +58,10 @@ pub fn Forecast.is_alias(self, name: Str) -> Bool {
 
 // Returns true if there's no telling what a path reaches below this entry. A plan leaves links out,
 // so there it reaches nothing, as below a folder that's gone.
-pub fn Forecast.is_opaque(self, id: Id) -> Bool { @plan is none and @tree.nodes[id].kind.is_opaque }
+pub fn Forecast.is_opaque(self, id: Id) -> Bool {
+  kind = @tree.nodes[id].kind
+  if @plan is none { kind.is_opaque } else { kind is :foreign }
+}
 
 fn Forecast.copied_namesakes(self, folder: Id, folded: Str) -> List<Id> {
   @tree.named(folder, folded).filter(id => @tree.nodes[id].kind.is_copied)

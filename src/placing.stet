@@ -28,7 +28,7 @@ pub fn Atlas.new(forecast: Forecast, roots: [Text]) -> Atlas {
   }
 
   for id, node in forecast.tree.nodes {
-    if id == top { continue }
+    if id == top or node.kind is :foreign { continue }
     atlas.called.get_or_insert(fold(node.name), []).push(id)
     atlas.vocabulary.add_name(forecast.rule, node.name)
     alias = node.alias else continue
