@@ -1,7 +1,7 @@
 // Makes the copy that a plan describes. No other module changes the disk.
 import file_details
 import io
-import unix { Metadata }
+import unix { FileControl, Metadata }
 import ./confirming { Unconfirmed }
 import ./plan { Plan, Step }
 import ./tree { Id, Tree, top }
@@ -10,8 +10,8 @@ import ./tree { Id, Tree, top }
 const private_file = 0o600
 const private_folder = 0o700
 
-// The destination has to be an empty folder, or missing. Returns the aliases that were given back
-// under the rule, but don't open their owners on the disk.
+// The destination has to be missing, or hold just the tree's `already_there`. Returns the aliases
+// that were given back under the rule, but don't open their owners on the disk.
 pub fn make(source: io.Folder, to: Path, tree: Tree, plan: Plan) -> List<Unconfirmed> {
   // Nothing is renamed, saved under a temporary name or opened to be written over.
   claim never uses files except [
@@ -22,7 +22,9 @@ pub fn make(source: io.Folder, to: Path, tree: Tree, plan: Plan) -> List<Unconfi
     io.Folder.create_new,
     io.Folder.make_folders,
     io.Folder.remove,
+    io.Folder.sync,
     io.Folder.sync_tree,
+    FileControl.sync_filesystem,
     io.File.add,
     io.File.close,
   ]
@@ -46,9 +48,38 @@ pub fn make(source: io.Folder, to: Path, tree: Tree, plan: Plan) -> List<Unconfi
   }
 
   // Many disks only report a failed write now. The top's permissions could shut this out too.
-  target.sync_tree()
+  if tree.already_there.is_empty() { target.sync_tree() } else { sync_copy(target, tree, plan) }
   if is_new { keep_details(details_of(source, ""), target, "") }
   unconfirmed
+}
+
+// Syncs what was copied. Syncing the target's whole tree would open the folders that were there.
+fn sync_copy(target: io.Folder, tree: Tree, plan: Plan) {
+  match FileControl.sync_filesystem(target.handle) {
+    :done => {}
+    :failed(:invalid) => {  // This disk has to be synced a file at a time, as FAT does.
+      sync_below(target, tree, plan, top)
+      target.sync()
+    }
+    :failed(reason) => fail target.error("", reason)
+    :timed_out | :canceled | :malformed => fail target.error("", :busy)
+  }
+}
+
+// Like sync_tree, this has to pass over what its owner may not read.
+fn sync_below(target: io.Folder, tree: Tree, plan: Plan, folder: Id) {
+  for step in plan.orders[folder] {
+    :create(id) = step else continue
+    path = tree.path(id)
+    if not may_owner_read(details_of(target, path)) { continue }
+    if tree.nodes[id].kind is :folder { sync_below(target, tree, plan, id) }
+    target.sync(path)
+  }
+}
+
+fn may_owner_read(details: Metadata) -> Bool {
+  needed = if details.kind is :folder { 0o500 } else { 0o400 }
+  (details.mode & needed) == needed
 }
 
 // Creates one folder's entries. Those that are folders are left empty.

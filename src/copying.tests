@@ -19,11 +19,12 @@ fn make_tree() {
   Fs.files["tree/Price Lists/Coffee B.txt"] = copy "blend".bytes
 }
 
-fn copy_tree() {
+fn copy_tree(already_there: [Str] = []) {
   source = io.Folder.open_to_read("tree")
   var gaps = List<Gap>()
   var tree = disk.read_tree(source, :name, edit gaps)
   alias_table.record_all(rows, edit tree)
+  for name in already_there { tree.add_already_there(name) }
   _ = make(source, "new", tree, Plan.new(Rule {}, tree))
 }
 
@@ -124,4 +125,43 @@ test "another user's folder is copied, though its permissions shut out the copy'
   file_details.chmod(system.any_path("tree{path}"), each(0o055, 0o455))
   copy_tree()
   expect Fs.files["new/Price Lists/Coffee A.txt"] == "arabica".bytes
+}
+
+// The first is synced all at once, and the second a file at a time.
+const ext4 = 0xef53
+const fat = 0x4d44
+
+fn make_tree_and_disk(file_system: Int) {
+  make_tree()
+  Fs.files["tree/a.txt"] = copy "top".bytes
+  Fs.files["new/lost+found/#12"] = []
+  Fs.file_system = file_system
+  Fs.denied = ["new/lost+found"]
+}
+
+test "a copy beside a folder that can't be opened survives a power cut" {
+  make_tree_and_disk(each(ext4, fat))
+  copy_tree(["lost+found"])
+  Disk.restart(each(0..9))
+  Fs.denied = []
+  expect paths_in("new") == entries + ["a.txt", "lost+found", "lost+found/#12"]
+  expect io.read_text("new/Price Lists/Coffee A.txt") == "arabica"
+  expect io.read_text("new/a.txt") == "top"
+}
+
+test "beside such a folder, an entry that shuts out the copy's owner is still copied" {
+  make_tree_and_disk(each(ext4, fat))
+  Fs.files["tree/old/older/b.txt"] = []
+  path = each("a.txt", "Price Lists", "Price Lists/Coffee A.txt", "old/older")
+  file_details.chown(system.any_path("tree/{path}"), 7, 7)
+  file_details.chmod(system.any_path("tree/{path}"), each(0o055, 0o455))
+  copy_tree(["lost+found"])
+  expect details("new/{path}").mode == details("tree/{path}").mode
+}
+
+test "beside such a folder, any sync that fails stops the copy" {
+  (file_system, syncs_that_pass) = each((ext4, 0), (fat, 0), (fat, 1), (fat, 2), (fat, 3), (fat, 4))
+  make_tree_and_disk(file_system)
+  Fs.syncs_before_failure = syncs_that_pass
+  expect copy_tree(["lost+found"]) fails io.Error { .. }
 }
