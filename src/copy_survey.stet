@@ -17,6 +17,7 @@ pub data CopySurvey {
   aliases_lost: List<LostAlias>,
   not_confirmed: List<Unconfirmed>,
   disk_shows_no_aliases: Bool,  // Some were looked up, and every one opens nothing.
+  already_there: List<Text>,
 }
 
 pub CopySurvey is Json
@@ -42,6 +43,7 @@ pub fn CopySurvey.new(
     aliases_lost: lost.sorted_by(entry => entry.path[..]),
     not_confirmed,
     disk_shows_no_aliases: missing > 0 and missing == plan.given_back.size,
+    already_there: tree.already_there.map(id => tree.nodes[id].name).sorted(),
   }
 }
 

@@ -24,8 +24,8 @@ const opens_other = Unconfirmed {
   opens: :another_file,
 }
 
-fn survey_of(links: [Str], not_confirmed: [Unconfirmed]) -> CopySurvey {
-  tree = samples.tree_of(files + links, rows)
+fn survey_of(links: [Str], not_confirmed: [Unconfirmed], already_there: [Str] = []) -> CopySurvey {
+  tree = samples.tree_of(files + links, rows, already_there)
   plan = Plan.new(Rule {}, tree)
   forecast = Forecast.of_plan(Rule {}, tree, plan)
   CopySurvey.new(tree, plan, Survey.new(forecast, Findings.new(forecast, []), []), not_confirmed)
@@ -72,7 +72,7 @@ test "JSON has the same facts, beside the survey's own" {
       + `{"path":"a/Summary 2.txt","alias":"REPORT~9.TXT"},`
       + `{"path":"b/Tea list.txt","alias":"TE3F2A~1.TXT"}],`
       + `"not_confirmed":[{"path":"Report B.txt","alias":"REPORT~2.TXT","opens":"another_file"}],`
-      + `"disk_shows_no_aliases":false}`
+      + `"disk_shows_no_aliases":false,"already_there":[]}`
 }
 
 test "lost aliases alone leave the exit code at 0" {
@@ -80,4 +80,15 @@ test "lost aliases alone leave the exit code at 0" {
   expect survey_of(["z@"], []).conclusion().exit_code == 3
   expect survey_of([], [opens_nothing]).conclusion().exit_code == 3
   expect survey_of(["z@"], [opens_nothing, opens_other]).conclusion().exit_code == 1
+}
+
+test "the folders that were already there come last, sorted, and don't change the exit code" {
+  names: [Str] = ["lost+found", "System Volume Information"]
+  expect report.render_copy(survey_of([], [opens_nothing], names))
+    .ends_with("opens nothing\n\nALREADY THERE\n  System Volume Information\n  lost+found\n")
+
+  copied = survey_of([], [], names)
+  expect json.encode(copied)
+    .ends_with(`"already_there":["System Volume Information","lost+found"]}`)
+  expect copied.conclusion().exit_code == 0
 }

@@ -46,6 +46,7 @@ pub fn render_copy(copied: CopySurvey) -> Text {
   }
 
   page.section("NOT CONFIRMED", not_confirmed)
+  page.section("ALREADY THERE", copied.already_there)
   page.text
 }
 
