@@ -1,6 +1,8 @@
 // Decides whether a path may receive the copy.
 import io
 import unix { FileInfo }
+import ./disk
+import ./rule { fold }
 
 pub table Refusal | message: Str {
   in_tree         | "is the tree, or is inside the tree"
@@ -9,18 +11,28 @@ pub table Refusal | message: Str {
   no_parent       | "can't be made, since its parent folder doesn't exist"
 }
 
-pub fn refusal(destination: Path, tree: Path) -> Refusal? {
+// The system puts these on a freshly formatted disk, and may not let them be deleted or listed.
+const system_folders: [Str] = ["SYSTEM VOLUME INFORMATION", "$RECYCLE.BIN", "LOST+FOUND"]
+
+// Returns the names of the system's folders that are already there, or fails with a Refusal.
+pub fn check(destination: Path, tree: Path) -> List<Text> {
   if io.stat(destination) is some(found) {
-    if is_in_tree(io.real_path(destination), tree) { return :in_tree }
-    if found.kind is not :folder { return :not_folder }
-    return if io.list_names(destination).is_empty() { none } else { :not_empty }
+    if is_in_tree(io.real_path(destination), tree) { fail Refusal.in_tree }
+    if found.kind is not :folder { fail Refusal.not_folder }
+    entries = disk.list_in_order(io.Folder.open_to_read(destination), :name)
+    if not entries.all(entry => entry.kind is :folder and system_folders.has(fold(entry.name))) {
+      fail Refusal.not_empty
+    }
+
+    return entries.map(entry => entry.name)
   }
 
-  parent = real_parent(destination) else return :no_parent
-  if is_in_tree(parent, tree) { return :in_tree }
+  parent = real_parent(destination) else fail Refusal.no_parent
+  if is_in_tree(parent, tree) { fail Refusal.in_tree }
 
   // What exists and leads nowhere is a broken link.
-  if io.exists(destination) { :not_folder } else { none }
+  if io.exists(destination) { fail Refusal.not_folder }
+  []
 }
 
 // With io.is_within, the limits in package.stet would have to let the program edit the tree.

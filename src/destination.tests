@@ -10,7 +10,8 @@ fn refusal_of(path: Str) -> Refusal? {
   file_details.make_symlink("../empty", "tree/outward")
   file_details.make_symlink("nowhere", "dangling")
   file_details.make_symlink("tree", "same")
-  refusal(system.any_path(path), each("tree", "same"))
+  _ = check(system.any_path(path), each("tree", "same")) catch Refusal(refusal) { return refusal }
+  none
 }
 
 test "an empty folder or a new one will do, even through a link" {
@@ -44,4 +45,25 @@ test "a folder with anything in it isn't empty" {
 test "a new folder needs a parent" {
   expect refusal_of(each("nowhere/new", "file/new", "dangling/new", "nowhere/../tree/new"))
     == :no_parent
+}
+
+test "the system's folders may be there, in any case, even if they can't be looked at" {
+  names: List<Text> = ["$Recycle.Bin", "LOST+FOUND", "lost+found", "system volume information"]
+  Fs.folders["tree"] = true
+  for name in names { Fs.files["disk/{name}/app.ini"] = [] }
+  Fs.denied = names.map(name => "disk/{name}")
+  file_details.make_symlink("disk", "link")
+  expect check(each("disk", "link"), "tree") == names
+}
+
+test "anything beside them isn't empty, and nor is a file or a link with such a name" {
+  Fs.folders["disk/$RECYCLE.BIN"] = true
+  match each(0..4) {
+    0 => Fs.folders["disk/{each("FOUND.000", "lost+found.1", "RECYCLE.BIN", "SYSTEM~1")}"] = true
+    1 => Fs.files["disk/.hidden"] = []
+    2 => Fs.files["disk/lost+found"] = []
+    else => file_details.make_symlink("$RECYCLE.BIN", "disk/lost+found")
+  }
+
+  expect refusal_of("disk") == :not_empty
 }

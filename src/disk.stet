@@ -11,7 +11,7 @@ pub type CopyOrder = name | listing | inode
 // A part of the tree that the survey couldn't see, or a pattern that it found no file for.
 pub data Gap { path: Text, reason: Text }
 
-data Listed { name: Text, kind: FileKind, inode: Int? }
+pub data Listed { name: Text, kind: FileKind, inode: Int? }
 
 spec fn listings() -> Int { list_in_order.calls.count(call => call.result is not none) }
 
@@ -71,7 +71,7 @@ pub fn read_tree(root: io.Folder, order: CopyOrder, edit gaps: List<Gap>) -> Tre
 
 pub fn gap_at(path: Str, e: io.Error) -> Gap { Gap { path, reason: "{e.reason}" } }
 
-fn list_in_order(folder: io.Folder, order: CopyOrder) -> List<Listed> {
+pub fn list_in_order(folder: io.Folder, order: CopyOrder) -> List<Listed> {
   claim if succeeds {
     last FileInfo.read_folder returned answer
       and answer is :ok(entries)

@@ -6,12 +6,12 @@ import system
 import ./alias_table
 import ./copy_survey { CopySurvey }
 import ./copying
-import ./destination
+import ./destination { Refusal }
 import ./disk { CopyOrder, Gap }
 import ./encoding
 import ./findings { Findings }
 import ./forecast { Forecast }
-import ./plan { Plan }
+import ./plan { Clash, Plan, find_clash }
 import ./report
 import ./rule { Rule }
 import ./settings_files
@@ -126,7 +126,8 @@ fn run_survey(options: Options) -> Survey {
 // All that can refuse the copy comes before its first write.
 fn run_copy(options: Options, to: cli.File) -> CopySurvey {
   claim before copying.make(_, _, _, _) {
-    last destination.refusal returned none
+    destination.check returned _
+      and last find_clash returned none
       and disk.has_listed_all_it_tried()
       and Plan.new returned _
       and judge_references returned _
@@ -140,9 +141,15 @@ fn run_copy(options: Options, to: cli.File) -> CopySurvey {
       and result.not_copied.size == planned.left_out.size
   }
 
-  Inputs { rule, root, tree, gaps } = read_inputs(options)
-  if destination.refusal(to.path(), options.tree.path()) is some(refusal) {
+  Inputs { rule, root, tree: original, gaps } = read_inputs(options)
+  already_there = destination.check(to.path(), options.tree.path()) catch Refusal(refusal) {
     fail BadInput { message: "{to.text()} {refusal.message}" }
+  }
+
+  var tree = original
+  for name in already_there { tree.add_already_there(name) }
+  if find_clash(rule, tree) is some(Clash { entry, folder }) {
+    fail BadInput { message: "{entry} is already there in {to.text()}, as {folder}" }
   }
 
   if gaps.first() is some(gap) {

@@ -1859,3 +1859,226 @@ fn expect_copy_of(world: World, copied: CopySurvey) {
   expect copied.aliases_lost == lost.sorted_by(entry => entry.path[..])
   expect copied.not_confirmed.map(entry => entry.path) == given_back.sorted()
 }
+
+test "a copy onto a fresh disk leaves the system's folders alone, and lists them" with scenarios {
+  printed = """
+    Entries copied: 6
+    Aliases given back: 4
+    Confirmed on the disk: 0
+    Settings files read: 1
+    References: 3
+      safe: 3
+
+    SAFE
+      bin/quotes.ini:2: ..\\TRADEL~1.TXT
+        meant Trade ledger.txt
+      bin/quotes.ini:3: D:\\TRADE\\PRICEL~1\\COFFEE~3.TXT
+        meant Price Lists/Coffee 2019.txt
+      bin/quotes.ini:4: D:\\TRADE\\PRICEL~1\\COFFEE~1.TXT
+        meant Price Lists/Coffee 2020.txt
+
+    NOT CONFIRMED
+      the disk shows no aliases
+
+    ALREADY THERE
+      $RECYCLE.BIN
+      System Volume Information
+      lost+found
+    """
+
+  with_price_lists(() => {
+    write_file("new/System Volume Information/WPSettings.dat", "x\n")
+    write_file("new/$RECYCLE.BIN/S-1-5-18/desktop.ini", "old=D:\\TRADE\\PRICEL~1\\COFFEE~2.TXT\r\n")
+    write_file("new/lost+found/#12", "x\n")
+    before = whole_disk()
+    denied: List<Text> = each([], ["new/System Volume Information", "new/lost+found"])
+    main_host().edit_disk(disk => disk.denied = denied)
+    expect run_command(copy_trade) == outcome(3, printed)
+
+    main_host().edit_disk(disk => disk.denied = [])
+    after = whole_disk()
+    expect before.all(entry => after.has(entry)) and after.size == before.size + 6
+    expect_refused(copy_trade, "new isn't empty")
+  })
+}
+
+test "a folder that's already there is listed as it's spelled, and is all clear" with scenarios {
+  printed = """
+    Entries copied: 2
+    Aliases given back: 0
+    Confirmed on the disk: 0
+    Settings files read: 1
+    References: 0
+
+    ALREADY THERE
+      $Recycle.Bin
+    """
+
+  files = [("trade/bin/app.ini", "[files]\n"), ("new/$Recycle.Bin/S-1-5-18/desktop.ini", "x\n")]
+  with_trade("", files, () => { expect run_command(copy_trade) == outcome(0, printed) })
+}
+
+test "another folder, or a file with a system folder's name, isn't empty" with scenarios {
+  with_price_lists(() => {
+    write_file("new/System Volume Information/WPSettings.dat", "x\n")
+    write_file(each("new/FOUND.000/FILE0000.CHK", "new/lost+found"), "x\n")
+    expect_refused(copy_trade, "new isn't empty")
+  })
+}
+
+test "a name that's already there refuses the copy" with scenarios {
+  (path, message) = each(
+    ("$Recycle.Bin/note.txt", "$Recycle.Bin is already there in new, as $RECYCLE.BIN"),
+    ("$RECYCLE.BIN", "$RECYCLE.BIN is already there in new, as $RECYCLE.BIN"),
+    ("System~1/note.txt", "System~1 is already there in new, as System Volume Information"),
+  )
+
+  with_price_lists(() => {
+    write_file("new/$RECYCLE.BIN/S-1-5-18/desktop.ini", "x\n")
+    write_file("new/System Volume Information/WPSettings.dat", "x\n")
+    write_file("trade/{path}", "x\n")
+    expect_refused(copy_trade, message)
+  })
+}
+
+test "a name is said to be already there even if the tree's folder can't be listed" with scenarios {
+  with_trade("", [("trade/lost+found/#12", ""), ("new/lost+found/#13", "")], () => {
+    main_host().edit_disk(disk => disk.denied = ["trade/lost+found"])
+    expect run_command(copy_trade) == refusal("lost+found is already there in new, as lost+found")
+  })
+}
+
+test "otherwise the tree's entries with such names are copied like any others" with scenarios {
+  printed = """
+    Entries copied: 6
+    Aliases given back: 0
+    Confirmed on the disk: 0
+    Settings files read: 1
+    References: 0
+
+    ALREADY THERE
+      $RECYCLE.BIN
+    """
+
+  files = [
+    ("trade/bin/app.ini", "[files]\n"),
+    ("new/$RECYCLE.BIN/S-1-5-18/desktop.ini", "old=D:\\TRADE\\PRICEL~1\\COFFEE~2.TXT\r\n"),
+    ("trade/lost+found/note.txt", "x\n"),
+    ("trade/bin/$RECYCLE.BIN/note.txt", "x\n"),
+  ]
+
+  with_trade("", files, () => {
+    expect run_command(copy_trade) == outcome(0, printed)
+    expect read_file(each("new/lost+found/note.txt", "new/bin/$RECYCLE.BIN/note.txt")) == "x\n"
+  })
+}
+
+test "ALREADY THERE follows every other section" with scenarios {
+  rows = """
+    Summary 2018.txt,REPORT~1.TXT
+    Report 2019.txt,REPORT~2.TXT
+    Report 2020.txt,REPORT~3.TXT
+    Tea list.txt,TEALIS~1.TXT
+    """
+
+  printed = """
+    Entries copied: 6
+    Aliases given back: 1
+    Confirmed on the disk: 0
+    Settings files read: 1
+    References: 5
+      could reach the wrong file: 2
+      could fail: 2
+      safe: 1
+    In the table but not in the tree: 1
+
+    COULD REACH THE WRONG FILE
+      app.ini:4: D:\\TRADE\\REPORT~4.TXT
+        the table doesn't say what it meant
+        expected to open Report 1999.txt
+      app.ini:5: D:\\TRADE\\TEALIS~1.TXT
+        meant Tea list.txt
+        expected to open TEALIS~1.TXT
+
+    COULD FAIL
+      app.ini:1: D:\\TRADE\\REPORT~1.TXT
+        meant Summary 2018.txt
+        expected to open nothing
+      app.ini:2: D:\\TRADE\\REPORT~2.TXT
+        meant Report 2019.txt
+        expected to open nothing
+
+    SAFE
+      app.ini:3: D:\\TRADE\\REPORT~3.TXT
+        meant Report 2020.txt
+
+    IN THE TABLE BUT NOT IN THE TREE
+      Report 2019.txt
+
+    ALIASES LOST
+      Summary 2018.txt: was REPORT~1.TXT
+      Tea list.txt: was TEALIS~1.TXT
+
+    NOT CONFIRMED
+      the disk shows no aliases
+
+    ALREADY THERE
+      lost+found
+    """
+
+  files = [
+    ("trade/Summary 2018.txt", "x\n"),
+    ("trade/Report 2020.txt", "x\n"),
+    ("trade/Report 1999.txt", "x\n"),
+    ("trade/Tea list.txt", "x\n"),
+    ("trade/TEALIS~1.TXT", "x\n"),
+    (
+      "trade/app.ini",
+      "a=D:\\TRADE\\REPORT~1.TXT\nb=D:\\TRADE\\REPORT~2.TXT\nc=D:\\TRADE\\REPORT~3.TXT\nd=D:\\TRADE\\REPORT~4.TXT\ne=D:\\TRADE\\TEALIS~1.TXT\n",
+    ),
+    ("new/lost+found/#12", "x\n"),
+  ]
+
+  with_trade(rows, files, () => { expect run_command(copy_trade) == outcome(1, printed) })
+}
+
+test "an alias that a system folder has is lost, and a path through it isn't safe" with scenarios {
+  printed = """
+    Entries copied: 4
+    Aliases given back: 1
+    Confirmed on the disk: 0
+    Settings files read: 1
+    References: 2
+      could reach the wrong file: 1
+      safe: 1
+
+    COULD REACH THE WRONG FILE
+      app.ini:1: D:\\TRADE\\SYSTEM~1\\rates.dbf
+        meant System files/rates.dbf
+        expected to open System Volume Information
+
+    SAFE
+      app.ini:2: D:\\TRADE\\SYSTEM~2
+        meant System log
+
+    ALIASES LOST
+      System files: was SYSTEM~1
+
+    NOT CONFIRMED
+      the disk shows no aliases
+
+    ALREADY THERE
+      System Volume Information
+    """
+
+  files = [
+    ("trade/System files/rates.dbf", ""),
+    ("trade/System log", ""),
+    ("trade/app.ini", "a=D:\\TRADE\\SYSTEM~1\\rates.dbf\nb=D:\\TRADE\\SYSTEM~2\n"),
+    ("new/System Volume Information/WPSettings.dat", ""),
+  ]
+
+  with_trade("System files,SYSTEM~1\nSystem log,SYSTEM~2", files, () => {
+    expect run_command(copy_trade) == outcome(1, printed)
+  })
+}
