@@ -2082,3 +2082,21 @@ test "an alias that a system folder has is lost, and a path through it isn't saf
     expect run_command(copy_trade) == outcome(1, printed)
   })
 }
+
+test "whichever change fails, the folders that were already there stay as they were"
+    with scenarios {
+  with_price_lists(() => {
+    write_file("new/lost+found/#12", "x\n")
+    before = whole_disk().filter(entry => entry.0.starts_with("new/"))
+    changes_that_pass = each(0..40)
+    main_host().edit_disk(disk => disk.failing_changes = [changes_that_pass])
+    run = run_command(copy_trade)
+    has_failed = main_host().edit_disk(disk => disk.failing_changes.is_empty())
+
+    // The range has to take in every change that a copy makes.
+    if changes_that_pass is 0 | 39 { expect has_failed == (changes_that_pass == 0) }
+
+    expect run.exit_code == if has_failed { 2 } else { 3 }
+    expect whole_disk().filter(entry => entry.0.starts_with("new/lost+found")) == before
+  })
+}

@@ -1,3 +1,6 @@
+import sim
+import ./draw
+import ./model
 import ./samples
 import ./tree { top }
 
@@ -75,4 +78,54 @@ test "what isn't created at the top doesn't clash" {
 
   expect find_clash(Rule {}, tree) is none
   expect Plan.new(Rule {}, tree).entry_count() == 3
+}
+
+// Returns the files of an old disk, whose names compete with the system's folders.
+fn rivals_of_system_folders(rule: model.Rule) -> List<model.File> {
+  names = List.filled_by(Sim.below(6), at => {
+    long = "{draw.text(["System", "System", "Lost+found", "$Recycle"])} {at}{draw.text(["", "", ".bin"])}"
+    if draw.one_in(8) { draw.in_any_case(draw.alias_for(rule, long)) } else { long }
+  })
+
+  model.create_all(rule, draw.shuffled(names))
+}
+
+test "on the model's disk, a plan does what it says beside the system's folders" (_seed: u8) {
+  rule = draw.rule()
+  folders = system_folders.filter(_ => not draw.one_in(3)).map(name => draw.in_any_case(name))
+  fresh_disk = model.create_all(rule, folders)
+  old_files = rivals_of_system_folders(rule).filter(_ => not draw.one_in(4))
+  files = draw.shuffled(old_files.map(file => {
+    model.File { ..file, alias: if draw.one_in(5) { none } else { file.alias } }
+  }))
+
+  rows = files.map(file => "{file.name},{file.alias else ""}").join("\n")
+  tree = samples.tree_of(files.map(file => file.name[..]), rows, folders.map(name => name[..]))
+  is_in_use = files.any(file => model.open(fresh_disk, file.name) is not none)
+  expect (find_clash(samples.rule_of(rule), tree) is not none) == is_in_use
+  if is_in_use { return }
+
+  plan = Plan.new(samples.rule_of(rule), tree)
+  steps = folders.map(name => model.Step { name }) + plan.orders[top].map(step => match step {
+    :create(id) => model.Step { name: tree.nodes[id].name }
+    :placeholder(name) => model.Step { name, is_placeholder: true }
+  })
+
+  // No step finds its name in use.
+  expect model.create_all(rule, steps.map(step => step.name)).size == steps.size
+  expect plan.entry_count() == files.size
+
+  copied = model.follow(rule, steps)
+  for file in copied {
+    for alias in model.candidates(rule, file.name) {
+      expect plan.holder(top, alias).map(id => tree.nodes[id].name) == model.open(copied, alias)
+    }
+  }
+
+  for at, file in files {
+    alias = file.alias else continue
+    in_folder = model.open(fresh_disk, alias)
+    expect model.open(copied, alias) == (in_folder else file.name)
+    expect (if in_folder is none { plan.given_back } else { plan.lost }).has(at + 1)
+  }
 }

@@ -3,6 +3,7 @@
 import ctypes
 import os
 import resource
+import select
 import stat
 import struct
 import subprocess
@@ -19,7 +20,7 @@ def write(path, contents=b""):
 
 def copy_watched(destination, **options):
     """Returns the finished run, and each change to the names at the top of its destination."""
-    os.mkdir(destination)
+    os.makedirs(destination, exist_ok=True)
     watcher = libc.inotify_init1(os.O_NONBLOCK)
     assert libc.inotify_add_watch(watcher, destination.encode(), sum(EVENTS)) >= 0
     arguments = ["--rule", "rule.json", "--table", "aliases.csv", "--copy-to", destination, "tree"]
@@ -81,6 +82,24 @@ assert "\nNOT COPIED\n  Report link.txt\n  pipe\n" in run.stdout, run.stdout
 assert describe("new") == {
     path: details for path, details in before.items() if path not in ("Report link.txt", "pipe")
 }
+
+# The system's folders aren't changed, or even opened.
+system_folders = ["$RECYCLE.BIN", "System Volume Information", "lost+found"]
+for name in system_folders:
+    os.makedirs(f"fresh/{name}/inner")
+    write(f"fresh/{name}/desktop.ini", b"old=REPORT~4.TXT")
+fresh = describe("fresh")
+watcher, any_event = libc.inotify_init1(os.O_NONBLOCK), 0xFFF
+for name in system_folders:
+    assert libc.inotify_add_watch(watcher, f"fresh/{name}".encode(), any_event) >= 0
+
+first_report = run.stdout
+run, changes = copy_watched("fresh")
+assert select.select([watcher], [], [], 0)[0] == []
+assert run.returncode == 3, run
+assert changes == [*filled, f"create {LATIN_1}", *cleared], changes
+assert run.stdout == first_report + "\nALREADY THERE\n" + "".join(f"  {name}\n" for name in system_folders)
+assert describe("fresh") == {**describe("new"), **fresh}
 
 # The large file doesn't fit under this limit.
 run, changes = copy_watched(
