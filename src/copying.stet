@@ -29,6 +29,11 @@ pub fn make(source: io.Folder, to: Path, tree: Tree, plan: Plan) -> List<Unconfi
     io.File.close,
   ]
 
+  // A folder that's there already is never taken for one of the copy's.
+  claim before io.Folder.make_folders(_, made, _, _) {
+    last io.Folder.exists(_, looked_up) returned false and looked_up == made
+  }
+
   // This call would open the folders that were already there.
   claim before io.Folder.sync_tree(_, _) { tree.already_there.is_empty() }
 
@@ -127,11 +132,6 @@ fn make_placeholder(into: io.Folder, name: Str) {
 }
 
 fn copy_entry(from: io.Folder, into: io.Folder, tree: Tree, id: Id) {
-  // A folder that's there already is never taken for one of the copy's.
-  claim before io.Folder.make_folders(_, made, _, _) {
-    last io.Folder.exists(_, looked_up) returned false and looked_up == made
-  }
-
   name = tree.nodes[id].name
   if tree.nodes[id].kind is not :folder { return copy_file(from, into, name) }
 
