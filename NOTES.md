@@ -3,8 +3,8 @@
 ## Open questions
 - **Should an entry called `SYSTEM~1` at the tree's top stop a copy beside `System Volume
   Information`?** It does, as `already there`, since under the rule that name opens the folder.
-- **May the tree, or a `FILE`, be inside a folder that's already in DEST?** It may, as when files are
-  rescued from `lost+found`. What the command line names is read, and nothing else in there is.
+- **May the tree, or a `FILE`, be inside a folder that's already in DEST?** It may, as when files
+  are rescued from `lost+found`. What the command line names is read, and nothing else in there is.
 
 ## Rules that must always hold
 1. If I follow a proposed order, every file gets exactly the alias that the table records, and no

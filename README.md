@@ -114,22 +114,36 @@ On a disk that has no aliases, such as ext4, that prints:
     NOT CONFIRMED
       the disk shows no aliases
 
-DEST is an empty folder, or a new one whose parent exists, outside the tree. Nothing is written if
-it isn't, if two names in a folder differ only in case, if a folder can't be listed, or if an
-argument, the rule or the table is wrong.
+DEST is an empty folder, or a new one whose parent exists, outside the tree. It may also be the top
+of a freshly formatted disk, and hold folders with these names, in any case, but nothing else:
+- `System Volume Information`
+- `$RECYCLE.BIN`
+- `lost+found`
+
+They may have anything inside, and needn't be readable. They're left as they are, and aren't counted
+as copied. But they're taken to have their aliases under the rule. So beside `System Volume
+Information`, a recorded `SYSTEM~1` at the top is lost, and a path through it could reach the wrong
+file. To keep such an alias, copy into a new folder on that disk.
+
+Nothing is written if DEST is anything else, or if an entry at the tree's top has the name or the
+alias of a folder that's already there. Nor is it if two names in a folder differ only in case, even
+if one is a link's or a pipe's, if a folder of the tree can't be listed, or if an argument, the rule
+or the table is wrong.
 
 Each folder is filled as a proposed order would have it, and its placeholders are then deleted.
 Files and folders keep their contents, modification times and, where the disk allows, permissions.
-References are judged for this one copy, under the rule. What's left to mend follows them:
+References are judged for this one copy, under the rule. These sections follow them:
 
 | Section | What it lists |
 |-|-|
 | NOT COPIED | Links, pipes and devices. They count as gone for aliases and references. |
-| ALIASES LOST | Each recorded alias that the rule never gives to its owner, or that's now another entry's name. The folder's other aliases are still given back. |
+| ALIASES LOST | Each recorded alias that the rule never gives to its owner, that's now another entry's name, or that a folder already in DEST has. The folder's other aliases are still given back. |
 | NOT CONFIRMED | Each alias that was given back, but opens nothing or another file when it's looked up in DEST. The rule may be wrong for that disk. |
+| ALREADY THERE | The system's folders that DEST held, as it spells them. They don't by themselves change the exit code. |
 
 With `--json`, the survey has no `folders`. Beside it are `entries_copied`, `aliases_given_back`,
-`confirmed_on_the_disk`, `not_copied`, `aliases_lost`, `not_confirmed` and `disk_shows_no_aliases`.
+`confirmed_on_the_disk`, `not_copied`, `aliases_lost`, `not_confirmed`, `disk_shows_no_aliases` and
+`already_there`.
 
 | Exit code | Meaning for a copy |
 |-|-|
@@ -173,11 +187,15 @@ characters beyond ASCII, counts as an alias too.
 
 Proved, with where each proof stops:
 - Without `--copy-to`, the program only reads files.
-- A copy only begins once DEST has passed its check, every folder has been listed, and the plan and
-  the survey are made. The check of DEST itself is only tested.
+- A copy only begins once DEST has passed its check, no name was found to be already there, every
+  folder of the tree has been listed, and the plan and the survey are made. The check of DEST
+  itself, and comparing those names, are only tested.
 - An alias is given up just when the rule can't give it to its owner, or it's an entry's name. The
   folder then has an order, unless two names differ only in case. Telling what the rule can give,
-  and listing the lost aliases, are only tested.
+  counting the aliases of DEST's own folders as names, and listing the lost aliases, are only
+  tested.
+- A folder below DEST is only made once its name has been looked up and found free. That the folders
+  which were already there are never opened or changed is only tested.
 - Filling a folder deletes only placeholders that it made, tries to delete each one whatever has
   failed, and fails if any step did. A copy that fails ends with exit code 2.
 - A copy only ends with exit code 0 if its survey is all clear, and nothing is listed as not copied
@@ -211,7 +229,7 @@ Proved, with where each proof stops:
 Checked on every run:
 - Each order is replayed on the simulated folder before it's printed or followed. It has to create
   every entry once, give each recorded alias to its owner, and give none to another file. In a copy,
-  a lost alias goes to no file, unless it's that file's own name.
+  a lost alias goes to none of the tree's files, unless it's that file's own name.
 - The runtime lets the program change nothing but DEST, by the limits in package.stet.
 
 Only tested, against plain models that call none of the program's code, on drawn rules and names:
@@ -227,6 +245,8 @@ Only tested, against plain models that call none of the program's code, on drawn
   refused folder, and that a folder with no entry in the report keeps its aliases in every order.
 - A copy's entries, its lost aliases and its verdicts, against the one finished copy, with links in
   place of some entries.
+- That beside the system's folders, no step of a copy finds its name in use, and each alias opens
+  what the plan says.
 - Finding references, against a scan with no shortcuts. That scan follows the same special cases,
   so other tests ask only that a recorded alias which is set apart is found. It doesn't know partly
   written names, so beside one it only checks that each path is still judged by the same names.
@@ -263,8 +283,8 @@ Exit code 0 only speaks for the references that were found, as they were read.
 
 A copy keeps no owners, access lists or extended attributes. Hard links become separate files, and a
 sparse file takes its full size. One that's killed, as by Ctrl-C, may leave placeholders. After that
-or a failure, empty DEST and start again. A lookup compares inode numbers, so a share that makes
-those up for each name would say that every alias opens another file.
+or a failure, delete what it copied and start again. A lookup compares inode numbers, so a share
+that makes those up for each name would say that every alias opens another file.
 
 The rule hasn't been compared with a real FAT or NTFS disk. Each settings file is read whole, so it
 has to fit in memory even for a copy. Any other file is copied in pieces: one of 26 GB took 1 MB.
