@@ -185,46 +185,56 @@ characters beyond ASCII, counts as an alias too.
 
 ## How far to trust it
 
-Proved, with where each proof stops:
+What's proved of aliases supposes that the disk follows the rule. The proofs also rely on three jobs
+that are only tested: telling which aliases the rule can give to a name, ignoring case, and passing
+each stage's results on to the next and into the printed report.
+
+Proved of aliases and orders:
+- No alias is given out while it's in use. A long name gets the lowest free number, with the letters
+  that fit beside it, and runs out only if none is free. Which names are long, and which letters and
+  extension they start from, are only tested.
+- The survey refuses a folder an order just when two names differ only in case, a name is a recorded
+  alias, or the rule can't give a name its recorded alias. Each reason that it gives is true. That
+  no order would have worked is only tested.
+- A copy gives up an alias just when the rule can't give it to its owner, or it's an entry's name.
+  That leaves no reason to refuse the folder, unless two names differ only in case. Giving up the
+  aliases that DEST's own folders have, and listing the lost ones, are only tested.
+- That an order works isn't proved beforehand. It's checked on every run, as described below.
+
+Proved of references:
+- Each settings file in the tree is searched, or listed as not surveyed. Those behind a link aren't
+  seen, and the link is listed if the table has rows below it. Choosing the settings files, decoding
+  them and finding the paths in them are only tested.
+- Each path that's found is listed with its verdict. Where the same text can be read in two ways,
+  the second reading may be left out, but only if it shows no danger.
+- A path is only called safe if all of its aliases were followed, and each name that was followed is
+  predicted to open just what it did before. That the prediction holds for every order of copying,
+  or for the copy that's made, is only tested.
+- That rule also holds at each place that best fits a guessed path, and from each folder that was
+  found to have a relative path's names. A guess is never judged more mildly than at any of its
+  places. Finding those places and folders is only tested.
+- A path that's found to be partly written is never called safe. Noticing one is only tested.
+- Once a reference is judged endangered, no doubt about it moves it to NOT JUDGED.
+- Ranking loses no reference, and puts those that could reach the wrong file first. Telling them
+  from those that would only fail, or can't be judged, is only tested.
+- The survey is all clear just when every reference is safe, nothing is listed as not surveyed, and
+  no file was found that could overwrite another. It only ends with exit code 0 then, and never if
+  a folder couldn't be listed, a file couldn't be read, or a `--settings` pattern matched no file.
+
+Proved of copying:
 - Without `--copy-to`, the program only reads files.
 - A copy only begins once DEST has passed its check, no name was found to be already there, every
-  folder of the tree has been listed, and the plan and the survey are made. The check of DEST
-  itself, and comparing those names, are only tested.
-- An alias is given up just when the rule can't give it to its owner, or it's an entry's name. The
-  folder then has an order, unless two names differ only in case. Telling what the rule can give,
-  counting the aliases of DEST's own folders as names, and listing the lost aliases, are only
-  tested.
+  folder of the tree has been listed, and the survey is made. The checks themselves are only tested.
+  They're made once, before the settings files are read, so don't let anything else change DEST or
+  the tree until the copy ends.
 - A folder below DEST is only made once its name has been looked up and found free. That the folders
   which were already there are never opened or changed is only tested.
-- Filling a folder deletes only placeholders that it made, tries to delete each one whatever has
-  failed, and fails if any step did. A copy that fails ends with exit code 2.
+- While it fills a folder, a copy deletes only the placeholders that it made. It tries to delete
+  each of them, even after a failure.
+- A copy that stops as incomplete ends with exit code 2. That every failed read or write stops it,
+  and that a finished copy has every entry, made in the planned order, are only tested.
 - A copy only ends with exit code 0 if its survey is all clear, and nothing is listed as not copied
   or not confirmed. Making those two lists is only tested.
-- The simulated folder never gives out an alias that's in use. A long name gets the lowest free
-  number of any length, with the letters that fit beside it, and runs out only if none is free.
-  Which names are long, which letters and extension they start from, and how case is ignored are
-  only tested.
-- A folder at risk is refused an order just when two names differ only in case, a name is a recorded
-  alias, or the rule can't give a name its recorded alias. Each reason that's given is one of those.
-  Telling what the rule can give, and that a refused folder really has no order, are only tested.
-- A reference is only called safe if the forecast leaves each name on its route to its old owner
-  alone, and the route leaves out none of its aliases. For a guess, that holds at each of the places
-  that fit best, and the verdict is never milder than at any of them. Finding the places, and that
-  the forecast covers every order of copying, or matches the copy that's made, are only tested.
-- A relative path is only called safe if the same holds from each folder where its names were found.
-  Finding those folders is only tested.
-- A path that's found to be partly written is never called safe, and no doubt takes the place of an
-  endangered verdict. Telling which names are partly written is only tested.
-- Each reference that's found is listed with its judgement, unless it's a second reading of the same
-  text that shows no danger. Finding them is only tested.
-- Ranking loses no reference, and puts those judged able to reach the wrong file above all others.
-  Telling those from the ones that would only fail is only tested.
-- Each settings file in the tree is scanned, or else noted as not surveyed, and so is a link with
-  table rows below it. A survey never ends with exit code 0 if a folder couldn't be listed, a file
-  couldn't be read, or a `--settings` pattern matched no file. Which names make a settings file, and
-  decoding it, are only tested.
-- The survey concludes that all is clear exactly when it holds no unread part, no reference that
-  isn't judged safe, and no name that may clash. It only ends with exit code 0 then.
 
 Checked on every run:
 - Each order is replayed on the simulated folder before it's printed or followed. It has to create
@@ -261,7 +271,7 @@ Only tested in other ways:
 - That a copy keeps contents, times and permissions, renames and replaces nothing, writes nothing
   when it's refused, says that it's incomplete whichever write fails, and is whole once it's
   reported.
-- Reading the table, handing each stage's results to the next, and printing.
+- Reading the table.
 
 ## Limits
 
