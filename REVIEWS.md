@@ -73,3 +73,94 @@ Each of these was seen, and each ended with exit code 0.
   - `copy D:\TRADE\REPORT~1.TXT old` isn't listed if any folder has a `REPORT~1.TXT old`.
   - Nor is an alias that a batch file splits over lines with `^`, or a path in a registry's binary
     value, `=hex:`.
+
+## 2027-01-09, second review, of acced3e
+
+The code is as it was for the review above, whose bugs aren't repeated. Tried on the built program,
+on ext4:
+- DOS code pages, tables and registry exports that are cut short, paths that climb above the tree,
+  and names that look like escapes. These gave the bugs below.
+- Copies with root's capabilities dropped, with limits on file size and open files, with signals,
+  with a closed or full output, and with a file or a folder swapped for a link or a pipe meanwhile.
+  Each either finished, or didn't end with 0. Inputs from pipes and malformed tables did no harm.
+- 8,000 drawn folders with odd rules, names and tables, surveyed and copied. None panicked, and
+  every order passed its replay. Their verdicts weren't compared with a model.
+- A settings file of 2.3 GB (17 s, 9 GB of memory), a registry export of 394 MB (5 s), one line of
+  JSON of 17 MB (15 s), and a folder of 60,000 rivals with 180,000 references (4 s, or 12 s to copy).
+
+### Bugs, worst first
+
+Unless it says otherwise, each has the rule `{}` and `--root 'D:\TRADE'`.
+
+**1. A guess is called safe by a namesake folder, if the table lacks the real folder's rows.**
+- Input: `data/Report 2020.txt`, `data/Report 2021.txt`, `old/data/Report 2019.txt`, and an `a.bat`
+  with `type %BASE%\data\REPORT~1.TXT`. The table is this one, cut short after its first row:
+
+      path,alias
+      old/data/Report 2019.txt,REPORT~1.TXT
+      data/Report 2021.txt,REPORT~1.TXT
+      data/Report 2020.txt,REPORT~2.TXT
+
+- Right answer: NOT JUDGED and exit code 3. README.md promises that for a guess that may lead through
+  another folder, "if it goes through a link, if the table lacks the alias's row there". The whole
+  table gives COULD REACH THE WRONG FILE, and a table with no rows gives NOT JUDGED.
+- What it did: SAFE, `meant old/data/Report 2019.txt`, and exit code 0.
+- The same happens with `\data\REPORT~1.TXT`, and if `data` is a link. With no root,
+  `D:\TRADE\REPORT~1.TXT` is safe by `backup/TRADE` if only the top's rivals lack their rows.
+
+**2. A Cyrillic alias in a batch file in the DOS code page is missed, with exit code 0.**
+- Input: `Отчеты 2020.txt` and `Отчеты 2021.txt`, which a UTF-8 table records as `ОТЧЕТЫ~2.TXT` and
+  `ОТЧЕТЫ~1.TXT`, and a rule whose `kept` also has the Cyrillic capitals. `a.bat` holds
+  `"type ОТЧЕТЫ~1.TXT\r\n".encode("cp866")`, which is how a Russian batch file has to be saved.
+- Right answer: the line is listed, and the exit code isn't 0. See rules 5 and 7 in NOTES.md.
+  README.md counts a name as an alias if only its characters beyond ASCII keep it from being one.
+  In UTF-8 the line could reach the wrong file, and in cp1251 it's NOT JUDGED.
+- What it did: `References: 0`, nothing under NOT SURVEYED, and exit code 0.
+- The same happens under the rule `{}`, and after `%~dp0` or `%BASE%` with no backslash. A copy that
+  lost the alias of the folder in `ОТЧЕТЫ~1\a.txt` also ended with 0.
+
+**3. A registry value in hex that's cut short is passed over, with exit code 0.**
+- Input: `Report 2020.txt` and `Report 2021.txt`, recorded as `REPORT~2.TXT` and `REPORT~1.TXT`, and
+  an `a.reg` that has lost its last character:
+
+      paths = "D:\\TRADE\\REPORT~1.TXT\0D:\\TRADE\\logs\0\0".encode("utf-16le")
+      text = "Windows Registry Editor Version 5.00\r\n\r\n[HKEY_CURRENT_USER\\A]\r\n"
+      text += '"p"=hex(7):' + paths.hex(",")
+      open("a.reg", "wb").write(text[:-1].encode("utf-16"))
+
+- Right answer: COULD REACH THE WRONG FILE and exit code 1, since the endangered path is all there.
+  That's what `text` and `text[:-2]` get. Failing that, NOT SURVEYED and 3, by rule 5.
+- What it did: `References: 0`, nothing under NOT SURVEYED, and exit code 0.
+- In a value that's wrapped over lines, 62 of 206 places to cut after the path did the same. So did
+  a whole value with `; note` or a Ctrl-Z after it, or with a comment or a blank line inside it.
+
+**4. An alias above the tree is called safe, by a file inside the tree.**
+- Input: the tree is `app`, with `--root 'D:\TRADE\app'`. It holds `Trade ledger.txt`, recorded as
+  `TRADEL~1.TXT`, and a `run.bat` with `type %~dp0..\TRADEL~1.TXT`. Its parent holds
+  `Trade ledger 2020.txt` and `Trade ledger 2021.txt`, and the second had that alias there.
+- Right answer: NOT JUDGED and exit code 3. The path can only lead to the parent, and NOTES.md says
+  that an alias above the tree "keeps its reference from being called safe". README.md's limit for
+  relative paths doesn't cover `%~dp0`. A survey of the parent says COULD REACH THE WRONG FILE.
+- What it did: SAFE, `meant Trade ledger.txt`, and exit code 0. `%~dp0..\OTHER\TRADEL~1.TXT` too.
+
+**5. Names with `&amp;` in them make a survey of XML files take minutes.**
+- Input: 5,000 folders. Each has an empty `Terms &amp; Conditions.pdf`, as a download may be named,
+  and an `orders.xml` with 100 lines like `<order n="1" firm="Smith &amp; Sons"/>`.
+- Right answer: no references, in a second or so. With `Terms & Conditions.pdf` it takes 0.3 s.
+- What it did: the right answer, after 124 s. 1,000 folders took 6 s.
+
+### For the owner to decide
+
+Each of these was seen.
+- **Should the code page of settings files be an argument?** NOTES.md has them read as Latin-1. So
+  in bug 2's tree, `D:\TRADE\ОТЧЕТЫ~1.TXT` in cp866 is ranked COULD FAIL, though it's expected to
+  open the wrong file.
+- **Should a relative path that climbs above the tree be called safe?** In bug 4's tree, a plain
+  `..\TRADEL~1.TXT` is safe too, with exit code 0. README.md allows it, and NOTES.md seems not to.
+- **Should hex that's written by hand be read, or listed?** `"p" = hex(7):`, `HEX(7)` and bytes of
+  one digit each hid an endangered path, with exit code 0.
+- **Should a path that may be written to rank higher?** `echo x >> D:\TRADE\CLIENT~1\out.log` only
+  COULD FAIL if the rival folder has no `out.log`. Run after the copy, it would silently write into
+  the other client's folder.
+- **Is an alias in a `--root` meant to be trusted on its own?** With `--root 'D:\TRADEH~1'`,
+  `D:\TRADEH~1\TRADEL~1.TXT` is safe, but `D:\TRADEH~1\a.bat` is NOT JUDGED, with exit code 3.
