@@ -2100,3 +2100,73 @@ test "whichever change fails, the folders that were already there stay as they w
     expect whole_disk().filter(entry => entry.0.starts_with("new/lost+found")) == before
   })
 }
+
+test "a guess isn't safe by a namesake of a folder whose rows the table lacks" with scenarios {
+  batch = """
+    type %BASE%\\data\\REPORT~1.TXT
+    type \\data\\REPORT~1.TXT
+    type %BASE%\\old\\data\\REPORT~1.TXT
+    """
+
+  printed = """
+    Settings files read: 1
+    References: 3
+      not judged: 2
+      safe: 1
+    Folders at risk: 1
+
+    NOT JUDGED
+      run.bat:1: \\data\\REPORT~1.TXT
+        it may lead through another folder, where it isn't safe
+      run.bat:2: \\data\\REPORT~1.TXT
+        it may lead through another folder, where it isn't safe
+
+    SAFE
+      run.bat:3: \\old\\data\\REPORT~1.TXT
+        meant old/data/Report 2019.txt
+        its folder is a guess
+
+    FOLDER data
+      Competing names:
+        Report 2020.txt: no recorded alias, expected REPORT~1.TXT
+        Report 2021.txt: no recorded alias, expected REPORT~2.TXT
+      Create in this order:
+        1. Report 2020.txt -> REPORT~1.TXT
+        2. Report 2021.txt -> REPORT~2.TXT
+    """
+
+  files = [
+    ("trade/data/Report 2020.txt", ""),
+    ("trade/data/Report 2021.txt", ""),
+    ("trade/old/data/Report 2019.txt", ""),
+    ("trade/run.bat", batch),
+  ]
+
+  with_trade("old/data/Report 2019.txt,REPORT~1.TXT", files, () => {
+    expect run_command("{inputs} {root} trade") == outcome(3, printed)
+  })
+}
+
+test "a guess stays safe if nothing in the namesake folder could take its alias" with scenarios {
+  printed = """
+    Settings files read: 1
+    References: 1
+      safe: 1
+    Folders at risk: 0
+
+    SAFE
+      run.bat:1: \\data\\REPORT~1.TXT
+        meant old/data/Report 2019.txt
+        its folder is a guess
+    """
+
+  files = [
+    ("trade/data/Notes for 2020.txt", ""),
+    ("trade/old/data/Report 2019.txt", ""),
+    ("trade/run.bat", `type %BASE%\data\REPORT~1.TXT`),
+  ]
+
+  with_trade("old/data/Report 2019.txt,REPORT~1.TXT", files, () => {
+    expect run_command("{inputs} {root} trade") == outcome(0, printed)
+  })
+}
