@@ -1,4 +1,6 @@
+import sim
 import unicode
+import ./draw
 import ./plan { Plan }
 import ./rule { Rule }
 import ./samples
@@ -677,4 +679,90 @@ test "a folder that was already there isn't what an old path meant" {
 test "a path that keeps out of the folders that were already there is safe" {
   text = each("SYSTEM~2", `System files\PRICEL~1.TXT`)
   expect judged_beside_system_folders(text).verdict == :safe
+}
+
+// A folder on a path's way, and how the path may spell it.
+table Folder | long: Str     | alias: Str {
+  short      | "data"        | ""
+  prices     | "Price Lists" | "PRICEL~1"
+  clients    | "Our clients" | "OURCLI~1"
+}
+
+fn any_way() -> List<Folder> { draw.shuffled(Folder.all).first_items(1 + Sim.below(3)) }
+
+fn way_rows(start: Str, way: [Folder]) -> List<Text> {
+  List.filled_by(way.size, at => "{start}{way_text(way[..=at])},{way[at].alias}")
+}
+
+fn way_text(way: [Folder]) -> Text { way.map(folder => folder.long).join("/") }
+
+// Judges a guessed path to REPORT~1.TXT along this way. It's safe in a backup, and the tree also
+// has these paths and rows.
+fn judged_beside_backup(way: [Folder], paths: [Text], rows: [Text], is_copy: Bool) -> Judgement {
+  backup = "backup/{way_text(way)}/Report 2019.txt"
+  all_rows = rows + way_rows("backup/", way) + ["{backup},REPORT~1.TXT"]
+  tree = samples.tree_of((paths + [backup]).map(path => path[..]), all_rows.join("\n"))
+  forecast = if is_copy {
+    Forecast.of_plan(Rule {}, tree, Plan.new(Rule {}, tree))
+  } else {
+    Forecast.new(Rule {}, tree)
+  }
+
+  names = way.map(folder => draw.text([folder.long, folder.alias].filter(name => name != "")))
+  line = "{draw.text([`%BASE%\`, `\`, "", `$base\`, `%BASE%x\`])}{names.join(`\`)}\\REPORT~1.TXT"
+  trace((paths, rows, line))
+  var findings = Findings.new(forecast, sim.one_of([List<Text>(), [`D:\TRADE`]]))
+  findings.add_file(forecast, "a.bat", none, line)
+  [found] = findings.found else panic("there's one path")
+  found.judgement
+}
+
+test "a guess that names a folder isn't safe, however its real place is hidden from the table" (
+  is_copy: Bool,
+  _seed: u8,
+) {
+  way = any_way()
+  start = draw.text(["", "north/", "north/east/"])
+  report = "{start}{way_text(way)}/Report 2021.txt"
+  rows = way_rows(start, way).filter(_ => draw.one_in(2))
+  paths: List<Text> = if draw.one_in(3) {
+    ["{start}{way_text(way[..=Sim.below(way.size)])}@"]
+  } else {
+    [report, report.replace("2021", "2020")]
+  }
+
+  // A copy leaves a link out, and then nothing takes an alias that it may have had.
+  has_link = paths[0].ends_with("@")
+  all_rows = if has_link and is_copy { way_rows(start, way) } else { rows }
+  expect judged_beside_backup(way, paths, all_rows, is_copy).verdict != :safe
+}
+
+test "a guess stays safe beside a place that can't be the one it means" (is_copy: Bool, _seed: u8) {
+  way = any_way()
+  folder = "north/{way_text(way)}"
+  (path, rows): (Text, List<Text>) = match Sim.below(4) {
+    0 => ("{folder}/Notes for 2020.txt", [])
+    1 => ("{folder}/Report 2020.txt", ["{folder}/Report 2020.txt,REPORT~2.TXT"])
+    2 => ("{folder}/other/Report 2020.txt", [])
+    else => ("{folder}/other@", [])
+  }
+
+  expect judged_beside_backup(way, [path], rows, is_copy).verdict == :safe
+}
+
+test "the top is a place that a guess may mean, even if the table lacks its rows" {
+  forecast = samples.forecast(
+    ["Report A.txt", "Report B.txt", "backup/Trade/Report A.txt"],
+    "backup/Trade/Report A.txt,REPORT~1.TXT",
+  )
+
+  (roots, path, doubt): (List<Text>, Str, Doubt?) = each(
+    ([], `D:\TRADE\REPORT~1.TXT`, :other_folder),
+    ([`D:\TRADE`], `%DRIVE%\TRADE\REPORT~1.TXT`, :other_folder),
+    ([`D:\FIRM`], `%DRIVE%\TRADE\REPORT~1.TXT`, none),
+  )
+
+  var findings = Findings.new(forecast, roots)
+  findings.add_file(forecast, "a.bat", top, path)
+  expect findings.found.map(found => found.judgement.doubt) == [doubt]
 }
