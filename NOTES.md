@@ -72,6 +72,9 @@
   a safe one. With a `--root`, the top has to follow a root's last name or its alias.
 - Names that a guess can't explain may stand for any folder, and so cast doubt too, unless they
   follow a drive or end in a root's last name.
+- A safe guess isn't judged if the folders that it names also fit a link, an unreadable folder, or a
+  place where its alias is unrecorded and an entry with no recorded alias could take it. That place
+  may be the top, and a folder may be named by such an alias.
 - A recorded alias counts as one in every folder, even if it's an ordinary word like `DATA`. Where
   that's an entry's own name, a path through it is listed, and is judged as leading to that entry.
 - Once any `--root` is given, a path with a drive or a server that's below none of them isn't judged.

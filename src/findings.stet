@@ -263,7 +263,8 @@ fn judge_guesses(forecast: Forecast, atlas: Atlas, names: [Text]) -> Ruling {
   }
 
   if worst.judgement.verdict is :safe
-      and atlas.may_lead_elsewhere(forecast, names, routes[0].skipped) {
+      and (atlas.may_lead_elsewhere(forecast, names, routes[0].skipped)
+        or atlas.may_fit_unrecorded(forecast, names, routes[0].skipped)) {
     return worst.doubted(:other_folder)
   }
 

@@ -1,8 +1,8 @@
 // Decides which part of the tree a path in a settings file is talking about.
 import ./forecast { Forecast }
 import ./mentions { Mention, Vocabulary }
-import ./route { Route, follow, may_go_astray }
-import ./rule { fold }
+import ./route { Route, follow, may_go_astray, may_leave_table }
+import ./rule { Series, fold }
 import ./tree { Id, top }
 
 pub type Placement =
@@ -14,6 +14,10 @@ pub type Placement =
 pub type Atlas {
   roots: List<List<Text>>,      // The folded names of each old path to the tree's top.
   called: Map<Text, List<Id>>,  // The nodes that have each folded name or alias.
+  // The same for just the links and the folders that couldn't be listed.
+  opaque: Map<Text, List<Id>> = Map(),
+  // For each series, an entry with no recorded alias that may try it, in each folder that has one.
+  unrecorded: Map<Series, List<Id>> = Map(),
   pub readonly vocabulary: Vocabulary,
 }
 
@@ -31,12 +35,29 @@ pub fn Atlas.new(forecast: Forecast, roots: [Text]) -> Atlas {
     if id == top or node.kind is :foreign { continue }
     atlas.called.get_or_insert(fold(node.name), []).push(id)
     atlas.vocabulary.add_name(forecast.rule, node.name)
-    alias = node.alias else continue
-    atlas.called.get_or_insert(alias, []).push(id)
-    atlas.vocabulary.add_alias(forecast.rule, alias)
+    if node.kind is :link | :unreadable { atlas.opaque.get_or_insert(fold(node.name), []).push(id) }
+    if node.alias is some(alias) {
+      atlas.called.get_or_insert(alias, []).push(id)
+      atlas.vocabulary.add_alias(forecast.rule, alias)
+      if node.kind is :link | :unreadable { atlas.opaque.get_or_insert(alias, []).push(id) }
+    } else if node.kind.is_copied {
+      atlas.add_unrecorded(forecast, id)
+    }
   }
 
   atlas
+}
+
+fn Atlas.add_unrecorded(edit self, forecast: Forecast, id: Id) {
+  node = forecast.tree.nodes[id]
+  var series = forecast.rule.first_series(node.name) else return
+  loop {
+    // A sibling that tries this series tries all the later ones too.
+    edit entries = @unrecorded.get_or_insert(series, [])
+    if entries.last() is some(other) and forecast.tree.nodes[other].parent == node.parent { return }
+    entries.push(id)
+    series = forecast.rule.next_series(series) else return
+  }
 }
 
 pub fn Atlas.has_roots(self) -> Bool { not @roots.is_empty() }
@@ -131,26 +152,59 @@ pub fn Atlas.may_lead_elsewhere(self, forecast: Forecast, names: [Text], skipped
     if @nodes_called(name).any(id => may_go_astray(forecast, id, names[at + 1..])) { return true }
   }
 
-  if skipped == 0 or has_drive(names) or @may_name_top(forecast, fold(names[skipped - 1])) {
-    return false
-  }
-
-  @readings_from_anywhere(forecast, names, skipped)
-    .any(route => route.worst(forecast) is not :right_file)
+  @may_skip_any_folder(forecast, names, skipped)
+    and @readings_from_anywhere(forecast, names, skipped)
+      .any(route => route.worst(forecast) is not :right_file)
 }
 
-// Returns each reading that has the tree's top along the path, even if another explains more of it.
-// Roots say what the top was called, so with those it has to follow that name or an alias for it.
-pub fn Atlas.readings_from_top(self, forecast: Forecast, names: [Text]) -> List<Route> {
-  var routes = List<Route>()
-  for skipped in 1..names.size {
-    if @has_roots() and not @may_name_top(forecast, fold(names[skipped - 1])) { continue }
-    if follow(forecast, top, names, skipped) is some(route) and route.is_confirmed {
-      routes.push(route)
+fn Atlas.may_skip_any_folder(self, forecast: Forecast, names: [Text], skipped: Size) -> Bool {
+  skipped > 0 and not has_drive(names) and not @may_name_top(forecast, fold(names[skipped - 1]))
+}
+
+// Returns true if the folders that a guess names also fit a place where the table can't say what
+// its alias opened. The path is tried from all the starts that it would be with a whole table.
+pub fn Atlas.may_fit_unrecorded(self, forecast: Forecast, names: [Text], skipped: Size) -> Bool {
+  @leaves_table_anywhere(forecast, if has_drive(names) { names[1..] } else { names })
+    or @may_skip_any_folder(forecast, names, skipped)
+      and @leaves_table_anywhere(forecast, names[skipped..])
+    or @top_positions(forecast, names).any(at => may_leave_table(forecast, top, names[at..]))
+}
+
+// A path that names no folder has none that could fit.
+fn Atlas.leaves_table_anywhere(self, forecast: Forecast, names: [Text]) -> Bool {
+  if names.size < 2 { return false }
+  for depth, name in names {
+    for entries in [@opaque_called(name), @unrecorded_rivals(forecast, name)] {
+      // The earlier names all have to exist, and thousands of folders may have such an entry.
+      starts = if names[..depth].any(earlier => @nodes_called(earlier).size < entries.size) {
+        @starts_for_rarest(forecast, names[..depth])
+      } else {
+        entries.filter_map(id => forecast.tree.ancestor(id, depth + 1))
+      }
+
+      if starts.any(start => may_leave_table(forecast, start, names)) { return true }
     }
   }
 
-  routes
+  false
+}
+
+// Returns each reading that has the tree's top along the path, even if another explains more of it.
+pub fn Atlas.readings_from_top(self, forecast: Forecast, names: [Text]) -> List<Route> {
+  @top_positions(forecast, names)
+    .filter_map(skipped => follow(forecast, top, names, skipped))
+    .filter(route => route.is_confirmed)
+}
+
+// Returns how many of the names may lead to the top. Roots say what it was called, so with those it
+// has to follow that name or an alias for it.
+fn Atlas.top_positions(self, forecast: Forecast, names: [Text]) -> List<Size> {
+  var positions = List<Size>()
+  for at in 1..names.size {
+    if not @has_roots() or @may_name_top(forecast, fold(names[at - 1])) { positions.push(at) }
+  }
+
+  positions
 }
 
 fn Atlas.may_name_top(self, forecast: Forecast, folded: Str) -> Bool {
@@ -179,4 +233,13 @@ fn Atlas.starts_for_rarest(self, forecast: Forecast, names: [Text]) -> List<Id> 
 
 fn Atlas.nodes_called(self, name: Str) -> [Id] {
   if @called.get(fold(name)) is some(ids) { ids } else { [] }
+}
+
+fn Atlas.opaque_called(self, name: Str) -> [Id] {
+  if @opaque.get(fold(name)) is some(ids) { ids } else { [] }
+}
+
+fn Atlas.unrecorded_rivals(self, forecast: Forecast, name: Str) -> [Id] {
+  alias = forecast.rule.read_alias(fold(name)) else return []
+  if @unrecorded.get(alias.series) is some(ids) { ids } else { [] }
 }

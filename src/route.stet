@@ -87,6 +87,34 @@ pub fn may_go_astray(forecast: Forecast, start: Id, names: [Text]) -> Bool {
   }
 }
 
+// Returns true if the names fit from this entry, but the table can't say what one of their aliases
+// opened. Either it's out of sight, or it's unrecorded and an entry with no recorded alias could
+// take it. `has_left` says that an earlier alias led here in that way.
+pub fn may_leave_table(forecast: Forecast, at: Id, names: [Text], has_left: Bool = false) -> Bool {
+  name = names.first() else return has_left
+  kind = forecast.tree.nodes[at].kind
+  if kind is :file | :special { return false }
+  if kind.is_opaque {
+    return has_left or names.any(later => forecast.is_alias(later))
+  }
+
+  if forecast.tree.meant_by(at, name) is some(id) {
+    return may_leave_table(forecast, id, names[1..], has_left)
+  }
+
+  // As in `follow`, a name that doesn't exist may be one that's yet to be written.
+  if not forecast.is_alias(name) {
+    return has_left and not names.any(later => forecast.is_alias(later))
+  }
+
+  taker = forecast.search_holders(at, fold(name), id => {
+    is_unrecorded = forecast.tree.nodes[id].alias is none
+    if is_unrecorded and may_leave_table(forecast, id, names[1..], true) { id } else { none }
+  })
+
+  taker is not none
+}
+
 // Returns true if finding this entry is enough to place a path. A folder that's simply called DATA
 // isn't, even if that's an alias elsewhere, or it would hide the place where the whole path fits.
 fn is_landmark(forecast: Forecast, name: Str, id: Id) -> Bool {
