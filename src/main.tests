@@ -2170,3 +2170,83 @@ test "a guess stays safe if nothing in the namesake folder could take its alias"
     expect run_command("{inputs} {root} trade") == outcome(0, printed)
   })
 }
+
+test "a wildcard after the number, or a variable after the dot, isn't ignored" with scenarios {
+  batch = """
+    del D:\\TRADE\\REPORT~1.*
+    type D:\\TRADE\\REPORT~1.%EXT%
+    del D:\\TRADE\\REPORT~1*
+    copy D:\\TRADE\\REPORT~2.TX? out
+    del D:\\TRADE\\REPORT~1\\*.*
+    """
+
+  printed = """
+    Settings files read: 1
+    References: 5
+      not judged: 4
+      safe: 1
+    Folders at risk: 1
+
+    NOT JUDGED
+      run.bat:1: D:\\TRADE\\REPORT~1.*
+        its alias is only partly written
+      run.bat:2: D:\\TRADE\\REPORT~1.%EXT%
+        its alias is only partly written
+      run.bat:3: D:\\TRADE\\REPORT~1*
+        its alias is only partly written
+      run.bat:4: D:\\TRADE\\REPORT~2.TX?
+        its alias is only partly written
+
+    SAFE
+      run.bat:5: D:\\TRADE\\REPORT~1
+        meant Reports old
+
+    FOLDER .
+      Competing names:
+        Report 2020.txt: was REPORT~2.TXT, expected REPORT~1.TXT
+        Report 2021.txt: was REPORT~1.TXT, expected REPORT~2.TXT
+      Create in this order:
+        1. run.bat
+        2. Report 2021.txt -> REPORT~1.TXT
+        3. Reports old -> REPORT~1
+        4. Report 2020.txt -> REPORT~2.TXT
+    """
+
+  with_swapped_reports("Reports old,REPORT~1", () => {
+    write_file("trade/Reports old/a.txt", "")
+    write_file("trade/run.bat", batch)
+    expect run_command("{inputs} {root} trade") == outcome(3, printed)
+  })
+}
+
+// The copy swaps the two reports at the top. The table also has these rows.
+fn with_swapped_reports(rows: Str, scene: fn()) {
+  with_trade(
+    "Report 2021.txt,REPORT~1.TXT\nReport 2020.txt,REPORT~2.TXT\n{rows}",
+    [("trade/Report 2020.txt", ""), ("trade/Report 2021.txt", "")],
+    scene,
+  )
+}
+
+test "the beginning of a name with a wildcard isn't taken for an unrecorded alias" with scenarios {
+  printed = """
+    Settings files read: 1
+    References: 2
+      not judged: 1
+      safe: 1
+    Folders at risk: 0
+
+    NOT JUDGED
+      run.bat:1: D:\\TRADE\\ORDERB~1.*
+        its alias is only partly written
+
+    SAFE
+      run.bat:2: D:\\TRADE\\ORDERB~1.DBF
+        meant Order book.dbf
+    """
+
+  with_trade("Order book.dbf,ORDERB~1.DBF", [("trade/Order book.dbf", "")], () => {
+    write_file("trade/run.bat", "copy D:\\TRADE\\ORDERB~1.* out\ntype D:\\TRADE\\ORDERB~1.DBF\n")
+    expect run_command("{inputs} {root} trade") == outcome(3, printed)
+  })
+}
