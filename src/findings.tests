@@ -766,3 +766,48 @@ test "the top is a place that a guess may mean, even if the table lacks its rows
   findings.add_file(forecast, "a.bat", top, path)
   expect findings.found.map(found => found.judgement.doubt) == [doubt]
 }
+
+// What may follow an alias's stem, so that the name can match more than one alias.
+const open_endings: [Str] = [
+  "*",
+  "?",
+  ".*",
+  ".???",
+  ".TX?",
+  ".TXT*",
+  "*.TXT",
+  ".#*",
+  ".T&?",
+  ".%EXT%",
+  ".!EXT!",
+  ".$e",
+  `.${ext}`,
+  ".$(ext)",
+  ".[ext]",
+  ".%1",
+  ".%%x",
+  ".%~x1",
+]
+
+test "a name that's open after its number is listed whole, and its beginning only if endangered" (
+  _seed: u8,
+) {
+  stem = draw.text(["REPORT", "______", "R&DLAB", "SMITH&"])
+  ending = draw.text(open_endings)
+  beginning = "{stem}~1{if ending == ".TXT*" { ".TXT" } else { "" }}"
+  owner = "data/{stem} A{if ending == ".TXT*" { ".txt" } else { "" }}"
+  is_recorded = draw.one_in(2)
+  has_rival = draw.one_in(2)
+  forecast = samples.forecast(
+    [owner, if has_rival { owner.replace(" A", " B") } else { "other" }].map(path => path[..]),
+    if is_recorded { "{owner},{beginning}" } else { "" },
+  )
+
+  way = draw.text([`D:\TRADE\data\`, `%~dp0data\`])
+  var findings = Findings.new(forecast, [`D:\TRADE`])
+  findings.add_file(forecast, "a.bat", top, "del {way}{stem}~1{ending} /q")
+  expect findings.found[0].text == "{way}{stem}~1{ending}"
+  expect findings.found[0].judgement == Judgement { verdict: :not_judged, doubt: :partly_written }
+  expect findings.found[1..].map(found => (found.text, found.judgement.meant))
+    == if is_recorded and has_rival { [("{way}{beginning}", owner)] } else { [] }
+}

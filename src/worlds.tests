@@ -338,11 +338,16 @@ const stand_ins: [Str] = [
   "$env:clientnumber",
 ]
 
-// Returns a name with one of those right beside its marker. No entry has a name like it.
+// Returns a name with one of those right beside its marker or after its dot, or with a wildcard
+// anywhere after its number. No entry has a name like it.
 pub fn World.any_partial_name(self) -> Text {
   marker = @rule.marker
   stand_in = draw.text(stand_ins)
   extension = draw.text(["", ".TXT", ".*", ".%EXT%"])
+  if draw.one_in(3) {
+    ending = draw.text([".{stand_in}", "*", "?.TXT", ".T?T", ".TXT*", "%N%.*", ".TXT.*"])
+    return "{draw.text(["QZ", "7", "qü", "__"])}{marker}{1 + Sim.below(12)}{ending}"
+  }
 
   // An underscore would go on with the name of a variable that has no closing mark.
   if draw.one_in(2) and not (marker == "_" and stand_in.ends_with("number")) {
