@@ -116,6 +116,10 @@
   A path with several such names in a row, like `$a~1\$b~1`, is listed once, to the last of them.
 - An alias that can be read inside a partly written name, as in `$dirREPORT~1.TXT`, is also listed
   if it may be endangered.
+- A wildcard after a number counts as far as its word goes, and past punctuation in its extension,
+  as in `REPORT~1.#*`. A bare `~1.*` only counts after a separator, or if something is called `~1`.
+- The shorter beginning of such a name has to be recorded in the folder where it's judged. It counts
+  as endangered if a folder before it is.
 - In a copy, `--order` is the order of the entries that the table doesn't know, or whose aliases are
   lost. They're kept off the lost aliases, and those of entries that are gone or left out.
 - An entry that's left out has no name in the copy, so it makes no alias lost. It's listed under NOT

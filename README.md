@@ -60,10 +60,12 @@ endangered from another folder where the table records all of its aliases. `D:RE
 relative too, and a path that begins with `%~dp0` isn't.
 
 A name is partly written if `?`, `*` or a variable stands right beside its marker: after it, with a
-letter or a digit earlier in the name, or before it, with a digit following. `REPORT~?.TXT` and
-`%CLIENT%~1.TXT` are, but not a real name in the tree, `~*.tmp`, `%DATE:~%N%%` or `out%~1`. Its
-path is listed as written, to the end of that name. It's NOT JUDGED, unless the folders before that
-name are endangered, and then it has their verdict.
+letter or a digit earlier in the name, or before it, with a digit following. So is one with `?` or
+`*` anywhere after its number, or a variable right after its dot. `REPORT~?.TXT`, `%CLIENT%~1.TXT`,
+`REPORT~1.*` and `REPORT~1.%EXT%` are, but not a real name in the tree, `~*.tmp`, `%DATE:~%N%%` or
+`out%~1`. Its path is listed as written, to the end of that name. It's NOT JUDGED, unless the
+folders before that name are endangered, and then it has their verdict. The `REPORT~1` that begins
+`REPORT~1.*` is only listed as well if it's a recorded alias, and endangered.
 
 A line can't always tell whether a space ends a path. So once any `--root` is given, a reference
 whose folder is only a guess isn't called safe if a path with a drive or a server begins before it
@@ -280,9 +282,9 @@ Exit code 0 only speaks for the references that were found, as they were read.
   be called safe though it starts in some other folder, or outside the tree. And it's left unjudged
   for a danger in any of those folders, even one where it never starts.
 - A partly written alias is never worked out, so the survey can't say which files it opens. It's
-  only noticed if the wildcard or the variable is right beside the rule's marker. `REPORT~1*` is
-  read as `REPORT~1`, and `REPORT*.TXT`, `*~*` and `%ALIAS%` aren't listed. Harmless text of the
-  same shape, like `backup~*`, is NOT JUDGED.
+  only noticed in the shapes above, with the rule's marker. `REPORT~1%N%` is read as `REPORT~1`, and
+  `REPORT*.TXT`, `*~*` and `%ALIAS%` aren't listed. Harmless text of the same shape, like
+  `backup~*`, is NOT JUDGED.
 - A longer real name wins over the alias that begins it. If any file is called `COFFEE~1.TXT old`,
   then `copy COFFEE~1.TXT old` is taken to name that file.
 - A dot after an alias ends the path, and what follows is a relative path. So

@@ -3,6 +3,7 @@ import ./forecast { Forecast }
 import ./mentions { Mention }
 import ./placing { Atlas, start_near_home, without_dots }
 import ./route { Route, follow, may_go_astray }
+import ./rule { fold }
 import ./tree { Id }
 
 // The worst that can happen to a reference in any order of creation. The gravest comes first.
@@ -53,11 +54,22 @@ pub fn Findings.new(forecast: Forecast, roots: [Text]) -> Findings {
   Findings { atlas: Atlas.new(forecast, roots) }
 }
 
-spec fn was_listed(found: [Finding], file: Str, home: Id?, mention: Mention) -> Bool {
+spec fn was_listed(
+  forecast: Forecast,
+  found: [Finding],
+  file: Str,
+  home: Id?,
+  mention: Mention,
+) -> Bool {
   any Findings.rule_on(_, _, judged, folder) returned ruling {
-    is_harmless = mention.is_second_reading
-      and ruling.judgement.verdict is :safe | :not_judged
-      and ruling.judgement.doubt is not some(:other_top | :other_folder)
+    is_endangered = ruling.judgement.verdict is :wrong_file | :failure
+    is_harmless = match mention.role {
+      :main => false
+      :second_reading =>
+        not is_endangered and ruling.judgement.doubt is not some(:other_top | :other_folder)
+      :beginning => not (is_endangered and ruling.ends_in_recorded_alias(forecast, mention))
+    }
+
     is_listed = any finding in found {
       finding.file == file
         and finding.line == mention.line
@@ -75,15 +87,15 @@ pub fn Findings.add_file(edit self, forecast: Forecast, file: Str, home: Id?, te
 
   // Each reference is judged, and listed with that judgement unless it's a harmless second reading.
   spec seen = mentions.find_all(forecast.rule, (old @atlas).vocabulary, text)
-  claim every mention in seen { was_listed(@found, file, home, mention) }
+  claim every mention in seen { was_listed(forecast, @found, file, home, mention) }
 
   @files_read += 1
   for done, mention in mentions.find_all(forecast.rule, @atlas.vocabulary, text) {
     invariant (old @found).is_prefix_of(@found)
-    invariant every earlier in seen[..done] { was_listed(@found, file, home, earlier) }
+    invariant every earlier in seen[..done] { was_listed(forecast, @found, file, home, earlier) }
 
     ruling = @rule_on(forecast, mention, home)
-    if mention.is_second_reading and not ruling.judgement.shows_danger() { continue }
+    if not ruling.is_worth_listing(forecast, mention) { continue }
     for id in ruling.aliased { @mentioned_in.get_or_insert(id, Set()).add(file) }
     @found.push(Finding {
       file,
@@ -301,9 +313,20 @@ fn judge(forecast: Forecast, route: Route) -> Ruling {
   Ruling { judgement, aliased: route.aliased_entries(forecast) }
 }
 
-// Returns true if the reference is endangered, or would be at another place that it may lead to.
-fn Judgement.shows_danger(self) -> Bool {
-  @verdict is :wrong_file | :failure or @doubt is some(:other_top | :other_folder)
+fn Ruling.is_worth_listing(self, forecast: Forecast, mention: Mention) -> Bool {
+  is_endangered = @judgement.verdict is :wrong_file | :failure
+  match mention.role {
+    :main => true
+    // It's enough that it would be endangered at another place that it may lead to.
+    :second_reading => is_endangered or @judgement.doubt is some(:other_top | :other_folder)
+    :beginning => is_endangered and @ends_in_recorded_alias(forecast, mention)
+  }
+}
+
+fn Ruling.ends_in_recorded_alias(self, forecast: Forecast, mention: Mention) -> Bool {
+  @aliased.last() is some(id)
+    and mention.names.last() is some(name)
+    and forecast.tree.nodes[id].alias == fold(name)
 }
 
 fn Judgement.rank(self) -> Int { Int(@verdict) * Expected.all.size + Int(@expected) }

@@ -794,8 +794,10 @@ test "a name that's open after its number is listed whole, and its beginning onl
 ) {
   stem = draw.text(["REPORT", "______", "R&DLAB", "SMITH&"])
   ending = draw.text(open_endings)
-  beginning = "{stem}~1{if ending == ".TXT*" { ".TXT" } else { "" }}"
-  owner = "data/{stem} A{if ending == ".TXT*" { ".txt" } else { "" }}"
+  spelled = ending.trim_end_chars(ascii_set("?*&"))
+  extension = if spelled.starts_with(".T") { spelled } else { "" }
+  beginning = "{stem}~1{extension}"
+  owner = "data/{stem} A{extension}"
   is_recorded = draw.one_in(2)
   has_rival = draw.one_in(2)
   forecast = samples.forecast(
@@ -810,4 +812,16 @@ test "a name that's open after its number is listed whole, and its beginning onl
   expect findings.found[0].judgement == Judgement { verdict: :not_judged, doubt: :partly_written }
   expect findings.found[1..].map(found => (found.text, found.judgement.meant))
     == if is_recorded and has_rival { [("{way}{beginning}", owner)] } else { [] }
+}
+
+test "a beginning isn't listed for being recorded in another folder, or endangered there" {
+  rivals: List<Str> = ["x/Ledger A/y", "x/Ledger B/y", "z/Ledger C/y"]
+  path = each(`%~dp0z\LEDGER~1.*`, "LEDGER~1.*")
+  expect doubt_beside(rivals, "x/Ledger A,LEDGER~1", path) == :partly_written
+}
+
+test "a name that's open after its number has the verdict of the folders before it" {
+  found = findings_with_alias("LOSTNA~2", :tilde, `D:\TRADE\data\LOSTNA~2\FILE~1.*`).found
+  expect found.map(one => (one.text, one.judgement.verdict, one.judgement.meant))
+    == [(`D:\TRADE\data\LOSTNA~2\FILE~1.*`, Verdict.failure, "data/Lost name")]
 }

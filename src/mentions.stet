@@ -15,14 +15,19 @@ pub type Anchor =
   | variable    // It follows a variable, which may stand for any folder.
   | unknown     // It begins with one separator.
 
+// Only the main reading of a line is sure to be meant, so the others aren't always listed.
+pub type Role =
+  | main
+  | second_reading  // It begins inside a name that makes sense as it stands.
+  | beginning       // It stops short of a partly written name's end, as REPORT~1 does in REPORT~1.*
+
 pub data Mention {
   line: Size,
   text: Text,
   anchor: Anchor,
   names: List<Text>,
   follows_full_path: Bool,  // A path with a drive or a server begins in it or earlier on its line.
-  // It begins inside a name that makes sense as it stands, so it may not be a reference at all.
-  is_second_reading: Bool = false,
+  role: Role = :main,
   // Its text ends in a name such as REPORT~?.TXT. Its names only have what's spelled out of that.
   is_partly_written: Bool = false,
 }
@@ -151,7 +156,14 @@ fn Scanner.find_paths(self, line: Size, edit found: List<Mention>) {
     follows_full_path = follows_full_path or @has_drive_or_server(first)
 
     // The rest of a partly written name is still read, since the ~1 of %CLIENT%~1 may be an alias.
-    is_inside_name = partials.get(passed - 1) is some(name) and first.end <= name.end
+    role: Role = match partials.get(passed - 1) {
+      some(name) if first.end <= name.end => if name.has_number {
+        :beginning
+      } else {
+        :second_reading
+      }
+      else => :main
+    }
 
     // Such a name belongs to the first path that reaches it, which is listed to the last of them.
     var partial: Span? = none
@@ -161,8 +173,7 @@ fn Scanner.find_paths(self, line: Size, edit found: List<Mention>) {
     }
 
     for mention in @mentions_of(first, partial, line, follows_full_path) {
-      is_second_reading = is_inside_name and not mention.is_partly_written
-      found.push(Mention { ..mention, is_second_reading })
+      found.push(if mention.is_partly_written { mention } else { mention.read_as(role) })
     }
 
     for at in first.overlaps {
@@ -174,12 +185,16 @@ fn Scanner.find_paths(self, line: Size, edit found: List<Mention>) {
         line,
         follows_full_path,
       ) {
-        found.push(Mention { ..mention, is_second_reading: true })
+        found.push(mention.read_as(:second_reading))
       }
     }
 
     start = max(first.end, start + 1)
   }
+}
+
+fn Mention.read_as(self, role: Role) -> Mention {
+  if @role is :main { Mention { ..self, role } } else { self }
 }
 
 fn Scanner.mentions_of(
@@ -199,7 +214,12 @@ fn Scanner.mentions_of(
 
   // A path that goes on to another alias, as in $CLIENT~1\A~1, is listed and judged whole as well.
   goes_on = name.end < reading.end and @has_alias(@read_path(name.end))
-  if goes_on { [Mention { ..partly, names: [] }, whole] } else { [partly] }
+  if goes_on { return [Mention { ..partly, names: [] }, whole] }
+  if not name.has_number { return [partly] }
+
+  // What's spelled out of REPORT~1.* looks like a whole alias, so the two are judged apart.
+  folders = Mention { ..partly, names: @read_path(reading.start, stop: name.start).names }
+  if @has_alias(reading) { [folders, whole.read_as(:beginning)] } else { [folders] }
 }
 
 fn Scanner.has_alias(self, reading: Reading) -> Bool {
@@ -267,14 +287,15 @@ fn Scanner.ends_in_variable(self, start: Int, end: Int) -> Bool {
   not (@is_alias(name) or @vocabulary.names.has(name) and @skip_back_over_word(end) > start)
 }
 
-// Reads names for as long as separators join them. What follows a variable is a path of its own.
-fn Scanner.read_path(self, start: Int) -> Reading {
+// Reads names for as long as separators join them, leaving out any that runs past `stop`. What
+// follows a variable is a path of its own.
+fn Scanner.read_path(self, start: Int, stop: Int = Int.max_value()) -> Reading {
   var names = List<Text>(), overlaps = List<Int>()
   (anchor, first_name) = @read_anchor(start, edit names)
   var at = first_name, end = first_name
   while not @is_drive(at) {
     name_end = @cut_at_alias(at, @name_end(at), edit overlaps)
-    if name_end == at { break }
+    if name_end == at or name_end > stop { break }
     if at < start + 2 < name_end and @hides_folder(at, start + 2) {
       overlaps.push_unique(start + 2)
     }

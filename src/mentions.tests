@@ -109,6 +109,9 @@ test "a partly written name is listed with its path, as it's written" {
     `$a~1\$b~1`,
     `x\A~?&B~?`,
     `Notes~[old].txt.bak`,
+    `A~1*`,
+    `x\~1.?#?`,
+    `(OLD)P~1.%EXT%`,
   )
 
   expect partly_written("copy \"{path}\" out") == [path]
@@ -126,7 +129,8 @@ test "a marker that only stands near a variable or a wildcard isn't partly writt
       `del ~*.tmp C:\TEMP\~$*.doc %~dp0~*.tmp *~ *~old a,~*`,
       "%DATE:~%N%% %DATE:~0,4% !DATE:~%A%,%B%! %X:~%A%,%B%%",
       "out%~1 %DIR%%~1 %DIR%out%~1 %1%~2 %~dp0%~1 %%f%~1 SALE5%~1.TXT SALE5%%~1.TXT",
-      "%X%%~dp0~1 %DIR%A~1 %1A~1 %~dp1A~1 %%fA~1 A~1* A~1%N% (OLD)~1 Hi!~1 A~!",
+      "%X%%~dp0~1 %DIR%A~1 %1A~1 %~dp1A~1 %%fA~1 A~1%N% (OLD)~1 Hi!~1 A~!",
+      `A~1.T%X% A~1.TXT.%DATE% A~1\*.* A~1;*.bak (A~1.TXT)* %~1* out%~1.* "~1.2.*" ~1.%X%`,
     )
   ) == []
 }
@@ -236,7 +240,7 @@ fn Mention.as_found(self) -> Found {
     anchor: @anchor.name,
     names: @names,
     follows_full_path: @follows_full_path,
-    is_second_reading: @is_second_reading,
+    is_second_reading: @role is not :main,
   }
 }
 
@@ -252,8 +256,7 @@ test "a recorded alias that's set apart is found, whatever else is known or writ
     before = any_text(known) + draw.text(["=", "\"", "\t", `\`, "/", ";"])
     after = draw.text(["\"", "\t", `\`, "/", ";", "\n"]) + any_text(known)
     line = before.replace("\r\n", "\n").replace("\r", "\n").count("\n") + 1
-    expect mentions_in(known, "{before}{alias}{after}").any(
-      mention => mention.line == line and mention.names.has(alias) and not mention.is_second_reading
-    )
+    expect mentions_in(known, "{before}{alias}{after}")
+      .any(mention => mention.line == line and mention.names.has(alias) and mention.role is :main)
   }
 }

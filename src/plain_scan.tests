@@ -43,8 +43,9 @@ pub fn find_all(known: Known, text: Str) -> List<Found> {
   found
 }
 
-// Returns true if a marker has a wildcard beside it, or what could be the edge of a variable. This
-// scan doesn't read such a name as partly written.
+// Returns true if a marker has a wildcard beside it, or what could be the edge of a variable, or if
+// its number has a wildcard after it or such an edge after its dot. This scan doesn't read such a
+// name as partly written.
 pub fn has_marker_beside_stand_in(known: Known, text: Str) -> Bool {
   chars = unescaped(text).char_list().map(c => "{c}")
   line = Line { known, chars, capitals: chars.map(c => model.upper(c)) }
@@ -54,6 +55,11 @@ pub fn has_marker_beside_stand_in(known: Known, text: Str) -> Bool {
         and (line.is_one_of(at + 1, "?*%![$")
           or is_after and line.is_one_of(at + 1, "0123456789")) {
       return true
+    }
+
+    if c == known.rule.marker and line.is_one_of(at + 1, "0123456789") {
+      rest = line.part(at, chars.size).split_in(ascii_set(" \t\r\n/\\\";")).list()[0]
+      if ["?", "*", ".%", ".!", ".[", ".$"].any(opening => rest.contains(opening)) { return true }
     }
   }
 
