@@ -2250,3 +2250,103 @@ test "the beginning of a name with a wildcard isn't taken for an unrecorded alia
     expect run_command("{inputs} {root} trade") == outcome(3, printed)
   })
 }
+
+const old_export = """
+  REGEDIT4
+
+  [HKEY_CURRENT_USER\\A]
+  "p"=hex(2):44,3a,5c,54,52,41,44,45,5c,52,45,50,4f,52,54,7e,32,2e,54,58,54,00
+
+
+  """
+
+const new_export = """
+  Windows Registry Editor Version 5.00
+
+  [HKEY_CURRENT_USER\\B]
+  "p"=hex(2):44,00,3a,00,5c,00,54,00,52,00,41,00,44,00,45,00,5c,00,52,00,45,00,50,00,4f,00,52,00,54,00,7e,00,31,00,2e,00,54,00,58,00,54,00,00,00
+
+
+  """
+
+test "each of the exports that are joined in a file is read as if it stood alone" with scenarios {
+  printed = """
+    Settings files read: 1
+    References: 3
+      could reach the wrong file: 3
+    Folders at risk: 1
+
+    COULD REACH THE WRONG FILE
+      a.reg:4: D:\\TRADE\\REPORT~2.TXT
+        meant Report 2020.txt
+        expected to open Report 2021.txt
+      a.reg:9: D:\\TRADE\\REPORT~1.TXT
+        meant Report 2021.txt
+        expected to open Report 2020.txt
+      a.reg:14: D:\\TRADE\\REPORT~2.TXT
+        meant Report 2020.txt
+        expected to open Report 2021.txt
+
+    FOLDER .
+      Competing names:
+        Report 2020.txt: was REPORT~2.TXT, expected REPORT~1.TXT
+          mentioned in a.reg
+        Report 2021.txt: was REPORT~1.TXT, expected REPORT~2.TXT
+          mentioned in a.reg
+      Create in this order:
+        1. a.reg
+        2. Report 2021.txt -> REPORT~1.TXT
+        3. Report 2020.txt -> REPORT~2.TXT
+    """
+
+  with_swapped_reports("", () => {
+    write_file("trade/a.reg", (old_export + new_export + old_export).replace("\n", "\r\n"))
+    expect run_command("{inputs} {root} trade") == outcome(1, printed)
+  })
+}
+
+test "a comment above an export doesn't hide its paths" with scenarios {
+  printed = """
+    Settings files read: 1
+    References: 1
+      could reach the wrong file: 1
+    Folders at risk: 1
+
+    COULD REACH THE WRONG FILE
+      a.reg:5: D:\\TRADE\\REPORT~1.TXT
+        meant Report 2021.txt
+        expected to open Report 2020.txt
+
+    FOLDER .
+      Competing names:
+        Report 2020.txt: was REPORT~2.TXT, expected REPORT~1.TXT
+        Report 2021.txt: was REPORT~1.TXT, expected REPORT~2.TXT
+          mentioned in a.reg
+      Create in this order:
+        1. a.reg
+        2. Report 2021.txt -> REPORT~1.TXT
+        3. Report 2020.txt -> REPORT~2.TXT
+    """
+
+  with_swapped_reports("", () => {
+    text = "; from the old server\n{old_export.replace("7e,32", "7e,31")}"
+    write_file("trade/a.reg", text.replace("\n", "\r\n"))
+    expect run_command("{inputs} {root} trade") == outcome(1, printed)
+  })
+}
+
+test "an export whose hex is cut short, or is in another encoding, isn't surveyed" with scenarios {
+  with_swapped_reports("", () => {
+    write_file(
+      "trade/a.reg",
+      each(
+        concat([new_export.trim_end().trim_suffix("0")]),
+        concat([new_export.trim_end(), " ; note"]),
+        concat(["REGEDIT4\r\n", widened("\u{feff}{new_export}", :utf16_le)]),
+      ),
+    )
+
+    run = run_command("{inputs} {root} trade")
+    expect run.exit_code == 3 and run.stdout.contains("NOT SURVEYED\n  a.reg: ")
+  })
+}
