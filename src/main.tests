@@ -2350,3 +2350,68 @@ test "an export whose hex is cut short, or is in another encoding, isn't surveye
     expect run.exit_code == 3 and run.stdout.contains("NOT SURVEYED\n  a.reg: ")
   })
 }
+
+// Draws one export, whose only string in hex has this path.
+fn any_export(path: Str) -> Text {
+  is_wide = draw.one_in(2)
+  header = if is_wide { "Windows Registry Editor Version 5.00" } else { "REGEDIT4" }
+  lead_in = draw.text(["", "\u{feff}", "\r\n", "; made by REGEDIT4\r\n"])
+  plain = draw.text(["", "\"Note\"=\"not =hex(2): REGEDIT4\"\r\n", "; \"Old\"=hex(2):none\r\n"])
+  value =
+    hex_value([Text(path)] + draw.shuffled([Text(""), "x"]).first_items(Sim.below(2)), is_wide)
+  "{lead_in}{header}\r\n\r\n[HKEY_CURRENT_USER\\A]\r\n{plain}{value}\r\n"
+}
+
+const endangered_path = `D:\TRADE\REPORT~1.TXT`
+
+test "however exports are joined, each path in hex is found at its own line" (_seed: u8)
+    with scenarios {
+  text = List.filled_by(1 + Sim.below(4), _ => any_export(endangered_path)).join("")
+  var lines = List<Size>()
+  for at, line in text.lines() {
+    if line.starts_with(`"File"=`) { lines.push(at + 1) }
+  }
+
+  trace(text)
+  with_swapped_reports("", () => {
+    contents = sim.one_of([concat([text]), widened("\u{feff}{text}", :utf16_le)])
+    write_file("trade/a.reg", contents)
+    survey = json.decode<Survey>(run_command("{inputs} {root} --json trade").stdout)
+    expect survey.references.map(found => (found.line, found.text, found.judgement.verdict))
+      == lines.map(line => (line, Text(endangered_path), Verdict.wrong_file))
+    expect survey.not_surveyed == []
+  })
+}
+
+// Draws what an editor or a careless join may do to an export, short of deleting its path.
+fn damaged(export: Str) -> Text {
+  (head, some(value)) = export.cut_text(`"File"=`) else panic("each export has this value")
+  match Sim.below(6) {
+    0 => Text(export)
+    1 => export.trim_end().first_bytes(export.trim_end().size - Sim.below(3))
+    2 => "\"File\"={value}"
+    3 => export.replace("\r\n", draw.text(["\r", "\n", "\r\r\n"]))
+    4 => export.replace(draw.text([`,\`, `\`, ",0"]), draw.text(["", ","]))
+    else => {
+      at = "hex(2):".size + Sim.below(value.size - "hex(2):".size)
+      extra = draw.text(["; note", "\u{1a}", "\r\n", "\r\n\r\n", "\r\n; note\r\n", "0", " "])
+      "{head}\"File\"={value[..at]}{extra}{value[at..]}"
+    }
+  }
+}
+
+test "however exports are joined, encoded or damaged, an endangered path is never all clear" (
+  _seed: u8,
+) with scenarios {
+  var parts = List.filled_by(Sim.below(3), _ => any_export(`D:\TRADE\logs`))
+  parts.insert(Sim.below(parts.size + 1), damaged(any_export(endangered_path)))
+  trace(parts)
+  contents = parts.flat_map(part => {
+    if draw.one_in(2) { widened(part, sim.one_of(Width.all)) } else { concat([part]) }
+  })
+
+  with_swapped_reports("", () => {
+    write_file("trade/a.reg", contents)
+    expect run_command("{inputs} {root} trade").exit_code is 1 | 3
+  })
+}
