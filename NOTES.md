@@ -28,6 +28,7 @@
 12. A copy that a failed read or write has stopped says that it's incomplete, and ends with 2.
 13. The folders that were already in DEST, and all that's in them, are never changed.
 14. A copy into an empty or a new DEST is made and judged with no regard to such folders.
+15. An endangered path in an exported registry's string never gives exit code 0.
 
 ## Other rules
 - The rule is a JSON file, and the table is CSV.
@@ -104,6 +105,11 @@
   `\u00dc`, for punctuation or a known name's accented letter, and `%7E` on a line with `file:/`.
 - An exported registry's strings in hex are read, and reported at their first line. A path that's
   encoded in any other way isn't found.
+- Each string is read by the nearest header above it, and as version 5 if there's none. Its file is
+  listed as not surveyed if the string shows an alias only at the other width, or is in a part of
+  the file that has another encoding.
+- So is a file whose string has anything but pairs of hex digits, ends in a comma, a backslash or
+  half a character, or is parted from some of its bytes. One with bad digits isn't read at all.
 - A marker and a number on their own, like `%~1`, are only a reference if the table or the tree has
   that name, or it follows another name in a path.
 - A numbered name that isn't known may have any kept punctuation but `%`, if it follows a separator.
