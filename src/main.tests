@@ -2415,3 +2415,28 @@ test "however exports are joined, encoded or damaged, an endangered path is neve
     expect run_command("{inputs} {root} trade").exit_code is 1 | 3
   })
 }
+
+// ОТЧЕТЫ in code page 866. Latin-1 has control characters there.
+const dos_stem: [u8] = [0x8e, 0x92, 0x97, 0x85, 0x92, 0x9b]
+
+test "an alias in the DOS code page is listed, though it has no letter in Latin-1" with scenarios {
+  printed = """
+    Settings files read: 1
+    References: 1
+      not judged: 1
+    Folders at risk: 1
+
+    NOT JUDGED
+      run.bat:1: <U+008e><U+0092><U+0097><U+0085><U+0092><U+009b>~1.TXT
+        it matches nothing in the table and the tree
+
+    FOLDER .
+      No order gives every alias back:
+        the rule never gives ОТЧЕТЫ~1.TXT to Отчеты 2021.txt
+    """
+
+  with_trade("Отчеты 2021.txt,ОТЧЕТЫ~1.TXT", [("trade/Отчеты 2021.txt", "")], () => {
+    write_file("trade/run.bat", concat(["type ", each("", "%BASE%"), dos_stem, "~1.TXT\r\n"]))
+    expect run_command("{inputs} {root} trade") == outcome(3, printed)
+  })
+}
