@@ -1,6 +1,7 @@
 import sim
 import unicode
 import ./draw
+import ./encoding
 import ./plan { Plan }
 import ./rule { Rule }
 import ./samples
@@ -824,4 +825,89 @@ test "a name that's open after its number has the verdict of the folders before 
   found = findings_with_alias("LOSTNA~2", :tilde, `D:\TRADE\data\LOSTNA~2\FILE~1.*`).found
   expect found.map(one => (one.text, one.judgement.verdict, one.judgement.meant))
     == [(`D:\TRADE\data\LOSTNA~2\FILE~1.*`, Verdict.failure, "data/Lost name")]
+}
+
+type HighByte = u8 where it >= 0x80
+type HighBytes = List<HighByte> where it.size <= 3
+
+// What may come straight before a name, and how much of that is listed with it.
+const name_lead_ins: [(Str, Str)] = [
+  ("type ", ""),
+  (`file="`, ""),
+  ("(", ""),
+  ("%~dp0", "%~dp0"),
+  (`D:\TRADE\`, `D:\TRADE\`),
+  (`..\`, `..\`),
+  ("%BASE%", ""),
+  ("!BASE!", ""),
+  (`${base}`, ""),
+  ("$(base)", ""),
+  ("[base]", ""),
+  ("$base", ""),
+  ("$env:base", ""),
+  ("%1", ""),
+  ("%%f", ""),
+  ("%~dp1", ""),
+]
+
+test "a short name with bytes beyond ASCII is listed and isn't safe, whatever the bytes" (
+  first: HighByte,
+  more: HighBytes,
+  extension: HighBytes,
+) {
+  stem = draw.shuffled([concat([[first], more]), concat([draw.text(["", "B", "7", "-"])])])
+  ending = if extension.is_empty() {
+    concat([draw.text(["", ".TXT"])])
+  } else {
+    concat([".", extension])
+  }
+
+  name = encoding.from_bytes(concat([stem.join([]), draw.text(["", "&"]), "~1", ending]))
+  after = draw.text(["", " out", `\x.txt`, `"`])
+  for (lead_in, listed) in name_lead_ins {
+    found = findings_with_alias("LOSTNA~1", :tilde, "{lead_in}{name}{after}").found
+    expect found.size >= 1 and found.all(one => one.judgement.verdict is not :safe)
+
+    // Letters go on with the name of a variable that has no closing mark.
+    if lead_in is "$base" | "$env:base" | "%1" | "%%f" | "%~dp1" { continue }
+    expect found.map(one => one.text)
+      == ["{listed}{name}{if after == `\x.txt` { after } else { "" }}"]
+  }
+}
+
+test "bytes beside an endangered alias leave its verdict, and don't make a longer name safe" (
+  before: HighBytes,
+  after: HighBytes,
+) {
+  forecast = samples.forecast(["A B.c", "A B .c", "C D.c", "E F.c"], "A B.c,AB~1.C\nC D.c,CD~1.C")
+
+  (way, alias, verdict) = sim.one_of([
+    ("", "AB~1.C", Verdict.wrong_file),
+    (`D:\TRADE\`, "AB~1.C", Verdict.wrong_file),
+    (`D:\TRADE\`, "EF~1.C", Verdict.wrong_file),
+    ("", "CD~1.C", Verdict.safe),
+  ])
+
+  (left, right) = (encoding.from_bytes(before), encoding.from_bytes(after.first_items(2)))
+  var findings = Findings.new(forecast, [`D:\TRADE`])
+  findings.add_file(forecast, "a.bat", top, "{left}{way}{alias}{right}")
+  verdicts = findings.found.map(found => found.judgement.verdict)
+  if verdict is :safe {
+    expect (verdicts == [:safe]) == (left + right).is_empty()
+      or (left + right).chars.any(c => Int(c) > 0xff)
+  } else if not (left + right).chars.any(c => unicode.is_letter(c)) {
+    expect verdicts.has(verdict)
+  }
+}
+
+test "punctuation that no single byte could be still sets an alias apart" {
+  line = each("“AB~1.C”", "文件：AB~1.C。", "—AB~1.C…")
+  expect findings_with_alias("AB~1.C", :tilde, line).found.map(found => found.text) == ["AB~1.C"]
+}
+
+test "a name in the DOS code page may be partly written too" {
+  name = "\u{8e}\u{92}\u{97}~" + each("?.TXT", "1.*", "%N%.TXT")
+  expect findings_with_alias("LOSTNA~1", :tilde, "del {name}").found
+      .map(found => (found.text, found.judgement.doubt))
+    == [(name, Doubt.partly_written)]
 }
