@@ -114,6 +114,11 @@
   that name, or it follows another name in a path.
 - A numbered name that isn't known may have any kept punctuation but `%`, if it follows a separator.
   Elsewhere it has to begin with a letter and have punctuation just before the marker: `SMITH&~2`.
+- Signs and control characters beyond ASCII count as letters where they make a numbered short name,
+  or the start of a partly written one. So `«AB~1.TXT` is one name, and `«REPORT~1.TXT` is too long
+  to be. What the line says without them is also listed, if it could reach the wrong file or it's
+  recorded and could fail.
+- In UTF-8 and UTF-16, curly quotes, dashes and East Asian stops still set a name apart.
 - The marker of a partly written name is the rule's. A name or an alias that the table records
   counts as a real name, and a variable's own letters count as earlier ones, as in `%CLIENT%~?`.
 - Beside a marker, `%NAME:~0,6%` and `%NAME: =%` are variables too, and `%~dp0` isn't.

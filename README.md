@@ -183,7 +183,9 @@ that keeps them, `kept` must list them, as capitals, along with the other charac
 Every alias that the table records counts as one in a settings file, in any case, even if the rule
 could never give it out. If nothing can have that name after the copy, the reference could fail.
 A name like `CAFÉPR~1.TXT`, which would be a numbered short name but for its accents or other
-characters beyond ASCII, counts as an alias too.
+characters beyond ASCII, counts as an alias too, whatever its bytes. Bytes that aren't UTF-8 are
+read as Latin-1. So a Cyrillic alias in a DOS or Windows code page is listed, but isn't matched with
+its row in a UTF-8 table. It's NOT JUDGED, or could fail if its folder is known.
 
 ## How far to trust it
 

@@ -67,6 +67,8 @@ spec fn was_listed(
       :main => false
       :second_reading =>
         not is_endangered and ruling.judgement.doubt is not some(:other_top | :other_folder)
+      :without_signs =>
+        not is_endangered or ruling.judgement.verdict is :failure and ruling.judgement.meant is none
       :beginning => not (is_endangered and ruling.ends_in_recorded_alias(forecast, mention))
     }
 
@@ -320,6 +322,9 @@ fn Ruling.is_worth_listing(self, forecast: Forecast, mention: Mention) -> Bool {
     // It's enough that it would be endangered at another place that it may lead to.
     :second_reading => is_endangered or @judgement.doubt is some(:other_top | :other_folder)
     :beginning => is_endangered and @ends_in_recorded_alias(forecast, mention)
+    // Where an unrecorded name fails, so does the longer one that's listed.
+    :without_signs =>
+      @judgement.verdict is :wrong_file or is_endangered and @judgement.meant is not none
   }
 }
 

@@ -862,7 +862,9 @@ test "a short name with bytes beyond ASCII is listed and isn't safe, whatever th
     concat([".", extension])
   }
 
-  name = encoding.from_bytes(concat([stem.join([]), draw.text(["", "&"]), "~1", ending]))
+  // Outside a path, a name with punctuation has to begin with a letter, as it does in ASCII.
+  sign = if stem[0] == "-".bytes { "" } else { draw.text(["", "&"]) }
+  name = encoding.from_bytes(concat([stem.join([]), sign, "~1", ending]))
   after = draw.text(["", " out", `\x.txt`, `"`])
   for (lead_in, listed) in name_lead_ins {
     found = findings_with_alias("LOSTNA~1", :tilde, "{lead_in}{name}{after}").found
@@ -870,6 +872,12 @@ test "a short name with bytes beyond ASCII is listed and isn't safe, whatever th
 
     // Letters go on with the name of a variable that has no closing mark.
     if lead_in is "$base" | "$env:base" | "%1" | "%%f" | "%~dp1" { continue }
+
+    // Three bytes can spell a curly quote or the like in UTF-8, which sets a name apart.
+    if name.chars.any(c => Int(c) is 0x2000..=0x206f | 0x3000..=0x303f | 0xff00..=0xff65) {
+      continue
+    }
+
     expect found.map(one => one.text)
       == ["{listed}{name}{if after == `\x.txt` { after } else { "" }}"]
   }
@@ -895,7 +903,7 @@ test "bytes beside an endangered alias leave its verdict, and don't make a longe
   if verdict is :safe {
     expect (verdicts == [:safe]) == (left + right).is_empty()
       or (left + right).chars.any(c => Int(c) > 0xff)
-  } else if not (left + right).chars.any(c => unicode.is_letter(c)) {
+  } else if not fold(left + right).chars.any(c => unicode.is_letter(c)) {
     expect verdicts.has(verdict)
   }
 }

@@ -2,7 +2,7 @@
 //
 // Settings files have no common syntax, and names may hold spaces, commas and brackets. So a name
 // is the longest one that the tree or the table knows, and otherwise a plain word or a short name.
-part partial_names
+part foreign_names, partial_names
 
 import unicode
 import ./escapes { Unescaper }
@@ -20,6 +20,7 @@ pub type Role =
   | main
   | second_reading  // It begins inside a name that makes sense as it stands.
   | beginning       // It stops short of a partly written name's end, as REPORT~1 does in REPORT~1.*
+  | without_signs   // It takes for syntax what may be letters from another code page.
 
 pub data Mention {
   line: Size,
@@ -84,8 +85,17 @@ pub fn find_all(rule: Rule, vocabulary: Vocabulary, text: Str) -> List<Mention> 
       folded: fold(plain).char_list(),
     }
 
-    if scanner.may_have_partial_name() { scanner.spellings = vocabulary.unescaper.spellings(line) }
-    scanner.find_paths(index + 1, edit found)
+    may_be_foreign = not plain.is_ascii() and scanner.may_have_foreign_name()
+    if may_be_foreign or scanner.may_have_partial_name() {
+      scanner.spellings = vocabulary.unescaper.spellings(line)
+    }
+
+    foreign_names = if may_be_foreign { scanner.find_foreign_names() } else { [] }
+    if foreign_names.is_empty() {
+      scanner.find_paths(index + 1, edit found)
+    } else {
+      scanner.find_foreign_paths(foreign_names, index + 1, edit found)
+    }
   }
 
   found
@@ -134,8 +144,10 @@ type Scanner {
   vocabulary: read Vocabulary,
   chars: List<Char>,
   folded: List<Char>,
-  // How each character was written. It's empty unless the line may have a partly written name.
+  // How each character was written. It's empty unless the line may have a partly written name, or
+  // one from another code page.
   spellings: List<Str> = [],
+  foreign_names: Map<Int, Span> = Map(),  // The key is the position of any of a name's characters.
 }
 
 // A path from `start` to `end`. A second reading of the line can begin at each of its `overlaps`.
@@ -320,6 +332,8 @@ fn Scanner.name_end(self, start: Int) -> Int {
 // path, punctuation is more often syntax, so it only counts if the number would be left on its own.
 // A percent sign never does, since batch files are full of names like out%~1.
 fn Scanner.unknown_name_end(self, start: Int) -> Int {
+  if @foreign_name_end(start) is some(end) { return max(end, @word_end(start)) }
+
   word = @word_end(start)
   is_in_path = @folded.get(start - 1) is some('/' | '\\')
   if not (is_in_path or @is_letter_or_digit(start)) { return word }
@@ -352,11 +366,7 @@ fn Scanner.known_end(self, lexicon: Lexicon, start: Int) -> Int? {
 
 fn Scanner.word_end(self, start: Int) -> Int {
   var end = start
-  while @is_letter_or_digit(end)
-      or @has_at(end, @rule.marker)
-      or @folded.get(end) is some('-' | '.' | '$') {
-    end += 1
-  }
+  while @is_word_char(end) and (end == start or @foreign_name_end(end) is none) { end += 1 }
 
   // A full stop after a name isn't part of it, but . and .. are names.
   var trimmed = end
@@ -443,9 +453,14 @@ fn Scanner.skip_back_over_word(self, end: Int) -> Int {
   at
 }
 
+fn Scanner.is_word_char(self, at: Int) -> Bool {
+  @is_letter_or_digit(at) or @has_at(at, @rule.marker) or @folded.get(at) is some('-' | '.' | '$')
+}
+
 fn Scanner.is_letter_or_digit(self, at: Int) -> Bool {
-  @folded.get(at) is some(c)
-    and (c is '0'..='9' | 'A'..='Z' | '_' or Int(c) > 127 and unicode.is_letter(c))
+  c = @folded.get(at) else return false
+  if Int(c) <= 127 { return c is '0'..='9' | 'A'..='Z' | '_' }
+  unicode.is_letter(c) or @foreign_names.has(at)
 }
 
 fn Scanner.has_at(self, start: Int, ascii: Str) -> Bool {

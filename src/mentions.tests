@@ -219,16 +219,18 @@ test "the shortcuts change nothing: a plain scan finds the same references" (_se
     text = any_text(known)
     found = mentions_in(known, text)
     plain = plain_scan.find_all(known, text)
-    if not found.any(mention => mention.is_partly_written) {
+    may_split = plain_scan.has_variable_before_foreign_letter(known, text)
+    if not may_split and not found.any(mention => mention.is_partly_written) {
       expect found.map(mention => mention.as_found()) == plain
       continue
     }
 
-    // A partly written name can change a path's text, but each is still judged by the same names.
-    expect plain_scan.has_marker_beside_stand_in(known, text)
+    // A partly written name can change a path's text, and a split after a variable can add a path.
+    // But each is still judged by the same names.
+    expect may_split or plain_scan.has_marker_beside_stand_in(known, text)
     for path in plain { expect found.any(mention => mention.stands_for(path)) }
     for mention in found {
-      expect mention.is_partly_written or plain.any(path => mention.stands_for(path))
+      expect may_split or mention.is_partly_written or plain.any(path => mention.stands_for(path))
     }
   }
 }

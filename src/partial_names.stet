@@ -254,6 +254,6 @@ fn Scanner.argument_end(self, percent: Int) -> Int? {
 
 fn Scanner.skip_word(self, start: Int) -> Int {
   var at = start
-  while @is_letter_or_digit(at) { at += 1 }
+  while @is_letter_or_digit(at) and @foreign_name_end(at) is none { at += 1 }
   at
 }

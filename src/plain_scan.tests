@@ -66,6 +66,21 @@ pub fn has_marker_beside_stand_in(known: Known, text: Str) -> Bool {
   false
 }
 
+// Returns true if a word that may begin with a variable goes on to a letter beyond ASCII. This scan
+// doesn't part a name from the variable there.
+pub fn has_variable_before_foreign_letter(known: Known, text: Str) -> Bool {
+  chars = unescaped(text).char_list().map(c => "{c}")
+  line = Line { known, chars, capitals: chars.map(c => model.upper(c)) }
+  var may_be_variable = false
+  for at, c in chars {
+    if may_be_variable and not c.is_ascii() { return true }
+    is_kept = line.is_in_word(at) or line.is_one_of(at, "~:-.{known.rule.kept}")
+    may_be_variable = c is "%" | "$" or may_be_variable and is_kept
+  }
+
+  false
+}
+
 // With the marker #, an alias and the text after it can spell the two escapes that have numbers.
 fn unescaped(line: Str) -> Text {
   var plain = Text(line)
