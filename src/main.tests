@@ -2440,3 +2440,74 @@ test "an alias in the DOS code page is listed, though it has no letter in Latin-
     expect run_command("{inputs} {root} trade") == outcome(3, printed)
   })
 }
+
+test "a path that climbs above the top isn't safe, unless it comes back" with scenarios {
+  batch = """
+    type %~dp0..\\TRADEL~1.TXT
+    type %~dp0..\\OTHER\\TRADEL~1.TXT
+    type %~dp0..\\TRADE\\TRADEL~1.TXT
+    type %~dp0TRADEL~1.TXT
+    """
+
+  printed = """
+    Settings files read: 1
+    References: 4
+      not judged: 2
+      safe: 2
+    Folders at risk: 0
+
+    NOT JUDGED
+      run.bat:1: %~dp0..\\TRADEL~1.TXT
+        one of its aliases is above the tree, or below a link, an unreadable folder or an unknown name
+      run.bat:2: %~dp0..\\OTHER\\TRADEL~1.TXT
+        one of its aliases is above the tree, or below a link, an unreadable folder or an unknown name
+
+    SAFE
+      run.bat:3: %~dp0..\\TRADE\\TRADEL~1.TXT
+        meant Trade ledger.txt
+        its folder is a guess
+      run.bat:4: %~dp0TRADEL~1.TXT
+        meant Trade ledger.txt
+    """
+
+  files = [("trade/Trade ledger.txt", ""), ("trade/run.bat", batch)]
+  with_trade("Trade ledger.txt,TRADEL~1.TXT", files, () => {
+    expect run_command("{inputs} {root} trade") == outcome(3, printed)
+  })
+}
+
+test "a path on no root's drive isn't safe, and a cancelled alias is called that" with scenarios {
+  batch = """
+    type E:TRADEL~1.TXT
+    type d:TRADEL~1.TXT
+    call D:\\TRADE\\PRICEL~1\\..\\run.bat
+    """
+
+  printed = """
+    Settings files read: 1
+    References: 3
+      not judged: 2
+      safe: 1
+    Folders at risk: 0
+
+    NOT JUDGED
+      run.bat:1: TRADEL~1.TXT
+        its alias isn't below any --root
+      run.bat:3: D:\\TRADE\\PRICEL~1\\..\\run.bat
+        its alias is cancelled by ..
+
+    SAFE
+      run.bat:2: TRADEL~1.TXT
+        meant Trade ledger.txt
+    """
+
+  files = [
+    ("trade/Trade ledger.txt", ""),
+    ("trade/Price Lists/a.txt", ""),
+    ("trade/run.bat", batch),
+  ]
+  with_trade("Trade ledger.txt,TRADEL~1.TXT\nPrice Lists,PRICEL~1", files, () => {
+    expect run_command("{inputs} {root} trade") == outcome(3, printed)
+    expect run_command("{inputs} {root} --json trade").stdout.contains(`"doubt":"cancelled"`)
+  })
+}
