@@ -919,3 +919,68 @@ test "a name in the DOS code page may be partly written too" {
       .map(found => (found.text, found.judgement.doubt))
     == [(name, Doubt.partly_written)]
 }
+
+// Returns where the names lead from this folder on Windows, where .. stops at the drive.
+fn resolved(folder: [Str], names: [Str]) -> List<Text> {
+  var path = folder.map(name => Text(name))
+  for name in names {
+    if name != ".." { path.push(name.upper_ascii()) } else if path.size > 1 { _ = path.pop() }
+  }
+
+  path
+}
+
+// Judges a line of a batch file in this folder. TRADEL~1.TXT is safe at the top, and ANNUAL~2.TXT
+// could fail there.
+fn judged_from(home: Str, roots: [Text], line: Str) -> Judgement {
+  forecast = samples.forecast(
+    ["Trade ledger.txt", "Annual report.txt", "Price Lists/x", "bin/old/x"],
+    "Trade ledger.txt,TRADEL~1.TXT\nAnnual report.txt,ANNUAL~2.TXT\nPrice Lists,PRICEL~1",
+  )
+
+  trace((home, roots, line))
+  var findings = Findings.new(forecast, roots)
+  findings.add_file(
+    forecast,
+    "a.bat",
+    if home == "" { top } else { samples.id_of(forecast, home) },
+    line,
+  )
+  [found] = findings.found else panic("there's one path")
+  found.judgement
+}
+
+test "a path from the batch file's folder that leaves the tree is never safe" (_seed: u8) {
+  root = draw.text([`D:\TRADE`, `D:\APPS\TRADE`, `D:\TRADE\APPS\TRADE`])
+  home = draw.text(["", "bin", "bin/old"])
+  top_names = root.split('\\').list()
+  names =
+    List.filled_by(Sim.below(7), _ => sim.one_of(["..", "..", "..", "Trade", "apps", "other"]))
+  way = resolved(top_names + home.split('/').filter(name => name != ""), names)
+  path = "%~dp0{names.map(name => "{name}\\").join("")}"
+  verdict = judged_from(home, [root], "{path}TRADEL~1.TXT").verdict
+  if way.join(`\`) == root { expect verdict == :safe }
+  if not "{way.join(`\`)}\\".starts_with("{root}\\") { expect verdict == :not_judged }
+  expect judged_from(home, [root], "{path}ANNUAL~2.TXT").verdict == :failure
+}
+
+test "with no root, nothing says that a path has come back to the top" {
+  expect judged_from("bin", [], `%~dp0..\..\TRADE\TRADEL~1.TXT`).doubt == :cut_short
+  expect judged_from("bin", [], `..\..\TRADEL~1.TXT`).verdict == :safe
+}
+
+test "a relative path on a drive is only safe if that may be a root's drive" {
+  (roots, is_doubted): (List<Text>, Bool) =
+    each(([], false), ([`D:\TRADE`], true), ([`\\nas\trade`], true), ([`D:\TRADE`, `e:\`], false))
+
+  drive =
+    each("", "type ", `x="`, "a;", "cc -I") + each("E:", "e:") + each("", `.\`, `..\`, `x\..\`)
+  expect judged_from(each("", "bin"), roots, "{drive}TRADEL~1.TXT").doubt
+    == if is_doubted { Doubt.outside_roots } else { none }
+  expect judged_from("", roots, "{drive}ANNUAL~2.TXT").verdict == :failure
+}
+
+test "a key, an option or a variable before a colon isn't a drive" {
+  lead_in = each("file:", "tool /e:", "tool -e:", "tool /out:", "%%e:", "%DRIVE%:", "E: ")
+  expect judged_from("", [`D:\TRADE`], "{lead_in}TRADEL~1.TXT").verdict == :safe
+}
