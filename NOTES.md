@@ -64,6 +64,10 @@
   Otherwise, or after a variable, its place is guessed, and the worst place that fits is reported.
 - A path that begins with `%~dp0` isn't relative, since no `cd` changes the batch file's own folder.
   It's called safe if it's safe there, whatever other folders hold.
+- One that climbs above the top only comes back by as many of a root's last names as it climbed, or
+  all those after the drive. In a `FILE` from elsewhere, `%~dp0` is just a guess.
+- The drive of `E:REPORT~1.TXT` is a letter that stands alone, or is glued to an option like `-I`.
+  So `file:`, `/e:` and `%%e:` aren't drives.
 - The other folders that can cast doubt on a safe relative path include one that's gone, a link, one
   that can't be read, and one where an entry has the alias as its own name.
 - `%base%`, `!base!`, `${base}`, `$(base)`, `[base]`, `$base`, `$env:base`, `%1`, `%%f` and `%~dp1`
@@ -82,14 +86,16 @@
 - In looking for a longer path earlier on the line, any letter before `:\` or `:/` counts as a
   drive, so a URL does too. A drive or a server counts even if it's glued to an option like `-I`.
 - An alias in a `--root` itself is taken on trust. Any other that's above the tree, or out of sight
-  below it, keeps its reference from being called safe.
+  below it, keeps its reference from being called safe. But a plain `..\` path may start anywhere,
+  so it's guessed like any other, even if it climbs above the top from its settings file's folder.
 - An alias that the table doesn't record is only judged if a root or a recorded alias says which
   folder it's in. Whatever it could open then counts as the wrong file.
 - A path through a rival folder reaches the wrong file only if the rest of it could exist there, or
   if that folder can't be seen into. Otherwise it fails.
 - A path that goes on to a name that doesn't exist, and isn't an alias, is judged as far as its last
   known name.
-- `..` cancels the name before it, as on Windows, so a path doesn't depend on an alias there.
+- `..` cancels the name before it, as on Windows, so a path doesn't depend on an alias there. One
+  that begins with a root and has no other alias to judge is NOT JUDGED, as `cancelled`.
 - Among equal verdicts, what goes wrong in the expected order comes first.
 - A known alias is found at the end of a longer word, as in `-IINCLUD~1`, unless the whole is a
   known name or a short one. One that's a plain word with no marker, like `REPORT.TXT`, has to stand

@@ -59,6 +59,10 @@ from its settings file's folder is listed under NOT JUDGED if, with any leading 
 endangered from another folder where the table records all of its aliases. `D:REPORT~1.TXT` is
 relative too, and a path that begins with `%~dp0` isn't.
 
+Two kinds of path lead outside the tree, and are NOT JUDGED where they'd otherwise be safe. One
+climbs from `%~dp0` above the top, and doesn't come back by a root's last name. The other is like
+`E:REPORT~1.TXT`, on a drive that's no root's, once any `--root` is given.
+
 A name is partly written if `?`, `*` or a variable stands right beside its marker: after it, with a
 letter or a digit earlier in the name, or before it, with a digit following. So is one with `?` or
 `*` anywhere after its number, or a variable right after its dot. `REPORT~?.TXT`, `%CLIENT%~1.TXT`,

@@ -14,6 +14,7 @@ pub type Expected = wrong_file | failure | unknown | right_file
 
 pub table Doubt  | message: Str {
   outside_roots  | "its alias isn't below any --root"
+  cancelled      | "its alias is cancelled by .."
   nowhere        | "it matches nothing in the table and the tree"
   cut_short      | "one of its aliases is above the tree, or below a link, an unreadable folder or an unknown name"
   longer_path    | "it may be the end of a longer path"
@@ -121,6 +122,11 @@ fn Findings.rule_on(edit self, forecast: Forecast, mention: Mention, home: Id?) 
 
   claim if mention.is_partly_written { result.judgement.verdict is not :safe }
 
+  // Nothing in the tree vouches for a path that leads outside it.
+  claim if @atlas.climbs_out(forecast, mention, home) or @atlas.is_on_other_drive(mention) {
+    result.judgement.verdict is not :safe
+  }
+
   // The judgement is the one for the path's place. A doubt never takes the place of a danger.
   claim last Findings.rule_on_place(_, _, placed, folder) returned ruling
     and placed == mention
@@ -130,7 +136,14 @@ fn Findings.rule_on(edit self, forecast: Forecast, mention: Mention, home: Id?) 
     } else if ruling.judgement.verdict is :safe and mention.anchor is :relative {
       last Findings.is_safe_from_any_start(_, _, names) returned is_safe
         and names == without_dots(mention.names).1
-        and result == if is_safe { ruling } else { ruling.doubted(:other_folder) }
+        and result
+          == if is_safe {
+            ruling.doubted_if_outside(forecast, @atlas, mention, home)
+          } else {
+            ruling.doubted(:other_folder)
+          }
+    } else if ruling.judgement.verdict is :safe {
+      result == ruling.doubted_if_outside(forecast, @atlas, mention, home)
     } else {
       result == ruling
     }
@@ -140,13 +153,24 @@ fn Findings.rule_on(edit self, forecast: Forecast, mention: Mention, home: Id?) 
     return ruling.doubted(:partly_written)
   }
 
-  if ruling.judgement.verdict is :safe
-      and mention.anchor is :relative
+  if ruling.judgement.verdict is not :safe { return ruling }
+  if mention.anchor is :relative
       and not @is_safe_from_any_start(forecast, without_dots(mention.names).1) {
     return ruling.doubted(:other_folder)
   }
 
-  ruling
+  ruling.doubted_if_outside(forecast, @atlas, mention, home)
+}
+
+fn Ruling.doubted_if_outside(
+  self,
+  forecast: Forecast,
+  atlas: Atlas,
+  mention: Mention,
+  home: Id?,
+) -> Ruling {
+  if atlas.climbs_out(forecast, mention, home) { return @doubted(:cut_short) }
+  if atlas.is_on_other_drive(mention) { @doubted(:outside_roots) } else { self }
 }
 
 // Returns true if the path is safe from each folder that has all of its aliases. From there it's
@@ -201,7 +225,7 @@ fn Findings.rule_on_place(edit self, forecast: Forecast, mention: Mention, home:
       :placed(route) => is_sure(forecast, route)
       :adrift(names) => @guesses.get(names)?.judgement.verdict == :safe
         and not (mention.follows_full_path and @atlas.has_roots())
-      :outside_roots | :nowhere => false
+      :outside_roots | :cancelled | :nowhere => false
     }
   }
 
@@ -210,7 +234,7 @@ fn Findings.rule_on_place(edit self, forecast: Forecast, mention: Mention, home:
     :placed(route) => result == judge(forecast, route)
     :adrift(names) => @guesses.get(names) is some(guess)
       and (guess.judgement.verdict is :safe | :not_judged or result == guess)
-    :outside_roots | :nowhere => result.judgement.verdict is :not_judged
+    :outside_roots | :cancelled | :nowhere => result.judgement.verdict is :not_judged
   }
 
   // Each guess that's remembered is the one that was worked out for its path.
@@ -241,6 +265,7 @@ fn Findings.rule_on_place(edit self, forecast: Forecast, mention: Mention, home:
       guess
     }
     :outside_roots => not_judged(:outside_roots)
+    :cancelled => not_judged(:cancelled)
     :nowhere => not_judged(:nowhere)
   }
 }

@@ -938,7 +938,6 @@ fn judged_from(home: Str, roots: [Text], line: Str) -> Judgement {
     "Trade ledger.txt,TRADEL~1.TXT\nAnnual report.txt,ANNUAL~2.TXT\nPrice Lists,PRICEL~1",
   )
 
-  trace((home, roots, line))
   var findings = Findings.new(forecast, roots)
   findings.add_file(
     forecast,
@@ -958,6 +957,7 @@ test "a path from the batch file's folder that leaves the tree is never safe" (_
     List.filled_by(Sim.below(7), _ => sim.one_of(["..", "..", "..", "Trade", "apps", "other"]))
   way = resolved(top_names + home.split('/').filter(name => name != ""), names)
   path = "%~dp0{names.map(name => "{name}\\").join("")}"
+  trace((root, home, path))
   verdict = judged_from(home, [root], "{path}TRADEL~1.TXT").verdict
   if way.join(`\`) == root { expect verdict == :safe }
   if not "{way.join(`\`)}\\".starts_with("{root}\\") { expect verdict == :not_judged }
@@ -983,4 +983,17 @@ test "a relative path on a drive is only safe if that may be a root's drive" {
 test "a key, an option or a variable before a colon isn't a drive" {
   lead_in = each("file:", "tool /e:", "tool -e:", "tool /out:", "%%e:", "%DRIVE%:", "E: ")
   expect judged_from("", [`D:\TRADE`], "{lead_in}TRADEL~1.TXT").verdict == :safe
+}
+
+test "an alias is only said to be cancelled if that's why a root's path has none to judge" {
+  (path, doubt): (Str, Doubt) = each(
+    (`D:\TRADE\PRICEL~1\..\run.bat`, :cancelled),
+    (`D:\TRADE\PRICEL~1\..\..\OTHER\run.bat`, :cancelled),
+    (`T:\TRADEH~1\PRICEL~1\..`, :cancelled),
+    (`T:\TRADEH~1\bin\..\run.bat`, :outside_roots),
+    (`D:\TRADE\PRICEL~1\..\..\OTHERS~1`, :outside_roots),
+    (`C:\PROGRA~1\..\run.bat`, :outside_roots),
+  )
+
+  expect judged_from("", [`D:\TRADE`, `T:\TRADEH~1`], path).doubt == doubt
 }

@@ -27,6 +27,8 @@ pub data Mention {
   text: Text,
   anchor: Anchor,
   names: List<Text>,
+  // The folded drive before a relative path, such as the E: of E:REPORT~1.TXT.
+  drive: Text? = none,
   follows_full_path: Bool,  // A path with a drive or a server begins in it or earlier on its line.
   role: Role = :main,
   // Its text ends in a name such as REPORT~?.TXT. Its names only have what's spelled out of that.
@@ -219,7 +221,16 @@ fn Scanner.mentions_of(
   if partial is none and not @has_alias(reading) { return [] }
 
   text = @text(reading.start, reading.end)
-  whole = Mention { line, text, anchor: reading.anchor, names: reading.names, follows_full_path }
+  drive = if reading.anchor is :relative { @drive_before(reading.start) } else { none }
+  whole = Mention {
+    line,
+    text,
+    anchor: reading.anchor,
+    names: reading.names,
+    drive,
+    follows_full_path,
+  }
+
   name = partial else return [whole]
   written = @spellings[reading.start..name.end].join("")
   partly = Mention { ..whole, text: written, is_partly_written: true }
@@ -438,6 +449,15 @@ fn Scanner.is_gap(self, at: Int) -> Bool {
 
 fn Scanner.is_drive(self, at: Int) -> Bool {
   @folded.get(at) is some('A'..='Z') and (@has_at(at + 1, ":\\") or @has_at(at + 1, ":/"))
+}
+
+// The letter has to stand alone, or be glued to an option. The e of /e: and of %%e: isn't a drive.
+fn Scanner.drive_before(self, start: Int) -> Text? {
+  letter = start - 2
+  if @folded.get(letter) is not some('A'..='Z') or not @has_at(start - 1, ":") { return none }
+  if @follows_option(letter + 1) or @folded.get(letter - 1) is some('%' | '$') { return none }
+  if @is_letter_or_digit(letter - 1) and not @follows_option(letter) { return none }
+  fold(@text(letter, start))
 }
 
 // A run of separators counts as one, since .reg and JSON files double their backslashes.

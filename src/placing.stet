@@ -9,6 +9,7 @@ pub type Placement =
   | placed(Route)
   | adrift(names: List<Text>)  // The path's start is unknown, so it has to be guessed.
   | outside_roots
+  | cancelled  // Its only aliases below a root are followed by ..
   | nowhere
 
 pub type Atlas {
@@ -72,13 +73,42 @@ pub fn Atlas.place(self, forecast: Forecast, mention: Mention, home: Id?) -> Pla
       return :placed(route)
     }
   } else if @may_begin_with_root(mention) and @root_length(names) is some(length) {
-    if not names[length..].any(name => forecast.is_alias(name)) { return :outside_roots }
+    if not names[length..].any(name => forecast.is_alias(name)) {
+      return if cancels_alias(forecast, mention.names) { :cancelled } else { :outside_roots }
+    }
+
     return :placed(follow(forecast, top, names[length..]) else return :nowhere)
   } else if mention.anchor is :full and @has_roots() {
-    return :outside_roots
+    // A path can begin with a root, and then climb out of it.
+    is_cancelled = @root_length(mention.names) is not none
+      and cancels_alias(forecast, mention.names)
+      and not names.any(name => forecast.is_alias(name))
+    return if is_cancelled { :cancelled } else { :outside_roots }
   }
 
   :adrift(names)
+}
+
+fn cancels_alias(forecast: Forecast, names: [Text]) -> Bool {
+  without_dots(names).1.count(name => forecast.is_alias(name))
+    < names.count(name => forecast.is_alias(name))
+}
+
+// Returns true if a path climbs from its batch file's folder to above the top, and doesn't come
+// back down by the names that a root ends in. On Windows, .. stops at the drive.
+pub fn Atlas.climbs_out(self, forecast: Forecast, mention: Mention, home: Id?) -> Bool {
+  if mention.anchor is not :own_folder { return false }
+  (climbs, names) = without_dots(mention.names)
+  above_top = climbs - forecast.tree.depth(home else return false)
+  above_top > 0 and not @roots.any(root => {
+    way_back = (if has_drive(root) { root[1..] } else { root[..] }).last_items(above_top)
+    not way_back.is_empty() and names.first_items(way_back.size).map(name => fold(name)) == way_back
+  })
+}
+
+// Returns true for a relative path on a drive that none of the roots is on.
+pub fn Atlas.is_on_other_drive(self, mention: Mention) -> Bool {
+  mention.drive is some(drive) and @has_roots() and not @roots.any(root => root.has(drive))
 }
 
 // Returns where a relative path starts, if it's taken from its settings file's folder.

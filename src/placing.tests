@@ -23,6 +23,7 @@ fn where_is(text: Str, roots: [Text] = []) -> Text {
       if targets.is_empty() { "nowhere" } else { "guessed {targets.join(", ")}" }
     }
     :outside_roots => "outside"
+    :cancelled => "cancelled"
     :nowhere => "nowhere"
   }
 }

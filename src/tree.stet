@@ -123,6 +123,17 @@ pub fn Tree.ancestor(self, id: Id, levels: Size) -> Id? {
   at
 }
 
+// Returns how many levels a node is below the top.
+pub fn Tree.depth(self, id: Id) -> Int {
+  var at = id, levels = 0
+  while at != top {
+    at = @nodes[at].parent
+    levels += 1
+  }
+
+  levels
+}
+
 // Returns the path from the top, with slashes. The top's own path is a dot.
 pub fn Tree.path(self, id: Id) -> Text {
   if id == top { return "." }
