@@ -1,0 +1,112 @@
+// Finds the short names that were written in another code page.
+//
+// Their bytes are read as Latin-1, so a letter can show as any sign or control character. Those
+// only count as letters inside a name that they make into a short one, and elsewhere end a word.
+part of mentions
+
+// Returns true for a character beyond ASCII that isn't a letter.
+fn Scanner.is_sign(self, at: Int) -> Bool {
+  @folded.get(at) is some(c) and Int(c) > 127 and not unicode.is_letter(c)
+}
+
+// Curly quotes, dashes and the stops of Chinese and Japanese are no single byte's misreading.
+fn Scanner.may_be_foreign_letter(self, at: Int) -> Bool {
+  @is_sign(at) and Int(@folded[at]) is not 0x2000..=0x206f | 0x3000..=0x303f | 0xff00..=0xff65
+}
+
+// Rules out most lines that aren't ASCII at a glance.
+fn Scanner.may_have_foreign_name(self) -> Bool {
+  for at, c in @folded {
+    if c is '%' | '$' or @is_sign(at) { return true }
+  }
+
+  false
+}
+
+// Returns the names that would otherwise be cut at a sign, or run into a variable such as %1.
+fn Scanner.find_foreign_names(self) -> List<Span> {
+  line = WrittenLine { scanner: self, closers: @closing_brackets() }
+  var found = List<Span>(), at = 0, start = 0, follows_variable = false, follows_punctuation = false
+  while at < @folded.size {
+    (piece, end) = line.piece_at(at)
+    is_in_word = piece is :letter | :joiner or @may_be_foreign_letter(at)
+    if @has_at(at, @rule.marker) {
+      if line.short_name(start, at) is some(name) and @is_misread(name, follows_variable) {
+        found.push(name)
+      }
+    } else if is_in_word and follows_punctuation or not is_in_word and piece is not :punctuation {
+      start = if is_in_word { at } else { end }
+      follows_variable = piece is :variable
+      if follows_variable and @has_at(at, "$") { start = @name_start_in_variable(at, end) }
+    }
+
+    // A curly quote only sets apart what can stand as a name without it.
+    follows_punctuation = piece is :punctuation
+      and not is_in_word
+      and not (@is_sign(at) and @folded.get(end) is some('-' | '$'))
+    at = end
+  }
+
+  found
+}
+
+// Nothing closes a variable like $base, so its letters beyond ASCII may be the next name's. But if
+// the marker follows it, that name is partly written.
+fn Scanner.name_start_in_variable(self, start: Int, end: Int) -> Int {
+  if @has_at(end, @rule.marker) or not @is_letter_or_digit(end - 1) { return end }
+  start + (@folded[start..end].find_where(c => Int(c) > 127) else return end)
+}
+
+fn Scanner.is_misread(self, name: Span, follows_variable: Bool) -> Bool {
+  for at in name.start..name.end {
+    if @is_sign(at) { return true }
+  }
+
+  // The M of %MY DIR%MÜLLER~1 only looks like a variable.
+  is_whole_already = @has_at(name.start - 2, "%") and @is_alias(@text(name.start - 1, name.end))
+  follows_variable and not is_whole_already and not @text(name.start, name.end).is_ascii()
+}
+
+// Returns the numbered name that has its letters from `start` to `marker`. Signs after it are part
+// of it if they fit. If a wildcard or a variable has the number's place, it ends with the marker.
+fn WrittenLine.short_name(self, start: Int, marker: Int) -> Span? {
+  rule = @scanner.rule
+  if not (0 < marker - start < rule.stem_length - 1) { return none }
+  if @piece_at(marker + 1).0.is_stand_in { return Span { start, end: marker + 1 } }
+
+  too_far = start + rule.stem_length + rule.extension_length + 2
+  for has_signs in [true, false] {
+    var at = marker, end = marker
+    while at < too_far
+        and (@scanner.is_word_char(at) or has_signs and @scanner.may_be_foreign_letter(at)) {
+      at += 1
+      if not @scanner.has_at(at - 1, ".") { end = at }
+    }
+
+    if rule.looks_numbered(@scanner.text(start, end)) { return Span { start, end } }
+  }
+
+  none
+}
+
+// Returns the end of a name from another code page that begins here.
+fn Scanner.foreign_name_end(self, at: Int) -> Int? {
+  name = try @foreign_names.get(at)
+  if name.start == at { name.end } else { none }
+}
+
+// Reads the line with its signs as letters, where they may be. They may be syntax all the same, so
+// what it says without them is added.
+fn Scanner.find_foreign_paths(edit self, names: [Span], line: Size, edit found: List<Mention>) {
+  var without_signs = List<Mention>()
+  @find_paths(line, edit without_signs)
+  for name in names {
+    for at in name.start..name.end { @foreign_names[at] = name }
+  }
+
+  first = found.size
+  @find_paths(line, edit found)
+  seen = Set.of(found[first..].map(mention => Mention { ..mention, role: :main }))
+  without_signs.retain(mention => not seen.has(Mention { ..mention, role: :main }))
+  found.append(without_signs.map(mention => mention.read_as(:without_signs)))
+}
