@@ -143,6 +143,10 @@
   COPIED, and not under ALIASES LOST or IN THE TABLE BUT NOT IN THE TREE.
 - A link or a pipe whose name differs from another only in case stops a copy, though it would be
   left out. So does one at the tree's top with the name of a folder that's already in DEST.
+- DEST is checked before the survey, and again when the writing is about to begin. It may have been
+  made or deleted in between, so long as it's fit and has the same system folders.
+- A copy holds an flock on DEST while it writes, and is refused if another program has one. If two
+  copies make a missing DEST at the same moment, the one that goes on may take it as already there.
 - DEST may be a link to a folder. A link that leads nowhere isn't a folder.
 - DEST may already hold folders called `System Volume Information`, `$RECYCLE.BIN` or `lost+found`,
   in any case. They aren't opened or counted, and are listed under ALREADY THERE.

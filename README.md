@@ -136,6 +136,10 @@ alias of a folder that's already there. Nor is it if two names in a folder diffe
 if one is a link's or a pipe's, if a folder of the tree can't be listed, or if an argument, the rule
 or the table is wrong.
 
+The survey can take minutes, so DEST is checked again when the writing is about to begin. The copy
+is refused in the same way if DEST is no longer fit, or if its system folders have changed. While it
+writes, a copy locks DEST against other copies, if the disk has locks.
+
 Each folder is filled as a proposed order would have it, and its placeholders are then deleted.
 Files and folders keep their contents, modification times and, where the disk allows, permissions.
 References are judged for this one copy, under the rule. These sections follow them:
@@ -233,8 +237,9 @@ Proved of copying:
 - Without `--copy-to`, the program only reads files.
 - A copy only begins once DEST has passed its check, no name was found to be already there, every
   folder of the tree has been listed, and the survey is made. The checks themselves are only tested.
-  They're made once, before the settings files are read, so don't let anything else change DEST or
-  the tree until the copy ends.
+- Its entries are only written once DEST, after that survey, has been opened, has passed its check
+  again with the same system folders, and wasn't found locked. That's the last look at it, and the
+  tree isn't listed again, so don't let another program change either until the copy ends.
 - A folder below DEST is only made once its name has been looked up and found free. That the folders
   which were already there are never opened or changed is only tested.
 - While it fills a folder, a copy deletes only the placeholders that it made. It tries to delete
@@ -279,6 +284,8 @@ Only tested in other ways:
 - That a copy keeps contents, times and permissions, renames and replaces nothing, writes nothing
   when it's refused, says that it's incomplete whichever write fails, and is whole once it's
   reported.
+- That a copy is refused if DEST changes at any step of its survey, and that just one of two copies
+  into the same DEST goes on, whenever the second starts.
 - Reading the table.
 
 ## Limits

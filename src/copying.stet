@@ -10,15 +10,46 @@ import ./tree { Id, Tree, top }
 const private_file = 0o600
 const private_folder = 0o700
 
-// The destination has to be missing, or hold just the tree's `already_there`. Returns the aliases
-// that were given back under the rule, but don't open their owners on the disk.
-pub fn make(source: io.Folder, to: Path, tree: Tree, plan: Plan) -> List<Unconfirmed> {
-  // Nothing is renamed, saved under a temporary name or opened to be written over.
+// The open destination. Its lock keeps other copies out for as long as this value lasts.
+pub type Target {
+  pub readonly folder: io.Folder,
+  is_new: Bool,
+  lock: io.Lock? = none,
+  pub readonly is_locked_by_another: Bool = false,
+}
+
+// Makes the destination if it's missing, unless the copy was planned around folders in it.
+pub fn open(to: Path, tree: Tree) -> Target {
   claim never uses files except [
     files.read,
     file_details.make_folder,
-    file_details.set_metadata,
     io.Folder.open_to_edit,
+    io.Folder.lock,
+  ]
+
+  var is_new = tree.already_there.is_empty() and not io.exists(to)
+  if is_new {
+    file_details.make_folder(to, private_folder) catch io.Error { reason: :exists, .. } {
+      is_new = false
+    }
+  }
+
+  folder = io.Folder.open_to_edit(to)
+  lock = folder.lock(0s) catch e {
+    if e.reason is not :busy | :unsupported { fail e }
+    return Target { folder, is_new, is_locked_by_another: e.reason is :busy }
+  }
+
+  Target { folder, is_new, lock }
+}
+
+// The destination has to hold just the tree's `already_there`. Returns the aliases that were given
+// back under the rule, but don't open their owners on the disk.
+pub fn make(source: io.Folder, to: Target, tree: Tree, plan: Plan) -> List<Unconfirmed> {
+  // Nothing is renamed, saved under a temporary name or opened to be written over.
+  claim never uses files except [
+    files.read,
+    file_details.set_metadata,
     io.Folder.create_new,
     io.Folder.make_folders,
     io.Folder.remove,
@@ -37,9 +68,7 @@ pub fn make(source: io.Folder, to: Path, tree: Tree, plan: Plan) -> List<Unconfi
   // This call would open the folders that were already there.
   claim before io.Folder.sync_tree(_, _) { tree.already_there.is_empty() }
 
-  is_new = not io.exists(to)
-  if is_new { file_details.make_folder(to, private_folder) }
-  target = io.Folder.open_to_edit(to)
+  target = to.folder
   fill(source, target, tree, plan.orders[top])
   folders = plan.orders.keys().filter(id => id != top)
   for folder in folders {
@@ -57,7 +86,7 @@ pub fn make(source: io.Folder, to: Path, tree: Tree, plan: Plan) -> List<Unconfi
 
   // Many disks only report a failed write now. The top's permissions could shut this out too.
   if tree.already_there.is_empty() { target.sync_tree() } else { sync_copy(target, tree, plan) }
-  if is_new { keep_details(details_of(source, ""), target, "") }
+  if to.is_new { keep_details(details_of(source, ""), target, "") }
   unconfirmed
 }
 

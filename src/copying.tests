@@ -25,7 +25,7 @@ fn copy_tree(already_there: [Str] = []) {
   var tree = disk.read_tree(source, :name, edit gaps)
   alias_table.record_all(rows, edit tree)
   for name in already_there { tree.add_already_there(name) }
-  _ = make(source, "new", tree, Plan.new(Rule {}, tree))
+  _ = make(source, open("new", tree), tree, Plan.new(Rule {}, tree))
 }
 
 fn paths_in(folder: Path) -> List<Text> { io.walk(folder, _ => true).map(entry => entry.name) }
@@ -164,4 +164,14 @@ test "beside such a folder, any sync that fails stops the copy" {
   make_tree_and_disk(file_system)
   Fs.syncs_before_failure = syncs_that_pass
   expect copy_tree(["lost+found"]) fails io.Error { .. }
+}
+
+test "a destination is locked until its copy ends, unless the disk has no locks" {
+  Fs.has_flock = each(true, false)
+  first = open("new", Tree.new())
+  expect open("new", Tree.new()).is_locked_by_another == Fs.has_flock
+  expect not first.is_locked_by_another
+
+  _ = take first
+  expect not open("new", Tree.new()).is_locked_by_another
 }

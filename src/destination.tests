@@ -10,7 +10,8 @@ fn refusal_of(path: Str) -> Refusal? {
   file_details.make_symlink("../empty", "tree/outward")
   file_details.make_symlink("nowhere", "dangling")
   file_details.make_symlink("tree", "same")
-  _ = check(system.any_path(path), each("tree", "same")) catch Refusal(refusal) { return refusal }
+  tree = io.Folder.open_to_read(each("tree", "same"))
+  _ = check(system.any_path(path), tree) catch Refusal(refusal) { return refusal }
   none
 }
 
@@ -53,7 +54,7 @@ test "the system's folders may be there, in any case, even if they can't be look
   for name in names { Fs.files["disk/{name}/app.ini"] = [] }
   Fs.denied = names.map(name => "disk/{name}")
   file_details.make_symlink("disk", "link")
-  expect check(each("disk", "link"), "tree") == names
+  expect check(each("disk", "link"), io.Folder.open_to_read("tree")) == names
 }
 
 test "anything beside them isn't empty, and nor is a file or a link with such a name" {

@@ -70,7 +70,10 @@ spec fn was_listed(
         not is_endangered and ruling.judgement.doubt is not some(:other_top | :other_folder)
       :without_signs =>
         not is_endangered or ruling.judgement.verdict is :failure and ruling.judgement.meant is none
-      :beginning => not (is_endangered and ruling.ends_in_recorded_alias(forecast, mention))
+      :beginning => not (is_endangered
+        and ruling.aliased.last() is some(id)
+        and mention.names.last() is some(name)
+        and forecast.tree.nodes.get(id)?.alias == fold(name))
     }
 
     is_listed = any finding in found {

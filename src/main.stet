@@ -5,7 +5,7 @@ import json
 import system
 import ./alias_table
 import ./copy_survey { CopySurvey }
-import ./copying
+import ./copying { Target }
 import ./destination { Refusal }
 import ./disk { CopyOrder, Gap }
 import ./encoding
@@ -19,11 +19,14 @@ import ./survey { Survey }
 import ./tree { Tree }
 
 // Only a copy changes the disk, and only --copy-to makes one.
-claim never uses files except [files.read, copying.make]
+claim never uses files except [files.read, copying.open, copying.make]
 
-claim before copying.make(_, _, _, _) {
+spec fn is_copy_asked_for() -> Bool {
   any cli.read<Options>(_, _, _, _, _) returned options { options.copy_to is not none }
 }
+
+claim before copying.open(_, _) { is_copy_asked_for() }
+claim before copying.make(_, _, _, _) { is_copy_asked_for() }
 
 // Finds references to numbered short names, such as REPORT~1.TXT, that could point at a different
 // file once the tree is copied. It changes nothing, unless it's asked to make the copy.
@@ -125,13 +128,16 @@ fn run_survey(options: Options) -> Survey {
 
 // All that can refuse the copy comes before its first write.
 fn run_copy(options: Options, to: cli.File) -> CopySurvey {
-  claim before copying.make(_, _, _, _) {
+  claim before open_destination(_, _, _, _) {
     destination.check returned _
       and last find_clash returned none
       and disk.has_listed_all_it_tried()
       and Plan.new returned _
       and judge_references returned _
   }
+
+  claim never uses files except [files.read, open_destination, copying.make]
+  claim before copying.make(_, _, _, _) { open_destination returned _ }
 
   // Nothing that was found is dropped on the way to the report.
   claim if succeeds {
@@ -142,8 +148,8 @@ fn run_copy(options: Options, to: cli.File) -> CopySurvey {
   }
 
   Inputs { rule, root, tree: original, gaps } = read_inputs(options)
-  already_there = destination.check(to.path(), options.tree.path()) catch Refusal(refusal) {
-    fail BadInput { message: "{to.text()} {refusal.message}" }
+  already_there = destination.check(to.path(), root) catch Refusal(refusal) {
+    fail refused(to, refusal)
   }
 
   var tree = original
@@ -162,11 +168,41 @@ fn run_copy(options: Options, to: cli.File) -> CopySurvey {
 
   forecast = Forecast.of_plan(rule, tree, plan)
   survey = judge_references(options, root, forecast, gaps)
-  unconfirmed = copying.make(root, to.path(), forecast.tree, plan) catch cause {
+  target = open_destination(to, root, forecast.tree, already_there) catch Refusal(refusal) {
+    fail refused(to, refusal)
+  }
+
+  unconfirmed = copying.make(root, target, forecast.tree, plan) catch cause {
     fail Incomplete { cause }
   }
 
   CopySurvey.new(forecast.tree, plan, survey, unconfirmed)
+}
+
+fn refused(to: cli.File, refusal: Refusal) -> BadInput {
+  BadInput { message: "{to.text()} {refusal.message}" }
+}
+
+// The survey may have taken minutes, so the destination is checked again before it's made. Its path
+// can change even then, so it's checked once more when it's open, and other copies are locked out.
+fn open_destination(to: cli.File, root: io.Folder, tree: Tree, already_there: [Text]) -> Target {
+  claim before copying.open(_, _) {
+    last destination.check returned found and found == already_there
+  }
+
+  claim if succeeds {
+    not result.is_locked_by_another
+      and last destination.check_open returned found
+      and found == already_there
+  }
+
+  claim after copying.open(_, _) returned _ { destination.check_open called }
+
+  if destination.check(to.path(), root) != already_there { fail Refusal.changed }
+  target = copying.open(to.path(), tree) catch cause { fail Incomplete { cause } }
+  if destination.check_open(target.folder, root) != already_there { fail Refusal.changed }
+  if target.is_locked_by_another { fail Refusal.locked }
+  target
 }
 
 fn run(options: Options) -> Outcome {
@@ -194,7 +230,7 @@ fn main() -> u8 {
     last run_copy returned copied and copied.conclusion() is :all_clear
   }
 
-  claim result == 2 or copying.make never failed
+  claim result == 2 or copying.open never failed and copying.make never failed
 
   options = cli.read<Options>("shortnames") catch e { return cli.report(e) }
   outcome = run(options) catch failure {

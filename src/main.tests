@@ -2528,7 +2528,7 @@ fn paths_in_destination() -> List<Text> {
   whole_disk().map(entry => entry.0).filter(path => path.starts_with("new/"))
 }
 
-const most_operations = 90
+const most_operations = 130
 
 test "of two copies into one destination, one is refused, whenever the second starts"
     with scenarios {
