@@ -122,8 +122,8 @@
   Elsewhere it has to begin with a letter and have punctuation just before the marker: `SMITH&~2`.
 - Signs and control characters beyond ASCII count as letters where they make a numbered short name,
   or the start of a partly written one. So `«AB~1.TXT` is one name, and `«REPORT~1.TXT` is too long
-  to be. What the line says without them is also listed, if it could reach the wrong file or it's
-  recorded and could fail.
+  to be. What the line says without them is also listed if it may be endangered, unless it's just
+  the same name with a shorter extension, and is unrecorded and could only fail.
 - In UTF-8 and UTF-16, curly quotes, dashes and East Asian stops still set a name apart.
 - The marker of a partly written name is the rule's. A name or an alias that the table records
   counts as a real name, and a variable's own letters count as earlier ones, as in `%CLIENT%~?`.

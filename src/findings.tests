@@ -997,3 +997,7 @@ test "an alias is only said to be cancelled if that's why a root's path has none
 
   expect judged_from("", [`D:\TRADE`, `T:\TRADEH~1`], path).doubt == doubt
 }
+
+test "an endangered path keeps its verdict if a sign joins it to the name before it" {
+  expect judgements_of("AB~1.C\u{a0}D:\\TRADE\\X~1").map(one => one.verdict).has(:failure)
+}

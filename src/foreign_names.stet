@@ -108,5 +108,17 @@ fn Scanner.find_foreign_paths(edit self, names: [Span], line: Size, edit found: 
   @find_paths(line, edit found)
   seen = Set.of(found[first..].map(mention => Mention { ..mention, role: :main }))
   without_signs.retain(mention => not seen.has(Mention { ..mention, role: :main }))
-  found.append(without_signs.map(mention => mention.read_as(:without_signs)))
+
+  // A name that takes in a sign can also run into the next path, which is then a reading of its
+  // own.
+  stems = Set.of(found[first..].map(mention => @up_to_marker(mention)))
+  found.append(without_signs.map(mention => {
+    mention.read_as(
+      if stems.has(@up_to_marker(mention)) { :without_signs } else { :second_reading }
+    )
+  }))
+}
+
+fn Scanner.up_to_marker(self, mention: Mention) -> Text {
+  mention.text.cut_last(@rule.marker_byte()).0
 }

@@ -20,7 +20,7 @@ pub type Role =
   | main
   | second_reading  // It begins inside a name that makes sense as it stands.
   | beginning       // It stops short of a partly written name's end, as REPORT~1 does in REPORT~1.*
-  | without_signs   // It takes for syntax what may be letters from another code page.
+  | without_signs   // It stops short of an extension that may be in another code page.
 
 pub data Mention {
   line: Size,
