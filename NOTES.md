@@ -1,10 +1,11 @@
 # Notes
 
 ## Open questions
-- **Should an entry called `SYSTEM~1` at the tree's top stop a copy beside `System Volume
-  Information`?** It does, as `already there`, since under the rule that name opens the folder.
-- **May the tree, or a `FILE`, be inside a folder that's already in DEST?** It may, as when files
-  are rescued from `lost+found`. What the command line names is read, and nothing else in there is.
+- **Should a guess that names no folder, like `%BASE%\REPORT~1.TXT`, be doubted for a link or an
+  unrecorded entry anywhere in the tree?** It isn't, since it names no folder that could fit. One
+  link would otherwise leave every such path not judged.
+- **May a refused copy have made DEST itself?** Only if another program fills or locks the new folder
+  in the instant after it's made. It's then that program's, so it isn't deleted.
 
 ## Rules that must always hold
 1. If I follow a proposed order, every file gets exactly the alias that the table records, and no
@@ -29,6 +30,7 @@
 13. The folders that were already in DEST, and all that's in them, are never changed.
 14. A copy into an empty or a new DEST is made and judged with no regard to such folders.
 15. An endangered path in an exported registry's string never gives exit code 0.
+16. A doubt never takes the place of an endangered reference's verdict.
 
 ## Other rules
 - The rule is a JSON file, and the table is CSV.
@@ -152,6 +154,9 @@
   in any case. They aren't opened or counted, and are listed under ALREADY THERE.
 - Those folders are taken to have the aliases that the rule gives them in an empty folder, in order
   of name. A recorded alias that one of them has is lost, and its number needs no placeholder.
+- So an entry called `SYSTEM~1` at the tree's top stops a copy beside `System Volume Information`.
+- The tree, or a `FILE`, may be inside one of them, as when files are rescued from `lost+found`. What
+  the command line names is read, and nothing else in there is.
 - A reference that leads into one of them could reach the wrong file, since it can't be seen into.
   That's so even if it meant a folder of the same name that's gone from the tree.
 - A new DEST gets the time and permissions of the tree's top. One that was there keeps its own

@@ -83,10 +83,16 @@ guess, so the same rule keeps it from being called safe.
 A guess is also listed under NOT JUDGED if the path would be endangered with the tree's top further
 along it, as when `D:\TRADE\REPORT~1.TXT` fits both the top and a folder `backup/TRADE`. So is one
 that may lead through another folder where it isn't safe. That can happen if it goes through a link,
-if the table lacks the alias's row there, or if its start is unknown, as a share is with no root.
+if the table lacks the alias's row there, or if its start is unknown, as a share is with no root. So
+`%BASE%\data\REPORT~1.TXT` isn't safe by `old/data` if another `data` is a link, or has an entry
+with no recorded alias that could take that one.
 
 These extensions are always read: bat, cfg, cmd, cnf, conf, config, dsn, env, inf, ini, json,
 properties, ps1, reg, toml, udl, vbs, xml, yaml and yml.
+
+An exported registry's strings in hex are read too. Exports may be joined in one file, and each is
+read by its own header. If a string is damaged, or the parts' encodings keep it from being read, the
+file is listed under NOT SURVEYED.
 
 | Exit code | Meaning |
 |-|-|
@@ -218,7 +224,9 @@ Proved of references:
   seen, and the link is listed if the table has rows below it. Choosing the settings files, decoding
   them and finding the paths in them are only tested.
 - Each path that's found is listed with its verdict. Where the same text can be read in two ways,
-  the second reading may be left out, but only if it shows no danger.
+  the second reading may be left out, but only if it shows no danger. Two kinds are also left out if
+  the table doesn't say what they meant: the beginning of a name like `REPORT~1.*`, and one that
+  stops short of an extension in another code page and could only fail.
 - A path is only called safe if all of its aliases were followed, and each name that was followed is
   predicted to open just what it did before. That the prediction holds for every order of copying,
   or for the copy that's made, is only tested.
@@ -226,6 +234,8 @@ Proved of references:
   found to have a relative path's names. A guess is never judged more mildly than at any of its
   places. Finding those places and folders is only tested.
 - A path that's found to be partly written is never called safe. Noticing one is only tested.
+- Nor is one that's found to climb out from `%~dp0`, or to be on no root's drive. Noticing those is
+  only tested.
 - Once a reference is judged endangered, no doubt about it moves it to NOT JUDGED.
 - Ranking loses no reference, and puts those that could reach the wrong file first. Telling them
   from those that would only fail, or can't be judged, is only tested.
@@ -272,13 +282,19 @@ Only tested, against plain models that call none of the program's code, on drawn
   what the plan says.
 - Finding references, against a scan with no shortcuts. That scan follows the same special cases,
   so other tests ask only that a recorded alias which is set apart is found. It doesn't know partly
-  written names, so beside one it only checks that each path is still judged by the same names.
+  written names, or where a variable ends before a letter beyond ASCII. Beside those it only checks
+  that each of its own paths is still judged by the same names.
+- That a path from `%~dp0` isn't judged if Windows would take it outside the root.
 
 Only tested in other ways:
 - That a recorded alias of any shape is reported if the copy loses it or a rival could take it, and
   that the end of a path on another drive or server isn't called safe.
 - That an alias is found through each kind of escape and in a registry's hex, and that a file of
   mixed encodings is either read or listed as not surveyed.
+- That joined exports are each read at their own lines, and that an endangered path in one isn't all
+  clear, with drawn encodings and damage.
+- That a short name is listed whatever bytes beyond ASCII it has, and that a guess which names a
+  folder isn't safe when its real place is behind a link or lacks its rows.
 - That just the unreadable parts and the unmatched patterns are listed, and that a failing disk
   hides no danger.
 - That a copy keeps contents, times and permissions, renames and replaces nothing, writes nothing
@@ -293,7 +309,24 @@ Only tested in other ways:
 Exit code 0 only speaks for the references that were found, as they were read.
 - A relative path is only tried from the folders where the table records all of its aliases. It can
   be called safe though it starts in some other folder, or outside the tree. And it's left unjudged
-  for a danger in any of those folders, even one where it never starts.
+  for a danger in any of those folders, even one where it never starts. So `cd sub` and then
+  `type REPORT~1.TXT` can be safe if the table lacks the rows for `sub`, and so can a plain
+  `..\TRADEL~1.TXT` at the tree's top.
+- A guess that names no folder, like `%BASE%\REPORT~1.TXT`, is only tried where the table records
+  its alias.
+- A folder's name is only read from its last variable or unknown escape. `%YEAR%data\REPORT~1.TXT`
+  can be safe by the folder `data`, though it's endangered in `2020data`. So can
+  `Old^ Lists\REPORT~1.TXT`, by a folder `Lists`.
+- A link to a folder is only listed as not surveyed if the table has rows below it. The settings
+  files behind it are never read.
+- No code page can be named. So `D:\TRADE\ОТЧЕТЫ~1.TXT` in code page 866 is said to fail, even if it
+  would open the wrong file. A name with other such bytes glued to it may be too long to be listed.
+- A path in a registry's binary value, `=hex:`, isn't found. Nor is one in hex that's written by hand
+  as `HEX(2)`, or with a space after the equals sign.
+- A path that's written to is judged like one that's read. `echo x >> CLIENT~1\out.log` only could
+  fail if the rival folder has no `out.log`, though it would write there silently.
+- An alias in a `--root` is taken on trust. With `--root 'D:\TRADEH~1'`, a path below it with a safe
+  alias is safe, and `D:\TRADEH~1\a.bat` is NOT JUDGED.
 - A partly written alias is never worked out, so the survey can't say which files it opens. It's
   only noticed in the shapes above, with the rule's marker. `REPORT~1%N%` is read as `REPORT~1`, and
   `REPORT*.TXT`, `*~*` and `%ALIAS%` aren't listed. Harmless text of the same shape, like
@@ -306,10 +339,16 @@ Exit code 0 only speaks for the references that were found, as they were read.
   another reading could reach the wrong file.
 - An alias that's split over lines isn't found, and nor is an unrecorded `SALE5%~1.TXT`.
 
-A copy keeps no owners, access lists or extended attributes. Hard links become separate files, and a
-sparse file takes its full size. One that's killed, as by Ctrl-C, may leave placeholders. After that
-or a failure, delete what it copied and start again. A lookup compares inode numbers, so a share
-that makes those up for each name would say that every alias opens another file.
+Stop the old programs before a copy. It only notices a file that changes while that file is being
+copied. One that's added after the survey is left out, and a settings file that's changed after it
+is copied without being read again.
+
+A copy keeps no owners, access lists or extended attributes, and doesn't warn of them. Dropping a
+list can let more people in: a file's group may get the rights that only one user had. Hard links
+become separate files, and a sparse file takes its full size. A copy that's killed, as by Ctrl-C,
+may leave placeholders. After that or a failure, delete what it copied and start again. A lookup
+compares inode numbers, so a share that makes those up for each name would say that every alias
+opens another file. On a share, the lock may only keep out copies from the same machine.
 
 The rule hasn't been compared with a real FAT or NTFS disk. Each settings file is read whole, so it
 has to fit in memory even for a copy. Any other file is copied in pieces: one of 26 GB took 1 MB.
@@ -318,3 +357,7 @@ A survey of 190,000 files with as many references took 14 s, most of it for 9,00
 folders, whose cost grows with the square of their number. So does a tree's with its depth. Copying
 5,000 clients in 130,000 steps took 5 s on ext4. FAT and network disks are synced a file at a time,
 which hasn't been timed. Paths beyond 4,095 bytes are slow: 700 levels took 19 s to copy.
+
+Two more shapes take minutes. Guessed paths that differ only in their last names are each tried at
+every place: 25,000 like `%CLIENT%\INVOIC~1\C00000-2021.log`, over 5,000 clients, took 129 s. And
+5,000 files named `Terms &amp; Conditions.pdf`, beside XML files with `&amp;` in them, took 124 s.
