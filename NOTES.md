@@ -4,8 +4,8 @@
 - **Should a guess that names no folder, like `%BASE%\REPORT~1.TXT`, be doubted for a link or an
   unrecorded entry anywhere in the tree?** It isn't, since it names no folder that could fit. One
   link would otherwise leave every such path not judged.
-- **May a refused copy have made DEST itself?** Only if another program fills or locks the new folder
-  in the instant after it's made. It's then that program's, so it isn't deleted.
+- **May a refused copy have made DEST itself?** Only if another program fills or locks the new
+  folder in the instant after it's made. It's then that program's, so it isn't deleted.
 
 ## Rules that must always hold
 1. If I follow a proposed order, every file gets exactly the alias that the table records, and no
@@ -84,7 +84,8 @@
   may be the top, and a folder may be named by such an alias.
 - A recorded alias counts as one in every folder, even if it's an ordinary word like `DATA`. Where
   that's an entry's own name, a path through it is listed, and is judged as leading to that entry.
-- Once any `--root` is given, a path with a drive or a server that's below none of them isn't judged.
+- Once any `--root` is given, a path with a drive or a server that's below none of them isn't
+  judged.
 - In looking for a longer path earlier on the line, any letter before `:\` or `:/` counts as a
   drive, so a URL does too. A drive or a server counts even if it's glued to an option like `-I`.
 - An alias in a `--root` itself is taken on trust. Any other that's above the tree, or out of sight
@@ -155,8 +156,8 @@
 - Those folders are taken to have the aliases that the rule gives them in an empty folder, in order
   of name. A recorded alias that one of them has is lost, and its number needs no placeholder.
 - So an entry called `SYSTEM~1` at the tree's top stops a copy beside `System Volume Information`.
-- The tree, or a `FILE`, may be inside one of them, as when files are rescued from `lost+found`. What
-  the command line names is read, and nothing else in there is.
+- The tree, or a `FILE`, may be inside one of them, as when files are rescued from `lost+found`.
+  What the command line names is read, and nothing else in there is.
 - A reference that leads into one of them could reach the wrong file, since it can't be seen into.
   That's so even if it meant a folder of the same name that's gone from the tree.
 - A new DEST gets the time and permissions of the tree's top. One that was there keeps its own

@@ -321,8 +321,8 @@ Exit code 0 only speaks for the references that were found, as they were read.
   files behind it are never read.
 - No code page can be named. So `D:\TRADE\ОТЧЕТЫ~1.TXT` in code page 866 is said to fail, even if it
   would open the wrong file. A name with other such bytes glued to it may be too long to be listed.
-- A path in a registry's binary value, `=hex:`, isn't found. Nor is one in hex that's written by hand
-  as `HEX(2)`, or with a space after the equals sign.
+- A path in a registry's binary value, `=hex:`, isn't found. Nor is one in hex that's written by
+  hand as `HEX(2)`, or with a space after the equals sign.
 - A path that's written to is judged like one that's read. `echo x >> CLIENT~1\out.log` only could
   fail if the rival folder has no `out.log`, though it would write there silently.
 - An alias in a `--root` is taken on trust. With `--root 'D:\TRADEH~1'`, a path below it with a safe
