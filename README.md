@@ -313,7 +313,8 @@ Exit code 0 only speaks for the references that were found, as they were read.
   `type REPORT~1.TXT` can be safe if the table lacks the rows for `sub`, and so can a plain
   `..\TRADEL~1.TXT` at the tree's top.
 - A guess that names no folder, like `%BASE%\REPORT~1.TXT`, is only tried where the table records
-  its alias.
+  its alias. It isn't doubted for a link or an unrecorded entry elsewhere in the tree, since one
+  link would then leave every such path not judged.
 - A folder's name is only read from its last variable or unknown escape. `%YEAR%data\REPORT~1.TXT`
   can be safe by the folder `data`, though it's endangered in `2020data`. So can
   `Old^ Lists\REPORT~1.TXT`, by a folder `Lists`.
@@ -341,7 +342,9 @@ Exit code 0 only speaks for the references that were found, as they were read.
 
 Stop the old programs before a copy. It only notices a file that changes while that file is being
 copied. One that's added after the survey is left out, and a settings file that's changed after it
-is copied without being read again.
+is copied without being read again. A copy that's refused may have made DEST itself, if another
+program filled or locked the new folder in the instant after it was made. The folder is then that
+program's, so it isn't deleted.
 
 A copy keeps no owners, access lists or extended attributes, and doesn't warn of them. Dropping a
 list can let more people in: a file's group may get the rights that only one user had. Hard links
