@@ -81,6 +81,27 @@ test "a file that could overwrite another is a danger, and leaves no order" with
   })
 }
 
+test "the report says which name clashes, and whose alias it was" with scenarios {
+  printed = """
+    Settings files read: 0
+    References: 0
+    Folders at risk: 1
+
+    FOLDER .
+      Competing names:
+        Trade ledger.txt: was TRADEL~1.TXT, expected TRADEL~1.TXT
+        TRADEL~1.TXT: no recorded alias, expected to clash
+          its name may be in use when it's copied, so one file could overwrite another
+      No order gives every alias back:
+        TRADEL~1.TXT belonged to another file, and TRADEL~1.TXT now has that name
+    """
+
+  files = [("trade/Trade ledger.txt", ""), ("trade/TRADEL~1.TXT", "")]
+  with_trade("Trade ledger.txt,TRADEL~1.TXT", files, () => {
+    expect run_command("{inputs} trade") == outcome(1, printed)
+  })
+}
+
 test "a folder that can't be read makes the survey incomplete" with scenarios {
   with_tree(() => {
     main_host().edit_disk(disk => disk.denied = ["tree/Price Lists"])
@@ -199,6 +220,51 @@ test "JSON has the verdicts and the orders" with scenarios {
   })
 }
 
+// The copy has to skip COFFEE~2.TXT to give these aliases back. The table also has these rows.
+fn with_two_coffees(rows: Str, scene: fn()) {
+  files = [
+    ("trade/Coffee 2019.txt", ""),
+    ("trade/Coffee 2020.txt", ""),
+    ("trade/app.ini", `last=D:\TRADE\COFFEE~3.TXT`),
+  ]
+
+  with_trade("Coffee 2019.txt,COFFEE~3.TXT\nCoffee 2020.txt,COFFEE~1.TXT\n{rows}", files, scene)
+}
+
+test "JSON has a folder's competing names beside its order" with scenarios {
+  printed = `{"settings_files_read":1,"references":[{"file":"app.ini","line":1,`
+    + `"text":"D:\\TRADE\\COFFEE~3.TXT","judgement":{"verdict":"failure","expected":"failure",`
+    + `"meant":"Coffee 2019.txt"}}],"not_surveyed":[],"gone":[],"folders":[{"path":".","groups":[[`
+    + `{"name":"Coffee 2019.txt","recorded_alias":"COFFEE~3.TXT",`
+    + `"expected":{"aliased":"COFFEE~1.TXT"},"may_clash":false,"mentioned_in":["app.ini"]},`
+    + `{"name":"Coffee 2020.txt","recorded_alias":"COFFEE~1.TXT",`
+    + `"expected":{"aliased":"COFFEE~2.TXT"},"may_clash":false,"mentioned_in":[]}]],`
+    + `"proposal":{"order":[{"create":["app.ini",null]},`
+    + `{"create":["Coffee 2020.txt","COFFEE~1.TXT"]},{"placeholder":"COFFEE~2.TXT"},`
+    + `{"create":["Coffee 2019.txt","COFFEE~3.TXT"]}]}}]}`
+
+  with_two_coffees("", () => {
+    expect run_command("{inputs} {root} --json trade") == outcome(1, printed)
+  })
+}
+
+test "a copy's JSON has what was lost, not confirmed or already there" with scenarios {
+  printed = `{"entries_copied":4,"aliases_given_back":2,"confirmed_on_the_disk":0,`
+    + `"settings_files_read":1,"references":[{"file":"app.ini","line":1,`
+    + `"text":"D:\\TRADE\\COFFEE~3.TXT","judgement":{"verdict":"safe","expected":"right_file",`
+    + `"meant":"Coffee 2019.txt"}}],"not_surveyed":[],"gone":[],"not_copied":[],`
+    + `"aliases_lost":[{"path":"Coffee 2016.txt","alias":"CO3F2A~1.TXT"}],`
+    + `"not_confirmed":[{"path":"Coffee 2019.txt","alias":"COFFEE~3.TXT","opens":"nothing"},`
+    + `{"path":"Coffee 2020.txt","alias":"COFFEE~1.TXT","opens":"nothing"}],`
+    + `"disk_shows_no_aliases":true,"already_there":["lost+found"]}`
+
+  with_two_coffees("Coffee 2016.txt,CO3F2A~1.TXT", () => {
+    write_file("trade/Coffee 2016.txt", "")
+    write_file("disk/lost+found/#12", "")
+    expect run_command("{inputs} {root} --json --copy-to disk trade") == outcome(3, printed)
+  })
+}
+
 test "a table for another tree doesn't pass unnoticed" with scenarios {
   with_tree(() => {
     write_file("other/readme.txt", "")
@@ -220,6 +286,10 @@ test "bad input is refused" with scenarios {
 
     write_file("aliases.csv", "path,alias\na b,AB~1\na b,AB~2\n")
     expect run_command("{inputs} tree") == refusal("aliases.csv:3: a b already has the alias AB~1")
+
+    write_file("aliases.csv", "path,alias\nReport A.txt,REPORT~1.TXT\nReport B.txt,report~1.txt\n")
+    expect run_command("{inputs} {root} tree")
+      == refusal("aliases.csv:3: report~1.txt already belongs to Report A.txt")
 
     write_file("rule.json", `{"first_number": 5, "last_number": 4}`)
     expect run_command("{inputs} tree") == refusal("rule.json: first_number is above last_number")
@@ -483,25 +553,78 @@ test "without a root, the end of a longer path is guessed like any other" with s
 }
 
 test "a copy of the tree inside it doesn't make an endangered path look safe" with scenarios {
-  with_trade(
-    "Report A.txt,REPORT~1.TXT\nbackup/Trade/Report A.txt,REPORT~1.TXT",
-    [
-      ("trade/Report A.txt", ""),
-      ("trade/Report B.txt", ""),
-      ("trade/backup/Trade/Report A.txt", ""),
-      ("trade/app.ini", `file=D:\TRADE\REPORT~1.TXT`),
-    ],
-    () => {
-      run = run_command("{inputs} trade")
-      expect run.exit_code == 3
-      expect run.stdout.contains(
-        "NOT JUDGED\n  app.ini:1: D:\\TRADE\\REPORT~1.TXT\n"
-          + "    it's endangered if the tree's top is further along it\n"
-      )
+  printed = """
+    Settings files read: 1
+    References: 1
+      not judged: 1
+    Folders at risk: 1
 
-      expect run_command("{inputs} {root} trade").exit_code == 1
-    },
-  )
+    NOT JUDGED
+      app.ini:1: D:\\TRADE\\REPORT~1.TXT
+        it's endangered if the tree's top is further along it
+
+    FOLDER .
+      Competing names:
+        Report A.txt: was REPORT~1.TXT, expected REPORT~1.TXT
+        Report B.txt: no recorded alias, expected REPORT~2.TXT
+      Create in this order:
+        1. app.ini
+        2. backup
+        3. Report A.txt -> REPORT~1.TXT
+        4. Report B.txt -> REPORT~2.TXT
+    """
+
+  files = [
+    ("trade/Report A.txt", ""),
+    ("trade/Report B.txt", ""),
+    ("trade/backup/Trade/Report A.txt", ""),
+    ("trade/app.ini", `file=D:\TRADE\REPORT~1.TXT`),
+  ]
+
+  with_trade("Report A.txt,REPORT~1.TXT\nbackup/Trade/Report A.txt,REPORT~1.TXT", files, () => {
+    expect run_command("{inputs} trade") == outcome(3, printed)
+    expect run_command("{inputs} {root} trade").exit_code == 1
+  })
+}
+
+test "a guess is reported at the worst place that it fits, or as matching nothing" with scenarios {
+  printed = """
+    Settings files read: 1
+    References: 2
+      could reach the wrong file: 1
+      not judged: 1
+    Folders at risk: 1
+
+    COULD REACH THE WRONG FILE
+      app.ini:2: \\COMMON~1.DAT
+        meant south/Common one.dat
+        expected to hold, but in another order could open south/Common two.dat
+        its folder is a guess: the worst of 2 that fit
+
+    NOT JUDGED
+      app.ini:1: UNKNOW~1.DAT
+        it matches nothing in the table and the tree
+
+    FOLDER south
+      Competing names:
+        Common one.dat: was COMMON~1.DAT, expected COMMON~1.DAT
+          mentioned in app.ini
+        Common two.dat: no recorded alias, expected COMMON~2.DAT
+      Create in this order:
+        1. Common one.dat -> COMMON~1.DAT
+        2. Common two.dat -> COMMON~2.DAT
+    """
+
+  files = [
+    ("trade/north/Common one.dat", ""),
+    ("trade/south/Common one.dat", ""),
+    ("trade/south/Common two.dat", ""),
+    ("trade/app.ini", "a=UNKNOW~1.DAT\nb=%BASE%\\COMMON~1.DAT\n"),
+  ]
+
+  with_trade("north/Common one.dat,COMMON~1.DAT\nsouth/Common one.dat,COMMON~1.DAT", files, () => {
+    expect run_command("{inputs} {root} trade") == outcome(1, printed)
+  })
 }
 
 // Puts the world on the simulated machine, with a settings file that has these references.
@@ -1136,6 +1259,33 @@ test "an alias isn't missed for the way that its file escapes it" with scenarios
       expect run.exit_code == 1 and run.stdout.contains("    meant Report A.txt\n")
     },
   )
+}
+
+test "a path is reported with its escapes undone" with scenarios {
+  printed = """
+    Settings files read: 2
+    References: 3
+      safe: 3
+    Folders at risk: 0
+
+    SAFE
+      old.xml:1: D:\\TRADE\\SMITH&~1.TXT
+        meant Smith & Co.txt
+      old.xml:2: D:/TRADE/SMITH&~1.TXT
+        meant Smith & Co.txt
+      run.cmd:1: D:\\TRADE\\SMITH&~1.TXT
+        meant Smith & Co.txt
+    """
+
+  files = [
+    ("trade/Smith & Co.txt", ""),
+    ("old.xml", "<a>D:\\TRADE\\SMITH&amp;~1.TXT</a>\n<b>file:///D:/TRADE/SMITH%26%7E1.TXT</b>\n"),
+    ("run.cmd", "type D:\\TRADE\\SMITH^&~1.TXT\r\n"),
+  ]
+
+  with_trade("Smith & Co.txt,SMITH&~1.TXT", files, () => {
+    expect run_command("{inputs} {root} trade old.xml run.cmd") == outcome(0, printed)
+  })
 }
 
 test "a path that the registry exports in hex is found" with scenarios {
@@ -2348,6 +2498,27 @@ test "an export whose hex is cut short, or is in another encoding, isn't surveye
 
     run = run_command("{inputs} {root} trade")
     expect run.exit_code == 3 and run.stdout.contains("NOT SURVEYED\n  a.reg: ")
+  })
+}
+
+test "the report tells a broken string from one that lacks its header" with scenarios {
+  printed = """
+    Settings files read: 2
+    References: 0
+    Not surveyed: 2
+    Folders at risk: 0
+
+    NOT SURVEYED
+      cut.reg: it has a registry string in hex that couldn't be read
+      headless.reg: it may have an alias in an encoding that wasn't recognized
+    """
+
+  key = "[HKEY_CURRENT_USER\\A]\r\n"
+  value = `"p"=hex(2):44,3a,5c,54,52,41,44,45,5c,54,52,41,44,45,4c,7e,31,2e,54,58,54`
+  with_trade("Trade ledger.txt,TRADEL~1.TXT", [("trade/Trade ledger.txt", "")], () => {
+    write_file("trade/cut.reg", "REGEDIT4\r\n\r\n{key}{value},0\r\n")
+    write_file("trade/headless.reg", "{key}{value},00\r\n")
+    expect run_command("{inputs} {root} trade") == outcome(3, printed)
   })
 }
 
