@@ -513,6 +513,39 @@ test "being partly written comes before any other doubt" {
     == [Judgement { verdict: :not_judged, doubt: :partly_written }]
 }
 
+test "of two doubts, the one that comes first is given" {
+  forecast = samples.forecast(
+    [
+      "Report top.txt",
+      "Old server@",
+      "x/Report A.txt",
+      "x/Report B.txt",
+      "backup/Trade/Annual A.txt",
+    ],
+    """
+      Report top.txt,REPORT~1.TXT
+      Old server,OLDSER~1
+      Annual lost.txt,ANNUAL~1.TXT
+      x/Report A.txt,REPORT~1.TXT
+      backup/Trade/Annual A.txt,ANNUAL~1.TXT
+      """,
+  )
+
+  // Each path also has the doubt that's named after it.
+  (line, doubt): (Str, Doubt) = each(
+    (`C:\tool %X%\OLDSER~1\A~1`, :cut_short),            // longer_path
+    (`C:\tool %X%\Trade\ANNUAL~1.TXT`, :other_top),      // longer_path
+    (`C:\tool %X%\unknown\REPORT~1.TXT`, :longer_path),  // other_folder
+    (`%~dp0..\unknown\REPORT~1.TXT`, :other_folder),     // cut_short
+    (`E:REPORT~1.TXT`, :other_folder),                   // outside_roots
+    (`E:UNKNOW~1`, :nowhere),                            // outside_roots
+  )
+
+  var findings = Findings.new(forecast, [`D:\TRADE`])
+  findings.add_file(forecast, "a.bat", top, line)
+  expect findings.found.map(found => found.judgement.doubt) == [doubt]
+}
+
 test "a longer real name wins over the alias that begins it" {
   forecast = samples.forecast(["Coffee A.txt", "x/COFFEE~1.TXT old"], "Coffee B.txt,COFFEE~1.TXT")
   var findings = Findings.new(forecast, [])
