@@ -2,13 +2,50 @@ import sim
 import unicode
 import ./draw
 import ./encoding
-import ./plan { Plan }
 import ./rule { Rule }
 import ./samples
-import ./tree { Tree, top }
+import ./tree { top }
 
-fn findings_for(text: Str) -> Findings {
-  forecast = samples.forecast(
+// What a survey lists for one settings file.
+data Listing { found: List<Finding>, mentioned_in: Map<Id, Set<Text>> }
+
+// `home` is the settings file's folder, if it's in the tree.
+fn scan(forecast: Forecast, text: Str, roots: [Text] = [], home: Id? = top) -> Listing {
+  var findings = Findings.new(forecast, roots)
+  findings.add_file(forecast, "a.ini", home, text)
+  Listing { found: findings.found, mentioned_in: findings.mentioned_in }
+}
+
+fn Listing.texts(self) -> List<Text> { @found.map(found => found.text) }
+
+fn Listing.judgements(self) -> List<Judgement> { @found.map(found => found.judgement) }
+
+fn Listing.verdicts(self) -> List<Verdict> { @found.map(found => found.judgement.verdict) }
+
+fn Listing.doubts(self) -> List<Doubt?> { @found.map(found => found.judgement.doubt) }
+
+fn Listing.paths(self) -> List<(Text, Verdict)> {
+  @found.map(found => (found.text, found.judgement.verdict))
+}
+
+// Returns the judgement of a text that has just one reference.
+fn Listing.only(self) -> Judgement {
+  [found] = @found else panic("there's one path")
+  found.judgement
+}
+
+// Returns the doubt about a text's one reference, which isn't endangered.
+fn Listing.only_doubt(self) -> Doubt? {
+  judgement = @only()
+  expect judgement.verdict == if judgement.doubt is none { :safe } else { :not_judged }
+  judgement.doubt
+}
+
+const trade: List<Text> = [`D:\TRADE`]
+
+// This tree has an alias for each verdict.
+fn mixed_tree() -> Forecast {
+  samples.forecast(
     [
       "Annual one.txt",
       "Ledger one.dbf",
@@ -31,17 +68,11 @@ fn findings_for(text: Str) -> Findings {
       south/Common one.dat,COMMON~1.DAT
       """,
   )
-
-  var findings = Findings.new(forecast, [])
-  findings.add_file(forecast, "a.ini", top, text)
-  findings
 }
 
-fn judged(text: Str) -> Judgement { findings_for(text).found[0].judgement }
-
 test "a silent mistake ranks above a failure, and an expected one above a possible one" {
-  findings = findings_for("LEDGER~1.DBF HEAD~1 ANNUAL~2.TXT\nREPORT~1.TXT PRICES~2.XLS")
-  expect ranked(findings.found).map(finding => "{finding.text} {finding.judgement.verdict.name}")
+  listing = scan(mixed_tree(), "LEDGER~1.DBF HEAD~1 ANNUAL~2.TXT\nREPORT~1.TXT PRICES~2.XLS")
+  expect ranked(listing.found).map(finding => "{finding.text} {finding.judgement.verdict.name}")
     == [
       "PRICES~2.XLS wrong_file",
       "REPORT~1.TXT wrong_file",
@@ -52,7 +83,7 @@ test "a silent mistake ranks above a failure, and an expected one above a possib
 }
 
 test "a guess is judged by the worst place that it fits" {
-  expect judged("COMMON~1.DAT") == Judgement {
+  expect scan(mixed_tree(), "COMMON~1.DAT").only() == Judgement {
     verdict: :wrong_file,
     expected: :right_file,
     meant: "south/Common one.dat",
@@ -62,14 +93,14 @@ test "a guess is judged by the worst place that it fits" {
 }
 
 test "a reference isn't safe if one of its aliases is out of sight" {
-  expect judged(each("OLDSER~1", `D:\TRADE\LEDGER~1.DBF`)).verdict == :safe
-  expect judged(`D:\TRADEF~1\LEDGER~1.DBF`).verdict == :not_judged
-  expect judged(`OLDSER~1\REPORT~1.TXT`)
+  expect scan(mixed_tree(), each("OLDSER~1", `D:\TRADE\LEDGER~1.DBF`)).only().verdict == :safe
+  expect scan(mixed_tree(), `D:\TRADEF~1\LEDGER~1.DBF`).only().verdict == :not_judged
+  expect scan(mixed_tree(), `OLDSER~1\REPORT~1.TXT`).only()
     == Judgement { verdict: :not_judged, meant: "Old server", doubt: :cut_short }
 }
 
 test "a file is noted once for each entry that it mentions" {
-  expect findings_for("REPORT~1.TXT report~1.txt").mentioned_in
+  expect scan(mixed_tree(), "REPORT~1.TXT report~1.txt").mentioned_in
     == Map.of_pairs([(3, Set.of([Text("a.ini")]))])
 }
 
@@ -115,17 +146,11 @@ fn OldAlias.text(self) -> Text {
   "Q{@pieces.map(piece => piece.text).join("")}{@ending.text}{@extension.text}"
 }
 
-// Surveys a line in a tree where the folder data/Lost name had this alias.
-fn findings_with_alias(alias: Str, marker: Marker, line: Str) -> Findings {
-  forecast = samples.forecast(
-    ["data/Lost name/file.txt", "Plan Q"],
-    "data/Lost name,{alias}",
-    Rule { marker: marker.text },
-  )
-
-  var findings = Findings.new(forecast, [`D:\TRADE`])
-  findings.add_file(forecast, "a.ini", top, line)
-  findings
+// Scans a line in a tree where the folder data/Lost name had this alias. The copy only gives it
+// back if it's LOSTNA~1.
+fn scan_with_alias(line: Str, alias: Str = "LOSTNA~1", marker: Str = "~") -> Listing {
+  paths: [Str] = ["data/Lost name/file.txt", "Plan Q"]
+  scan(samples.forecast(paths, "data/Lost name,{alias}", Rule { marker }), line, trade)
 }
 
 test "any recorded alias that the copy loses is reported, however the path reaches it" (
@@ -138,11 +163,10 @@ test "any recorded alias that the copy loses is reported, however the path reach
   for way_in in ["", `data\`, `D:\TRADE\data\`, `\data\`, "trade/data/"] {
     for way_on in ["", "/file.txt"] {
       path = "{way_in}{spelling}{way_on}"
-      findings = findings_with_alias(alias, marker, "file=\"{path}\"")
-      expect findings.found.map(found => (found.text, found.judgement.verdict))
-        == [(path, Verdict.failure)]
-      expect findings.found[0].judgement.meant == "data/Lost name{way_on}"
-      expect findings.mentioned_in.keys() == [2]
+      listing = scan_with_alias("file=\"{path}\"", alias, marker.text)
+      expect listing.paths() == [(path, Verdict.failure)]
+      expect listing.found[0].judgement.meant == "data/Lost name{way_on}"
+      expect listing.mentioned_in.keys() == [2]
     }
   }
 }
@@ -153,22 +177,19 @@ test "an ordinary name that's an alias elsewhere doesn't draw a path away from w
     "south/Data files,DATA\nnorth/data/old/Report A.txt,REPORT~1.TXT",
   )
 
-  var findings = Findings.new(forecast, [])
-  findings.add_file(forecast, "a.ini", top, `data\old\REPORT~1.TXT %~dp0data\notes.txt database`)
-  expect findings.found.map(
+  listing = scan(forecast, `data\old\REPORT~1.TXT %~dp0data\notes.txt database`)
+  expect listing.found.map(
     found => "{found.judgement.verdict.name} {found.judgement.meant else ""}"
   ) == ["wrong_file north/data/old/Report A.txt", "safe data/notes.txt"]
 
   // But after a cd to south, the name is an alias that the copy loses.
-  findings.add_file(forecast, "b.ini", top, `data\notes.txt`)
-  expect findings.found[2].judgement == Judgement { verdict: :not_judged, doubt: :other_folder }
+  expect scan(forecast, `data\notes.txt`).only()
+    == Judgement { verdict: :not_judged, doubt: :other_folder }
 }
 
 test "an alias isn't lost in the name or the option that runs into it" {
-  expect findings_with_alias("SMITH&~1", :tilde, "tool -fSMITH&~1").found.map(found => found.text)
-    == ["SMITH&~1"]
-  expect findings_with_alias("NAME~1", :tilde, "rem lost NAME~1").found.map(found => found.text)
-    == ["NAME~1"]
+  expect scan_with_alias("tool -fSMITH&~1", "SMITH&~1").texts() == ["SMITH&~1"]
+  expect scan_with_alias("rem lost NAME~1", "NAME~1").texts() == ["NAME~1"]
 }
 
 test "any recorded alias that the copy loses is reported, whatever comes before it" (
@@ -184,8 +205,8 @@ test "any recorded alias that the copy loses is reported, whatever comes before 
   if alias != "Q" { lead_ins.push(" plan ") }
   if alias.contains(marker.text) { lead_ins.extend([" --directory", " see.also."]) }
   for lead_in in lead_ins {
-    findings = findings_with_alias(alias, marker, "{before}{lead_in}{alias}\\file.txt")
-    expect findings.found.any(found => {
+    listing = scan_with_alias("{before}{lead_in}{alias}\\file.txt", alias, marker.text)
+    expect listing.found.any(found => {
       found.text == "{alias}\\file.txt"
         and found.judgement.verdict is :failure
         and found.judgement.meant == "data/Lost name/file.txt"
@@ -207,10 +228,9 @@ test "any recorded alias that a rival could take is reported as able to reach th
   )
 
   for way_in in ["", "-f", `data\`, `-fdata\`, `D:\TRADE\data\`, `%BASE%\`, "trade/data/"] {
-    var findings = Findings.new(forecast, [`D:\TRADE`])
     line = "{before} safe\\OTHERN{marker.text}1 {way_in}{alias}\\file.txt"
-    findings.add_file(forecast, "a.ini", top, line)
-    expect findings.found.any(found => {
+    listing = scan(forecast, line, trade)
+    expect listing.found.any(found => {
       found.judgement.verdict is :wrong_file
         and found.judgement.meant == "data/Lost name/file.txt"
         and found.judgement.could_open == rival
@@ -219,8 +239,8 @@ test "any recorded alias that a rival could take is reported as able to reach th
 }
 
 test "an alias isn't made out of the end of an ordinary word or another short name" {
-  expect findings_with_alias("DATA", :tilde, "metadata old-data x.data a/xdata").found == []
-  expect findings_with_alias("PORT~1", :hash, "REPORT~1").found == []
+  expect scan_with_alias("metadata old-data x.data a/xdata", "DATA").found == []
+  expect scan_with_alias("REPORT~1", "PORT~1", "#").found == []
 }
 
 table Letter | text: Str {
@@ -245,7 +265,8 @@ test "an unrecorded name is judged the same, whichever letters it has" (
   in_ascii = "{"B".repeat(stem.size)}{number}{dot}{"B".repeat(extension.size)}"
   for way_in in ["", `D:\TRADE\`, `D:\TRADE\data\LOSTNA~1\`, `data\LOSTNA~1\`, `C:\`] {
     for way_on in ["", `\x`, `\LOSTNA~1`] {
-      expect judgements_of("{way_in}{name}{way_on}") == judgements_of("{way_in}{in_ascii}{way_on}")
+      expect scan_with_alias("{way_in}{name}{way_on}").judgements()
+        == scan_with_alias("{way_in}{in_ascii}{way_on}").judgements()
     }
   }
 }
@@ -271,33 +292,24 @@ test "an unrecorded alias is never passed over, whichever characters it has" (
 ) {
   name = "{first.text}{rest.map(sign => sign.text).join("")}~3{extension.text.first_bytes(4)}"
   for way_in in [`D:\TRADE\`, `D:\TRADE\data\LOSTNA~1\`, `data\LOSTNA~1\`] {
-    expect judgements_of("{way_in}{name}").map(judgement => judgement.verdict) == [:failure]
+    expect scan_with_alias("{way_in}{name}").verdicts() == [:failure]
   }
 
   if name.contains("B") or name.contains("Ü") {
-    expect judgements_of("file={name}").map(judgement => judgement.verdict) == [:not_judged]
+    expect scan_with_alias("file={name}").verdicts() == [:not_judged]
   }
 }
 
-fn judgements_of(line: Str) -> List<Judgement> {
-  findings_with_alias("LOSTNA~1", :tilde, line).found.map(found => found.judgement)
-}
-
 test "an endangered alias is still found after letters that make it look like another" {
-  findings = findings_for("打开ANNUAL~2.TXT")
-  expect findings.found.map(found => (found.text, found.judgement.verdict))
-    == [("ANNUAL~2.TXT", Verdict.failure)]
-  expect judgements_of("打开LOSTNA~1").map(judgement => judgement.verdict) == [:safe]
-  expect findings_with_alias("AB~1", :tilde, "打开AB~1").found
-      .map(found => (found.text, found.judgement.verdict))
+  expect scan(mixed_tree(), "打开ANNUAL~2.TXT").paths() == [("ANNUAL~2.TXT", Verdict.failure)]
+  expect scan_with_alias("打开LOSTNA~1").verdicts() == [:safe]
+  expect scan_with_alias("打开AB~1", "AB~1").paths()
     == [("打开AB~1", Verdict.not_judged), ("AB~1", Verdict.failure)]
 }
 
 test "an accented alias isn't called safe for ending in a safe one" {
   forecast = samples.forecast(["R zte.txt"], "R zte.txt,RZTE~1.TXT")
-  var findings = Findings.new(forecast, [`D:\TRADE`])
-  findings.add_file(forecast, "a.ini", top, `D:\TRADE\ÄRZTE~1.TXT`)
-  expect findings.found.map(found => found.judgement.verdict) == [:failure]
+  expect scan(forecast, `D:\TRADE\ÄRZTE~1.TXT`, trade).verdicts() == [:failure]
 }
 
 test "a recorded alias with the marker is reported even if a word goes on after it" (
@@ -305,10 +317,9 @@ test "a recorded alias with the marker is reported even if a word goes on after 
 ) {
   alias = OldAlias { ..drawn, ending: :tilde }.text()
   for line in ["{alias}-old", "{alias}$", "{alias}-{alias}"] {
-    findings = findings_with_alias(alias, :tilde, line)
-    expect findings.found.count(
-      found => found.text == alias and found.judgement.verdict is :failure
-    ) == line.count(alias)
+    listing = scan_with_alias(line, alias)
+    expect listing.found.count(found => found.text == alias and found.judgement.verdict is :failure)
+      == line.count(alias)
   }
 }
 
@@ -330,13 +341,12 @@ test "no path on another drive or server is called safe, whatever its folders ar
   names = folders.map(pieces => "Old {pieces.map(piece => piece.text).join("")}\\")
   path = "{start.text}Program Files\\{names.join("")}data\\LOSTNA~1"
   written = if are_separators_doubled { path.replace(`\`, `\\`) } else { path }
-  expect judgements_of("file=\"{written}\"").map(judgement => judgement.verdict) == [:not_judged]
+  expect scan_with_alias("file=\"{written}\"").verdicts() == [:not_judged]
 }
 
 test "no path on another drive or server is called safe, even if it has no space in it" {
   start = each(FullStart.all).text
-  expect judgements_of("tool {start}backup\\data\\LOSTNA~1").map(judgement => judgement.verdict)
-    == [:not_judged]
+  expect scan_with_alias("tool {start}backup\\data\\LOSTNA~1").verdicts() == [:not_judged]
 }
 
 test "an earlier path on the line changes nothing for an endangered reference" (
@@ -344,17 +354,17 @@ test "an earlier path on the line changes nothing for an endangered reference" (
   marker: Marker,
 ) {
   for path in ["LOSTNA~2", `%BASE%\LOSTNA~2`, `D:\TRADE\data\LOSTNA~2`] {
-    alone = findings_with_alias("LOSTNA~2", marker, path).found
+    alone = scan_with_alias(path, "LOSTNA~2", marker.text).found
     expect alone.map(found => found.judgement.verdict) == [:failure]
-    expect findings_with_alias("LOSTNA~2", marker, "{start.text}tool {path}").found == alone
+    expect scan_with_alias("{start.text}tool {path}", "LOSTNA~2", marker.text).found == alone
   }
 }
 
 test "a guess stays safe unless a drive or a server comes before it on its line" {
   guess = `%BASE%\LOSTNA~1`
   lead_in = each("", "// see ", `sep="\\" `, `bin\\tool `, `%BIN%\\tool `, "C:\\tool\n")
-  expect judgements_of("{lead_in}{guess} C:\\log").map(judgement => judgement.verdict) == [:safe]
-  expect judgements_of("{guess} D:\\TRADE {guess}\n{guess}").map(judgement => judgement.doubt)
+  expect scan_with_alias("{lead_in}{guess} C:\\log").verdicts() == [:safe]
+  expect scan_with_alias("{guess} D:\\TRADE {guess}\n{guess}").doubts()
     == [none, Doubt.longer_path, none]
 }
 
@@ -364,9 +374,7 @@ test "a glued alias that's also an entry's own name doesn't hide an endangered r
     "data/Report A.txt,REPORT~1.TXT\nLost report.txt,REPORT~1.TXT\nsouth/Data files,DATA",
   )
 
-  var findings = Findings.new(forecast, [])
-  findings.add_file(forecast, "a.ini", top, `-fdata\REPORT~1.TXT`)
-  expect findings.found.map(found => (found.text, found.judgement.verdict))
+  expect scan(forecast, `-fdata\REPORT~1.TXT`).paths()
     == [(`-fdata\REPORT~1.TXT`, Verdict.wrong_file)]
 }
 
@@ -374,31 +382,25 @@ test "a longer name from elsewhere in the tree doesn't swallow the drive of the 
   forecast =
     samples.forecast(["Ledger one/other", "Plan C"], "Ledger one,LEDGER~1\nLedger one/plan,")
 
-  var findings = Findings.new(forecast, [])
-  findings.add_file(forecast, "a.bat", top, `copy LEDGER~1\plan C:\old`)
-  expect findings.found.map(found => (found.text, found.judgement.verdict))
-    == [(`LEDGER~1\plan`, Verdict.failure)]
+  expect scan(forecast, `copy LEDGER~1\plan C:\old`).paths() == [(`LEDGER~1\plan`, Verdict.failure)]
 }
 
 // REPORT~1.TXT is safe in the backup. At the top, it belonged to `owner`.
-fn doubt_beside_backup(owner: Str, roots: [Text], path: Str) -> Doubt? {
-  forecast = samples.forecast(["Report A.txt", "backup/Trade files/Report A.txt"], """
+fn tree_with_backup(owner: Str) -> Forecast {
+  samples.forecast(["Report A.txt", "backup/Trade files/Report A.txt"], """
     {owner},REPORT~1.TXT
     backup/Trade files,TRADEF~1
     backup/Trade files/Report A.txt,REPORT~1.TXT
     """)
-
-  var findings = Findings.new(forecast, roots)
-  findings.add_file(forecast, "a.ini", top, path)
-  findings.found[0].judgement.doubt
 }
 
 test "a safe guess is only doubted if the top could be along it, and it's endangered there" {
   path = each(`%X%\Trade files\REPORT~1.TXT`, `%X%\TRADEF~1\REPORT~1.TXT`)
-  expect doubt_beside_backup("Report lost.txt", [], path) == :other_top
-  expect doubt_beside_backup("Report lost.txt", [`E:\`, `D:\Trade files`], path) == :other_top
-  expect doubt_beside_backup("Report lost.txt", [`D:\Firm`], path) is none
-  expect doubt_beside_backup("Report A.txt", [], path) is none
+  lost_at_top = tree_with_backup("Report lost.txt")
+  expect scan(lost_at_top, path).doubts() == [Doubt.other_top]
+  expect scan(lost_at_top, path, [`E:\`, `D:\Trade files`]).doubts() == [Doubt.other_top]
+  expect scan(lost_at_top, path, [`D:\Firm`]).doubts() == [none]
+  expect scan(tree_with_backup("Report A.txt"), path).doubts() == [none]
 }
 
 test "a folder that's glued to an option isn't left out of its path" {
@@ -407,15 +409,9 @@ test "a folder that's glued to an option isn't left out of its path" {
     "Report A.txt,REPORT~1.TXT\nold data/Report A.txt,REPORT~1.TXT",
   )
 
-  var findings = Findings.new(forecast, [])
   option = each("-I", "/I")
-  findings.add_file(
-    forecast,
-    "a.bat",
-    top,
-    "cc {option}old data\\REPORT~1.TXT /fold data/REPORT~1.TXT",
-  )
-  expect findings.found
+  listing = scan(forecast, "cc {option}old data\\REPORT~1.TXT /fold data/REPORT~1.TXT")
+  expect listing.found
       .filter(found => found.judgement.doubt is not some(:other_folder))
       .map(found => (found.text, found.judgement.verdict))
     == [(`old data\REPORT~1.TXT`, Verdict.wrong_file)]
@@ -427,10 +423,9 @@ test "a path that leads to a link or an unrecorded alias isn't taken for a safe 
     "Report top.txt,REPORT~1.TXT",
   )
 
-  var findings = Findings.new(forecast, [])
   start = each(`..\data\`, `..\current\`, `D:\TRADE\data\`, `%BASE%\current\2019\`, "%~dp0")
-  findings.add_file(forecast, "a.bat", samples.id_of(forecast, "data"), "{start}REPORT~1.TXT")
-  expect findings.found.map(found => found.judgement.verdict) == [:not_judged]
+  expect scan(forecast, "{start}REPORT~1.TXT", home: samples.id_of(forecast, "data")).verdicts()
+    == [:not_judged]
 }
 
 test "a folder with the top's name doesn't make a path that could fail there look safe" {
@@ -439,77 +434,72 @@ test "a folder with the top's name doesn't make a path that could fail there loo
     "Report A.txt,REPORT~1.TXT\nbackup/Trade/Report A.txt,REPORT~1.TXT",
   )
 
-  var findings = Findings.new(forecast, [`D:\TRADE`])
-  findings.add_file(forecast, "a.bat", top, `%BASE%ckup\Trade\REPORT~1.TXT`)
-  expect findings.found.map(found => found.judgement.doubt) == [Doubt.other_folder]
+  expect scan(forecast, `%BASE%ckup\Trade\REPORT~1.TXT`, trade).doubts() == [Doubt.other_folder]
 }
 
 test "a second reading is listed if it may be endangered" {
   forecast =
     samples.forecast(["Report top.txt", "data/Report A.txt"], "Report top.txt,REPORT~1.TXT")
-  var findings = Findings.new(forecast, [])
-  findings.add_file(forecast, "a.bat", top, `cc -Idata\REPORT~1.TXT`)
-  expect findings.found.map(found => found.judgement.doubt) == [none, Doubt.other_folder]
+  expect scan(forecast, `cc -Idata\REPORT~1.TXT`).doubts() == [none, Doubt.other_folder]
 }
 
-// Returns the doubt about a path that's safe from the top, where the tree also has these.
-fn doubt_beside(paths: [Str], rows: Str, path: Str) -> Doubt? {
+// The aliases at this tree's top are safe there. It also has these paths and rows.
+fn safe_top_with(paths: [Str], rows: Str) -> Forecast {
   at_top: List<Str> = ["Report top.txt", "Ledger one/Annual A.txt", "Ledger one/notes.txt"]
-  forecast = samples.forecast(at_top + paths, """
+  samples.forecast(at_top + paths, """
     Report top.txt,REPORT~1.TXT
     Ledger one,LEDGER~1
     Ledger one/Annual A.txt,ANNUAL~1.TXT
     {rows}
     """)
-
-  var findings = Findings.new(forecast, [])
-  findings.add_file(forecast, "a.bat", top, path)
-  [found] = findings.found else panic("there's one path")
-  expect found.judgement.verdict == if found.judgement.doubt is none { :safe } else { :not_judged }
-  found.judgement.doubt
 }
 
 test "a relative path is only doubted for a folder that records all of its aliases" {
-  rivals: List<Str> = ["x/Ledger A/Annual A.txt", "x/Ledger B/Annual A.txt"]
-  path = `LEDGER~1\ANNUAL~1.TXT`
-  expect doubt_beside(rivals, "x/Ledger A,LEDGER~1", path) is none
-  expect doubt_beside(rivals, "x/Ledger A/Annual A.txt,ANNUAL~1.TXT", path) is none
-  expect doubt_beside(rivals, "x/Ledger A,LEDGER~1\nx/Ledger A/Annual A.txt,ANNUAL~1.TXT", path)
-    == :other_folder
+  (rows, doubt): (Str, Doubt?) = each(
+    ("x/Ledger A,LEDGER~1", none),
+    ("x/Ledger A/Annual A.txt,ANNUAL~1.TXT", none),
+    ("x/Ledger A,LEDGER~1\nx/Ledger A/Annual A.txt,ANNUAL~1.TXT", :other_folder),
+  )
+
+  forecast = safe_top_with(["x/Ledger A/Annual A.txt", "x/Ledger B/Annual A.txt"], rows)
+  expect scan(forecast, `LEDGER~1\ANNUAL~1.TXT`).only_doubt() == doubt
 }
 
 test "a relative path is doubted for the names after its last alias too" {
-  path = `LEDGER~1\notes.txt`
-  expect doubt_beside(["x/Ledger A/y"], "x/Ledger A,LEDGER~1", path) is none
-  expect doubt_beside(["x/Ledger A/y"], "x/Ledger A,LEDGER~2", path) is none
-  expect doubt_beside(["x/Ledger A/y", "x/Ledger B/y"], "x/Ledger A,LEDGER~1", path)
-    == :other_folder
-  expect doubt_beside(["x/Ledger A/y"], "x/Ledger A,LEDGER~1\nx/Ledger A/notes.txt,", path)
-    == :other_folder
+  (paths, rows, doubt): (List<Str>, Str, Doubt?) = each(
+    (["x/Ledger A/y"], "x/Ledger A,LEDGER~1", none),
+    (["x/Ledger A/y"], "x/Ledger A,LEDGER~2", none),
+    (["x/Ledger A/y", "x/Ledger B/y"], "x/Ledger A,LEDGER~1", :other_folder),
+    (["x/Ledger A/y"], "x/Ledger A,LEDGER~1\nx/Ledger A/notes.txt,", :other_folder),
+  )
+
+  expect scan(safe_top_with(paths, rows), `LEDGER~1\notes.txt`).only_doubt() == doubt
 }
 
 test "a relative path is doubted for a folder that's gone, or that can't be seen into" {
-  expect doubt_beside([each("y", "x@")], "x/Report A.txt,REPORT~1.TXT", "REPORT~1.TXT")
-    == :other_folder
+  gone_or_link = safe_top_with([each("y", "x@")], "x/Report A.txt,REPORT~1.TXT")
+  expect scan(gone_or_link, "REPORT~1.TXT").only_doubt() == :other_folder
 
   // A link that keeps its alias is no danger, unless the path has another alias below it.
   rows = "x/Ledger A,LEDGER~1\nx/Ledger A/notes.txt,\nx/Ledger A/Annual A.txt,ANNUAL~1.TXT"
-  expect doubt_beside(["x/Ledger A@"], rows, `LEDGER~1\notes.txt`) is none
-  expect doubt_beside(["x/Ledger A@"], rows, `LEDGER~1\ANNUAL~1.TXT`) == :other_folder
+  link = safe_top_with(["x/Ledger A@"], rows)
+  expect scan(link, `LEDGER~1\notes.txt`).only_doubt() is none
+  expect scan(link, `LEDGER~1\ANNUAL~1.TXT`).only_doubt() == :other_folder
 }
 
 test "a path from the batch file's own folder isn't doubted for any other" {
-  expect doubt_beside([], "x/Report A.txt,REPORT~1.TXT", "%~dp0REPORT~1.TXT") is none
+  forecast = safe_top_with([], "x/Report A.txt,REPORT~1.TXT")
+  expect scan(forecast, "%~dp0REPORT~1.TXT").only_doubt() is none
 }
 
 test "an alias inside a partly written name is still listed if it's endangered" {
-  expect findings_for("$dirANNUAL~2.TXT $dirLEDGER~1.DBF").found
+  expect scan(mixed_tree(), "$dirANNUAL~2.TXT $dirLEDGER~1.DBF").found
       .map(found => "{found.text} {found.judgement.verdict.name}")
     == ["$dirANNUAL~2.TXT not_judged", "ANNUAL~2.TXT failure", "$dirLEDGER~1.DBF not_judged"]
 }
 
 test "being partly written comes before any other doubt" {
-  expect judgements_of(each(`C:\PROGRA~1\A~?`, `D:\TRADE\A~?`, `HEAD~1\*~1`))
+  expect scan_with_alias(each(`C:\PROGRA~1\A~?`, `D:\TRADE\A~?`, `HEAD~1\*~1`)).judgements()
     == [Judgement { verdict: :not_judged, doubt: :partly_written }]
 }
 
@@ -541,16 +531,13 @@ test "of two doubts, the one that comes first is given" {
     (`E:UNKNOW~1`, :nowhere),                            // outside_roots
   )
 
-  var findings = Findings.new(forecast, [`D:\TRADE`])
-  findings.add_file(forecast, "a.bat", top, line)
-  expect findings.found.map(found => found.judgement.doubt) == [doubt]
+  expect scan(forecast, line, trade).doubts() == [doubt]
 }
 
 test "a longer real name wins over the alias that begins it" {
   forecast = samples.forecast(["Coffee A.txt", "x/COFFEE~1.TXT old"], "Coffee B.txt,COFFEE~1.TXT")
-  var findings = Findings.new(forecast, [])
-  findings.add_file(forecast, "a.bat", top, "copy COFFEE~1.TXT old\ncopy COFFEE~1.TXT new")
-  expect findings.found.map(found => found.line) == [2]
+  listing = scan(forecast, "copy COFFEE~1.TXT old\ncopy COFFEE~1.TXT new")
+  expect listing.found.map(found => found.line) == [2]
 }
 
 test "a guess is ranked by the place that fits best" {
@@ -559,13 +546,12 @@ test "a guess is ranked by the place that fits best" {
     "Report A.txt,REPORT~1.TXT\nbackup/Trade/Report A.txt,REPORT~1.TXT",
   )
 
-  var findings = Findings.new(forecast, [])
-  findings.add_file(forecast, "a.bat", top, `%X%\Trade\REPORT~1.TXT %X%\Firm\REPORT~1.TXT`)
-  expect findings.found.map(found => found.judgement.verdict) == [:failure, :wrong_file]
+  expect scan(forecast, `%X%\Trade\REPORT~1.TXT %X%\Firm\REPORT~1.TXT`).verdicts()
+    == [:failure, :wrong_file]
 }
 
 test "an alias that's split over lines, or unrecorded with a percent sign, isn't found" {
-  expect findings_for(each("type ANNUAL^\n~2.TXT", "type SALE5%~1.TXT")).found == []
+  expect scan(mixed_tree(), each("type ANNUAL^\n~2.TXT", "type SALE5%~1.TXT")).found == []
 }
 
 // The characters that some kind of file escapes, and text that only looks like an escape.
@@ -615,7 +601,7 @@ test "any recorded alias that the copy loses is reported, however its file escap
   path = "D:\\TRADE\\DATA\\{alias}\\FILE.TXT"
   scheme = if syntax is :url { "file:///" } else { "" }
   line = "x={scheme}{path.char_list().map(c => syntax.escaped(c)).join("")}"
-  expect findings_with_alias(alias, :tilde, line).found.map(found => found.judgement)
+  expect scan_with_alias(line, alias).judgements()
     == [Judgement { verdict: :failure, expected: :failure, meant: "data/Lost name/file.txt" }]
 }
 
@@ -623,73 +609,69 @@ test "a name that only looks like an escape is read as it's written" {
   name = each("u00dc", "u0026x", "a%%b", "a''b", "a%20b", "a&amp;b")
   forecast =
     samples.forecast(["data/{name}/Report A.txt", "Ü &"], "data/{name}/Report A.txt,REPORT~2.TXT")
-  var findings = Findings.new(forecast, [])
-  findings.add_file(forecast, "a.ini", top, "file=data\\{name}\\REPORT~2.TXT")
-  expect findings.found.map(found => found.text) == ["data\\{name}\\REPORT~2.TXT"]
+  expect scan(forecast, "file=data\\{name}\\REPORT~2.TXT").texts() == ["data\\{name}\\REPORT~2.TXT"]
 }
 
 test "an unknown name that looks like an escape doesn't hide the alias before it" {
-  expect judgements_of(each(`data\LOSTNA~1\u0041.log`, `data\LOSTNA~1\u4e01.log`)).size == 1
+  line = each(`data\LOSTNA~1\u0041.log`, `data\LOSTNA~1\u4e01.log`)
+  expect scan_with_alias(line).found.size == 1
 }
 
-fn judged_in_copy(text: Str) -> Judgement {
-  tree = samples.tree_of(
-    ["Report A.txt", "Report B.txt", "Report C.txt", "Old server@", "Old service", "share@"],
-    """
-      Report A.txt,REPORT~2.TXT
-      Report B.txt,REPORT~1.TXT
-      Old server,OLDSER~1
-      Old server/Price list.txt,PRICEL~1.TXT
-      """,
+// The copy swaps the reports' aliases back, and leaves the links out.
+fn copy_with_links() -> Forecast {
+  samples.planned_forecast(
+    samples.tree_of(
+      ["Report A.txt", "Report B.txt", "Report C.txt", "Old server@", "Old service", "share@"],
+      """
+        Report A.txt,REPORT~2.TXT
+        Report B.txt,REPORT~1.TXT
+        Old server,OLDSER~1
+        Old server/Price list.txt,PRICEL~1.TXT
+        """,
+    )
   )
-
-  judged_by_plan(tree, text)
-}
-
-fn judged_by_plan(tree: Tree, text: Str) -> Judgement {
-  forecast = Forecast.of_plan(Rule {}, tree, Plan.new(Rule {}, tree))
-  var findings = Findings.new(forecast, [`D:\TRADE`])
-  findings.add_file(forecast, "a.ini", top, text)
-  findings.found[0].judgement
 }
 
 test "with a plan, a reference is judged for that one copy" {
-  expect judged_in_copy("REPORT~2.TXT")
+  expect scan(copy_with_links(), "REPORT~2.TXT", trade).only()
     == Judgement { verdict: :safe, expected: :right_file, meant: "Report A.txt" }
-  expect judged_in_copy(`D:\TRADE\REPORT~3.TXT`)
+  expect scan(copy_with_links(), `D:\TRADE\REPORT~3.TXT`, trade).only()
     == Judgement { verdict: :wrong_file, expected: :wrong_file, could_open: "Report C.txt" }
-  expect judged_in_copy(`D:\TRADE\REPORT~4.TXT`)
+  expect scan(copy_with_links(), `D:\TRADE\REPORT~4.TXT`, trade).only()
     == Judgement { verdict: :failure, expected: :failure }
 }
 
 test "with a plan, a path to a link or through one fails" {
+  forecast = copy_with_links()
   failing = Judgement { verdict: :failure, expected: :failure }
-  expect judged_in_copy("OLDSER~1") == Judgement { ..failing, meant: "Old server" }
-  expect judged_in_copy(each(`OLDSER~1\PRICEL~1.TXT`, `Old server\PRICEL~1.TXT`))
-    == Judgement { ..failing, meant: "Old server/Price list.txt" }
-  expect judged_in_copy("PRICEL~1.TXT")
-    == Judgement { ..failing, meant: "Old server/Price list.txt", guessed_among: 1 }
-  expect judged_in_copy(`D:\TRADE\share\REPORT~1.TXT`) == failing
+  below_link = Judgement { ..failing, meant: "Old server/Price list.txt" }
+  expect scan(forecast, "OLDSER~1", trade).only() == Judgement { ..failing, meant: "Old server" }
+  expect scan(forecast, each(`OLDSER~1\PRICEL~1.TXT`, `Old server\PRICEL~1.TXT`), trade).only()
+    == below_link
+  expect scan(forecast, "PRICEL~1.TXT", trade).only()
+    == Judgement { ..below_link, guessed_among: 1 }
+  expect scan(forecast, `D:\TRADE\share\REPORT~1.TXT`, trade).only() == failing
 }
 
 test "with a plan, a path that may go through a link isn't taken for a safe one at the top" {
-  expect judged_in_copy(each(`share\REPORT~1.TXT`, `%BASE%\share\REPORT~1.TXT`))
+  path = each(`share\REPORT~1.TXT`, `%BASE%\share\REPORT~1.TXT`)
+  expect scan(copy_with_links(), path, trade).only()
     == Judgement { verdict: :not_judged, doubt: :other_folder }
 }
 
-fn judged_beside_system_folders(text: Str) -> Judgement {
-  tree = samples.tree_of(
-    ["System files/Price list.txt", "System logs"],
-    """
-      System files,SYSTEM~1
-      System files/Price list.txt,PRICEL~1.TXT
-      System logs,SYSTEM~2
-      $RECYCLE.BIN/Old list.txt,OLDLIS~1.TXT
-      """,
-    ["$RECYCLE.BIN", "lost+found", "System Volume Information"],
+fn copy_beside_system_folders() -> Forecast {
+  samples.planned_forecast(
+    samples.tree_of(
+      ["System files/Price list.txt", "System logs"],
+      """
+        System files,SYSTEM~1
+        System files/Price list.txt,PRICEL~1.TXT
+        System logs,SYSTEM~2
+        $RECYCLE.BIN/Old list.txt,OLDLIS~1.TXT
+        """,
+      ["$RECYCLE.BIN", "lost+found", "System Volume Information"],
+    )
   )
-
-  judged_by_plan(tree, text)
 }
 
 test "a path that ends up in a folder that was already there could reach the wrong file" {
@@ -699,20 +681,20 @@ test "a path that ends up in a folder that was already there could reach the wro
     (`D:\TRADE\$RECYCLE.BIN\OLDLIS~1.TXT`, "$RECYCLE.BIN/Old list.txt", "$RECYCLE.BIN"),
   )
 
-  expect judged_beside_system_folders(text)
+  expect scan(copy_beside_system_folders(), text, trade).only()
     == Judgement { verdict: :wrong_file, expected: :wrong_file, meant, could_open }
 }
 
 test "a folder that was already there isn't what an old path meant" {
-  expect judged_beside_system_folders(`D:\TRADE\LOST_F~1`)
+  expect scan(copy_beside_system_folders(), `D:\TRADE\LOST_F~1`, trade).only()
     == Judgement { verdict: :wrong_file, expected: :wrong_file, could_open: "lost+found" }
-  expect judged_beside_system_folders(`D:\TRADE\lost+found\REPORT~1.TXT`)
+  expect scan(copy_beside_system_folders(), `D:\TRADE\lost+found\REPORT~1.TXT`, trade).only()
     == Judgement { verdict: :not_judged, doubt: :nowhere }
 }
 
 test "a path that keeps out of the folders that were already there is safe" {
   text = each("SYSTEM~2", `System files\PRICEL~1.TXT`)
-  expect judged_beside_system_folders(text).verdict == :safe
+  expect scan(copy_beside_system_folders(), text, trade).only().verdict == :safe
 }
 
 // A folder on a path's way, and how the path may spell it.
@@ -736,19 +718,12 @@ fn judged_beside_backup(way: [Folder], paths: [Text], rows: [Text], is_copy: Boo
   backup = "backup/{way_text(way)}/Report 2019.txt"
   all_rows = rows + way_rows("backup/", way) + ["{backup},REPORT~1.TXT"]
   tree = samples.tree_of((paths + [backup]).map(path => path[..]), all_rows.join("\n"))
-  forecast = if is_copy {
-    Forecast.of_plan(Rule {}, tree, Plan.new(Rule {}, tree))
-  } else {
-    Forecast.new(Rule {}, tree)
-  }
+  forecast = if is_copy { samples.planned_forecast(tree) } else { Forecast.new(Rule {}, tree) }
 
   names = way.map(folder => draw.text([folder.long, folder.alias].filter(name => name != "")))
   line = "{draw.text([`%BASE%\`, `\`, "", `$base\`, `%BASE%x\`])}{names.join(`\`)}\\REPORT~1.TXT"
   trace((paths, rows, line))
-  var findings = Findings.new(forecast, sim.one_of([List<Text>(), [`D:\TRADE`]]))
-  findings.add_file(forecast, "a.bat", none, line)
-  [found] = findings.found else panic("there's one path")
-  found.judgement
+  scan(forecast, line, sim.one_of([List<Text>(), trade]), home: none).only()
 }
 
 test "a guess that names a folder isn't safe, however its real place is hidden from the table" (
@@ -796,9 +771,7 @@ test "the top is a place that a guess may mean, even if the table lacks its rows
     ([`D:\FIRM`], `%DRIVE%\TRADE\REPORT~1.TXT`, none),
   )
 
-  var findings = Findings.new(forecast, roots)
-  findings.add_file(forecast, "a.bat", top, path)
-  expect findings.found.map(found => found.judgement.doubt) == [doubt]
+  expect scan(forecast, path, roots).doubts() == [doubt]
 }
 
 // What may follow an alias's stem, so that the name can match more than one alias.
@@ -840,22 +813,21 @@ test "a name that's open after its number is listed whole, and its beginning onl
   )
 
   way = draw.text([`D:\TRADE\data\`, `%~dp0data\`])
-  var findings = Findings.new(forecast, [`D:\TRADE`])
-  findings.add_file(forecast, "a.bat", top, "del {way}{stem}~1{ending} /q")
-  expect findings.found[0].text == "{way}{stem}~1{ending}"
-  expect findings.found[0].judgement == Judgement { verdict: :not_judged, doubt: :partly_written }
-  expect findings.found[1..].map(found => (found.text, found.judgement.meant))
+  listing = scan(forecast, "del {way}{stem}~1{ending} /q", trade)
+  expect listing.found[0].text == "{way}{stem}~1{ending}"
+  expect listing.found[0].judgement == Judgement { verdict: :not_judged, doubt: :partly_written }
+  expect listing.found[1..].map(found => (found.text, found.judgement.meant))
     == if is_recorded and has_rival { [("{way}{beginning}", owner)] } else { [] }
 }
 
 test "a beginning isn't listed for being recorded in another folder, or endangered there" {
   rivals: List<Str> = ["x/Ledger A/y", "x/Ledger B/y", "z/Ledger C/y"]
   path = each(`%~dp0z\LEDGER~1.*`, "LEDGER~1.*")
-  expect doubt_beside(rivals, "x/Ledger A,LEDGER~1", path) == :partly_written
+  expect scan(safe_top_with(rivals, "x/Ledger A,LEDGER~1"), path).only_doubt() == :partly_written
 }
 
 test "a name that's open after its number has the verdict of the folders before it" {
-  found = findings_with_alias("LOSTNA~2", :tilde, `D:\TRADE\data\LOSTNA~2\FILE~1.*`).found
+  found = scan_with_alias(`D:\TRADE\data\LOSTNA~2\FILE~1.*`, "LOSTNA~2").found
   expect found.map(one => (one.text, one.judgement.verdict, one.judgement.meant))
     == [(`D:\TRADE\data\LOSTNA~2\FILE~1.*`, Verdict.failure, "data/Lost name")]
 }
@@ -900,7 +872,7 @@ test "a short name with bytes beyond ASCII is listed and isn't safe, whatever th
   name = encoding.from_bytes(concat([stem.join([]), sign, "~1", ending]))
   after = draw.text(["", " out", `\x.txt`, `"`])
   for (lead_in, listed) in name_lead_ins {
-    found = findings_with_alias("LOSTNA~1", :tilde, "{lead_in}{name}{after}").found
+    found = scan_with_alias("{lead_in}{name}{after}").found
     expect found.size >= 1 and found.all(one => one.judgement.verdict is not :safe)
 
     // Letters go on with the name of a variable that has no closing mark.
@@ -930,9 +902,7 @@ test "bytes beside an endangered alias leave its verdict, and don't make a longe
   ])
 
   (left, right) = (encoding.from_bytes(before), encoding.from_bytes(after.first_items(2)))
-  var findings = Findings.new(forecast, [`D:\TRADE`])
-  findings.add_file(forecast, "a.bat", top, "{left}{way}{alias}{right}")
-  verdicts = findings.found.map(found => found.judgement.verdict)
+  verdicts = scan(forecast, "{left}{way}{alias}{right}", trade).verdicts()
   if verdict is :safe {
     expect (verdicts == [:safe]) == (left + right).is_empty()
       or (left + right).chars.any(c => Int(c) > 0xff)
@@ -943,13 +913,12 @@ test "bytes beside an endangered alias leave its verdict, and don't make a longe
 
 test "punctuation that no single byte could be still sets an alias apart" {
   line = each("“AB~1.C”", "文件：AB~1.C。", "—AB~1.C…")
-  expect findings_with_alias("AB~1.C", :tilde, line).found.map(found => found.text) == ["AB~1.C"]
+  expect scan_with_alias(line, "AB~1.C").texts() == ["AB~1.C"]
 }
 
 test "a name in the DOS code page may be partly written too" {
   name = "\u{8e}\u{92}\u{97}~" + each("?.TXT", "1.*", "%N%.TXT")
-  expect findings_with_alias("LOSTNA~1", :tilde, "del {name}").found
-      .map(found => (found.text, found.judgement.doubt))
+  expect scan_with_alias("del {name}").found.map(found => (found.text, found.judgement.doubt))
     == [(name, Doubt.partly_written)]
 }
 
@@ -963,23 +932,15 @@ fn resolved(folder: [Str], names: [Str]) -> List<Text> {
   path
 }
 
-// Judges a line of a batch file in this folder. TRADEL~1.TXT is safe at the top, and ANNUAL~2.TXT
+// Scans a line of a batch file in this folder. TRADEL~1.TXT is safe at the top, and ANNUAL~2.TXT
 // could fail there.
-fn judged_from(home: Str, roots: [Text], line: Str) -> Judgement {
+fn scan_from(home: Str, roots: [Text], line: Str) -> Listing {
   forecast = samples.forecast(
     ["Trade ledger.txt", "Annual report.txt", "Price Lists/x", "bin/old/x"],
     "Trade ledger.txt,TRADEL~1.TXT\nAnnual report.txt,ANNUAL~2.TXT\nPrice Lists,PRICEL~1",
   )
 
-  var findings = Findings.new(forecast, roots)
-  findings.add_file(
-    forecast,
-    "a.bat",
-    if home == "" { top } else { samples.id_of(forecast, home) },
-    line,
-  )
-  [found] = findings.found else panic("there's one path")
-  found.judgement
+  scan(forecast, line, roots, if home == "" { top } else { samples.id_of(forecast, home) })
 }
 
 test "a path from the batch file's folder that leaves the tree is never safe" (_seed: u8) {
@@ -991,15 +952,15 @@ test "a path from the batch file's folder that leaves the tree is never safe" (_
   way = resolved(top_names + home.split('/').filter(name => name != ""), names)
   path = "%~dp0{names.map(name => "{name}\\").join("")}"
   trace((root, home, path))
-  verdict = judged_from(home, [root], "{path}TRADEL~1.TXT").verdict
+  verdict = scan_from(home, [root], "{path}TRADEL~1.TXT").only().verdict
   if way.join(`\`) == root { expect verdict == :safe }
   if not "{way.join(`\`)}\\".starts_with("{root}\\") { expect verdict == :not_judged }
-  expect judged_from(home, [root], "{path}ANNUAL~2.TXT").verdict == :failure
+  expect scan_from(home, [root], "{path}ANNUAL~2.TXT").only().verdict == :failure
 }
 
 test "with no root, nothing says that a path has come back to the top" {
-  expect judged_from("bin", [], `%~dp0..\..\TRADE\TRADEL~1.TXT`).doubt == :cut_short
-  expect judged_from("bin", [], `..\..\TRADEL~1.TXT`).verdict == :safe
+  expect scan_from("bin", [], `%~dp0..\..\TRADE\TRADEL~1.TXT`).only().doubt == :cut_short
+  expect scan_from("bin", [], `..\..\TRADEL~1.TXT`).only().verdict == :safe
 }
 
 test "a relative path on a drive is only safe if that may be a root's drive" {
@@ -1008,14 +969,14 @@ test "a relative path on a drive is only safe if that may be a root's drive" {
 
   drive =
     each("", "type ", `x="`, "a;", "cc -I") + each("E:", "e:") + each("", `.\`, `..\`, `x\..\`)
-  expect judged_from(each("", "bin"), roots, "{drive}TRADEL~1.TXT").doubt
+  expect scan_from(each("", "bin"), roots, "{drive}TRADEL~1.TXT").only().doubt
     == if is_doubted { Doubt.outside_roots } else { none }
-  expect judged_from("", roots, "{drive}ANNUAL~2.TXT").verdict == :failure
+  expect scan_from("", roots, "{drive}ANNUAL~2.TXT").only().verdict == :failure
 }
 
 test "a key, an option or a variable before a colon isn't a drive" {
   lead_in = each("file:", "tool /e:", "tool -e:", "tool /out:", "%%e:", "%DRIVE%:", "E: ")
-  expect judged_from("", [`D:\TRADE`], "{lead_in}TRADEL~1.TXT").verdict == :safe
+  expect scan_from("", [`D:\TRADE`], "{lead_in}TRADEL~1.TXT").only().verdict == :safe
 }
 
 test "an alias is only said to be cancelled if that's why a root's path has none to judge" {
@@ -1028,9 +989,9 @@ test "an alias is only said to be cancelled if that's why a root's path has none
     (`C:\PROGRA~1\..\run.bat`, :outside_roots),
   )
 
-  expect judged_from("", [`D:\TRADE`, `T:\TRADEH~1`], path).doubt == doubt
+  expect scan_from("", [`D:\TRADE`, `T:\TRADEH~1`], path).only().doubt == doubt
 }
 
 test "an endangered path keeps its verdict if a sign joins it to the name before it" {
-  expect judgements_of("AB~1.C\u{a0}D:\\TRADE\\X~1").map(one => one.verdict).has(:failure)
+  expect scan_with_alias("AB~1.C\u{a0}D:\\TRADE\\X~1").verdicts().has(:failure)
 }

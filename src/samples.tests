@@ -4,6 +4,7 @@ import ./alias_table
 import ./forecast { Forecast }
 import ./model
 import ./ordering
+import ./plan { Plan }
 import ./rule { Rule, fold }
 import ./tree { Id, Kind, Tree, top }
 
@@ -41,6 +42,11 @@ pub fn tree_of(paths: [Str], rows: Str, already_there: [Str] = []) -> Tree {
 
 pub fn forecast(paths: [Str], rows: Str, rule: Rule = Rule {}) -> Forecast {
   Forecast.new(rule, tree_of(paths, rows))
+}
+
+// Returns the forecast for the one copy that --copy-to makes of this tree.
+pub fn planned_forecast(tree: Tree) -> Forecast {
+  Forecast.of_plan(Rule {}, tree, Plan.new(Rule {}, tree))
 }
 
 pub fn id_of(forecast: Forecast, path: Str) -> Id {
