@@ -12,7 +12,7 @@ data Listing { found: List<Finding>, mentioned_in: Map<Id, Set<Text>> }
 // `home` is the settings file's folder, if it's in the tree.
 fn scan(forecast: Forecast, text: Str, roots: [Text] = [], home: Id? = top) -> Listing {
   var findings = Findings.new(forecast, roots)
-  findings.add_file(forecast, "a.ini", home, text)
+  findings.add_file("a.ini", home, text)
   Listing { found: findings.found, mentioned_in: findings.mentioned_in }
 }
 

@@ -108,7 +108,7 @@ fn judge_references(
   settings_files.scan_tree(root, forecast, options.patterns, edit findings, edit gaps)
   for file in options.others {
     bytes = io.read(file.path())
-    settings_files.scan_file(forecast, file.text(), none, bytes, edit findings, edit gaps)
+    settings_files.scan_file(file.text(), none, bytes, edit findings, edit gaps)
   }
 
   Survey.new(forecast, findings, gaps)

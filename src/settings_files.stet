@@ -22,7 +22,7 @@ fn is_settings_file(name: Str, patterns: [Text]) -> Bool {
 fn matches(pattern: Str, name: Str) -> Bool { glob.matches_wildcard(fold(pattern), fold(name)) }
 
 spec fn is_accounted_for(path: Str, gaps: [Gap]) -> Bool {
-  (any Findings.add_file(_, _, file, _, _) returned _ { file == path })
+  (any Findings.add_file(_, file, _, _) returned _ { file == path })
     or any gap in gaps { gap.path == path }
 }
 
@@ -83,7 +83,7 @@ pub fn scan_tree(
       continue
     }
 
-    scan_file(forecast, path, home, bytes, edit findings, edit gaps)
+    scan_file(path, home, bytes, edit findings, edit gaps)
   }
 }
 
@@ -103,21 +103,14 @@ fn note_unmatched(tree: Tree, patterns: [Text], edit gaps: List<Gap>) {
 }
 
 // `home` is the settings file's folder, if it's in the tree.
-pub fn scan_file(
-  forecast: Forecast,
-  path: Str,
-  home: Id?,
-  bytes: [u8],
-  edit findings: Findings,
-  edit gaps: List<Gap>,
-) {
+pub fn scan_file(path: Str, home: Id?, bytes: [u8], edit findings: Findings, edit gaps: List<Gap>) {
   text = encoding.decode(bytes)
   decoded = registry.decode_strings(text)
-  findings.add_file(forecast, path, home, decoded.text)
+  findings.add_file(path, home, decoded.text)
 
   vocabulary = findings.atlas.vocabulary
-  if may_have_misread_alias(forecast.rule, vocabulary, bytes, text)
-      or mentions.has_likely_alias(forecast.rule, vocabulary, decoded.other_width) {
+  if may_have_misread_alias(findings.forecast.rule, vocabulary, bytes, text)
+      or mentions.has_likely_alias(findings.forecast.rule, vocabulary, decoded.other_width) {
     gaps.push(Gap { path, reason: "it may have an alias in an encoding that wasn't recognized" })
   } else if decoded.has_broken_string {
     gaps.push(Gap { path, reason: "it has a registry string in hex that couldn't be read" })
