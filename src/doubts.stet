@@ -38,7 +38,7 @@ fn Findings.first_doubt(
     if mention.follows_full_path and @atlas.has_roots() { return :longer_path }
     if fit.may_mean_other_folder { return :other_folder }
     if start_near_home(@forecast, mention, home) is some(start)
-        and may_go_astray(@forecast, start, names) {
+        and may_be_endangered_from(@forecast, start, names) {
       return :other_folder
     }
   }

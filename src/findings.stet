@@ -4,7 +4,7 @@ part doubts
 import ./forecast { Forecast }
 import ./mentions { Mention }
 import ./placing { Atlas, Placement, start_near_home, without_dots }
-import ./route { Route, follow, may_go_astray }
+import ./route { Route, follow, may_be_endangered_from }
 import ./rule { fold }
 import ./tree { Id }
 
@@ -237,9 +237,10 @@ fn fit_of_guess(forecast: Forecast, atlas: Atlas, names: [Text]) -> Fit {
     return Fit { ruling, is_endangered_from_top: true }
   }
 
-  may_mean_other_folder = atlas.may_lead_elsewhere(forecast, names, routes[0].skipped)
-    or atlas.may_fit_unrecorded(forecast, names, routes[0].skipped)
-  Fit { ruling, may_mean_other_folder }
+  Fit {
+    ruling,
+    may_mean_other_folder: atlas.may_mean_other_folder(forecast, names, routes[0].skipped),
+  }
 }
 
 fn judge(forecast: Forecast, route: Route) -> Ruling {

@@ -1,7 +1,7 @@
 // Decides which part of the tree a path in a settings file is talking about.
 import ./forecast { Forecast }
 import ./mentions { Mention, Vocabulary }
-import ./route { Route, follow, may_go_astray, may_leave_table }
+import ./route { Route, follow, may_be_endangered_from, meets_unrecorded_alias_from }
 import ./rule { Series, fold }
 import ./tree { Id, top }
 
@@ -174,12 +174,27 @@ fn Atlas.readings_from_anywhere(
     .filter(route => route.is_confirmed)
 }
 
+// Returns true if a guess that's safe where it fits best may mean a folder where it isn't. There it
+// would either be endangered, or meet an alias that the table doesn't record. `skipped` is how many
+// of its first names the best fit leaves unexplained.
+pub fn Atlas.may_mean_other_folder(self, forecast: Forecast, names: [Text], skipped: Size) -> Bool {
+  @may_be_endangered_by_skipped_names(forecast, names, skipped)
+    or @meets_unrecorded_alias_in_any_reading(forecast, names, skipped)
+}
+
 // Returns true if the names that a guess skipped may lead to a folder where the path isn't safe.
 // One may be an entry's, or they may stand for any folder, as a share can. But a drive's path
 // spells out its folders, and a root says what the top was called.
-pub fn Atlas.may_lead_elsewhere(self, forecast: Forecast, names: [Text], skipped: Size) -> Bool {
+fn Atlas.may_be_endangered_by_skipped_names(
+  self,
+  forecast: Forecast,
+  names: [Text],
+  skipped: Size,
+) -> Bool {
   for at, name in names[..skipped] {
-    if @nodes_called(name).any(id => may_go_astray(forecast, id, names[at + 1..])) { return true }
+    if @nodes_called(name).any(id => may_be_endangered_from(forecast, id, names[at + 1..])) {
+      return true
+    }
   }
 
   @may_skip_any_folder(forecast, names, skipped)
@@ -193,15 +208,24 @@ fn Atlas.may_skip_any_folder(self, forecast: Forecast, names: [Text], skipped: S
 
 // Returns true if the folders that a guess names also fit a place where the table can't say what
 // its alias opened. The path is tried from all the starts that it would be with a whole table.
-pub fn Atlas.may_fit_unrecorded(self, forecast: Forecast, names: [Text], skipped: Size) -> Bool {
-  @leaves_table_anywhere(forecast, if has_drive(names) { names[1..] } else { names })
+fn Atlas.meets_unrecorded_alias_in_any_reading(
+  self,
+  forecast: Forecast,
+  names: [Text],
+  skipped: Size,
+) -> Bool {
+  @meets_unrecorded_alias_from_any_folder(
+    forecast,
+    if has_drive(names) { names[1..] } else { names },
+  )
     or @may_skip_any_folder(forecast, names, skipped)
-      and @leaves_table_anywhere(forecast, names[skipped..])
-    or @top_positions(forecast, names).any(at => may_leave_table(forecast, top, names[at..]))
+      and @meets_unrecorded_alias_from_any_folder(forecast, names[skipped..])
+    or @top_positions(forecast, names)
+      .any(at => meets_unrecorded_alias_from(forecast, top, names[at..]))
 }
 
 // A path that names no folder has none that could fit.
-fn Atlas.leaves_table_anywhere(self, forecast: Forecast, names: [Text]) -> Bool {
+fn Atlas.meets_unrecorded_alias_from_any_folder(self, forecast: Forecast, names: [Text]) -> Bool {
   if names.size < 2 { return false }
   for depth, name in names {
     for entries in [@opaque_called(name), @unrecorded_rivals(forecast, name)] {
@@ -212,7 +236,7 @@ fn Atlas.leaves_table_anywhere(self, forecast: Forecast, names: [Text]) -> Bool 
         entries.filter_map(id => forecast.tree.ancestor(id, depth + 1))
       }
 
-      if starts.any(start => may_leave_table(forecast, start, names)) { return true }
+      if starts.any(start => meets_unrecorded_alias_from(forecast, start, names)) { return true }
     }
   }
 

@@ -70,7 +70,7 @@ pub fn follow(forecast: Forecast, start: Id, names: [Text], skipped: Size = 0) -
 
 // Returns true if the names are endangered from this folder, or go out of sight before their first
 // alias. Opening nothing only counts if the table confirms that they may lead this way.
-pub fn may_go_astray(forecast: Forecast, start: Id, names: [Text]) -> Bool {
+pub fn may_be_endangered_from(forecast: Forecast, start: Id, names: [Text]) -> Bool {
   var at = start
   for name in names {
     // Even a link that a plan leaves out may have led to an alias that the table doesn't have.
@@ -89,27 +89,36 @@ pub fn may_go_astray(forecast: Forecast, start: Id, names: [Text]) -> Bool {
 
 // Returns true if the names fit from this entry, but the table can't say what one of their aliases
 // opened. Either it's out of sight, or it's unrecorded and an entry with no recorded alias could
-// take it. `has_left` says that an earlier alias led here in that way.
-pub fn may_leave_table(forecast: Forecast, at: Id, names: [Text], has_left: Bool = false) -> Bool {
-  name = names.first() else return has_left
+// take it. `has_met_one` says that an earlier alias led here in that way.
+pub fn meets_unrecorded_alias_from(
+  forecast: Forecast,
+  at: Id,
+  names: [Text],
+  has_met_one: Bool = false,
+) -> Bool {
+  name = names.first() else return has_met_one
   kind = forecast.tree.nodes[at].kind
   if kind is :file | :special { return false }
   if kind.is_opaque {
-    return has_left or names.any(later => forecast.is_alias(later))
+    return has_met_one or names.any(later => forecast.is_alias(later))
   }
 
   if forecast.tree.meant_by(at, name) is some(id) {
-    return may_leave_table(forecast, id, names[1..], has_left)
+    return meets_unrecorded_alias_from(forecast, id, names[1..], has_met_one)
   }
 
   // As in `follow`, a name that doesn't exist may be one that's yet to be written.
   if not forecast.is_alias(name) {
-    return has_left and not names.any(later => forecast.is_alias(later))
+    return has_met_one and not names.any(later => forecast.is_alias(later))
   }
 
   taker = forecast.search_holders(at, fold(name), id => {
     is_unrecorded = forecast.tree.nodes[id].alias is none
-    if is_unrecorded and may_leave_table(forecast, id, names[1..], true) { id } else { none }
+    if is_unrecorded and meets_unrecorded_alias_from(forecast, id, names[1..], true) {
+      id
+    } else {
+      none
+    }
   })
 
   taker is not none
