@@ -3,7 +3,7 @@ import ./forecast { Forecast }
 import ./mentions { Mention, Vocabulary }
 import ./route { Route, follow, may_be_endangered_from, meets_unrecorded_alias_from }
 import ./rule { Series, fold }
-import ./tree { Id, top }
+import ./tree { Id, Kind, top }
 
 pub type Placement =
   | placed(Route)
@@ -12,20 +12,35 @@ pub type Placement =
   | cancelled  // Its only aliases below a root are followed by ..
   | nowhere
 
+// The nodes that are filed under each key.
+type Index<K: Key + Copy> { ids: Map<K, List<Id>> = Map() }
+
+fn Index.add(edit self, key: K, id: Id) {
+  from key
+
+  @ids.get_or_insert(key, []).push(id)
+}
+
+fn Index.at(self, key: K) -> [Id] {
+  from self
+
+  if @ids.get(key) is some(ids) { ids } else { [] }
+}
+
 pub type Atlas {
-  roots: List<List<Text>>,      // The folded names of each old path to the tree's top.
-  called: Map<Text, List<Id>>,  // The nodes that have each folded name or alias.
+  roots: List<List<Text>> = [],    // The folded names of each old path to the tree's top.
+  called: Index<Text> = Index {},  // The nodes that have each folded name or alias.
   // The same for just the links and the folders that couldn't be listed.
-  opaque: Map<Text, List<Id>> = Map(),
+  opaque: Index<Text> = Index {},
   // For each series, an entry with no recorded alias that may try it, in each folder that has one.
-  unrecorded: Map<Series, List<Id>> = Map(),
-  pub readonly vocabulary: Vocabulary,
+  unrecorded: Index<Series> = Index {},
+  pub readonly vocabulary: Vocabulary = Vocabulary.new(),
 }
 
 const separators = ascii_set("/\\")
 
 pub fn Atlas.new(forecast: Forecast, roots: [Text]) -> Atlas {
-  var atlas = Atlas { roots: [], called: Map(), vocabulary: Vocabulary.new() }
+  var atlas = Atlas {}
   for root in roots {
     names = root.split_in(separators).filter(name => name != "")
     for name in names { atlas.vocabulary.add_name(forecast.rule, name) }
@@ -34,13 +49,11 @@ pub fn Atlas.new(forecast: Forecast, roots: [Text]) -> Atlas {
 
   for id, node in forecast.tree.nodes {
     if id == top or node.kind is :foreign { continue }
-    atlas.called.get_or_insert(fold(node.name), []).push(id)
+    atlas.add_called(fold(node.name), id, node.kind)
     atlas.vocabulary.add_name(forecast.rule, node.name)
-    if node.kind is :link | :unreadable { atlas.opaque.get_or_insert(fold(node.name), []).push(id) }
     if node.alias is some(alias) {
-      atlas.called.get_or_insert(alias, []).push(id)
+      atlas.add_called(alias, id, node.kind)
       atlas.vocabulary.add_alias(forecast.rule, alias)
-      if node.kind is :link | :unreadable { atlas.opaque.get_or_insert(alias, []).push(id) }
     } else if node.kind.is_copied {
       atlas.add_unrecorded(forecast, id)
     }
@@ -49,14 +62,19 @@ pub fn Atlas.new(forecast: Forecast, roots: [Text]) -> Atlas {
   atlas
 }
 
+fn Atlas.add_called(edit self, folded: Text, id: Id, kind: Kind) {
+  @called.add(folded, id)
+  if kind is :link | :unreadable { @opaque.add(folded, id) }
+}
+
 fn Atlas.add_unrecorded(edit self, forecast: Forecast, id: Id) {
   node = forecast.tree.nodes[id]
   var series = forecast.rule.first_series(node.name) else return
   loop {
     // A sibling that tries this series tries all the later ones too.
-    edit entries = @unrecorded.get_or_insert(series, [])
-    if entries.last() is some(other) and forecast.tree.nodes[other].parent == node.parent { return }
-    entries.push(id)
+    latest = @unrecorded.at(series).last()
+    if latest is some(other) and forecast.tree.nodes[other].parent == node.parent { return }
+    @unrecorded.add(series, id)
     series = forecast.rule.next_series(series) else return
   }
 }
@@ -66,27 +84,30 @@ pub fn Atlas.has_roots(self) -> Bool { not @roots.is_empty() }
 // `home` is the settings file's folder, if it's in the tree.
 pub fn Atlas.place(self, forecast: Forecast, mention: Mention, home: Id?) -> Placement {
   (_, names) = without_dots(mention.names)
-  if mention.anchor is :relative | :own_folder {
-    if start_near_home(forecast, mention, home) is some(start)
-        and follow(forecast, start, names) is some(route)
-        and route.is_confirmed {
-      return :placed(route)
-    }
-  } else if @may_begin_with_root(mention) and @root_length(names) is some(length) {
-    if not names[length..].any(name => forecast.is_alias(name)) {
-      return if cancels_alias(forecast, mention.names) { :cancelled } else { :outside_roots }
-    }
-
-    return :placed(follow(forecast, top, names[length..]) else return :nowhere)
-  } else if mention.anchor is :full and @has_roots() {
-    // A path can begin with a root, and then climb out of it.
-    is_cancelled = @root_length(mention.names) is not none
-      and cancels_alias(forecast, mention.names)
-      and not names.any(name => forecast.is_alias(name))
-    return if is_cancelled { :cancelled } else { :outside_roots }
+  if start_near_home(forecast, mention, home) is some(start)
+      and follow(forecast, start, names) is some(route)
+      and route.is_confirmed {
+    return :placed(route)
   }
 
-  :adrift(names)
+  root_length = if @may_begin_with_root(mention) { @root_length(names) } else { none }
+  if root_length is some(length) and has_alias(forecast, names[length..]) {
+    return :placed(follow(forecast, top, names[length..]) else return :nowhere)
+  }
+
+  if root_length is none and not (mention.anchor is :full and @has_roots()) {
+    return :adrift(names)
+  }
+
+  // It has no alias below a root. It may begin with a root all the same, and then climb out of it.
+  is_cancelled = (root_length is not none or @root_length(mention.names) is not none)
+    and not has_alias(forecast, names[(root_length else 0)..])
+    and cancels_alias(forecast, mention.names)
+  if is_cancelled { :cancelled } else { :outside_roots }
+}
+
+fn has_alias(forecast: Forecast, names: [Text]) -> Bool {
+  names.any(name => forecast.is_alias(name))
 }
 
 fn cancels_alias(forecast: Forecast, names: [Text]) -> Bool {
@@ -228,7 +249,14 @@ fn Atlas.meets_unrecorded_alias_in_any_reading(
 fn Atlas.meets_unrecorded_alias_from_any_folder(self, forecast: Forecast, names: [Text]) -> Bool {
   if names.size < 2 { return false }
   for depth, name in names {
-    for entries in [@opaque_called(name), @unrecorded_rivals(forecast, name)] {
+    folded = fold(name)
+    rivals: [Id] = if forecast.rule.read_alias(folded) is some(alias) {
+      @unrecorded.at(alias.series)
+    } else {
+      []
+    }
+
+    for entries in [@opaque.at(folded), rivals] {
       // The earlier names all have to exist, and thousands of folders may have such an entry.
       starts = if names[..depth].any(earlier => @nodes_called(earlier).size < entries.size) {
         @starts_for_rarest(forecast, names[..depth])
@@ -285,15 +313,4 @@ fn Atlas.starts_for_rarest(self, forecast: Forecast, names: [Text]) -> List<Id> 
   Set.of(@nodes_called(names[depth]).filter_map(id => forecast.tree.ancestor(id, depth + 1))).keys()
 }
 
-fn Atlas.nodes_called(self, name: Str) -> [Id] {
-  if @called.get(fold(name)) is some(ids) { ids } else { [] }
-}
-
-fn Atlas.opaque_called(self, name: Str) -> [Id] {
-  if @opaque.get(fold(name)) is some(ids) { ids } else { [] }
-}
-
-fn Atlas.unrecorded_rivals(self, forecast: Forecast, name: Str) -> [Id] {
-  alias = forecast.rule.read_alias(fold(name)) else return []
-  if @unrecorded.get(alias.series) is some(ids) { ids } else { [] }
-}
+fn Atlas.nodes_called(self, name: Str) -> [Id] { @called.at(fold(name)) }
