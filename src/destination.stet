@@ -2,16 +2,8 @@
 import io
 import unix { FileInfo }
 import ./disk
+import ./refusal { Refusal }
 import ./rule { fold }
-
-pub table Refusal | message: Str {
-  in_tree         | "is the tree, or is inside the tree"
-  not_folder      | "isn't a folder"
-  not_empty       | "isn't empty"
-  no_parent       | "can't be made, since its parent folder doesn't exist"
-  changed         | "doesn't hold the same system folders as when the survey began"
-  locked          | "is locked, and may be receiving another copy"
-}
 
 // The system puts these on a freshly formatted disk, and may not let them be deleted or listed.
 const system_folders: [Str] = ["SYSTEM VOLUME INFORMATION", "$RECYCLE.BIN", "LOST+FOUND"]

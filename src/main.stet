@@ -6,12 +6,13 @@ import system
 import ./alias_table
 import ./copy_survey { CopySurvey }
 import ./copying { Target }
-import ./destination { Refusal }
+import ./destination
 import ./disk { CopyOrder, Gap }
 import ./encoding
 import ./findings { Findings }
 import ./forecast { Forecast }
-import ./plan { Clash, Plan, find_clash }
+import ./plan { Plan, find_clash }
+import ./refusal { Refusal }
 import ./report
 import ./rule { Rule }
 import ./settings_files
@@ -53,7 +54,7 @@ Options is cli.Cli {
   others as "FILE"
 }
 
-// An input that the survey can't start without is unreadable or wrong.
+// An input that the survey can't start without is unreadable or wrong, or the copy is refused.
 data BadInput { message: Text }
 
 // A read or a write failed once the copy had begun.
@@ -126,7 +127,7 @@ fn run_survey(options: Options) -> Survey {
   judge_references(options, root, Forecast.new(rule, tree), gaps)
 }
 
-// All that can refuse the copy comes before its first write.
+// All that can refuse the copy comes before its first write, and fails with a Refusal.
 fn run_copy(options: Options, to: cli.File) -> CopySurvey {
   claim before open_destination(_, _, _, _) {
     destination.check returned _
@@ -148,39 +149,22 @@ fn run_copy(options: Options, to: cli.File) -> CopySurvey {
   }
 
   Inputs { rule, root, tree: original, gaps } = read_inputs(options)
-  already_there = destination.check(to.path(), root) catch Refusal(refusal) {
-    fail refused(to, refusal)
-  }
+  already_there = destination.check(to.path(), root)
 
   var tree = original
   for name in already_there { tree.add_already_there(name) }
-  if find_clash(rule, tree) is some(Clash { entry, folder }) {
-    fail BadInput { message: "{entry} is already there in {to.text()}, as {folder}" }
-  }
+  if find_clash(rule, tree) is some(clash) { fail Refusal.clash(clash) }
+  if gaps.first() is some(gap) { fail Refusal.unlisted(root.name_of(gap.path), gap.reason) }
 
-  if gaps.first() is some(gap) {
-    fail BadInput { message: "{root.name_of(gap.path)} can't be listed: {gap.reason}" }
-  }
-
-  plan = Plan.new(rule, tree) catch twins {
-    fail BadInput { message: "{twins.first} and {twins.second} differ only in case" }
-  }
-
+  plan = Plan.new(rule, tree) catch twins { fail Refusal.twins(twins) }
   forecast = Forecast.of_plan(rule, tree, plan)
   survey = judge_references(options, root, forecast, gaps)
-  target = open_destination(to, root, forecast.tree, already_there) catch Refusal(refusal) {
-    fail refused(to, refusal)
-  }
-
+  target = open_destination(to, root, forecast.tree, already_there)
   unconfirmed = copying.make(root, target, forecast.tree, plan) catch cause {
     fail Incomplete { cause }
   }
 
   CopySurvey.new(forecast.tree, plan, survey, unconfirmed)
-}
-
-fn refused(to: cli.File, refusal: Refusal) -> BadInput {
-  BadInput { message: "{to.text()} {refusal.message}" }
 }
 
 // The survey may have taken minutes, so the destination is checked again before it's made. Its path
@@ -207,7 +191,10 @@ fn open_destination(to: cli.File, root: io.Folder, tree: Tree, already_there: [T
 
 fn run(options: Options) -> Outcome {
   if options.copy_to is some(to) {
-    copied = run_copy(options, to)
+    copied = run_copy(options, to) catch Refusal(refusal) {
+      fail BadInput { message: refusal.message(to.text()) }
+    }
+
     output = if options.json { json.encode(copied) + "\n" } else { report.render_copy(copied) }
     return Outcome { output, exit_code: copied.conclusion().exit_code }
   }
