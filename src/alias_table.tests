@@ -31,7 +31,7 @@ test "columns are found by name" {
 test "a file that isn't in the tree is gone, unless it's out of sight" {
   tree = recorded("Lost folder/Lost file,LOSTFI~1\nOld Server/Some file,SOMEFI~1\n")
   expect tree.nodes[4..].map(node => node.kind.name) == ["gone", "gone", "unseen"]
-  expect tree.copied_children(top) == [1, 3]
+  expect tree.present_children(top) == [1, 3]
 }
 
 test "a row may be repeated, or say that there's no alias" {

@@ -29,7 +29,7 @@ pub fn folders_at_risk(
   for id, outlook in forecast.outlooks {
     groups = competing_groups(forecast, id, outlook)
     if groups.is_empty() and not has_alias_at_risk(forecast, id) { continue }
-    recorded = ordering.recorded_folder(forecast.rule, forecast.tree, id, kind => kind.is_copied)
+    recorded = ordering.recorded_folder(forecast.rule, forecast.tree, id, kind => kind.is_present)
     folders.push(FolderAtRisk {
       path: forecast.tree.path(id),
       groups: groups.map(group => group.map(at => competitor(forecast, outlook, at, mentioned_in))),
@@ -84,7 +84,7 @@ fn competitor(
 fn has_alias_at_risk(forecast: Forecast, folder: Id) -> Bool {
   forecast.tree.nodes[folder].children.any(id => {
     alias = forecast.tree.nodes[id].old_short_name(forecast.rule) else return false
-    if forecast.tree.nodes[id].kind.is_copied { return not forecast.always_opens(alias, id) }
+    if forecast.tree.nodes[id].kind.is_present { return not forecast.always_opens(alias, id) }
     forecast.search_holders(folder, alias, holder => holder) is not none
   })
 }

@@ -43,7 +43,7 @@ pub fn CopySurvey.new(
     aliases_lost: lost.sorted_by(entry => entry.path[..]),
     not_confirmed,
     disk_shows_no_aliases: missing > 0 and missing == plan.given_back.size,
-    already_there: tree.already_there.map(id => tree.nodes[id].name).sorted(),
+    already_there: tree.system_folders.map(id => tree.nodes[id].name).sorted(),
   }
 }
 

@@ -3,7 +3,7 @@ import file_details
 import io
 import unix { FileControl, Metadata }
 import ./confirming { Unconfirmed }
-import ./plan { Plan, Step }
+import ./plan { Action, Plan }
 import ./tree { Id, Tree, top }
 
 // An entry is private until it's complete, and has its own permissions.
@@ -27,7 +27,7 @@ pub fn open(to: Path, tree: Tree) -> Target {
     io.Folder.lock,
   ]
 
-  var is_new = tree.already_there.is_empty() and not io.exists(to)
+  var is_new = tree.system_folders.is_empty() and not io.exists(to)
   if is_new {
     file_details.make_folder(to, private_folder) catch io.Error { reason: :exists, .. } {
       is_new = false
@@ -43,7 +43,7 @@ pub fn open(to: Path, tree: Tree) -> Target {
   Target { folder, is_new, lock }
 }
 
-// The destination has to hold just the tree's `already_there`. Returns the aliases that were given
+// The destination has to hold just the tree's system folders. Returns the aliases that were given
 // back under the rule, but don't open their owners on the disk.
 pub fn make(source: io.Folder, to: Target, tree: Tree, plan: Plan) -> List<Unconfirmed> {
   // Nothing is renamed, saved under a temporary name or opened to be written over.
@@ -66,7 +66,7 @@ pub fn make(source: io.Folder, to: Target, tree: Tree, plan: Plan) -> List<Uncon
   }
 
   // This call would open the folders that were already there.
-  claim before io.Folder.sync_tree(_, _) { tree.already_there.is_empty() }
+  claim before io.Folder.sync_tree(_, _) { tree.system_folders.is_empty() }
 
   target = to.folder
   fill(source, target, tree, plan.orders[top])
@@ -85,7 +85,7 @@ pub fn make(source: io.Folder, to: Target, tree: Tree, plan: Plan) -> List<Uncon
   }
 
   // Many disks only report a failed write now. The top's permissions could shut this out too.
-  if tree.already_there.is_empty() { target.sync_tree() } else { sync_copy(target, tree, plan) }
+  if tree.system_folders.is_empty() { target.sync_tree() } else { sync_copy(target, tree, plan) }
   if to.is_new { keep_details(details_of(source, ""), target, "") }
   unconfirmed
 }
@@ -105,8 +105,8 @@ fn sync_copy(target: io.Folder, tree: Tree, plan: Plan) {
 
 // Like sync_tree, this has to pass over what its owner may not read.
 fn sync_below(target: io.Folder, tree: Tree, plan: Plan, folder: Id) {
-  for step in plan.orders[folder] {
-    :create(id) = step else continue
+  for action in plan.orders[folder] {
+    :create(id) = action else continue
     path = tree.path(id)
     if not may_owner_read(details_of(target, path)) { continue }
     if tree.nodes[id].kind is :folder { sync_below(target, tree, plan, id) }
@@ -120,7 +120,7 @@ fn may_owner_read(details: Metadata) -> Bool {
 }
 
 // Creates one folder's entries. Those that are folders are left empty.
-fn fill(from: io.Folder, into: io.Folder, tree: Tree, steps: [Step]) {
+fn fill(from: io.Folder, into: io.Folder, tree: Tree, actions: [Action]) {
   // Only placeholders that were made here are deleted, and none is passed over, whatever fails.
   claim before io.Folder.remove(_, name, _) {
     any make_placeholder(_, made) returned _ { made == name }
@@ -132,8 +132,8 @@ fn fill(from: io.Folder, into: io.Folder, tree: Tree, steps: [Step]) {
   }
 
   var placeholders = List<Text>(), failure: io.Error? = none
-  for step in steps {
-    match step {
+  for action in actions {
+    match action {
       :create(id) => copy_entry(from, into, tree, id)
       :placeholder(name) => {
         make_placeholder(into, name)

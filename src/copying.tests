@@ -24,7 +24,7 @@ fn copy_tree(already_there: [Str] = []) {
   var gaps = List<Gap>()
   var tree = disk.read_tree(source, :name, edit gaps)
   alias_table.record_all(rows, edit tree)
-  for name in already_there { tree.add_already_there(name) }
+  for name in already_there { tree.add_system_folder(name) }
   _ = make(source, open("new", tree), tree, Plan.new(Rule {}, tree))
 }
 

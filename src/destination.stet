@@ -6,7 +6,7 @@ import ./refusal { Refusal }
 import ./rule { fold }
 
 // The system puts these on a freshly formatted disk, and may not let them be deleted or listed.
-const system_folders: [Str] = ["SYSTEM VOLUME INFORMATION", "$RECYCLE.BIN", "LOST+FOUND"]
+const system_folder_names: [Str] = ["SYSTEM VOLUME INFORMATION", "$RECYCLE.BIN", "LOST+FOUND"]
 
 // Returns the names of the system's folders that are already there, or fails with a Refusal.
 pub fn check(destination: Path, tree: io.Folder) -> List<Text> {
@@ -28,7 +28,7 @@ pub fn check(destination: Path, tree: io.Folder) -> List<Text> {
 pub fn check_open(folder: io.Folder, tree: io.Folder) -> List<Text> {
   if is_in_tree(real_path_of(folder), tree) { fail Refusal.in_tree }
   entries = disk.list_in_order(folder, :name)
-  if not entries.all(entry => entry.kind is :folder and system_folders.has(fold(entry.name))) {
+  if not entries.all(entry => entry.kind is :folder and system_folder_names.has(fold(entry.name))) {
     fail Refusal.not_empty
   }
 

@@ -7,7 +7,7 @@ fn names_in(order: CopyOrder) -> List<Text> {
   var gaps = List<Gap>()
   tree = read_tree(io.Folder.open_to_read("tree"), order, edit gaps)
   expect gaps.is_empty()
-  tree.copied_children(top).map(id => tree.nodes[id].name)
+  tree.present_children(top).map(id => tree.nodes[id].name)
 }
 
 test "entries come in the order that the copy would take them" {

@@ -38,7 +38,7 @@ pub fn Forecast.of_plan(take rule: Rule, take tree: Tree, take plan: Plan) -> Fo
 }
 
 fn outlook_of(rule: Rule, tree: Tree, folder: Id) -> Outlook {
-  members = tree.copied_children(folder)
+  members = tree.present_children(folder)
   names = members.map(id => tree.nodes[id].name)
   var directory = Directory.new(), creations = List<Creation>(), expected_holders = Map<Text, Id>()
   for at, name in names {
@@ -60,18 +60,18 @@ pub fn Forecast.is_alias(self, name: Str) -> Bool {
 // so there it reaches nothing, as below a folder that's gone.
 pub fn Forecast.is_opaque(self, id: Id) -> Bool {
   kind = @tree.nodes[id].kind
-  if @plan is none { kind.is_opaque } else { kind is :foreign }
+  if @plan is none { kind.is_opaque } else { kind is :system_folder }
 }
 
-fn Forecast.copied_namesakes(self, folder: Id, folded: Str) -> List<Id> {
-  @tree.named(folder, folded).filter(id => @tree.nodes[id].kind.is_copied)
+fn Forecast.present_namesakes(self, folder: Id, folded: Str) -> List<Id> {
+  @tree.named(folder, folded).filter(id => @tree.nodes[id].kind.is_present)
 }
 
 // Returns what this folded name opens after the expected copy.
 pub fn Forecast.expected_holder(self, folder: Id, folded: Str) -> Id? {
   if @plan is some(plan) { return plan.holder(folder, folded) }
   outlook = try @outlooks.get(folder)
-  outlook.expected_holders.get(folded) else @copied_namesakes(folder, folded).first()
+  outlook.expected_holders.get(folded) else @present_namesakes(folder, folded).first()
 }
 
 // Calls `look` with each entry that this folded name opens after some copy, until it finds
@@ -79,7 +79,7 @@ pub fn Forecast.expected_holder(self, folder: Id, folded: Str) -> Id? {
 pub fn Forecast.search_holders(self, folder: Id, folded: Str, look: fn(Id) -> Id?) -> Id? {
   if @plan is some(plan) { return look(try plan.holder(folder, folded)) }
   outlook = try @outlooks.get(folder)
-  for id in @copied_namesakes(folder, folded) {
+  for id in @present_namesakes(folder, folded) {
     if look(id) is some(found) { return found }
   }
 
@@ -101,7 +101,7 @@ pub spec fn Forecast.is_sole_holder(self, folded: Str, owner: Id) -> Bool {
   folder = @tree.nodes[owner].parent
   if @plan is some(plan) { return plan.holder(folder, folded) == owner }
   outlook = @outlooks.get(folder) else return false
-  namesakes = @copied_namesakes(folder, folded)
+  namesakes = @present_namesakes(folder, folded)
   if any id in namesakes { id != owner } { return false }
   alias = @rule.read_alias(folded) else return namesakes.has(owner)
   (every at in outlook.contest.rivals(alias) { outlook.members.get(at) == owner })
@@ -119,6 +119,6 @@ pub fn Forecast.always_opens(self, folded: Str, owner: Id) -> Bool {
     return false
   }
 
-  @copied_namesakes(folder, folded).has(owner)
+  @present_namesakes(folder, folded).has(owner)
     or @rule.read_alias(folded) is some(alias) and outlook.contest.always_uses(alias)
 }

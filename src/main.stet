@@ -152,7 +152,7 @@ fn run_copy(options: Options, to: cli.File) -> CopySurvey {
   already_there = destination.check(to.path(), root)
 
   var tree = original
-  for name in already_there { tree.add_already_there(name) }
+  for name in already_there { tree.add_system_folder(name) }
   if find_clash(rule, tree) is some(clash) { fail Refusal.clash(clash) }
   if gaps.first() is some(gap) { fail Refusal.unlisted(root.name_of(gap.path), gap.reason) }
 

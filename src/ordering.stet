@@ -12,12 +12,12 @@ pub data Folder {
   retired: List<Text> = [],  // The recorded aliases of files that are gone. Nothing may get these.
 }
 
-// Entries of the kinds that aren't copied count as gone.
-pub fn recorded_folder(rule: Rule, tree: Tree, folder: Id, is_copied: fn(Kind) -> Bool) -> Folder {
+// Entries of the kinds that aren't members count as gone.
+pub fn recorded_folder(rule: Rule, tree: Tree, folder: Id, is_member: fn(Kind) -> Bool) -> Folder {
   var recorded = Folder { members: [] }
   for id in tree.nodes[folder].children {
     node = tree.nodes[id]
-    if is_copied(node.kind) {
+    if is_member(node.kind) {
       recorded.members.push(Member { name: node.name, alias: node.alias })
     } else if node.old_short_name(rule) is some(alias) {
       recorded.retired.push(alias)

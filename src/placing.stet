@@ -48,13 +48,13 @@ pub fn Atlas.new(forecast: Forecast, roots: [Text]) -> Atlas {
   }
 
   for id, node in forecast.tree.nodes {
-    if id == top or node.kind is :foreign { continue }
+    if id == top or node.kind is :system_folder { continue }
     atlas.add_called(fold(node.name), id, node.kind)
     atlas.vocabulary.add_name(forecast.rule, node.name)
     if node.alias is some(alias) {
       atlas.add_called(alias, id, node.kind)
       atlas.vocabulary.add_alias(forecast.rule, alias)
-    } else if node.kind.is_copied {
+    } else if node.kind.is_present {
       atlas.add_unrecorded(forecast, id)
     }
   }

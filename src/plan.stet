@@ -4,11 +4,12 @@ import ./ordering { Member }
 import ./rule { Rule, fold }
 import ./tree { Id, Tree, top }
 
-pub type Step = create(Id) | placeholder(Text)
+// A step of a proposed order, for one of the tree's nodes.
+pub type Action = create(Id) | placeholder(Text)
 
 pub type Plan {
   // How to fill each folder. A folder comes before those that are in it.
-  pub readonly orders: Map<Id, List<Step>> = Map(),
+  pub readonly orders: Map<Id, List<Action>> = Map(),
   // What each folded name and alias opens in each folder of the finished copy, under the rule.
   holders: Map<(Id, Text), Id> = Map(),
   // The entries that have a recorded alias, by what becomes of it.
@@ -26,7 +27,7 @@ pub data Clash { entry: Text, folder: Text }
 // Returns the folded names and aliases of the folders that are already there, under the rule.
 fn names_in_use(rule: Rule, tree: Tree) -> Map<Text, Id> {
   var directory = Directory.new(), in_use = Map<Text, Id>()
-  for id in tree.already_there {
+  for id in tree.system_folders {
     name = tree.nodes[id].name
     in_use[fold(name)] = id
     if directory.create(rule, name) is :aliased(alias) { in_use[alias] = id }
@@ -64,7 +65,7 @@ pub fn Plan.new(rule: Rule, tree: Tree) -> Plan {
     match node.kind {
       :folder => plan.add_folder(rule, tree, id)
       :link | :special => plan.left_out.push(id)
-      :file | :gone | :unseen | :foreign => {}
+      :file | :gone | :unseen | :system_folder => {}
       :unreadable => panic("every folder was listed")
     }
   }
@@ -85,14 +86,14 @@ fn Plan.add_folder(edit self, rule: Rule, tree: Tree, folder: Id) {
   :order(proposed) = ordering.propose(rule, recorded.without_lost_aliases(rule))
     else panic("no names differ only in case")
 
-  var steps = List<Step>()
+  var actions = List<Action>()
   for step in proposed {
     match step {
-      :placeholder(name) => steps.push(:placeholder(name))
+      :placeholder(name) => actions.push(:placeholder(name))
       :create(name, _) if in_use.has(name) => {}
       :create(name, alias) => {
         id = tree.named(folder, fold(name))[0]
-        steps.push(:create(id))
+        actions.push(:create(id))
         @holders[(folder, fold(name))] = id
         if alias is some(given) { @holders[(folder, given)] = id }
         if tree.nodes[id].alias is none { continue }
@@ -101,7 +102,7 @@ fn Plan.add_folder(edit self, rule: Rule, tree: Tree, folder: Id) {
     }
   }
 
-  @orders[folder] = steps
+  @orders[folder] = actions
 }
 
 // Returns what this folded name opens in the finished copy, under the rule.
@@ -110,6 +111,6 @@ pub fn Plan.holder(self, folder: Id, folded: Str) -> Id? { @holders.get((folder,
 // Counts the files and folders below the top.
 pub fn Plan.entry_count(self) -> Int {
   var count = 0
-  for _, steps in @orders { count += steps.count(step => step is :create(_)) }
+  for _, actions in @orders { count += actions.count(action => action is :create(_)) }
   count
 }

@@ -11,7 +11,8 @@ test "a hashed alias is lost, and its folder's other aliases are given back" {
   )
 
   plan = Plan.new(Rule { last_number: 4 }, tree)
-  expect plan.orders[top] == [Step.create(3), :placeholder("COFFEE~2.TXT"), :create(2), :create(1)]
+  expect plan.orders[top]
+    == [Action.create(3), :placeholder("COFFEE~2.TXT"), :create(2), :create(1)]
   expect plan.given_back == [3, 2] and plan.lost == [1] and plan.entry_count() == 3
   expect plan.holder(top, "COFFEE~4.TXT") == 1 and plan.holder(top, "COFFEE A.TXT") == 1
   expect plan.holder(top, each("COFFEE~2.TXT", "CO3F2A~1.TXT")) is none
@@ -37,25 +38,25 @@ test "names that differ only in case leave no plan" {
   expect Plan.new(Rule {}, tree) fails Twins { first: "old/Notes.txt", second: "old/NOTES.TXT" }
 }
 
-const system_folders: [Str] = ["$RECYCLE.BIN", "lost+found", "System Volume Information"]
+const system_folder_names: [Str] = ["$RECYCLE.BIN", "lost+found", "System Volume Information"]
 
 test "an alias that a folder in the destination has is lost, but only at the top" {
   tree = samples.tree_of(
     ["System files/System files", "System logs"],
     "System files,SYSTEM~1\nSystem logs,SYSTEM~2\nSystem files/System files,SYSTEM~1",
-    system_folders,
+    system_folder_names,
   )
 
   plan = Plan.new(Rule {}, tree)
-  expect plan.orders[top] == [Step.create(3), :create(1)]
+  expect plan.orders[top] == [Action.create(3), :create(1)]
   expect plan.given_back == [3, 2] and plan.lost == [1] and plan.entry_count() == 3
   expect plan.holder(top, "SYSTEM~3") == 1
-  expect plan.holder(top, each("SYSTEM~1", "SYSTEM VOLUME INFORMATION")) == tree.already_there[2]
+  expect plan.holder(top, each("SYSTEM~1", "SYSTEM VOLUME INFORMATION")) == tree.system_folders[2]
 }
 
 test "a number that a folder in the destination has needs no placeholder" {
-  tree = samples.tree_of(["Lost+found 2019"], "Lost+found 2019,LOST_F~3", system_folders)
-  expect Plan.new(Rule {}, tree).orders[top] == [Step.placeholder("LOST_F~2"), :create(1)]
+  tree = samples.tree_of(["Lost+found 2019"], "Lost+found 2019,LOST_F~3", system_folder_names)
+  expect Plan.new(Rule {}, tree).orders[top] == [Action.placeholder("LOST_F~2"), :create(1)]
 }
 
 test "an entry at the top clashes with a folder's name or its alias, in any case" {
@@ -66,14 +67,15 @@ test "an entry at the top clashes with a folder's name or its alias, in any case
     ("system~1/note.txt", "system~1", "System Volume Information"),
   )
 
-  expect find_clash(Rule {}, samples.tree_of([path], "", system_folders)) == Clash { entry, folder }
+  expect find_clash(Rule {}, samples.tree_of([path], "", system_folder_names))
+    == Clash { entry, folder }
 }
 
 test "what isn't created at the top doesn't clash" {
   tree = samples.tree_of(
     ["old/lost+found", "SYSTEM~1@", "SYSTEM~2"],
     "System Volume Information,\nLOST_F~1,",
-    system_folders,
+    system_folder_names,
   )
 
   expect find_clash(Rule {}, tree) is none
@@ -92,7 +94,7 @@ fn rivals_of_system_folders(rule: model.Rule) -> List<model.File> {
 
 test "on the model's disk, a plan does what it says beside the system's folders" (_seed: u8) {
   rule = draw.rule()
-  folders = system_folders.filter(_ => not draw.one_in(3)).map(name => draw.in_any_case(name))
+  folders = system_folder_names.filter(_ => not draw.one_in(3)).map(name => draw.in_any_case(name))
   fresh_disk = model.create_all(rule, folders)
   old_files = rivals_of_system_folders(rule).filter(_ => not draw.one_in(4))
   files = draw.shuffled(old_files.map(file => {
@@ -106,7 +108,7 @@ test "on the model's disk, a plan does what it says beside the system's folders"
   if is_in_use { return }
 
   plan = Plan.new(samples.rule_of(rule), tree)
-  steps = folders.map(name => model.Step { name }) + plan.orders[top].map(step => match step {
+  steps = folders.map(name => model.Step { name }) + plan.orders[top].map(action => match action {
     :create(id) => model.Step { name: tree.nodes[id].name }
     :placeholder(name) => model.Step { name, is_placeholder: true }
   })

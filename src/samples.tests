@@ -36,7 +36,7 @@ pub fn tree_of(paths: [Str], rows: Str, already_there: [Str] = []) -> Tree {
   }
 
   alias_table.record_all("path,alias\n{rows}", edit tree) catch e { panic("{e.message}") }
-  for name in already_there { tree.add_already_there(name) }
+  for name in already_there { tree.add_system_folder(name) }
   tree
 }
 

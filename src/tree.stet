@@ -6,16 +6,17 @@ pub type Id = Size
 
 pub const top: Id = 0
 
-// `is_copied` is about another program's copy. This one's leaves out links and special files.
-pub table Kind | is_copied: Bool | is_opaque: Bool {
-  file         | true            | false
-  folder       | true            | false
-  special      | true            | false  // A pipe, a socket or a device.
-  link         | true            | true
-  unreadable   | true            | true   // A folder that couldn't be listed.
-  gone         | false           | false  // The table has it, and the tree doesn't.
-  unseen       | false           | true   // The table has it, below a link or an unreadable folder.
-  foreign      | false           | true   // A folder that's already in the copy's destination.
+// `is_present` says that the tree on the disk has it, so another program's copy would take it. An
+// opaque node may have entries below it that the survey can't see.
+pub table Kind  | is_present: Bool | is_opaque: Bool {
+  file          | true             | false
+  folder        | true             | false
+  special       | true             | false  // A pipe, a socket or a device.
+  link          | true             | true
+  unreadable    | true             | true  // A folder that couldn't be listed.
+  gone          | false            | false  // The table has it, and the tree doesn't.
+  unseen        | false            | true  // The table has it, below a link or an unreadable folder.
+  system_folder | false            | true  // A folder that's already in the copy's destination.
 }
 
 pub data Node {
@@ -37,8 +38,8 @@ pub type Tree {
   // These are keyed by a folder and a folded name. Linux allows names that differ only in case.
   by_name: Map<(Id, Text), List<Id>> = Map(),
   by_alias: Map<(Id, Text), Id> = Map(),
-  pub readonly aliases: Set<Text> = Set(),    // Those of every folder, folded.
-  pub readonly already_there: List<Id> = [],  // The foreign folders.
+  pub readonly aliases: Set<Text> = Set(),  // Those of every folder, folded.
+  pub readonly system_folders: List<Id> = [],
 }
 
 pub type Conflict = has_other_alias(Text) | has_other_owner(Text)
@@ -55,11 +56,11 @@ pub fn Tree.add(edit self, parent: Id, name: Str, kind: Kind) -> Id {
   id
 }
 
-// A path can end up in such a folder after the copy. But it wasn't on the old disk, so it isn't one
-// of the top's children, and no name in the tree leads to it.
-pub fn Tree.add_already_there(edit self, name: Str) {
-  @already_there.push(@nodes.size)
-  @nodes.push(Node { name, kind: :foreign, parent: top })
+// A path can end up in a system folder after the copy. But it wasn't on the old disk, so it isn't
+// one of the top's children, and no name in the tree leads to it.
+pub fn Tree.add_system_folder(edit self, name: Str) {
+  @system_folders.push(@nodes.size)
+  @nodes.push(Node { name, kind: :system_folder, parent: top })
 }
 
 pub fn Tree.mark_unreadable(edit self, folder: Id) { @nodes[folder].kind = :unreadable }
@@ -108,8 +109,8 @@ pub fn Tree.has_path(self, folder: Id, names: [Text]) -> Bool {
 }
 
 // Returns the folder's entries that are there to be copied.
-pub fn Tree.copied_children(self, folder: Id) -> List<Id> {
-  @nodes[folder].children.filter(id => @nodes[id].kind.is_copied)
+pub fn Tree.present_children(self, folder: Id) -> List<Id> {
+  @nodes[folder].children.filter(id => @nodes[id].kind.is_present)
 }
 
 // Returns the folder that's so many levels above a node, or none if that would be above the top.
