@@ -8,7 +8,7 @@ import ./copy_survey { LostAlias }
 import ./draw
 import ./findings { Expected, Finding, Judgement, Verdict }
 import ./model
-import ./samples
+import ./samples { Width, widened }
 import ./worlds { OldPath, Reference, World }
 
 const aliases = """
@@ -889,21 +889,6 @@ test "every folder gets an order that works, or has none, or needs none" (_seed:
     may_lose_a_file =
       world.folders().any(id => world.children(id).any(child => world.may_clash(child)))
     expect run.exit_code == if may_lose_a_file { 1 } else { 0 }
-  })
-}
-
-// The bytes that each character takes, for text that needs no surrogates.
-table Width | bytes: Size | is_big_endian: Bool {
-  utf16_le  | 2           | false
-  utf16_be  | 2           | true
-  utf32_le  | 4           | false
-  utf32_be  | 4           | true
-}
-
-fn widened(text: Str, width: Width) -> List<u8> {
-  text.char_list().flat_map(c => {
-    low_first = copy u32(Int(c)).le_bytes()[..width.bytes]
-    if width.is_big_endian { low_first.reversed() } else { low_first }
   })
 }
 

@@ -41,7 +41,8 @@ pub type Vocabulary {
   aliases: Lexicon = Lexicon {},  // The recorded aliases, and the names that could pass for one.
   ordinary_names: Set<Text> = Set(),  // The entries' own names that aren't numbered.
   alias_chars: Set<Char> = Set(),
-  has_unmarked_alias: Bool = false,  // If so, even a line without the rule's marker has to be read.
+  // If so, even a line without the rule's marker has to be read.
+  pub readonly has_unmarked_alias: Bool = false,
   unescaper: Unescaper = Unescaper.new(),
 }
 
@@ -74,6 +75,8 @@ pub fn Vocabulary.add_alias(edit self, rule: Rule, alias: Str) {
   if not alias.contains(rule.marker) { @has_unmarked_alias = true }
 }
 
+pub fn Vocabulary.has_alias(self, name: Str) -> Bool { @aliases.has(name) }
+
 pub fn find_all(rule: Rule, vocabulary: Vocabulary, text: Str) -> List<Mention> {
   var found = List<Mention>()
   for index, line in text.replace("\r\n", "\n").split_in(line_ends).list() {
@@ -101,38 +104,6 @@ pub fn find_all(rule: Rule, vocabulary: Vocabulary, text: Str) -> List<Mention> 
   }
 
   found
-}
-
-// Returns true if the text may have an alias that `find_all` can't see. Wide characters that were
-// read as narrow ones have zeros between them.
-pub fn may_have_wide_alias(rule: Rule, vocabulary: Vocabulary, text: Str) -> Bool {
-  if not text.has('\0') { return false }
-  if vocabulary.has_unmarked_alias or has_wide_marker(rule, text, "0123456789") { return true }
-  has_wide_marker(rule, text, stand_in_starts)
-    and find_all(rule, vocabulary, text.replace("\0", "")).any(mention => mention.is_partly_written)
-}
-
-// Returns true if zeros part a marker from one of these characters.
-fn has_wide_marker(rule: Rule, text: Str, followers: Str) -> Bool {
-  ["\0", "\0\0\0"].any(zeros => followers.chars.any(c => text.contains("{rule.marker}{zeros}{c}")))
-}
-
-// Returns true if the text has an alias that's known, that the rule can give out, or that's plainly
-// partly written. That's too much for chance, even in text that may be nonsense.
-pub fn has_likely_alias(rule: Rule, vocabulary: Vocabulary, text: Str) -> Bool {
-  find_all(rule, vocabulary, text).any(mention => {
-    mention.is_partly_written and ends_like_alias(rule, mention.text) or mention.names.any(name => {
-      vocabulary.aliases.has(name) or rule.read_alias(fold(name)) is not none
-    })
-  })
-}
-
-// Chinese and Japanese in UTF-16 can spell Ù~*N or $Pk0W0~0Y0 when they're read as narrow text.
-fn ends_like_alias(rule: Rule, path: Str) -> Bool {
-  (before, after) = path.cut_last(rule.marker_byte())
-  (number, extension) = (after else "").cut('.')
-  has_word_for_number = number.get(0)?.is_digit() == true and number.to_u64() is none
-  extension is not none or before.is_ascii() and not has_word_for_number
 }
 
 const line_ends = ascii_set("\r\n")
@@ -266,7 +237,7 @@ fn Scanner.has_drive_or_server(self, reading: Reading) -> Bool {
 
 // A bare marker and number, like a batch file's %~1, only counts here if something has that name.
 fn Scanner.is_alias(self, name: Str) -> Bool {
-  @vocabulary.aliases.has(name)
+  @vocabulary.has_alias(name)
     or @rule.looks_numbered(name) and name.find_last(@rule.marker_byte()) != 0
 }
 
@@ -335,7 +306,7 @@ fn Scanner.read_path(self, start: Int, stop: Int = Int.max_value()) -> Reading {
 fn Scanner.name_end(self, start: Int) -> Int {
   known = @known_end(@vocabulary.names, start) else return @unknown_name_end(start)
   name = @text(start, known)
-  is_marked_alias = name.contains(@rule.marker) and @vocabulary.aliases.has(name)
+  is_marked_alias = name.contains(@rule.marker) and @vocabulary.has_alias(name)
   if is_marked_alias { known } else { max(known, @unknown_name_end(start)) }
 }
 

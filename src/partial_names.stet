@@ -39,7 +39,8 @@ fn Scanner.may_have_partial_name(self) -> Bool {
   false
 }
 
-const stand_in_starts = "?*%!$["
+// What a wildcard or a variable begins with.
+pub const stand_in_starts = "?*%!$["
 
 // One line, with where each of its brackets closes.
 type WrittenLine { scanner: read Scanner, closers: Map<Int, Int> }

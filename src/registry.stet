@@ -2,7 +2,7 @@
 import codec
 import ./encoding
 
-const string_kinds: [Str] = ["=hex(1):", "=hex(2):", "=hex(7):"]
+pub const string_kinds: [Str] = ["=hex(1):", "=hex(2):", "=hex(7):"]
 
 // An export's first line says how wide the characters of its strings are.
 const headers: [(Str, Bool)] = [("REGEDIT4", false), ("Windows Registry Editor Version", true)]
@@ -55,14 +55,6 @@ pub fn decode_strings(take text: Text) -> Decoded {
 }
 
 pub fn has_hex_string(text: Str) -> Bool { string_kinds.any(kind => text.contains(kind)) }
-
-// Returns true if the text has a string in hex that `decode_strings` can't see. Wide characters
-// that were read as narrow ones have zeros between them.
-pub fn has_wide_hex_string(text: Str) -> Bool {
-  if not text.has('\0') { return false }
-  narrowed = text.replace("\0", "")
-  string_kinds.any(kind => narrowed.count(kind) > text.count(kind))
-}
 
 // Returns whether the strings are wide, if the line is a header. A join can leave a byte-order mark
 // or a control character before one.

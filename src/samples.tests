@@ -80,3 +80,18 @@ pub fn expect_order_works(rule: model.Rule, recorded: model.Table, steps: [order
     }
   }
 }
+
+// The bytes that each character takes, for text that needs no surrogates.
+pub table Width | bytes: Size | is_big_endian: Bool {
+  utf16_le      | 2           | false
+  utf16_be      | 2           | true
+  utf32_le      | 4           | false
+  utf32_be      | 4           | true
+}
+
+pub fn widened(text: Str, width: Width) -> List<u8> {
+  text.char_list().flat_map(c => {
+    low_first = copy u32(Int(c)).le_bytes()[..width.bytes]
+    if width.is_big_endian { low_first.reversed() } else { low_first }
+  })
+}

@@ -5,9 +5,9 @@ import ./disk { Gap }
 import ./encoding
 import ./findings { Findings }
 import ./forecast { Forecast }
-import ./mentions { Vocabulary }
+import ./misreading { find_damage }
 import ./registry
-import ./rule { Rule, fold }
+import ./rule { fold }
 import ./tree { Id, Tree }
 
 const extensions = """
@@ -109,28 +109,9 @@ pub fn scan_file(path: Str, home: Id?, bytes: [u8], edit findings: Findings, edi
   findings.add_file(path, home, decoded.text)
 
   vocabulary = findings.atlas.vocabulary
-  if may_have_misread_alias(findings.forecast.rule, vocabulary, bytes, text)
-      or mentions.has_likely_alias(findings.forecast.rule, vocabulary, decoded.other_width) {
-    gaps.push(Gap { path, reason: "it may have an alias in an encoding that wasn't recognized" })
-  } else if decoded.has_broken_string {
-    gaps.push(Gap { path, reason: "it has a registry string in hex that couldn't be read" })
+  if find_damage(findings.forecast.rule, vocabulary, bytes, text, decoded) is some(damage) {
+    gaps.push(Gap { path, reason: damage.reason })
   }
-}
-
-// `text` is what the bytes were read as. Misread UTF-16 shows as characters beyond Latin-1. Any
-// string in hex may have an alias.
-fn may_have_misread_alias(rule: Rule, vocabulary: Vocabulary, bytes: [u8], text: Str) -> Bool {
-  if mentions.may_have_wide_alias(rule, vocabulary, text) { return true }
-  if registry.has_wide_hex_string(text) { return true }
-  if text.chars.all(c => Int(c) <= 0xff) { return false }
-
-  other = encoding.other_readings(bytes) else return false
-  mentions.has_likely_alias(rule, vocabulary, other.narrow)
-    or mentions.has_likely_alias(rule, vocabulary, other.shifted)
-    or mentions.may_have_wide_alias(rule, vocabulary, other.shifted)
-    or registry.has_hex_string(other.narrow)
-    or registry.has_hex_string(other.shifted)
-    or registry.has_wide_hex_string(other.shifted)
 }
 
 expect is_settings_file(each("app.ini", "RUN.Bat", "web.exe.config", ".env"), [])
