@@ -282,8 +282,7 @@ Only tested, against plain models that call none of the program's code, on drawn
   what the plan says.
 - Finding references, against a scan with no shortcuts. That scan follows the same special cases,
   so other tests ask only that a recorded alias which is set apart is found. It doesn't know partly
-  written names, or where a variable ends before a letter beyond ASCII. Beside those it only checks
-  that each of its own paths is still judged by the same names.
+  written names, and beside one it only checks that each path is still judged by the same names.
 - That a path from `%~dp0` isn't judged if Windows would take it outside the root.
 
 Only tested in other ways:

@@ -213,25 +213,40 @@ fn mentions_in(known: Known, text: Str) -> List<Mention> {
   find_all(rule, vocabulary, text)
 }
 
+fn expect_same_as_plain_scan(known: Known, text: Str) {
+  found = mentions_in(known, text)
+  plain = plain_scan.find_all(known, text)
+  if not found.any(mention => mention.is_partly_written) {
+    expect found.map(mention => mention.as_found()) == plain
+    return
+  }
+
+  // A partly written name can change a path's text, but each is still judged by the same names.
+  expect plain_scan.has_marker_beside_stand_in(known, text)
+  for path in plain { expect found.any(mention => mention.stands_for(path)) }
+  for mention in found {
+    expect mention.is_partly_written or plain.any(path => mention.stands_for(path))
+  }
+}
+
 test "the shortcuts change nothing: a plain scan finds the same references" (_seed: u8) {
   known = any_known()
-  for _ in 0..8 {
-    text = any_text(known)
-    found = mentions_in(known, text)
-    plain = plain_scan.find_all(known, text)
-    may_split = plain_scan.has_variable_before_foreign_letter(known, text)
-    if not may_split and not found.any(mention => mention.is_partly_written) {
-      expect found.map(mention => mention.as_found()) == plain
-      continue
-    }
+  for _ in 0..8 { expect_same_as_plain_scan(known, any_text(known)) }
+}
 
-    // A partly written name can change a path's text, and a split after a variable can add a path.
-    // But each is still judged by the same names.
-    expect may_split or plain_scan.has_marker_beside_stand_in(known, text)
-    for path in plain { expect found.any(mention => mention.stands_for(path)) }
-    for mention in found {
-      expect may_split or mention.is_partly_written or plain.any(path => mention.stands_for(path))
-    }
+const variable_pieces: [Str] = [
+  "%1", "$x", "%X%", "%%f", "%", "%%", "$", "$env:", "%~dp1", "%~dp0", "$(", ")", "!", "[", "]",
+  ":~", ":x=",
+]
+
+// Few of the texts above have such a name, so these all may.
+test "it finds the same where a variable runs into a letter beyond ASCII" (_seed: u8) {
+  known = any_known()
+  for _ in 0..8 {
+    variable = List.filled_by(1 + Sim.below(3), _ => draw.text(variable_pieces)).join("")
+    stem = draw.text(["Ü", "aü", "Жb", "茶&", "é(b"])
+    name = "{stem}{known.rule.marker}{draw.text(["1", "1.TXT", "12", "?", ""])}"
+    expect_same_as_plain_scan(known, any_text(known) + variable + name + any_text(known))
   }
 }
 
