@@ -2,7 +2,7 @@
 //
 // Settings files have no common syntax, and names may hold spaces, commas and brackets. So a name
 // is the longest one that the tree or the table knows, and otherwise a plain word or a short name.
-part foreign_names, partial_names
+part foreign_names, partial_names, variables, written_line
 
 import unicode
 import ./escapes { Unescaper }
@@ -258,22 +258,6 @@ fn Scanner.read_anchor(self, start: Int, edit names: List<Text>) -> (Anchor, Int
   (if first_name == start { :relative } else { :full }, first_name)
 }
 
-fn Scanner.follows_variable(self, at: Int) -> Bool {
-  @folded.get(at - 1) is some('%' | '}' | ')' | ']' | '!') or @follows_open_variable(at)
-}
-
-// Returns true just after a variable that has no closing mark: $base, $env:base, %1, %%f or %~dp1.
-fn Scanner.follows_open_variable(self, at: Int) -> Bool {
-  word = @skip_back_over_word(at)
-  word < at and match @folded.get(word - 1) {
-    some('$') => true
-    some(':') => @has_at(@skip_back_over_word(word - 1) - 1, "$")
-    some('%') => at == word + 1
-    some('~') => @has_at(word - 2, "%") and not @has_at(word - 2, own_folder)
-    else => false
-  }
-}
-
 // A known name may have a variable's mark in it, as $RECYCLE does.
 fn Scanner.ends_in_variable(self, start: Int, end: Int) -> Bool {
   if not @follows_open_variable(end) { return false }
@@ -314,9 +298,9 @@ fn Scanner.name_end(self, start: Int) -> Int {
 // path, punctuation is more often syntax, so it only counts if the number would be left on its own.
 // A percent sign never does, since batch files are full of names like out%~1.
 fn Scanner.unknown_name_end(self, start: Int) -> Int {
-  if @foreign_name_end(start) is some(end) { return max(end, @word_end(start)) }
+  if @foreign_name_end(start) is some(end) { return max(end, @plain_word_end(start)) }
 
-  word = @word_end(start)
+  word = @plain_word_end(start)
   is_in_path = @folded.get(start - 1) is some('/' | '\\')
   if not (is_in_path or @is_letter_or_digit(start)) { return word }
 
@@ -324,7 +308,7 @@ fn Scanner.unknown_name_end(self, start: Int) -> Int {
     c = @folded[at]
     if c == '%' or not (Int(c) > 127 or @rule.keeps(c)) { break }
     if @has_at(at, @rule.marker) and (is_in_path or not @is_letter_or_digit(at - 1)) {
-      end = @word_end(at)
+      end = @plain_word_end(at)
       if @rule.looks_numbered(@text(start, end)) { return end }
     }
   }
@@ -346,7 +330,9 @@ fn Scanner.known_end(self, lexicon: Lexicon, start: Int) -> Int? {
   longest
 }
 
-fn Scanner.word_end(self, start: Int) -> Int {
+// A plain word has letters, digits, markers and joiners, and stops at a wildcard or at most of a
+// variable's marks. `WrittenLine.open_word_end` reads on through those.
+fn Scanner.plain_word_end(self, start: Int) -> Int {
   var end = start
   while @is_word_char(end) and (end == start or @foreign_name_end(end) is none) { end += 1 }
 
@@ -435,12 +421,6 @@ fn Scanner.drive_before(self, start: Int) -> Text? {
 fn Scanner.skip_separators(self, start: Int) -> Int {
   var at = start
   while @folded.get(at) is some('/' | '\\') { at += 1 }
-  at
-}
-
-fn Scanner.skip_back_over_word(self, end: Int) -> Int {
-  var at = end
-  while @is_letter_or_digit(at - 1) { at -= 1 }
   at
 }
 

@@ -140,6 +140,13 @@ test "a name that's known isn't partly written" {
   expect partly_written(each("", `x\`, "-f", "%X%", "%1", "%~dp0") + name) == []
 }
 
+test "a closing mark leaves a path's start unknown, but only a whole variable opens a name" {
+  (before, is_whole) =
+    each(("%A%", true), ("$(A)", true), ("5%", false), ("(A)", false), ("A!", false))
+  expect paths("{before}\\B~1") == "variable B~1"
+  expect partly_written("{before}~1").is_empty() == not is_whole
+}
+
 test "a path that goes on past a partly written name keeps its other aliases" {
   expect paths(`A~1\$client~1\x.txt`) == "relative A~1|$client~1|x.txt"
   expect paths(`A~1\$client~1\B~1`) == "relative ; relative A~1|$client~1|B~1"
