@@ -4,6 +4,11 @@
 // only count as letters inside a name that they make into a short one, and elsewhere end a word.
 part of mentions
 
+data ForeignName { start: Int, end: Int }
+
+// The letters that have been read so far, which a marker would make into a name.
+data Stem { start: Int = 0, follows_variable: Bool = false }
+
 // Returns true for a character beyond ASCII that isn't a letter.
 fn Scanner.is_sign(self, at: Int) -> Bool {
   @folded.get(at) is some(c) and Int(c) > 127 and not unicode.is_letter(c)
@@ -24,55 +29,71 @@ fn Scanner.may_have_foreign_name(self) -> Bool {
 }
 
 // Returns the names that would otherwise be cut at a sign, or run into a variable such as %1.
-fn Scanner.find_foreign_names(self) -> List<Span> {
+fn Scanner.find_foreign_names(self) -> List<ForeignName> {
   line = WrittenLine { scanner: self, closers: @closing_brackets() }
-  var found = List<Span>(), at = 0, start = 0, follows_variable = false, follows_punctuation = false
-  while at < @folded.size {
-    (piece, end) = line.piece_at(at)
-    is_in_word = piece is :letter | :joiner or @may_be_foreign_letter(at)
-    if @has_at(at, @rule.marker) {
-      if line.short_name(start, at) is some(name) and @is_misread(name, follows_variable) {
-        found.push(name)
-      }
-    } else if is_in_word and follows_punctuation or not is_in_word and piece is not :punctuation {
-      start = if is_in_word { at } else { end }
-      follows_variable = piece is :variable
-      if follows_variable and @has_at(at, "$") { start = @name_start_in_variable(at, end) }
+  var found = List<ForeignName>(), previous = line_start, stem = Stem {}
+  while previous.end < @folded.size {
+    piece = line.piece_at(previous.end)
+    if not @has_at(piece.start, @rule.marker) {
+      stem = @stem_after(stem, previous, piece)
+    } else if line.short_name(stem.start, piece.start) is some(name)
+        and @would_be_missed(name, stem) {
+      found.push(name)
     }
 
-    // A curly quote only sets apart what can stand as a name without it.
-    follows_punctuation = piece is :punctuation
-      and not is_in_word
-      and not (@is_sign(at) and @folded.get(end) is some('-' | '$'))
-    at = end
+    previous = piece
   }
 
   found
 }
 
+fn Scanner.stem_after(self, stem: Stem, previous: Piece, piece: Piece) -> Stem {
+  match piece.kind {
+    :punctuation if not @may_be_foreign_letter(piece.start) => stem
+    :letter | :joiner | :punctuation => if @sets_apart(previous) {
+      Stem { start: piece.start }
+    } else {
+      stem
+    }
+    :variable => Stem { start: @name_start_after(piece), follows_variable: true }
+    :wildcard | :boundary => Stem { start: piece.end }
+  }
+}
+
+// Returns true if a letter after this piece begins another name. A curly quote only sets apart what
+// can stand as a name without it.
+fn Scanner.sets_apart(self, piece: Piece) -> Bool {
+  piece.kind is :punctuation
+    and not @may_be_foreign_letter(piece.start)
+    and not (@is_sign(piece.start) and @folded.get(piece.end) is some('-' | '$'))
+}
+
 // Nothing closes a variable like $base, so its letters beyond ASCII may be the next name's. But if
 // the marker follows it, that name is partly written.
-fn Scanner.name_start_in_variable(self, start: Int, end: Int) -> Int {
-  if @has_at(end, @rule.marker) or not @is_letter_or_digit(end - 1) { return end }
+fn Scanner.name_start_after(self, variable: Piece) -> Int {
+  (start, end) = (variable.start, variable.end)
+  is_unclosed = @has_at(start, "$") and @is_letter_or_digit(end - 1)
+  if not is_unclosed or @has_at(end, @rule.marker) { return end }
   start + (@folded[start..end].find_where(c => Int(c) > 127) else return end)
 }
 
-fn Scanner.is_misread(self, name: Span, follows_variable: Bool) -> Bool {
+// Returns true if a plain word wouldn't begin and end where this name does.
+fn Scanner.would_be_missed(self, name: ForeignName, stem: Stem) -> Bool {
   for at in name.start..name.end {
     if @is_sign(at) { return true }
   }
 
   // The M of %MY DIR%MÜLLER~1 only looks like a variable.
   is_whole_already = @has_at(name.start - 2, "%") and @is_alias(@text(name.start - 1, name.end))
-  follows_variable and not is_whole_already and not @text(name.start, name.end).is_ascii()
+  stem.follows_variable and not is_whole_already and not @text(name.start, name.end).is_ascii()
 }
 
 // Returns the numbered name that has its letters from `start` to `marker`. Signs after it are part
 // of it if they fit. If a wildcard or a variable has the number's place, it ends with the marker.
-fn WrittenLine.short_name(self, start: Int, marker: Int) -> Span? {
+fn WrittenLine.short_name(self, start: Int, marker: Int) -> ForeignName? {
   rule = @scanner.rule
   if not (0 < marker - start < rule.stem_length - 1) { return none }
-  if @piece_at(marker + 1).0.is_stand_in { return Span { start, end: marker + 1 } }
+  if @piece_at(marker + 1).kind.is_stand_in { return ForeignName { start, end: marker + 1 } }
 
   too_far = start + rule.stem_length + rule.extension_length + 2
   for has_signs in [true, false] {
@@ -83,7 +104,7 @@ fn WrittenLine.short_name(self, start: Int, marker: Int) -> Span? {
       if not @scanner.has_at(at - 1, ".") { end = at }
     }
 
-    if rule.looks_numbered(@scanner.text(start, end)) { return Span { start, end } }
+    if rule.looks_numbered(@scanner.text(start, end)) { return ForeignName { start, end } }
   }
 
   none
@@ -97,7 +118,12 @@ fn Scanner.foreign_name_end(self, at: Int) -> Int? {
 
 // Reads the line with its signs as letters, where they may be. They may be syntax all the same, so
 // what it says without them is added.
-fn Scanner.find_foreign_paths(edit self, names: [Span], line: Size, edit found: List<Mention>) {
+fn Scanner.find_foreign_paths(
+  edit self,
+  names: [ForeignName],
+  line: Size,
+  edit found: List<Mention>,
+) {
   var without_signs = List<Mention>()
   @find_paths(line, edit without_signs)
   for name in names {

@@ -120,7 +120,8 @@ type Scanner {
   // How each character was written. It's empty unless the line may have a partly written name, or
   // one from another code page.
   spellings: List<Str> = [],
-  foreign_names: Map<Int, Span> = Map(),  // The key is the position of any of a name's characters.
+  // The key is the position of any of a name's characters.
+  foreign_names: Map<Int, ForeignName> = Map(),
 }
 
 // A path from `start` to `end`. A second reading of the line can begin at each of its `overlaps`.
@@ -151,7 +152,7 @@ fn Scanner.find_paths(self, line: Size, edit found: List<Mention>) {
     }
 
     // Such a name belongs to the first path that reaches it, which is listed to the last of them.
-    var partial: Span? = none
+    var partial: PartialName? = none
     while partials.get(passed) is some(next) and next.start <= first.reach {
       partial = next
       passed += 1
@@ -185,7 +186,7 @@ fn Mention.read_as(self, role: Role) -> Mention {
 fn Scanner.mentions_of(
   self,
   reading: Reading,
-  partial: Span?,
+  partial: PartialName?,
   line: Size,
   follows_full_path: Bool,
 ) -> List<Mention> {

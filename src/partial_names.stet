@@ -2,8 +2,15 @@
 // REPORT~1.*
 part of mentions
 
-// `has_number` says that it's only left open after its number, as REPORT~1.* is.
-data Span { start: Int, end: Int, has_number: Bool = false }
+data PartialName {
+  start: Int,
+  end: Int,
+  has_number: Bool = false,  // It's only left open after its number, as REPORT~1.* is.
+}
+
+// The word that has been read so far. After a separator, a name may have any kept punctuation.
+// Elsewhere it begins with the last word that has a letter, as SMITH&~? does.
+data Word { start: Int = 0, lettered_start: Int? = none, is_in_path: Bool = false }
 
 // A name that has been read as far as its number, or a little further.
 data Numbered { start: Int, marker: Int, dot: Int? = none }
@@ -27,76 +34,92 @@ fn Scanner.may_have_partial_name(self) -> Bool {
   false
 }
 
-// Returns the names from left to right. After a separator, a name may have any kept punctuation.
-// Elsewhere it begins with the last word that has a letter, as SMITH&~? does.
-fn Scanner.partial_names(self) -> List<Span> {
+// Returns the names from left to right.
+fn Scanner.partial_names(self) -> List<PartialName> {
   line = WrittenLine { scanner: self, closers: @closing_brackets() }
-  var found = List<Span>(), at = 0, checked_to = 0
-  var previous = Piece.boundary, previous_start = 0
-  var is_in_path = false, word_start = 0, lettered_start: Int? = none, numbered: Numbered? = none
-  while at < @folded.size {
-    (piece, end) = line.piece_at(at)
-    is_marker = at >= checked_to and @has_at(at, @rule.marker)
-    has_digit = @folded.get(at + 1) is some('0'..='9')
-    if is_marker
-        and (previous.is_stand_in and has_digit
-          or lettered_start is not none and line.piece_at(at + 1).0.is_stand_in) {
-      checked_to = line.open_word_end(at + 1)
-      if not @is_in_known_name(previous_start, checked_to) {
-        add_name(edit found, Span { start: lettered_start else word_start, end: checked_to })
-      }
-    } else if is_marker and has_digit {
-      // A marker and a number on their own, as in a version like ~1.2.*, are seldom a name.
-      start = lettered_start else word_start
-      if start < at or is_in_path or @is_in_known_name(at, at + 2) {
-        numbered = Numbered { start, marker: at }
-      }
-    } else if numbered is some(name) and at >= checked_to and name.is_opened_by(piece, at) {
-      checked_to = line.open_word_end(at)
-      if not @is_in_known_name(name.marker, checked_to) {
-        add_name(edit found, Span { start: name.start, end: checked_to, has_number: true })
+  var found = List<PartialName>(), checked_to = 0
+  var previous = line_start, word = Word {}, numbered: Numbered? = none
+  while previous.end < @folded.size {
+    piece = line.piece_at(previous.end)
+    at = piece.start
+    if at >= checked_to {
+      if line.is_marker_beside_stand_in(previous, word, at) {
+        checked_to = line.open_word_end(at + 1)
+        @add_partial(
+          edit found,
+          PartialName { start: word.name_start(), end: checked_to },
+          previous.start,
+        )
+      } else if @is_marker_before_digit(at) {
+        numbered = @numbered_at(word, at) else numbered
+      } else if numbered is some(name) and name.is_opened_by(piece) {
+        checked_to = line.open_word_end(at)
+        @add_partial(
+          edit found,
+          PartialName { start: name.start, end: checked_to, has_number: true },
+          name.marker,
+        )
       }
     }
 
-    if numbered is some(name) { numbered = @read_on(name, piece, at) }
-    match piece {
-      :letter | :variable => lettered_start = word_start
-      :wildcard | :joiner => {}
-      :punctuation => if not is_in_path { word_start = end }
-      :boundary => {
-        is_in_path = @folded[at] is '/' | '\\'
-        word_start = end
-        lettered_start = none
-      }
-    }
-
+    if numbered is some(name) { numbered = @numbered_after(name, piece) }
+    word = @word_after(word, piece)
     previous = piece
-    previous_start = at
-    at = end
   }
 
   found
 }
 
-// A name that's left open in several places is listed once, to its end.
-fn add_name(edit found: List<Span>, name: Span) {
+// A name isn't partly written if a known one is spelled that way, from `open_from` to its end. One
+// that's left open in several places is listed once.
+fn Scanner.add_partial(self, edit found: List<PartialName>, name: PartialName, open_from: Int) {
+  if @is_in_known_name(open_from, name.end) { return }
   if found.last()?.start == name.start { _ = found.pop() }
   found.push(name)
 }
 
-fn Numbered.is_opened_by(self, piece: Piece, at: Int) -> Bool {
-  piece is :wildcard or piece is :variable and @dot == at - 1
+// Returns true at the marker of %CLIENT%~1 or REPORT~?.
+fn WrittenLine.is_marker_beside_stand_in(self, previous: Piece, word: Word, at: Int) -> Bool {
+  @scanner.has_at(at, @scanner.rule.marker)
+    and (previous.kind.is_stand_in and @scanner.is_marker_before_digit(at)
+      or word.lettered_start is not none and @piece_at(at + 1).kind.is_stand_in)
+}
+
+fn Scanner.is_marker_before_digit(self, at: Int) -> Bool {
+  @folded.get(at + 1) is some('0'..='9') and @has_at(at, @rule.marker)
+}
+
+fn Word.name_start(self) -> Int { @lettered_start else @start }
+
+fn Scanner.word_after(self, word: Word, piece: Piece) -> Word {
+  match piece.kind {
+    :letter | :variable => Word { ..word, lettered_start: word.start }
+    :wildcard | :joiner => word
+    :punctuation => if word.is_in_path { word } else { Word { ..word, start: piece.end } }
+    :boundary => Word { start: piece.end, is_in_path: @folded[piece.start] is '/' | '\\' }
+  }
+}
+
+// A marker and a number on their own, as in a version like ~1.2.*, are seldom a name.
+fn Scanner.numbered_at(self, word: Word, marker: Int) -> Numbered? {
+  start = word.name_start()
+  is_name = start < marker or word.is_in_path or @is_in_known_name(marker, marker + 2)
+  if is_name { Numbered { start, marker } } else { none }
+}
+
+fn Numbered.is_opened_by(self, piece: Piece) -> Bool {
+  piece.kind is :wildcard or piece.kind is :variable and @dot == piece.start - 1
 }
 
 // Returns none if the name ends before this piece. Only its extension may have punctuation.
-fn Scanner.read_on(self, name: Numbered, piece: Piece, at: Int) -> Numbered? {
+fn Scanner.numbered_after(self, name: Numbered, piece: Piece) -> Numbered? {
   dot = name.dot else {
-    if not piece.is_in_word { return none }
-    return if @has_at(at, ".") { Numbered { ..name, dot: at } } else { name }
+    if not piece.kind.is_in_word { return none }
+    return if @has_at(piece.start, ".") { Numbered { ..name, dot: piece.start } } else { name }
   }
 
-  is_in_extension = piece is :punctuation and at <= dot + @rule.extension_length
-  if piece.is_in_word or is_in_extension { name } else { none }
+  is_in_extension = piece.kind is :punctuation and piece.start <= dot + @rule.extension_length
+  if piece.kind.is_in_word or is_in_extension { name } else { none }
 }
 
 // Returns true if a name that the tree or the table has is written over all of this.

@@ -5,29 +5,36 @@ part of mentions
 // One line, with where each of its brackets closes.
 type WrittenLine { scanner: read Scanner, closers: Map<Int, Int> }
 
-table Piece   | is_in_word: Bool | is_stand_in: Bool {
-  letter      | true             | false  // Or a digit.
-  variable    | true             | true
-  wildcard    | true             | true
-  joiner      | true             | false  // Such as a dot or the marker.
-  punctuation | false            | false  // A short name may have it, but it's more often syntax.
-  boundary    | false            | false
+table PieceKind | is_in_word: Bool | is_stand_in: Bool {
+  letter        | true             | false  // Or a digit.
+  variable      | true             | true
+  wildcard      | true             | true
+  joiner        | true             | false  // Such as a dot or the marker.
+  punctuation   | false            | false  // A short name may have it, but it's more often syntax.
+  boundary      | false            | false
 }
+
+data Piece { kind: PieceKind, start: Int, end: Int }
+
+// What comes before a line's first piece.
+const line_start = Piece { kind: :boundary, start: 0, end: 0 }
 
 // What a wildcard or a variable begins with.
 pub const stand_in_starts = "?*%!$["
 
-// Also returns where the piece ends.
-fn WrittenLine.piece_at(self, at: Int) -> (Piece, Int) {
-  if @scanner.has_at(at, own_folder) { return (:boundary, at + own_folder.size) }
-  if @variable_end(at) is some(end) { return (:variable, end) }
+fn WrittenLine.piece_at(self, start: Int) -> Piece {
+  if @scanner.has_at(start, own_folder) {
+    return Piece { kind: :boundary, start, end: start + own_folder.size }
+  }
 
-  c = @scanner.folded.get(at) else return (:boundary, at)
-  piece: Piece = if c is '?' | '*' {
+  if @variable_end(start) is some(end) { return Piece { kind: :variable, start, end } }
+
+  c = @scanner.folded.get(start) else return Piece { kind: :boundary, start, end: start }
+  kind: PieceKind = if c is '?' | '*' {
     :wildcard
-  } else if c is '-' | '.' | '$' | '_' or @scanner.has_at(at, @scanner.rule.marker) {
+  } else if c is '-' | '.' | '$' | '_' or @scanner.has_at(start, @scanner.rule.marker) {
     :joiner
-  } else if @scanner.is_letter_or_digit(at) {
+  } else if @scanner.is_letter_or_digit(start) {
     :letter
   } else if Int(c) > 127 or @scanner.rule.keeps(c) {
     :punctuation
@@ -35,7 +42,7 @@ fn WrittenLine.piece_at(self, at: Int) -> (Piece, Int) {
     :boundary
   }
 
-  (piece, at + 1)
+  Piece { kind, start, end: start + 1 }
 }
 
 // Unlike `Scanner.plain_word_end`, this reads on through wildcards and whole variables. A full stop
@@ -43,9 +50,9 @@ fn WrittenLine.piece_at(self, at: Int) -> (Piece, Int) {
 fn WrittenLine.open_word_end(self, start: Int) -> Int {
   var at = start, end = start
   loop {
-    (piece, next) = @piece_at(at)
-    if not piece.is_in_word { return end }
-    if not @scanner.has_at(at, ".") { end = next }
-    at = next
+    piece = @piece_at(at)
+    if not piece.kind.is_in_word { return end }
+    if not @scanner.has_at(at, ".") { end = piece.end }
+    at = piece.end
   }
 }
