@@ -29,15 +29,14 @@ fn Scanner.may_have_foreign_name(self) -> Bool {
 }
 
 // Returns the names that would otherwise be cut at a sign, or run into a variable such as %1.
-fn Scanner.find_foreign_names(self) -> List<ForeignName> {
-  line = WrittenLine { scanner: self, closers: @closing_brackets() }
+fn WrittenLine.foreign_names(self) -> List<ForeignName> {
   var found = List<ForeignName>(), previous = line_start, stem = Stem {}
-  while previous.end < @folded.size {
-    piece = line.piece_at(previous.end)
-    if not @has_at(piece.start, @rule.marker) {
-      stem = @stem_after(stem, previous, piece)
-    } else if line.short_name(stem.start, piece.start) is some(name)
-        and @would_be_missed(name, stem) {
+  while previous.end < @scanner.folded.size {
+    piece = @piece_at(previous.end)
+    if not @scanner.has_at(piece.start, @scanner.rule.marker) {
+      stem = @scanner.stem_after(stem, previous, piece)
+    } else if @short_name(stem.start, piece.start) is some(name)
+        and @scanner.would_be_missed(name, stem) {
       found.push(name)
     }
 
@@ -116,35 +115,9 @@ fn Scanner.foreign_name_end(self, at: Int) -> Int? {
   if name.start == at { name.end } else { none }
 }
 
-// Reads the line with its signs as letters, where they may be. They may be syntax all the same, so
-// what it says without them is added.
-fn Scanner.find_foreign_paths(
-  edit self,
-  names: [ForeignName],
-  line: Size,
-  edit found: List<Mention>,
-) {
-  var without_signs = List<Mention>()
-  @find_paths(line, edit without_signs)
+// From now on, these names' signs count as letters, and each name begins a word.
+fn Scanner.add_foreign_names(edit self, names: [ForeignName]) {
   for name in names {
     for at in name.start..name.end { @foreign_names[at] = name }
   }
-
-  first = found.size
-  @find_paths(line, edit found)
-  seen = Set.of(found[first..].map(mention => Mention { ..mention, role: :main }))
-  without_signs.retain(mention => not seen.has(Mention { ..mention, role: :main }))
-
-  // A name that takes in a sign can also run into the next path, which is then a reading of its
-  // own.
-  stems = Set.of(found[first..].map(mention => @up_to_marker(mention)))
-  found.append(without_signs.map(mention => {
-    mention.read_as(
-      if stems.has(@up_to_marker(mention)) { :without_signs } else { :second_reading }
-    )
-  }))
-}
-
-fn Scanner.up_to_marker(self, mention: Mention) -> Text {
-  mention.text.cut_last(@rule.marker_byte()).0
 }

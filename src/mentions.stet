@@ -86,25 +86,63 @@ pub fn find_all(rule: Rule, vocabulary: Vocabulary, text: Str) -> List<Mention> 
     var scanner = Scanner {
       rule,
       vocabulary,
+      line: index + 1,
       chars: plain.char_list(),
       folded: fold(plain).char_list(),
     }
 
     may_be_foreign = not plain.is_ascii() and scanner.may_have_foreign_name()
     if may_be_foreign or scanner.may_have_partial_name() {
-      scanner.spellings = vocabulary.unescaper.spellings(line)
-    }
-
-    foreign_names = if may_be_foreign { scanner.find_foreign_names() } else { [] }
-    if foreign_names.is_empty() {
-      scanner.find_paths(index + 1, edit found)
+      found.append(
+        scanner.mentions_as_written(vocabulary.unescaper.spellings(line), may_be_foreign)
+      )
     } else {
-      scanner.find_foreign_paths(foreign_names, index + 1, edit found)
+      found.append(scanner.mentions(partials: []))
     }
   }
 
   found
 }
+
+// A line with names from another code page is read twice: as it stands, and with those names' signs
+// as letters.
+fn Scanner.mentions_as_written(edit self, spellings: [Str], may_be_foreign: Bool) -> List<Mention> {
+  written = WrittenLine(self, spellings)
+  without_signs = @mentions(written.partial_names())
+  names = if may_be_foreign { written.foreign_names() } else { [] }
+  if names.is_empty() { return without_signs }
+
+  @add_foreign_names(names)
+  with_signs = @mentions(WrittenLine(self, spellings).partial_names())
+  both_readings(@rule, with_signs, without_signs)
+}
+
+// Signs may be syntax all the same, so what a line says without them is added.
+fn both_readings(
+  rule: Rule,
+  take with_signs: List<Mention>,
+  take without_signs: List<Mention>,
+) -> List<Mention> {
+  seen = Set.of(with_signs.map(mention => Mention { ..mention, role: :main }))
+  without_signs.retain(mention => not seen.has(Mention { ..mention, role: :main }))
+
+  // A name that takes in a sign can also run into the next path, which is then a reading of its
+  // own.
+  stems = Set.of(with_signs.map(mention => mention.up_to_marker(rule)))
+  for edit mention in without_signs {
+    if mention.role is not :main { continue }
+    mention.role = if stems.has(mention.up_to_marker(rule)) {
+      :without_signs
+    } else {
+      :second_reading
+    }
+  }
+
+  with_signs.append(without_signs)
+  with_signs
+}
+
+fn Mention.up_to_marker(self, rule: Rule) -> Text { @text.cut_last(rule.marker_byte()).0 }
 
 const line_ends = ascii_set("\r\n")
 
@@ -115,11 +153,9 @@ const own_folder = "%~DP0"
 type Scanner {
   rule: read Rule,
   vocabulary: read Vocabulary,
+  line: Size,
   chars: List<Char>,
   folded: List<Char>,
-  // How each character was written. It's empty unless the line may have a partly written name, or
-  // one from another code page.
-  spellings: List<Str> = [],
   // The key is the position of any of a name's characters.
   foreign_names: Map<Int, ForeignName> = Map(),
 }
@@ -134,9 +170,8 @@ data Reading {
   overlaps: List<Int>,
 }
 
-fn Scanner.find_paths(self, line: Size, edit found: List<Mention>) {
-  partials = if @spellings.is_empty() { [] } else { @partial_names() }
-  var start = 0, follows_full_path = false, passed = 0
+fn Scanner.mentions(self, partials: [PartialName]) -> List<Mention> {
+  var found = List<Mention>(), start = 0, follows_full_path = false, passed = 0
   while start < @chars.size {
     first = @read_path(start)
     follows_full_path = follows_full_path or @has_drive_or_server(first)
@@ -158,7 +193,7 @@ fn Scanner.find_paths(self, line: Size, edit found: List<Mention>) {
       passed += 1
     }
 
-    for mention in @mentions_of(first, partial, line, follows_full_path) {
+    for mention in @mentions_of(first, partial, follows_full_path) {
       found.push(if mention.is_partly_written { mention } else { mention.read_as(role) })
     }
 
@@ -168,7 +203,6 @@ fn Scanner.find_paths(self, line: Size, edit found: List<Mention>) {
       for mention in @mentions_of(
         second,
         if is_shared { partial } else { none },
-        line,
         follows_full_path,
       ) {
         found.push(mention.read_as(:second_reading))
@@ -177,6 +211,8 @@ fn Scanner.find_paths(self, line: Size, edit found: List<Mention>) {
 
     start = max(first.end, start + 1)
   }
+
+  found
 }
 
 fn Mention.read_as(self, role: Role) -> Mention {
@@ -187,7 +223,6 @@ fn Scanner.mentions_of(
   self,
   reading: Reading,
   partial: PartialName?,
-  line: Size,
   follows_full_path: Bool,
 ) -> List<Mention> {
   if partial is none and not @has_alias(reading) { return [] }
@@ -195,7 +230,7 @@ fn Scanner.mentions_of(
   text = @text(reading.start, reading.end)
   drive = if reading.anchor is :relative { @drive_before(reading.start) } else { none }
   whole = Mention {
-    line,
+    line: @line,
     text,
     anchor: reading.anchor,
     names: reading.names,
@@ -204,7 +239,7 @@ fn Scanner.mentions_of(
   }
 
   name = partial else return [whole]
-  written = @spellings[reading.start..name.end].join("")
+  written = name.written_path(reading.start)
   partly = Mention { ..whole, text: written, is_partly_written: true }
 
   // A path that goes on to another alias, as in $CLIENT~1\A~1, is listed and judged whole as well.

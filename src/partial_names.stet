@@ -5,8 +5,12 @@ part of mentions
 data PartialName {
   start: Int,
   end: Int,
+  spellings: [Str],          // How each character of its line was written.
   has_number: Bool = false,  // It's only left open after its number, as REPORT~1.* is.
 }
+
+// Returns the path that begins here and ends with this name, with its escapes left in.
+fn PartialName.written_path(self, start: Int) -> Text { @spellings[start..@end].join("") }
 
 // The word that has been read so far. After a separator, a name may have any kept punctuation.
 // Elsewhere it begins with the last word that has a letter, as SMITH&~? does.
@@ -35,35 +39,33 @@ fn Scanner.may_have_partial_name(self) -> Bool {
 }
 
 // Returns the names from left to right.
-fn Scanner.partial_names(self) -> List<PartialName> {
-  line = WrittenLine { scanner: self, closers: @closing_brackets() }
+fn WrittenLine.partial_names(self) -> List<PartialName> {
   var found = List<PartialName>(), checked_to = 0
   var previous = line_start, word = Word {}, numbered: Numbered? = none
-  while previous.end < @folded.size {
-    piece = line.piece_at(previous.end)
-    at = piece.start
-    if at >= checked_to {
-      if line.is_marker_beside_stand_in(previous, word, at) {
-        checked_to = line.open_word_end(at + 1)
-        @add_partial(
-          edit found,
-          PartialName { start: word.name_start(), end: checked_to },
-          previous.start,
-        )
-      } else if @is_marker_before_digit(at) {
-        numbered = @numbered_at(word, at) else numbered
-      } else if numbered is some(name) and name.is_opened_by(piece) {
-        checked_to = line.open_word_end(at)
-        @add_partial(
-          edit found,
-          PartialName { start: name.start, end: checked_to, has_number: true },
-          name.marker,
-        )
+  while previous.end < @scanner.folded.size {
+    piece = @piece_at(previous.end)
+    if piece.start >= checked_to {
+      if @is_marker_beside_stand_in(previous, word, piece.start) {
+        checked_to = @open_word_end(piece.start + 1)
+        name = PartialName { start: word.name_start(), end: checked_to, spellings: @spellings }
+        @scanner.add_partial(edit found, name, previous.start)
+      } else if @scanner.is_marker_before_digit(piece.start) {
+        numbered = @scanner.numbered_at(word, piece.start) else numbered
+      } else if numbered is some(so_far) and so_far.is_opened_by(piece) {
+        checked_to = @open_word_end(piece.start)
+        name = PartialName {
+          start: so_far.start,
+          end: checked_to,
+          spellings: @spellings,
+          has_number: true,
+        }
+
+        @scanner.add_partial(edit found, name, so_far.marker)
       }
     }
 
-    if numbered is some(name) { numbered = @numbered_after(name, piece) }
-    word = @word_after(word, piece)
+    if numbered is some(so_far) { numbered = @scanner.numbered_after(so_far, piece) }
+    word = @scanner.word_after(word, piece)
     previous = piece
   }
 
@@ -73,6 +75,8 @@ fn Scanner.partial_names(self) -> List<PartialName> {
 // A name isn't partly written if a known one is spelled that way, from `open_from` to its end. One
 // that's left open in several places is listed once.
 fn Scanner.add_partial(self, edit found: List<PartialName>, name: PartialName, open_from: Int) {
+  from name
+
   if @is_in_known_name(open_from, name.end) { return }
   if found.last()?.start == name.start { _ = found.pop() }
   found.push(name)

@@ -35,7 +35,7 @@ fn Scanner.skip_back_over_word(self, end: Int) -> Int {
 // Returns the end of a variable that begins here.
 fn WrittenLine.variable_end(self, at: Int) -> Int? {
   match try @scanner.folded.get(at) {
-    '%' => @scanner.percent_variables_end(at)
+    '%' => @percent_variables_end(at)
     '!' => try @scanner.closing_mark(at, '!') + 1
     '[' => try @scanner.closing_mark(at, ']') + 1
     '$' if @closers.get(at + 1) is some(closer) => closer + 1
@@ -50,21 +50,21 @@ fn WrittenLine.variable_end(self, at: Int) -> Int? {
 
 // Two percent signs have been unescaped to one, but in %A%%B% they close one variable and open the
 // next. Those are read together. In %%a%%b each pair opens one, and in %%a%% the second closes it.
-fn Scanner.percent_variables_end(self, start: Int) -> Int? {
+fn WrittenLine.percent_variables_end(self, start: Int) -> Int? {
   var at = start
-  while @closing_mark(at, '%') is some(closer) {
+  while @scanner.closing_mark(at, '%') is some(closer) {
     is_doubled = @spellings[closer] == "%%"
     if at == start and @spellings[start] == "%%" {
-      if is_doubled and not @is_letter_or_digit(closer + 1) { return closer + 1 }
+      if is_doubled and not @scanner.is_letter_or_digit(closer + 1) { return closer + 1 }
       break
     }
 
     if not is_doubled { return closer + 1 }
-    if @has_at(closer, own_folder) { return closer }
+    if @scanner.has_at(closer, own_folder) { return closer }
     at = closer
   }
 
-  @argument_end(at) else if at > start { at + 1 } else { none }
+  @scanner.argument_end(at) else if at > start { at + 1 } else { none }
 }
 
 // Returns where the variable that opens here is closed.

@@ -2,8 +2,15 @@
 // so it's only done where the line may have a partly written name, or one from another code page.
 part of mentions
 
-// One line, with where each of its brackets closes.
-type WrittenLine { scanner: read Scanner, closers: Map<Int, Int> }
+type WrittenLine {
+  scanner: read Scanner,
+  spellings: [Str],        // How each character was written, before its escape was undone.
+  closers: Map<Int, Int>,  // Where each of its brackets closes.
+}
+
+fn WrittenLine.new(scanner: Scanner, spellings: [Str]) -> WrittenLine {
+  WrittenLine { scanner, spellings, closers: scanner.closing_brackets() }
+}
 
 table PieceKind | is_in_word: Bool | is_stand_in: Bool {
   letter        | true             | false  // Or a digit.
