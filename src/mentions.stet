@@ -2,7 +2,7 @@
 //
 // Settings files have no common syntax, and names may hold spaces, commas and brackets. So a name
 // is the longest one that the tree or the table knows, and otherwise a plain word or a short name.
-part foreign_names, partial_names, variables, written_line
+part foreign_names, partial_names, roles, variables, written_line
 
 import unicode
 import ./escapes { Unescaper }
@@ -14,13 +14,6 @@ pub type Anchor =
   | full        // It begins with a drive or a server.
   | variable    // It follows a variable, which may stand for any folder.
   | unknown     // It begins with one separator.
-
-// Only the main reading of a line is sure to be meant, so the others aren't always listed.
-pub type Role =
-  | main
-  | second_reading  // It begins inside a name that makes sense as it stands.
-  | beginning       // It stops short of a partly written name's end, as REPORT~1 does in REPORT~1.*
-  | without_signs   // It stops short of an extension that may be in another code page.
 
 pub data Mention {
   line: Size,
@@ -117,33 +110,6 @@ fn Scanner.mentions_as_written(edit self, spellings: [Str], may_be_foreign: Bool
   both_readings(@rule, with_signs, without_signs)
 }
 
-// Signs may be syntax all the same, so what a line says without them is added.
-fn both_readings(
-  rule: Rule,
-  take with_signs: List<Mention>,
-  take without_signs: List<Mention>,
-) -> List<Mention> {
-  seen = Set.of(with_signs.map(mention => Mention { ..mention, role: :main }))
-  without_signs.retain(mention => not seen.has(Mention { ..mention, role: :main }))
-
-  // A name that takes in a sign can also run into the next path, which is then a reading of its
-  // own.
-  stems = Set.of(with_signs.map(mention => mention.up_to_marker(rule)))
-  for edit mention in without_signs {
-    if mention.role is not :main { continue }
-    mention.role = if stems.has(mention.up_to_marker(rule)) {
-      :without_signs
-    } else {
-      :second_reading
-    }
-  }
-
-  with_signs.append(without_signs)
-  with_signs
-}
-
-fn Mention.up_to_marker(self, rule: Rule) -> Text { @text.cut_last(rule.marker_byte()).0 }
-
 const line_ends = ascii_set("\r\n")
 
 // In a batch file, this stands for the file's own folder.
@@ -170,43 +136,71 @@ data Reading {
   overlaps: List<Int>,
 }
 
+// A path that has an alias, or that reaches a partly written name.
+data FoundPath {
+  reading: Reading,
+  position: Position,
+  partial: PartialName?,
+  follows_full_path: Bool,
+}
+
+// As much of such a path as is judged in one go.
+data Portion { extent: Extent, text: Text, names: List<Text> }
+
 fn Scanner.mentions(self, partials: [PartialName]) -> List<Mention> {
-  var found = List<Mention>(), start = 0, follows_full_path = false, passed = 0
+  var found = List<Mention>()
+  for path in @find_paths(partials) {
+    anchor = path.reading.anchor
+    for portion in take @portions(path) {
+      found.push(Mention {
+        line: @line,
+        text: portion.text,
+        anchor,
+        names: portion.names,
+        drive: if anchor is :relative { @drive_before(path.reading.start) } else { none },
+        follows_full_path: path.follows_full_path,
+        role: role_of(path.position, portion.extent),
+        is_partly_written: portion.extent is :partly_written,
+      })
+    }
+  }
+
+  found
+}
+
+fn Scanner.find_paths(self, partials: [PartialName]) -> List<FoundPath> {
+  var found = List<FoundPath>(), start = 0, follows_full_path = false, passed = 0
   while start < @chars.size {
     first = @read_path(start)
     follows_full_path = follows_full_path or @has_drive_or_server(first)
+    position = first.position_after(partials.get(passed - 1))
 
-    // The rest of a partly written name is still read, since the ~1 of %CLIENT%~1 may be an alias.
-    role: Role = match partials.get(passed - 1) {
-      some(name) if first.end <= name.end => if name.has_number {
-        :beginning
-      } else {
-        :second_reading
-      }
-      else => :main
-    }
-
-    // Such a name belongs to the first path that reaches it, which is listed to the last of them.
+    // A partly written name belongs to the first path that reaches it, which runs to the last one.
     var partial: PartialName? = none
     while partials.get(passed) is some(next) and next.start <= first.reach {
       partial = next
       passed += 1
     }
 
-    for mention in @mentions_of(first, partial, follows_full_path) {
-      found.push(if mention.is_partly_written { mention } else { mention.read_as(role) })
+    if partial is not none or @has_alias(first) {
+      found.push(FoundPath { reading: first, position, partial, follows_full_path })
     }
 
     for at in first.overlaps {
       second = @read_path(at)
-      is_shared = partial is some(last) and at <= last.start <= second.reach
-      for mention in @mentions_of(
-        second,
-        if is_shared { partial } else { none },
-        follows_full_path,
-      ) {
-        found.push(mention.read_as(:second_reading))
+      reached = if partial is some(last) and at <= last.start <= second.reach {
+        partial
+      } else {
+        none
       }
+
+      if reached is none and not @has_alias(second) { continue }
+      found.push(FoundPath {
+        reading: second,
+        position: :overlapping,
+        partial: reached,
+        follows_full_path,
+      })
     }
 
     start = max(first.end, start + 1)
@@ -215,41 +209,31 @@ fn Scanner.mentions(self, partials: [PartialName]) -> List<Mention> {
   found
 }
 
-fn Mention.read_as(self, role: Role) -> Mention {
-  if @role is :main { Mention { ..self, role } } else { self }
+// The rest of a partly written name is still read, since the ~1 of %CLIENT%~1 may be an alias.
+fn Reading.position_after(self, latest: PartialName?) -> Position {
+  match latest {
+    some(name) if @end <= name.end => if name.has_number {
+      :in_numbered_name
+    } else {
+      :in_partial_name
+    }
+    else => :apart
+  }
 }
 
-fn Scanner.mentions_of(
-  self,
-  reading: Reading,
-  partial: PartialName?,
-  follows_full_path: Bool,
-) -> List<Mention> {
-  if partial is none and not @has_alias(reading) { return [] }
-
-  text = @text(reading.start, reading.end)
-  drive = if reading.anchor is :relative { @drive_before(reading.start) } else { none }
-  whole = Mention {
-    line: @line,
-    text,
-    anchor: reading.anchor,
-    names: reading.names,
-    drive,
-    follows_full_path,
-  }
-
-  name = partial else return [whole]
-  written = name.written_path(reading.start)
-  partly = Mention { ..whole, text: written, is_partly_written: true }
+fn Scanner.portions(self, path: FoundPath) -> List<Portion> {
+  reading = path.reading
+  whole = Portion { extent: :whole, text: @text(reading.start, reading.end), names: reading.names }
+  name = path.partial else return [whole]
+  partly = Portion { extent: :partly_written, text: name.written_path(reading.start), names: [] }
 
   // A path that goes on to another alias, as in $CLIENT~1\A~1, is listed and judged whole as well.
-  goes_on = name.end < reading.end and @has_alias(@read_path(name.end))
-  if goes_on { return [Mention { ..partly, names: [] }, whole] }
-  if not name.has_number { return [partly] }
+  if name.end < reading.end and @has_alias(@read_path(name.end)) { return [partly, whole] }
+  if not name.has_number { return [Portion { ..partly, names: reading.names }] }
 
   // What's spelled out of REPORT~1.* looks like a whole alias, so the two are judged apart.
-  folders = Mention { ..partly, names: @read_path(reading.start, stop: name.start).names }
-  if @has_alias(reading) { [folders, whole.read_as(:beginning)] } else { [folders] }
+  folders = Portion { ..partly, names: @read_path(reading.start, stop: name.start).names }
+  if @has_alias(reading) { [folders, Portion { ..whole, extent: :beginning }] } else { [folders] }
 }
 
 fn Scanner.has_alias(self, reading: Reading) -> Bool {
