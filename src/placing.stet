@@ -91,23 +91,20 @@ pub fn Atlas.place(self, forecast: Forecast, mention: Mention, home: Id?) -> Pla
   }
 
   root_length = if @may_begin_with_root(mention) { @root_length(names) } else { none }
-  if root_length is some(length) and has_alias(forecast, names[length..]) {
-    return :placed(follow(forecast, top, names[length..]) else return :nowhere)
+  if root_length is none {
+    if not (mention.anchor is :full and @has_roots()) { return :adrift(names) }
+
+    // If it does begin with a root as it's written, it has climbed out again.
+    if @root_length(mention.names) is none { return :outside_roots }
   }
 
-  if root_length is none and not (mention.anchor is :full and @has_roots()) {
-    return :adrift(names)
+  rest = names[(root_length else 0)..]
+  if not rest.any(name => forecast.is_alias(name)) {
+    return if cancels_alias(forecast, mention.names) { :cancelled } else { :outside_roots }
   }
 
-  // It has no alias below a root. It may begin with a root all the same, and then climb out of it.
-  is_cancelled = (root_length is not none or @root_length(mention.names) is not none)
-    and not has_alias(forecast, names[(root_length else 0)..])
-    and cancels_alias(forecast, mention.names)
-  if is_cancelled { :cancelled } else { :outside_roots }
-}
-
-fn has_alias(forecast: Forecast, names: [Text]) -> Bool {
-  names.any(name => forecast.is_alias(name))
+  if root_length is none { return :outside_roots }
+  :placed(follow(forecast, top, rest) else return :nowhere)
 }
 
 fn cancels_alias(forecast: Forecast, names: [Text]) -> Bool {
