@@ -11,31 +11,26 @@ import ./model
 import ./samples { Width, widened }
 import ./worlds { OldPath, Reference, World }
 
-const aliases = """
-  path,alias
-  Price Lists,PRICEL~2
-  Price Levels,PRICEL~1
-  Price Lists\\Coffee 2019.dbf,COFFEE~3.DBF
-  Price Lists\\Coffee 2020.dbf,COFFEE~1.DBF
-  Trade ledger.dbf,TRADEL~1.DBF
-  """
-
 const inputs = "--rule rule.json --table aliases.csv"
 
-fn with_tree(scene: fn()) {
-  scenarios.run(
-    main,
-    autostart: false,
-    files: [
-      ("rule.json", "\{}"),
-      ("aliases.csv", aliases),
-      ("tree/Price Lists/Coffee 2019.dbf", ""),
-      ("tree/Price Lists/Coffee 2020.dbf", ""),
-      ("tree/Price Levels/tea.dbf", ""),
-      ("tree/Trade ledger.dbf", ""),
-    ],
-    scene,
-  )
+// Two folders compete at the top, and two files in Price Lists. TRADEL~1.DBF is safe.
+fn with_rival_folders(scene: fn()) {
+  rows = """
+    Price Lists,PRICEL~2
+    Price Levels,PRICEL~1
+    Price Lists\\Coffee 2019.dbf,COFFEE~3.DBF
+    Price Lists\\Coffee 2020.dbf,COFFEE~1.DBF
+    Trade ledger.dbf,TRADEL~1.DBF
+    """
+
+  files = [
+    ("trade/Price Lists/Coffee 2019.dbf", ""),
+    ("trade/Price Lists/Coffee 2020.dbf", ""),
+    ("trade/Price Levels/tea.dbf", ""),
+    ("trade/Trade ledger.dbf", ""),
+  ]
+
+  with_trade(rows, files, scene)
 }
 
 const folders_text = """
@@ -60,17 +55,17 @@ const folders_text = """
   """
 
 test "the report has each folder's competing names and its order" with scenarios {
-  with_tree(() => {
-    expect run_command("{inputs} tree") == CommandResult {
+  with_rival_folders(() => {
+    expect run_command("{inputs} trade") == CommandResult {
       stdout: "Settings files read: 0\nReferences: 0\nFolders at risk: 2\n\n{folders_text}\n",
     }
   })
 }
 
 test "a file that could overwrite another is a danger, and leaves no order" with scenarios {
-  with_tree(() => {
-    write_file("tree/TRADEL~1.DBF", "")
-    run = run_command("{inputs} tree")
+  with_rival_folders(() => {
+    write_file("trade/TRADEL~1.DBF", "")
+    run = run_command("{inputs} trade")
     expect run.exit_code == 1
     expect run.stdout.contains(
       "TRADEL~1.DBF: no recorded alias, expected to clash\n      its name may"
@@ -103,9 +98,9 @@ test "the report says which name clashes, and whose alias it was" with scenarios
 }
 
 test "a folder that can't be read makes the survey incomplete" with scenarios {
-  with_tree(() => {
-    main_host().edit_disk(disk => disk.denied = ["tree/Price Lists"])
-    run = run_command("{inputs} tree")
+  with_rival_folders(() => {
+    main_host().edit_disk(disk => disk.denied = ["trade/Price Lists"])
+    run = run_command("{inputs} trade")
     expect run.exit_code == 3
     expect run.stdout.contains("NOT SURVEYED\n  Price Lists: access is denied\n")
     expect not run.stdout.contains("FOLDER Price Lists")
@@ -162,22 +157,23 @@ const references_text = """
   """
 
 test "references are ranked, whatever order they were written in" with scenarios {
-  with_tree(() => {
-    write_file("tree/app.ini", settings)
-    run = run_command("{inputs} --root D:/TRADE tree")
+  with_rival_folders(() => {
+    write_file("trade/app.ini", settings)
+    run = run_command("{inputs} --root D:/TRADE trade")
     expect run.exit_code == 1
     expect run.stdout.first_bytes(references_text.size) == references_text
   })
 }
 
 test "other files are read on request" with scenarios {
-  with_tree(() => {
-    write_file("tree/menu.prg", "USE COFFEE~1.DBF")
+  with_rival_folders(() => {
+    write_file("trade/menu.prg", "USE COFFEE~1.DBF")
     write_file("win.ini", "load=TRADEL~1.DBF")
-    expect run_command("{inputs} tree").exit_code == 0
-    expect run_command("{inputs} --settings '*.PRG' tree").exit_code == 1
-    expect run_command("{inputs} tree win.ini").stdout.contains("SAFE\n  win.ini:1: TRADEL~1.DBF\n")
-    expect run_command("{inputs} tree lost.ini") == refusal("lost.ini: no such file or folder")
+    expect run_command("{inputs} trade").exit_code == 0
+    expect run_command("{inputs} --settings '*.PRG' trade").exit_code == 1
+    expect run_command("{inputs} trade win.ini").stdout
+      .contains("SAFE\n  win.ini:1: TRADEL~1.DBF\n")
+    expect run_command("{inputs} trade lost.ini") == refusal("lost.ini: no such file or folder")
   })
 }
 
@@ -187,28 +183,28 @@ test "each kind of file that README.md lists is read" with scenarios {
     """.words()
     .list()
 
-  with_tree(() => {
-    for extension in extensions { write_file("tree/a.{extension}", "COFFEE~1.DBF") }
-    survey = json.decode<Survey>(run_command("{inputs} --json tree").stdout)
+  with_rival_folders(() => {
+    for extension in extensions { write_file("trade/a.{extension}", "COFFEE~1.DBF") }
+    survey = json.decode<Survey>(run_command("{inputs} --json trade").stdout)
     expect survey.references.map(found => found.file) == extensions.map(text => "a.{text}")
   })
 }
 
 test "a settings file that can't be read or judged is never all clear" with scenarios {
-  with_tree(() => {
-    write_file("tree/app.ini", "x=UNKNOW~1")
-    expect run_command("{inputs} tree").exit_code == 3
+  with_rival_folders(() => {
+    write_file("trade/app.ini", "x=UNKNOW~1")
+    expect run_command("{inputs} trade").exit_code == 3
 
-    main_host().edit_disk(disk => disk.denied = ["tree/app.ini"])
-    run = run_command("{inputs} tree")
+    main_host().edit_disk(disk => disk.denied = ["trade/app.ini"])
+    run = run_command("{inputs} trade")
     expect run.exit_code == 3 and run.stdout.contains("NOT SURVEYED\n  app.ini: access is denied\n")
   })
 }
 
 test "JSON has the verdicts and the orders" with scenarios {
-  with_tree(() => {
-    write_file("tree/app.ini", "old=PRICEL~2/COFFEE~3.DBF")
-    run = run_command("{inputs} --json tree")
+  with_rival_folders(() => {
+    write_file("trade/app.ini", "old=PRICEL~2/COFFEE~3.DBF")
+    run = run_command("{inputs} --json trade")
     expect run.exit_code == 1
 
     printed = json.parse(run.stdout)
@@ -266,7 +262,7 @@ test "a copy's JSON has what was lost, not confirmed or already there" with scen
 }
 
 test "a table for another tree doesn't pass unnoticed" with scenarios {
-  with_tree(() => {
+  with_rival_folders(() => {
     write_file("other/readme.txt", "")
     expect run_command("{inputs} other").stdout.ends_with(
       "IN THE TABLE BUT NOT IN THE TREE\n  Price Levels\n  Price Lists\n  Trade ledger.dbf\n"
@@ -279,23 +275,23 @@ fn refusal(message: Str) -> CommandResult {
 }
 
 test "bad input is refused" with scenarios {
-  with_tree(() => {
+  with_rival_folders(() => {
     expect run_command("{inputs} nowhere") == refusal("nowhere: no such file or folder")
     expect run_command("{inputs} rule.json").exit_code == 2
-    expect run_command("tree").exit_code == 2
+    expect run_command("trade").exit_code == 2
 
     write_file("aliases.csv", "path,alias\na b,AB~1\na b,AB~2\n")
-    expect run_command("{inputs} tree") == refusal("aliases.csv:3: a b already has the alias AB~1")
+    expect run_command("{inputs} trade") == refusal("aliases.csv:3: a b already has the alias AB~1")
 
     write_file("aliases.csv", "path,alias\nReport A.txt,REPORT~1.TXT\nReport B.txt,report~1.txt\n")
-    expect run_command("{inputs} {root} tree")
+    expect run_command("{inputs} {root} trade")
       == refusal("aliases.csv:3: report~1.txt already belongs to Report A.txt")
 
     write_file("rule.json", `{"first_number": 5, "last_number": 4}`)
-    expect run_command("{inputs} tree") == refusal("rule.json: first_number is above last_number")
+    expect run_command("{inputs} trade") == refusal("rule.json: first_number is above last_number")
 
     write_file("rule.json", each(`{"leters": 5}`, `{"letters": -1}`, ""))
-    expect run_command("{inputs} tree").stderr.starts_with("shortnames: rule.json: ")
+    expect run_command("{inputs} trade").stderr.starts_with("shortnames: rule.json: ")
   })
 }
 
@@ -313,6 +309,18 @@ fn with_trade(rows: Str, files: [(Str, Str)], scene: fn()) {
 
 fn outcome(exit_code: u8, printed: Str) -> CommandResult {
   CommandResult { exit_code, stdout: "{printed}\n" }
+}
+
+fn with_accented_aliases(scene: fn()) {
+  with_trade(
+    "Müller AG.txt,MÜLLER~2.TXT\nMüller GmbH.txt,MÜLLER~1.TXT",
+    [
+      ("trade/Müller AG.txt", ""),
+      ("trade/Müller GmbH.txt", ""),
+      ("trade/app.ini", `file=D:\TRADE\MÜLLER~1.TXT`),
+    ],
+    scene,
+  )
 }
 
 test "a recorded alias with an accent that the rule replaces could fail" with scenarios {
@@ -337,17 +345,9 @@ test "a recorded alias with an accent that the rule replaces could fail" with sc
         the rule never gives MÜLLER~1.TXT to Müller GmbH.txt
     """
 
-  with_trade(
-    "Müller AG.txt,MÜLLER~2.TXT\nMüller GmbH.txt,MÜLLER~1.TXT",
-    [
-      ("trade/Müller AG.txt", ""),
-      ("trade/Müller GmbH.txt", ""),
-      ("trade/app.ini", `file=D:\TRADE\MÜLLER~1.TXT`),
-    ],
-    () => {
-      expect run_command("{inputs} {root} trade") == outcome(1, printed)
-    },
-  )
+  with_accented_aliases(() => {
+    expect run_command("{inputs} {root} trade") == outcome(1, printed)
+  })
 }
 
 test "a recorded alias with an accent that the rule keeps can be given back" with scenarios {
@@ -373,18 +373,10 @@ test "a recorded alias with an accent that the rule keeps can be given back" wit
         3. Müller AG.txt -> MÜLLER~2.TXT
     """
 
-  with_trade(
-    "Müller AG.txt,MÜLLER~2.TXT\nMüller GmbH.txt,MÜLLER~1.TXT",
-    [
-      ("trade/Müller AG.txt", ""),
-      ("trade/Müller GmbH.txt", ""),
-      ("trade/app.ini", `file=D:\TRADE\MÜLLER~1.TXT`),
-    ],
-    () => {
-      write_file("rule.json", `{"kept":"~_Ü"}`)
-      expect run_command("{inputs} {root} trade") == outcome(1, printed)
-    },
-  )
+  with_accented_aliases(() => {
+    write_file("rule.json", `{"kept":"~_Ü"}`)
+    expect run_command("{inputs} {root} trade") == outcome(1, printed)
+  })
 }
 
 test "a recorded alias with another marker could fail" with scenarios {
@@ -681,27 +673,28 @@ fn expect_exactly_right(world: World, path: OldPath, finding: Finding) {
   }
 }
 
+// A relative path that's safe where it starts is doubted just if it isn't safe from anywhere.
+fn expect_right_or_doubted(world: World, reference: Reference, finding: Finding) {
+  if reference.start is :relative
+      and true_verdict(world, reference.path) is :safe
+      and not is_safe_from_anywhere(world, reference.path.names) {
+    expect finding.judgement == Judgement { verdict: :not_judged, doubt: :other_folder }
+  } else {
+    expect_exactly_right(world, reference.path, finding)
+  }
+}
+
 test "from a settings file's text, each verdict is the worst that any order gives" (_seed: u8)
     with scenarios {
   world = worlds.any_world()
-  references = List
-    .filled_by(8, _ => world.any_reference())
-    .filter_map(reference => reference)
-    .filter(reference => reference.start.is_exact)
+  references = world.any_references().filter(reference => reference.start.is_exact)
   with_world(world, references, () => {
     run = run_command("{inputs} {worlds.roots} --json tree")
     survey = json.decode<Survey>(run.stdout)
     expect survey.references.map(finding => finding.line).sorted()
       == List.filled_by(references.size, at => Size(at + 1))
     for finding in survey.references {
-      reference = references[finding.line - 1]
-      if reference.start is :relative
-          and true_verdict(world, reference.path) is :safe
-          and not is_safe_from_anywhere(world, reference.path.names) {
-        expect finding.judgement == Judgement { verdict: :not_judged, doubt: :other_folder }
-      } else {
-        expect_exactly_right(world, reference.path, finding)
-      }
+      expect_right_or_doubted(world, references[finding.line - 1], finding)
     }
 
     if references.any(reference => true_verdict(world, reference.path) is not :safe) {
@@ -738,7 +731,7 @@ test "a relative path is only called safe if it's safe wherever it may start" (_
 
 test "a guess at a path's folder never makes it look safer than it is" (_seed: u8) with scenarios {
   world = worlds.any_world()
-  references = List.filled_by(8, _ => world.any_reference()).filter_map(reference => reference)
+  references = world.any_references()
   with_world(world, references, () => {
     run = run_command("{inputs} {worlds.any_roots()} --json tree")
     survey = json.decode<Survey>(run.stdout)
@@ -785,9 +778,7 @@ test "a partly written alias is listed to its end, and is never all clear" (_see
     with scenarios {
   world = worlds.any_world()
   name = world.any_partial_name()
-  references = List
-    .filled_by(8, _ => world.any_reference(ending: "\\{name}"))
-    .filter_map(reference => reference)
+  references = world.any_references(ending: "\\{name}")
   with_world(world, references, () => {
     write_file("bare.txt", "del {draw.text(["", `"`, "'", "("])}{name}{draw.text(["", ")", "."])}")
     run = run_command("{inputs} {worlds.roots} --json tree bare.txt")
@@ -842,9 +833,7 @@ test "registry values in hex are judged as they would be in plain text" (is_wide
 test "a table that leaves aliases out doesn't hide a path to the wrong file" (_seed: u8)
     with scenarios {
   world = worlds.any_world()
-  references = List
-    .filled_by(8, _ => world.any_reference())
-    .filter_map(reference => reference)
+  references = world.any_references()
     .filter(reference => reference.start.is_exact)
     // A path that begins with an unknown marker and number can't be told from a batch file's %~1.
     .filter(
@@ -958,29 +947,29 @@ test "however a file mixes encodings, a partly written alias is never all clear"
 }
 
 test "text isn't doubted for bytes that happen to look like a partly written alias" with scenarios {
-  with_tree(() => {
+  with_rival_folders(() => {
     write_file(
-      "tree/app.ini",
+      "trade/app.ini",
       each(
         widened("\u{feff}; 给个 値にします", :utf16_le),
         concat(["[files]\r\n", widened("del ~*.tmp", :utf16_le)]),
       ),
     )
-    expect run_command("{inputs} tree").exit_code == 0
+    expect run_command("{inputs} trade").exit_code == 0
   })
 }
 
 test "UTF-16 text isn't doubted for bytes that happen to look like a number" with scenarios {
-  with_tree(() => {
+  with_rival_folders(() => {
     text = "\u{feff}; しました 縱一 Настройки\r\na=TRADEL~1.DBF"
-    write_file("tree/app.ini", widened(text, each(Width.utf16_le, :utf16_be)))
-    expect run_command("{inputs} tree").exit_code == 0
+    write_file("trade/app.ini", widened(text, each(Width.utf16_le, :utf16_be)))
+    expect run_command("{inputs} trade").exit_code == 0
   })
 }
 
 test "zero bytes that hide no alias don't make the survey incomplete" with scenarios {
-  with_tree(() => {
-    write_file("tree/app.ini", concat([
+  with_rival_folders(() => {
+    write_file("trade/app.ini", concat([
       "a=TRADEL~1.DBF",
       [0],
       "b=~",
@@ -990,7 +979,7 @@ test "zero bytes that hide no alias don't make the survey incomplete" with scena
       "1",
       [0, 0],
     ]))
-    expect run_command("{inputs} tree").exit_code == 0
+    expect run_command("{inputs} trade").exit_code == 0
   })
 }
 
@@ -1055,10 +1044,10 @@ fn is_below_any(path: Str, folders: [Text]) -> Bool {
 }
 
 test "a disk that fails as it's read never hides a danger" with scenarios {
-  with_tree(() => {
-    write_file("tree/Price Lists/app.ini", "old=COFFEE~3.DBF")
+  with_rival_folders(() => {
+    write_file("trade/Price Lists/app.ini", "old=COFFEE~3.DBF")
     simulate(only: [:error], () => {
-      run = run_command("{inputs} --json tree")
+      run = run_command("{inputs} --json trade")
       if run.exit_code == 2 {
         complaint = if run.stdout == "" { "" } else { "the report is incomplete: " }
         expect run.stderr.starts_with("shortnames: {complaint}")
@@ -1097,7 +1086,7 @@ fn lines_at(depth: Size, printed: Str) -> List<Text> {
 test "the printed report has the same verdicts, gaps and orders as the JSON" (_seed: u8)
     with scenarios {
   world = worlds.any_world()
-  references = List.filled_by(8, _ => world.any_reference()).filter_map(reference => reference)
+  references = world.any_references()
   denied = world.folders()[1..].map(id => "tree/{world.path(id)}").filter(_ => draw.one_in(6))
   with_world(world, references, () => {
     main_host().edit_disk(disk => disk.denied = denied)
@@ -1568,27 +1557,27 @@ fn with_price_lists(scene: fn()) {
   )
 }
 
+const copied_prices_text = """
+  Entries copied: 6
+  Aliases given back: 4
+  Confirmed on the disk: 0
+  Settings files read: 1
+  References: 3
+    safe: 3
+
+  SAFE
+    bin/quotes.ini:2: ..\\TRADEL~1.TXT
+      meant Trade ledger.txt
+    bin/quotes.ini:3: D:\\TRADE\\PRICEL~1\\COFFEE~3.TXT
+      meant Price Lists/Coffee 2019.txt
+    bin/quotes.ini:4: D:\\TRADE\\PRICEL~1\\COFFEE~1.TXT
+      meant Price Lists/Coffee 2020.txt
+
+  NOT CONFIRMED
+    the disk shows no aliases
+  """
+
 test "a copy gives the aliases back, and its references are judged for that order" with scenarios {
-  printed = """
-    Entries copied: 6
-    Aliases given back: 4
-    Confirmed on the disk: 0
-    Settings files read: 1
-    References: 3
-      safe: 3
-
-    SAFE
-      bin/quotes.ini:2: ..\\TRADEL~1.TXT
-        meant Trade ledger.txt
-      bin/quotes.ini:3: D:\\TRADE\\PRICEL~1\\COFFEE~3.TXT
-        meant Price Lists/Coffee 2019.txt
-      bin/quotes.ini:4: D:\\TRADE\\PRICEL~1\\COFFEE~1.TXT
-        meant Price Lists/Coffee 2020.txt
-
-    NOT CONFIRMED
-      the disk shows no aliases
-    """
-
   surveyed = """
     Settings files read: 1
     References: 3
@@ -1625,7 +1614,7 @@ test "a copy gives the aliases back, and its references are judged for that orde
     """
 
   with_price_lists(() => {
-    expect run_command(copy_trade) == outcome(3, printed)
+    expect run_command(copy_trade) == outcome(3, copied_prices_text)
     expect read_file("new/Price Lists/Coffee 2019.txt") == "2019\n"
     expect run_command(copy_trade) == refusal("new isn't empty")
 
@@ -1705,7 +1694,8 @@ test "a hashed alias is lost, and the rest of its folder's are given back" with 
   )
 }
 
-test "a copy keeps other files off the aliases that are lost or gone" with scenarios {
+// Two aliases are lost here, and one owner is gone.
+fn with_lost_aliases(scene: fn()) {
   rows = """
     Summary 2018.txt,REPORT~1.TXT
     Report 2019.txt,REPORT~2.TXT
@@ -1721,62 +1711,66 @@ test "a copy keeps other files off the aliases that are lost or gone" with scena
     e=D:\\TRADE\\TEALIS~1.TXT
     """
 
-  printed = """
-    Entries copied: 6
-    Aliases given back: 1
-    Confirmed on the disk: 0
-    Settings files read: 1
-    References: 5
-      could reach the wrong file: 2
-      could fail: 2
-      safe: 1
-    In the table but not in the tree: 1
+  files = [
+    ("trade/Summary 2018.txt", "x\n"),
+    ("trade/Report 2020.txt", "x\n"),
+    ("trade/Report 1999.txt", "x\n"),
+    ("trade/Tea list.txt", "x\n"),
+    ("trade/TEALIS~1.TXT", "x\n"),
+  ]
 
-    COULD REACH THE WRONG FILE
-      app.ini:4: D:\\TRADE\\REPORT~4.TXT
-        the table doesn't say what it meant
-        expected to open Report 1999.txt
-      app.ini:5: D:\\TRADE\\TEALIS~1.TXT
-        meant Tea list.txt
-        expected to open TEALIS~1.TXT
+  with_trade(rows, files, () => {
+    write_file("trade/app.ini", "{lines}\n")
+    scene()
+  })
+}
 
-    COULD FAIL
-      app.ini:1: D:\\TRADE\\REPORT~1.TXT
-        meant Summary 2018.txt
-        expected to open nothing
-      app.ini:2: D:\\TRADE\\REPORT~2.TXT
-        meant Report 2019.txt
-        expected to open nothing
+const lost_aliases_text = """
+  Entries copied: 6
+  Aliases given back: 1
+  Confirmed on the disk: 0
+  Settings files read: 1
+  References: 5
+    could reach the wrong file: 2
+    could fail: 2
+    safe: 1
+  In the table but not in the tree: 1
 
-    SAFE
-      app.ini:3: D:\\TRADE\\REPORT~3.TXT
-        meant Report 2020.txt
+  COULD REACH THE WRONG FILE
+    app.ini:4: D:\\TRADE\\REPORT~4.TXT
+      the table doesn't say what it meant
+      expected to open Report 1999.txt
+    app.ini:5: D:\\TRADE\\TEALIS~1.TXT
+      meant Tea list.txt
+      expected to open TEALIS~1.TXT
 
-    IN THE TABLE BUT NOT IN THE TREE
-      Report 2019.txt
+  COULD FAIL
+    app.ini:1: D:\\TRADE\\REPORT~1.TXT
+      meant Summary 2018.txt
+      expected to open nothing
+    app.ini:2: D:\\TRADE\\REPORT~2.TXT
+      meant Report 2019.txt
+      expected to open nothing
 
-    ALIASES LOST
-      Summary 2018.txt: was REPORT~1.TXT
-      Tea list.txt: was TEALIS~1.TXT
+  SAFE
+    app.ini:3: D:\\TRADE\\REPORT~3.TXT
+      meant Report 2020.txt
 
-    NOT CONFIRMED
-      the disk shows no aliases
-    """
+  IN THE TABLE BUT NOT IN THE TREE
+    Report 2019.txt
 
-  with_trade(
-    rows,
-    [
-      ("trade/Summary 2018.txt", "x\n"),
-      ("trade/Report 2020.txt", "x\n"),
-      ("trade/Report 1999.txt", "x\n"),
-      ("trade/Tea list.txt", "x\n"),
-      ("trade/TEALIS~1.TXT", "x\n"),
-    ],
-    () => {
-      write_file("trade/app.ini", "{lines}\n")
-      expect run_command(copy_trade) == outcome(1, printed)
-    },
-  )
+  ALIASES LOST
+    Summary 2018.txt: was REPORT~1.TXT
+    Tea list.txt: was TEALIS~1.TXT
+
+  NOT CONFIRMED
+    the disk shows no aliases
+  """
+
+test "a copy keeps other files off the aliases that are lost or gone" with scenarios {
+  with_lost_aliases(() => {
+    expect run_command(copy_trade) == outcome(1, lost_aliases_text)
+  })
 }
 
 test "a lost alias that nothing mentions leaves a copy all clear" with scenarios {
@@ -1867,24 +1861,28 @@ test "a file that can't be read leaves the copy incomplete" with scenarios {
   })
 }
 
+// Runs the copy once for each of its changes to the disk, with that one failing, and then with none
+// failing. Also returns whether one did.
+fn copy_with_each_failure() -> (CommandResult, Bool) {
+  changes_that_pass = each(0..40)
+  main_host().edit_disk(disk => disk.failing_changes = [changes_that_pass])
+  run = run_command(copy_trade)
+  has_failed = main_host().edit_disk(disk => disk.failing_changes.is_empty())
+
+  // The range has to take in every change that a copy makes.
+  if changes_that_pass is 0 | 39 { expect has_failed == (changes_that_pass == 0) }
+
+  expect run.exit_code == if has_failed { 2 } else { 3 }
+  (run, has_failed)
+}
+
 test "whichever change fails, the copy says so, and touches nothing else" with scenarios {
   with_price_lists(() => {
     before = whole_disk()
-    changes_that_pass = each(0..40)
-    main_host().edit_disk(disk => disk.failing_changes = [changes_that_pass])
-    run = run_command(copy_trade)
-    has_failed = main_host().edit_disk(disk => disk.failing_changes.is_empty())
-
-    // The range has to take in every change that a copy makes.
-    if changes_that_pass is 0 | 39 { expect has_failed == (changes_that_pass == 0) }
-
-    after = whole_disk()
-    expect after.filter(entry => not entry.0.starts_with("new")) == before
+    (run, has_failed) = copy_with_each_failure()
+    expect whole_disk().filter(entry => not entry.0.starts_with("new")) == before
     if has_failed {
-      expect run.exit_code == 2 and run.stdout == ""
-      expect run.stderr.contains("shortnames: the copy is incomplete: new")
-    } else {
-      expect run.exit_code == 3
+      expect run.stdout == "" and run.stderr.contains("shortnames: the copy is incomplete: new")
     }
 
     // A placeholder is only left if deleting it is what failed.
@@ -1930,7 +1928,7 @@ fn plant_links(world: World) -> List<Text> {
 test "in a copy, each verdict is what the path opens there, and links count as gone" (_seed: u8)
     with scenarios {
   world = worlds.any_world().planned()
-  references = List.filled_by(8, _ => world.any_reference()).filter_map(reference => reference)
+  references = world.any_references()
   with_world(world, references, () => {
     links = plant_links(world)
     arguments = "{inputs} {worlds.roots} --json --copy-to new tree"
@@ -1956,13 +1954,7 @@ test "in a copy, each verdict is what the path opens there, and links count as g
 
       if not reference.start.is_exact { continue }
       [finding] = on_line else panic("line {at + 1} has one reference")
-      if reference.start is :relative
-          and truth is :safe
-          and not is_safe_from_anywhere(world, reference.path.names) {
-        expect finding.judgement == Judgement { verdict: :not_judged, doubt: :other_folder }
-      } else {
-        expect_exactly_right(world, reference.path, finding)
-      }
+      expect_right_or_doubted(world, reference, finding)
 
       expect truth is :safe or run.exit_code == 1
     }
@@ -1997,23 +1989,7 @@ fn expect_copy_of(world: World, copied: CopySurvey) {
 
 test "a copy onto a fresh disk leaves the system's folders alone, and lists them" with scenarios {
   printed = """
-    Entries copied: 6
-    Aliases given back: 4
-    Confirmed on the disk: 0
-    Settings files read: 1
-    References: 3
-      safe: 3
-
-    SAFE
-      bin/quotes.ini:2: ..\\TRADEL~1.TXT
-        meant Trade ledger.txt
-      bin/quotes.ini:3: D:\\TRADE\\PRICEL~1\\COFFEE~3.TXT
-        meant Price Lists/Coffee 2019.txt
-      bin/quotes.ini:4: D:\\TRADE\\PRICEL~1\\COFFEE~1.TXT
-        meant Price Lists/Coffee 2020.txt
-
-    NOT CONFIRMED
-      the disk shows no aliases
+    {copied_prices_text}
 
     ALREADY THERE
       $RECYCLE.BIN
@@ -2109,72 +2085,11 @@ test "otherwise the tree's entries with such names are copied like any others" w
 }
 
 test "ALREADY THERE follows every other section" with scenarios {
-  rows = """
-    Summary 2018.txt,REPORT~1.TXT
-    Report 2019.txt,REPORT~2.TXT
-    Report 2020.txt,REPORT~3.TXT
-    Tea list.txt,TEALIS~1.TXT
-    """
-
-  printed = """
-    Entries copied: 6
-    Aliases given back: 1
-    Confirmed on the disk: 0
-    Settings files read: 1
-    References: 5
-      could reach the wrong file: 2
-      could fail: 2
-      safe: 1
-    In the table but not in the tree: 1
-
-    COULD REACH THE WRONG FILE
-      app.ini:4: D:\\TRADE\\REPORT~4.TXT
-        the table doesn't say what it meant
-        expected to open Report 1999.txt
-      app.ini:5: D:\\TRADE\\TEALIS~1.TXT
-        meant Tea list.txt
-        expected to open TEALIS~1.TXT
-
-    COULD FAIL
-      app.ini:1: D:\\TRADE\\REPORT~1.TXT
-        meant Summary 2018.txt
-        expected to open nothing
-      app.ini:2: D:\\TRADE\\REPORT~2.TXT
-        meant Report 2019.txt
-        expected to open nothing
-
-    SAFE
-      app.ini:3: D:\\TRADE\\REPORT~3.TXT
-        meant Report 2020.txt
-
-    IN THE TABLE BUT NOT IN THE TREE
-      Report 2019.txt
-
-    ALIASES LOST
-      Summary 2018.txt: was REPORT~1.TXT
-      Tea list.txt: was TEALIS~1.TXT
-
-    NOT CONFIRMED
-      the disk shows no aliases
-
-    ALREADY THERE
-      lost+found
-    """
-
-  files = [
-    ("trade/Summary 2018.txt", "x\n"),
-    ("trade/Report 2020.txt", "x\n"),
-    ("trade/Report 1999.txt", "x\n"),
-    ("trade/Tea list.txt", "x\n"),
-    ("trade/TEALIS~1.TXT", "x\n"),
-    (
-      "trade/app.ini",
-      "a=D:\\TRADE\\REPORT~1.TXT\nb=D:\\TRADE\\REPORT~2.TXT\nc=D:\\TRADE\\REPORT~3.TXT\nd=D:\\TRADE\\REPORT~4.TXT\ne=D:\\TRADE\\TEALIS~1.TXT\n",
-    ),
-    ("new/lost+found/#12", "x\n"),
-  ]
-
-  with_trade(rows, files, () => { expect run_command(copy_trade) == outcome(1, printed) })
+  with_lost_aliases(() => {
+    write_file("new/lost+found/#12", "x\n")
+    expect run_command(copy_trade)
+      == outcome(1, "{lost_aliases_text}\n\nALREADY THERE\n  lost+found")
+  })
 }
 
 test "an alias that a system folder has is lost, and a path through it isn't safe" with scenarios {
@@ -2223,15 +2138,7 @@ test "whichever change fails, the folders that were already there stay as they w
   with_price_lists(() => {
     write_file("new/lost+found/#12", "x\n")
     before = whole_disk().filter(entry => entry.0.starts_with("new/"))
-    changes_that_pass = each(0..40)
-    main_host().edit_disk(disk => disk.failing_changes = [changes_that_pass])
-    run = run_command(copy_trade)
-    has_failed = main_host().edit_disk(disk => disk.failing_changes.is_empty())
-
-    // The range has to take in every change that a copy makes.
-    if changes_that_pass is 0 | 39 { expect has_failed == (changes_that_pass == 0) }
-
-    expect run.exit_code == if has_failed { 2 } else { 3 }
+    _ = copy_with_each_failure()
     expect whole_disk().filter(entry => entry.0.starts_with("new/lost+found")) == before
   })
 }

@@ -319,6 +319,11 @@ pub fn World.any_reference(self, option: Str = "", ending: Str = "") -> Referenc
   Reference { line, start, path }
 }
 
+// Returns up to eight of those.
+pub fn World.any_references(self, ending: Str = "") -> List<Reference> {
+  List.filled_by(8, _ => @any_reference(ending: ending)).filter_map(reference => reference)
+}
+
 // The wildcards, and each kind of variable that NOTES.md lists.
 const stand_ins: [Str] = [
   "?",
