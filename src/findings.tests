@@ -1,3 +1,4 @@
+// What the tests in findings_tests/ share, and the tests of ranking and of the order of doubts.
 import ./rule { Rule }
 import ./samples
 import ./tree { top }
@@ -66,28 +67,22 @@ pub fn mixed_tree() -> Forecast {
   )
 }
 
-test "a silent mistake ranks above a failure, and an expected one above a possible one" {
-  listing = scan(mixed_tree(), "LEDGER~1.DBF HEAD~1 ANNUAL~2.TXT\nREPORT~1.TXT PRICES~2.XLS")
-  expect ranked(listing.found).map(finding => "{finding.text} {finding.judgement.verdict.name}")
-    == [
-      "PRICES~2.XLS wrong_file",
-      "REPORT~1.TXT wrong_file",
-      "ANNUAL~2.TXT failure",
-      "HEAD~1 not_judged",
-      "LEDGER~1.DBF safe",
-    ]
+// Scans a line in a tree where the folder data/Lost name had this alias. The copy only gives it
+// back if it's LOSTNA~1.
+pub fn scan_with_alias(line: Str, alias: Str = "LOSTNA~1", marker: Str = "~") -> Listing {
+  paths: [Str] = ["data/Lost name/file.txt", "Plan Q"]
+  scan(samples.forecast(paths, "data/Lost name,{alias}", Rule { marker }), line, trade)
 }
 
-test "a reference isn't safe if one of its aliases is out of sight" {
-  expect scan(mixed_tree(), each("OLDSER~1", `D:\TRADE\LEDGER~1.DBF`)).only().verdict == :safe
-  expect scan(mixed_tree(), `D:\TRADEF~1\LEDGER~1.DBF`).only().verdict == :not_judged
-  expect scan(mixed_tree(), `OLDSER~1\REPORT~1.TXT`).only()
-    == Judgement { verdict: :not_judged, meant: "Old server", doubt: :cut_short }
-}
-
-test "a file is noted once for each entry that it mentions" {
-  expect scan(mixed_tree(), "REPORT~1.TXT report~1.txt").mentioned_in
-    == Map.of_pairs([(3, Set.of([Text("a.ini")]))])
+// The aliases at this tree's top are safe there. It also has these paths and rows.
+pub fn safe_top_with(paths: [Str], rows: Str) -> Forecast {
+  at_top: List<Str> = ["Report top.txt", "Ledger one/Annual A.txt", "Ledger one/notes.txt"]
+  samples.forecast(at_top + paths, """
+    Report top.txt,REPORT~1.TXT
+    Ledger one,LEDGER~1
+    Ledger one/Annual A.txt,ANNUAL~1.TXT
+    {rows}
+    """)
 }
 
 // A table may come from a disk with any rule, so its aliases may have any shape.
@@ -132,22 +127,28 @@ pub fn OldAlias.text(self) -> Text {
   "Q{@pieces.map(piece => piece.text).join("")}{@ending.text}{@extension.text}"
 }
 
-// Scans a line in a tree where the folder data/Lost name had this alias. The copy only gives it
-// back if it's LOSTNA~1.
-pub fn scan_with_alias(line: Str, alias: Str = "LOSTNA~1", marker: Str = "~") -> Listing {
-  paths: [Str] = ["data/Lost name/file.txt", "Plan Q"]
-  scan(samples.forecast(paths, "data/Lost name,{alias}", Rule { marker }), line, trade)
+test "a silent mistake ranks above a failure, and an expected one above a possible one" {
+  listing = scan(mixed_tree(), "LEDGER~1.DBF HEAD~1 ANNUAL~2.TXT\nREPORT~1.TXT PRICES~2.XLS")
+  expect ranked(listing.found).map(finding => "{finding.text} {finding.judgement.verdict.name}")
+    == [
+      "PRICES~2.XLS wrong_file",
+      "REPORT~1.TXT wrong_file",
+      "ANNUAL~2.TXT failure",
+      "HEAD~1 not_judged",
+      "LEDGER~1.DBF safe",
+    ]
 }
 
-// The aliases at this tree's top are safe there. It also has these paths and rows.
-pub fn safe_top_with(paths: [Str], rows: Str) -> Forecast {
-  at_top: List<Str> = ["Report top.txt", "Ledger one/Annual A.txt", "Ledger one/notes.txt"]
-  samples.forecast(at_top + paths, """
-    Report top.txt,REPORT~1.TXT
-    Ledger one,LEDGER~1
-    Ledger one/Annual A.txt,ANNUAL~1.TXT
-    {rows}
-    """)
+test "a file is noted once for each entry that it mentions" {
+  expect scan(mixed_tree(), "REPORT~1.TXT report~1.txt").mentioned_in
+    == Map.of_pairs([(3, Set.of([Text("a.ini")]))])
+}
+
+test "a reference isn't safe if one of its aliases is out of sight" {
+  expect scan(mixed_tree(), each("OLDSER~1", `D:\TRADE\LEDGER~1.DBF`)).only().verdict == :safe
+  expect scan(mixed_tree(), `D:\TRADEF~1\LEDGER~1.DBF`).only().verdict == :not_judged
+  expect scan(mixed_tree(), `OLDSER~1\REPORT~1.TXT`).only()
+    == Judgement { verdict: :not_judged, meant: "Old server", doubt: :cut_short }
 }
 
 test "being partly written comes before any other doubt" {
@@ -184,84 +185,4 @@ test "of two doubts, the one that comes first is given" {
   )
 
   expect scan(forecast, line, trade).doubts() == [doubt]
-}
-
-// The copy swaps the reports' aliases back, and leaves the links out.
-fn copy_with_links() -> Forecast {
-  samples.planned_forecast(
-    samples.tree_of(
-      ["Report A.txt", "Report B.txt", "Report C.txt", "Old server@", "Old service", "share@"],
-      """
-        Report A.txt,REPORT~2.TXT
-        Report B.txt,REPORT~1.TXT
-        Old server,OLDSER~1
-        Old server/Price list.txt,PRICEL~1.TXT
-        """,
-    )
-  )
-}
-
-test "with a plan, a reference is judged for that one copy" {
-  expect scan(copy_with_links(), "REPORT~2.TXT", trade).only()
-    == Judgement { verdict: :safe, expected: :right_file, meant: "Report A.txt" }
-  expect scan(copy_with_links(), `D:\TRADE\REPORT~3.TXT`, trade).only()
-    == Judgement { verdict: :wrong_file, expected: :wrong_file, could_open: "Report C.txt" }
-  expect scan(copy_with_links(), `D:\TRADE\REPORT~4.TXT`, trade).only()
-    == Judgement { verdict: :failure, expected: :failure }
-}
-
-test "with a plan, a path to a link or through one fails" {
-  forecast = copy_with_links()
-  failing = Judgement { verdict: :failure, expected: :failure }
-  below_link = Judgement { ..failing, meant: "Old server/Price list.txt" }
-  expect scan(forecast, "OLDSER~1", trade).only() == Judgement { ..failing, meant: "Old server" }
-  expect scan(forecast, each(`OLDSER~1\PRICEL~1.TXT`, `Old server\PRICEL~1.TXT`), trade).only()
-    == below_link
-  expect scan(forecast, "PRICEL~1.TXT", trade).only()
-    == Judgement { ..below_link, guessed_among: 1 }
-  expect scan(forecast, `D:\TRADE\share\REPORT~1.TXT`, trade).only() == failing
-}
-
-test "with a plan, a path that may go through a link isn't taken for a safe one at the top" {
-  path = each(`share\REPORT~1.TXT`, `%BASE%\share\REPORT~1.TXT`)
-  expect scan(copy_with_links(), path, trade).only()
-    == Judgement { verdict: :not_judged, doubt: :other_folder }
-}
-
-fn copy_beside_system_folders() -> Forecast {
-  samples.planned_forecast(
-    samples.tree_of(
-      ["System files/Price list.txt", "System logs"],
-      """
-        System files,SYSTEM~1
-        System files/Price list.txt,PRICEL~1.TXT
-        System logs,SYSTEM~2
-        $RECYCLE.BIN/Old list.txt,OLDLIS~1.TXT
-        """,
-      ["$RECYCLE.BIN", "lost+found", "System Volume Information"],
-    )
-  )
-}
-
-test "a path that ends up in a folder that was already there could reach the wrong file" {
-  (text, meant, could_open) = each(
-    ("SYSTEM~1", "System files", "System Volume Information"),
-    (`D:\TRADE\SYSTEM~1\PRICEL~1.TXT`, "System files/Price list.txt", "System Volume Information"),
-    (`D:\TRADE\$RECYCLE.BIN\OLDLIS~1.TXT`, "$RECYCLE.BIN/Old list.txt", "$RECYCLE.BIN"),
-  )
-
-  expect scan(copy_beside_system_folders(), text, trade).only()
-    == Judgement { verdict: :wrong_file, expected: :wrong_file, meant, could_open }
-}
-
-test "a folder that was already there isn't what an old path meant" {
-  expect scan(copy_beside_system_folders(), `D:\TRADE\LOST_F~1`, trade).only()
-    == Judgement { verdict: :wrong_file, expected: :wrong_file, could_open: "lost+found" }
-  expect scan(copy_beside_system_folders(), `D:\TRADE\lost+found\REPORT~1.TXT`, trade).only()
-    == Judgement { verdict: :not_judged, doubt: :nowhere }
-}
-
-test "a path that keeps out of the folders that were already there is safe" {
-  text = each("SYSTEM~2", `System files\PRICEL~1.TXT`)
-  expect scan(copy_beside_system_folders(), text, trade).only().verdict == :safe
 }
