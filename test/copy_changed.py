@@ -3,13 +3,14 @@
 import os
 import subprocess
 
+from helpers import command, write_inputs
+
 TREES = ["a", "b", "c", "d"]
 
 
 def start(destination, tree, *files):
-    arguments = ["--rule", "rule.json", "--table", "aliases.csv", "--copy-to", destination, tree]
     return subprocess.Popen(
-        [os.environ["PROGRAM"], *arguments, *files],
+        command("--copy-to", destination, tree, *files),
         stdout=subprocess.PIPE,
         stderr=subprocess.PIPE,
         text=True,
@@ -30,9 +31,7 @@ def expect_refused(destination, change, reason):
     assert all_paths() == before
 
 
-for path, text in [("rule.json", "{}"), ("aliases.csv", "path,alias\n")]:
-    with open(path, "w") as file:
-        file.write(text)
+write_inputs([])
 for tree in TREES:
     os.makedirs(f"{tree}/{tree} folder")
 os.mkfifo("pipe.ini")

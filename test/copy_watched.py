@@ -8,14 +8,11 @@ import stat
 import struct
 import subprocess
 
+from helpers import command, write, write_inputs
+
 EVENTS = {0x40: "move from", 0x80: "move to", 0x100: "create", 0x200: "delete"}
 LATIN_1 = os.fsdecode(b"Report \xfc.txt")
 libc = ctypes.CDLL(None)
-
-
-def write(path, contents=b""):
-    with open(path, "wb") as file:
-        file.write(contents)
 
 
 def copy_watched(destination, **options):
@@ -23,8 +20,7 @@ def copy_watched(destination, **options):
     os.makedirs(destination, exist_ok=True)
     watcher = libc.inotify_init1(os.O_NONBLOCK)
     assert libc.inotify_add_watch(watcher, destination.encode(), sum(EVENTS)) >= 0
-    arguments = ["--rule", "rule.json", "--table", "aliases.csv", "--copy-to", destination, "tree"]
-    run = subprocess.run([os.environ["PROGRAM"], *arguments], capture_output=True, text=True, **options)
+    run = subprocess.run(command("--copy-to", destination, "tree"), capture_output=True, text=True, **options)
 
     records, changes = os.read(watcher, 1 << 16), []
     while records:
@@ -47,12 +43,9 @@ def describe(top):
     return found
 
 
-write("rule.json", b"{}")
-write("aliases.csv", b"""path,alias
-Report link.txt,REPORT~1.TXT
-Report folder.txt,REPORT~2.TXT
-Report large.txt,REPORT~4.TXT
-""")
+write_inputs(
+    ["Report link.txt,REPORT~1.TXT", "Report folder.txt,REPORT~2.TXT", "Report large.txt,REPORT~4.TXT"]
+)
 os.makedirs("tree/Report folder.txt/empty")
 write("tree/Report folder.txt/run", b"#!/bin/sh\n")
 write("tree/Report large.txt", os.urandom(5_000_001))

@@ -3,12 +3,12 @@
 
 An argument, if there is one, multiplies the tree's size.
 """
-import json
 import os
 import random
-import subprocess
 import sys
 import time
+
+from helpers import ROOT, json_report, verdicts, write, write_inputs
 
 SCALE = int(sys.argv[1]) if len(sys.argv) > 1 else 1
 INVOICES, CLIENTS = 20_000 * SCALE, 1_000 * SCALE
@@ -50,37 +50,29 @@ random.seed(1)
 recorded, settings = {}, []
 invoices = [f"{word} {n}.pdf" for n in range(INVOICES // 2) for word in ("Invoice", "Invoiz")]
 for name, alias in fill("invoices", invoices):
-    open(f"tree/invoices/{name}", "w").close()
+    write(f"tree/invoices/{name}")
     settings.append(f"D:\\TRADE\\invoices\\{alias}")
 
 # Each client's file has a name of its own, so every rival folder has to be ruled out.
 for number, (name, alias) in enumerate(fill("clients", [f"Client no {n}" for n in range(CLIENTS)])):
     file_name = f"{number:06} ledger.dbf"
     recorded[f"clients/{name}"] = {file_name: f"{number:06}~1.DBF"}
-    os.mkdir(f"tree/clients/{name}")
-    open(f"tree/clients/{name}/{file_name}", "w").close()
+    write(f"tree/clients/{name}/{file_name}")
     settings.append(f"%CLIENTS%\\{alias}\\{number:06}~1.DBF")
 
-with open("tree/app.ini", "w") as file:
-    file.writelines(f"path={path}\n" for path in settings)
-with open("aliases.csv", "w") as file:
-    file.write("path,alias\n")
-    for folder, aliases in recorded.items():
-        file.writelines(f"{folder}/{name},{alias}\n" for name, alias in aliases.items())
-with open("rule.json", "w") as file:
-    file.write("{}")
+write("tree/app.ini", "".join(f"path={path}\n" for path in settings))
+write_inputs(
+    f"{folder}/{name},{alias}" for folder, aliases in recorded.items() for name, alias in aliases.items()
+)
 
 started = time.monotonic()
-arguments = ["--rule", "rule.json", "--table", "aliases.csv", "--root", "D:\\TRADE", "--json", "tree"]
-run = subprocess.run([os.environ["PROGRAM"], *arguments], stdout=subprocess.PIPE)
+survey = json_report(*ROOT, "tree", exit_code=1)
 print(f"surveyed {len(settings)} references in {time.monotonic() - started:.1f} s")
-assert run.returncode == 1, run.returncode
-survey = json.loads(run.stdout)
 
-verdicts = [reference["judgement"]["verdict"] for reference in survey["references"]]
-assert len(verdicts) == len(settings)
-assert set(verdicts) == {"wrong_file", "failure"}
-assert verdicts == sorted(verdicts, key=["wrong_file", "failure"].index)
+ranked = verdicts(survey)
+assert len(ranked) == len(settings)
+assert set(ranked) == {"wrong_file", "failure"}
+assert ranked == sorted(ranked, key=["wrong_file", "failure"].index)
 
 assert {folder["path"] for folder in survey["folders"]} == {"invoices", "clients"}
 for folder in survey["folders"]:
