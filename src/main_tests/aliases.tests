@@ -136,6 +136,17 @@ test "an unrecorded alias isn't missed for having punctuation in it" with scenar
   })
 }
 
+test "an alias whose extension the old program adds is judged as it's written" with scenarios {
+  files = [("trade/Accounts 2019.dbf", ""), ("trade/Accounts 2020.dbf", "")]
+  with_trade("Accounts 2019.dbf,ACCOUN~2.DBF\nAccounts 2020.dbf,ACCOUN~1.DBF", files, () => {
+    write_file("menu.prg", `use D:\TRADE\ACCOUN~2`)
+    expect run_command("{inputs} {root} trade menu.prg").stdout.contains(
+      "COULD FAIL\n  menu.prg:1: D:\\TRADE\\ACCOUN~2\n"
+        + "    the table doesn't say what it meant\n    expected to open nothing\n"
+    )
+  })
+}
+
 test "an alias isn't missed for the way that its file escapes it" with scenarios {
   (alias, written) = each(
     ("MÜLLER~2.TXT", `"M\u00dcLLER~2.TXT"`),
