@@ -70,7 +70,11 @@ fn Findings.is_safe_from_any_start(edit self, names: [Text]) -> Bool {
 
   last_alias =
     names.find_last_where(name => @forecast.is_alias(name)) else panic("it's a reference")
-  for length in last_alias + 1..=names.size {
+  for length in last_alias + 1..names.size + 1 {
+    invariant every done in last_alias + 1..length {
+      is_safe_wherever_found(@forecast, @atlas, names[..done])
+    }
+
     prove not names[length..].any(name => @forecast.is_alias(name))
     part = names[..length]
     if not @safe_anywhere.has(part) {

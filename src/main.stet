@@ -106,7 +106,7 @@ fn judge_references(
   }
 
   var findings = Findings.new(forecast, options.roots)
-  settings_files.scan_tree(root, forecast, options.patterns, edit findings, edit gaps)
+  settings_files.scan_tree(root, forecast.tree, options.patterns, edit findings, edit gaps)
   for file in options.others {
     bytes = io.read(file.path())
     settings_files.scan_file(file.text(), none, bytes, edit findings, edit gaps)

@@ -4,7 +4,6 @@ import io
 import ./disk { Gap }
 import ./encoding
 import ./findings { Findings }
-import ./forecast { Forecast }
 import ./misreading { find_damage }
 import ./registry
 import ./rule { fold }
@@ -41,7 +40,7 @@ pub spec fn matches_a_file(tree: Tree, pattern: Str) -> Bool {
 // matches none.
 pub fn scan_tree(
   root: io.Folder,
-  forecast: Forecast,
+  tree: Tree,
   patterns: [Text],
   edit findings: Findings,
   edit gaps: List<Gap>,
@@ -49,28 +48,28 @@ pub fn scan_tree(
   claim (old gaps).is_prefix_of(gaps) and (old findings.found).is_prefix_of(findings.found)
   claim if gaps.size == (old gaps).size { has_read_all_it_tried() }
   claim if gaps.size == (old gaps).size {
-    every pattern in patterns { matches_a_file(forecast.tree, pattern) }
+    every pattern in patterns { matches_a_file(tree, pattern) }
   }
 
   // Each settings file is either scanned or a gap.
-  claim every id, node in forecast.tree.nodes {
+  claim every id, node in tree.nodes {
     if node.kind is :file | :link | :special and is_settings_file(node.name, patterns) {
-      is_accounted_for(forecast.tree.path(id), gaps)
+      is_accounted_for(tree.path(id), gaps)
     }
   }
 
-  note_unmatched(forecast.tree, patterns, edit gaps)
+  note_unmatched(tree, patterns, edit gaps)
 
   var chosen = List<(Text, Id)>()
-  for id, node in forecast.tree.nodes {
-    invariant every earlier, other in forecast.tree.nodes[..id] {
+  for id, node in tree.nodes {
+    invariant every earlier, other in tree.nodes[..id] {
       if other.kind is :file | :link | :special and is_settings_file(other.name, patterns) {
-        any pair in chosen { pair.0 == forecast.tree.path(earlier) }
+        any pair in chosen { pair.0 == tree.path(earlier) }
       }
     }
 
     if node.kind is :file | :link | :special and is_settings_file(node.name, patterns) {
-      chosen.push((forecast.tree.path(id), node.parent))
+      chosen.push((tree.path(id), node.parent))
     }
   }
 
